@@ -1,0 +1,24 @@
+# Notes
+
+## Open questions
+- **May a piece be exchanged after its anniversary?** The brief sets no limit, so it may. The replacement keeps the old date, and so uses none of the allowance.
+- **What is "next month"?** It's taken to be the next calendar month. What could be claimed is all that workers could draw by its last day, so it includes what's free already and hasn't been drawn.
+- **Who serves the storekeeper?** Another storekeeper or a supervisor, since a supervisor can do all that a storekeeper can. A supervisor may set their own allowance, but someone else has to issue it.
+- **When does a piece from February 29 come free?** On March 1, once twelve full months have passed.
+
+## Rules that always hold
+Who may see and do what:
+- A worker sees only their own record, and can change nothing but their own sizes.
+- A storekeeper sees every record, the shelf and the log. They record issues, exchanges, deliveries and stock counts.
+- Only a supervisor sets allowances, sees next month's claims, and manages people.
+- Nobody records an issue, an exchange or a correction for themselves, whatever their role.
+
+The allowance:
+- No issue takes a worker over their allowance for the preceding twelve months.
+- Each piece comes free on its own anniversary.
+- An exchanged garment keeps the date of the one it replaces, so an exchange uses none of the allowance.
+- An issue is dated the day that it's recorded. Only a supervisor can enter an earlier one.
+
+The shelf:
+- Nothing is handed out that isn't on the shelf.
+- What's on the shelf is what the log adds up to. The log says who made each entry, and is never rewritten.
