@@ -1,0 +1,30 @@
+// What the forms share.
+import editing { Draft }
+import widgets/dialog
+import ../../share/garments { Allowance }
+
+// An input and its label. If what's typed is refused, Stet puts the reason after the label, inside
+// the div.
+pub view Field(label: Str, ...input) {<div><label>{label} <input .../></label></div>}
+
+pub view TitledDialog(title: Str, on.close, children: view()) {
+  <dialog.Dialog aria-label={title} on.close={on.close()}>
+    <h2>{title}</h2>
+    children()
+  </dialog.Dialog>
+}
+
+pub view FormButtons(accept: Str, on.cancel) {
+  <footer>
+    <button type="button" on.click={on.cancel()}>"Cancel"</button>
+    <button class="primary">{accept}</button>
+  </footer>
+}
+
+pub view AllowanceFields(edit allowance: Draft<Allowance>) {
+  <div class="field-row">
+    <Field label="Shirts a year" inputmode="numeric" value={edit @allowance.shirts} required/>
+    <Field label="Trousers a year" inputmode="numeric" value={edit @allowance.trousers} required/>
+    <Field label="Boots a year" inputmode="numeric" value={edit @allowance.boots} required/>
+  </div>
+}

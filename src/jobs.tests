@@ -1,0 +1,47 @@
+import test_tabs { css }
+import server/scenarios
+import ../share/garments { Allowance }
+import ./account { signed_in }
+import ./main { play }
+
+pub const fitter = Job { name: "Fitter", allowance: Allowance { shirts: 3, trousers: 2, boots: 1 } }
+
+test "a supervisor adds a job, and changes its allowance" with scenarios, test_tabs {
+  play(() => {
+    tab = signed_in("admin").open_tab("/allowances")
+    tab.click("Add a job")
+    tab.type("Name of the job", "Welder")
+    tab.type("Shirts a year", "5")
+    tab.type("Trousers a year", "3")
+    tab.type("Boots a year", "100")
+    tab.click("Save")
+    expect tab.is_visible("Enter a number from 0 to 99.")
+    tab.type("Boots a year", "2")
+    tab.click("Save")
+    expect tab.texts(css("tbody td"))[..4] == ["Welder", "5", "3", "2"]
+
+    tab.click("Edit Welder")
+    tab.type("Trousers a year", "4")
+    tab.click("Save")
+    expect tab.texts(css("tbody td"))[..4] == ["Welder", "5", "4", "2"]
+  })
+}
+
+test "two jobs can't share a name, however it's spelled" with scenarios {
+  play(() => {
+    sue = signed_in("admin")
+    _ = sue.send(Server.jobs.add(fitter))
+    expect sue.send(Server.jobs.add(Job { ..fitter, name: " FITTER " })) fails e
+      and e.message == "There's already a job with that name."
+  })
+}
+
+test "an edit from a screen that's out of date doesn't undo another's" with scenarios {
+  play(() => {
+    sue = signed_in("admin")
+    id = sue.send(Server.jobs.add(fitter))
+    _ = sue.send(Server.jobs.update(id, Edit.of(fitter, Job { ..fitter, name: "Rigger" })))
+    late = Edit.of(fitter, Job { ..fitter, name: "Joiner" })
+    expect sue.send(Server.jobs.update(id, late)) fails e and e.code == "changed_elsewhere"
+  })
+}
