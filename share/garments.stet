@@ -22,3 +22,7 @@ pub fn Allowance.limit(self, garment: Garment) -> Limit {
     :boots => @boots
   }
 }
+
+// A size as it's written on the label, such as XL, 32R or 9.5.
+pub type SizeName = Text
+  where not it.is_blank() and it.char_count() <= 12, "Give a size, in up to 12 characters."

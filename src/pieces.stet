@@ -1,0 +1,86 @@
+// The pieces that a worker has drawn, and how much of an allowance they use on a given day.
+import time { Date }
+import ../share/garments { Garment, Limit, SizeName }
+
+// The size that someone took, or said that they take, and when.
+pub data Fitting { size: SizeName, at: Moment }
+
+// One draw on the allowance. An exchange replaces the cloth, but it's still the same Piece, which
+// is how the replacement keeps the date.
+pub data Piece {
+  garment: Garment,
+  drawn_on: Date,
+  issued: Fitting,
+  exchanges: List<Fitting> = [],
+  is_from_paper: Bool = false,  // It was copied from older records, and didn't come off the shelf.
+  is_undone: Bool = false,      // It was recorded by mistake.
+}
+
+// The garment that the worker has now.
+pub fn Piece.latest(self) -> Fitting { @exchanges.last() else @issued }
+
+// Whether twelve months have yet to pass. That's also so if `drawn_on` is later than `day`, so
+// setting the clock back frees nothing.
+pub fn is_within_year(drawn_on: Date, day: Date) -> Bool {
+  claim result == (as_number(day) < as_number(drawn_on) + one_year)
+
+  (day.year - 1, day.month, day.day) < (Int(drawn_on.year), drawn_on.month, drawn_on.day)
+}
+
+// The day that a piece comes free. February 29 has its anniversary on March 1.
+pub fn anniversary(drawn_on: Date) -> Date {
+  claim every day: Date { is_within_year(drawn_on, day) == (day < result) }
+
+  year = time.Year.of(drawn_on.year + 1) else panic("no piece is dated later than today")
+  if drawn_on.month == 2 and drawn_on.day == 29 { return Date { year, month: 3, day: 1 } }
+  Date { ..drawn_on, year }
+}
+
+pub fn Piece.counts(self, garment: Garment, day: Date) -> Bool {
+  @garment == garment and not @is_undone and is_within_year(@drawn_on, day)
+}
+
+// How much of the allowance for a garment is in use on this day.
+pub fn used(pieces: [Piece], garment: Garment, day: Date) -> Int {
+  pieces.count(piece => piece.counts(garment, day))
+}
+
+// How many more may be drawn on this day. A worker may have more than a limit that's been lowered.
+pub fn left(pieces: [Piece], garment: Garment, limit: Limit, day: Date) -> Int {
+  claim 0 <= result <= limit
+
+  max(0, limit - used(pieces, garment, day))
+}
+
+// The first day after today on which more may be drawn. If the limit has been lowered, that needn't
+// be the next anniversary.
+pub fn next_free(pieces: [Piece], garment: Garment, limit: Limit, today: Date) -> Date? {
+  left_today = left(pieces, garment, limit, today)
+  pieces
+    .filter(piece => piece.counts(garment, today))
+    .map(piece => anniversary(piece.drawn_on))
+    .filter(day => left(pieces, garment, limit, day) > left_today)
+    .min()
+}
+
+// ## The harm that the allowance is there to prevent
+
+// Writes 2027-03-01 as 20270301, so that adding `one_year` gives the same day of the next year.
+spec fn as_number(day: Date) -> Int { day.year * 10_000 + day.month * 100 + day.day }
+
+const one_year = 10_000
+
+spec fn is_drawn_in_year_from(start: Date, garment: Garment, piece: Piece) -> Bool {
+  piece.garment == garment
+    and not piece.is_undone
+    and as_number(start) <= as_number(piece.drawn_on) < as_number(start) + one_year
+}
+
+// If a piece is drawn while there's one left, then no twelve months that it falls in have more than
+// the limit, whichever day they start on, and whatever order the pieces were recorded in.
+pub proof fn no_twelve_months_go_over(pieces: [Piece], drawn: Piece, limit: Limit, start: Date) {
+  require left(pieces, drawn.garment, limit, drawn.drawn_on) > 0
+  require is_drawn_in_year_from(start, drawn.garment, drawn)
+  claim (pieces + [drawn]).count(piece => is_drawn_in_year_from(start, drawn.garment, piece))
+    <= limit
+}
