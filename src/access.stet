@@ -15,6 +15,12 @@ pub fn author(tx: Tx) -> Caller { Caller { id: tx.user_id, rank: tx.role } }
 pub fn Caller.keeps_store(self) -> Bool { roles.keeps_store(@rank) }
 pub fn Caller.supervises(self) -> Bool { roles.supervises(@rank) }
 
+pub fn Caller.check_keeps_store(self) {
+  if not @keeps_store() {
+    fail calls.forbidden("That's only for a storekeeper or a supervisor.")
+  }
+}
+
 pub fn Caller.check_supervises(self) {
   if not @supervises() { fail calls.forbidden("That's only for a supervisor.") }
 }

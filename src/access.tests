@@ -27,6 +27,7 @@ test "a worker can't tell what another's email address is" with scenarios {
   })
 }
 
+const only_for_staff = "/_calls/shelf/*"
 const only_for_supervisors = "/_calls/people/* /_calls/jobs/*"
 
 // This is called for each of two workers, on one server.
@@ -38,7 +39,7 @@ fn set_up_users(name: Str) -> Customer {
   Customer {
     people: [user],
     staff: [copy admin, copy keeper],  // They may see every worker's data.
-    staff_only: [only_for_supervisors],
+    staff_only: [only_for_staff, only_for_supervisors],
     refused: [(signed_out, "/_calls/account/me"), (keeper, only_for_supervisors)],
     leavers: [(leaver, admin.new_call(Server.people.set_disabled(leaver_id, true)))],
   }

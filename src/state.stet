@@ -1,9 +1,12 @@
 // What the server saves, and the rules that every change has to follow. Rows are held in memory,
 // and each change is synced to the disk before the reply is sent.
+import time { Date }
+import tzdata
 import server/members
+import server/private_rows { Private }
 import server/saved_state
 import server/store
-import ../share/garments { Allowance }
+import ../share/garments { Allowance, Garment, SizeName }
 import ./roles
 import ./roles { Role }
 
@@ -13,14 +16,50 @@ pub type UserName = Text
 pub type JobName = Text
   where not it.is_blank() and it.char_count() <= 40, "Enter a name of up to 40 characters."
 
+pub type Note = Text where it.char_count() <= 200, "Keep the note to 200 characters."
+
 pub data Job { name: JobName, allowance: Allowance }
+
+pub type MovementKind = delivery | count
+
+// Something that happened in the store. `change` is what it added to the shelf.
+pub data Movement {
+  kind: MovementKind,
+  garment: Garment,
+  size: SizeName,
+  change: Int,
+  note: Note = "",
+}
+
+pub fn Movement.shelf_key(self) -> (Text, Text) { (@garment.name, @size) }
+
+pub data Entry { movement: Movement, author_id: Text }
+
+// The owner of the log's entries that aren't about any worker.
+pub const the_store = "store"
 
 pub type State {
   pub names: store.Table<Text, UserName> = store.Table(),  // by account id
   pub jobs: store.Table<Text, Job> = store.Table(),        // by id
+
+  // How many there are, by the garment's name and the size.
+  pub shelf: store.Table<(Text, Text), Size> = store.Table(),
+
+  // By day and then by id, which is the order that they were made in.
+  pub log: store.Table<(Date, Text), Private<Entry>> = store.Table(),
+
+  pub time_zone: Text = "UTC",
 }
 
 pub State is store.Tables
+
+// The date at the store, which decides when a piece comes free.
+pub fn State.today(self, now: Moment) -> Date { date_in(@time_zone, now) }
+
+fn date_in(time_zone: Str, now: Moment) -> Date {
+  zone = tzdata.load(time_zone) else panic("only a known zone is saved")
+  zone.to_local(now).date
+}
 
 pub const database = saved_state.Database<State>.new()
 
@@ -41,14 +80,53 @@ pub State is saved_state.Stored {
   // This runs after every change, whichever mutation made it. If a rule is broken, nothing is
   // saved. Each `proved require` has `stet prove` show that no mutation ever breaks that one.
   fn rules(before: State, after: State, edit tx: saved_state.Tx) {
-    State { names, jobs } = after
+    State { names, jobs, shelf, log, time_zone } = after
     is_supervisor = roles.supervises(tx.role)
 
     is_joining = names.all_changes(before.names, (id, was, _) => id == tx.user_id and was is none)
     tx.guard_rule("only a supervisor changes a name", is_supervisor or is_joining)
 
-    same_jobs = jobs.all_changes(before.jobs, (_, _, _) => false)
-    kept_jobs = tx.keeps_rule("only a supervisor changes a job", is_supervisor or same_jobs)
-    proved require kept_jobs
+    same_settings =
+      time_zone == before.time_zone and jobs.all_changes(before.jobs, (_, _, _) => false)
+    kept_settings = tx.keeps_rule(
+      "only a supervisor changes a job or the time zone",
+      is_supervisor or same_settings,
+    )
+    proved require kept_settings
+
+    same_stock = shelf.all_changes(before.shelf, (_, _, _) => false)
+      and log.all_changes(before.log, (_, _, _) => false)
+    kept_stock = tx.keeps_rule(
+      "a worker can't change the shelf or the log",
+      roles.keeps_store(tx.role) or same_stock,
+    )
+    proved require kept_stock
+
+    kept_log = tx.keeps_rule("the log is never rewritten", log.all_old_rows(before.log, _ => false))
+    proved require kept_log
+
+    is_signed =
+      log.all_new_values(before.log, entry => opened(entry).author_id, id => id == tx.user_id)
+    tx.guard_rule("the log says who made each entry", is_signed)
   }
+
+  // This runs after every change too, and a release also runs it on the rows that it starts with.
+  fn invariants(before: State, after: State, edit checks: saved_state.Checks) {
+    adds_up = after.log.totals_match(
+      before.log,
+      key: entry => opened(entry).movement.shelf_key(),
+      amount: entry => opened(entry).movement.change,
+      totals: after.shelf,
+      totals_before: before.shelf,
+      total: count => count,
+    )
+    checks.guard_rule("the shelf is what the log adds up to", adds_up)
+  }
+}
+
+// The rules have to look inside every row, whoever owns it.
+fn opened<T>(row: Private<T>) -> read T {
+  from row
+
+  row.read(private_rows.read_as(row.owner)) else never
 }

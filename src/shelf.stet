@@ -1,0 +1,103 @@
+// What's on the shelf, size by size, and the deliveries and counts that change it.
+import calls { Seen }
+import server/backend { Tx, User }
+import server/private_rows { Private }
+import ../share/garments { Garment, SizeName }
+import ./access
+import ./sizes
+import ./state { Entry, Movement, Note, State }
+
+pub type Quantity = Int where 0 <= it <= 99_999, "Enter a number from 0 to 99,999."
+
+pub data Stock { garment: Garment, size: SizeName, on_shelf: Int }
+
+// A size that didn't come is left blank.
+pub data DeliveryLine { size: SizeName, quantity: Quantity? }
+
+export query list(user: User, db: State) -> List<Stock> {
+  access.viewer(user).check_keeps_store()
+  Garment.all.flat_map(garment => stock_of(db, garment))
+}
+
+// The sizes that the store carries, from small to large.
+pub fn stock_of(db: State, garment: Garment) -> List<Stock> {
+  rows = db.shelf.all().under(garment.name)
+  stock = rows.map(row => Stock { garment, size: row.key().1, on_shelf: row.value() })
+  stock.sorted_by(it => sizes.order(it.size))
+}
+
+pub fn on_shelf(db: State, garment: Garment, size: Str) -> Int {
+  db.shelf.get((garment.name, size))
+    else fail calls.invalid("The store doesn't carry {garment.name} in size {size}.")
+}
+
+export mutation add_sizes(edit db: State, edit tx: Tx, garment: Garment, added: List<SizeName>) {
+  access.author(tx).check_keeps_store()
+  tidy = added.filter_map(sizes.tidied)
+  if tidy.is_empty() { fail calls.invalid("Enter at least one size.") }
+  for size in tidy {
+    if not db.shelf.has((garment.name, size)) { db.shelf.put((garment.name, size), 0) }
+  }
+}
+
+export mutation remove_size(edit db: State, edit tx: Tx, garment: Garment, size: SizeName) {
+  access.author(tx).check_keeps_store()
+  if on_shelf(db, garment, size) > 0 {
+    fail calls.invalid("Size {size} can't be removed while there are some on the shelf.")
+  }
+
+  db.shelf.remove((garment.name, size))
+}
+
+export mutation receive(
+  edit db: State,
+  edit tx: Tx,
+  garment: Garment,
+  lines: List<DeliveryLine>,
+  note: Note,
+) {
+  access.author(tx).check_keeps_store()
+  if lines.all(line => (line.quantity else 0) == 0) {
+    fail calls.invalid("Enter how many came, for at least one size.")
+  }
+
+  for line in lines {
+    change = line.quantity else 0
+    if change == 0 { continue }
+    check_carried(db, garment, line.size)
+    delivery = Movement { kind: :delivery, garment, size: line.size, change, note }
+    record(edit db, edit tx, state.the_store, delivery)
+  }
+}
+
+// If something has been handed out since the shelf was counted, saving the count would put it back.
+export mutation count(
+  edit db: State,
+  edit tx: Tx,
+  seen: Seen<Stock>,
+  counted: Quantity,
+  note: Note,
+) {
+  access.author(tx).check_keeps_store()
+  Stock { garment, size, .. } = seen.value
+  expected = on_shelf(db, garment, size)
+  seen.check_unchanged(Stock { garment, size, on_shelf: expected })
+  correction = Movement { kind: :count, garment, size, change: counted - expected, note }
+  record(edit db, edit tx, state.the_store, correction)
+}
+
+pub fn check_carried(db: State, garment: Garment, size: Str) { _ = on_shelf(db, garment, size) }
+
+// Changes the shelf and writes the log together. `owner` is the worker whom the entry is about.
+pub fn record(edit db: State, edit tx: Tx, owner: Str, movement: Movement) {
+  Movement { garment, size, change, .. } = movement
+  there = db.shelf.get(movement.shelf_key()) else 0
+  if there + change < 0 {
+    found = if there == 0 { "no {garment.name}" } else { "only {garment.counted(there)}" }
+    fail calls.invalid("The shelf has {found} in size {size}.")
+  }
+
+  if change != 0 { db.shelf.put(movement.shelf_key(), there + change) }
+  entry = Entry { movement, author_id: tx.user_id }
+  db.log.insert((db.today(tx.now), tx.new_id()), Private(owner, entry))
+}

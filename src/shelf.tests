@@ -1,0 +1,60 @@
+import server/scenarios
+import server/scenarios { TestClient }
+import ./account { signed_in }
+import ./main { play }
+
+// Adds a size, with this many on the shelf.
+pub fn stock(keeper: TestClient, garment: Garment, size: SizeName, quantity: Quantity) {
+  keeper.send(Server.shelf.add_sizes(garment, [size]))
+  if quantity > 0 {
+    keeper.send(Server.shelf.receive(garment, [DeliveryLine { size, quantity }], ""))
+  }
+}
+
+pub fn stock_in(keeper: TestClient, size: Str) -> Stock {
+  keeper.send(Server.shelf.list()).first_where(it => it.size == size) else panic("not carried")
+}
+
+test "adding a size again, however it's spelled, keeps what's on the shelf" with scenarios {
+  play(() => {
+    sue = signed_in("admin")
+    stock(sue, :shirts, "XL", 4)
+    sue.send(Server.shelf.add_sizes(:shirts, [" xl", "s"]))
+    expect sue.send(Server.shelf.list()).map(it => "{it.size}: {it.on_shelf}") == ["S: 0", "XL: 4"]
+  })
+}
+
+test "a delivery is saved whole or not at all" with scenarios {
+  play(() => {
+    sue = signed_in("admin")
+    stock(sue, :shirts, "M", 4)
+    lines = [DeliveryLine { size: "M", quantity: 5 }, DeliveryLine { size: "L", quantity: 5 }]
+    expect sue.send(Server.shelf.receive(:shirts, lines, "")) fails e
+      and e.message == "The store doesn't carry shirts in size L."
+    expect stock_in(sue, "M").on_shelf == 4
+  })
+}
+
+test "a count is refused if the shelf has changed since it was seen" with scenarios {
+  play(() => {
+    sue = signed_in("admin")
+    stock(sue, :shirts, "M", 4)
+    seen = stock_in(sue, "M")
+    stock(sue, :shirts, "M", 10)
+    expect sue.send(Server.shelf.count(Seen.of(seen), 3, "")) fails e
+      and e.code == "changed_elsewhere"
+    sue.send(Server.shelf.count(Seen.of(stock_in(sue, "M")), 13, ""))
+    expect stock_in(sue, "M").on_shelf == 13
+  })
+}
+
+test "a size can only be removed once there are none of it" with scenarios {
+  play(() => {
+    sue = signed_in("admin")
+    stock(sue, :shirts, "M", 1)
+    expect sue.send(Server.shelf.remove_size(:shirts, "M")) fails e and e.kind is :invalid
+    sue.send(Server.shelf.count(Seen.of(stock_in(sue, "M")), 0, ""))
+    sue.send(Server.shelf.remove_size(:shirts, "M"))
+    expect sue.send(Server.shelf.list()).is_empty()
+  })
+}
