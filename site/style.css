@@ -35,3 +35,10 @@ fieldset[name=code] { display: contents }
 /* Forms */
 .small-form { max-width: 26rem }
 .field-row { display: grid; grid-template-columns: repeat(auto-fit, minmax(6.5rem, 1fr)); gap: .75rem }
+
+/* Each garment has a color, wherever it's shown. */
+.garment-shirts { --garment: light-dark(#2563c4, #7fb0ff) }
+.garment-trousers { --garment: light-dark(#1f7a63, #5ccfae) }
+.garment-boots { --garment: light-dark(#a15c12, #eeab5c) }
+.garment-icon { flex: none; width: 1.4em; height: 1.4em; fill: color-mix(in srgb, var(--garment) 18%, transparent); stroke: var(--garment); stroke-width: 1.5; stroke-linejoin: round; stroke-linecap: round }
+.with-icon { display: flex; align-items: center; gap: .5em; margin: 0 }

@@ -1,3 +1,4 @@
+import test_tabs { css }
 import server/scenarios
 import server/scenarios { TestClient }
 import ./account { signed_in }
@@ -56,5 +57,33 @@ test "a size can only be removed once there are none of it" with scenarios {
     sue.send(Server.shelf.count(Seen.of(stock_in(sue, "M")), 0, ""))
     sue.send(Server.shelf.remove_size(:shirts, "M"))
     expect sue.send(Server.shelf.list()).is_empty()
+  })
+}
+
+// ## Through the page
+
+test "an empty shelf is given sizes, a delivery and a count" with scenarios, test_tabs {
+  play(() => {
+    sue = signed_in("admin")
+    stock(sue, :boots, "9", 2)
+    tab = sue.open_tab("/shelf")
+    tab.click("Add sizes of shirts")
+    tab.type("Sizes", "xs,")
+    tab.click("Add these sizes")
+    tab.click("Delivery of shirts")
+    tab.click("Add to the shelf")
+    expect tab.is_visible("Enter how many came, for at least one size.")
+    tab.type("Size M", "12")
+    tab.type("Size XL", "5")
+    tab.click("Add to the shelf")
+
+    tab.click(css(".bin", text: "Size M 12"))
+    tab.type("How many are there?", "11")
+    tab.click("Save count")
+    tab.click(css(".bin", text: "Size XXL 0"))
+    tab.click("Stop carrying this size")
+    expect tab.texts(css(".garment-shirts .bin"))
+      == ["Size XS 0", "Size S 0", "Size M 11", "Size L 0", "Size XL 5"]
+    expect tab.texts(css(".total")) == ["16 in all", "0 in all", "2 in all"]
   })
 }

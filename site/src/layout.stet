@@ -44,6 +44,9 @@ pub view Shell(children: view()) in Layout {
     <header class="dark">
       <a class="brand" href="/"><Icon name={icons.shirt}/>"Workwear"</a>
       <nav>
+        if @me.keeps_store {
+          <NavLink section="shelf"><Icon name={icons.boxes}/>"Shelf"</NavLink>
+        }
         if @me.supervises {
           <NavLink section="allowances"><Icon name={icons.hard_hat}/>"Allowances"</NavLink>
           <NavLink section="people"><Icon name={icons.users}/>"People"</NavLink>
