@@ -76,11 +76,11 @@ spec fn is_drawn_in_year_from(start: Date, garment: Garment, piece: Piece) -> Bo
     and as_number(start) <= as_number(piece.drawn_on) < as_number(start) + one_year
 }
 
-// If a piece is drawn while there's one left, then no twelve months that it falls in have more than
-// the limit, whichever day they start on, and whatever order the pieces were recorded in.
-pub proof fn no_twelve_months_go_over(pieces: [Piece], drawn: Piece, limit: Limit, start: Date) {
-  require left(pieces, drawn.garment, limit, drawn.drawn_on) > 0
-  require is_drawn_in_year_from(start, drawn.garment, drawn)
-  claim (pieces + [drawn]).count(piece => is_drawn_in_year_from(start, drawn.garment, piece))
-    <= limit
+// `State.rules` lets a piece be added only if the allowance that's used on its date, counting that
+// piece, is within the limit. Then no twelve months that it falls in have more than the limit,
+// whichever day they start on, and whatever order the pieces were recorded in.
+pub proof fn no_twelve_months_go_over(pieces: [Piece], added: Piece, limit: Limit, start: Date) {
+  require used(pieces, added.garment, added.drawn_on) <= limit
+  require is_drawn_in_year_from(start, added.garment, added)
+  claim pieces.count(piece => is_drawn_in_year_from(start, added.garment, piece)) <= limit
 }

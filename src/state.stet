@@ -1,5 +1,7 @@
-// What the server saves, and the rules that every change has to follow. Rows are held in memory,
-// and each change is synced to the disk before the reply is sent.
+// What the server saves. Rows are held in memory, and each change is synced to the disk before the
+// reply is sent. rules.stet has the rules that every change has to follow.
+part rules
+
 import time { Date }
 import tzdata
 import server/members
@@ -7,6 +9,7 @@ import server/private_rows { Private }
 import server/saved_state
 import server/store
 import ../share/garments { Allowance, Garment, SizeName }
+import ./cards { Card, Terms }
 import ./roles
 import ./roles { Role }
 
@@ -42,6 +45,9 @@ pub type State {
   pub names: store.Table<Text, UserName> = store.Table(),  // by account id
   pub jobs: store.Table<Text, Job> = store.Table(),        // by id
 
+  // By account id. Someone who has no row has a blank card.
+  pub cards: store.Table<Text, Private<Card>> = store.Table(),
+
   // How many there are, by the garment's name and the size.
   pub shelf: store.Table<(Text, Text), Size> = store.Table(),
 
@@ -52,6 +58,13 @@ pub type State {
 }
 
 pub State is store.Tables
+
+// Someone who has neither a job nor an allowance of their own can draw nothing.
+pub fn State.allowance_on(self, terms: Terms) -> Allowance {
+  if terms.own_allowance is some(own) { return own }
+  if terms.job_id is some(id) and @jobs.get(id) is some(job) { return job.allowance }
+  Allowance { shirts: 0, trousers: 0, boots: 0 }
+}
 
 // The date at the store, which decides when a piece comes free.
 pub fn State.today(self, now: Moment) -> Date { date_in(@time_zone, now) }
@@ -78,36 +91,14 @@ pub State is saved_state.Stored {
   staff_role = Role.supervisor.rank()  // Only a supervisor can call an export that takes `Staff`.
 
   // This runs after every change, whichever mutation made it. If a rule is broken, nothing is
-  // saved. Each `proved require` has `stet prove` show that no mutation ever breaks that one.
+  // saved.
   fn rules(before: State, after: State, edit tx: saved_state.Tx) {
-    State { names, jobs, shelf, log, time_zone } = after
-    is_supervisor = roles.supervises(tx.role)
-
-    is_joining = names.all_changes(before.names, (id, was, _) => id == tx.user_id and was is none)
-    tx.guard_rule("only a supervisor changes a name", is_supervisor or is_joining)
-
-    same_settings =
-      time_zone == before.time_zone and jobs.all_changes(before.jobs, (_, _, _) => false)
-    kept_settings = tx.keeps_rule(
-      "only a supervisor changes a job or the time zone",
-      is_supervisor or same_settings,
-    )
-    proved require kept_settings
-
-    same_stock = shelf.all_changes(before.shelf, (_, _, _) => false)
-      and log.all_changes(before.log, (_, _, _) => false)
-    kept_stock = tx.keeps_rule(
-      "a worker can't change the shelf or the log",
-      roles.keeps_store(tx.role) or same_stock,
-    )
-    proved require kept_stock
-
-    kept_log = tx.keeps_rule("the log is never rewritten", log.all_old_rows(before.log, _ => false))
-    proved require kept_log
-
-    is_signed =
-      log.all_new_values(before.log, entry => opened(entry).author_id, id => id == tx.user_id)
-    tx.guard_rule("the log says who made each entry", is_signed)
+    // A new field won't compile until it's listed here, as a reminder to give it a rule.
+    State { names: _, jobs: _, cards: _, shelf: _, log: _, time_zone: _ } = after
+    allowance_rules(before, after, edit tx)
+    counter_rules(before, after, edit tx)
+    supervisor_rules(before, after, edit tx)
+    log_rules(before, after, edit tx)
   }
 
   // This runs after every change too, and a release also runs it on the rows that it starts with.
@@ -122,11 +113,4 @@ pub State is saved_state.Stored {
     )
     checks.guard_rule("the shelf is what the log adds up to", adds_up)
   }
-}
-
-// The rules have to look inside every row, whoever owns it.
-fn opened<T>(row: Private<T>) -> read T {
-  from row
-
-  row.read(private_rows.read_as(row.owner)) else never
 }

@@ -1,5 +1,6 @@
 // These tests break each rule in `State.rules` on purpose. The mutations never do, so nothing else
 // would notice if a rule were weakened or removed.
+import ./pieces { date, drawn }
 
 const today = Date { year: 2027, month: 3, day: 1 }
 const fitter = Job { name: "Fitter", allowance: Allowance { shirts: 2, trousers: 3, boots: 0 } }
@@ -11,11 +12,17 @@ table role_of(user_id: Str) -> Role {
   else  => :worker
 }
 
+// Each of them is a fitter, and has drawn one of their two shirts.
 fn sample_state() -> State {
   var sample = State {}
   sample.names.insert("ann", "Ann")
   sample.jobs.insert("fitter", fitter)
   deliver(edit sample, "first", "sam")
+  for id in ["ann", "sam", "sue"] {
+    card = Card { terms: Terms { job_id: "fitter" }, pieces: [drawn(:shirts, date("2026-03-02"))] }
+    sample.cards.insert(id, Private(id, card))
+  }
+
   sample
 }
 
@@ -33,6 +40,60 @@ fn is_allowed(user_id: Str, make_edit: fn(edit State)) -> Bool {
   make_edit(edit after)
   saved_state.run_rules(before, after, edit tx)
   tx.broken_rule is none
+}
+
+fn may_edit_card(user_id: Str, worker_id: Str, make_edit: fn(edit Card)) -> Bool {
+  is_allowed(user_id, db => {
+    var card = card_in(db.cards.get(worker_id))
+    make_edit(edit card)
+    db.cards.put(worker_id, Private(worker_id, card))
+  })
+}
+
+test "no issue takes a worker over their allowance" {
+  shirt = drawn(:shirts, today)
+  expect may_edit_card("sam", "ann", card => card.pieces.push(shirt))
+  expect not may_edit_card("sue", "ann", card => card.pieces.extend([shirt, shirt]))
+  expect not may_edit_card("sue", "ann", card => card.pieces.push(drawn(:boots, today)))
+}
+
+test "a piece keeps its date, even through an exchange" {
+  replacement = drawn(:shirts, today).issued
+  expect may_edit_card("sam", "ann", card => card.pieces[0].exchanges.push(replacement))
+  expect not may_edit_card("sue", "ann", card => { card.pieces[0].drawn_on = today })
+  expect not may_edit_card("sue", "ann", card => { card.pieces[0].garment = :trousers })
+  expect not may_edit_card("sue", "ann", card => card.pieces.clear())
+  expect not is_allowed("sue", db => db.cards.remove("ann"))
+
+  shirt = drawn(:shirts, today)
+  expect not cards.keeps_dates([pieces.Piece { ..shirt, is_undone: true }], [shirt])
+}
+
+test "an issue is dated today, or earlier by a supervisor" {
+  (earlier, later) = (drawn(:shirts, date("2027-02-28")), drawn(:shirts, date("2027-03-02")))
+  expect may_edit_card("sue", "ann", card => card.pieces.push(earlier))
+  expect not may_edit_card("sam", "ann", card => card.pieces.push(earlier))
+  expect not may_edit_card("sue", "ann", card => card.pieces.push(later))
+}
+
+test "only the store hands out pieces, and never to oneself" {
+  (id, shirt) = (each("ann", "sam", "sue"), drawn(:shirts, today))
+  expect may_edit_card("sam", "sue", card => card.pieces.push(shirt))
+  expect not may_edit_card(id, id, card => card.pieces.push(shirt))
+  expect not may_edit_card(id, id, card => card.pieces[0].exchanges.push(shirt.issued))
+  expect not may_edit_card(id, id, card => { card.pieces[0].is_undone = true })
+}
+
+test "a worker changes only their own card" {
+  large = drawn(:shirts, today, "L").issued
+  expect may_edit_card("ann", "ann", card => { card.stated_sizes[:shirts] = large })
+  expect not may_edit_card("ann", "sam", card => { card.stated_sizes[:shirts] = large })
+}
+
+test "only a supervisor sets a worker's allowance" {
+  generous = Terms { own_allowance: Allowance { shirts: 9, trousers: 9, boots: 9 } }
+  expect may_edit_card("sue", "ann", card => { card.terms = generous })
+  expect not may_edit_card(each("ann", "sam"), "ann", card => { card.terms = generous })
 }
 
 test "only a supervisor changes a name" {
