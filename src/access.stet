@@ -2,7 +2,10 @@
 // themselves.
 import calls
 import server/backend { Tx, User }
-import ./roles
+import server/private_rows { Private }
+import ./cards { Card }
+import ./roles { Role }
+import ./state { State }
 
 // Whoever is calling. Only this module can make one, so an export can't ask as someone else.
 pub check Caller { pub readonly id: Text, pub readonly rank: Int }
@@ -15,12 +18,53 @@ pub fn author(tx: Tx) -> Caller { Caller { id: tx.user_id, rank: tx.role } }
 pub fn Caller.keeps_store(self) -> Bool { roles.keeps_store(@rank) }
 pub fn Caller.supervises(self) -> Bool { roles.supervises(@rank) }
 
+const only_for_the_store = "That's only for a storekeeper or a supervisor."
+
 pub fn Caller.check_keeps_store(self) {
-  if not @keeps_store() {
-    fail calls.forbidden("That's only for a storekeeper or a supervisor.")
-  }
+  if not @keeps_store() { fail calls.forbidden(only_for_the_store) }
 }
 
 pub fn Caller.check_supervises(self) {
   if not @supervises() { fail calls.forbidden("That's only for a supervisor.") }
+}
+
+// ## Private rows
+
+// This is the only way that an export can look inside a card or an entry of the log.
+pub fn open<T>(caller: Caller, row: Private<T>) -> read T? {
+  from row
+
+  claim (result is not none) == (row.owner == caller.id or caller.rank >= Role.storekeeper.rank())
+
+  if not caller.may_see(row.owner) { return none }
+  row.read(private_rows.read_as(row.owner))
+}
+
+fn Caller.may_see(self, worker_id: Str) -> Bool { worker_id == @id or @keeps_store() }
+
+// A worker who asks for another's card is told the same as if there were no such person.
+pub fn card(db: State, caller: Caller, worker_id: Str) -> Card {
+  if not caller.may_see(worker_id) or not db.names.has(worker_id) { fail no_such_record() }
+  row = db.cards.get(worker_id) else return Card {}
+  open(caller, row) else fail no_such_record()
+}
+
+fn no_such_record() -> calls.CallError {
+  calls.not_found("There's no record here that you can see.")
+}
+
+// Says why the caller may not hand out or correct this worker's pieces, or gives none if they may.
+// A record asks this too, so the page offers only what the server would allow.
+pub fn Caller.refusal_to_serve(self, worker_id: Str) -> Str? {
+  if not @keeps_store() { return only_for_the_store }
+  if worker_id == @id {
+    return "You can't serve yourself. Ask another storekeeper or a supervisor."
+  }
+
+  none
+}
+
+pub fn card_to_serve(db: State, caller: Caller, worker_id: Str) -> Card {
+  if caller.refusal_to_serve(worker_id) is some(reason) { fail calls.forbidden(reason) }
+  card(db, caller, worker_id)
 }

@@ -9,10 +9,14 @@ import ./roles { Role }
 // Returns someone whom the supervisor has invited, and their account's id.
 pub fn invited(name: Str, role: Role = :worker) -> (TestClient, Text) {
   (admin, since) = (signed_in("admin"), checkpoint())
-  admin.send(Server.people.invite(name, "{name}@example.com", role))
-  anonymous().send(Server.reset.set_password(mailed_code(name, since), "a-password"))
-  (signed_in(name), id_of(admin, name))
+  login = login_of(name)
+  admin.send(Server.people.invite(name, "{login}@example.com", role))
+  anonymous().send(Server.reset.set_password(mailed_code(login, since), "a-password"))
+  (signed_in(login), id_of(admin, login))
 }
+
+// Ann Lee's address begins with ann.lee.
+pub fn login_of(name: Str) -> Text { name.lower_ascii().replace(" ", ".") }
 
 fn id_of(staff: TestClient, name: Str) -> Text {
   everyone = staff.send(Server.people.list())

@@ -2,73 +2,93 @@
 // there's a `proved require`, `stet prove` also shows that no mutation ever breaks it.
 part of state
 
-fn allowance_rules(before: State, after: State, edit tx: saved_state.Tx) {
-  is_within = after.cards.all_changes(before.cards, (_, was, now) => {
-    card = card_in(now)
-    cards.stays_within(card_in(was).pieces, card.pieces, after.allowance_on(card.terms))
-  })
+pub State is saved_state.Stored {
+  keeps_members = true
+  keeps_jobs = true
+  staff_role = Role.supervisor.rank()  // Only a supervisor can call an export that takes `Staff`.
 
-  kept_allowance = tx.keeps_rule("no issue takes a worker over their allowance", is_within)
-  proved require kept_allowance
+  // This runs after every change, whichever mutation made it. If a rule is broken, nothing is
+  // saved.
+  fn rules(before: State, after: State, edit tx: saved_state.Tx) {
+    // A new field won't compile until it's listed here, as a reminder to give it a rule.
+    State { names, log, jobs: _, cards: _, shelf: _, time_zone: _ } = after
+    (keeps_store, supervises) = (roles.keeps_store(tx.role), roles.supervises(tx.role))
 
-  has_same_dates = after.cards.all_changes(before.cards, (_, was, now) => {
-    cards.keeps_dates(card_in(was).pieces, card_in(now).pieces)
-  })
+    is_within = after.cards.all_changes(before.cards, (_, was, now) => {
+      card = card_in(now)
+      cards.stays_within(card_in(was).pieces, card.pieces, after.allowance_on(card.terms))
+    })
 
-  kept_dates = tx.keeps_rule("a piece keeps its date, even through an exchange", has_same_dates)
-  proved require kept_dates
+    kept_allowance = tx.keeps_rule("no issue takes a worker over their allowance", is_within)
+    proved require kept_allowance
 
-  (today, may_backdate) = (after.today(tx.now), roles.supervises(tx.role))
-  is_dated_truly = after.cards.all_changes(before.cards, (_, was, now) => {
-    cards.is_dated_truly(card_in(was).pieces, card_in(now).pieces, today, may_backdate)
-  })
+    has_same_dates = after.cards.all_changes(before.cards, (_, was, now) => {
+      cards.keeps_dates(card_in(was).pieces, card_in(now).pieces)
+    })
 
-  kept_today = tx.keeps_rule("an issue is dated today, or earlier by a supervisor", is_dated_truly)
-  proved require kept_today
+    kept_dates = tx.keeps_rule("a piece keeps its date, even through an exchange", has_same_dates)
+    proved require kept_dates
+
+    today = after.today(tx.now)
+    is_true_date = after.cards.all_changes(before.cards, (_, was, now) => {
+      cards.is_dated_truly(card_in(was).pieces, card_in(now).pieces, today, supervises)
+    })
+
+    kept_today = tx.keeps_rule("an issue is dated today, or earlier by a supervisor", is_true_date)
+    proved require kept_today
+
+    is_by_another = after.cards.all_changes(before.cards, (worker_id, was, now) => {
+      (keeps_store and worker_id != tx.user_id) or card_in(now).pieces == card_in(was).pieces
+    })
+
+    kept_apart = tx.keeps_rule("only the store issues, and never to oneself", is_by_another)
+    proved require kept_apart
+
+    is_own_card = changes_only_card(before, after, tx.user_id)
+    kept_to_own = tx.keeps_rule("a worker changes only their own card", keeps_store or is_own_card)
+    proved require kept_to_own
+
+    is_as_set = has_same_allowances(before, after)
+    kept_as_set = tx.keeps_rule("only a supervisor sets allowances", supervises or is_as_set)
+    proved require kept_as_set
+
+    kept_log = tx.keeps_rule("the log is never rewritten", log.all_old_rows(before.log, _ => false))
+    proved require kept_log
+
+    is_signed = log.all_new_values(before.log, row => opened(row).author_id, id => id == tx.user_id)
+    tx.guard_rule("the log says who made each entry", is_signed)
+
+    is_joining = names.all_changes(before.names, (id, was, _) => id == tx.user_id and was is none)
+    tx.guard_rule("only a supervisor changes a name", supervises or is_joining)
+  }
+
+  // This runs after every change too, and a release also runs it on the rows that it starts with.
+  fn invariants(before: State, after: State, edit checks: saved_state.Checks) {
+    adds_up = after.log.totals_match(
+      before.log,
+      key: entry => opened(entry).movement.shelf_key(),
+      amount: entry => opened(entry).movement.change,
+      totals: after.shelf,
+      totals_before: before.shelf,
+      total: count => count,
+    )
+    checks.guard_rule("the shelf is what the log adds up to", adds_up)
+  }
 }
 
-fn counter_rules(before: State, after: State, edit tx: saved_state.Tx) {
-  keeps_store = roles.keeps_store(tx.role)
-
-  is_by_another = after.cards.all_changes(before.cards, (worker_id, was, now) => {
-    (keeps_store and worker_id != tx.user_id) or card_in(now).pieces == card_in(was).pieces
-  })
-
-  kept_apart = tx.keeps_rule("only the store hands out pieces, and never to oneself", is_by_another)
-  proved require kept_apart
-
-  is_own_card = after.cards.all_changes(before.cards, (worker_id, _, _) => worker_id == tx.user_id)
+fn changes_only_card(before: State, after: State, worker_id: Str) -> Bool {
+  after.cards.all_changes(before.cards, (id, _, _) => id == worker_id)
     and after.shelf.all_changes(before.shelf, (_, _, _) => false)
     and after.log.all_changes(before.log, (_, _, _) => false)
-  kept_to_own = tx.keeps_rule("a worker changes only their own card", keeps_store or is_own_card)
-  proved require kept_to_own
 }
 
-fn supervisor_rules(before: State, after: State, edit tx: saved_state.Tx) {
-  supervises = roles.supervises(tx.role)
-
-  is_as_set = after.time_zone == before.time_zone
+// The time zone counts too, since it decides when a piece comes free.
+fn has_same_allowances(before: State, after: State) -> Bool {
+  after.time_zone == before.time_zone
     and after.jobs.all_changes(before.jobs, (_, _, _) => false)
-    and after.cards.all_changes(
-      before.cards,
-      (_, was, now) => card_in(now).terms == card_in(was).terms,
-    )
-  kept_as_set = tx.keeps_rule("only a supervisor sets allowances", supervises or is_as_set)
-  proved require kept_as_set
-
-  is_joining =
-    after.names.all_changes(before.names, (id, was, _) => id == tx.user_id and was is none)
-  tx.guard_rule("only a supervisor changes a name", supervises or is_joining)
-}
-
-fn log_rules(before: State, after: State, edit tx: saved_state.Tx) {
-  is_only_added_to = after.log.all_old_rows(before.log, _ => false)
-  kept_log = tx.keeps_rule("the log is never rewritten", is_only_added_to)
-  proved require kept_log
-
-  is_signed =
-    after.log.all_new_values(before.log, row => opened(row).author_id, id => id == tx.user_id)
-  tx.guard_rule("the log says who made each entry", is_signed)
+    and after.cards.all_changes(before.cards, (_, was, now) => {
+      card_in(now).terms == card_in(was).terms
+    })
 }
 
 fn card_in(row: Private<Card>?) -> Card {

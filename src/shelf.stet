@@ -1,5 +1,6 @@
 // What's on the shelf, size by size, and the deliveries and counts that change it.
 import calls { Seen }
+import time
 import server/backend { Tx, User }
 import server/private_rows { Private }
 import ../share/garments { Garment, SizeName }
@@ -61,11 +62,24 @@ export mutation receive(
     fail calls.invalid("Enter how many came, for at least one size.")
   }
 
+  spec earlier = db.log
   for line in lines {
-    change = line.quantity else 0
-    if change == 0 { continue }
+    invariant every key: (time.Date, Text) {
+      earlier.row(key) is none or identical(db.log.row(key), earlier.row(key))
+    }
+
+    quantity = line.quantity else 0
+    if quantity == 0 { continue }
     check_carried(db, garment, line.size)
-    delivery = Movement { kind: :delivery, garment, size: line.size, change, note }
+    delivery = Movement {
+      kind: :delivery,
+      garment,
+      size: line.size,
+      quantity,
+      change: quantity,
+      note,
+    }
+
     record(edit db, edit tx, state.the_store, delivery)
   }
 }
@@ -82,7 +96,8 @@ export mutation count(
   Stock { garment, size, .. } = seen.value
   expected = on_shelf(db, garment, size)
   seen.check_unchanged(Stock { garment, size, on_shelf: expected })
-  correction = Movement { kind: :count, garment, size, change: counted - expected, note }
+  change = counted - expected
+  correction = Movement { kind: :count, garment, size, quantity: counted, change, note }
   record(edit db, edit tx, state.the_store, correction)
 }
 

@@ -23,14 +23,16 @@ pub type Note = Text where it.char_count() <= 200, "Keep the note to 200 charact
 
 pub data Job { name: JobName, allowance: Allowance }
 
-pub type MovementKind = delivery | count
+pub type MovementKind = issue | delivery | count
 
-// Something that happened in the store. `change` is what it added to the shelf.
+// Something that happened in the store.
 pub data Movement {
   kind: MovementKind,
   garment: Garment,
   size: SizeName,
-  change: Int,
+  quantity: Int,           // how many were issued, delivered, counted and so on
+  change: Int,             // what that added to the shelf
+  drawn_on: Date? = none,  // the date of the pieces, if they're a worker's
   note: Note = "",
 }
 
@@ -59,6 +61,10 @@ pub type State {
 
 pub State is store.Tables
 
+pub fn State.save_card(edit self, worker_id: Str, take card: Card) {
+  @cards.put(worker_id, Private(worker_id, card))
+}
+
 // Someone who has neither a job nor an allowance of their own can draw nothing.
 pub fn State.allowance_on(self, terms: Terms) -> Allowance {
   if terms.own_allowance is some(own) { return own }
@@ -83,34 +89,4 @@ pub const store_options: saved_state.Options = saved_state.Options {
     names: :confirmed_emails,
     top_role: Role.supervisor.rank(),  // so that a supervisor who leaves can be removed by another
   },
-}
-
-pub State is saved_state.Stored {
-  keeps_members = true
-  keeps_jobs = true
-  staff_role = Role.supervisor.rank()  // Only a supervisor can call an export that takes `Staff`.
-
-  // This runs after every change, whichever mutation made it. If a rule is broken, nothing is
-  // saved.
-  fn rules(before: State, after: State, edit tx: saved_state.Tx) {
-    // A new field won't compile until it's listed here, as a reminder to give it a rule.
-    State { names: _, jobs: _, cards: _, shelf: _, log: _, time_zone: _ } = after
-    allowance_rules(before, after, edit tx)
-    counter_rules(before, after, edit tx)
-    supervisor_rules(before, after, edit tx)
-    log_rules(before, after, edit tx)
-  }
-
-  // This runs after every change too, and a release also runs it on the rows that it starts with.
-  fn invariants(before: State, after: State, edit checks: saved_state.Checks) {
-    adds_up = after.log.totals_match(
-      before.log,
-      key: entry => opened(entry).movement.shelf_key(),
-      amount: entry => opened(entry).movement.change,
-      totals: after.shelf,
-      totals_before: before.shelf,
-      total: count => count,
-    )
-    checks.guard_rule("the shelf is what the log adds up to", adds_up)
-  }
 }

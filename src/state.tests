@@ -28,7 +28,7 @@ fn sample_state() -> State {
 
 // Puts five shirts on the shelf, and in the log.
 fn deliver(edit db: State, id: Str, author_id: Str) {
-  movement = Movement { kind: :delivery, garment: :shirts, size: "M", change: 5 }
+  movement = Movement { kind: :delivery, garment: :shirts, size: "M", quantity: 5, change: 5 }
   db.log.put((today, id), Private(the_store, Entry { movement, author_id }))
   db.shelf.put(("shirts", "M"), 5 * db.log.size())
 }

@@ -10,6 +10,7 @@ pub view DeliveryDialog(garment: Garment, stock: List<Stock>, on.close) {
   var sizes = stock.map(it => it.size)
 
   <TitledDialog title="How many {garment.many} came?" on.close={on.close()}>
+    // allow(unchecked-edit): A delivery only adds to what's there.
     <form
       on.submit={
         await Server.shelf.receive(garment, form)
@@ -48,6 +49,7 @@ pub view SizesDialog(garment: Garment, is_first: Bool, on.close) {
   var chosen = if is_first { suggestions(garment) } else { [] }
 
   <TitledDialog title="New sizes of {garment.name}" on.close={on.close()}>
+    // allow(unchecked-edit): These sizes are added, and replace none.
     <form
       on.submit={
         await Server.shelf.add_sizes(garment, form)

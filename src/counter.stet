@@ -1,0 +1,68 @@
+// What a storekeeper records at the counter.
+import calls
+import time { Date }
+import server/backend { Tx }
+import ../share/garments { Garment, SizeName }
+import ./access
+import ./account
+import ./cards { Card }
+import ./pieces { Fitting, Piece }
+import ./shelf
+import ./state { Movement, State }
+
+pub type PieceCount = Int where 1 <= it <= 99, "Enter a number from 1 to 99."
+
+export mutation issue(
+  edit db: State,
+  edit tx: Tx,
+  worker_id: Text,
+  garment: Garment,
+  size: SizeName,
+  quantity: PieceCount,
+) {
+  var card = access.card_to_serve(db, access.author(tx), worker_id)
+  check_still_here(db, tx, worker_id)
+  today = db.today(tx.now)
+  check_allowance(db, worker_id, card, garment, quantity, today)
+
+  piece = Piece { garment, drawn_on: today, issued: Fitting { size, at: tx.now } }
+  card.pieces.extend(List.filled(quantity, piece))
+  db.save_card(worker_id, card)
+  movement = Movement { kind: :issue, garment, size, quantity, change: -quantity, drawn_on: today }
+  shelf.record(edit db, edit tx, worker_id, movement)
+}
+
+fn check_still_here(db: State, tx: Tx, worker_id: Str) {
+  if tx.members.get(worker_id)?.disabled == true {
+    fail calls.invalid("{account.name_of(db, worker_id)} has left, and can't be given anything.")
+  }
+}
+
+fn check_allowance(
+  db: State,
+  worker_id: Str,
+  card: Card,
+  garment: Garment,
+  quantity: PieceCount,
+  today: Date,
+) {
+  // The rules would all hold if every issue were refused, so this says exactly when one fits.
+  claim succeeds
+    == (pieces.used(card.pieces, garment, today) + quantity
+      <= db.allowance_on(card.terms).limit(garment))
+
+  limit = db.allowance_on(card.terms).limit(garment)
+  left = pieces.left(card.pieces, garment, limit, today)
+  if quantity <= left { return }
+
+  name = account.name_of(db, worker_id)
+  if left > 0 {
+    fail calls.invalid("{name} can draw only {garment.counted(left)} today.")
+  }
+
+  day = pieces.next_free(card.pieces, garment, limit, today)
+    else fail calls.invalid("{name} has no allowance for {garment.name}.")
+  fail calls.invalid("{name} can't draw more {garment.name} until {in_words(day)}.")
+}
+
+fn in_words(day: Date) -> Text { "{time.month_names[day.month - 1]} {day.day}, {day.year}" }
