@@ -42,3 +42,4 @@ fieldset[name=code] { display: contents }
 .garment-boots { --garment: light-dark(#a15c12, #eeab5c) }
 .garment-icon { flex: none; width: 1.4em; height: 1.4em; fill: color-mix(in srgb, var(--garment) 18%, transparent); stroke: var(--garment); stroke-width: 1.5; stroke-linejoin: round; stroke-linecap: round }
 .with-icon { display: flex; align-items: center; gap: .5em; margin: 0 }
+.standings { display: grid; grid-template-columns: repeat(auto-fit, minmax(min(16rem, 100%), 1fr)); gap: 1rem }

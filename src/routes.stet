@@ -6,6 +6,7 @@ import ./account_mail
 import ./counter
 import ./jobs
 import ./people
+import ./records
 import ./reset
 import ./shelf
 import ./state { database }
@@ -23,6 +24,7 @@ pub fn add(edit router: backend.Router) {
   counter.add_routes(edit router)
   jobs.add_routes(edit router)
   people.add_routes(edit router)
+  records.add_routes(edit router)
   reset.add_routes(edit router)
   shelf.add_routes(edit router)
   workers.add_routes(edit router)

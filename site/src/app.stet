@@ -6,6 +6,7 @@ import ../../src/account
 import ./layout { Doorway, Shell }
 import ./account_screen
 import ./allowances_screen
+import ./my_workwear_screen
 import ./people_screen
 import ./reset_screens
 import ./shelf_screen
@@ -19,7 +20,7 @@ view Home() at "/" in Shell {
   live me = await Server.account.me()
 
   task go_on {
-    router.replace(if @me.supervises { "/allowances" } else { "/account" })
+    router.replace(if @me.supervises { "/allowances" } else { "/my-workwear" })
   }
 }
 

@@ -51,6 +51,7 @@ pub view Shell(children: view()) in Layout {
           <NavLink section="allowances"><Icon name={icons.hard_hat}/>"Allowances"</NavLink>
           <NavLink section="people"><Icon name={icons.users}/>"People"</NavLink>
         }
+        <NavLink section="my-workwear"><Icon name={icons.shirt}/>"My workwear"</NavLink>
       </nav>
       <div class="row whoami">
         <a href="/account" aria-label="Your account">

@@ -1,0 +1,106 @@
+// One worker's record, as they and the store see it.
+import time { Date }
+import server/backend { Now, Tx, User }
+import ../share/garments { Garment, SizeName }
+import ./access
+import ./account
+import ./cards { Card }
+import ./pieces { Fitting, Piece }
+import ./shelf
+import ./state { State }
+
+// Where a worker stands today with one garment.
+pub data Standing {
+  key garment: Garment,
+  limit: Int,
+  used: Int,
+  left: Int,
+  next_free: Date?,
+  freed_then: Int,
+  size: SizeName?,
+  sizes: List<SizeName>,  // those that the store carries
+  is_out_of_stock: Bool,  // in their size
+}
+
+pub data ShownPiece {
+  worker_id: Text,
+  key place: Int,
+  garment: Garment,
+  size: SizeName,
+  drawn_on: Date,
+  free_on: Date,
+  exchanges: Int,
+  handed_out_at: Moment,
+}
+
+pub data Record {
+  worker_id: Text,
+  name: Text,
+  today: Date,
+  standings: List<Standing>,
+  pieces: List<ShownPiece>,  // oldest first
+}
+
+export query mine(user: User, db: State, now: Now) -> Record {
+  record_of(db, access.viewer(user), user.id, now)
+}
+
+fn record_of(db: State, viewer: access.Caller, worker_id: Str, now: Moment) -> Record {
+  (card, today) = (access.card(db, viewer, worker_id), db.today(now))
+  var held = List<ShownPiece>()
+  for place, piece in card.pieces {
+    if not piece.is_undone { held.push(shown(worker_id, place, piece)) }
+  }
+
+  Record {
+    worker_id,
+    name: account.name_of(db, worker_id),
+    today,
+    standings: Garment.all.map(garment => standing(db, card, garment, today)),
+    pieces: held.sorted_by(piece => piece.drawn_on),
+  }
+}
+
+fn standing(db: State, card: Card, garment: Garment, today: Date) -> Standing {
+  limit = db.allowance_on(card.terms).limit(garment)
+  left = pieces.left(card.pieces, garment, limit, today)
+  next_free = pieces.next_free(card.pieces, garment, limit, today)
+  (size, stock) = (card.size_of(garment), shelf.stock_of(db, garment))
+  Standing {
+    garment,
+    limit,
+    used: pieces.used(card.pieces, garment, today),
+    left,
+    next_free,
+    freed_then: pieces.left(card.pieces, garment, limit, next_free else today) - left,
+    size,
+    sizes: stock.map(it => it.size),
+    is_out_of_stock: size is not none and not stock.any(it => it.size == size and it.on_shelf > 0),
+  }
+}
+
+pub fn shown(worker_id: Str, place: Int, piece: Piece) -> ShownPiece {
+  ShownPiece {
+    worker_id,
+    place,
+    garment: piece.garment,
+    size: piece.latest().size,
+    drawn_on: piece.drawn_on,
+    free_on: pieces.anniversary(piece.drawn_on),
+    exchanges: piece.exchanges.size,
+    handed_out_at: piece.latest().at,
+  }
+}
+
+export mutation set_size(
+  edit db: State,
+  edit tx: Tx,
+  worker_id: Text,
+  garment: Garment,
+  size: SizeName,
+) {
+  var card = access.card(db, access.author(tx), worker_id)
+  shelf.check_carried(db, garment, size)
+  card.stated_sizes[garment] = Fitting { size, at: tx.now }
+  db.save_card(worker_id, card)
+}

@@ -1,0 +1,70 @@
+import calls { Edit }
+import test_tabs { css, open_tab }
+import server/scenarios { becomes_true }
+import ../share/garments { Allowance }
+import ./account { join_by_form }
+import ./depot { Depot, go_to, open_depot }
+import ./jobs { Job, fitter }
+import ./main { play }
+
+test "a worker sees what they can draw today, and when more comes free" with scenarios, test_tabs {
+  play(() => {
+    Depot { sam, ann, .. } = open_depot()
+    sam.issue(ann, :boots, "9")
+    go_to("2027-04-10")
+    sam.issue(ann, :shirts, "M", 2)
+    go_to("2027-09-01")
+    sam.issue(ann, :shirts, "L")
+    sam.issue(ann, :trousers, "32")
+    go_to("2028-03-01")
+
+    tab = ann.client().open_tab("/")
+    expect tab.is_visible("Today you can draw 1 pair of trousers and 1 pair of boots.")
+    expect tab.texts(css(".left"))
+      == ["0 of 3 to draw today", "1 of 2 to draw today", "1 of 1 to draw today"]
+    expect tab.count(css(".slot")) == 6 and tab.count(css(".slot.is-used")) == 4
+    expect tab.texts(css(".next")) == [
+      "2 more on Apr 10, 2028, in 1 month",
+      "1 more on Sep 1, 2028, in 6 months",
+      "The whole allowance is free",
+    ]
+    expect tab.texts(css(".standing .warning")) == ["Size 9 is out of stock"]
+    expect tab.texts(css(".counting .what"))[1..] == [
+      "shirt, size M Drawn Apr 10, 2027",
+      "shirt, size L Drawn Sep 1, 2027",
+      "pair of trousers, size 32 Drawn Sep 1, 2027",
+    ]
+    expect tab.texts(css(".counting .when"))[0] == "Comes free Apr 10, 2028 40 days to go"
+    expect tab.attribute(css(".piece.garment-trousers .year div"), "style") == "width: 49%;"
+    tab.click("Past their anniversary (1)")
+    expect tab.texts(css(".older .when")) == ["Came free Mar 1, 2028"]
+  })
+}
+
+test "an open screen follows an issue, and a cut in the allowance" with scenarios, test_tabs {
+  play(() => {
+    Depot { sue, sam, ann, fitter_id } = open_depot()
+    tab = ann.client().open_tab("/")
+    sam.issue(ann, :shirts, "M", 2)
+    expect becomes_true(5s, () => tab.is_visible("1 of 3 to draw today"))
+
+    cut = Job { ..fitter, allowance: Allowance { shirts: 1, trousers: 0, boots: 0 } }
+    _ = sue.client().send(Server.jobs.update(fitter_id, Edit.of(fitter, cut)))
+    expect becomes_true(5s, () => tab.is_visible("You've drawn all of your allowance for now."))
+    expect tab.is_visible("2 drawn, before the allowance was cut.")
+    expect tab.texts(css(".next"))[..2]
+      == ["1 more on Mar 1, 2028, in 1 year", "Not part of the allowance"]
+  })
+}
+
+test "a newcomer has no allowance, but can say what size they take" with scenarios, test_tabs {
+  play(() => {
+    (_, tab) = (open_depot(), open_tab("/"))
+    join_by_form(tab, "bo")
+    expect tab.is_visible("You have no allowance yet. Ask your supervisor to set one.")
+    expect tab.texts(css("nav a")) == ["My workwear"]
+    tab.type("Usual size of shirts", "L")
+    tab.reload()
+    expect tab.value("Usual size of shirts") == "L"
+  })
+}
