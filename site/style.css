@@ -43,3 +43,7 @@ fieldset[name=code] { display: contents }
 .garment-icon { flex: none; width: 1.4em; height: 1.4em; fill: color-mix(in srgb, var(--garment) 18%, transparent); stroke: var(--garment); stroke-width: 1.5; stroke-linejoin: round; stroke-linecap: round }
 .with-icon { display: flex; align-items: center; gap: .5em; margin: 0 }
 .standings { display: grid; grid-template-columns: repeat(auto-fit, minmax(min(16rem, 100%), 1fr)); gap: 1rem }
+
+/* People */
+.person { display: inline-flex; align-items: center; gap: .625rem; vertical-align: middle; font-weight: 500 }
+.portrait { width: 3.25rem; height: 3.25rem; font-size: 1.2rem }

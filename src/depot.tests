@@ -1,5 +1,6 @@
 // The people and the stock that most scenes start with. A scene begins on March 1, 2027.
 import calls { Edit }
+import test_tabs { BrowserTab, css }
 import time
 import server/scenarios { TestClient, checkpoint, move_clock }
 import ../share/garments { Garment, SizeName }
@@ -57,4 +58,11 @@ pub fn Employee.issue(
 pub fn go_to(day: Str) {
   today = time.date(Moment.from_ms(checkpoint().at))
   move_clock(24h * time.days_between(today, date(day)))
+}
+
+// Reads back the table with this label, as a line for each row.
+pub fn rows_of(tab: BrowserTab, label: Str) -> List<Text> {
+  width = tab.count(css("table[aria-label='{label}'] thead th"))
+  cells = tab.texts(css("table[aria-label='{label}'] tbody td"))
+  cells.chunks(width).map(row => row.filter(cell => not cell.is_empty()).join(" | "))
 }

@@ -25,6 +25,11 @@ pub fn add_first_supervisor() {
   )
 }
 
+pub fn has_left(id: Str) -> Bool { database.members().get(id)?.disabled == true }
+
+// The ids of everyone who can be issued to, including those who have only been invited.
+pub fn still_here(db: State) -> List<Text> { db.names.all().keys().filter(id => not has_left(id)) }
+
 pub data Person {
   key id: Text,
   name: Text,

@@ -37,6 +37,7 @@ pub data Record {
   worker_id: Text,
   name: Text,
   today: Date,
+  year_from_today: Date,
   standings: List<Standing>,
   pieces: List<ShownPiece>,  // oldest first
 }
@@ -45,7 +46,7 @@ export query mine(user: User, db: State, now: Now) -> Record {
   record_of(db, access.viewer(user), user.id, now)
 }
 
-fn record_of(db: State, viewer: access.Caller, worker_id: Str, now: Moment) -> Record {
+pub fn record_of(db: State, viewer: access.Caller, worker_id: Str, now: Moment) -> Record {
   (card, today) = (access.card(db, viewer, worker_id), db.today(now))
   var held = List<ShownPiece>()
   for place, piece in card.pieces {
@@ -56,6 +57,7 @@ fn record_of(db: State, viewer: access.Caller, worker_id: Str, now: Moment) -> R
     worker_id,
     name: account.name_of(db, worker_id),
     today,
+    year_from_today: pieces.anniversary(today),
     standings: Garment.all.map(garment => standing(db, card, garment, today)),
     pieces: held.sorted_by(piece => piece.drawn_on),
   }

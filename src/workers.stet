@@ -1,15 +1,93 @@
 // The people who draw from the store, and the allowance that each of them has.
 import calls { Edit }
-import server/backend { Tx }
-import ../share/garments { Allowance }
+import fields
+import time { Date }
+import server/backend { Now, Tx, User }
+import ../share/garments { Allowance, Garment }
 import ./access
+import ./account
 import ./cards
 import ./jobs
-import ./state { State }
+import ./people
+import ./pieces
+import ./records { Record }
+import ./state { database, State }
 
 pub data Terms { job_id: Text?, own_allowance: Allowance? = none }
 
-pub fn shown(terms: cards.Terms) -> Terms {
+pub data WorkerRow {
+  key id: Text,
+  name: Text,
+  job: Text?,
+  allowance: Allowance,
+  left: Allowance,
+  next_free: Date?,
+}
+
+pub WorkerRow is fields.Fields
+
+pub data Worker {
+  record: Record,
+  job: Text?,
+  terms: Terms,
+  refusal: Text?,  // why the viewer can't hand them anything
+  may_set_terms: Bool,
+}
+
+// A query that takes `db` can't read the accounts, which say who has left.
+export query list(user: User, now: Now) -> List<WorkerRow> {
+  db = database.state()
+  (viewer, today) = (access.viewer(user), db.today(now))
+  viewer.check_keeps_store()
+  people.still_here(db).map(id => row_of(db, id, access.card(db, viewer, id), today))
+}
+
+fn row_of(db: State, id: Str, card: cards.Card, today: Date) -> WorkerRow {
+  allowance = db.allowance_on(card.terms)
+  left = Allowance {
+    shirts: pieces.left(card.pieces, :shirts, allowance.shirts, today),
+    trousers: pieces.left(card.pieces, :trousers, allowance.trousers, today),
+    boots: pieces.left(card.pieces, :boots, allowance.boots, today),
+  }
+
+  next_free = Garment.all
+    .filter_map(it => pieces.next_free(card.pieces, it, allowance.limit(it), today))
+    .min()
+  WorkerRow {
+    id,
+    name: account.name_of(db, id),
+    job: described(db, card.terms),
+    allowance,
+    left,
+    next_free,
+  }
+}
+
+export query one(user: User, now: Now, worker_id: Text) -> Worker {
+  (viewer, db) = (access.viewer(user), database.state())
+  viewer.check_keeps_store()
+  card = access.card(db, viewer, worker_id)
+  Worker {
+    record: records.record_of(db, viewer, worker_id, now),
+    job: described(db, card.terms),
+    terms: shown(card.terms),
+    refusal: if people.has_left(worker_id) {
+      "They have left, and can't be given anything."
+    } else {
+      viewer.refusal_to_serve(worker_id)
+    },
+    may_set_terms: viewer.supervises(),
+  }
+}
+
+// It's none for someone who hasn't been given an allowance.
+fn described(db: State, terms: cards.Terms) -> Text? {
+  job = db.jobs.get(terms.job_id else "")
+  if terms.own_allowance is none { return job?.name }
+  if job is some(found) { "{found.name} (own allowance)" } else { "Own allowance" }
+}
+
+fn shown(terms: cards.Terms) -> Terms {
   Terms { job_id: terms.job_id, own_allowance: terms.own_allowance }
 }
 

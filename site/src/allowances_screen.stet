@@ -95,5 +95,9 @@ view JobEditor(listed: ListedJob, on.close) {
 
 view JobFields(edit job: Draft<Job>) {
   <Field label="Name of the job" value={edit @job.name} required autocomplete="off"/>
-  <AllowanceFields allowance={edit @job.allowance}/>
+  <AllowanceFields
+    shirts={edit @job.allowance.shirts}
+    trousers={edit @job.allowance.trousers}
+    boots={edit @job.allowance.boots}
+  />
 }

@@ -6,11 +6,13 @@ import ../../src/account
 import ./layout { Doorway, Shell }
 import ./account_screen
 import ./allowances_screen
+import ./counter_screen
 import ./my_workwear_screen
 import ./people_screen
 import ./reset_screens
 import ./shelf_screen
 import ./sign_in { SignInForm }
+import ./worker_screen
 
 // The page's settings, which an ordinary app leaves as they are.
 const config = site.Config {}
@@ -20,7 +22,7 @@ view Home() at "/" in Shell {
   live me = await Server.account.me()
 
   task go_on {
-    router.replace(if @me.supervises { "/allowances" } else { "/my-workwear" })
+    router.replace(if @me.keeps_store { "/counter" } else { "/my-workwear" })
   }
 }
 

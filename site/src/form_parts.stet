@@ -1,7 +1,7 @@
 // What the forms share.
 import editing { Draft }
 import widgets/dialog
-import ../../share/garments { Allowance }
+import ../../share/garments { Limit }
 
 // An input and its label. If what's typed is refused, Stet puts the reason after the label, inside
 // the div.
@@ -21,10 +21,14 @@ pub view FormButtons(accept: Str, on.cancel) {
   </footer>
 }
 
-pub view AllowanceFields(edit allowance: Draft<Allowance>) {
+pub view AllowanceFields(
+  edit shirts: Draft<Limit>,
+  edit trousers: Draft<Limit>,
+  edit boots: Draft<Limit>,
+) {
   <div class="field-row">
-    <Field label="Shirts a year" inputmode="numeric" value={edit @allowance.shirts} required/>
-    <Field label="Trousers a year" inputmode="numeric" value={edit @allowance.trousers} required/>
-    <Field label="Boots a year" inputmode="numeric" value={edit @allowance.boots} required/>
+    <Field label="Shirts a year" inputmode="numeric" value={edit @shirts} required/>
+    <Field label="Trousers a year" inputmode="numeric" value={edit @trousers} required/>
+    <Field label="Boots a year" inputmode="numeric" value={edit @boots} required/>
   </div>
 }

@@ -45,6 +45,7 @@ pub view Shell(children: view()) in Layout {
       <a class="brand" href="/"><Icon name={icons.shirt}/>"Workwear"</a>
       <nav>
         if @me.keeps_store {
+          <NavLink section="counter"><Icon name={icons.store}/>"Counter"</NavLink>
           <NavLink section="shelf"><Icon name={icons.boxes}/>"Shelf"</NavLink>
         }
         if @me.supervises {

@@ -7,7 +7,7 @@
 .year { height: .375rem; margin-top: .375rem; border-radius: 1rem; overflow: hidden; background: color-mix(in srgb, var(--garment) 15%, transparent) }
 .year div { height: 100%; background: var(--garment) }
 .buttons { display: flex; justify-content: end; gap: .25rem }
-.buttons:not(:has(*)) { display: none }
+.buttons:empty { display: none }
 
 @media (width < 60rem) {
   .list { grid-template-columns: auto minmax(0, 1fr) auto }

@@ -8,4 +8,4 @@
 .slot :global(svg) { fill: color-mix(in srgb, var(--garment) 40%, transparent); stroke-width: 1.2 }
 .slot.is-used :global(svg) { fill: none; stroke: var(--muted-foreground); stroke-width: .8; stroke-dasharray: 1.5 1.8 }
 .buttons { display: grid; margin-top: auto; padding-top: .25rem }
-.buttons:not(:has(*)) { display: none }
+.buttons:empty { display: none }

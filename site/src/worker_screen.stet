@@ -1,0 +1,58 @@
+// One worker's record, as the store sees it, with the buttons that add to it.
+import avatar { Avatar }
+import icons { Icon }
+import ../../share/garments { Garment }
+import ../../src/shelf
+import ../../src/workers
+import ./issue_dialog { IssueDialog }
+import ./layout { Shell }
+import ./piece_list { PieceList }
+import ./standing_card { StandingCard }
+import ./terms_dialog { TermsDialog }
+
+view WorkerScreen(id: Text) at "/counter/{id}" in Shell {
+  live worker = await Server.workers.one(id)
+  live stock = await Server.shelf.list()
+  live record = @worker.record
+  var issuing: Garment? = none
+  var is_setting_terms = false
+
+  <title>{@record.name}</title>
+  <header>
+    <Avatar name={@record.name} class="portrait"/>
+    <hgroup>
+      <h1>{@record.name}</h1>
+      <p>{@worker.job else "No allowance yet"}</p>
+    </hgroup>
+    if @worker.may_set_terms {
+      <button on.click={@is_setting_terms = true}>
+        <Icon name={icons.hard_hat}/>"Set allowance"
+      </button>
+    }
+  </header>
+  if @worker.refusal is some(reason) { <p class="alert warning">{reason}</p> }
+
+  <div class="standings">
+    for standing in @record.standings {
+      <StandingCard record={@record} standing={standing}>
+        if @worker.refusal is none {
+          <button
+            class="primary"
+            disabled={standing.left == 0}
+            on.click={@issuing = standing.garment}
+          >
+            "Issue {standing.garment.name}"
+          </button>
+        }
+      </StandingCard>
+    }
+  </div>
+  <PieceList record={@record}/>
+
+  for standing in @record.standings if standing.garment == @issuing {
+    <IssueDialog record={@record} standing={standing} stock={@stock} on.close={@issuing = none}/>
+  }
+  if @is_setting_terms {
+    <TermsDialog worker={@worker} on.close={@is_setting_terms = false}/>
+  }
+}
