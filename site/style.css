@@ -8,6 +8,7 @@
 /* The frame */
 .shell > header { background: var(--denim) }
 .brand svg, .wordmark svg { color: var(--hi-vis) }
+.shell > header nav a:is(:hover, [aria-current]) { background: #ffffff1a }
 .shell > header nav a[aria-current] svg { color: var(--hi-vis) }
 .whoami { flex-wrap: nowrap; justify-content: space-between }
 .whoami a { display: flex; align-items: center; gap: .6rem; min-width: 0; color: inherit; text-decoration: none; line-height: 1.25 }

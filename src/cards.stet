@@ -24,6 +24,19 @@ pub fn Card.size_of(self, garment: Garment) -> SizeName? {
   fittings.last()?.size
 }
 
+pub fn Card.exchange(edit self, place: Int, replacement: Fitting) {
+  require 0 <= place < @pieces.size
+
+  // An exchange costs the worker nothing, today or on any other day.
+  claim every garment: Garment {
+    every day: Date {
+      used(@pieces, garment, day) == used(old @pieces, garment, day)
+    }
+  }
+
+  @pieces[place].exchanges.push(replacement)
+}
+
 // ## What `State.rules` asks of each change to a card's pieces
 
 // An undone piece can't be brought back either, since that would be an issue that nobody checked.

@@ -1,5 +1,5 @@
 // What a storekeeper records at the counter.
-import calls
+import calls { Seen }
 import time { Date }
 import server/backend { Tx }
 import ../share/garments { Garment, SizeName }
@@ -7,8 +7,9 @@ import ./access
 import ./account
 import ./cards { Card }
 import ./pieces { Fitting, Piece }
+import ./records { ShownPiece }
 import ./shelf
-import ./state { Movement, State }
+import ./state { Movement, MovementKind, Note, State }
 
 pub type PieceCount = Int where 1 <= it <= 99, "Enter a number from 1 to 99."
 
@@ -28,8 +29,50 @@ export mutation issue(
   piece = Piece { garment, drawn_on: today, issued: Fitting { size, at: tx.now } }
   card.pieces.extend(List.filled(quantity, piece))
   db.save_card(worker_id, card)
-  movement = Movement { kind: :issue, garment, size, quantity, change: -quantity, drawn_on: today }
+  movement = movement_of(:issue, piece, change: -quantity, quantity: quantity)
   shelf.record(edit db, edit tx, worker_id, movement)
+}
+
+// The damaged piece is thrown away, so nothing goes back on the shelf.
+export mutation exchange(
+  edit db: State,
+  edit tx: Tx,
+  seen: Seen<ShownPiece>,
+  size: SizeName,
+  note: Note,
+) {
+  worker_id = seen.value.worker_id
+  var card = access.card_to_serve(db, access.author(tx), worker_id)
+  check_still_here(db, tx, worker_id)
+  place = place_of(card, seen)
+
+  card.exchange(place, Fitting { size, at: tx.now })
+  db.save_card(worker_id, card)
+  movement = movement_of(:exchange, card.pieces[place], change: -1, note: note)
+  shelf.record(edit db, edit tx, worker_id, movement)
+}
+
+// Finds the piece that the storekeeper was looking at. If someone else has exchanged it since, this
+// fails, so that one damaged garment doesn't get two replacements.
+fn place_of(card: Card, seen: Seen<ShownPiece>) -> Int {
+  ShownPiece { worker_id, place, .. } = seen.value
+  if card.pieces.get(place) is some(piece) and not piece.is_undone {
+    seen.check_unchanged(records.shown(worker_id, place, piece))
+    return place
+  }
+
+  fail calls.not_found("That piece is no longer on their record.")
+}
+
+fn movement_of(
+  kind: MovementKind,
+  piece: Piece,
+  change: Int,
+  quantity: Int = 1,
+  note: Note = "",
+) -> Movement {
+  Piece { garment, drawn_on, .. } = piece
+  Movement { kind, garment, size: piece.latest().size, quantity, change, drawn_on, note }
 }
 
 fn check_still_here(db: State, tx: Tx, worker_id: Str) {

@@ -1,3 +1,4 @@
+import test_tabs { css }
 import server/scenarios
 import ./depot { Depot, go_to, hire, open_depot }
 import ./main { play }
@@ -61,5 +62,66 @@ test "nothing is issued to someone who has no job, or has left" with scenarios {
       and e.message == "Bo has no allowance for shirts."
     sue.client().send(Server.people.set_disabled(ann.id, true))
     expect sam.issue(ann, :shirts, "M") fails e and e.message.starts_with("Ann has left")
+  })
+}
+
+// ## Exchanges
+
+test "with no allowance left, a torn shirt is exchanged and keeps its date"
+    with scenarios, test_tabs {
+  play(() => {
+    Depot { sam, ann, .. } = open_depot()
+    sam.issue(ann, :shirts, "M")
+    go_to("2027-06-01")
+    sam.issue(ann, :shirts, "M", 2)
+    go_to("2028-02-01")
+
+    tab = sam.client().open_tab("/counter/{ann.id}")
+    tab.click("Exchange the shirt from Mar 1, 2027")
+    tab.click("L 4 in stock")
+    tab.click("Record exchange")
+    expect tab.texts(css(".what"))[0] == "shirt, size L Drawn Mar 1, 2027, 1 exchange since"
+    expect tab.is_visible("0 of 3 to draw today")
+      and tab.is_visible("1 more on Mar 1, 2028, in 1 month")
+    expect stock_in(sam.client(), "M").on_shelf == 7 and stock_in(sam.client(), "L").on_shelf == 3
+
+    go_to("2028-03-01")
+    sam.issue(ann, :shirts, "M")
+  })
+}
+
+test "a piece that's past its anniversary is exchanged without using the allowance" with scenarios {
+  play(() => {
+    Depot { sam, ann, .. } = open_depot()
+    sam.issue(ann, :shirts, "M")
+    go_to("2028-06-01")
+    sam.client().send(Server.counter.exchange(ann.oldest_piece(), "M", ""))
+    expect ann.record().standings[0].left == 3
+  })
+}
+
+test "an exchange takes another storekeeper, stock, and a worker who hasn't left" with scenarios {
+  play(() => {
+    Depot { sue, sam, ann, .. } = open_depot()
+    sue.issue(sam, :boots, "9")
+    exchanging = Server.counter.exchange(sam.oldest_piece(), "9", "")
+    expect sam.client().send(exchanging) fails e
+      and e.message.starts_with("You can't serve yourself.")
+    expect ann.client().send(exchanging) fails e and e.kind is :forbidden
+    expect sue.client().send(exchanging) fails e
+      and e.message == "The shelf has no boots in size 9."
+    sue.client().send(Server.people.set_disabled(sam.id, true))
+    expect sue.client().send(exchanging) fails e and e.message.starts_with("Sam has left")
+  })
+}
+
+test "two people can't both record the same exchange" with scenarios {
+  play(() => {
+    Depot { sue, sam, ann, .. } = open_depot()
+    sam.issue(ann, :shirts, "M")
+    exchanging = Server.counter.exchange(ann.oldest_piece(), "M", "")
+    sam.client().send(exchanging)
+    expect sue.client().send(exchanging) fails e and e.code == "changed_elsewhere"
+    expect stock_in(sam.client(), "M").on_shelf == 8
   })
 }

@@ -1,5 +1,5 @@
 // The people and the stock that most scenes start with. A scene begins on March 1, 2027.
-import calls { Edit }
+import calls { Edit, Seen }
 import test_tabs { BrowserTab, css }
 import time
 import server/scenarios { TestClient, checkpoint, move_clock }
@@ -9,6 +9,7 @@ import ./counter { PieceCount }
 import ./jobs { fitter }
 import ./people { invited, login_of }
 import ./pieces { date }
+import ./records { Record, ShownPiece }
 import ./roles { Role }
 import ./shelf { stock }
 import ./workers { Terms }
@@ -53,6 +54,10 @@ pub fn Employee.issue(
 ) {
   @client().send(Server.counter.issue(worker.id, garment, size, quantity))
 }
+
+pub fn Employee.record(self) -> Record { @client().send(Server.records.mine()) }
+
+pub fn Employee.oldest_piece(self) -> Seen<ShownPiece> { Seen.of(@record().pieces[0]) }
 
 // Sets the server's date, and keeps its time of day.
 pub fn go_to(day: Str) {

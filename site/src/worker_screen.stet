@@ -6,6 +6,7 @@ import ../../src/shelf
 import ../../src/workers
 import ./issue_dialog { IssueDialog }
 import ./layout { Shell }
+import ./piece_buttons { ExchangeButton }
 import ./piece_list { PieceList }
 import ./standing_card { StandingCard }
 import ./terms_dialog { TermsDialog }
@@ -47,7 +48,11 @@ view WorkerScreen(id: Text) at "/counter/{id}" in Shell {
       </StandingCard>
     }
   </div>
-  <PieceList record={@record}/>
+  <PieceList record={@record}>
+    view buttons(piece) {
+      if @worker.refusal is none { <ExchangeButton piece={piece} stock={@stock}/> }
+    }
+  </PieceList>
 
   for standing in @record.standings if standing.garment == @issuing {
     <IssueDialog record={@record} standing={standing} stock={@stock} on.close={@issuing = none}/>
