@@ -22,3 +22,13 @@ The allowance:
 The shelf:
 - Nothing is handed out that isn't on the shelf.
 - What's on the shelf is what the log adds up to. The log says who made each entry, and is never rewritten.
+
+## Other rules
+- A worker's allowance is their job's, unless they've been given their own. With neither, they can draw nothing.
+- Cutting an allowance takes nothing back. The worker draws again once they're under the new limit.
+- A worker's usual size is the last that they were given or chose.
+- A worker can see which sizes the store carries, and whether their usual size is out of stock, but no counts.
+- An exchange may be for another size of the same garment. The damaged piece doesn't go back on the shelf.
+- A piece's latest issue or exchange can be undone, which returns the garment to the shelf. A storekeeper has 24 hours to do that, and a supervisor has no limit.
+- Someone who has left can't sign in or be given anything. Their record is kept.
+- Sizes are saved in capitals. One can be removed only while there are none of it on the shelf.

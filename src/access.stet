@@ -4,6 +4,7 @@ import calls
 import server/backend { Tx, User }
 import server/private_rows { Private }
 import ./cards { Card }
+import ./pieces { Piece }
 import ./roles { Role }
 import ./state { State }
 
@@ -67,4 +68,11 @@ pub fn Caller.refusal_to_serve(self, worker_id: Str) -> Str? {
 pub fn card_to_serve(db: State, caller: Caller, worker_id: Str) -> Card {
   if caller.refusal_to_serve(worker_id) is some(reason) { fail calls.forbidden(reason) }
   card(db, caller, worker_id)
+}
+
+// Undoing an issue gives the allowance back, so a storekeeper can only do that to a fresh slip.
+pub fn Caller.refusal_to_undo(self, worker_id: Str, piece: Piece, now: Moment) -> Str? {
+  if @refusal_to_serve(worker_id) is some(reason) { return reason }
+  if @supervises() or now - piece.latest().at < 24h { return none }
+  "Only a supervisor can undo an entry that's over a day old."
 }

@@ -52,6 +52,23 @@ export mutation exchange(
   shelf.record(edit db, edit tx, worker_id, movement)
 }
 
+// Takes back a piece's latest exchange, or else its issue, and returns the garment to the shelf.
+export mutation undo(edit db: State, edit tx: Tx, seen: Seen<ShownPiece>) {
+  (author, worker_id) = (access.author(tx), seen.value.worker_id)
+  var card = access.card_to_serve(db, author, worker_id)
+  place = place_of(card, seen)
+  piece = copy card.pieces[place]
+  if author.refusal_to_undo(worker_id, piece, tx.now) is some(reason) {
+    fail calls.forbidden(reason)
+  }
+
+  was_exchanged = card.pieces[place].exchanges.pop() is not none
+  card.pieces[place].is_undone = not was_exchanged
+  db.save_card(worker_id, card)
+  kind: MovementKind = if was_exchanged { :undone_exchange } else { :undone_issue }
+  shelf.record(edit db, edit tx, worker_id, movement_of(kind, piece, change: 1))
+}
+
 // Finds the piece that the storekeeper was looking at. If someone else has exchanged it since, this
 // fails, so that one damaged garment doesn't get two replacements.
 fn place_of(card: Card, seen: Seen<ShownPiece>) -> Int {

@@ -125,3 +125,53 @@ test "two people can't both record the same exchange" with scenarios {
     expect stock_in(sam.client(), "M").on_shelf == 8
   })
 }
+
+// ## Undoing a mistake
+
+test "an exchange and then an issue are undone, which puts everything back"
+    with scenarios, test_tabs {
+  play(() => {
+    Depot { sam, ann, .. } = open_depot()
+    sam.issue(ann, :shirts, "M")
+    sam.client().send(Server.counter.exchange(ann.oldest_piece(), "L", ""))
+
+    tab = sam.client().open_tab("/counter/{ann.id}")
+    tab.click("Undo the exchange of the shirt from Mar 1, 2027")
+    tab.click("Undo it")
+    expect tab.texts(css(".what")) == ["shirt, size M Drawn Mar 1, 2027"]
+    expect tab.is_visible("2 of 3 to draw today")
+    tab.click("Undo the issue of the shirt from Mar 1, 2027")
+    tab.click("Undo it")
+    expect tab.is_visible("3 of 3 to draw today") and tab.count(css(".what")) == 0
+    expect stock_in(sam.client(), "M").on_shelf == 10 and stock_in(sam.client(), "L").on_shelf == 4
+  })
+}
+
+test "an issue is undone only once, and after a day only by a supervisor"
+    with scenarios, test_tabs {
+  play(() => {
+    Depot { sue, sam, ann, .. } = open_depot()
+    sam.issue(ann, :shirts, "M")
+    seen = ann.oldest_piece()
+    go_to("2027-03-02")
+    expect not sam.client().open_tab("/counter/{ann.id}").is_visible("Undo")
+    expect sam.client().send(Server.counter.undo(seen)) fails e
+      and e.message.starts_with("Only a supervisor")
+    sue.client().send(Server.counter.undo(seen))
+    for call in [Server.counter.undo(seen), Server.counter.exchange(seen, "M", "")] {
+      expect sue.client().send(call) fails e
+        and e.message == "That piece is no longer on their record."
+    }
+  })
+}
+
+test "nobody can undo their own issue to get the allowance back" with scenarios {
+  play(() => {
+    Depot { sue, sam, ann, .. } = open_depot()
+    for worker in [sam, ann] {
+      sue.issue(worker, :shirts, "M")
+      expect worker.client().send(Server.counter.undo(worker.oldest_piece())) fails e
+        and e.kind is :forbidden
+    }
+  })
+}

@@ -32,6 +32,7 @@ pub data Worker {
   terms: Terms,
   refusal: Text?,  // why the viewer can't hand them anything
   may_set_terms: Bool,
+  may_undo: List<Bool>,  // by each piece's place
 }
 
 // A query that takes `db` can't read the accounts, which say who has left.
@@ -77,6 +78,7 @@ export query one(user: User, now: Now, worker_id: Text) -> Worker {
       viewer.refusal_to_serve(worker_id)
     },
     may_set_terms: viewer.supervises(),
+    may_undo: card.pieces.map(piece => viewer.refusal_to_undo(worker_id, piece, now) is none),
   }
 }
 

@@ -2,6 +2,7 @@
 import calls
 import icons { Icon }
 import locale
+import widgets/dialog
 import widgets/toasts
 import ../../src/counter
 import ../../src/records { ShownPiece }
@@ -36,6 +37,33 @@ pub view ExchangeButton(piece: ShownPiece, stock: List<Stock>) {
       </form>
     </TitledDialog>
   }
+}
+
+pub view UndoButton(piece: ShownPiece) {
+  live decision = calls.deciding_on(piece)
+  live entry = if piece.exchanges > 0 { "exchange" } else { "issue" }
+  live label = "Undo the {@entry} of {described(piece)}"
+
+  <button
+    class="ghost"
+    aria-label={@label}
+    on.click={
+      if await dialog.confirm(
+        "{@label}?",
+        detail: effect_of_undoing(piece),
+        accept: "Undo it",
+        is_destructive: true,
+      ) {
+        await Server.counter.undo(@decision.seen)
+      }
+    }
+  >
+    <Icon name={icons.undo_2}/><span class="wide-only">"Undo"</span>
+  </button>
+}
+
+fn effect_of_undoing(piece: ShownPiece) -> Text {
+  "This is for an entry that was made by mistake. One {piece.garment.one} in size {piece.size} goes back on the shelf."
 }
 
 fn described(piece: ShownPiece) -> Text {

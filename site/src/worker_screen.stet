@@ -6,7 +6,7 @@ import ../../src/shelf
 import ../../src/workers
 import ./issue_dialog { IssueDialog }
 import ./layout { Shell }
-import ./piece_buttons { ExchangeButton }
+import ./piece_buttons { ExchangeButton, UndoButton }
 import ./piece_list { PieceList }
 import ./standing_card { StandingCard }
 import ./terms_dialog { TermsDialog }
@@ -50,6 +50,7 @@ view WorkerScreen(id: Text) at "/counter/{id}" in Shell {
   </div>
   <PieceList record={@record}>
     view buttons(piece) {
+      if @worker.may_undo.get(piece.place) == true { <UndoButton piece={piece}/> }
       if @worker.refusal is none { <ExchangeButton piece={piece} stock={@stock}/> }
     }
   </PieceList>
