@@ -73,6 +73,11 @@ pub fn card_to_serve(db: State, caller: Caller, worker_id: Str) -> Card {
 // Undoing an issue gives the allowance back, so a storekeeper can only do that to a fresh slip.
 pub fn Caller.refusal_to_undo(self, worker_id: Str, piece: Piece, now: Moment) -> Str? {
   if @refusal_to_serve(worker_id) is some(reason) { return reason }
-  if @supervises() or now - piece.latest().at < 24h { return none }
+  if @supervises() { return none }
+  if piece.is_from_paper and piece.exchanges.is_empty() {
+    return "Only a supervisor can undo an earlier issue."
+  }
+
+  if now - piece.latest().at < 24h { return none }
   "Only a supervisor can undo an entry that's over a day old."
 }

@@ -33,6 +33,46 @@ export mutation issue(
   shelf.record(edit db, edit tx, worker_id, movement)
 }
 
+// Enters pieces that were drawn before the store used this app. Without it, everyone would start
+// with their whole allowance.
+export mutation copy_from_paper(
+  edit db: State,
+  edit tx: Tx,
+  worker_id: Text,
+  garment: Garment,
+  size: SizeName,
+  quantity: PieceCount,
+  drawn_on: Date,
+) {
+  author = access.author(tx)
+  author.check_supervises()
+  var card = access.card_to_serve(db, author, worker_id)
+  check_still_here(db, tx, worker_id)
+  check_in_last_year(drawn_on, db.today(tx.now))
+  shelf.check_carried(db, garment, size)
+  limit = db.allowance_on(card.terms).limit(garment)
+  if quantity > pieces.left(card.pieces, garment, limit, drawn_on) {
+    fail calls.invalid("That would take them over their allowance of {garment.counted(limit)}.")
+  }
+
+  issued = Fitting { size, at: min(drawn_on.start_of_day(), tx.now) }
+  piece = Piece { garment, drawn_on, issued, is_from_paper: true }
+  card.pieces.extend(List.filled(quantity, piece))
+  db.save_card(worker_id, card)
+  movement = movement_of(:earlier_issue, piece, change: 0, quantity: quantity)
+  shelf.record(edit db, edit tx, worker_id, movement)
+}
+
+fn check_in_last_year(drawn_on: Date, today: Date) {
+  if drawn_on > today {
+    fail calls.invalid("That day hasn't come yet.", field: "drawn_on")
+  }
+
+  if not pieces.is_within_year(drawn_on, today) {
+    fail calls.invalid("Twelve months have passed, so it no longer counts.", field: "drawn_on")
+  }
+}
+
 // The damaged piece is thrown away, so nothing goes back on the shelf.
 export mutation exchange(
   edit db: State,
@@ -62,11 +102,15 @@ export mutation undo(edit db: State, edit tx: Tx, seen: Seen<ShownPiece>) {
     fail calls.forbidden(reason)
   }
 
-  was_exchanged = card.pieces[place].exchanges.pop() is not none
-  card.pieces[place].is_undone = not was_exchanged
+  movement = if card.pieces[place].exchanges.pop() is none {
+    card.pieces[place].is_undone = true
+    movement_of(:undone_issue, piece, change: if piece.is_from_paper { 0 } else { 1 })
+  } else {
+    movement_of(:undone_exchange, piece, change: 1)
+  }
+
   db.save_card(worker_id, card)
-  kind: MovementKind = if was_exchanged { :undone_exchange } else { :undone_issue }
-  shelf.record(edit db, edit tx, worker_id, movement_of(kind, piece, change: 1))
+  shelf.record(edit db, edit tx, worker_id, movement)
 }
 
 // Finds the piece that the storekeeper was looking at. If someone else has exchanged it since, this

@@ -3,6 +3,7 @@ import server/scenarios
 import ./depot { Depot, go_to, hire, open_depot }
 import ./main { play }
 import ./people { invited }
+import ./pieces { date }
 import ./shelf { stock_in }
 
 test "each shirt comes back on its own anniversary, and no sooner" with scenarios {
@@ -173,5 +174,46 @@ test "nobody can undo their own issue to get the allowance back" with scenarios 
       expect worker.client().send(Server.counter.undo(worker.oldest_piece())) fails e
         and e.kind is :forbidden
     }
+  })
+}
+
+// ## Earlier issues
+
+test "an earlier issue counts from its own date, and never touches the shelf"
+    with scenarios, test_tabs {
+  play(() => {
+    Depot { sue, sam, ann, .. } = open_depot()
+    tab = sue.client().open_tab("/counter/{ann.id}")
+    tab.click("Add an earlier issue")
+    tab.type("Garment", "trousers")
+    tab.type("Size", "32")
+    tab.type("Drawn on", "2027-03-02")
+    tab.click("Add to the record")
+    expect tab.is_visible("That day hasn't come yet.")
+    tab.type("Drawn on", "2026-03-01")
+    tab.click("Add to the record")
+    expect tab.is_visible("Twelve months have passed, so it no longer counts.")
+    tab.type("Drawn on", "2026-03-02")
+    tab.click("Add to the record")
+    expect tab.is_visible("1 of 2 to draw today")
+      and tab.is_visible("1 more on Mar 2, 2027, tomorrow")
+    expect stock_in(sam.client(), "32").on_shelf == 6
+
+    undoing = Server.counter.undo(ann.oldest_piece())
+    expect sam.client().send(undoing) fails e
+      and e.message == "Only a supervisor can undo an earlier issue."
+    sue.client().send(undoing)
+    expect stock_in(sam.client(), "32").on_shelf == 6
+  })
+}
+
+test "a storekeeper can't backdate, and backdating doesn't get round the allowance" with scenarios {
+  play(() => {
+    Depot { sue, sam, ann, .. } = open_depot()
+    backdating = Server.counter.copy_from_paper(ann.id, :boots, "9", 1, date("2026-06-01"))
+    expect sam.client().send(backdating) fails e and e.kind is :forbidden
+    sam.issue(ann, :boots, "9")
+    expect sue.client().send(backdating) fails e
+      and e.message == "That would take them over their allowance of 1 pair of boots."
   })
 }

@@ -23,7 +23,14 @@ pub type Note = Text where it.char_count() <= 200, "Keep the note to 200 charact
 
 pub data Job { name: JobName, allowance: Allowance }
 
-pub type MovementKind = issue | exchange | undone_issue | undone_exchange | delivery | count
+pub type MovementKind =
+  | issue
+  | exchange
+  | earlier_issue
+  | undone_issue
+  | undone_exchange
+  | delivery
+  | count
 
 // Something that happened in the store.
 pub data Movement {

@@ -31,6 +31,7 @@ pub data Worker {
   job: Text?,
   terms: Terms,
   refusal: Text?,  // why the viewer can't hand them anything
+  may_backdate: Bool,
   may_set_terms: Bool,
   may_undo: List<Bool>,  // by each piece's place
 }
@@ -68,15 +69,18 @@ export query one(user: User, now: Now, worker_id: Text) -> Worker {
   (viewer, db) = (access.viewer(user), database.state())
   viewer.check_keeps_store()
   card = access.card(db, viewer, worker_id)
+  refusal: Text? = if people.has_left(worker_id) {
+    "They have left, and can't be given anything."
+  } else {
+    viewer.refusal_to_serve(worker_id)
+  }
+
   Worker {
     record: records.record_of(db, viewer, worker_id, now),
     job: described(db, card.terms),
     terms: shown(card.terms),
-    refusal: if people.has_left(worker_id) {
-      "They have left, and can't be given anything."
-    } else {
-      viewer.refusal_to_serve(worker_id)
-    },
+    may_backdate: viewer.supervises() and refusal is none,
+    refusal,
     may_set_terms: viewer.supervises(),
     may_undo: card.pieces.map(piece => viewer.refusal_to_undo(worker_id, piece, now) is none),
   }

@@ -6,6 +6,7 @@ import ../../src/shelf
 import ../../src/workers
 import ./issue_dialog { IssueDialog }
 import ./layout { Shell }
+import ./paper_dialog { PaperDialog }
 import ./piece_buttons { ExchangeButton, UndoButton }
 import ./piece_list { PieceList }
 import ./standing_card { StandingCard }
@@ -16,6 +17,7 @@ view WorkerScreen(id: Text) at "/counter/{id}" in Shell {
   live stock = await Server.shelf.list()
   live record = @worker.record
   var issuing: Garment? = none
+  var is_copying = false
   var is_setting_terms = false
 
   <title>{@record.name}</title>
@@ -25,6 +27,11 @@ view WorkerScreen(id: Text) at "/counter/{id}" in Shell {
       <h1>{@record.name}</h1>
       <p>{@worker.job else "No allowance yet"}</p>
     </hgroup>
+    if @worker.may_backdate {
+      <button class="ghost" on.click={@is_copying = true}>
+        <Icon name={icons.calendar_plus}/>"Add an earlier issue"
+      </button>
+    }
     if @worker.may_set_terms {
       <button on.click={@is_setting_terms = true}>
         <Icon name={icons.hard_hat}/>"Set allowance"
@@ -57,6 +64,9 @@ view WorkerScreen(id: Text) at "/counter/{id}" in Shell {
 
   for standing in @record.standings if standing.garment == @issuing {
     <IssueDialog record={@record} standing={standing} stock={@stock} on.close={@issuing = none}/>
+  }
+  if @is_copying {
+    <PaperDialog record={@record} on.close={@is_copying = false}/>
   }
   if @is_setting_terms {
     <TermsDialog worker={@worker} on.close={@is_setting_terms = false}/>
