@@ -5,6 +5,7 @@ import ./account
 import ./account_mail
 import ./counter
 import ./jobs
+import ./log
 import ./people
 import ./records
 import ./reset
@@ -23,6 +24,7 @@ pub fn add(edit router: backend.Router) {
   account.add_routes(edit router)
   counter.add_routes(edit router)
   jobs.add_routes(edit router)
+  log.add_routes(edit router)
   people.add_routes(edit router)
   records.add_routes(edit router)
   reset.add_routes(edit router)

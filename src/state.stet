@@ -50,6 +50,12 @@ pub data Entry { movement: Movement, author_id: Text }
 // The owner of the log's entries that aren't about any worker.
 pub const the_store = "store"
 
+pub data LogIndexes { owner: store.Index<Text> }
+
+pub LogIndexes is store.Indexes<(Date, Text), Private<Entry>> {
+  fn add_keys(edit self, _key: (Date, Text), row: Private<Entry>) { @owner.add(row.owner) }
+}
+
 pub type State {
   pub names: store.Table<Text, UserName> = store.Table(),  // by account id
   pub jobs: store.Table<Text, Job> = store.Table(),        // by id
@@ -61,7 +67,7 @@ pub type State {
   pub shelf: store.Table<(Text, Text), Size> = store.Table(),
 
   // By day and then by id, which is the order that they were made in.
-  pub log: store.Table<(Date, Text), Private<Entry>> = store.Table(),
+  pub log: store.Table<(Date, Text), Private<Entry>, store.InMemory, LogIndexes> = store.Table(),
 
   pub time_zone: Text = "UTC",
 }

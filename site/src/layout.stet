@@ -47,6 +47,7 @@ pub view Shell(children: view()) in Layout {
         if @me.keeps_store {
           <NavLink section="counter"><Icon name={icons.store}/>"Counter"</NavLink>
           <NavLink section="shelf"><Icon name={icons.boxes}/>"Shelf"</NavLink>
+          <NavLink section="log"><Icon name={icons.scroll_text}/>"Log"</NavLink>
         }
         if @me.supervises {
           <NavLink section="allowances"><Icon name={icons.hard_hat}/>"Allowances"</NavLink>

@@ -2,6 +2,7 @@
 import locale
 import ../../src/records { Standing }
 import ./layout { Shell }
+import ./log_screen { History }
 import ./piece_list { PieceList }
 import ./standing_card { StandingCard }
 
@@ -19,6 +20,7 @@ view MyWorkwearScreen() at "/my-workwear" in Shell {
     for standing in @record.standings { <StandingCard record={@record} standing={standing}/> }
   </div>
   <PieceList record={@record}/>
+  <History worker_id={@record.worker_id}/>
 }
 
 fn summary(standings: [Standing]) -> Text {

@@ -6,6 +6,7 @@ import ../../src/shelf
 import ../../src/workers
 import ./issue_dialog { IssueDialog }
 import ./layout { Shell }
+import ./log_screen { History }
 import ./paper_dialog { PaperDialog }
 import ./piece_buttons { ExchangeButton, UndoButton }
 import ./piece_list { PieceList }
@@ -61,6 +62,7 @@ view WorkerScreen(id: Text) at "/counter/{id}" in Shell {
       if @worker.refusal is none { <ExchangeButton piece={piece} stock={@stock}/> }
     }
   </PieceList>
+  <History worker_id={id}/>
 
   for standing in @record.standings if standing.garment == @issuing {
     <IssueDialog record={@record} standing={standing} stock={@stock} on.close={@issuing = none}/>
