@@ -28,7 +28,9 @@ test "a worker can't tell what another's email address is" with scenarios {
 }
 
 const only_for_staff = "/_calls/shelf/* /_calls/counter/* /_calls/workers/* /_calls/log/month"
-const only_for_supervisors = "/_calls/people/* /_calls/jobs/* /_calls/workers/set_terms"
+
+const only_for_supervisors =
+  "/_calls/people/* /_calls/jobs/* /_calls/forecast/* /_calls/workers/set_terms"
 
 // This is called for each of two workers, on one server.
 fn set_up_users(name: Str) -> Customer {

@@ -4,6 +4,7 @@ import server/http
 import ./account
 import ./account_mail
 import ./counter
+import ./forecast
 import ./jobs
 import ./log
 import ./people
@@ -23,6 +24,7 @@ pub fn config() -> http.Config {
 pub fn add(edit router: backend.Router) {
   account.add_routes(edit router)
   counter.add_routes(edit router)
+  forecast.add_routes(edit router)
   jobs.add_routes(edit router)
   log.add_routes(edit router)
   people.add_routes(edit router)

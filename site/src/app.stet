@@ -7,6 +7,7 @@ import ./layout { Doorway, Shell }
 import ./account_screen
 import ./allowances_screen
 import ./counter_screen
+import ./forecast_screen
 import ./log_screen
 import ./my_workwear_screen
 import ./people_screen

@@ -50,6 +50,7 @@ pub view Shell(children: view()) in Layout {
           <NavLink section="log"><Icon name={icons.scroll_text}/>"Log"</NavLink>
         }
         if @me.supervises {
+          <NavLink section="next-month"><Icon name={icons.calendar_clock}/>"Next month"</NavLink>
           <NavLink section="allowances"><Icon name={icons.hard_hat}/>"Allowances"</NavLink>
           <NavLink section="people"><Icon name={icons.users}/>"People"</NavLink>
         }

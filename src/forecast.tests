@@ -1,0 +1,65 @@
+import test_tabs { css }
+import server/scenarios
+import ./account { signed_in }
+import ./depot { Depot, go_to, hire, open_depot, rows_of }
+import ./main { play }
+import ./pieces { date }
+import ./records
+import ./shelf { stock }
+
+expect end_of_next_month(date("2027-12-01")) == date("2028-01-31")
+expect end_of_next_month(date("2028-01-31")) == date("2028-02-29")
+
+test "next month's claims are set against the shelf, size by size" with scenarios, test_tabs {
+  play(() => {
+    Depot { sue, sam, ann, fitter_id } = open_depot()
+    (bo, cy, di) = (hire("Bo", fitter_id), hire("Cy", fitter_id), hire("Di", fitter_id))
+
+    // Ann's shirts come free before today, on next month's last day, and a day too late.
+    for day in ["2027-03-01", "2027-04-30", "2027-05-01"] {
+      go_to(day)
+      sam.issue(ann, :shirts, "L")
+    }
+
+    // Bo has only given a size, Cy has two shirts left, Di has left, and Sam's size isn't known.
+    bo.client().send(Server.records.set_size(bo.id, :shirts, "L"))
+    sam.issue(cy, :shirts, "M")
+    sam.issue(di, :shirts, "M")
+    sue.client().send(Server.people.set_disabled(di.id, true))
+    go_to("2028-03-15")
+
+    tab = sue.client().open_tab("/next-month")
+    expect tab.is_visible("Next month: April 2028")
+    expect rows_of(tab, "Shirts") == ["M | 2 | 0 | 2 | 8 | 6 spare", "L | 4 | 1 | 5 | 1 | 4 short"]
+    expect tab.texts(css(".stats dd"))
+      == ["10", "4 short", "3 of unknown size", "8", "8 of unknown size", "4", "4 of unknown size"]
+    for (part, width) in [("covered", 12), ("short", 50), ("spare", 0)] {
+      expect tab.attribute(css(".garment-shirts tr:has(.danger) .{part}"), "style")
+        == "width: {width}%;"
+    }
+
+    tab.click("Download order list")
+    expect tab.downloads()[0].body.utf8() == "\u{feff}Garment,Size,Quantity\r\nShirts,L,4\r\n"
+    tab.click(css(".claimable", text: "5"))
+    expect tab.texts(css(".claimants li")) == ["Ann 2", "Bo 3"]
+  })
+}
+
+test "a size that's no longer carried is short while someone takes it" with scenarios {
+  play(() => {
+    Depot { sue, ann, .. } = open_depot()
+    stock(sue.client(), :boots, "5", 0)
+    ann.client().send(Server.records.set_size(ann.id, :boots, "5"))
+    sue.client().send(Server.shelf.remove_size(:boots, "5"))
+    boots = sue.client().send(Server.forecast.next_month()).outlooks[2]
+    expect boots.sizes.map(row => "{row.size}: {row.short}") == ["5: 1", "9: 0"]
+  })
+}
+
+test "a new store has nothing to order" with scenarios, test_tabs {
+  play(() => {
+    tab = signed_in("admin").open_tab("/next-month")
+    expect tab.texts(css(".stats dd"))[..2] == ["0", "Every size is covered"]
+    expect not tab.is_visible("Download order list")
+  })
+}
