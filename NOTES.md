@@ -32,4 +32,5 @@ The shelf:
 - A piece's latest issue or exchange can be undone, which returns the garment to the shelf. A storekeeper has 24 hours to do that, and a supervisor has no limit.
 - A supervisor can enter an earlier issue, from the last twelve months. It takes nothing off the shelf, and only a supervisor can undo it. It has to fit today's allowance together with all that was drawn in the twelve months before it, and since.
 - Someone who has left can't sign in or be given anything. Their record is kept.
+- Days follow the store's time zone, which is UTC until a supervisor sets it.
 - Sizes are saved in capitals. One can be removed only while there are none of it on the shelf.

@@ -29,8 +29,10 @@ test "a worker can't tell what another's email address is" with scenarios {
 
 const only_for_staff = "/_calls/shelf/* /_calls/counter/* /_calls/workers/* /_calls/log/month"
 
-const only_for_supervisors =
-  "/_calls/people/* /_calls/jobs/* /_calls/forecast/* /_calls/workers/set_terms"
+const only_for_supervisors = """
+  /_calls/people/* /_calls/jobs/* /_calls/forecast/* /_calls/time_zone/*
+  /_calls/workers/set_terms /_calls/counter/copy_from_paper
+  """
 
 // This is called for each of two workers, on one server.
 fn set_up_users(name: Str) -> Customer {

@@ -12,6 +12,7 @@ import ./records
 import ./reset
 import ./shelf
 import ./state { database }
+import ./time_zone
 import ./workers
 
 pub fn config() -> http.Config {
@@ -31,6 +32,7 @@ pub fn add(edit router: backend.Router) {
   records.add_routes(edit router)
   reset.add_routes(edit router)
   shelf.add_routes(edit router)
+  time_zone.add_routes(edit router)
   workers.add_routes(edit router)
   backend.add_sign_out(edit router, database)
   router.background(() => account_mail.send_codes(database))

@@ -3,11 +3,14 @@ import editing { Draft }
 import icons { Icon }
 import extra/data_table
 import ../../src/jobs { Job, ListedJob }
+import ../../src/time_zone
 import ./form_parts { AllowanceFields, Field, FormButtons, TitledDialog }
 import ./layout { Shell }
+import ./time_zone_form { TimeZoneForm }
 
 view AllowancesScreen() at "/allowances" in Shell {
   live listed = await Server.jobs.list()
+  live zone = await Server.time_zone.current()
   live columns = [
     data_table.column("job.name", "Job"),
     data_table.column("job.allowance.shirts", "Shirts"),
@@ -43,6 +46,7 @@ view AllowancesScreen() at "/allowances" in Shell {
     }
   </data_table.Table>
   if @table.page_count > 1 { <data_table.Footer table={@table}/> }
+  <TimeZoneForm current={@zone}/>
 
   if @is_adding { <NewJobDialog on.close={@is_adding = false}/> }
   if @listed.first_where(it => it.id == @edited_id) is some(edited) {

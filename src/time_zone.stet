@@ -1,0 +1,28 @@
+// The store's time zone, which says when its days begin.
+import calls
+import text_search
+import tzdata
+import server/backend { Tx, User }
+import ./access
+import ./state { State }
+
+export query current(user: User, db: State) -> Text {
+  access.viewer(user).check_supervises()
+  db.time_zone
+}
+
+export query matching(user: User, typed: Text) -> List<Text> {
+  access.viewer(user).check_supervises()
+  var found = tzdata.names().filter(name => text_search.contains(name, typed.replace(" ", "_")))
+  found.truncate(50)
+  found
+}
+
+export mutation change(edit db: State, edit tx: Tx, name: Text) {
+  access.author(tx).check_supervises()
+  if tzdata.load(name) is none {
+    fail calls.invalid("There's no such time zone.", field: "name")
+  }
+
+  db.time_zone = name
+}
