@@ -31,6 +31,8 @@ The shelf:
 - An exchange may be for another size of the same garment. The damaged piece doesn't go back on the shelf.
 - A piece's latest issue or exchange can be undone, which returns the garment to the shelf. A storekeeper has 24 hours to do that, and a supervisor has no limit.
 - A supervisor can enter an earlier issue, from the last twelve months. It takes nothing off the shelf, and only a supervisor can undo it. It has to fit today's allowance together with all that was drawn in the twelve months before it, and since.
+- Anyone can create an account, and starts as a worker with no allowance. Only a supervisor can change a name.
+- Someone who has been invited can be served before they accept, and their invitation then can't be withdrawn.
 - Someone who has left can't sign in or be given anything. Their record is kept.
 - Days follow the store's time zone, which is UTC until a supervisor sets it.
 - Sizes are saved in capitals. One can be removed only while there are none of it on the shelf.

@@ -1,6 +1,8 @@
-import test_tabs { open_tab }
+import test_tabs { css }
 import server/scenarios { TestClient, anonymous, checkpoint }
 import ./account { mailed_code, signed_in }
+import ./counter
+import ./depot { Depot, open_depot, rows_of }
 import ./main { play }
 import ./people
 import ./reset
@@ -27,6 +29,7 @@ test "a supervisor invites another, demotes them, and disables them" with scenar
   play(() => {
     (office, since) = (signed_in("admin").open_tab("/account"), checkpoint())
     office.click("People")
+    office.click("Invite someone")
     office.type("Their name", "ann")
     office.type("Their email", "ann@example.com")
     office.type("Their role", "supervisor")
@@ -35,9 +38,12 @@ test "a supervisor invites another, demotes them, and disables them" with scenar
 
     ann = signed_in("ann")
     expect ann.send(Server.people.list()).size == 2
-    office.click("Make ann@example.com worker")
+    office.click("Change ann")
+    office.click("Make a worker")
     expect ann.send(Server.people.list()) fails e and e.kind is :forbidden
-    office.click("Disable ann@example.com")
+    office.click("Change ann")
+    office.click("Mark as left")
+    office.click("They have left")
     expect ann.send(Server.people.list()) fails e and e.kind is :signed_out
   })
 }
@@ -62,5 +68,38 @@ test "a supervisor can disable another, even the first, but not themselves" with
     ann.send(Server.people.set_disabled(id_of(ann, "admin"), true))
     expect first.send(Server.people.list()) fails e and e.kind is :signed_out
     expect ann.send(Server.people.set_disabled(ann_id, true)) fails e and e.kind is :forbidden
+  })
+}
+
+test "someone who is invited to a job can be served at once, and then can't be deleted"
+    with scenarios, test_tabs {
+  play(() => {
+    Depot { sue, sam, fitter_id, .. } = open_depot()
+    office = sue.client().open_tab("/people")
+    for name in ["Bo", "Cy"] {
+      office.click("Invite someone")
+      office.type("Their name", name)
+      office.type("Their email", "{login_of(name)}@example.com")
+      office.type("Their job", fitter_id)
+      office.click("Invite")
+    }
+
+    sam.client().send(Server.counter.issue(id_of(sue.client(), "bo"), :boots, "9", 1))
+    for name in ["Cy", "Bo"] {
+      office.click("Change {name}")
+      office.click("Withdraw the invitation")
+    }
+
+    expect office.has_text(css("body"), "They have a record at the store, so mark them as left")
+    office.click("Change Supervisor")
+    office.click("Rename")
+    office.type("Their name", "Sue")
+    office.click("Save")
+    expect rows_of(office, "People") == [
+      "A Ann | ann@example.com | Worker | Active",
+      "B Bo | bo@example.com | Worker | Invited",
+      "S Sam | sam@example.com | Storekeeper | Active",
+      "S Sue | admin@example.com | Supervisor | Active",
+    ]
   })
 }
