@@ -1,9 +1,11 @@
 import test_tabs { css }
-import server/scenarios
+import server/scenarios { becomes_true }
+import ./account { signed_in }
 import ./depot { Depot, go_to, hire, open_depot, rows_of }
+import ./jobs { fitter }
 import ./main { play }
 import ./people { invited }
-import ./shelf { stock_in }
+import ./shelf { stock, stock_in }
 
 test "the counter lists what each worker can draw, and leaves out those who have left"
     with scenarios, test_tabs {
@@ -72,5 +74,18 @@ test "a supervisor gives a worker a job, and then their own allowance" with scen
     tab.click("Save")
     expect tab.texts(css(".left strong")) == ["6", "0", "2"]
       and tab.is_visible("Fitter (own allowance)")
+  })
+}
+
+test "a new store's supervisor is shown what's left to set up" with scenarios, test_tabs {
+  play(() => {
+    sue = signed_in("admin")
+    tab = sue.open_tab("/")
+    expect tab.count(css(".to-do")) == 3
+    job_id = sue.send(Server.jobs.add(fitter))
+    stock(sue, :shirts, "M", 1)
+    expect becomes_true(5s, () => tab.count(css(".to-do")) == 1)
+    _ = hire("Ann", job_id)
+    expect becomes_true(5s, () => not tab.is_visible("Set up your store"))
   })
 }

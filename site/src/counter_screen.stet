@@ -4,11 +4,14 @@ import locale
 import router
 import extra/data_table
 import ../../share/garments { Garment }
+import ../../src/account
 import ../../src/workers { WorkerRow }
 import ./garment_icon { GarmentIcon }
+import ./getting_started { GettingStarted }
 import ./layout { Shell }
 
 view CounterScreen() at "/counter" in Shell {
+  live me = await Server.account.me()
   live everyone = await Server.workers.list()
   live columns = [
     data_table.column("name", "Worker"),
@@ -31,6 +34,9 @@ view CounterScreen() at "/counter" in Shell {
       <p>"What each worker can draw today. Open a record to issue or exchange."</p>
     </hgroup>
   </header>
+  if @me.supervises {
+    <GettingStarted has_workers={@everyone.any(it => it.job is not none)}/>
+  }
   <data_table.Search
     table={@table}
     label="Find a worker"
