@@ -6,6 +6,7 @@ import ../share/garments { Garment, SizeName }
 import ./access
 import ./account
 import ./cards { Card }
+import ./people
 import ./pieces { Fitting, Piece }
 import ./records { ShownPiece }
 import ./shelf
@@ -137,7 +138,7 @@ fn movement_of(
 }
 
 fn check_still_here(db: State, tx: Tx, worker_id: Str) {
-  if tx.members.get(worker_id)?.disabled == true {
+  if people.has_left(tx.members, worker_id) {
     fail calls.invalid("{account.name_of(db, worker_id)} has left, and can't be given anything.")
   }
 }

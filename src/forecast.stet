@@ -37,7 +37,7 @@ export query next_month(user: User, now: Now) -> Forecast {
   viewer.check_supervises()
   today = db.today(now)
   last_day = end_of_next_month(today)
-  everyone = people.still_here(db).map(id => (id, access.card(db, viewer, id)))
+  everyone = people.still_here(db, database.members()).map(id => (id, access.card(db, viewer, id)))
   outlooks = Garment.all.map(garment => {
     claimants = everyone.map(((id, card)) => claimant(db, id, card, garment, today))
     outlook(db, garment, claimants.filter(it => it.claimable > 0).sorted_by(it => it.name))

@@ -4,19 +4,24 @@ import fields
 import unicode
 import server/backend { Tx, User }
 import ../share/garments { Allowance }
-import ./access
-import ./state { JobName, State }
+import ./access { Caller }
+import ./people
+import ./state { database, JobName, State }
 
 pub data Job { name: JobName, allowance: Allowance }
-pub data ListedJob { key id: Text, job: Job }
+pub data ListedJob { key id: Text, job: Job, people: Int }
 
 pub ListedJob is fields.Fields
 
 fn shown(job: state.Job) -> Job { Job { name: job.name, allowance: job.allowance } }
 
-export query list(user: User, db: State) -> List<ListedJob> {
-  access.viewer(user).check_supervises()
-  listed = db.jobs.all().map(row => ListedJob { id: row.key(), job: shown(row.value()) })
+export query list(user: User) -> List<ListedJob> {
+  (viewer, db) = (access.viewer(user), database.state())
+  viewer.check_supervises()
+  held = job_ids_of(db, viewer, people.still_here(db, database.members()))
+  listed = db.jobs.all()
+    .to_list()
+    .map(((id, job)) => ListedJob { id, job: shown(job), people: held.count(it => it == id) })
   listed.sorted_by(it => unicode.name_key(it.job.name))
 }
 
@@ -32,6 +37,21 @@ export mutation update(edit db: State, edit tx: Tx, id: Text, change: Edit<Job>)
   job = change.over(shown(find(db, id)))
   save(edit db, id, job)
   job
+}
+
+export mutation remove(edit db: State, edit tx: Tx, id: Text) {
+  author = access.author(tx)
+  author.check_supervises()
+  still_here = people.still_here(db, tx.members)
+  if job_ids_of(db, author, still_here).has(id) {
+    fail calls.invalid("Someone still has that job. Give them another first.")
+  }
+
+  db.jobs.remove(id)
+}
+
+fn job_ids_of(db: State, caller: Caller, worker_ids: [Text]) -> List<Text> {
+  worker_ids.filter_map(id => access.card(db, caller, id).terms.job_id)
 }
 
 pub fn find(db: State, id: Str) -> state.Job {

@@ -2,7 +2,9 @@ import test_tabs { css }
 import server/scenarios
 import ../share/garments { Allowance }
 import ./account { signed_in }
+import ./depot { Depot, hire, open_depot, rows_of }
 import ./main { play }
+import ./workers
 
 pub const fitter = Job { name: "Fitter", allowance: Allowance { shirts: 3, trousers: 2, boots: 1 } }
 
@@ -43,5 +45,21 @@ test "an edit from a screen that's out of date doesn't undo another's" with scen
     _ = sue.send(Server.jobs.update(id, Edit.of(fitter, Job { ..fitter, name: "Rigger" })))
     late = Edit.of(fitter, Job { ..fitter, name: "Joiner" })
     expect sue.send(Server.jobs.update(id, late)) fails e and e.code == "changed_elsewhere"
+  })
+}
+
+test "a job can be removed only when everyone who had it has left" with scenarios, test_tabs {
+  play(() => {
+    Depot { sue, fitter_id, .. } = open_depot()
+    office = sue.client()
+    bo = hire("Bo", office.send(Server.jobs.add(Job { ..fitter, name: "Driver" })))
+    office.send(Server.people.set_disabled(bo.id, true))
+
+    tab = office.open_tab("/allowances")
+    tab.click("Remove Driver")
+    tab.click("Remove it")
+    expect rows_of(tab, "Jobs") == ["Fitter | 3 | 2 | 1 | 2"] and tab.is_disabled("Remove Fitter")
+    expect office.send(Server.jobs.remove(fitter_id)) fails e and e.kind is :invalid
+    expect office.send(Server.workers.one(bo.id)).terms.job_id is none
   })
 }

@@ -29,10 +29,12 @@ pub fn add_first_supervisor() {
   )
 }
 
-pub fn has_left(id: Str) -> Bool { database.members().get(id)?.disabled == true }
+pub fn has_left(accounts: members.Members, id: Str) -> Bool { accounts.get(id)?.disabled == true }
 
 // The ids of everyone who can be issued to, including those who have only been invited.
-pub fn still_here(db: State) -> List<Text> { db.names.all().keys().filter(id => not has_left(id)) }
+pub fn still_here(db: State, accounts: members.Members) -> List<Text> {
+  db.names.all().keys().filter(id => not has_left(accounts, id))
+}
 
 pub type Status = active | invited | left
 

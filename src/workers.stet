@@ -41,7 +41,8 @@ export query list(user: User, now: Now) -> List<WorkerRow> {
   db = database.state()
   (viewer, today) = (access.viewer(user), db.today(now))
   viewer.check_keeps_store()
-  people.still_here(db).map(id => row_of(db, id, access.card(db, viewer, id), today))
+  people.still_here(db, database.members())
+    .map(id => row_of(db, id, access.card(db, viewer, id), today))
 }
 
 fn row_of(db: State, id: Str, card: cards.Card, today: Date) -> WorkerRow {
@@ -69,7 +70,7 @@ export query one(user: User, now: Now, worker_id: Text) -> Worker {
   (viewer, db) = (access.viewer(user), database.state())
   viewer.check_keeps_store()
   card = access.card(db, viewer, worker_id)
-  refusal: Text? = if people.has_left(worker_id) {
+  refusal: Text? = if people.has_left(database.members(), worker_id) {
     "They have left, and can't be given anything."
   } else {
     viewer.refusal_to_serve(worker_id)
@@ -78,7 +79,7 @@ export query one(user: User, now: Now, worker_id: Text) -> Worker {
   Worker {
     record: records.record_of(db, viewer, worker_id, now),
     job: described(db, card.terms),
-    terms: shown(card.terms),
+    terms: shown(db, card.terms),
     may_backdate: viewer.supervises() and refusal is none,
     refusal,
     may_set_terms: viewer.supervises(),
@@ -93,8 +94,10 @@ fn described(db: State, terms: cards.Terms) -> Text? {
   if job is some(found) { "{found.name} (own allowance)" } else { "Own allowance" }
 }
 
-fn shown(terms: cards.Terms) -> Terms {
-  Terms { job_id: terms.job_id, own_allowance: terms.own_allowance }
+// The job of someone who has left may have been removed since.
+fn shown(db: State, terms: cards.Terms) -> Terms {
+  job_id = if db.jobs.has(terms.job_id else "") { terms.job_id } else { none }
+  Terms { job_id, own_allowance: terms.own_allowance }
 }
 
 export mutation set_terms(
@@ -106,7 +109,7 @@ export mutation set_terms(
   author = access.author(tx)
   author.check_supervises()
   var card = access.card(db, author, worker_id)
-  terms = change.over(shown(card.terms))
+  terms = change.over(shown(db, card.terms))
   if terms.job_id is some(id) { _ = jobs.find(db, id) }
   card.terms = cards.Terms { job_id: terms.job_id, own_allowance: terms.own_allowance }
   db.save_card(worker_id, card)

@@ -2,6 +2,7 @@
 import editing { Draft }
 import icons { Icon }
 import extra/data_table
+import widgets/dialog
 import ../../src/jobs { Job, ListedJob }
 import ../../src/time_zone
 import ./form_parts { AllowanceFields, Field, FormButtons, TitledDialog }
@@ -16,6 +17,7 @@ view AllowancesScreen() at "/allowances" in Shell {
     data_table.column("job.allowance.shirts", "Shirts"),
     data_table.column("job.allowance.trousers", "Trousers"),
     data_table.column("job.allowance.boots", "Boots"),
+    data_table.column("people", "People"),
     data_table.actions_column("Actions", width: 120),
   ]
   live table = data_table.table(@listed, it => it.id, @columns)
@@ -57,6 +59,23 @@ view AllowancesScreen() at "/allowances" in Shell {
 view JobButtons(listed: ListedJob, on.open) {
   <button class="ghost icon" aria-label="Edit {listed.job.name}" on.click={on.open()}>
     <Icon name={icons.pencil}/>
+  </button>
+  <button
+    class="ghost icon"
+    aria-label="Remove {listed.job.name}"
+    title={if listed.people > 0 { "A job can be removed once nobody has it." }}
+    disabled={listed.people > 0}
+    on.click={
+      if await dialog.confirm(
+        "Remove the job {listed.job.name}?",
+        accept: "Remove it",
+        is_destructive: true,
+      ) {
+        await Server.jobs.remove(listed.id)
+      }
+    }
+  >
+    <Icon name={icons.trash_2}/>
   </button>
 }
 
