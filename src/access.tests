@@ -1,9 +1,19 @@
+import calls { Edit, Seen }
 import server/access_test { Customer }
-import server/scenarios { anonymous }
+import server/scenarios { TestClient, anonymous }
 import server/two_worlds
 import ./account { joined, signed_in }
+import ../share/garments { Garment }
+import ./counter
+import ./depot { Depot, hire, open_depot }
+import ./jobs { Job, fitter }
+import ./log
 import ./main { play }
 import ./people { invited }
+import ./pieces { date }
+import ./records
+import ./shelf { stock }
+import ./workers { Terms }
 
 // This fails if a worker can see or change what's another's, or use what's only for staff. It finds
 // each export by itself.
@@ -27,6 +37,21 @@ test "a worker can't tell what another's email address is" with scenarios {
   })
 }
 
+test "a worker can't tell that another has drawn something" with scenarios {
+  set_time_limit(5m)
+  two_worlds.run(play, worlds => {
+    Depot { sam, ann, fitter_id, .. } = open_depot()
+    (keeper, bo) = (sam.client(), hire("Bo", fitter_id).client())
+    _ = worlds.secretly(owner: ann.client(), outsiders: [copy bo, anonymous()], () => {
+      keeper.post_call(Server.counter.issue(ann.id, :shirts, "M", 2))
+    })
+
+    expect bo.send(Server.log.history(ann.id)) fails e and e.kind is :not_found
+    expect bo.send(Server.records.set_size(ann.id, :shirts, "L")) fails e and e.kind is :not_found
+    expect bo.send(Server.counter.issue(ann.id, :shirts, "M", 2)) fails e and e.kind is :forbidden
+  })
+}
+
 const only_for_staff = "/_calls/shelf/* /_calls/counter/* /_calls/workers/* /_calls/log/month"
 
 const only_for_supervisors = """
@@ -40,6 +65,7 @@ fn set_up_users(name: Str) -> Customer {
   expect signed_out.post("/_calls/sign_out", "").status() == 204
   (keeper, _) = invited("keeper-{name}", :storekeeper)
   (leaver, leaver_id) = invited("left-{name}", :storekeeper)
+  give_record(name, user, admin)
   Customer {
     people: [user],
     staff: [copy admin, copy keeper],  // They may see every worker's data.
@@ -47,4 +73,17 @@ fn set_up_users(name: Str) -> Customer {
     refused: [(signed_out, "/_calls/account/me"), (keeper, only_for_supervisors)],
     leavers: [(leaver, admin.new_call(Server.people.set_disabled(leaver_id, true)))],
   }
+}
+
+// Takes a worker through each kind of entry, so that there's something of theirs to leak.
+fn give_record(name: Str, worker: TestClient, admin: TestClient) {
+  id = worker.send(Server.account.me()).id
+  job_id = admin.send(Server.jobs.add(Job { ..fitter, name: "Job of {name}" }))
+  _ = admin.send(Server.workers.set_terms(id, Edit.of(Terms { job_id: none }, Terms { job_id })))
+  for garment in Garment.all { stock(admin, garment, "M", 20) }
+  worker.send(Server.records.set_size(id, :shirts, "M"))
+  admin.send(Server.counter.copy_from_paper(id, :trousers, "M", 1, date("2027-01-05")))
+  admin.send(Server.counter.issue(id, :shirts, "M", 1))
+  seen = Seen.of(worker.send(Server.records.mine()).pieces[0])
+  admin.send(Server.counter.exchange(seen, "M", "Torn by {name}"))
 }

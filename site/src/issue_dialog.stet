@@ -35,6 +35,9 @@ pub view IssueDialog(record: Record, standing: Standing, stock: List<Stock>, on.
 pub view SizeChoice(stock: List<Stock>, garment: Garment, suggested: SizeName?) {
   live carried = stock.filter(it => it.garment == garment)
 
+  // This is fixed when the form opens, so that a worker who changes their size can't move it.
+  var first_choice = suggested
+
   <fieldset name="size">
     <legend>"Size"</legend>
     if @carried.all(it => it.on_shelf == 0) {
@@ -51,7 +54,7 @@ pub view SizeChoice(stock: List<Stock>, garment: Garment, suggested: SizeName?) 
             type="radio"
             name="size"
             value={bin.size}
-            checked={bin.size == suggested and bin.on_shelf > 0}
+            checked={bin.size == @first_choice and bin.on_shelf > 0}
             disabled={bin.on_shelf == 0}
             required
           />
