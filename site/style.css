@@ -13,6 +13,11 @@
 .whoami { flex-wrap: nowrap; justify-content: space-between }
 .whoami a { display: flex; align-items: center; gap: .6rem; min-width: 0; color: inherit; text-decoration: none; line-height: 1.25 }
 .whoami small { display: block; text-transform: capitalize }
+.dead-end { display: grid; justify-items: center; gap: 1rem; padding: 20vh 1rem 0; text-align: center }
+@media (width < 48rem) {
+  .shell > header nav { background: var(--denim) }
+  .shell > header nav a { font-size: .625rem }
+}
 
 /* Signing in */
 .doorway { display: grid; grid-template-columns: 2fr 3fr; min-height: 100dvh }
@@ -35,6 +40,7 @@ fieldset[name=code] { display: contents }
 
 /* Forms */
 .small-form { max-width: 26rem }
+.small-form input { width: 100% }
 .field-row { display: grid; grid-template-columns: repeat(auto-fit, minmax(6.5rem, 1fr)); gap: .75rem }
 
 /* Each garment has a color, wherever it's shown. */
@@ -47,4 +53,4 @@ fieldset[name=code] { display: contents }
 
 /* People */
 .person { display: inline-flex; align-items: center; gap: .625rem; vertical-align: middle; font-weight: 500 }
-.portrait { width: 3.25rem; height: 3.25rem; font-size: 1.2rem }
+.portrait { margin-inline-end: .375rem; width: 3.25rem; height: 3.25rem; font-size: 1.2rem }

@@ -11,6 +11,7 @@ import ./state { Entry, MovementKind, State }
 pub data Line {
   key id: Text,
   day: Date,
+  kind: MovementKind,
   what: Text,
   garment: Garment,
   pieces: Text,
@@ -51,6 +52,7 @@ fn line_of(db: State, viewer: Caller, key: (Date, Text), row: Private<Entry>) ->
   Line {
     id,
     day,
+    kind: movement.kind,
     what: title_of(movement.kind),
     garment: movement.garment,
     pieces: "{movement.garment.counted(movement.quantity)}, size {movement.size}",

@@ -70,10 +70,10 @@ view Total(outlook: Outlook) {
 view SizeTable(outlook: Outlook) {
   live columns = [
     data_table.column("size", "Size", sortable: false, width: 90),
-    data_table.column("free_today", "Free today"),
-    data_table.column("coming_free", "Coming free"),
-    data_table.column("claimable", "Could be claimed"),
-    data_table.column("on_shelf", "On the shelf"),
+    data_table.column("free_today", "Free today", sortable: false, cell_class: "wide-only"),
+    data_table.column("coming_free", "Coming free", sortable: false, cell_class: "wide-only"),
+    data_table.column("claimable", "Could be claimed", sortable: false),
+    data_table.column("on_shelf", "On the shelf", sortable: false),
     data_table.column("cover", "Cover", width: 300, has_data: false),
   ]
   live table = data_table.table(outlook.sizes, row => row.size, @columns)
@@ -102,7 +102,7 @@ view SizeTable(outlook: Outlook) {
     if not outlook.unsized.is_empty() {
       <details>
         <summary>
-          "{outlook.garment.counted(unsized_count(outlook))} more, for workers whose size isn't known"
+          "Another {outlook.garment.counted(unsized_count(outlook))} could be claimed by workers whose size isn't known"
         </summary>
         <ClaimantList claimants={outlook.unsized}/>
       </details>

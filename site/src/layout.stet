@@ -8,7 +8,7 @@ import ../../src/account
 import ./sign_in { SignInAgain }
 
 // Goes around every screen.
-view Layout(children: view()) {
+pub view Layout(children: view()) {
   <title>"Workwear"</title>
   if Server.session_ended { <SignInAgain/> }
 
@@ -24,7 +24,7 @@ view Layout(children: view()) {
 }
 
 // Goes around the screens that need no account.
-pub view Doorway(children: view()) in Layout {
+pub view Doorway(children: view()) {
   <div class="doorway">
     <aside class="dark">
       <p class="wordmark"><Icon name={icons.shirt}/>"Workwear"</p>
@@ -43,7 +43,7 @@ pub view Shell(children: view()) in Layout {
   <div class="shell side">
     <header class="dark">
       <a class="brand" href="/"><Icon name={icons.shirt}/>"Workwear"</a>
-      <nav>
+      <nav class.wide-only={not @me.keeps_store}>
         if @me.keeps_store {
           <NavLink section="counter"><Icon name={icons.store}/>"Counter"</NavLink>
           <NavLink section="shelf"><Icon name={icons.boxes}/>"Shelf"</NavLink>

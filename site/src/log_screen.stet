@@ -4,6 +4,7 @@ import locale
 import time { YearMonth }
 import extra/data_table
 import ../../src/log { Line }
+import ../../src/state { MovementKind }
 import ./garment_icon { GarmentIcon }
 import ./layout { Shell }
 
@@ -63,7 +64,7 @@ pub view History(worker_id: Text) {
 view LineCell(line: Line, field: Str) {
   match field {
     "day" => "{locale.date(line.day)}"
-    "what" => <span class="badge">{line.what}</span>
+    "what" => <span class="badge {tone_of(line.kind)}">{line.what}</span>
     "pieces" => <Pieces line={line}/>
     "worker" => if line.worker_id is some(id) { <a href="/counter/{id}">{line.worker}</a> }
     "change" => if line.change > 0 {
@@ -75,6 +76,14 @@ view LineCell(line: Line, field: Str) {
     }
     else => "{line.author}"
   }
+}
+
+table tone_of(kind: MovementKind) -> Literal {
+  :issue                            => "primary"
+  :exchange                         => "warning"
+  :delivery                         => "success"
+  :undone_issue or :undone_exchange => "danger"
+  :earlier_issue or :count          => "muted"
 }
 
 view Pieces(line: Line) {

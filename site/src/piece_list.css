@@ -1,6 +1,7 @@
 .list { display: grid; grid-template-columns: auto minmax(0, 2fr) minmax(0, 3fr) auto }
 .piece { display: grid; grid-column: 1 / -1; grid-template-columns: subgrid; align-items: center; gap: .5rem 1rem }
 .piece > :global(svg) { font-size: 1.35rem }
+.what small { white-space: normal }
 .what p { font-weight: 500 }
 .what p::first-letter { text-transform: uppercase }
 .when p { display: flex; flex-wrap: wrap; justify-content: space-between; column-gap: 1rem }
