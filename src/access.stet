@@ -74,9 +74,7 @@ pub fn card_to_serve(db: State, caller: Caller, worker_id: Str) -> Card {
 pub fn Caller.refusal_to_undo(self, worker_id: Str, piece: Piece, now: Moment) -> Str? {
   if @refusal_to_serve(worker_id) is some(reason) { return reason }
   if @supervises() { return none }
-  if piece.is_from_paper and piece.exchanges.is_empty() {
-    return "Only a supervisor can undo an earlier issue."
-  }
+  if not piece.is_from_shelf() { return "Only a supervisor can undo an earlier issue." }
 
   if now - piece.latest().at < 24h { return none }
   "Only a supervisor can undo an entry that's over a day old."

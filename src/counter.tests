@@ -202,7 +202,10 @@ test "an earlier issue counts from its own date, and never touches the shelf"
     undoing = Server.counter.undo(ann.oldest_piece())
     expect sam.client().send(undoing) fails e
       and e.message == "Only a supervisor can undo an earlier issue."
-    sue.client().send(undoing)
+    tab.click("Undo the issue of the pair of trousers from Mar 2, 2026")
+    expect tab.has_text(css("dialog"), "the shelf doesn't change")
+    tab.click("Undo it")
+    expect ann.record().pieces.is_empty()
     expect stock_in(sam.client(), "32").on_shelf == 6
   })
 }

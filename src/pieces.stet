@@ -19,6 +19,8 @@ pub data Piece {
 // The garment that the worker has now.
 pub fn Piece.latest(self) -> Fitting { @exchanges.last() else @issued }
 
+pub fn Piece.is_from_shelf(self) -> Bool { not @is_from_paper or not @exchanges.is_empty() }
+
 // Whether twelve months have yet to pass. That's also so if `drawn_on` is later than `day`, so
 // setting the clock back frees nothing.
 pub fn is_within_year(drawn_on: Date, day: Date) -> Bool {

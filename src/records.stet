@@ -31,6 +31,7 @@ pub data ShownPiece {
   free_on: Date,
   exchanges: Int,
   handed_out_at: Moment,
+  is_from_shelf: Bool,
 }
 
 pub data Record {
@@ -91,6 +92,7 @@ pub fn shown(worker_id: Str, place: Int, piece: Piece) -> ShownPiece {
     free_on: pieces.anniversary(piece.drawn_on),
     exchanges: piece.exchanges.size,
     handed_out_at: piece.latest().at,
+    is_from_shelf: piece.is_from_shelf(),
   }
 }
 

@@ -63,7 +63,13 @@ pub view UndoButton(piece: ShownPiece) {
 }
 
 fn effect_of_undoing(piece: ShownPiece) -> Text {
-  "This is for an entry that was made by mistake. One {piece.garment.one} in size {piece.size} goes back on the shelf."
+  effect: Text = if piece.is_from_shelf {
+    "One {piece.garment.one} in size {piece.size} goes back on the shelf."
+  } else {
+    "It was copied from older records, so the shelf doesn't change."
+  }
+
+  "This is for an entry that was made by mistake. {effect}"
 }
 
 fn described(piece: ShownPiece) -> Text {
