@@ -46,6 +46,7 @@ test "a worker can't tell that another has drawn something" with scenarios {
       keeper.post_call(Server.counter.issue(ann.id, :shirts, "M", 2))
     })
 
+    expect bo.send(Server.log.month(none)) fails e and e.kind is :forbidden
     expect bo.send(Server.log.history(ann.id)) fails e and e.kind is :not_found
     expect bo.send(Server.records.set_size(ann.id, :shirts, "L")) fails e and e.kind is :not_found
     expect bo.send(Server.counter.issue(ann.id, :shirts, "M", 2)) fails e and e.kind is :forbidden
@@ -84,6 +85,7 @@ fn give_record(name: Str, worker: TestClient, admin: TestClient) {
   worker.send(Server.records.set_size(id, :shirts, "M"))
   admin.send(Server.counter.copy_from_paper(id, :trousers, "M", 1, date("2027-01-05")))
   admin.send(Server.counter.issue(id, :shirts, "M", 1))
+  _ = admin.send(Server.log.month(date("2027-03-01").year_month()))
   seen = Seen.of(worker.send(Server.records.mine()).pieces[0])
   admin.send(Server.counter.exchange(seen, "M", "Torn by {name}"))
 }

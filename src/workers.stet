@@ -28,6 +28,7 @@ pub WorkerRow is fields.Fields
 
 pub data Worker {
   record: Record,
+  email: Text,  // which tells apart two people who have the same name
   job: Text?,
   terms: Terms,
   refusal: Text?,  // why the viewer can't hand them anything
@@ -78,6 +79,7 @@ export query one(user: User, now: Now, worker_id: Text) -> Worker {
 
   Worker {
     record: records.record_of(db, viewer, worker_id, now),
+    email: database.members().get(worker_id)?.name else "",
     job: described(db, card.terms),
     terms: shown(db, card.terms),
     may_backdate: viewer.supervises() and refusal is none,

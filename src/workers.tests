@@ -30,7 +30,7 @@ test "a storekeeper finds a worker, asks for too many, and then issues two"
     tab = sam.open_tab("/counter")
     tab.type("Find a worker", "an")
     tab.press_in("Find a worker", "enter")
-    expect not tab.is_visible("Set allowance")
+    expect tab.is_visible("ann@example.com") and not tab.is_visible("Set allowance")
     tab.click("Issue shirts")
     tab.click("L 4 in stock")
     tab.type("How many", "4")

@@ -26,7 +26,7 @@ view WorkerScreen(id: Text) at "/counter/{id}" in Shell {
     <Avatar name={@record.name} class="portrait"/>
     <hgroup>
       <h1>{@record.name}</h1>
-      <p>{@worker.job else "No allowance yet"}</p>
+      <p><span>{@worker.job else "No allowance yet"}</span> " · " <span>{@worker.email}</span></p>
     </hgroup>
     if @worker.may_backdate {
       <button class="ghost" on.click={@is_copying = true}>
