@@ -24,6 +24,17 @@ pub fn Card.size_of(self, garment: Garment) -> SizeName? {
   fittings.last()?.size
 }
 
+pub fn Card.add(edit self, piece: Piece, quantity: Size) {
+  require not piece.is_undone
+  spec was = old @pieces
+  claim keeps_dates(was, @pieces) and @terms == old @terms
+  claim every i in was.size..@pieces.size { identical(@pieces[i], piece) }
+  claim used(@pieces, piece.garment, piece.drawn_on)
+    == used(was, piece.garment, piece.drawn_on) + quantity
+
+  @pieces.extend(List.filled(quantity, piece))
+}
+
 pub fn Card.exchange(edit self, place: Int, replacement: Fitting) {
   require 0 <= place < @pieces.size
 

@@ -28,7 +28,7 @@ export mutation issue(
   check_allowance(db, worker_id, card, garment, quantity, today)
 
   piece = Piece { garment, drawn_on: today, issued: Fitting { size, at: tx.now } }
-  card.pieces.extend(List.filled(quantity, piece))
+  card.add(piece, quantity)
   db.save_card(worker_id, card)
   movement = movement_of(:issue, piece, change: -quantity, quantity: quantity)
   shelf.record(edit db, edit tx, worker_id, movement)
@@ -49,7 +49,8 @@ export mutation copy_from_paper(
   author.check_supervises()
   var card = access.card_to_serve(db, author, worker_id)
   check_still_here(db, tx, worker_id)
-  check_in_last_year(drawn_on, db.today(tx.now))
+  today = db.today(tx.now)
+  check_in_last_year(drawn_on, today)
   shelf.check_carried(db, garment, size)
   limit = db.allowance_on(card.terms).limit(garment)
   if quantity > pieces.left(card.pieces, garment, limit, drawn_on) {
@@ -58,7 +59,13 @@ export mutation copy_from_paper(
 
   issued = Fitting { size, at: min(drawn_on.start_of_day(), tx.now) }
   piece = Piece { garment, drawn_on, issued, is_from_paper: true }
-  card.pieces.extend(List.filled(quantity, piece))
+  spec was = card.pieces
+  card.add(piece, quantity)
+
+  // The proof of `State.rules` needs these two steps here.
+  prove cards.stays_within(was, card.pieces, db.allowance_on(card.terms))
+  prove cards.is_dated_truly(was, card.pieces, today, true)
+
   db.save_card(worker_id, card)
   movement = movement_of(:earlier_issue, piece, change: 0, quantity: quantity)
   shelf.record(edit db, edit tx, worker_id, movement)
