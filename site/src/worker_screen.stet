@@ -23,7 +23,7 @@ view WorkerScreen(id: Text) at "/counter/{id}" in Shell {
 
   <title>{@record.name}</title>
   <header>
-    <Avatar name={@record.name} class="portrait"/>
+    <Avatar name={@record.name} class="portrait wide-only"/>
     <hgroup>
       <h1>{@record.name}</h1>
       <p><span>{@worker.job else "No allowance yet"}</span> " · " <span>{@worker.email}</span></p>
