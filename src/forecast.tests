@@ -38,6 +38,8 @@ test "next month's claims are set against the shelf, size by size" with scenario
         == "width: {width}%;"
     }
 
+    expect tab.attribute(css(".garment-shirts tr:has(.muted) .spare"), "style") == "width: 75%;"
+
     tab.click("Download order list")
     expect tab.downloads()[0].body.utf8() == "\u{feff}Garment,Size,Quantity\r\nShirts,L,4\r\n"
     tab.click(css(".claimable", text: "5"))

@@ -3,9 +3,12 @@ import test_tabs { css, open_tab }
 import server/scenarios { becomes_true }
 import ../share/garments { Allowance }
 import ./account { join_by_form }
+import ./counter
 import ./depot { Depot, go_to, open_depot }
 import ./jobs { Job, fitter }
 import ./main { play }
+import ./pieces { date }
+import ./shelf { stock }
 
 test "a worker sees what they can draw today, and when more comes free" with scenarios, test_tabs {
   play(() => {
@@ -66,5 +69,23 @@ test "a newcomer has no allowance, but can say what size they take" with scenari
     tab.type("Usual size of shirts", "L")
     tab.reload()
     expect tab.value("Usual size of shirts") == "L"
+  })
+}
+
+test "a worker is warned when their own size has run out, though others haven't" with scenarios {
+  play(() => {
+    Depot { sam, ann, .. } = open_depot()
+    stock(sam.client(), :shirts, "XS", 0)
+    ann.client().send(Server.records.set_size(ann.id, :shirts, "XS"))
+    expect ann.record().standings.map(it => it.is_out_of_stock) == [true, false, false]
+  })
+}
+
+test "pieces are listed by their dates, whatever order they were entered in" with scenarios {
+  play(() => {
+    Depot { sue, ann, .. } = open_depot()
+    sue.issue(ann, :shirts, "M")
+    sue.client().send(Server.counter.copy_from_paper(ann.id, :shirts, "L", 1, date("2026-06-01")))
+    expect ann.record().pieces.map(piece => "{piece.drawn_on}") == ["2026-06-01", "2027-03-01"]
   })
 }
