@@ -57,13 +57,18 @@ view AllowancesScreen() at "/allowances" in Shell {
 }
 
 view JobButtons(listed: ListedJob, on.open) {
-  <button class="ghost icon" aria-label="Edit {listed.job.name}" on.click={on.open()}>
+  <button
+    class="ghost icon"
+    aria-label="Edit {listed.job.name}"
+    data-tip="Edit"
+    on.click={on.open()}
+  >
     <Icon name={icons.pencil}/>
   </button>
   <button
     class="ghost icon"
     aria-label="Remove {listed.job.name}"
-    title={if listed.people > 0 { "A job can be removed once nobody has it." }}
+    data-tip={if listed.people > 0 { "A job can be removed once nobody has it" } else { "Remove" }}
     disabled={listed.people > 0}
     on.click={
       if await dialog.confirm(

@@ -114,7 +114,7 @@ view Claimants(row: SizeOutlook, label: Str) {
   if row.claimants.is_empty() {
     "0"
   } else {
-    <menus.Popover class="link claimable" title={label} popup_label={label}>
+    <menus.Popover class="link claimable" data-tip={label} popup_label={label}>
       view label() { "{row.claimable}" }
       <ClaimantList claimants={row.claimants}/>
     </menus.Popover>

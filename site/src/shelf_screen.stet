@@ -71,7 +71,7 @@ view Bin(stock: Stock) {
   <button
     class="plain bin"
     class.is-empty={stock.on_shelf == 0}
-    title={@title}
+    data-tip={@title}
     on.click={@is_counting = true}
   >
     <span>"Size {stock.size}"</span> " " <strong>{stock.on_shelf.with_commas()}</strong>
