@@ -36,3 +36,5 @@ The shelf:
 - Someone who has left can't sign in or be given anything. Their record is kept.
 - Days follow the store's time zone, which is UTC until a supervisor sets it.
 - Sizes are saved in capitals. One can be removed only while there are none of it on the shelf.
+- Next month's figures leave out exchanges and those who have left. What could be claimed in an unknown size is shown apart, and isn't in the order list.
+- A job can be removed only when nobody who is still here has it.
