@@ -1,5 +1,5 @@
 import test_tabs { css }
-import server/scenarios
+import server/scenarios { move_clock }
 import ./depot { Depot, go_to, hire, open_depot }
 import ./main { play }
 import ./people { invited }
@@ -166,6 +166,33 @@ test "an issue is undone only once, and after a day only by a supervisor"
   })
 }
 
+test "a storekeeper has a full 24 hours to undo an issue" with scenarios {
+  play(() => {
+    Depot { sam, ann, .. } = open_depot()
+    sam.issue(ann, :shirts, "M", 2)
+    move_clock(24h - 1m)
+    sam.client().send(Server.counter.undo(ann.oldest_piece()))
+    move_clock(1m)
+    expect sam.client().send(Server.counter.undo(ann.oldest_piece())) fails e
+      and e.message == "Only a supervisor can undo an entry that's over a day old."
+    expect ann.record().pieces.size == 1
+  })
+}
+
+test "an exchange has its own 24 hours, and doesn't reopen the issue's" with scenarios {
+  play(() => {
+    Depot { sam, ann, .. } = open_depot()
+    sam.issue(ann, :shirts, "M")
+    go_to("2027-06-01")
+    sam.client().send(Server.counter.exchange(ann.oldest_piece(), "L", ""))
+    move_clock(24h - 1m)
+    sam.client().send(Server.counter.undo(ann.oldest_piece()))
+    expect sam.client().send(Server.counter.undo(ann.oldest_piece())) fails e
+      and e.message == "Only a supervisor can undo an entry that's over a day old."
+    expect ann.record().pieces.map(piece => piece.size) == ["M"]
+  })
+}
+
 test "nobody can undo their own issue to get the allowance back" with scenarios {
   play(() => {
     Depot { sue, sam, ann, .. } = open_depot()
@@ -207,6 +234,20 @@ test "an earlier issue counts from its own date, and never touches the shelf"
     tab.click("Undo it")
     expect ann.record().pieces.is_empty()
     expect stock_in(sam.client(), "32").on_shelf == 6
+  })
+}
+
+test "a storekeeper can undo the exchange of an earlier issue, but not that issue" with scenarios {
+  play(() => {
+    Depot { sue, sam, ann, .. } = open_depot()
+    sue.client().send(Server.counter.copy_from_paper(ann.id, :shirts, "M", 1, date("2027-03-01")))
+    sam.client().send(Server.counter.exchange(ann.oldest_piece(), "L", ""))
+    expect ann.record().pieces[0].is_from_shelf and stock_in(sam.client(), "L").on_shelf == 3
+
+    sam.client().send(Server.counter.undo(ann.oldest_piece()))
+    expect not ann.record().pieces[0].is_from_shelf and stock_in(sam.client(), "L").on_shelf == 4
+    expect sam.client().send(Server.counter.undo(ann.oldest_piece())) fails e
+      and e.message == "Only a supervisor can undo an earlier issue."
   })
 }
 

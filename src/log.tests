@@ -4,6 +4,7 @@ import server/scenarios
 import ./counter
 import ./depot { Depot, go_to, open_depot, rows_of }
 import ./main { play }
+import ./pieces { date }
 import ./shelf { stock, stock_in }
 
 test "the log has each month's entries, and a worker's history has only their own"
@@ -34,5 +35,28 @@ test "the log has each month's entries, and a worker's history has only their ow
     ]
     tab.click("My workwear")
     expect rows_of(tab, "History") == ["Apr 1, 2027 | Issue | 1 pair of boots, size 9 | Supervisor"]
+  })
+}
+
+test "the log says which kind of entry was undone, and what went back on the shelf" with scenarios {
+  play(() => {
+    Depot { sue, ann, .. } = open_depot()
+    office = sue.client()
+    sue.issue(ann, :shirts, "M")
+    office.send(Server.counter.exchange(ann.oldest_piece(), "L", ""))
+    office.send(Server.counter.undo(ann.oldest_piece()))
+    office.send(Server.counter.undo(ann.oldest_piece()))
+    office.send(Server.counter.copy_from_paper(ann.id, :shirts, "L", 2, date("2026-06-01")))
+    office.send(Server.counter.undo(ann.oldest_piece()))
+
+    lines = ann.client().send(Server.log.history(ann.id)).reversed()
+    expect lines.map(line => "{line.what} | {line.pieces} | {line.change}") == [
+      "Issue | 1 shirt, size M | -1",
+      "Exchange | 1 shirt, size L | -1",
+      "Exchange undone | 1 shirt, size L | 1",
+      "Issue undone | 1 shirt, size M | 1",
+      "Earlier issue | 2 shirts, size L | 0",
+      "Issue undone | 1 shirt, size L | 0",
+    ]
   })
 }

@@ -1,8 +1,12 @@
 import test_tabs
 import server/scenarios { move_clock }
 import ./depot { Depot, go_to, open_depot }
+import ./forecast
+import ./log
 import ./main { play }
 import ./pieces { date }
+import ./workers
+import ./counter
 
 test "a piece comes free at the store's midnight" with scenarios, test_tabs {
   play(() => {
@@ -21,5 +25,38 @@ test "a piece comes free at the store's midnight" with scenarios, test_tabs {
     move_clock(1h)
     sam.issue(ann, :shirts, "M")
     expect ann.record().pieces[3].drawn_on == date("2028-03-01")
+  })
+}
+
+// Ann's shirts come free on March 1, 2028. At these times, the date in UTC is on the other side of
+// that midnight.
+test "every figure takes today's date from the store's time zone" with scenarios {
+  (zone, later, today, free, last_day) = each(
+    ("Asia/Tokyo", 7h, "2028-03-01", 3, "2028-04-30"),
+    ("America/Chicago", 17h, "2028-02-29", 1, "2028-03-31"),
+  )
+
+  play(() => {
+    Depot { sue, sam, ann, .. } = open_depot()
+    sue.client().send(Server.time_zone.change(zone))
+    sam.issue(ann, :shirts, "M", 2)
+    go_to("2028-02-29")
+    move_clock(later)
+    office = sue.client()
+
+    next_month = office.send(Server.forecast.next_month())
+    medium = next_month.outlooks[0].sizes[0]
+    expect next_month.last_day == date(last_day)
+    expect medium.free_today == free and medium.claimable == 3
+    row = office.send(Server.workers.list()).first_where(it => it.id == ann.id)
+    expect row?.left.shirts == free
+    expect office.send(Server.workers.one(ann.id)).record == ann.record()
+    expect ann.record().today == date(today) and ann.record().standings[0].left == free
+
+    office.send(Server.counter.copy_from_paper(ann.id, :boots, "9", 1, date(today)))
+    tomorrow = date(today).plus_days(1) else never
+    expect office.send(Server.counter.copy_from_paper(ann.id, :trousers, "32", 1, tomorrow)) fails e
+      and e.message == "That day hasn't come yet."
+    expect office.send(Server.log.month(none)).lines.map(line => line.day) == [date(today)]
   })
 }
