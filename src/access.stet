@@ -45,6 +45,12 @@ fn Caller.may_see(self, worker_id: Str) -> Bool { worker_id == @id or @keeps_sto
 
 // A worker who asks for another's card is told the same as if there were no such person.
 pub fn card(db: State, caller: Caller, worker_id: Str) -> Card {
+  claim if succeeds {
+    worker_id == caller.id or caller.rank >= Role.storekeeper.rank()
+  }
+
+  claim if succeeds { identical(result, db.card_of(worker_id)) }
+
   if not caller.may_see(worker_id) or not db.names.has(worker_id) { fail no_such_record() }
   row = db.cards.get(worker_id) else return Card {}
   open(caller, row) else fail no_such_record()
@@ -66,6 +72,9 @@ pub fn Caller.refusal_to_serve(self, worker_id: Str) -> Str? {
 }
 
 pub fn card_to_serve(db: State, caller: Caller, worker_id: Str) -> Card {
+  claim if succeeds { caller.keeps_store() and worker_id != caller.id }
+  claim if succeeds { identical(result, db.card_of(worker_id)) }
+
   if caller.refusal_to_serve(worker_id) is some(reason) { fail calls.forbidden(reason) }
   card(db, caller, worker_id)
 }

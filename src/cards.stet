@@ -38,6 +38,9 @@ pub fn Card.add(edit self, piece: Piece, quantity: Size) {
 pub fn Card.exchange(edit self, place: Int, replacement: Fitting) {
   require 0 <= place < @pieces.size
 
+  claim keeps_dates(old @pieces, @pieces) and @terms == old @terms
+  claim @pieces.size == old @pieces.size
+
   // An exchange costs the worker nothing, today or on any other day.
   claim every garment: Garment {
     every day: Date {

@@ -64,6 +64,12 @@ pub State is saved_state.Stored {
 
   // This runs after every change too, and a release also runs it on the rows that it starts with.
   fn invariants(before: State, after: State, edit checks: saved_state.Checks) {
+    // `access.open` goes by a row's owner, and not by its key.
+    is_owned =
+      after.cards.all_changes(before.cards, (id, _, now) => now is none or now?.owner == id)
+    kept_owned = checks.keeps_rule("a card belongs to the worker it's saved under", is_owned)
+    proved require kept_owned
+
     adds_up = after.log.totals_match(
       before.log,
       key: entry => opened(entry).movement.shelf_key(),
@@ -90,6 +96,9 @@ fn has_same_allowances(before: State, after: State) -> Bool {
       card_in(now).terms == card_in(was).terms
     })
 }
+
+// This is for claims. Code gets a card from `access.card`.
+pub spec fn State.card_of(self, worker_id: Str) -> Card { card_in(@cards.row(worker_id)) }
 
 fn card_in(row: Private<Card>?) -> Card {
   stored = row else return Card {}

@@ -105,6 +105,8 @@ pub fn check_carried(db: State, garment: Garment, size: Str) { _ = on_shelf(db, 
 
 // Changes the shelf and writes the log together. `owner` is the worker whom the entry is about.
 pub fn record(edit db: State, edit tx: Tx, owner: Str, movement: Movement) {
+  claim identical(db, State { ..old db, shelf: db.shelf, log: db.log })
+
   Movement { garment, size, change, .. } = movement
   there = db.shelf.get(movement.shelf_key()) else 0
   if there + change < 0 {

@@ -75,6 +75,8 @@ pub type State {
 pub State is store.Tables
 
 pub fn State.save_card(edit self, worker_id: Str, take card: Card) {
+  claim identical(@card_of(worker_id), card)
+
   @cards.put(worker_id, Private(worker_id, card))
 }
 

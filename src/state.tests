@@ -90,6 +90,15 @@ test "a worker changes only their own card" {
   expect not may_edit_card("ann", "sam", card => { card.stated_sizes[:shirts] = large })
 }
 
+test "a card belongs to the worker it's saved under" {
+  expect is_allowed("sue", db => db.cards.put("bo", Private("bo", Card {})))
+  expect not is_allowed("sue", db => db.cards.put("bo", Private("ann", Card {})))
+  expect not is_allowed(each("ann", "sue"), db => {
+    card = card_in(db.cards.get("ann"))
+    db.cards.put("ann", Private("bo", card))
+  })
+}
+
 test "only a supervisor sets a worker's allowance" {
   generous = Terms { own_allowance: Allowance { shirts: 9, trousers: 9, boots: 9 } }
   expect may_edit_card("sue", "ann", card => { card.terms = generous })
