@@ -16,6 +16,10 @@ pub type Limit = Int where 0 <= it <= 99, "Enter a number from 0 to 99."
 pub data Allowance { shirts: Limit, trousers: Limit, boots: Limit }
 
 pub fn Allowance.limit(self, garment: Garment) -> Limit {
+  claim if garment == :shirts { result == @shirts }
+  claim if garment == :trousers { result == @trousers }
+  claim if garment == :boots { result == @boots }
+
   match garment {
     :shirts => @shirts
     :trousers => @trousers

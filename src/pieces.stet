@@ -44,12 +44,16 @@ pub fn Piece.counts(self, garment: Garment, day: Date) -> Bool {
 
 // How much of the allowance for a garment is in use on this day.
 pub fn used(pieces: [Piece], garment: Garment, day: Date) -> Int {
+  claim result == pieces.count(piece => is_held_against(day, garment, piece))
+
   pieces.count(piece => piece.counts(garment, day))
 }
 
 // How many more may be drawn on this day. A worker may have more than a limit that's been lowered.
 pub fn left(pieces: [Piece], garment: Garment, limit: Limit, day: Date) -> Int {
   claim 0 <= result <= limit
+  spec in_use = used(pieces, garment, day)
+  claim if in_use < limit { in_use + result == limit } else { result == 0 }
 
   max(0, limit - used(pieces, garment, day))
 }
@@ -71,6 +75,12 @@ pub fn next_free(pieces: [Piece], garment: Garment, limit: Limit, today: Date) -
 spec fn as_number(day: Date) -> Int { day.year * 10_000 + day.month * 100 + day.day }
 
 const one_year = 10_000
+
+spec fn is_held_against(day: Date, garment: Garment, piece: Piece) -> Bool {
+  piece.garment == garment
+    and not piece.is_undone
+    and as_number(piece.drawn_on) > as_number(day) - one_year
+}
 
 spec fn is_drawn_in_year_from(start: Date, garment: Garment, piece: Piece) -> Bool {
   piece.garment == garment

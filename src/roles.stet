@@ -16,3 +16,11 @@ pub fn with_rank(rank: Int) -> Role {
 
 pub fn keeps_store(rank: Int) -> Bool { rank >= Role.storekeeper.rank() }
 pub fn supervises(rank: Int) -> Bool { rank >= Role.supervisor.rank() }
+
+// The rules and the exports both go by these, so a mistake in one would be in the other.
+claim every role: Role {
+  keeps_store(role.rank()) == (role != :worker) and supervises(role.rank()) == (role == :supervisor)
+}
+
+// The library starts a new account at rank 0.
+claim not keeps_store(0) and not supervises(0)

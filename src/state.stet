@@ -82,6 +82,16 @@ pub fn State.save_card(edit self, worker_id: Str, take card: Card) {
 
 // Someone who has neither a job nor an allowance of their own can draw nothing.
 pub fn State.allowance_on(self, terms: Terms) -> Allowance {
+  // The rules and the counter both call this, so only these claims would notice a mistake in it.
+  claim if terms.own_allowance is some(own) { result == own }
+  claim every id: Text {
+    if terms == Terms { job_id: id } and @jobs.row(id) is some(job) { result == job.allowance }
+  }
+
+  claim if terms.own_allowance is none and not (terms.job_id is some(id) and @jobs.has(id)) {
+    result.shirts + result.trousers + result.boots == 0
+  }
+
   if terms.own_allowance is some(own) { return own }
   if terms.job_id is some(id) and @jobs.get(id) is some(job) { return job.allowance }
   Allowance { shirts: 0, trousers: 0, boots: 0 }
