@@ -1,5 +1,6 @@
 // These tests break each rule in `State.rules` on purpose. The mutations never do, so nothing else
-// would notice if a rule were weakened or removed.
+// would notice if a rule were weakened or removed. Each names its rule, since another rule might
+// refuse the same change.
 import ./pieces { date, drawn }
 
 const today = Date { year: 2027, month: 3, day: 1 }
@@ -33,17 +34,18 @@ fn deliver(edit db: State, id: Str, author_id: Str) {
   db.shelf.put(("shirts", "M"), 5 * db.log.size())
 }
 
-fn is_allowed(user_id: Str, make_edit: fn(edit State)) -> Bool {
+// Gives the first rule that the edit breaks, or none if it's allowed.
+fn broken_by(user_id: Str, make_edit: fn(edit State)) -> Text? {
   before = sample_state()
   var after = copy before
   var tx = saved_state.fake_tx(user_id, today.start_of_day(), role_of(user_id).rank())
   make_edit(edit after)
   saved_state.run_rules(before, after, edit tx)
-  tx.broken_rule is none
+  tx.broken_rule.map(broken => "{broken}")
 }
 
-fn may_edit_card(user_id: Str, worker_id: Str, make_edit: fn(edit Card)) -> Bool {
-  is_allowed(user_id, db => {
+fn broken_on_card(user_id: Str, worker_id: Str, make_edit: fn(edit Card)) -> Text? {
+  broken_by(user_id, db => {
     var card = card_in(db.cards.get(worker_id))
     make_edit(edit card)
     db.cards.put(worker_id, Private(worker_id, card))
@@ -51,85 +53,90 @@ fn may_edit_card(user_id: Str, worker_id: Str, make_edit: fn(edit Card)) -> Bool
 }
 
 test "no issue takes a worker over their allowance" {
-  shirt = drawn(:shirts, today)
-  expect may_edit_card("sam", "ann", card => card.pieces.push(shirt))
-  expect not may_edit_card("sue", "ann", card => card.pieces.extend([shirt, shirt]))
-  expect not may_edit_card("sue", "ann", card => card.pieces.push(drawn(:boots, today)))
+  (rule, shirt) = ("no issue takes a worker over their allowance", drawn(:shirts, today))
+  expect broken_on_card("sam", "ann", card => card.pieces.push(shirt)) is none
+  expect broken_on_card("sue", "ann", card => card.pieces.extend([shirt, shirt])) == rule
+  expect broken_on_card("sue", "ann", card => card.pieces.push(drawn(:boots, today))) == rule
 }
 
 test "a piece keeps its date, even through an exchange" {
-  replacement = drawn(:shirts, today).issued
-  expect may_edit_card("sam", "ann", card => card.pieces[0].exchanges.push(replacement))
-  expect not may_edit_card("sue", "ann", card => { card.pieces[0].drawn_on = today })
-  expect not may_edit_card("sue", "ann", card => { card.pieces[0].garment = :trousers })
-  expect not may_edit_card("sue", "ann", card => card.pieces.clear())
-  expect not is_allowed("sue", db => db.cards.remove("ann"))
-
-  shirt = drawn(:shirts, today)
+  (rule, shirt) = ("a piece keeps its date, even through an exchange", drawn(:shirts, today))
+  expect broken_on_card("sam", "ann", card => card.pieces[0].exchanges.push(shirt.issued)) is none
+  expect broken_on_card("sue", "ann", card => { card.pieces[0].drawn_on = today }) == rule
+  expect broken_on_card("sue", "ann", card => { card.pieces[0].garment = :trousers }) == rule
+  expect broken_on_card("sue", "ann", card => card.pieces.clear()) == rule
+  expect broken_by("sue", db => db.cards.remove("ann")) == rule
   expect not cards.keeps_dates([pieces.Piece { ..shirt, is_undone: true }], [shirt])
 }
 
 test "an issue is dated today, or earlier by a supervisor" {
+  rule = "an issue is dated today, or earlier by a supervisor"
   (earlier, later) = (drawn(:shirts, date("2027-02-28")), drawn(:shirts, date("2027-03-02")))
-  expect may_edit_card("sue", "ann", card => card.pieces.push(earlier))
-  expect not may_edit_card("sam", "ann", card => card.pieces.push(earlier))
-  expect not may_edit_card("sue", "ann", card => card.pieces.push(later))
+  expect broken_on_card("sue", "ann", card => card.pieces.push(earlier)) is none
+  expect broken_on_card("sam", "ann", card => card.pieces.push(earlier)) == rule
+  expect broken_on_card("sue", "ann", card => card.pieces.push(later)) == rule
 }
 
 test "only the store hands out pieces, and never to oneself" {
+  rule = "only the store issues, and never to oneself"
   (id, shirt) = (each("ann", "sam", "sue"), drawn(:shirts, today))
-  expect may_edit_card("sam", "sue", card => card.pieces.push(shirt))
-  expect not may_edit_card(id, id, card => card.pieces.push(shirt))
-  expect not may_edit_card(id, id, card => card.pieces[0].exchanges.push(shirt.issued))
-  expect not may_edit_card(id, id, card => { card.pieces[0].is_undone = true })
+  expect broken_on_card("sam", "sue", card => card.pieces.push(shirt)) is none
+  expect broken_on_card(id, id, card => card.pieces.push(shirt)) == rule
+  expect broken_on_card(id, id, card => card.pieces[0].exchanges.push(shirt.issued)) == rule
+  expect broken_on_card(id, id, card => { card.pieces[0].is_undone = true }) == rule
 }
 
 test "a worker changes only their own card" {
-  large = drawn(:shirts, today, "L").issued
-  expect may_edit_card("ann", "ann", card => { card.stated_sizes[:shirts] = large })
-  expect not may_edit_card("ann", "sam", card => { card.stated_sizes[:shirts] = large })
+  (rule, large) = ("a worker changes only their own card", drawn(:shirts, today, "L").issued)
+  expect broken_on_card("ann", "ann", card => { card.stated_sizes[:shirts] = large }) is none
+  expect broken_on_card("ann", "sam", card => { card.stated_sizes[:shirts] = large }) == rule
 }
 
 test "a card belongs to the worker it's saved under" {
-  expect is_allowed("sue", db => db.cards.put("bo", Private("bo", Card {})))
-  expect not is_allowed("sue", db => db.cards.put("bo", Private("ann", Card {})))
-  expect not is_allowed(each("ann", "sue"), db => {
-    card = card_in(db.cards.get("ann"))
-    db.cards.put("ann", Private("bo", card))
-  })
+  rule = "a card belongs to the worker it's saved under"
+  expect broken_by("sue", db => db.cards.put("bo", Private("bo", Card {}))) is none
+  expect broken_by("sue", db => db.cards.put("bo", Private("ann", Card {}))) == rule
+  given_away = Private("bo", card_in(sample_state().cards.get("ann")))
+  expect broken_by(each("ann", "sue"), db => db.cards.put("ann", given_away)) == rule
 }
 
 test "only a supervisor sets a worker's allowance" {
   generous = Terms { own_allowance: Allowance { shirts: 9, trousers: 9, boots: 9 } }
-  expect may_edit_card("sue", "ann", card => { card.terms = generous })
-  expect not may_edit_card(each("ann", "sam"), "ann", card => { card.terms = generous })
+  expect broken_on_card("sue", "ann", card => { card.terms = generous }) is none
+  expect broken_on_card(each("ann", "sam"), "ann", card => { card.terms = generous })
+    == "only a supervisor sets allowances"
 }
 
 test "only a supervisor changes a name" {
-  expect is_allowed("bo", db => db.names.put("bo", "Bo"))
-  expect is_allowed("sue", db => db.names.put("ann", "Anne"))
-  expect not is_allowed(each("ann", "sam"), db => db.names.put("ann", "Anne"))
+  expect broken_by("bo", db => db.names.put("bo", "Bo")) is none
+  expect broken_by("sue", db => db.names.put("ann", "Anne")) is none
+  expect broken_by(each("ann", "sam"), db => db.names.put("ann", "Anne"))
+    == "only a supervisor changes a name"
 }
 
 test "only a supervisor changes a job or the time zone" {
-  expect is_allowed("sue", db => db.jobs.put("welder", fitter))
-  expect not is_allowed(each("ann", "sam"), db => db.jobs.put("welder", fitter))
-  expect not is_allowed("sam", db => db.jobs.remove("fitter"))
-  expect not is_allowed("sam", db => { db.time_zone = "Asia/Tokyo" })
+  rule = "only a supervisor sets allowances"
+  expect broken_by("sue", db => db.jobs.put("welder", fitter)) is none
+  expect broken_by(each("ann", "sam"), db => db.jobs.put("welder", fitter)) == rule
+  expect broken_by("sam", db => db.jobs.remove("fitter")) == rule
+  expect broken_by("sam", db => { db.time_zone = "Asia/Tokyo" }) == rule
 }
 
 test "a worker can't change the shelf or the log" {
-  expect is_allowed("sam", db => deliver(edit db, "second", "sam"))
-  expect not is_allowed("ann", db => deliver(edit db, "second", "ann"))
-  expect not is_allowed("ann", db => db.shelf.put(("shirts", "L"), 0))
+  rule = "a worker changes only their own card"
+  expect broken_by("sam", db => deliver(edit db, "second", "sam")) is none
+  expect broken_by("ann", db => deliver(edit db, "second", "ann")) == rule
+  expect broken_by("ann", db => db.shelf.put(("shirts", "L"), 0)) == rule
 }
 
 test "the log is never rewritten, and says who made each entry" {
-  expect not is_allowed("sue", db => deliver(edit db, "first", "sue"))
-  expect not is_allowed("sue", db => deliver(edit db, "second", "sam"))
+  expect broken_by("sue", db => deliver(edit db, "first", "sue")) == "the log is never rewritten"
+  expect broken_by("sue", db => deliver(edit db, "second", "sam"))
+    == "the log says who made each entry"
 }
 
 test "the shelf is what the log adds up to" {
-  expect not is_allowed("sue", db => db.shelf.put(("shirts", "M"), 4))
-  expect not is_allowed("sue", db => db.shelf.remove(("shirts", "M")))
+  rule = "the shelf is what the log adds up to"
+  expect broken_by("sue", db => db.shelf.put(("shirts", "M"), 4)) == rule
+  expect broken_by("sue", db => db.shelf.remove(("shirts", "M"))) == rule
 }
