@@ -81,6 +81,15 @@ pub fn card_to_serve(db: State, caller: Caller, worker_id: Str) -> Card {
 
 // Undoing an issue gives the allowance back, so a storekeeper can only do that to a fresh slip.
 pub fn Caller.refusal_to_undo(self, worker_id: Str, piece: Piece, now: Moment) -> Str? {
+  // The rules would hold if every undo were refused, so this says exactly when one is allowed.
+  spec is_slip = if piece.exchanges.last() is some(exchange) {
+    now - exchange.at < 24h
+  } else {
+    now - piece.issued.at < 24h and not piece.is_from_paper
+  }
+
+  claim (result is none) == (worker_id != @id and (@supervises() or (@keeps_store() and is_slip)))
+
   if @refusal_to_serve(worker_id) is some(reason) { return reason }
   if @supervises() { return none }
   if not piece.is_from_shelf() { return "Only a supervisor can undo an earlier issue." }

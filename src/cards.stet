@@ -2,6 +2,7 @@
 import time { Date }
 import ../share/garments { Allowance, Garment, SizeName }
 import ./pieces { Fitting, Piece, used }
+import ./steps { Step, step_at }
 
 // Where a worker's allowance comes from. One of their own takes the place of their job's.
 pub data Terms { job_id: Text? = none, own_allowance: Allowance? = none }
@@ -25,10 +26,15 @@ pub fn Card.size_of(self, garment: Garment) -> SizeName? {
 }
 
 pub fn Card.add(edit self, piece: Piece, quantity: Size) {
-  require not piece.is_undone
+  require not piece.is_undone and piece.exchanges.is_empty()
   spec was = old @pieces
   claim keeps_dates(was, @pieces) and @terms == old @terms
+  claim @pieces.size == was.size + quantity
   claim every i in was.size..@pieces.size { identical(@pieces[i], piece) }
+  claim every i in 0..@pieces.size {
+    step_at(was, @pieces, i) == if i < was.size { Step.unchanged } else { :added }
+  }
+
   claim used(@pieces, piece.garment, piece.drawn_on)
     == used(was, piece.garment, piece.drawn_on) + quantity
 
@@ -36,10 +42,11 @@ pub fn Card.add(edit self, piece: Piece, quantity: Size) {
 }
 
 pub fn Card.exchange(edit self, place: Int, replacement: Fitting) {
-  require 0 <= place < @pieces.size
+  require 0 <= place < @pieces.size and not @pieces[place].is_undone
 
   claim keeps_dates(old @pieces, @pieces) and @terms == old @terms
-  claim @pieces.size == old @pieces.size
+  claim is_only_step(old @pieces, @pieces, place, :exchanged)
+  claim @pieces[place].latest() == replacement
 
   // An exchange costs the worker nothing, today or on any other day.
   claim every garment: Garment {
@@ -49,6 +56,27 @@ pub fn Card.exchange(edit self, place: Int, replacement: Fitting) {
   }
 
   @pieces[place].exchanges.push(replacement)
+}
+
+// Takes back a piece's latest exchange, or else its issue.
+pub fn Card.undo(edit self, place: Int) {
+  require 0 <= place < @pieces.size and not @pieces[place].is_undone
+  spec step = if (old @pieces)[place].exchanges.is_empty() {
+    Step.issue_undone
+  } else {
+    :exchange_undone
+  }
+
+  claim keeps_dates(old @pieces, @pieces) and @terms == old @terms
+  claim is_only_step(old @pieces, @pieces, place, step)
+
+  if @pieces[place].exchanges.pop() is none { @pieces[place].is_undone = true }
+}
+
+pub spec fn is_only_step(was: [Piece], now: [Piece], place: Int, step: Step) -> Bool {
+  now.size == was.size and every i in 0..now.size {
+    step_at(was, now, i) == if i == place { step } else { :unchanged }
+  }
 }
 
 // ## What `State.rules` asks of each change to a card's pieces
@@ -68,8 +96,13 @@ pub fn stays_within(was: [Piece], now: [Piece], allowance: Allowance) -> Bool {
   }
 }
 
+// An earlier issue takes nothing off the shelf, so it needs `may_backdate` even if it's from today.
 pub fn is_dated_truly(was: [Piece], now: [Piece], today: Date, may_backdate: Bool) -> Bool {
   every i in was.size..now.size {
-    now[i].drawn_on == today or (may_backdate and now[i].drawn_on < today)
+    if now[i].is_from_paper {
+      may_backdate and now[i].drawn_on <= today
+    } else {
+      now[i].drawn_on == today
+    }
   }
 }

@@ -104,13 +104,13 @@ export mutation undo(edit db: State, edit tx: Tx, seen: Seen<ShownPiece>) {
     fail calls.forbidden(reason)
   }
 
-  movement = if card.pieces[place].exchanges.pop() is none {
-    card.pieces[place].is_undone = true
+  movement = if piece.exchanges.is_empty() {
     movement_of(:undone_issue, piece, change: if piece.is_from_paper { 0 } else { 1 })
   } else {
     movement_of(:undone_exchange, piece, change: 1)
   }
 
+  card.undo(place)
   db.save_card(worker_id, card)
   shelf.record(edit db, edit tx, worker_id, movement)
 }
@@ -118,6 +118,10 @@ export mutation undo(edit db: State, edit tx: Tx, seen: Seen<ShownPiece>) {
 // Finds the piece that the storekeeper was looking at. If someone else has exchanged it since, this
 // fails, so that one damaged garment doesn't get two replacements.
 fn place_of(card: Card, seen: Seen<ShownPiece>) -> Int {
+  claim if succeeds {
+    0 <= result < card.pieces.size and not card.pieces[result].is_undone
+  }
+
   ShownPiece { worker_id, place, .. } = seen.value
   if card.pieces.get(place) is some(piece) and not piece.is_undone {
     seen.check_unchanged(records.shown(worker_id, place, piece))

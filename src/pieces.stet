@@ -17,7 +17,11 @@ pub data Piece {
 }
 
 // The garment that the worker has now.
-pub fn Piece.latest(self) -> Fitting { @exchanges.last() else @issued }
+pub fn Piece.latest(self) -> Fitting {
+  claim result == if @exchanges.size == 0 { @issued } else { @exchanges[@exchanges.size - 1] }
+
+  @exchanges.last() else @issued
+}
 
 pub fn Piece.is_from_shelf(self) -> Bool { not @is_from_paper or not @exchanges.is_empty() }
 

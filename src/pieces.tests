@@ -4,6 +4,8 @@ pub fn drawn(garment: Garment, drawn_on: Date, size: SizeName = "M") -> Piece {
   Piece { garment, drawn_on, issued: Fitting { size, at: drawn_on.start_of_day() } }
 }
 
+pub fn from_paper(piece: Piece) -> Piece { Piece { ..piece, is_from_paper: true } }
+
 fn shirts(days: [Str]) -> List<Piece> { days.map(day => drawn(:shirts, date(day))) }
 
 test "each piece comes free on its own anniversary" {

@@ -44,6 +44,20 @@ pub State is saved_state.Stored {
     kept_apart = tx.keeps_rule("only the store issues, and never to oneself", is_by_another)
     proved require kept_apart
 
+    is_true_history = after.cards.all_changes(before.cards, (_, was, now) => {
+      steps.keep_history(card_in(was).pieces, card_in(now).pieces, tx.now)
+    })
+
+    kept_history = tx.keeps_rule("a piece's history is never rewritten", is_true_history)
+    proved require kept_history
+
+    is_in_time = supervises or after.cards.all_changes(before.cards, (_, was, now) => {
+      steps.undo_only_slips(card_in(was).pieces, card_in(now).pieces, tx.now)
+    })
+
+    kept_in_time = tx.keeps_rule("only a supervisor undoes an old or earlier entry", is_in_time)
+    proved require kept_in_time
+
     is_own_card = changes_only_card(before, after, tx.user_id)
     kept_to_own = tx.keeps_rule("a worker changes only their own card", keeps_store or is_own_card)
     proved require kept_to_own

@@ -12,6 +12,7 @@ import ../share/garments { Allowance, Garment, SizeName }
 import ./cards { Card, Terms }
 import ./roles
 import ./roles { Role }
+import ./steps
 
 pub type UserName = Text
   where not it.is_blank() and it.char_count() <= 100, "Enter a name of up to 100 characters."

@@ -1,7 +1,7 @@
 // These tests break each rule in `State.rules` on purpose. The mutations never do, so nothing else
 // would notice if a rule were weakened or removed. Each names its rule, since another rule might
 // refuse the same change.
-import ./pieces { date, drawn }
+import ./pieces { Fitting, Piece, date, drawn, from_paper }
 
 const today = Date { year: 2027, month: 3, day: 1 }
 const fitter = Job { name: "Fitter", allowance: Allowance { shirts: 2, trousers: 3, boots: 0 } }
@@ -35,13 +35,30 @@ fn deliver(edit db: State, id: Str, author_id: Str) {
 }
 
 // Gives the first rule that the edit breaks, or none if it's allowed.
-fn broken_by(user_id: Str, make_edit: fn(edit State)) -> Text? {
-  before = sample_state()
+fn broken_from(before: State, take tx: saved_state.Tx, make_edit: fn(edit State)) -> Text? {
   var after = copy before
-  var tx = saved_state.fake_tx(user_id, today.start_of_day(), role_of(user_id).rank())
   make_edit(edit after)
   saved_state.run_rules(before, after, edit tx)
   tx.broken_rule.map(broken => "{broken}")
+}
+
+fn tx_of(user_id: Str) -> saved_state.Tx {
+  saved_state.fake_tx(user_id, today.start_of_day(), role_of(user_id).rank())
+}
+
+fn broken_by(user_id: Str, make_edit: fn(edit State)) -> Text? {
+  broken_from(sample_state(), tx_of(user_id), make_edit)
+}
+
+// Gives Ann just one piece, and then changes it.
+fn broken_on_piece(user_id: Str, was: Piece, now: Piece) -> Text? {
+  var before = sample_state()
+  before.save_card("ann", Card { pieces: [was] })
+  broken_from(before, tx_of(user_id), db => db.save_card("ann", Card { pieces: [now] }))
+}
+
+fn fitted(size: SizeName, ago: Duration) -> Fitting {
+  Fitting { size, at: today.start_of_day() - ago }
 }
 
 fn broken_on_card(user_id: Str, worker_id: Str, make_edit: fn(edit Card)) -> Text? {
@@ -66,15 +83,20 @@ test "a piece keeps its date, even through an exchange" {
   expect broken_on_card("sue", "ann", card => { card.pieces[0].garment = :trousers }) == rule
   expect broken_on_card("sue", "ann", card => card.pieces.clear()) == rule
   expect broken_by("sue", db => db.cards.remove("ann")) == rule
-  expect not cards.keeps_dates([pieces.Piece { ..shirt, is_undone: true }], [shirt])
+  expect not cards.keeps_dates([Piece { ..shirt, is_undone: true }], [shirt])
 }
 
 test "an issue is dated today, or earlier by a supervisor" {
   rule = "an issue is dated today, or earlier by a supervisor"
   (earlier, later) = (drawn(:shirts, date("2027-02-28")), drawn(:shirts, date("2027-03-02")))
-  expect broken_on_card("sue", "ann", card => card.pieces.push(earlier)) is none
-  expect broken_on_card("sam", "ann", card => card.pieces.push(earlier)) == rule
-  expect broken_on_card("sue", "ann", card => card.pieces.push(later)) == rule
+  expect broken_on_card("sue", "ann", card => card.pieces.push(from_paper(earlier))) is none
+  for piece in [copy earlier, from_paper(earlier), from_paper(drawn(:shirts, today))] {
+    expect broken_on_card("sam", "ann", card => card.pieces.push(piece)) == rule
+  }
+
+  for piece in [copy earlier, copy later, from_paper(later)] {
+    expect broken_on_card("sue", "ann", card => card.pieces.push(piece)) == rule
+  }
 }
 
 test "only the store hands out pieces, and never to oneself" {
@@ -84,6 +106,53 @@ test "only the store hands out pieces, and never to oneself" {
   expect broken_on_card(id, id, card => card.pieces.push(shirt)) == rule
   expect broken_on_card(id, id, card => card.pieces[0].exchanges.push(shirt.issued)) == rule
   expect broken_on_card(id, id, card => { card.pieces[0].is_undone = true }) == rule
+}
+
+test "a piece's history is never rewritten" {
+  (rule, first, second) =
+    ("a piece's history is never rewritten", fitted("M", 48h), fitted("M", 0s))
+  was = Piece { ..drawn(:shirts, date("2026-06-01")), exchanges: [first] }
+  expect broken_on_piece("sue", was, Piece { ..was, exchanges: [first, second] }) is none
+  for now in [
+    Piece { ..was, issued: second },
+    Piece { ..was, issued: second, exchanges: [first, second] },
+    Piece { ..was, is_from_paper: true, exchanges: [] },
+    Piece { ..was, exchanges: [fitted("L", 48h)] },
+    Piece { ..was, exchanges: [second, second] },
+    Piece { ..was, exchanges: [first, fitted("M", -1h)] },
+    Piece { ..was, is_undone: true },
+    Piece { ..was, is_undone: true, exchanges: [] },
+    Piece { ..was, is_undone: true, exchanges: [first, second] },
+  ] {
+    expect broken_on_piece("sue", was, now) == rule
+  }
+
+  shirt = drawn(:shirts, today)
+  for added in [
+    Piece { ..shirt, issued: fitted("M", -1h) },
+    Piece { ..shirt, exchanges: [second] },
+    Piece { ..shirt, is_undone: true },
+  ] {
+    expect broken_on_card("sue", "ann", card => card.pieces.push(added)) == rule
+  }
+}
+
+test "a storekeeper undoes only what came off the shelf in the last 24 hours" {
+  rule = "only a supervisor undoes an old or earlier entry"
+  (fresh, stale) = (fitted("M", 24h - 1ms), fitted("M", 24h))
+  shirt = drawn(:shirts, date("2027-02-28"))
+  for (was, is_slip) in [
+    (Piece { ..shirt, issued: fresh }, true),
+    (Piece { ..shirt, issued: stale }, false),
+    (Piece { ..from_paper(shirt), issued: fresh }, false),
+    (Piece { ..from_paper(shirt), exchanges: [stale, fresh] }, true),
+    (Piece { ..shirt, exchanges: [stale] }, false),
+  ] {
+    var card = Card { pieces: [was] }
+    card.undo(0)
+    expect broken_on_piece("sue", was, card.pieces[0]) is none
+    expect broken_on_piece("sam", was, card.pieces[0]) == if is_slip { none } else { some(rule) }
+  }
 }
 
 test "a worker changes only their own card" {
