@@ -58,6 +58,14 @@ pub State is saved_state.Stored {
     kept_in_time = tx.keeps_rule("only a supervisor undoes an old or earlier entry", is_in_time)
     proved require kept_in_time
 
+    is_still_here = after.cards.all_changes(before.cards, (worker_id, was, now) => {
+      tx.members.get(worker_id)?.disabled != true
+        or steps.hand_out_nothing(card_in(was).pieces, card_in(now).pieces)
+    })
+
+    kept_still_here = tx.keeps_rule("nothing is given to someone who has left", is_still_here)
+    proved require kept_still_here
+
     is_own_card = changes_only_card(before, after, tx.user_id)
     kept_to_own = tx.keeps_rule("a worker changes only their own card", keeps_store or is_own_card)
     proved require kept_to_own

@@ -155,6 +155,27 @@ test "a storekeeper undoes only what came off the shelf in the last 24 hours" {
   }
 }
 
+test "nothing is given to someone who has left, though their record can be corrected" {
+  (rule, shirt) = ("nothing is given to someone who has left", drawn(:shirts, today))
+  (has_left, step) = (each(true, false), each(steps.Step.added, :exchanged, :issue_undone))
+  var tx = tx_of("sue"), before = sample_state()
+  id = members.add_account(edit tx, "bo", members.no_password(), database).id
+  if has_left {
+    members.disable(edit tx, id, members.allowed_by_app(), database)
+  }
+
+  var card = Card { terms: Terms { job_id: "fitter" }, pieces: [shirt] }
+  before.save_card(id, card)
+  match step {
+    :added => card.add(shirt, 1)
+    :exchanged => card.exchange(0, shirt.issued)
+    else => card.undo(0)
+  }
+
+  expect broken_from(before, tx, db => db.save_card(id, card))
+    == if has_left and step != :issue_undone { some(rule) } else { none }
+}
+
 test "a worker changes only their own card" {
   (rule, large) = ("a worker changes only their own card", drawn(:shirts, today, "L").issued)
   expect broken_on_card("ann", "ann", card => { card.stated_sizes[:shirts] = large }) is none

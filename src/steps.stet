@@ -53,3 +53,7 @@ pub fn undo_only_slips(was: [Piece], now: [Piece], at: Moment) -> Bool {
     }
   }
 }
+
+pub fn hand_out_nothing(was: [Piece], now: [Piece]) -> Bool {
+  every place in 0..now.size { step_at(was, now, place) is not :added | :exchanged }
+}
