@@ -78,10 +78,12 @@ pub State is saved_state.Stored {
     proved require kept_log
 
     is_signed = log.all_new_values(before.log, row => opened(row).author_id, id => id == tx.user_id)
-    tx.guard_rule("the log says who made each entry", is_signed)
+    kept_signed = tx.keeps_rule("the log says who made each entry", is_signed)
+    proved require kept_signed
 
     is_joining = names.all_changes(before.names, (id, was, _) => id == tx.user_id and was is none)
-    tx.guard_rule("only a supervisor changes a name", supervises or is_joining)
+    kept_names = tx.keeps_rule("only a supervisor changes a name", supervises or is_joining)
+    proved require kept_names
   }
 
   // This runs after every change too, and a release also runs it on the rows that it starts with.
@@ -94,13 +96,14 @@ pub State is saved_state.Stored {
 
     adds_up = after.log.totals_match(
       before.log,
-      key: entry => opened(entry).movement.shelf_key(),
-      amount: entry => opened(entry).movement.change,
+      key: shelf_key_in,
+      amount: change_in,
       totals: after.shelf,
       totals_before: before.shelf,
       total: count => count,
     )
-    checks.guard_rule("the shelf is what the log adds up to", adds_up)
+    kept_total = checks.keeps_rule("the shelf is what the log adds up to", adds_up)
+    proved require kept_total
   }
 }
 

@@ -1,6 +1,5 @@
 // What's on the shelf, size by size, and the deliveries and counts that change it.
 import calls { Seen }
-import time
 import server/backend { Tx, User }
 import server/private_rows { Private }
 import ../share/garments { Garment, SizeName }
@@ -62,11 +61,11 @@ export mutation receive(
     fail calls.invalid("Enter how many came, for at least one size.")
   }
 
-  spec earlier = db.log
+  spec (earlier, author_id) = (db, tx.user_id)
   for line in lines {
-    invariant every key: (time.Date, Text) {
-      earlier.row(key) is none or identical(db.log.row(key), earlier.row(key))
-    }
+    invariant tx.user_id == author_id
+    invariant state.shelf_follows_log(earlier, db)
+    invariant state.logs_only(earlier, db, (_, entry) => entry.author_id == author_id)
 
     quantity = line.quantity else 0
     if quantity == 0 { continue }
@@ -106,6 +105,12 @@ pub fn check_carried(db: State, garment: Garment, size: Str) { _ = on_shelf(db, 
 // Changes the shelf and writes the log together. `owner` is the worker whom the entry is about.
 pub fn record(edit db: State, edit tx: Tx, owner: Str, movement: Movement) {
   claim identical(db, State { ..old db, shelf: db.shelf, log: db.log })
+  claim if succeeds { state.shelf_follows_log(old db, db) }
+  claim if succeeds {
+    state.logs_only(old db, db, (id, entry) => {
+      id == owner and identical(entry, Entry { movement, author_id: tx.user_id })
+    })
+  }
 
   Movement { garment, size, change, .. } = movement
   there = db.shelf.get(movement.shelf_key()) else 0

@@ -1,5 +1,6 @@
 // What the server saves. Rows are held in memory, and each change is synced to the disk before the
 // reply is sent. rules.stet has the rules that every change has to follow.
+part ledger
 part rules
 
 import time { Date }
@@ -77,6 +78,7 @@ pub State is store.Tables
 
 pub fn State.save_card(edit self, worker_id: Str, take card: Card) {
   claim identical(@card_of(worker_id), card)
+  claim identical(self, State { ..old self, cards: @cards })
 
   @cards.put(worker_id, Private(worker_id, card))
 }
