@@ -10,6 +10,7 @@ import ./people
 import ./pieces { Fitting, Piece }
 import ./records { ShownPiece }
 import ./shelf
+import ./steps
 import ./state { Movement, MovementKind, Note, State }
 
 pub type PieceCount = Int where 1 <= it <= 99, "Enter a number from 1 to 99."
@@ -29,9 +30,8 @@ export mutation issue(
 
   piece = Piece { garment, drawn_on: today, issued: Fitting { size, at: tx.now } }
   card.add(piece, quantity)
-  db.save_card(worker_id, card)
   movement = movement_of(:issue, piece, change: -quantity, quantity: quantity)
-  shelf.record(edit db, edit tx, worker_id, movement)
+  save(edit db, edit tx, worker_id, card, movement, proof_only(card.pieces.size - quantity))
 }
 
 // Enters pieces that were drawn before the store used this app. Without it, everyone would start
@@ -60,9 +60,8 @@ export mutation copy_from_paper(
   issued = Fitting { size, at: min(drawn_on.start_of_day(), tx.now) }
   piece = Piece { garment, drawn_on, issued, is_from_paper: true }
   card.add(piece, quantity)
-  db.save_card(worker_id, card)
   movement = movement_of(:earlier_issue, piece, change: 0, quantity: quantity)
-  shelf.record(edit db, edit tx, worker_id, movement)
+  save(edit db, edit tx, worker_id, card, movement, proof_only(card.pieces.size - quantity))
 }
 
 fn check_in_last_year(drawn_on: Date, today: Date) {
@@ -89,9 +88,8 @@ export mutation exchange(
   place = place_of(card, seen)
 
   card.exchange(place, Fitting { size, at: tx.now })
-  db.save_card(worker_id, card)
   movement = movement_of(:exchange, card.pieces[place], change: -1, note: note)
-  shelf.record(edit db, edit tx, worker_id, movement)
+  save(edit db, edit tx, worker_id, card, movement, proof_only(place))
 }
 
 // Takes back a piece's latest exchange, or else its issue, and returns the garment to the shelf.
@@ -111,6 +109,25 @@ export mutation undo(edit db: State, edit tx: Tx, seen: Seen<ShownPiece>) {
   }
 
   card.undo(place)
+  save(edit db, edit tx, worker_id, card, movement, proof_only(place))
+}
+
+// Changes the card, the shelf and the log together. `first` is the place of the first piece that
+// the movement is about.
+fn save(
+  edit db: State,
+  edit tx: Tx,
+  worker_id: Str,
+  take card: Card,
+  movement: Movement,
+  first: ProofOnly<Int>,
+) {
+  proved require movement.tells(db.card_of(worker_id).pieces, card.pieces, first)
+  claim if succeeds { state.logs_each_event(old db, db, worker_id) }
+  claim if succeeds { state.is_true_entry(old db, db, worker_id, movement) }
+
+  spec (was, event) = (db.card_of(worker_id).pieces, state.event_in(movement))
+  proof steps.counts_a_run(was, card.pieces, event, first, movement.quantity, card.pieces.size)
   db.save_card(worker_id, card)
   shelf.record(edit db, edit tx, worker_id, movement)
 }

@@ -81,6 +81,18 @@ pub State is saved_state.Stored {
     kept_signed = tx.keeps_rule("the log says who made each entry", is_signed)
     proved require kept_signed
 
+    is_logged =
+      after.cards.all_changes(before.cards, (id, _, _) => logs_each_event(before, after, id))
+    kept_logged = tx.keeps_rule("whatever happens to a piece is logged", is_logged)
+    proved require kept_logged
+
+    is_true_log = log.all_changes(before.log, (_, _, now) => {
+      now is some(row) and is_true_entry(before, after, row.owner, opened(row).movement)
+    })
+
+    kept_true_log = tx.keeps_rule("the log has only what happened", is_true_log)
+    proved require kept_true_log
+
     is_joining = names.all_changes(before.names, (id, was, _) => id == tx.user_id and was is none)
     kept_names = tx.keeps_rule("only a supervisor changes a name", supervises or is_joining)
     proved require kept_names

@@ -65,7 +65,12 @@ export mutation receive(
   for line in lines {
     invariant tx.user_id == author_id
     invariant state.shelf_follows_log(earlier, db)
-    invariant state.logs_only(earlier, db, (_, entry) => entry.author_id == author_id)
+    invariant state.logs_only(earlier, db, (owner, entry) => {
+      Movement { kind, quantity, change, .. } = entry.movement
+      (owner, entry.author_id, kind) == (state.the_store, author_id, :delivery)
+        and change == quantity
+        and quantity > 0
+    })
 
     quantity = line.quantity else 0
     if quantity == 0 { continue }
@@ -106,6 +111,10 @@ pub fn check_carried(db: State, garment: Garment, size: Str) { _ = on_shelf(db, 
 pub fn record(edit db: State, edit tx: Tx, owner: Str, movement: Movement) {
   claim identical(db, State { ..old db, shelf: db.shelf, log: db.log })
   claim if succeeds { state.shelf_follows_log(old db, db) }
+  claim if succeeds {
+    state.pieces_logged(old db, db, owner, state.event_in(movement)) == movement.quantity
+  }
+
   claim if succeeds {
     state.logs_only(old db, db, (id, entry) => {
       id == owner and identical(entry, Entry { movement, author_id: tx.user_id })

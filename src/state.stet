@@ -11,9 +11,10 @@ import server/saved_state
 import server/store
 import ../share/garments { Allowance, Garment, SizeName }
 import ./cards { Card, Terms }
+import ./pieces { Piece }
 import ./roles
 import ./roles { Role }
-import ./steps
+import ./steps { Event }
 
 pub type UserName = Text
   where not it.is_blank() and it.char_count() <= 100, "Enter a name of up to 100 characters."
@@ -79,6 +80,7 @@ pub State is store.Tables
 pub fn State.save_card(edit self, worker_id: Str, take card: Card) {
   claim identical(@card_of(worker_id), card)
   claim identical(self, State { ..old self, cards: @cards })
+  claim @cards.differs_only_at(old @cards, worker_id)
 
   @cards.put(worker_id, Private(worker_id, card))
 }

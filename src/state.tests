@@ -34,6 +34,19 @@ fn deliver(edit db: State, id: Str, author_id: Str) {
   db.shelf.put(("shirts", "M"), 5 * db.log.size())
 }
 
+// Adds an entry to the log, and has the shelf follow it.
+fn enter(edit db: State, owner: Str, author_id: Str, movement: Movement) {
+  db.log.put((today, "{db.log.size()}"), Private(owner, Entry { movement, author_id }))
+  db.shelf.put(
+    movement.shelf_key(),
+    max(0, (db.shelf.get(movement.shelf_key()) else 0) + movement.change),
+  )
+}
+
+fn one_shirt(kind: MovementKind, change: Int, drawn_on: Date = today) -> Movement {
+  Movement { kind, garment: :shirts, size: "M", quantity: 1, change, drawn_on }
+}
+
 // Gives the first rule that the edit breaks, or none if it's allowed.
 fn broken_from(before: State, take tx: saved_state.Tx, make_edit: fn(edit State)) -> Text? {
   var after = copy before
@@ -51,34 +64,47 @@ fn broken_by(user_id: Str, make_edit: fn(edit State)) -> Text? {
 }
 
 // Gives Ann just one piece, and then changes it.
-fn broken_on_piece(user_id: Str, was: Piece, now: Piece) -> Text? {
+fn broken_on_piece(user_id: Str, was: Piece, now: Piece, logged: [Movement] = []) -> Text? {
   var before = sample_state()
   before.save_card("ann", Card { pieces: [was] })
-  broken_from(before, tx_of(user_id), db => db.save_card("ann", Card { pieces: [now] }))
+  broken_from(before, tx_of(user_id), db => {
+    db.save_card("ann", Card { pieces: [now] })
+    for movement in logged { enter(edit db, "ann", user_id, movement) }
+  })
 }
 
 fn fitted(size: SizeName, ago: Duration) -> Fitting {
   Fitting { size, at: today.start_of_day() - ago }
 }
 
-fn broken_on_card(user_id: Str, worker_id: Str, make_edit: fn(edit Card)) -> Text? {
+fn broken_on_card(
+  user_id: Str,
+  worker_id: Str,
+  make_edit: fn(edit Card),
+  logged: [Movement] = [],
+) -> Text? {
   broken_by(user_id, db => {
     var card = card_in(db.cards.get(worker_id))
     make_edit(edit card)
     db.cards.put(worker_id, Private(worker_id, card))
+    for movement in logged { enter(edit db, worker_id, user_id, movement) }
   })
 }
 
 test "no issue takes a worker over their allowance" {
   (rule, shirt) = ("no issue takes a worker over their allowance", drawn(:shirts, today))
-  expect broken_on_card("sam", "ann", card => card.pieces.push(shirt)) is none
+  expect broken_on_card("sam", "ann", card => card.pieces.push(shirt), logged: [
+    one_shirt(:issue, -1),
+  ]) is none
   expect broken_on_card("sue", "ann", card => card.pieces.extend([shirt, shirt])) == rule
   expect broken_on_card("sue", "ann", card => card.pieces.push(drawn(:boots, today))) == rule
 }
 
 test "a piece keeps its date, even through an exchange" {
   (rule, shirt) = ("a piece keeps its date, even through an exchange", drawn(:shirts, today))
-  expect broken_on_card("sam", "ann", card => card.pieces[0].exchanges.push(shirt.issued)) is none
+  expect broken_on_card("sam", "ann", card => card.pieces[0].exchanges.push(shirt.issued), logged: [
+    one_shirt(:exchange, -1, drawn_on: date("2026-03-02")),
+  ]) is none
   expect broken_on_card("sue", "ann", card => { card.pieces[0].drawn_on = today }) == rule
   expect broken_on_card("sue", "ann", card => { card.pieces[0].garment = :trousers }) == rule
   expect broken_on_card("sue", "ann", card => card.pieces.clear()) == rule
@@ -89,7 +115,9 @@ test "a piece keeps its date, even through an exchange" {
 test "an issue is dated today, or earlier by a supervisor" {
   rule = "an issue is dated today, or earlier by a supervisor"
   (earlier, later) = (drawn(:shirts, date("2027-02-28")), drawn(:shirts, date("2027-03-02")))
-  expect broken_on_card("sue", "ann", card => card.pieces.push(from_paper(earlier))) is none
+  expect broken_on_card("sue", "ann", card => card.pieces.push(from_paper(earlier)), logged: [
+    one_shirt(:earlier_issue, 0, drawn_on: earlier.drawn_on),
+  ]) is none
   for piece in [copy earlier, from_paper(earlier), from_paper(drawn(:shirts, today))] {
     expect broken_on_card("sam", "ann", card => card.pieces.push(piece)) == rule
   }
@@ -102,7 +130,9 @@ test "an issue is dated today, or earlier by a supervisor" {
 test "only the store hands out pieces, and never to oneself" {
   rule = "only the store issues, and never to oneself"
   (id, shirt) = (each("ann", "sam", "sue"), drawn(:shirts, today))
-  expect broken_on_card("sam", "sue", card => card.pieces.push(shirt)) is none
+  expect broken_on_card("sam", "sue", card => card.pieces.push(shirt), logged: [
+    one_shirt(:issue, -1),
+  ]) is none
   expect broken_on_card(id, id, card => card.pieces.push(shirt)) == rule
   expect broken_on_card(id, id, card => card.pieces[0].exchanges.push(shirt.issued)) == rule
   expect broken_on_card(id, id, card => { card.pieces[0].is_undone = true }) == rule
@@ -112,7 +142,9 @@ test "a piece's history is never rewritten" {
   (rule, first, second) =
     ("a piece's history is never rewritten", fitted("M", 48h), fitted("M", 0s))
   was = Piece { ..drawn(:shirts, date("2026-06-01")), exchanges: [first] }
-  expect broken_on_piece("sue", was, Piece { ..was, exchanges: [first, second] }) is none
+  expect broken_on_piece("sue", was, Piece { ..was, exchanges: [first, second] }, logged: [
+    one_shirt(:exchange, -1, drawn_on: was.drawn_on),
+  ]) is none
   for now in [
     Piece { ..was, issued: second },
     Piece { ..was, issued: second, exchanges: [first, second] },
@@ -150,14 +182,18 @@ test "a storekeeper undoes only what came off the shelf in the last 24 hours" {
   ] {
     var card = Card { pieces: [was] }
     card.undo(0)
-    expect broken_on_piece("sue", was, card.pieces[0]) is none
-    expect broken_on_piece("sam", was, card.pieces[0]) == if is_slip { none } else { some(rule) }
+    kind: MovementKind = if was.exchanges.is_empty() { :undone_issue } else { :undone_exchange }
+    logged = [one_shirt(kind, if was.is_from_shelf() { 1 } else { 0 }, drawn_on: was.drawn_on)]
+    expect broken_on_piece("sue", was, card.pieces[0], logged: logged) is none
+    expect broken_on_piece("sam", was, card.pieces[0], logged: logged)
+      == if is_slip { none } else { some(rule) }
   }
 }
 
 test "nothing is given to someone who has left, though their record can be corrected" {
   (rule, shirt) = ("nothing is given to someone who has left", drawn(:shirts, today))
-  (has_left, step) = (each(true, false), each(steps.Step.added, :exchanged, :issue_undone))
+  has_left = each(true, false)
+  movement = each(one_shirt(:issue, -1), one_shirt(:exchange, -1), one_shirt(:undone_issue, 1))
   var tx = tx_of("sue"), before = sample_state()
   id = members.add_account(edit tx, "bo", members.no_password(), database).id
   if has_left {
@@ -166,14 +202,18 @@ test "nothing is given to someone who has left, though their record can be corre
 
   var card = Card { terms: Terms { job_id: "fitter" }, pieces: [shirt] }
   before.save_card(id, card)
-  match step {
-    :added => card.add(shirt, 1)
-    :exchanged => card.exchange(0, shirt.issued)
+  match movement.kind {
+    :issue => card.add(shirt, 1)
+    :exchange => card.exchange(0, shirt.issued)
     else => card.undo(0)
   }
 
-  expect broken_from(before, tx, db => db.save_card(id, card))
-    == if has_left and step != :issue_undone { some(rule) } else { none }
+  broken = broken_from(before, tx, db => {
+    db.save_card(id, card)
+    enter(edit db, id, "sue", movement)
+  })
+
+  expect broken == if has_left and movement.kind != :undone_issue { some(rule) } else { none }
 }
 
 test "a worker changes only their own card" {
@@ -223,6 +263,70 @@ test "the log is never rewritten, and says who made each entry" {
   expect broken_by("sue", db => deliver(edit db, "first", "sue")) == "the log is never rewritten"
   expect broken_by("sue", db => deliver(edit db, "second", "sam"))
     == "the log says who made each entry"
+}
+
+test "nothing is handed out, exchanged or undone without an entry in the log" {
+  (rule, shirt) = ("whatever happens to a piece is logged", drawn(:shirts, today))
+  exchanged = Piece { ..shirt, exchanges: [shirt.issued] }
+  expect broken_on_card("sue", "ann", card => card.pieces.push(shirt)) == rule
+  expect broken_on_card("sue", "ann", card => card.pieces.push(from_paper(shirt))) == rule
+  expect broken_on_piece("sue", shirt, exchanged) == rule
+  expect broken_on_piece("sue", exchanged, shirt) == rule
+  expect broken_on_piece("sue", shirt, Piece { ..shirt, is_undone: true }) == rule
+}
+
+// Gives Ann two shirts in size M, and logs these under `owner`.
+fn broken_by_logging(owner: Str, logged: [Movement]) -> Text? {
+  broken_by("sue", db => {
+    var card = card_in(db.cards.get("ann"))
+    card.terms.own_allowance = Allowance { shirts: 9, trousers: 9, boots: 9 }
+    card.add(drawn(:shirts, today), 2)
+    db.save_card("ann", card)
+    for movement in logged { enter(edit db, owner, "sue", movement) }
+  })
+}
+
+test "an issue's entry has its worker, garment, size, date and kind, and takes it off the shelf" {
+  rule = "whatever happens to a piece is logged"
+  two = Movement { ..one_shirt(:issue, -2), quantity: 2 }
+  expect broken_by_logging("ann", [two]) is none
+  expect broken_by_logging(each("sam", the_store), [two]) == rule
+  for wrong in [
+    Movement { ..two, garment: :boots },
+    Movement { ..two, size: "L" },
+    Movement { ..two, drawn_on: date("2027-02-28") },
+    Movement { ..two, kind: :exchange },
+    Movement { ..two, change: 0 },
+    Movement { ..two, change: 2 },
+  ] {
+    expect broken_by_logging("ann", [wrong]) == rule
+  }
+}
+
+test "the entries have exactly as many pieces as were handed out" {
+  (rule, one) = ("the log has only what happened", one_shirt(:issue, -1))
+  expect broken_by_logging("ann", [one, one]) is none
+  expect broken_by_logging("ann", [one]) == rule
+  expect broken_by_logging("ann", [one, one, one]) == rule
+  expect broken_by_logging("ann", [Movement { ..one, quantity: 2 }]) == rule
+  three = Movement { ..one, quantity: 3, change: -3 }
+  expect broken_by_logging("ann", [three]) == rule
+  expect broken_by_logging("ann", [three, Movement { ..one, quantity: -1 }]) == rule
+}
+
+test "stock can't leave the shelf by an entry for something that didn't happen" {
+  for (owner, movement) in [
+    ("ann", one_shirt(:issue, -1)),
+    ("ann", one_shirt(:exchange, -1, drawn_on: date("2026-03-02"))),
+    ("ann", one_shirt(:count, -1)),
+    ("ann", one_shirt(:delivery, 1)),
+    (the_store, one_shirt(:issue, -1)),
+    (the_store, one_shirt(:delivery, -1)),
+    (the_store, Movement { ..one_shirt(:delivery, -1), quantity: -1 }),
+  ] {
+    expect broken_by("sam", db => enter(edit db, owner, "sam", movement))
+      == "the log has only what happened"
+  }
 }
 
 test "the shelf is what the log adds up to" {

@@ -1,6 +1,9 @@
 // What one change did to each of a worker's pieces, which is worked out by comparing their card
 // before and after it. `State.rules` judges a change by this, and not by what a mutation says.
+import time { Date }
+import ../share/garments { Garment, SizeName }
 import ./pieces { Piece }
+import ./state { MovementKind }
 
 pub type Step = unchanged | added | exchanged | exchange_undone | issue_undone | rewritten
 
@@ -56,4 +59,77 @@ pub fn undo_only_slips(was: [Piece], now: [Piece], at: Moment) -> Bool {
 
 pub fn hand_out_nothing(was: [Piece], now: [Piece]) -> Bool {
   every place in 0..now.size { step_at(was, now, place) is not :added | :exchanged }
+}
+
+// ## What the log should say of the steps
+
+// A step as the log tells it. `change` is what that one piece added to the shelf.
+pub data Event {
+  kind: MovementKind,
+  garment: Garment,
+  size: SizeName,
+  drawn_on: Date?,
+  change: Int,
+}
+
+pub fn event_at(was: [Piece], now: [Piece], place: Int) -> Event? {
+  match step_at(was, now, place) {
+    :added if now[place].is_from_paper => event_of(:earlier_issue, now[place], 0)
+    :added => event_of(:issue, now[place], -1)
+    :exchanged => event_of(:exchange, now[place], -1)
+    :exchange_undone => event_of(:undone_exchange, was[place], 1)
+    :issue_undone if was[place].is_from_paper => event_of(:undone_issue, was[place], 0)
+    :issue_undone => event_of(:undone_issue, was[place], 1)
+    :unchanged | :rewritten => none
+  }
+}
+
+fn event_of(kind: MovementKind, piece: Piece, change: Int) -> Event {
+  Event {
+    kind,
+    garment: piece.garment,
+    size: piece.latest().size,
+    drawn_on: piece.drawn_on,
+    change,
+  }
+}
+
+// How many of the pieces this happened to.
+pub fn pieces_with(was: [Piece], now: [Piece], event: Event) -> Int {
+  claim result == count_below(was, now, event, now.size)
+
+  var found = 0
+  for place in 0..now.size {
+    invariant found == count_below(was, now, event, place)
+
+    if event_at(was, now, place) == event { found += 1 }
+  }
+
+  found
+}
+
+spec fn count_below(was: [Piece], now: [Piece], event: Event, end: Int) -> Int {
+  if end <= 0 or end > now.size { return 0 }
+  count_below(was, now, event, end - 1) + Int(event_at(was, now, end - 1) == event)
+}
+
+// This happened to `quantity` pieces in a row, and nothing else happened to any.
+pub spec fn is_run(was: [Piece], now: [Piece], event: Event, first: Int, quantity: Int) -> Bool {
+  0 <= first <= first + quantity <= now.size and every place in 0..now.size {
+    event_at(was, now, place) == if first <= place < first + quantity { some(event) } else { none }
+  }
+}
+
+pub proof fn counts_a_run(
+  was: [Piece],
+  now: [Piece],
+  event: Event,
+  first: Int,
+  quantity: Int,
+  end: Int,
+) {
+  require is_run(was, now, event, first, quantity), 0 <= end <= now.size
+  claim count_below(was, now, event, end) == max(0, min(end - first, quantity))
+
+  if end > 0 { counts_a_run(was, now, event, first, quantity, end - 1) }
 }
