@@ -65,12 +65,66 @@ pub fn left(pieces: [Piece], garment: Garment, limit: Limit, day: Date) -> Int {
 // The first day after today on which more may be drawn. If the limit has been lowered, that needn't
 // be the next anniversary.
 pub fn next_free(pieces: [Piece], garment: Garment, limit: Limit, today: Date) -> Date? {
+  claim is_next_free(result, pieces, garment, limit, today)
+
   left_today = left(pieces, garment, limit, today)
-  pieces
-    .filter(piece => piece.counts(garment, today))
-    .map(piece => anniversary(piece.drawn_on))
-    .filter(day => left(pieces, garment, limit, day) > left_today)
-    .min()
+  counting = pieces.filter(piece => piece.counts(garment, today))
+  anniversaries = counting.map(piece => anniversary(piece.drawn_on))
+  next = anniversaries.filter(day => left(pieces, garment, limit, day) > left_today).min()
+  prove every piece in counting {
+    if left(pieces, garment, limit, anniversary(piece.drawn_on)) > left_today {
+      next is some(first) and first <= anniversary(piece.drawn_on)
+    }
+  }
+
+  prove every day: Date {
+    if left(pieces, garment, limit, day) > left_today { next is some(first) and first <= day }
+  } by {
+    frees_on_an_anniversary(pieces, garment, today, day)
+  }
+
+  next
+}
+
+pub spec fn is_next_free(
+  next: Date?,
+  pieces: [Piece],
+  garment: Garment,
+  limit: Limit,
+  today: Date,
+) -> Bool {
+  left_today = left(pieces, garment, limit, today)
+
+  // A worker who comes on that day isn't turned away, and none waits longer than they need to.
+  (if next is some(day) {
+    today < day and left(pieces, garment, limit, day) > left_today
+  })
+    and every day: Date {
+      if left(pieces, garment, limit, day) > left_today { next is some(first) and first <= day }
+    }
+}
+
+// Whatever has come free by a day had done so by the last anniversary up to it.
+proof fn frees_on_an_anniversary(pieces: [Piece], garment: Garment, today: Date, day: Date) {
+  require used(pieces, garment, day) < used(pieces, garment, today)
+  claim any piece in pieces {
+    piece.counts(garment, today)
+      and anniversary(piece.drawn_on) <= day
+      and used(pieces, garment, anniversary(piece.drawn_on)) <= used(pieces, garment, day)
+  }
+
+  freed = pieces.filter(piece => piece.counts(garment, today) and not piece.counts(garment, day))
+  prove not freed.is_empty()
+  if freed.max_by(piece => as_number(piece.drawn_on)) is some(last) {
+    prove pieces.has(last) and last.counts(garment, today) and not last.counts(garment, day)
+    prove every piece in freed { as_number(piece.drawn_on) <= as_number(last.drawn_on) }
+    prove every piece in pieces {
+      if piece.counts(garment, anniversary(last.drawn_on)) { piece.counts(garment, day) }
+    }
+
+    prove used(pieces, garment, anniversary(last.drawn_on)) <= used(pieces, garment, day)
+    prove anniversary(last.drawn_on) <= day
+  }
 }
 
 // ## The harm that the allowance is there to prevent

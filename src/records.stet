@@ -43,11 +43,32 @@ pub data Record {
   pieces: List<ShownPiece>,  // oldest first
 }
 
+pub spec fn Record.is_true_of(self, db: State, worker_id: Str, now: Moment) -> Bool {
+  @today == db.today(now) and @standings.size == Garment.all.size and every i, it in @standings {
+    it.garment == Garment.all[i] and it.is_true_of(db, db.card_of(worker_id), @today)
+  }
+}
+
+spec fn Standing.is_true_of(self, db: State, card: Card, today: Date) -> Bool {
+  limit = db.allowance_on(card.terms).limit(@garment)
+  @limit == limit
+    and @used == pieces.used(card.pieces, @garment, today)
+    and @left == max(0, @limit - @used)
+    and pieces.is_next_free(@next_free, card.pieces, @garment, limit, today)
+    and if @next_free is some(day) {
+      @left + @freed_then == limit - pieces.used(card.pieces, @garment, day)
+    }
+}
+
 export query mine(user: User, db: State, now: Now) -> Record {
+  claim if succeeds { result.is_true_of(db, user.id, now) }
+
   record_of(db, access.viewer(user), user.id, now)
 }
 
 pub fn record_of(db: State, viewer: access.Caller, worker_id: Str, now: Moment) -> Record {
+  claim if succeeds { result.is_true_of(db, worker_id, now) }
+
   (card, today) = (access.card(db, viewer, worker_id), db.today(now))
   var held = List<ShownPiece>()
   for place, piece in card.pieces {
@@ -65,6 +86,8 @@ pub fn record_of(db: State, viewer: access.Caller, worker_id: Str, now: Moment) 
 }
 
 fn standing(db: State, card: Card, garment: Garment, today: Date) -> Standing {
+  claim result.garment == garment and result.is_true_of(db, card, today)
+
   limit = db.allowance_on(card.terms).limit(garment)
   left = pieces.left(card.pieces, garment, limit, today)
   next_free = pieces.next_free(card.pieces, garment, limit, today)

@@ -102,6 +102,11 @@ pub fn State.allowance_on(self, terms: Terms) -> Allowance {
   Allowance { shirts: 0, trousers: 0, boots: 0 }
 }
 
+// The most that the counter would issue on that day, if nothing changed before then.
+pub spec fn State.left_on(self, card: Card, garment: Garment, day: Date) -> Int {
+  pieces.left(card.pieces, garment, @allowance_on(card.terms).limit(garment), day)
+}
+
 // The date at the store, which decides when a piece comes free.
 pub fn State.today(self, now: Moment) -> Date { date_in(@time_zone, now) }
 

@@ -47,6 +47,26 @@ export query list(user: User, now: Now) -> List<WorkerRow> {
 }
 
 fn row_of(db: State, id: Str, card: cards.Card, today: Date) -> WorkerRow {
+  claim result.allowance == db.allowance_on(card.terms)
+  claim every garment: Garment {
+    result.left.limit(garment) == db.left_on(card, garment, today)
+  }
+
+  // The next free day is the first for any garment.
+  claim if result.next_free is some(day) {
+    any garment: Garment {
+      db.left_on(card, garment, day) > db.left_on(card, garment, today)
+    }
+  }
+
+  claim every garment: Garment {
+    every day: Date {
+      if db.left_on(card, garment, day) > db.left_on(card, garment, today) {
+        result.next_free is some(first) and first <= day
+      }
+    }
+  }
+
   allowance = db.allowance_on(card.terms)
   left = Allowance {
     shirts: pieces.left(card.pieces, :shirts, allowance.shirts, today),
