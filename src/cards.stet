@@ -18,11 +18,41 @@ pub data Card {
 // The size that they last took, or said that they take. It's worked out, and not saved, so that an
 // entry that's undone leaves no wrong size behind.
 pub fn Card.size_of(self, garment: Garment) -> SizeName? {
+  spec taken = @pieces.filter(piece => piece.garment == garment and not piece.is_undone)
+  spec stated = @stated_sizes.get(garment)
+  claim (result is none) == (taken.is_empty() and stated is none)
+  claim if result is some(size) {
+    (stated is some(it) and it.size == size and @has_none_after(garment, it.at))
+      or any piece in taken {
+        piece.latest().size == size and @has_none_after(garment, piece.latest().at)
+      }
+  }
+
   held = @pieces.filter(piece => piece.garment == garment and not piece.is_undone)
   var fittings = held.map(piece => piece.latest())
-  if @stated_sizes.get(garment) is some(stated) { fittings.push(stated) }
+  if @stated_sizes.get(garment) is some(fitting) { fittings.push(fitting) }
   fittings.sort_by(fitting => fitting.at)
+  prove every piece in held { fittings.has(piece.latest()) }
+  prove every it in fittings {
+    stated == it or any piece in held { piece.latest() == it }
+  }
+
+  prove if fittings.last() is some(last) {
+    every it in fittings { it.at <= last.at }
+  }
+
+  prove if fittings.last() is some(last) {
+    every piece in held { piece.latest().at <= last.at }
+  }
+
+  prove if fittings.last() is some(last) { @has_none_after(garment, last.at) }
   fittings.last()?.size
+}
+
+spec fn Card.has_none_after(self, garment: Garment, at: Moment) -> Bool {
+  (if @stated_sizes.get(garment) is some(stated) { stated.at <= at }) and every piece in @pieces {
+    piece.garment != garment or piece.is_undone or piece.latest().at <= at
+  }
 }
 
 pub fn Card.add(edit self, piece: Piece, quantity: Size) {

@@ -1,4 +1,6 @@
 // How much could be claimed by the end of next month, size by size, against what's on the shelf.
+part forecast_spec
+
 import fields
 import time { Date }
 import server/backend { Now, User }
@@ -7,7 +9,7 @@ import ./access
 import ./account
 import ./cards { Card }
 import ./people
-import ./pieces
+import ./pieces { Piece }
 import ./shelf
 import ./sizes
 import ./state { database, State }
@@ -35,43 +37,126 @@ pub data Forecast { last_day: Date, outlooks: List<Outlook> }
 export query next_month(user: User, now: Now) -> Forecast {
   (viewer, db) = (access.viewer(user), database.state())
   viewer.check_supervises()
+  everyone = people.still_here(db, database.members()).map(id => (id, access.card(db, viewer, id)))
+  forecast_for(db, everyone, now)
+}
+
+// `everyone` has each worker's id and card.
+fn forecast_for(db: State, everyone: [(Text, Card)], now: Moment) -> Forecast {
+  claim result.last_day == end_of_next_month(db.today(now))
+  claim result.outlooks.size == Garment.all.size and every i, it in result.outlooks {
+    it.garment == Garment.all[i] and it.is_true_of(db, everyone, db.today(now), result.last_day)
+  }
+
   today = db.today(now)
   last_day = end_of_next_month(today)
-  everyone = people.still_here(db, database.members()).map(id => (id, access.card(db, viewer, id)))
-  outlooks = Garment.all.map(garment => {
-    claimants = everyone.map(((id, card)) => claimant(db, id, card, garment, today))
-    outlook(db, garment, claimants.filter(it => it.claimable > 0).sorted_by(it => it.name))
-  })
-
+  outlooks = Garment.all.map(garment => outlook_for(db, everyone, garment, today, last_day))
   Forecast { last_day, outlooks }
 }
 
+fn outlook_for(
+  db: State,
+  everyone: [(Text, Card)],
+  garment: Garment,
+  today: Date,
+  last_day: Date,
+) -> Outlook {
+  proved require today <= last_day
+  claim result.garment == garment and result.is_true_of(db, everyone, today, last_day)
+
+  outlook(db, garment, claimants_of(db, everyone, garment, today, last_day))
+}
+
+fn claimants_of(
+  db: State,
+  everyone: [(Text, Card)],
+  garment: Garment,
+  today: Date,
+  last_day: Date,
+) -> List<Claimant> {
+  proved require today <= last_day
+  claim every size: Text? {
+    claimable_in(result, size) == demand(db, everyone, garment, size, last_day)
+  }
+
+  claim every size: Text? {
+    free_in(result, size) == demand(db, everyone, garment, size, today)
+  }
+
+  all = everyone.map(((id, card)) => claimant(db, id, card, garment, today, last_day))
+  prove every size: Text? {
+    claimable_in(all, size) == demand(db, everyone, garment, size, last_day)
+  }
+
+  prove every size: Text? {
+    free_in(all, size) == demand(db, everyone, garment, size, today)
+  }
+
+  prove every it in all { 0 <= it.free_today <= it.claimable }
+  able = all.filter(it => it.claimable > 0)
+  prove every size: Text? { claimable_in(able, size) == claimable_in(all, size) }
+  prove every size: Text? { free_in(able, size) == free_in(all, size) }
+  able.sorted_by(it => it.name)
+}
+
 fn end_of_next_month(today: Date) -> Date {
+  claim result.year * 12 + result.month == today.year * 12 + today.month + 1
+  claim result.day == time.days_in_month(result.year, result.month)
+
   next = today.year_month().plus_months(1) else panic("the calendar has ended")
   next.last_day()
 }
 
-fn claimant(db: State, id: Str, card: Card, garment: Garment, today: Date) -> Claimant {
+fn claimant(
+  db: State,
+  id: Str,
+  card: Card,
+  garment: Garment,
+  today: Date,
+  last_day: Date,
+) -> Claimant {
+  claim result.size == card.size_of(garment)
+  claim result.free_today == db.left_on(card, garment, today)
+  claim result.claimable == db.left_on(card, garment, last_day)
+  claim if today <= last_day { 0 <= result.free_today <= result.claimable }
+
   limit = db.allowance_on(card.terms).limit(garment)
   Claimant {
     id,
     name: account.name_of(db, id),
     size: card.size_of(garment),
     free_today: pieces.left(card.pieces, garment, limit, today),
-    claimable: pieces.left(card.pieces, garment, limit, end_of_next_month(today)),
+    claimable: pieces.left(card.pieces, garment, limit, last_day),
   }
 }
 
 fn outlook(db: State, garment: Garment, claimants: [Claimant]) -> Outlook {
-  // A size that the store has stopped carrying still gets a row while someone could claim it.
-  var counts = Map.of(shelf.stock_of(db, garment), it => (it.size, it.on_shelf))
-  for size in claimants.filter_map(it => it.size) {
-    if not counts.has(size) { counts[size] = 0 }
+  claim result.garment == garment and result.has_each_size_once()
+  claim result.unsized.sum(it => it.claimable) == claimable_in(claimants, none)
+  claim every row in result.sizes { row.claimable == claimable_in(claimants, row.size) }
+  claim every row in result.sizes { row.free_today == free_in(claimants, row.size) }
+  claim every row in result.sizes {
+    row.is_set_against(db.shelf.row((garment.name, row.size)) else 0)
   }
 
-  rows = counts.map(
-    (size, on_shelf) => size_outlook(size, on_shelf, claimants.filter(it => it.size == size))
-  )
+  claim every it in claimants {
+    it.size is none or any row in result.sizes { it.size == row.size }
+  }
+
+  claim every size: Text {
+    claimable_in(claimants, size) == 0 or any row in result.sizes { row.size == size }
+  }
+
+  counts = counts_on_shelf(db, garment, claimants.filter_map(it => it.size))
+  rows = counts.map((size, on_shelf) => size_outlook(size, on_shelf, claimants))
+  prove every size, _ in counts {
+    any row in rows { row.size == size }
+  }
+
+  prove every it in claimants {
+    if it.size is some(size) { counts.has(size) }
+  }
+
   Outlook {
     garment,
     sizes: rows.sorted_by(row => sizes.order(row.size)),
@@ -79,7 +164,31 @@ fn outlook(db: State, garment: Garment, claimants: [Claimant]) -> Outlook {
   }
 }
 
-fn size_outlook(size: Str, on_shelf: Int, take claimants: List<Claimant>) -> SizeOutlook {
+// A size that the store has stopped carrying still gets a row while someone could claim it.
+fn counts_on_shelf(db: State, garment: Garment, wanted: [SizeName]) -> Map<SizeName, Int> {
+  claim every size, count in result { count == (db.shelf.row((garment.name, size)) else 0) }
+  claim every size in wanted { result.has(size) }
+
+  var counts = Map.of(shelf.stock_of(db, garment), it => (it.size, it.on_shelf))
+  for done, size in wanted {
+    invariant every name, count in counts { count == (db.shelf.row((garment.name, name)) else 0) }
+    invariant every name: SizeName {
+      counts.has(name) or db.shelf.row((garment.name, name)) is none
+    }
+
+    invariant every name in wanted[..done] { counts.has(name) }
+
+    if not counts.has(size) { counts[size] = 0 }
+  }
+
+  counts
+}
+
+fn size_outlook(size: Text, on_shelf: Int, all: [Claimant]) -> SizeOutlook {
+  claim result.size == size and result.is_set_against(on_shelf)
+  claim result.claimable == claimable_in(all, size) and result.free_today == free_in(all, size)
+
+  claimants = all.filter(it => it.size == size)
   (free_today, claimable) = (claimants.sum(it => it.free_today), claimants.sum(it => it.claimable))
   SizeOutlook {
     size,

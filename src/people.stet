@@ -33,6 +33,10 @@ pub fn has_left(accounts: members.Members, id: Str) -> Bool { accounts.get(id)?.
 
 // The ids of everyone who can be issued to, including those who have only been invited.
 pub fn still_here(db: State, accounts: members.Members) -> List<Text> {
+  claim every id: Text {
+    result.has(id) == (db.names.has(id) and accounts.get(id)?.disabled != true)
+  }
+
   db.names.all().keys().filter(id => not has_left(accounts, id))
 }
 

@@ -21,6 +21,11 @@ export query list(user: User, db: State) -> List<Stock> {
 
 // The sizes that the store carries, from small to large.
 pub fn stock_of(db: State, garment: Garment) -> List<Stock> {
+  claim every it in result { db.shelf.row((garment.name, it.size)) == it.on_shelf }
+  claim every size: Text {
+    db.shelf.row((garment.name, size)) is none or any it in result { it.size == size }
+  }
+
   rows = db.shelf.all().under(garment.name)
   stock = rows.map(row => Stock { garment, size: row.key().1, on_shelf: row.value() })
   stock.sorted_by(it => sizes.order(it.size))
