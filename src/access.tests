@@ -3,7 +3,7 @@ import server/access_test { Customer }
 import server/scenarios { TestClient, anonymous }
 import server/two_worlds
 import ./account { joined, signed_in }
-import ../share/garments { Garment }
+import ../share/garments { Allowance, Garment }
 import ./counter
 import ./depot { Depot, hire, open_depot }
 import ./jobs { Job, fitter }
@@ -12,7 +12,7 @@ import ./main { play }
 import ./people { invited }
 import ./pieces { date }
 import ./records
-import ./shelf { stock }
+import ./shelf { Stock, stock }
 import ./workers { Terms }
 
 // This fails if a worker can see or change what's another's, or use what's only for staff. It finds
@@ -34,6 +34,10 @@ test "a worker can't tell what another's email address is" with scenarios {
       () => admin.post_call(Server.people.invite("Ann", "ann@example.com", :worker)),
       () => admin.post_call(Server.people.invite("Ann", "amy@example.com", :worker)),
     )
+
+    // This store has no stock, from which `two_worlds` could make up a count.
+    seen = Seen.of(Stock { garment: :shirts, size: "M", on_shelf: 0 })
+    expect bo.send(Server.shelf.count(seen, 1, "")) fails e and e.kind is :forbidden
   })
 }
 
@@ -50,6 +54,32 @@ test "a worker can't tell that another has drawn something" with scenarios {
     expect bo.send(Server.log.history(ann.id)) fails e and e.kind is :not_found
     expect bo.send(Server.records.set_size(ann.id, :shirts, "L")) fails e and e.kind is :not_found
     expect bo.send(Server.counter.issue(ann.id, :shirts, "M", 2)) fails e and e.kind is :forbidden
+  })
+}
+
+type Secret = exchange | undoing | earlier_issue | size | allowance
+
+test "a worker can't tell that another's record has changed in any other way" with scenarios {
+  set_time_limit(5m)
+  secret = each(Secret.exchange, :undoing, :earlier_issue, :size, :allowance)
+  two_worlds.run(play, worlds => {
+    Depot { sue, ann, fitter_id, .. } = open_depot()
+    bo = hire("Bo", fitter_id)
+    sue.issue(ann, :shirts, "M")
+    sue.issue(bo, :shirts, "M")
+    (office, outsider, piece) = (sue.client(), bo.client(), ann.oldest_piece())
+    usual = Terms { job_id: fitter_id }
+    own = Terms { ..usual, own_allowance: Allowance { shirts: 7, trousers: 7, boots: 7 } }
+    _ = worlds.secretly(owner: ann.client(), outsiders: [copy outsider], () => match secret {
+      :exchange => office.post_call(Server.counter.exchange(piece, "L", "Torn"))
+      :undoing => office.post_call(Server.counter.undo(piece))
+      :earlier_issue =>
+        office.post_call(Server.counter.copy_from_paper(ann.id, :boots, "9", 1, date("2026-06-01")))
+      :size => office.post_call(Server.records.set_size(ann.id, :shirts, "L"))
+      :allowance => office.post_call(Server.workers.set_terms(ann.id, Edit.of(usual, own)))
+    })
+
+    expect outsider.send(Server.log.month(none)) fails e and e.kind is :forbidden
   })
 }
 

@@ -169,7 +169,7 @@ fn counts_on_shelf(db: State, garment: Garment, wanted: [SizeName]) -> Map<SizeN
   claim every size, count in result { count == (db.shelf.row((garment.name, size)) else 0) }
   claim every size in wanted { result.has(size) }
 
-  var counts = Map.of(shelf.stock_of(db, garment), it => (it.size, it.on_shelf))
+  var counts = Map.of(shelf.stock_of(db.shelf, garment), it => (it.size, it.on_shelf))
   for done, size in wanted {
     invariant every name, count in counts { count == (db.shelf.row((garment.name, name)) else 0) }
     invariant every name: SizeName {

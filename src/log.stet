@@ -6,6 +6,7 @@ import server/private_rows { Private }
 import ../share/garments { Garment }
 import ./access { Caller }
 import ./account
+import ./roles
 import ./state { Entry, MovementKind, State }
 
 pub data Line {
@@ -40,6 +41,11 @@ export query month(user: User, db: State, now: Now, asked: YearMonth?) -> Month 
 
 // Gives the lines about one worker, newest first.
 export query history(user: User, db: State, worker_id: Text) -> List<Line> {
+  claim if succeeds { worker_id == user.id or roles.keeps_store(user.role) }
+  claim if succeeds and worker_id != state.the_store {
+    every line in result { line.worker_id == worker_id }
+  }
+
   viewer = access.viewer(user)
   _ = access.card(db, viewer, worker_id)
   rows = db.log.all_with_key(it => it.owner, worker_id).reversed()

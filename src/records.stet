@@ -1,7 +1,7 @@
 // One worker's record, as they and the store see it.
 import time { Date }
 import server/backend { Now, Tx, User }
-import ../share/garments { Garment, SizeName }
+import ../share/garments { Allowance, Garment, SizeName }
 import ./access
 import ./account
 import ./cards { Card }
@@ -44,13 +44,14 @@ pub data Record {
 }
 
 pub spec fn Record.is_true_of(self, db: State, worker_id: Str, now: Moment) -> Bool {
+  card = db.card_of(worker_id)
   @today == db.today(now) and @standings.size == Garment.all.size and every i, it in @standings {
-    it.garment == Garment.all[i] and it.is_true_of(db, db.card_of(worker_id), @today)
+    it.garment == Garment.all[i] and it.is_true_of(card, db.allowance_on(card.terms), @today)
   }
 }
 
-spec fn Standing.is_true_of(self, db: State, card: Card, today: Date) -> Bool {
-  limit = db.allowance_on(card.terms).limit(@garment)
+spec fn Standing.is_true_of(self, card: Card, allowance: Allowance, today: Date) -> Bool {
+  limit = allowance.limit(@garment)
   @limit == limit
     and @used == pieces.used(card.pieces, @garment, today)
     and @left == max(0, @limit - @used)
@@ -70,28 +71,48 @@ pub fn record_of(db: State, viewer: access.Caller, worker_id: Str, now: Moment) 
   claim if succeeds { result.is_true_of(db, worker_id, now) }
 
   (card, today) = (access.card(db, viewer, worker_id), db.today(now))
-  var held = List<ShownPiece>()
-  for place, piece in card.pieces {
-    if not piece.is_undone { held.push(shown(worker_id, place, piece)) }
-  }
-
   Record {
     worker_id,
     name: account.name_of(db, worker_id),
     today,
     year_from_today: pieces.anniversary(today),
-    standings: Garment.all.map(garment => standing(db, card, garment, today)),
-    pieces: held.sorted_by(piece => piece.drawn_on),
+    standings: standings(card, db.allowance_on(card.terms), db.shelf, today),
+    pieces: held_pieces(worker_id, card),
   }
 }
 
-fn standing(db: State, card: Card, garment: Garment, today: Date) -> Standing {
-  claim result.garment == garment and result.is_true_of(db, card, today)
+// These aren't given the State, which is how privacy.stet knows that they read no other card.
+fn held_pieces(worker_id: Str, card: Card) -> List<ShownPiece> {
+  var held = List<ShownPiece>()
+  for place, piece in card.pieces {
+    if not piece.is_undone { held.push(shown(worker_id, place, piece)) }
+  }
 
-  limit = db.allowance_on(card.terms).limit(garment)
+  held.sorted_by(piece => piece.drawn_on)
+}
+
+fn standings(
+  card: Card,
+  allowance: Allowance,
+  counts: shelf.Counts,
+  today: Date,
+) -> List<Standing> {
+  Garment.all.map(garment => standing(card, allowance, counts, garment, today))
+}
+
+fn standing(
+  card: Card,
+  allowance: Allowance,
+  counts: shelf.Counts,
+  garment: Garment,
+  today: Date,
+) -> Standing {
+  claim result.garment == garment and result.is_true_of(card, allowance, today)
+
+  limit = allowance.limit(garment)
   left = pieces.left(card.pieces, garment, limit, today)
   next_free = pieces.next_free(card.pieces, garment, limit, today)
-  (size, stock) = (card.size_of(garment), shelf.stock_of(db, garment))
+  (size, stock) = (card.size_of(garment), shelf.stock_of(counts, garment))
   Standing {
     garment,
     limit,

@@ -2,12 +2,15 @@
 import calls { Seen }
 import server/backend { Tx, User }
 import server/private_rows { Private }
+import server/store
 import ../share/garments { Garment, SizeName }
 import ./access
 import ./sizes
 import ./state { Entry, Movement, Note, State }
 
 pub type Quantity = Int where 0 <= it <= 99_999, "Enter a number from 0 to 99,999."
+
+pub type Counts = store.Table<(Text, Text), Size>  // as in `State.shelf`
 
 pub data Stock { garment: Garment, size: SizeName, on_shelf: Int }
 
@@ -16,17 +19,17 @@ pub data DeliveryLine { size: SizeName, quantity: Quantity? }
 
 export query list(user: User, db: State) -> List<Stock> {
   access.viewer(user).check_keeps_store()
-  Garment.all.flat_map(garment => stock_of(db, garment))
+  Garment.all.flat_map(garment => stock_of(db.shelf, garment))
 }
 
 // The sizes that the store carries, from small to large.
-pub fn stock_of(db: State, garment: Garment) -> List<Stock> {
-  claim every it in result { db.shelf.row((garment.name, it.size)) == it.on_shelf }
+pub fn stock_of(counts: Counts, garment: Garment) -> List<Stock> {
+  claim every it in result { counts.row((garment.name, it.size)) == it.on_shelf }
   claim every size: Text {
-    db.shelf.row((garment.name, size)) is none or any it in result { it.size == size }
+    counts.row((garment.name, size)) is none or any it in result { it.size == size }
   }
 
-  rows = db.shelf.all().under(garment.name)
+  rows = counts.all().under(garment.name)
   stock = rows.map(row => Stock { garment, size: row.key().1, on_shelf: row.value() })
   stock.sorted_by(it => sizes.order(it.size))
 }
