@@ -1,0 +1,216 @@
+// Runs generated days at the counter on the server and on a plain model of NOTES.md, which shares
+// none of its code. The saved rules would hold of a server that refused a fair request, or saved
+// another size than the one asked for, and this wouldn't.
+import calls { Edit, Seen }
+import time { Date }
+import server/scenarios { move_clock }
+import ../share/garments { Allowance }
+import ./counter
+import ./depot { Depot, Employee, open_depot }
+import ./forecast
+import ./main { play }
+import ./pieces { date }
+import ./shelf { stock_in }
+import ./time_zone
+import ./workers { Terms }
+
+type Clerk = sam | sue
+type Which = oldest | newest
+type Few = Int where 1 <= it <= 3
+type SmallLimit = Int where 0 <= it <= 6
+
+table Shirt | size: Str {
+  medium    | "M"
+  large     | "L"
+}
+
+table Age       | days: Int {
+  yesterday     | 1
+  months        | 320
+  nearly_a_year | 364
+  a_year        | 365
+}
+
+table Wait     | hours: Int {
+  a_while      | 7
+  nearly_a_day | 23
+  months       | 24 * 320
+  a_year       | 24 * 365
+}
+
+type Action =
+  | issue(Clerk, Shirt, Few)
+  | copy_from_paper(Clerk, Shirt, Few, Age)
+  | exchange(Clerk, Which, Shirt)
+  | undo(Clerk, Which)
+  | allow(SmallLimit)
+  | wait(Wait)
+
+type Actions = List<Action> where it.size <= 12
+
+// ## The model, which has only Ann's shirts
+
+data Handout { shirt: Shirt, second: Int }
+data Held { drawn_on: Date, is_from_paper: Bool, handouts: List<Handout> }
+
+data Model {
+  second: Int = 9 * 3600,  // since March 1, 2027 began in UTC
+  limit: Int = 3,
+  stock: [Int; 2] = [10, 4],
+  held: List<Held> = [],  // oldest first
+}
+
+fn after(day: Date, days: Int) -> Date { day.plus_days(days) else never }
+
+// The store is in Tokyo, nine hours ahead.
+fn Model.today(self) -> Date { after(date("2027-03-01"), (@second + 9 * 3600) / 86_400) }
+
+fn free_on(drawn_on: Date) -> Date {
+  Date.of(drawn_on.year + 1, drawn_on.month, drawn_on.day) else date("{drawn_on.year + 1}-03-01")
+}
+
+fn Model.left(self, day: Date) -> Int {
+  max(0, @limit - @held.count(it => day < free_on(it.drawn_on)))
+}
+
+fn Model.place(self, which: Which) -> Int {
+  if which == :oldest { 0 } else { @held.size - 1 }
+}
+
+// Returns whether the action is allowed.
+fn Model.apply(edit self, action: Action) -> Bool {
+  match action {
+    :issue(_, shirt, quantity) => {
+      if quantity > min(@left(@today()), @stock[Int(shirt)]) { return false }
+      @stock[Int(shirt)] -= quantity
+      @add(quantity, @today(), false, Handout { shirt, second: @second })
+    }
+    :copy_from_paper(clerk, shirt, quantity, age) => {
+      day = after(@today(), -age.days)
+      if clerk == :sam or free_on(day) <= @today() or quantity > @left(day) { return false }
+      second = 86_400 * time.days_between(date("2027-03-01"), day)
+      @add(quantity, day, true, Handout { shirt, second })
+    }
+    :exchange(_, which, shirt) => {
+      if @stock[Int(shirt)] == 0 { return false }
+      @stock[Int(shirt)] -= 1
+      @held[@place(which)].handouts.push(Handout { shirt, second: @second })
+    }
+    :undo(clerk, which) => return @undo(clerk, @place(which))
+    :allow(limit) => @limit = limit
+    :wait(wait) => @second += wait.hours * 3600
+  }
+
+  true
+}
+
+fn Model.add(edit self, quantity: Int, drawn_on: Date, is_from_paper: Bool, first: Handout) {
+  for _ in 0..quantity {
+    @held.push(Held { drawn_on, is_from_paper, handouts: [first] })
+  }
+
+  @held.sort_by(it => it.drawn_on)
+}
+
+fn Model.undo(edit self, clerk: Clerk, place: Int) -> Bool {
+  last = @held[place].latest()
+  is_from_paper = @held[place].is_from_paper and @held[place].handouts.size == 1
+  if clerk == :sam and (is_from_paper or @second - last.second >= 86_400) { return false }
+  if not is_from_paper { @stock[Int(last.shirt)] += 1 }
+  _ = @held[place].handouts.pop()
+  @held.retain(it => not it.handouts.is_empty())
+  true
+}
+
+fn Held.latest(self) -> Handout { @handouts[@handouts.size - 1] }
+
+// ## The server
+
+fn employee(depot: Depot, clerk: Clerk) -> Employee {
+  if clerk == :sam { depot.sam } else { depot.sue }
+}
+
+fn perform(depot: Depot, model: Model, action: Action) {
+  (id, pieces) = (depot.ann.id, depot.ann.record().pieces)
+  match action {
+    :issue(clerk, shirt, quantity) =>
+      employee(depot, clerk).issue(depot.ann, :shirts, shirt.size, quantity)
+    :copy_from_paper(clerk, shirt, quantity, age) => {
+      day = after(model.today(), -age.days)
+      call = Server.counter.copy_from_paper(id, :shirts, shirt.size, quantity, day)
+      employee(depot, clerk).client().send(call)
+    }
+    :exchange(clerk, which, shirt) => {
+      call = Server.counter.exchange(Seen.of(pieces[model.place(which)]), shirt.size, "")
+      employee(depot, clerk).client().send(call)
+    }
+    :undo(clerk, which) =>
+      employee(depot, clerk).client().send(Server.counter.undo(Seen.of(pieces[model.place(which)])))
+    :allow(limit) => {
+      was = depot.sue.client().send(Server.workers.one(id)).terms
+      now = Terms { ..was, own_allowance: Allowance { shirts: limit, trousers: 0, boots: 0 } }
+      _ = depot.sue.client().send(Server.workers.set_terms(id, Edit.of(was, now)))
+    }
+    :wait(wait) => move_clock(1h * wait.hours)
+  }
+}
+
+fn compare(depot: Depot, model: Model) {
+  (record, office, today) = (depot.ann.record(), depot.sue.client(), model.today())
+  expect record.pieces.map(it => "{it.drawn_on} {it.size} {it.exchanges + 1}")
+    == model.held.map(it => "{it.drawn_on} {it.latest().shirt.size} {it.handouts.size}")
+  expect Shirt.all.all(shirt => stock_in(office, shirt.size).on_shelf == model.stock[Int(shirt)])
+
+  days = today.through(after(today, 366))
+  expect record.standings[0].left == model.left(today)
+  expect record.standings[0].next_free
+    == days.first_where(day => model.left(day) > model.left(today))
+
+  last_day =
+    days.last_where(day => day.month == today.month % 12 + 1 and day < after(today, 70)) else never
+  usual = model.held.map(it => it.latest()).sorted_by(it => it.second).last()?.shirt
+  rows = office.send(Server.forecast.next_month()).outlooks[0].sizes
+  for shirt in Shirt.all {
+    claimable = if usual == shirt { model.left(last_day) } else { 0 }
+    expect rows[Int(shirt)].claimable == claimable
+    expect rows[Int(shirt)].short == max(0, claimable - model.stock[Int(shirt)])
+  }
+}
+
+fn agrees_on(actions: [Action]) {
+  play(() => {
+    depot = open_depot()
+    depot.sue.client().send(Server.time_zone.change("Asia/Tokyo"))
+    var model = Model {}
+    for action in actions {
+      if model.held.is_empty() and action is :exchange(_, _, _) | :undo(_, _) { continue }
+      move_clock(1s)
+      model.second += 1
+      is_accepted = perform(depot, model, action) succeeds
+      expect is_accepted == model.apply(action)
+      compare(depot, model)
+    }
+  })
+}
+
+test "the server agrees with a plain model" (actions: Actions) with scenarios {
+  set_time_limit(5m)
+  agrees_on(actions)
+}
+
+test "they agree through a leap day, an empty shelf and a cut in the allowance" with scenarios {
+  agrees_on([
+    :wait(:a_year),
+    :allow(5),
+    :issue(:sam, :large, 3),
+    :copy_from_paper(:sue, :medium, 2, :a_year),
+    :exchange(:sam, :oldest, :large),
+    :exchange(:sam, :newest, :large),
+    :allow(1),
+    :wait(:nearly_a_day),
+    :undo(:sam, :oldest),
+    :undo(:sam, :oldest),
+    :wait(:a_year),
+    :issue(:sam, :medium, 1),
+  ])
+}
