@@ -204,6 +204,17 @@ test "nobody can undo their own issue to get the allowance back" with scenarios 
   })
 }
 
+test "a slip can still be undone once the worker has left" with scenarios {
+  play(() => {
+    Depot { sue, sam, ann, .. } = open_depot()
+    sam.issue(ann, :boots, "9")
+    seen = ann.oldest_piece()
+    sue.client().send(Server.people.set_disabled(ann.id, true))
+    sam.client().send(Server.counter.undo(seen))
+    expect stock_in(sam.client(), "9").on_shelf == 1
+  })
+}
+
 // ## Earlier issues
 
 test "an earlier issue counts from its own date, and never touches the shelf"

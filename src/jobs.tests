@@ -4,7 +4,8 @@ import ../share/garments { Allowance }
 import ./account { signed_in }
 import ./depot { Depot, hire, open_depot, rows_of }
 import ./main { play }
-import ./workers
+import ./people
+import ./workers { Terms }
 
 pub const fitter = Job { name: "Fitter", allowance: Allowance { shirts: 3, trousers: 2, boots: 1 } }
 
@@ -61,5 +62,19 @@ test "a job can be removed only when everyone who had it has left" with scenario
     expect rows_of(tab, "Jobs") == ["Fitter | 3 | 2 | 1 | 2"] and tab.is_disabled("Remove Fitter")
     expect office.send(Server.jobs.remove(fitter_id)) fails e and e.kind is :invalid
     expect office.send(Server.workers.one(bo.id)).terms.job_id is none
+  })
+}
+
+test "nobody can be given a job that has just been removed" with scenarios {
+  play(() => {
+    Depot { sue, ann, fitter_id, .. } = open_depot()
+    office = sue.client()
+    job_id = office.send(Server.jobs.add(Job { ..fitter, name: "Driver" }))
+    office.send(Server.jobs.remove(job_id))
+    change = Edit.of(Terms { job_id: fitter_id }, Terms { job_id })
+    expect office.send(Server.workers.set_terms(ann.id, change)) fails e
+      and e.message == "That job has been removed."
+    expect office.send(Server.people.invite("Bo", "bo@example.com", :worker, job_id)) fails e
+      and e.message == "That job has been removed."
   })
 }

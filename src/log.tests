@@ -19,11 +19,13 @@ test "the log has each month's entries, and a worker's history has only their ow
     sam.client().send(Server.counter.undo(ann.oldest_piece()))
     go_to("2027-05-01")
     stock(sam.client(), :boots, "9", 5)
-    sam.client().send(Server.shelf.count(Seen.of(stock_in(sam.client(), "M")), 5, ""))
+    sam.client().send(Server.shelf.count(Seen.of(stock_in(sam.client(), "M")), 5, "Damp"))
 
+    expect sam.client().send(Server.log.month(none)).is_latest
+    expect not sam.client().send(Server.log.month(date("2027-04-30").year_month())).is_latest
     tab = sam.client().open_tab("/log")
     expect rows_of(tab, "Log") == [
-      "May 1, 2027 | Count | 5 shirts, size M | Sam | −3",
+      "May 1, 2027 | Count | 5 shirts, size M · Damp | Sam | −3",
       "May 1, 2027 | Delivery | 5 pairs of boots, size 9 | Sam | +5",
     ]
     tab.click("April")

@@ -7,6 +7,7 @@ import ./main { play }
 import ./people
 import ./reset
 import ./roles { Role }
+import ./workers
 
 // Returns someone whom the supervisor has invited, and their account's id.
 pub fn invited(name: Str, role: Role = :worker) -> (TestClient, Text) {
@@ -101,5 +102,14 @@ test "someone who is invited to a job can be served at once, and then can't be d
       "S Sam | sam@example.com | Storekeeper | Active",
       "S Sue | admin@example.com | Supervisor | Active",
     ]
+  })
+}
+
+test "someone whose invitation is withdrawn is no longer at the counter" with scenarios {
+  play(() => {
+    office = signed_in("admin")
+    office.send(Server.people.invite("Bo", "bo@example.com", :worker))
+    office.send(Server.people.withdraw(id_of(office, "bo")))
+    expect office.send(Server.workers.list()).map(it => it.name) == ["Supervisor"]
   })
 }

@@ -87,5 +87,19 @@ test "pieces are listed by their dates, whatever order they were entered in" wit
     sue.issue(ann, :shirts, "M")
     sue.client().send(Server.counter.copy_from_paper(ann.id, :shirts, "L", 1, date("2026-06-01")))
     expect ann.record().pieces.map(piece => "{piece.drawn_on}") == ["2026-06-01", "2027-03-01"]
+    expect ann.record().pieces.map(piece => "{piece.free_on}") == ["2027-06-01", "2028-03-01"]
+  })
+}
+
+test "a size that the store doesn't carry can't get on a record" with scenarios {
+  play(() => {
+    Depot { sue, ann, .. } = open_depot()
+    for call in [
+      Server.records.set_size(ann.id, :shirts, "9"),
+      Server.counter.copy_from_paper(ann.id, :shirts, "9", 1, date("2026-06-01")),
+    ] {
+      expect sue.client().send(call) fails e
+        and e.message == "The store doesn't carry shirts in size 9."
+    }
   })
 }

@@ -7,6 +7,7 @@ import ./main { play }
 import ./pieces { date }
 import ./workers
 import ./counter
+import ./records
 
 test "a piece comes free at the store's midnight" with scenarios, test_tabs {
   play(() => {
@@ -58,5 +59,17 @@ test "every figure takes today's date from the store's time zone" with scenarios
     expect office.send(Server.counter.copy_from_paper(ann.id, :trousers, "32", 1, tomorrow)) fails e
       and e.message == "That day hasn't come yet."
     expect office.send(Server.log.month(none)).lines.map(line => line.day) == [date(today)]
+  })
+}
+
+test "a size that's chosen after an earlier issue holds, even before that day begins in UTC"
+    with scenarios {
+  play(() => {
+    Depot { sue, ann, .. } = open_depot()
+    sue.client().send(Server.time_zone.change("Asia/Tokyo"))
+    move_clock(14h)  // It's now 08:00 on March 2 in Tokyo.
+    sue.client().send(Server.counter.copy_from_paper(ann.id, :shirts, "M", 1, date("2027-03-02")))
+    ann.client().send(Server.records.set_size(ann.id, :shirts, "L"))
+    expect ann.record().standings[0].size == "L"
   })
 }

@@ -89,3 +89,15 @@ test "a new store's supervisor is shown what's left to set up" with scenarios, t
     expect becomes_true(5s, () => not tab.is_visible("Set up your store"))
   })
 }
+
+test "a record offers an earlier issue only to a supervisor, and nothing once its worker has left"
+    with scenarios {
+  play(() => {
+    Depot { sue, sam, ann, .. } = open_depot()
+    (office, opening) = (sue.client(), Server.workers.one(ann.id))
+    expect office.send(opening).may_backdate and not sam.client().send(opening).may_backdate
+    office.send(Server.people.set_disabled(ann.id, true))
+    expect office.send(opening).refusal == "They have left, and can't be given anything."
+    expect not office.send(opening).may_backdate
+  })
+}
