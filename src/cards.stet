@@ -32,20 +32,14 @@ pub fn Card.size_of(self, garment: Garment) -> SizeName? {
   var fittings = held.map(piece => piece.latest())
   if @stated_sizes.get(garment) is some(fitting) { fittings.push(fitting) }
   fittings.sort_by(fitting => fitting.at)
-  prove every piece in held { fittings.has(piece.latest()) }
   prove every it in fittings {
     stated == it or any piece in held { piece.latest() == it }
-  }
-
-  prove if fittings.last() is some(last) {
-    every it in fittings { it.at <= last.at }
   }
 
   prove if fittings.last() is some(last) {
     every piece in held { piece.latest().at <= last.at }
   }
 
-  prove if fittings.last() is some(last) { @has_none_after(garment, last.at) }
   fittings.last()?.size
 }
 

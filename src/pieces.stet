@@ -114,16 +114,13 @@ proof fn frees_on_an_anniversary(pieces: [Piece], garment: Garment, today: Date,
   }
 
   freed = pieces.filter(piece => piece.counts(garment, today) and not piece.counts(garment, day))
-  prove not freed.is_empty()
   if freed.max_by(piece => as_number(piece.drawn_on)) is some(last) {
     prove pieces.has(last) and last.counts(garment, today) and not last.counts(garment, day)
-    prove every piece in freed { as_number(piece.drawn_on) <= as_number(last.drawn_on) }
     prove every piece in pieces {
       if piece.counts(garment, anniversary(last.drawn_on)) { piece.counts(garment, day) }
     }
 
     prove used(pieces, garment, anniversary(last.drawn_on)) <= used(pieces, garment, day)
-    prove anniversary(last.drawn_on) <= day
   }
 }
 

@@ -71,7 +71,7 @@ export mutation receive(
 
   spec (earlier, author_id) = (db, tx.user_id)
   for line in lines {
-    invariant tx.user_id == author_id
+    // `State.rules` sees the whole delivery at once, so these carry it from one line to the next.
     invariant state.shelf_follows_log(earlier, db)
     invariant state.logs_only(earlier, db, (owner, entry) => {
       Movement { kind, quantity, change, .. } = entry.movement

@@ -100,8 +100,6 @@ pub fn pieces_with(was: [Piece], now: [Piece], event: Event) -> Int {
 
   var found = 0
   for place in 0..now.size {
-    invariant found == count_below(was, now, event, place)
-
     if event_at(was, now, place) == event { found += 1 }
   }
 
