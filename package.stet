@@ -14,6 +14,9 @@ limits src/main.stet
   // This gives the date in UTC. The store's own is `State.today`.
   nobody may use time.date
 
+  // With this, a mutation could change another's role or account without a supervisor.
+  nobody may use members.allowed_by_app
+
 // The sites that the page may load from or send to. It checks each address against this as it runs (stet doc NEEDS, Pages).
 limits site
   may connect to self
