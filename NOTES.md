@@ -21,6 +21,7 @@ The allowance:
 
 The shelf:
 - Nothing is handed out that isn't on the shelf.
+- Each issue, exchange and undo is in the log, under its worker, with the garment, size and quantity that their record has.
 - What's on the shelf is what the log adds up to. The log says who made each entry, and is never rewritten.
 
 ## Other rules
@@ -33,7 +34,7 @@ The shelf:
 - A supervisor can enter an earlier issue, from the last twelve months. It takes nothing off the shelf, and only a supervisor can undo it. It has to fit today's allowance together with all that was drawn in the twelve months before it, and since.
 - Anyone can create an account, and starts as a worker with no allowance. Only a supervisor can change a name.
 - Someone who has been invited can be served before they accept, and their invitation then can't be withdrawn.
-- Someone who has left can't sign in or be given anything. Their record is kept.
+- Someone who has left can't sign in or be given anything. Their record is kept, and an entry on it can still be undone.
 - Days follow the store's time zone, which is UTC until a supervisor sets it.
 - Sizes are saved in capitals. One can be removed only while there are none of it on the shelf.
 - Next month's figures leave out exchanges and those who have left. What could be claimed in an unknown size is shown apart, and isn't in the order list.
