@@ -73,3 +73,15 @@ test "a size that's chosen after an earlier issue holds, even before that day be
     expect ann.record().standings[0].size == "L"
   })
 }
+
+test "an earlier issue's size replaces one from the afternoon before" with scenarios {
+  play(() => {
+    Depot { sue, sam, ann, .. } = open_depot()
+    sue.client().send(Server.time_zone.change("America/Los_Angeles"))
+    move_clock(15h + 30m)  // It's now 16:30 on March 1 at the store, and March 2 in UTC.
+    sam.issue(ann, :shirts, "M")
+    move_clock(72h)
+    sue.client().send(Server.counter.copy_from_paper(ann.id, :shirts, "L", 1, date("2027-03-02")))
+    expect ann.record().standings[0].size == "L"
+  })
+}
