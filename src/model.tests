@@ -62,8 +62,11 @@ data Model {
 
 fn after(day: Date, days: Int) -> Date { day.plus_days(days) else never }
 
-// The store is in Tokyo, nine hours ahead.
-fn Model.today(self) -> Date { after(date("2027-03-01"), (@second + 9 * 3600) / 86_400) }
+const seconds_ahead = 9 * 3600  // The store is in Tokyo.
+
+fn Model.today(self) -> Date {
+  after(date("2027-03-01"), (@second + seconds_ahead) / 86_400)
+}
 
 fn free_on(drawn_on: Date) -> Date {
   Date.of(drawn_on.year + 1, drawn_on.month, drawn_on.day) else date("{drawn_on.year + 1}-03-01")
@@ -88,7 +91,7 @@ fn Model.apply(edit self, action: Action) -> Bool {
     :copy_from_paper(clerk, shirt, quantity, age) => {
       day = after(@today(), -age.days)
       if clerk == :sam or free_on(day) <= @today() or quantity > @left(day) { return false }
-      second = 86_400 * time.days_between(date("2027-03-01"), day)
+      second = 86_400 * time.days_between(date("2027-03-01"), day) - seconds_ahead
       @add(quantity, day, true, Handout { shirt, second })
     }
     :exchange(_, which, shirt) => {

@@ -85,3 +85,32 @@ test "an earlier issue's size replaces one from the afternoon before" with scena
     expect ann.record().standings[0].size == "L"
   })
 }
+
+type Sizing = issue | exchange | choice
+
+// An earlier issue has no time of day, so it comes before whatever else was recorded on its day.
+test "the usual size is the one from the later day at the store" with scenarios {
+  set_time_limit(2m)
+  (zone, ahead) = each(("Pacific/Pago_Pago", -11h), ("Europe/Berlin", 1h), ("Asia/Tokyo", 9h))
+  time_of_day = each(10m, 24h - 10m)
+  sizing = each(Sizing.issue, :exchange, :choice)
+  days_later = each(-1, 0, 1)
+
+  play(() => {
+    Depot { sue, ann, .. } = open_depot()
+    office = sue.client()
+    office.send(Server.time_zone.change(zone))
+    sue.issue(ann, :shirts, "L")
+    move_clock(72h - 9h - ahead + time_of_day)  // A scene starts at 09:00 in UTC.
+    office.send(match sizing {
+      :issue => Server.counter.issue(ann.id, :shirts, "M", 1)
+      :exchange => Server.counter.exchange(ann.oldest_piece(), "M", "")
+      :choice => Server.records.set_size(ann.id, :shirts, "M")
+    })
+
+    drawn_on = ann.record().today.plus_days(days_later) else never
+    move_clock(72h)
+    office.send(Server.counter.copy_from_paper(ann.id, :shirts, "L", 1, drawn_on))
+    expect ann.record().standings[0].size == if days_later > 0 { "L" } else { "M" }
+  })
+}
