@@ -11,8 +11,9 @@ limits src/main.stet
   // A change that skipped its proof would be left out of the rules' proofs.
   nobody may use saved_state.Tx.skip_proof
 
-  // This gives the date in UTC. The store's own is `State.today`.
+  // These go by UTC. For the store's own days, there are `State.today` and `State.start_of`.
   nobody may use time.date
+  nobody may use time.Date.start_of_day
 
   // With this, a mutation could change another's role or account without a supervisor.
   nobody may use members.allowed_by_app
