@@ -27,7 +27,7 @@ The shelf:
 ## Other rules
 - A worker's allowance is their job's, unless they've been given their own. With neither, they can draw nothing.
 - Cutting an allowance takes nothing back. The worker draws again once they're under the new limit.
-- A worker's usual size is the last that they were given or chose.
+- A worker's usual size is the last that they were given or chose. An earlier issue counts from the start of its day at the store.
 - A worker can see which sizes the store carries, and whether their usual size is out of stock, but no counts.
 - An exchange may be for another size of the same garment. The damaged piece doesn't go back on the shelf.
 - A piece's latest issue or exchange can be undone, which returns the garment to the shelf. A storekeeper has 24 hours to do that, and a supervisor has no limit.

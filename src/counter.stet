@@ -57,7 +57,7 @@ export mutation copy_from_paper(
     fail calls.invalid("That would take them over their allowance of {garment.counted(limit)}.")
   }
 
-  issued = Fitting { size, at: min(drawn_on.start_of_day(), tx.now) }
+  issued = Fitting { size, at: db.start_of(drawn_on) }
   piece = Piece { garment, drawn_on, issued, is_from_paper: true }
   card.add(piece, quantity)
   movement = movement_of(:earlier_issue, piece, change: 0, quantity: quantity)

@@ -5,6 +5,7 @@ part rules
 
 import time { Date }
 import tzdata
+import zone { Zone }
 import server/members
 import server/private_rows { Private }
 import server/saved_state
@@ -110,10 +111,11 @@ pub spec fn State.left_on(self, card: Card, garment: Garment, day: Date) -> Int 
 // The date at the store, which decides when a piece comes free.
 pub fn State.today(self, now: Moment) -> Date { date_in(@time_zone, now) }
 
-fn date_in(time_zone: Str, now: Moment) -> Date {
-  zone = tzdata.load(time_zone) else panic("only a known zone is saved")
-  zone.to_local(now).date
-}
+pub fn State.start_of(self, day: Date) -> Moment { zone_named(@time_zone).start_of_day(day) }
+
+fn date_in(time_zone: Str, now: Moment) -> Date { zone_named(time_zone).to_local(now).date }
+
+fn zone_named(name: Str) -> Zone { tzdata.load(name) else panic("only a known zone is saved") }
 
 pub const database = saved_state.Database<State>.new()
 
