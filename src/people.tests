@@ -113,3 +113,24 @@ test "someone whose invitation is withdrawn is no longer at the counter" with sc
     expect office.send(Server.workers.list()).map(it => it.name) == ["Supervisor"]
   })
 }
+
+test "inviting another person at an invitee's address doesn't hand them that record"
+    with scenarios, test_tabs {
+  play(() => {
+    Depot { sue, fitter_id, .. } = open_depot()
+    office = sue.client()
+    office.send(Server.people.invite("Bo", "bo@example.com", :worker, fitter_id))
+    bo_id = id_of(office, "bo")
+    office.send(Server.counter.issue(bo_id, :shirts, "M", 3))
+
+    tab = office.open_tab("/people")
+    tab.click("Invite someone")
+    tab.type("Their name", "Cy")
+    tab.type("Their email", "BO@example.com")
+    tab.type("Their role", "storekeeper")
+    tab.click("Invite")
+    expect office.send(Server.workers.one(bo_id)).record.name == "Bo"
+    expect office.send(Server.people.list()).first_where(it => it.id == bo_id)?.role == :worker
+    expect tab.is_visible("Bo has already been invited at that address.")
+  })
+}
