@@ -82,6 +82,14 @@ data Invitation { name: UserName, email: Text, role: Role, job_id: Text? }
 
 Invitation is backend.Change {
   fn save(self, staff: Staff, edit db: State, edit tx: Tx) {
+    // Whoever is invited, everyone who was known before keeps their name and their pieces.
+    claim every id: Text {
+      if (old db).names.has(id) {
+        db.names.row(id) == (old db).names.row(id)
+          and db.card_of(id).pieces == (old db).card_of(id).pieces
+      }
+    }
+
     member = password_reset.invite(edit tx, @email, members.as_staff(staff), database)
     members.set_role(edit tx, member.id, @role.rank(), members.as_staff(staff), database)
     db.names.put(member.id, @name)
