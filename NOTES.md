@@ -34,6 +34,7 @@ The shelf:
 - A supervisor can enter an earlier issue, from the last twelve months. It takes nothing off the shelf, and only a supervisor can undo it. It has to fit today's allowance together with all that was drawn in the twelve months before it, and since.
 - Anyone can create an account, and starts as a worker with no allowance. Only a supervisor can change a name.
 - Someone who has been invited can be served before they accept, and their invitation then can't be withdrawn.
+- Inviting an address again sends a new link, and sets the role, and any job, that the form gives. It's refused under another name.
 - Someone who has left can't sign in or be given anything. Their record is kept, and an entry on it can still be undone.
 - Days follow the store's time zone, which is UTC until a supervisor sets it.
 - Sizes are saved in capitals. One can be removed only while there are none of it on the shelf.

@@ -5,6 +5,7 @@
 // read what's private to them. People choose their own passwords, by a link that's mailed to them.
 import calls { Edit }
 import fields
+import unicode
 import server/backend { After, Staff, Tx }
 import server/members
 import server/password_reset
@@ -92,13 +93,22 @@ Invitation is backend.Change {
 
     member = password_reset.invite(edit tx, @email, members.as_staff(staff), database)
     members.set_role(edit tx, member.id, @role.rank(), members.as_staff(staff), database)
-    db.names.put(member.id, @name)
+    name_invitee(edit db, member.id, @name)
 
     job_id = @job_id else return
     _ = jobs.find(db, job_id)
     var card = access.card(db, access.author(tx), member.id)
     card.terms.job_id = job_id
     db.save_card(member.id, card)
+  }
+}
+
+// An address that's invited again keeps its record, so the invitation has to be for the same
+// person.
+fn name_invitee(edit db: State, id: Str, name: UserName) {
+  known = db.names.get(id) else return db.names.insert(id, name)
+  if unicode.name_key(known) != unicode.name_key(name) {
+    fail calls.invalid("{known} has already been invited at that address.", field: "email")
   }
 }
 

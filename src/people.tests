@@ -8,6 +8,7 @@ import ./people
 import ./reset
 import ./roles { Role }
 import ./workers
+import ./records
 
 // Returns someone whom the supervisor has invited, and their account's id.
 pub fn invited(name: Str, role: Role = :worker) -> (TestClient, Text) {
@@ -132,5 +133,21 @@ test "inviting another person at an invitee's address doesn't hand them that rec
     expect office.send(Server.workers.one(bo_id)).record.name == "Bo"
     expect office.send(Server.people.list()).first_where(it => it.id == bo_id)?.role == :worker
     expect tab.is_visible("Bo has already been invited at that address.")
+  })
+}
+
+test "someone who is invited again gets a new link, and keeps their record" with scenarios {
+  play(() => {
+    Depot { sue, fitter_id, .. } = open_depot()
+    (office, at_first) = (sue.client(), checkpoint())
+    office.send(Server.people.invite("Bo", "bo@example.com", :worker, fitter_id))
+    _ = mailed_code("bo", at_first)
+    office.send(Server.counter.issue(id_of(office, "bo"), :shirts, "M", 2))
+
+    since = checkpoint()
+    office.send(Server.people.invite("BO ", "bo@example.com", :worker))
+    anonymous().send(Server.reset.set_password(mailed_code("bo", since), "a-password"))
+    record = signed_in("bo").send(Server.records.mine())
+    expect record.name == "Bo" and record.standings[0].left == 1
   })
 }
