@@ -25,6 +25,16 @@ test "adding a size again, however it's spelled, keeps what's on the shelf" with
   })
 }
 
+test "a size with accents, or in another alphabet, is one size too" with scenarios {
+  (saved, typed) = each(("PEQUEÑO", "pequeño"), ("PEQUEÑO", "PEQUEN\u{303}O"), ("48Б", "48б"))
+  play(() => {
+    sue = signed_in("admin")
+    stock(sue, :shirts, saved, 4)
+    sue.send(Server.shelf.add_sizes(:shirts, [typed]))
+    expect sue.send(Server.shelf.list()).map(it => it.size) == [saved]
+  })
+}
+
 test "a delivery is saved whole or not at all" with scenarios {
   play(() => {
     sue = signed_in("admin")
