@@ -41,9 +41,9 @@ pub fn on_shelf(db: State, garment: Garment, size: Str) -> Int {
 
 export mutation add_sizes(edit db: State, edit tx: Tx, garment: Garment, added: List<SizeName>) {
   access.author(tx).check_keeps_store()
-  tidy = added.filter_map(sizes.tidied)
-  if tidy.is_empty() { fail calls.invalid("Enter at least one size.") }
-  for size in tidy {
+  if added.is_empty() { fail calls.invalid("Enter at least one size.") }
+  for typed in added {
+    size = sizes.tidied(typed) else fail calls.invalid("Size {typed} is too long in capitals.")
     if not db.shelf.has((garment.name, size)) { db.shelf.put((garment.name, size), 0) }
   }
 }

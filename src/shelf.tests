@@ -35,6 +35,15 @@ test "a size with accents, or in another alphabet, is one size too" with scenari
   })
 }
 
+test "a size that's too long in capitals is refused, and not just left out" with scenarios {
+  play(() => {
+    sue = signed_in("admin")
+    expect sue.send(Server.shelf.add_sizes(:shirts, ["M", "Übergröße 60"])) fails e
+      and e.message == "Size Übergröße 60 is too long in capitals."
+    expect sue.send(Server.shelf.list()).is_empty()
+  })
+}
+
 test "a delivery is saved whole or not at all" with scenarios {
   play(() => {
     sue = signed_in("admin")

@@ -6,8 +6,11 @@ const lettered: [Str] = [
   "XXS", "XS", "S", "M", "L", "XL", "XXL", "2XL", "XXXL", "3XL", "4XL", "5XL", "6XL",
 ]
 
-// Keeps "xl" and "XL " from becoming two sizes. It's none for a size that's only spaces.
-pub fn tidied(size: SizeName) -> SizeName? { SizeName.of(unicode.trim(size).upper_ascii()) }
+// Keeps "xl" and "XL " from becoming two sizes. It's none if that makes it too long, as ß does by
+// becoming SS.
+pub fn tidied(size: SizeName) -> SizeName? {
+  SizeName.of(unicode.nfc(unicode.upper(unicode.trim(size))))
+}
 
 // Sorts from small to large: lettered sizes, then those that start with a number, then the rest.
 pub fn order(size: Str) -> (Int, Int, Text) {
