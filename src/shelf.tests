@@ -79,6 +79,30 @@ test "a size can only be removed once there are none of it" with scenarios {
   })
 }
 
+// ## How much one request can add
+
+fn numbered(count: Int) -> List<SizeName> {
+  List.filled_by(count, i => SizeName.of("{i}") else never)
+}
+
+test "one request can't put thousands of sizes on every worker's record" with scenarios {
+  play(() => {
+    sue = signed_in("admin")
+    expect sue.send(Server.shelf.add_sizes(:shirts, numbered(2000))) fails e
+      and e.message == "The store can carry up to 500 sizes of shirts."
+  })
+}
+
+test "one delivery can't flood the log" with scenarios {
+  play(() => {
+    sue = signed_in("admin")
+    stock(sue, :shirts, "M", 0)
+    lines = List.filled(2000, DeliveryLine { size: "M", quantity: 1 })
+    expect sue.send(Server.shelf.receive(:shirts, lines, "")) fails e
+      and e.message == "Give each size only once."
+  })
+}
+
 // ## Through the page
 
 test "an empty shelf is given sizes, a delivery and a count" with scenarios, test_tabs {
