@@ -2,6 +2,9 @@
 // there's a `proved require`, `stet prove` also shows that no mutation ever breaks it.
 part of state
 
+// The screens load every size and a whole month's log, and no entry can be removed.
+const max_new_rows = 1000
+
 pub State is saved_state.Stored {
   keeps_members = true
   keeps_jobs = true
@@ -96,6 +99,9 @@ pub State is saved_state.Stored {
     is_joining = names.all_changes(before.names, (id, was, _) => id == tx.user_id and was is none)
     kept_names = tx.keeps_rule("only a supervisor changes a name", supervises or is_joining)
     proved require kept_names
+
+    new_rows = (log.size() - before.log.size()) + (after.shelf.size() - before.shelf.size())
+    tx.guard_rule("no change floods the shelf or the log", new_rows <= max_new_rows)
   }
 
   // This runs after every change too, and a release also runs it on the rows that it starts with.

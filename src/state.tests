@@ -334,3 +334,14 @@ test "the shelf is what the log adds up to" {
   expect broken_by("sue", db => db.shelf.put(("shirts", "M"), 4)) == rule
   expect broken_by("sue", db => db.shelf.remove(("shirts", "M"))) == rule
 }
+
+test "no change floods the shelf or the log" {
+  (rows, rule) = each((1000, none), (1001, some("no change floods the shelf or the log")))
+  expect rule == broken_by("sam", db => {
+    for i in 0..rows { deliver(edit db, "{i}", "sam") }
+  })
+
+  expect rule == broken_by("sam", db => {
+    for i in 0..rows { db.shelf.put(("boots", "{i}"), 0) }
+  })
+}
