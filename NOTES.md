@@ -37,6 +37,7 @@ The shelf:
 - Inviting an address again sends a new link, and sets the role, and any job, that the form gives. It's refused under another name.
 - Someone who has left can't sign in or be given anything. Their record is kept, and an entry on it can still be undone.
 - Days follow the store's time zone, which is UTC until a supervisor sets it.
-- Sizes are saved in capitals. One can be removed only while there are none of it on the shelf.
+- Sizes are saved in capitals, and each garment can have up to 500. One can be removed only while there are none of it on the shelf, and comes back if an undo returns one.
+- A delivery names each size only once.
 - Next month's figures leave out exchanges and those who have left. What could be claimed in an unknown size is shown apart, and isn't in the order list.
 - A job can be removed only when nobody who is still here has it.

@@ -8,6 +8,9 @@ import ./access
 import ./sizes
 import ./state { Entry, Movement, Note, State }
 
+// This is for each garment. It's enough for trousers in 35 waists by 14 lengths.
+const max_sizes = 500
+
 pub type Quantity = Int where 0 <= it <= 99_999, "Enter a number from 0 to 99,999."
 
 pub type Counts = store.Table<(Text, Text), Size>  // as in `State.shelf`
@@ -44,7 +47,12 @@ export mutation add_sizes(edit db: State, edit tx: Tx, garment: Garment, added: 
   if added.is_empty() { fail calls.invalid("Enter at least one size.") }
   for typed in added {
     size = sizes.tidied(typed) else fail calls.invalid("Size {typed} is too long in capitals.")
-    if not db.shelf.has((garment.name, size)) { db.shelf.put((garment.name, size), 0) }
+    if db.shelf.has((garment.name, size)) { continue }
+    if db.shelf.all().under(garment.name).count() >= max_sizes {
+      fail calls.invalid("The store can carry up to {max_sizes} sizes of {garment.name}.")
+    }
+
+    db.shelf.put((garment.name, size), 0)
   }
 }
 
@@ -67,6 +75,10 @@ export mutation receive(
   access.author(tx).check_keeps_store()
   if lines.all(line => (line.quantity else 0) == 0) {
     fail calls.invalid("Enter how many came, for at least one size.")
+  }
+
+  if Set.of(lines.map(line => line.size)).size < lines.size {
+    fail calls.invalid("Give each size only once.")
   }
 
   spec (earlier, author_id) = (db, tx.user_id)

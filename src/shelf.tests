@@ -103,6 +103,20 @@ test "one delivery can't flood the log" with scenarios {
   })
 }
 
+test "each garment can have 500 sizes and no more, and all can come at once" with scenarios {
+  set_time_limit(2m)
+  play(() => {
+    sue = signed_in("admin")
+    for garment in Garment.all { sue.send(Server.shelf.add_sizes(garment, numbered(500))) }
+    sue.send(Server.shelf.add_sizes(:trousers, ["32"]))
+    expect sue.send(Server.shelf.add_sizes(:trousers, ["32R"])) fails e and e.kind is :invalid
+
+    lines = numbered(500).map(size => DeliveryLine { size, quantity: 2 })
+    sue.send(Server.shelf.receive(:trousers, lines, ""))
+    expect sue.send(Server.shelf.list()).sum(it => it.on_shelf) == 1000
+  })
+}
+
 // ## Through the page
 
 test "an empty shelf is given sizes, a delivery and a count" with scenarios, test_tabs {
