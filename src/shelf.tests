@@ -144,3 +144,20 @@ test "an empty shelf is given sizes, a delivery and a count" with scenarios, tes
     expect tab.texts(css(".total")) == ["16 in all", "0 in all", "2 in all"]
   })
 }
+
+test "a click beside a delivery's form doesn't lose what's typed" with scenarios, test_tabs {
+  play(() => {
+    sue = signed_in("admin")
+    stock(sue, :shirts, "M", 0)
+    tab = sue.open_tab("/shelf")
+    tab.click("Delivery of shirts")
+    tab.type("Size M", "12")
+    tab.point_at(css("dialog"), -20.0, -20.0)
+    tab.pointer_down()
+    tab.pointer_up()
+    expect tab.is_visible("Add to the shelf") and tab.value("Size M") == "12"
+
+    tab.press("escape")
+    expect not tab.is_visible("Add to the shelf")
+  })
+}
