@@ -41,3 +41,4 @@ The shelf:
 - A delivery names each size only once.
 - Next month's figures leave out exchanges and those who have left. What could be claimed in an unknown size is shown apart, and isn't in the order list.
 - A job can be removed only when nobody who is still here has it.
+- A form in a dialog closes by Cancel or Escape, and not by a click beside it.
