@@ -65,6 +65,14 @@ test "a job can be removed only when everyone who had it has left" with scenario
   })
 }
 
+test "why a job can't be removed is shown without a mouse" with scenarios, test_tabs {
+  play(() => {
+    tab = open_depot().sue.client().open_tab("/allowances")
+    expect tab.is_disabled("Remove Fitter")
+    expect tab.is_visible("A job can be removed once nobody has it.")
+  })
+}
+
 test "nobody can be given a job that has just been removed" with scenarios {
   play(() => {
     Depot { sue, ann, fitter_id, .. } = open_depot()
