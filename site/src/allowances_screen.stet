@@ -48,6 +48,9 @@ view AllowancesScreen() at "/allowances" in Shell {
     }
   </data_table.Table>
   if @table.page_count > 1 { <data_table.Footer table={@table}/> }
+  if @listed.any(it => it.people > 0) {
+    <p class="muted">"A job can be removed once nobody has it."</p>
+  }
   <TimeZoneForm current={@zone}/>
 
   if @is_adding { <NewJobDialog on.close={@is_adding = false}/> }
@@ -68,7 +71,7 @@ view JobButtons(listed: ListedJob, on.open) {
   <button
     class="ghost icon"
     aria-label="Remove {listed.job.name}"
-    data-tip={if listed.people > 0 { "A job can be removed once nobody has it" } else { "Remove" }}
+    data-tip="Remove"
     disabled={listed.people > 0}
     on.click={
       if await dialog.confirm(
