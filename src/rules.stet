@@ -100,6 +100,14 @@ pub State is saved_state.Stored {
     kept_names = tx.keeps_rule("only a supervisor changes a name", supervises or is_joining)
     proved require kept_names
 
+    // `access.card` finds a record only by way of its worker's name.
+    is_findable = names.all_changes(before.names, (id, _, now) => {
+      now is not none or not after.cards.has(id)
+    })
+
+    kept_findable = tx.keeps_rule("nobody who has a card loses their name", is_findable)
+    proved require kept_findable
+
     new_rows = (log.size() - before.log.size()) + (after.shelf.size() - before.shelf.size())
     tx.guard_rule("no change floods the shelf or the log", new_rows <= max_new_rows)
   }

@@ -244,6 +244,10 @@ test "only a supervisor changes a name" {
     == "only a supervisor changes a name"
 }
 
+test "a record can't be hidden by removing its worker's name" {
+  expect broken_by("sue", db => db.names.remove("ann")) == "nobody who has a card loses their name"
+}
+
 test "only a supervisor changes a job or the time zone" {
   rule = "only a supervisor sets allowances"
   expect broken_by("sue", db => db.jobs.put("welder", fitter)) is none
