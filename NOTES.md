@@ -1,10 +1,15 @@
 # Notes
 
 ## Open questions
-- **May a piece be exchanged after its anniversary?** The brief sets no limit, so it may. The replacement keeps the old date, and so uses none of the allowance.
+- **Should an earlier issue be recorded even if it doesn't fit the allowance?** It's refused, and so doesn't count. With an allowance of two, and old slips from April, June and December, the last to be entered is left out. If that's December's, the worker can draw a third within twelve months. A slip can also be refused when no twelve months would be over, if it falls between issues that are more than a year apart. The alternative is to accept every slip. Until then, enter the newest first.
+- **May a piece be exchanged after its anniversary?** The brief sets no limit, so it may, any number of times. The replacement keeps the old date, and so uses none of the allowance. A worker who hands in old pieces therefore gets new ones on top of their whole allowance. The alternative is to treat that as an issue.
 - **What is "next month"?** It's taken to be the next calendar month. What could be claimed is all that workers could draw by its last day, so it includes what's free already and hasn't been drawn.
 - **Who serves the storekeeper?** Another storekeeper or a supervisor, since a supervisor can do all that a storekeeper can. A supervisor may set their own allowance, but someone else has to issue it.
 - **When does a piece from February 29 come free?** On March 1, once twelve full months have passed.
+- **Should people be able to create their own accounts?** They can, under any name, and the app can't tell that two accounts are one person's. So a storekeeper whose second account is given a job can issue to it, and a supervisor can arrange that alone. Allowing only invitations (share/joining.stet) would leave just the supervisor's way.
+- **Should a supervisor's invitations end when they're demoted or leave?** They don't. One who had invited their own second address as a supervisor can use that link for a week, and get back in. Until that's decided, look through People when removing a supervisor.
+- **Should an undo return stock that has been counted since?** It does. That's right if the garment was handed out, but if it never left the shelf, the count had it already, and the shelf shows one too many until the next count. The alternative is to ask at each such undo.
+- **Should a change of time zone move an anniversary?** Pieces keep their dates, so a supervisor who changes the zone can free them up to 26 hours sooner. The alternative is to fix the zone at the first issue.
 
 ## Rules that always hold
 Who may see and do what:
@@ -28,6 +33,7 @@ The shelf:
 - A worker's allowance is their job's, unless they've been given their own. With neither, they can draw nothing.
 - Cutting an allowance takes nothing back. The worker draws again once they're under the new limit.
 - A worker's usual size is the last that they were given or chose. An earlier issue counts from the start of its day at the store.
+- A storekeeper can set anyone's usual size, and that isn't logged.
 - A worker can see which sizes the store carries, and whether their usual size is out of stock, but no counts.
 - An exchange may be for another size of the same garment. The damaged piece doesn't go back on the shelf.
 - A piece's latest issue or exchange can be undone, which returns the garment to the shelf. A storekeeper has 24 hours to do that, and a supervisor has no limit.
@@ -40,5 +46,6 @@ The shelf:
 - Sizes are saved in capitals, and each garment can have up to 500. One can be removed only while there are none of it on the shelf, and comes back if an undo returns one.
 - A delivery names each size only once.
 - Next month's figures leave out exchanges and those who have left. What could be claimed in an unknown size is shown apart, and isn't in the order list.
+- In the order list, a size such as 9.5 or 32R has an apostrophe before it, so that a spreadsheet doesn't turn any size into a date.
 - A job can be removed only when nobody who is still here has it.
 - A form in a dialog closes by Cancel or Escape, and not by a click beside it.
