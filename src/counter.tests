@@ -272,3 +272,24 @@ test "a storekeeper can't backdate, and backdating doesn't get round the allowan
       and e.message == "That would take them over their allowance of 1 pair of boots."
   })
 }
+
+test "a slip that doesn't fit the allowance still makes the worker wait" with scenarios {
+  play(() => {
+    Depot { sue, sam, ann, .. } = open_depot()
+    for day in ["2026-04-10", "2026-06-10", "2026-12-10"] {
+      _ = sue.client()
+        .post_call(Server.counter.copy_from_paper(ann.id, :trousers, "32", 1, date(day)))
+    }
+
+    for day in ["2027-04-10", "2027-06-09"] {
+      go_to(day)
+      expect sam.issue(ann, :trousers, "32") fails e
+        and e.message == "Ann can't draw more trousers until June 10, 2027."
+    }
+
+    go_to("2027-06-10")
+    expect sam.issue(ann, :trousers, "32", 2) fails e
+      and e.message == "Ann can draw only 1 pair of trousers today."
+    sam.issue(ann, :trousers, "32")
+  })
+}
