@@ -2,7 +2,7 @@
 import calls { Seen }
 import time { Date }
 import server/backend { Tx }
-import ../share/garments { Garment, SizeName }
+import ../share/garments { Garment, Limit, SizeName }
 import ./access
 import ./account
 import ./cards { Card }
@@ -49,13 +49,9 @@ export mutation copy_from_paper(
   author.check_supervises()
   var card = access.card_to_serve(db, author, worker_id)
   check_still_here(db, tx, worker_id)
-  today = db.today(tx.now)
-  check_in_last_year(drawn_on, today)
+  (today, limit) = (db.today(tx.now), db.allowance_on(card.terms).limit(garment))
+  check_earlier_issue(card, garment, limit, quantity, drawn_on, today)
   shelf.check_carried(db, garment, size)
-  limit = db.allowance_on(card.terms).limit(garment)
-  if quantity > pieces.left(card.pieces, garment, limit, drawn_on) {
-    fail calls.invalid("That would take them over their allowance of {garment.counted(limit)}.")
-  }
 
   issued = Fitting { size, at: db.start_of(drawn_on) }
   piece = Piece { garment, drawn_on, issued, is_from_paper: true }
@@ -64,13 +60,31 @@ export mutation copy_from_paper(
   save(edit db, edit tx, worker_id, card, movement, proof_only(card.pieces.size - quantity))
 }
 
-fn check_in_last_year(drawn_on: Date, today: Date) {
+fn check_earlier_issue(
+  card: Card,
+  garment: Garment,
+  limit: Limit,
+  quantity: PieceCount,
+  drawn_on: Date,
+  today: Date,
+) {
+  // A piece that's refused never counts, so none is refused that's already using the allowance.
+  claim if drawn_on < today and pieces.is_within_year(drawn_on, today) {
+    succeeds
+  } else {
+    succeeds == (drawn_on == today and pieces.used(card.pieces, garment, today) + quantity <= limit)
+  }
+
   if drawn_on > today {
     fail calls.invalid("That day hasn't come yet.", field: "drawn_on")
   }
 
   if not pieces.is_within_year(drawn_on, today) {
     fail calls.invalid("Twelve months have passed, so it no longer counts.", field: "drawn_on")
+  }
+
+  if quantity > pieces.left(card.pieces, garment, limit, drawn_on) {
+    fail calls.invalid("That would take them over their allowance of {garment.counted(limit)}.")
   }
 }
 

@@ -25,6 +25,7 @@ table Shirt | size: Str {
 }
 
 table Age       | days: Int {
+  today         | 0
   yesterday     | 1
   months        | 320
   nearly_a_year | 364
@@ -90,7 +91,8 @@ fn Model.apply(edit self, action: Action) -> Bool {
     }
     :copy_from_paper(clerk, shirt, quantity, age) => {
       day = after(@today(), -age.days)
-      if clerk == :sam or free_on(day) <= @today() or quantity > @left(day) { return false }
+      if clerk == :sam or free_on(day) <= @today() { return false }
+      if age == :today and quantity > @left(day) { return false }
       second = 86_400 * time.days_between(date("2027-03-01"), day) - seconds_ahead
       @add(quantity, day, true, Handout { shirt, second })
     }
@@ -214,6 +216,17 @@ test "they agree through a leap day, an empty shelf and a cut in the allowance" 
     :undo(:sam, :oldest),
     :undo(:sam, :oldest),
     :wait(:a_year),
+    :issue(:sam, :medium, 1),
+  ])
+}
+
+test "they agree on slips of every age, whatever is left of the allowance" with scenarios {
+  set_time_limit(2m)
+  agrees_on([
+    :issue(:sam, :large, 1),
+    :allow(each(0, 2, 3)),
+    :copy_from_paper(:sue, :medium, 2, each(:today, :yesterday, :nearly_a_year, :a_year)),
+    :allow(3),
     :issue(:sam, :medium, 1),
   ])
 }
