@@ -1,7 +1,6 @@
 # Notes
 
 ## Open questions
-- **Should an earlier issue be recorded even if it doesn't fit the allowance?** It's refused, and so doesn't count. With an allowance of two, and old slips from April, June and December, the last to be entered is left out. If that's December's, the worker can draw a third within twelve months. A slip can also be refused when no twelve months would be over, if it falls between issues that are more than a year apart. The alternative is to accept every slip. Until then, enter the newest first.
 - **May a piece be exchanged after its anniversary?** The brief sets no limit, so it may, any number of times. The replacement keeps the old date, and so uses none of the allowance. A worker who hands in old pieces therefore gets new ones on top of their whole allowance. The alternative is to treat that as an issue.
 - **What is "next month"?** It's taken to be the next calendar month. What could be claimed is all that workers could draw by its last day, so it includes what's free already and hasn't been drawn.
 - **Who serves the storekeeper?** Another storekeeper or a supervisor, since a supervisor can do all that a storekeeper can. A supervisor may set their own allowance, but someone else has to issue it.
@@ -19,7 +18,7 @@ Who may see and do what:
 - Nobody records an issue, an exchange or a correction for themselves, whatever their role.
 
 The allowance:
-- No issue takes a worker over their allowance for the preceding twelve months.
+- No issue at the counter, and no earlier issue dated the day that it's entered, takes a worker over their allowance for the preceding twelve months, counting every slip on their record.
 - Each piece comes free on its own anniversary.
 - An exchanged garment keeps the date of the one it replaces, so an exchange uses none of the allowance.
 - An issue is dated the day that it's recorded. Only a supervisor can enter an earlier one.
@@ -37,7 +36,8 @@ The shelf:
 - A worker can see which sizes the store carries, and whether their usual size is out of stock, but no counts.
 - An exchange may be for another size of the same garment. The damaged piece doesn't go back on the shelf.
 - A piece's latest issue or exchange can be undone, which returns the garment to the shelf. A storekeeper has 24 hours to do that, and a supervisor has no limit.
-- A supervisor can enter an earlier issue, from the last twelve months. It takes nothing off the shelf, and only a supervisor can undo it. It has to fit today's allowance together with all that was drawn in the twelve months before it, and since.
+- A supervisor can enter an earlier issue, from the last twelve months. It takes nothing off the shelf, and only a supervisor can undo it.
+- An earlier issue that's dated before today is recorded whatever the allowance, even if the worker has none, and counts like any other piece. The worker draws again once they're under the limit.
 - Anyone can create an account, and starts as a worker with no allowance. Only a supervisor can change a name.
 - Someone who has been invited can be served before they accept, and their invitation then can't be withdrawn.
 - Inviting an address again sends a new link, and sets the role, and any job, that the form gives. It's refused under another name.

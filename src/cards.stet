@@ -114,9 +114,11 @@ pub fn keeps_dates(was: [Piece], now: [Piece]) -> Bool {
   }
 }
 
-pub fn stays_within(was: [Piece], now: [Piece], allowance: Allowance) -> Bool {
+// A slip from before today says what has already happened, so it needn't fit. It still counts.
+pub fn stays_within(was: [Piece], now: [Piece], allowance: Allowance, today: Date) -> Bool {
   every i in was.size..now.size {
-    used(now, now[i].garment, now[i].drawn_on) <= allowance.limit(now[i].garment)
+    (now[i].is_from_paper and now[i].drawn_on < today)
+      or used(now, now[i].garment, now[i].drawn_on) <= allowance.limit(now[i].garment)
   }
 }
 

@@ -83,7 +83,7 @@ fn check_earlier_issue(
     fail calls.invalid("Twelve months have passed, so it no longer counts.", field: "drawn_on")
   }
 
-  if quantity > pieces.left(card.pieces, garment, limit, drawn_on) {
+  if drawn_on == today and quantity > pieces.left(card.pieces, garment, limit, today) {
     fail calls.invalid("That would take them over their allowance of {garment.counted(limit)}.")
   }
 }

@@ -1,6 +1,6 @@
 import test_tabs { css }
 import server/scenarios { move_clock }
-import ./depot { Depot, go_to, hire, open_depot }
+import ./depot { Depot, give_job, go_to, hire, open_depot }
 import ./main { play }
 import ./people { invited }
 import ./pieces { date }
@@ -262,14 +262,40 @@ test "a storekeeper can undo the exchange of an earlier issue, but not that issu
   })
 }
 
-test "a storekeeper can't backdate, and backdating doesn't get round the allowance" with scenarios {
+test "a storekeeper can't backdate" with scenarios {
   play(() => {
-    Depot { sue, sam, ann, .. } = open_depot()
+    Depot { sam, ann, .. } = open_depot()
     backdating = Server.counter.copy_from_paper(ann.id, :boots, "9", 1, date("2026-06-01"))
     expect sam.client().send(backdating) fails e and e.kind is :forbidden
+  })
+}
+
+test "a slip that's dated today has to fit the allowance, and yesterday's doesn't" with scenarios {
+  play(() => {
+    Depot { sue, sam, ann, .. } = open_depot()
     sam.issue(ann, :boots, "9")
-    expect sue.client().send(backdating) fails e
-      and e.message == "That would take them over their allowance of 1 pair of boots."
+    for (day, refusal) in [
+      ("2027-03-01", "That would take them over their allowance of 1 pair of boots."),
+      ("2026-03-01", "Twelve months have passed, so it no longer counts."),
+    ] {
+      backdating = Server.counter.copy_from_paper(ann.id, :boots, "9", 1, date(day))
+      expect sue.client().send(backdating) fails e and e.message == refusal
+    }
+
+    sue.client().send(Server.counter.copy_from_paper(ann.id, :boots, "9", 1, date("2027-02-28")))
+    boots = ann.record().standings[2]
+    expect boots.used == 2 and boots.next_free == date("2028-03-01")
+  })
+}
+
+test "a slip is recorded for someone who has no job, and counts once they have one" with scenarios {
+  play(() => {
+    Depot { sue, fitter_id, .. } = open_depot()
+    ((bo, bo_id), office) = (invited("Bo"), sue.client())
+    office.send(Server.counter.copy_from_paper(bo_id, :shirts, "M", 2, date("2027-01-15")))
+    give_job(bo_id, fitter_id)
+    shirts = bo.send(Server.records.mine()).standings[0]
+    expect shirts.left == 1 and shirts.freed_then == 2 and shirts.next_free == date("2028-01-15")
   })
 }
 

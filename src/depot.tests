@@ -40,9 +40,13 @@ pub fn open_depot() -> Depot {
 
 pub fn hire(name: Str, job_id: Str, role: Role = :worker) -> Employee {
   (_, id) = invited(name, role)
-  change = Edit.of(Terms { job_id: none }, Terms { job_id: Text(job_id) })
-  _ = signed_in("admin").send(Server.workers.set_terms(id, change))
+  give_job(id, job_id)
   Employee { login: login_of(name), id }
+}
+
+pub fn give_job(worker_id: Str, job_id: Str) {
+  change = Edit.of(Terms { job_id: none }, Terms { job_id: Text(job_id) })
+  _ = signed_in("admin").send(Server.workers.set_terms(worker_id, change))
 }
 
 pub fn Employee.issue(

@@ -143,9 +143,9 @@ spec fn is_drawn_in_year_from(start: Date, garment: Garment, piece: Piece) -> Bo
     and as_number(start) <= as_number(piece.drawn_on) < as_number(start) + one_year
 }
 
-// `State.rules` lets a piece be added only if the allowance that's used on its date, counting that
-// piece, is within the limit. Then no twelve months that it falls in have more than the limit,
-// whichever day they start on, and whatever order the pieces were recorded in.
+// Unless it's a slip from before today, `State.rules` lets a piece be added only if the allowance
+// that's used on its date, counting that piece, is within the limit. Then no twelve months that it
+// falls in have more than the limit on the record so far, whichever day they start on.
 pub proof fn no_twelve_months_go_over(pieces: [Piece], added: Piece, limit: Limit, start: Date) {
   require used(pieces, added.garment, added.drawn_on) <= limit
   require is_drawn_in_year_from(start, added.garment, added)

@@ -16,10 +16,11 @@ pub State is saved_state.Stored {
     // A new field won't compile until it's listed here, as a reminder to give it a rule.
     State { names, log, jobs: _, cards: _, shelf: _, time_zone: _ } = after
     (keeps_store, supervises) = (roles.keeps_store(tx.role), roles.supervises(tx.role))
+    today = after.today(tx.now)
 
     is_within = after.cards.all_changes(before.cards, (_, was, now) => {
       card = card_in(now)
-      cards.stays_within(card_in(was).pieces, card.pieces, after.allowance_on(card.terms))
+      cards.stays_within(card_in(was).pieces, card.pieces, after.allowance_on(card.terms), today)
     })
 
     kept_allowance = tx.keeps_rule("no issue takes a worker over their allowance", is_within)
@@ -32,7 +33,6 @@ pub State is saved_state.Stored {
     kept_dates = tx.keeps_rule("a piece keeps its date, even through an exchange", has_same_dates)
     proved require kept_dates
 
-    today = after.today(tx.now)
     is_true_date = after.cards.all_changes(before.cards, (_, was, now) => {
       cards.is_dated_truly(card_in(was).pieces, card_in(now).pieces, today, supervises)
     })

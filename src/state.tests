@@ -100,6 +100,20 @@ test "no issue takes a worker over their allowance" {
   expect broken_on_card("sue", "ann", card => card.pieces.push(drawn(:boots, today))) == rule
 }
 
+test "only a slip from before today may go over the allowance, and it then counts" {
+  (rule, yesterday) = ("no issue takes a worker over their allowance", date("2027-02-28"))
+  boots = drawn(:boots, yesterday)
+  expect broken_on_card("sue", "ann", card => card.pieces.push(from_paper(boots)), logged: [
+    Movement { ..one_shirt(:earlier_issue, 0, drawn_on: yesterday), garment: :boots },
+  ]) is none
+  for piece in [boots, from_paper(drawn(:boots, today))] {
+    expect broken_on_card("sue", "ann", card => card.pieces.push(piece)) == rule
+  }
+
+  slip_and_issue = [from_paper(drawn(:shirts, yesterday)), drawn(:shirts, today)]
+  expect broken_on_card("sue", "ann", card => card.pieces.extend(slip_and_issue)) == rule
+}
+
 test "a piece keeps its date, even through an exchange" {
   (rule, shirt) = ("a piece keeps its date, even through an exchange", drawn(:shirts, today))
   expect broken_on_card("sam", "ann", card => card.pieces[0].exchanges.push(shirt.issued), logged: [
