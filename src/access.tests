@@ -113,7 +113,7 @@ fn give_record(name: Str, worker: TestClient, admin: TestClient) {
   _ = admin.send(Server.workers.set_terms(id, Edit.of(Terms { job_id: none }, Terms { job_id })))
   for garment in Garment.all { stock(admin, garment, "M", 20) }
   worker.send(Server.records.set_size(id, :shirts, "M"))
-  admin.send(Server.counter.copy_from_paper(id, :trousers, "M", 1, date("2027-01-05")))
+  _ = admin.send(Server.counter.copy_from_paper(id, :trousers, "M", 1, date("2027-01-05")))
   admin.send(Server.counter.issue(id, :shirts, "M", 1))
   _ = admin.send(Server.log.month(date("2027-03-01").year_month()))
   seen = Seen.of(worker.send(Server.records.mine()).pieces[0])

@@ -35,7 +35,7 @@ export mutation issue(
 }
 
 // Enters pieces that were drawn before the store used this app. Without it, everyone would start
-// with their whole allowance.
+// with their whole allowance. Returns how many over today's allowance that leaves the worker.
 export mutation copy_from_paper(
   edit db: State,
   edit tx: Tx,
@@ -44,7 +44,13 @@ export mutation copy_from_paper(
   size: SizeName,
   quantity: PieceCount,
   drawn_on: Date,
-) {
+) -> Int {
+  claim if succeeds {
+    saved = db.card_of(worker_id)
+    allowed = db.allowance_on(saved.terms).limit(garment)
+    result == max(0, pieces.used(saved.pieces, garment, db.today(tx.now)) - allowed)
+  }
+
   author = access.author(tx)
   author.check_supervises()
   var card = access.card_to_serve(db, author, worker_id)
@@ -56,8 +62,10 @@ export mutation copy_from_paper(
   issued = Fitting { size, at: db.start_of(drawn_on) }
   piece = Piece { garment, drawn_on, issued, is_from_paper: true }
   card.add(piece, quantity)
+  excess = max(0, pieces.used(card.pieces, garment, today) - limit)
   movement = movement_of(:earlier_issue, piece, change: 0, quantity: quantity)
   save(edit db, edit tx, worker_id, card, movement, proof_only(card.pieces.size - quantity))
+  excess
 }
 
 fn check_earlier_issue(

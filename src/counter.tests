@@ -1,6 +1,7 @@
 import test_tabs { css }
 import server/scenarios { move_clock }
 import ./depot { Depot, give_job, go_to, hire, open_depot }
+import ./log
 import ./main { play }
 import ./people { invited }
 import ./pieces { date }
@@ -251,7 +252,8 @@ test "an earlier issue counts from its own date, and never touches the shelf"
 test "a storekeeper can undo the exchange of an earlier issue, but not that issue" with scenarios {
   play(() => {
     Depot { sue, sam, ann, .. } = open_depot()
-    sue.client().send(Server.counter.copy_from_paper(ann.id, :shirts, "M", 1, date("2027-03-01")))
+    _ = sue.client()
+      .send(Server.counter.copy_from_paper(ann.id, :shirts, "M", 1, date("2027-03-01")))
     sam.client().send(Server.counter.exchange(ann.oldest_piece(), "L", ""))
     expect ann.record().pieces[0].is_from_shelf and stock_in(sam.client(), "L").on_shelf == 3
 
@@ -282,7 +284,8 @@ test "a slip that's dated today has to fit the allowance, and yesterday's doesn'
       expect sue.client().send(backdating) fails e and e.message == refusal
     }
 
-    sue.client().send(Server.counter.copy_from_paper(ann.id, :boots, "9", 1, date("2027-02-28")))
+    _ = sue.client()
+      .send(Server.counter.copy_from_paper(ann.id, :boots, "9", 1, date("2027-02-28")))
     boots = ann.record().standings[2]
     expect boots.used == 2 and boots.next_free == date("2028-03-01")
   })
@@ -292,7 +295,7 @@ test "a slip is recorded for someone who has no job, and counts once they have o
   play(() => {
     Depot { sue, fitter_id, .. } = open_depot()
     ((bo, bo_id), office) = (invited("Bo"), sue.client())
-    office.send(Server.counter.copy_from_paper(bo_id, :shirts, "M", 2, date("2027-01-15")))
+    _ = office.send(Server.counter.copy_from_paper(bo_id, :shirts, "M", 2, date("2027-01-15")))
     give_job(bo_id, fitter_id)
     shirts = bo.send(Server.records.mine()).standings[0]
     expect shirts.left == 1 and shirts.freed_then == 2 and shirts.next_free == date("2028-01-15")
@@ -317,5 +320,36 @@ test "a slip that doesn't fit the allowance still makes the worker wait" with sc
     expect sam.issue(ann, :trousers, "32", 2) fails e
       and e.message == "Ann can draw only 1 pair of trousers today."
     sam.issue(ann, :trousers, "32")
+  })
+}
+
+test "slips are recorded in any order, and the supervisor is told of the one that goes over"
+    with scenarios, test_tabs {
+  var days = ["2026-04-10", "2026-06-10", "2026-12-10"]
+  days.swap(0, each(0..3))
+  days.swap(1, each(1..3))
+
+  play(() => {
+    Depot { sue, ann, .. } = open_depot()
+    tab = sue.client().open_tab("/counter/{ann.id}")
+    for day in days {
+      expect not tab.screen().contains("over the allowance")
+      tab.click("Add an earlier issue")
+      tab.type("Garment", "trousers")
+      tab.type("Size", "32")
+      tab.type("Drawn on", day)
+      tab.click("Add to the record")
+    }
+
+    expect tab.is_visible("It's recorded. Ann is over the allowance by 1 pair of trousers.")
+    expect stock_in(sue.client(), "32").on_shelf == 6
+    lines = ann.client().send(Server.log.history(ann.id)).reversed()
+    expect lines.map(it => (it.kind, it.dated))
+      == days.map(day => (MovementKind.earlier_issue, some(date(day))))
+
+    own = ann.client().open_tab("/")
+    expect own.is_visible("3 drawn, which is over the allowance.")
+    expect own.texts(css(".left"))[1] == "0 of 2 to draw today"
+    expect own.texts(css(".next"))[1] == "1 more on Jun 10, 2027, in 3 months"
   })
 }

@@ -48,7 +48,7 @@ test "the log says which kind of entry was undone, and what went back on the she
     office.send(Server.counter.exchange(ann.oldest_piece(), "L", ""))
     office.send(Server.counter.undo(ann.oldest_piece()))
     office.send(Server.counter.undo(ann.oldest_piece()))
-    office.send(Server.counter.copy_from_paper(ann.id, :shirts, "L", 2, date("2026-06-01")))
+    _ = office.send(Server.counter.copy_from_paper(ann.id, :shirts, "L", 2, date("2026-06-01")))
     office.send(Server.counter.undo(ann.oldest_piece()))
 
     lines = ann.client().send(Server.log.history(ann.id)).reversed()

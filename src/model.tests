@@ -73,9 +73,8 @@ fn free_on(drawn_on: Date) -> Date {
   Date.of(drawn_on.year + 1, drawn_on.month, drawn_on.day) else date("{drawn_on.year + 1}-03-01")
 }
 
-fn Model.left(self, day: Date) -> Int {
-  max(0, @limit - @held.count(it => day < free_on(it.drawn_on)))
-}
+fn Model.used(self, day: Date) -> Int { @held.count(it => day < free_on(it.drawn_on)) }
+fn Model.left(self, day: Date) -> Int { max(0, @limit - @used(day)) }
 
 fn Model.place(self, which: Which) -> Int {
   if which == :oldest { 0 } else { @held.size - 1 }
@@ -143,7 +142,8 @@ fn perform(depot: Depot, model: Model, action: Action) {
     :copy_from_paper(clerk, shirt, quantity, age) => {
       day = after(model.today(), -age.days)
       call = Server.counter.copy_from_paper(id, :shirts, shirt.size, quantity, day)
-      employee(depot, clerk).client().send(call)
+      excess = employee(depot, clerk).client().send(call)
+      expect excess == max(0, model.used(model.today()) + quantity - model.limit)
     }
     :exchange(clerk, which, shirt) => {
       call = Server.counter.exchange(Seen.of(pieces[model.place(which)]), shirt.size, "")

@@ -54,7 +54,7 @@ test "an open screen follows an issue, and a cut in the allowance" with scenario
     cut = Job { ..fitter, allowance: Allowance { shirts: 1, trousers: 0, boots: 0 } }
     _ = sue.client().send(Server.jobs.update(fitter_id, Edit.of(fitter, cut)))
     expect becomes_true(5s, () => tab.is_visible("You've drawn all of your allowance for now."))
-    expect tab.is_visible("2 drawn, before the allowance was cut.")
+    expect tab.is_visible("2 drawn, which is over the allowance.")
     expect tab.texts(css(".next"))[..2]
       == ["1 more on Mar 1, 2028, in 1 year", "Not part of the allowance"]
   })
@@ -85,7 +85,8 @@ test "pieces are listed by their dates, whatever order they were entered in" wit
   play(() => {
     Depot { sue, ann, .. } = open_depot()
     sue.issue(ann, :shirts, "M")
-    sue.client().send(Server.counter.copy_from_paper(ann.id, :shirts, "L", 1, date("2026-06-01")))
+    _ = sue.client()
+      .send(Server.counter.copy_from_paper(ann.id, :shirts, "L", 1, date("2026-06-01")))
     expect ann.record().pieces.map(piece => "{piece.drawn_on}") == ["2026-06-01", "2027-03-01"]
     expect ann.record().pieces.map(piece => "{piece.free_on}") == ["2027-06-01", "2028-03-01"]
   })
@@ -94,12 +95,10 @@ test "pieces are listed by their dates, whatever order they were entered in" wit
 test "a size that the store doesn't carry can't get on a record" with scenarios {
   play(() => {
     Depot { sue, ann, .. } = open_depot()
-    for call in [
-      Server.records.set_size(ann.id, :shirts, "9"),
-      Server.counter.copy_from_paper(ann.id, :shirts, "9", 1, date("2026-06-01")),
-    ] {
-      expect sue.client().send(call) fails e
-        and e.message == "The store doesn't carry shirts in size 9."
-    }
+    (office, refusal) = (sue.client(), "The store doesn't carry shirts in size 9.")
+    choosing = Server.records.set_size(ann.id, :shirts, "9")
+    expect office.send(choosing) fails e and e.message == refusal
+    backdating = Server.counter.copy_from_paper(ann.id, :shirts, "9", 1, date("2026-06-01"))
+    expect office.send(backdating) fails e and e.message == refusal
   })
 }

@@ -54,7 +54,7 @@ test "every figure takes today's date from the store's time zone" with scenarios
     expect office.send(Server.workers.one(ann.id)).record == ann.record()
     expect ann.record().today == date(today) and ann.record().standings[0].left == free
 
-    office.send(Server.counter.copy_from_paper(ann.id, :boots, "9", 1, date(today)))
+    _ = office.send(Server.counter.copy_from_paper(ann.id, :boots, "9", 1, date(today)))
     tomorrow = date(today).plus_days(1) else never
     expect office.send(Server.counter.copy_from_paper(ann.id, :trousers, "32", 1, tomorrow)) fails e
       and e.message == "That day hasn't come yet."
@@ -68,7 +68,8 @@ test "a size that's chosen after an earlier issue holds, even before that day be
     Depot { sue, ann, .. } = open_depot()
     sue.client().send(Server.time_zone.change("Asia/Tokyo"))
     move_clock(14h)  // It's now 08:00 on March 2 in Tokyo.
-    sue.client().send(Server.counter.copy_from_paper(ann.id, :shirts, "M", 1, date("2027-03-02")))
+    _ = sue.client()
+      .send(Server.counter.copy_from_paper(ann.id, :shirts, "M", 1, date("2027-03-02")))
     ann.client().send(Server.records.set_size(ann.id, :shirts, "L"))
     expect ann.record().standings[0].size == "L"
   })
@@ -81,7 +82,8 @@ test "an earlier issue's size replaces one from the afternoon before" with scena
     move_clock(15h + 30m)  // It's now 16:30 on March 1 at the store, and March 2 in UTC.
     sam.issue(ann, :shirts, "M")
     move_clock(72h)
-    sue.client().send(Server.counter.copy_from_paper(ann.id, :shirts, "L", 1, date("2027-03-02")))
+    _ = sue.client()
+      .send(Server.counter.copy_from_paper(ann.id, :shirts, "L", 1, date("2027-03-02")))
     expect ann.record().standings[0].size == "L"
   })
 }
@@ -110,7 +112,7 @@ test "the usual size is the one from the later day at the store" with scenarios 
 
     drawn_on = ann.record().today.plus_days(days_later) else never
     move_clock(72h)
-    office.send(Server.counter.copy_from_paper(ann.id, :shirts, "L", 1, drawn_on))
+    _ = office.send(Server.counter.copy_from_paper(ann.id, :shirts, "L", 1, drawn_on))
     expect ann.record().standings[0].size == if days_later > 0 { "L" } else { "M" }
   })
 }

@@ -1,4 +1,5 @@
 // The form in which a supervisor enters what a worker drew before the store used this app.
+import widgets/toasts
 import ../../share/garments { Garment }
 import ../../src/counter
 import ../../src/records { Record }
@@ -11,7 +12,13 @@ pub view PaperDialog(record: Record, on.close) {
   <TitledDialog title="An earlier issue to {record.name}" on.close={on.close()}>
     <form
       on.submit={
-        await Server.counter.copy_from_paper(record.worker_id, @garment, form)
+        chosen = @garment
+        excess = await Server.counter.copy_from_paper(record.worker_id, chosen, form)
+        if excess > 0 {
+          warning: Text = "{record.name} is over the allowance by {chosen.counted(excess)}."
+          toasts.show("It's recorded. {warning}", kind: :warning, duration: 0s)
+        }
+
         await on.close()
       }
     >

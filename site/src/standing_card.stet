@@ -34,7 +34,7 @@ pub view StandingCard(record: Record, standing: Standing, children: view()) {
       }
     </p>
     if standing.used > standing.limit {
-      <p class="muted">"{standing.used} drawn, before the allowance was cut."</p>
+      <p class="muted">"{standing.used} drawn, which is over the allowance."</p>
     }
     if standing.is_out_of_stock and standing.left > 0 {
       <p class="status warning">"Size {standing.size else ""} is out of stock"</p>
