@@ -108,10 +108,20 @@ export mutation exchange(
   var card = access.card_to_serve(db, access.author(tx), worker_id)
   check_still_here(db, tx, worker_id)
   place = place_of(card, seen)
+  check_before_anniversary(card.pieces[place], db.today(tx.now))
 
   card.exchange(place, Fitting { size, at: tx.now })
   movement = movement_of(:exchange, card.pieces[place], change: -1, note: note)
   save(edit db, edit tx, worker_id, card, movement, proof_only(place))
+}
+
+fn check_before_anniversary(piece: Piece, today: Date) {
+  // The rules would hold if every exchange were refused, so this says exactly when one is in time.
+  claim succeeds == pieces.is_within_year(piece.drawn_on, today)
+
+  free_on = pieces.anniversary(piece.drawn_on)
+  if today < free_on { return }
+  fail calls.invalid("That piece came free on {in_words(free_on)}, so replacing it needs an issue.")
 }
 
 // Takes back a piece's latest exchange, or else its issue, and returns the garment to the shelf.

@@ -5,7 +5,7 @@ import ./log
 import ./main { play }
 import ./people { invited }
 import ./pieces { date }
-import ./shelf { stock_in }
+import ./shelf { stock, stock_in }
 
 test "each shirt comes back on its own anniversary, and no sooner" with scenarios {
   play(() => {
@@ -92,13 +92,36 @@ test "with no allowance left, a torn shirt is exchanged and keeps its date"
   })
 }
 
-test "a piece that's past its anniversary is exchanged without using the allowance" with scenarios {
+test "from its anniversary, a piece needs an issue and can't be exchanged"
+    with scenarios, test_tabs {
   play(() => {
-    Depot { sam, ann, .. } = open_depot()
-    sam.issue(ann, :shirts, "M")
-    go_to("2028-06-01")
-    sam.client().send(Server.counter.exchange(ann.oldest_piece(), "M", ""))
-    expect ann.record().standings[0].left == 3
+    Depot { sue, sam, ann, .. } = open_depot()
+    stock(sam.client(), :boots, "9", 4)  // That makes five.
+    sam.issue(ann, :boots, "9")
+    go_to("2028-02-29")
+    sam.client().send(Server.counter.exchange(ann.oldest_piece(), "9", ""))
+    expect stock_in(sam.client(), "9").on_shelf == 3
+
+    go_to("2028-03-01")
+    (tab, before) = (sam.client().open_tab("/counter/{ann.id}"), ann.record())
+    tab.click("Past their anniversary (1)")
+    expect tab.is_visible("Came free Mar 1, 2028")
+    expect not tab.is_visible("Exchange the pair of boots from Mar 1, 2027")
+    exchanging = Server.counter.exchange(ann.oldest_piece(), "9", "")
+    refusal = "That piece came free on March 1, 2028, so replacing it needs an issue."
+    expect sam.client().send(exchanging) fails e and e.message == refusal
+    expect ann.record() == before and stock_in(sam.client(), "9").on_shelf == 3
+
+    sam.issue(ann, :boots, "9")
+    expect sue.client().send(exchanging) fails e and e.message == refusal
+    expect stock_in(sam.client(), "9").on_shelf == 2
+    tab.reload()
+    tab.click("Exchange the pair of boots from Mar 1, 2028")
+    tab.click("Record exchange")
+    expect stock_in(sam.client(), "9").on_shelf == 1
+    sue.client().send(Server.counter.undo(ann.oldest_piece()))
+    expect stock_in(sam.client(), "9").on_shelf == 2
+    expect ann.record().pieces.map(piece => piece.exchanges) == [0, 1]
   })
 }
 

@@ -96,6 +96,7 @@ fn Model.apply(edit self, action: Action) -> Bool {
       @add(quantity, day, true, Handout { shirt, second })
     }
     :exchange(_, which, shirt) => {
+      if free_on(@held[@place(which)].drawn_on) <= @today() { return false }
       if @stock[Int(shirt)] == 0 { return false }
       @stock[Int(shirt)] -= 1
       @held[@place(which)].handouts.push(Handout { shirt, second: @second })
@@ -228,5 +229,17 @@ test "they agree on slips of every age, whatever is left of the allowance" with 
     :copy_from_paper(:sue, :medium, 2, each(:today, :yesterday, :nearly_a_year, :a_year)),
     :allow(3),
     :issue(:sam, :medium, 1),
+  ])
+}
+
+test "they agree on the last day to exchange a piece from February 29" with scenarios {
+  agrees_on([
+    :wait(:a_year),
+    :issue(:sam, :medium, 1),
+    :wait(:a_year),
+    :exchange(:sam, :oldest, :medium),
+    :wait(:a_while),
+    :exchange(:sam, :oldest, :medium),
+    :undo(:sam, :oldest),
   ])
 }

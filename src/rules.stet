@@ -61,6 +61,13 @@ pub State is saved_state.Stored {
     kept_in_time = tx.keeps_rule("only a supervisor undoes an old or earlier entry", is_in_time)
     proved require kept_in_time
 
+    is_in_year = after.cards.all_changes(before.cards, (_, was, now) => {
+      steps.exchange_only_in_year(card_in(was).pieces, card_in(now).pieces, today)
+    })
+
+    kept_in_year = tx.keeps_rule("a piece is exchanged only before its anniversary", is_in_year)
+    proved require kept_in_year
+
     is_still_here = after.cards.all_changes(before.cards, (worker_id, was, now) => {
       tx.members.get(worker_id)?.disabled != true
         or steps.hand_out_nothing(card_in(was).pieces, card_in(now).pieces)

@@ -204,6 +204,19 @@ test "a storekeeper undoes only what came off the shelf in the last 24 hours" {
   }
 }
 
+test "a piece is exchanged only before its anniversary, but a later exchange can be undone" {
+  rule = "a piece is exchanged only before its anniversary"
+  (day, is_in_year) = each(("2026-03-02", true), ("2026-03-01", false), ("2024-02-29", false))
+  shirt = Piece { ..drawn(:shirts, date(day)), is_from_paper: each(false, true) }
+  exchanged = Piece { ..shirt, exchanges: [fitted("M", 0s)] }
+  expect broken_on_piece("sue", shirt, exchanged, logged: [
+    one_shirt(:exchange, -1, drawn_on: date(day)),
+  ]) == if is_in_year { none } else { some(rule) }
+  expect broken_on_piece("sam", exchanged, shirt, logged: [
+    one_shirt(:undone_exchange, 1, drawn_on: date(day)),
+  ]) is none
+}
+
 test "nothing is given to someone who has left, though their record can be corrected" {
   (rule, shirt) = ("nothing is given to someone who has left", drawn(:shirts, today))
   has_left = each(true, false)

@@ -57,6 +57,12 @@ pub fn undo_only_slips(was: [Piece], now: [Piece], at: Moment) -> Bool {
   }
 }
 
+pub fn exchange_only_in_year(was: [Piece], now: [Piece], today: Date) -> Bool {
+  every place in 0..now.size {
+    step_at(was, now, place) != :exchanged or pieces.is_within_year(now[place].drawn_on, today)
+  }
+}
+
 pub fn hand_out_nothing(was: [Piece], now: [Piece]) -> Bool {
   every place in 0..now.size { step_at(was, now, place) is not :added | :exchanged }
 }

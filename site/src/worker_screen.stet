@@ -59,7 +59,9 @@ view WorkerScreen(id: Text) at "/counter/{id}" in Shell {
   <PieceList record={@record}>
     view buttons(piece) {
       if @worker.may_undo.get(piece.place) == true { <UndoButton piece={piece}/> }
-      if @worker.refusal is none { <ExchangeButton piece={piece} stock={@stock}/> }
+      if @worker.refusal is none and @record.today < piece.free_on {
+        <ExchangeButton piece={piece} stock={@stock}/>
+      }
     }
   </PieceList>
   <History worker_id={id}/>
