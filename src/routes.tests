@@ -84,6 +84,24 @@ test "a storekeeper whose form is out of date is told that the allowance has gon
   })
 }
 
+test "a storekeeper is stopped once if another has just exchanged the same piece"
+    with scenarios, test_tabs {
+  is_open_first = each(true, false)
+  play(() => {
+    Depot { sue, sam, ann, .. } = open_depot()
+    sam.issue(ann, :shirts, "M")
+    tab = sam.client().open_tab("/counter/{ann.id}")
+    if is_open_first { tab.click("Exchange the shirt from Mar 1, 2027") }
+    sue.client().send(Server.counter.exchange(ann.oldest_piece(), "M", ""))
+    wait(5s)
+    if not is_open_first { tab.click("Exchange the shirt from Mar 1, 2027") }
+    for exchanges in [1, 2] {
+      tab.click("Record exchange")
+      expect ann.record().pieces[0].exchanges == exchanges
+    }
+  })
+}
+
 test "an open form keeps its size if the worker changes theirs meanwhile"
     with scenarios, test_tabs {
   play(() => {

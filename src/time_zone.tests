@@ -1,10 +1,11 @@
 import test_tabs
-import server/scenarios { move_clock }
+import server/scenarios { move_clock, wait }
 import ./depot { Depot, go_to, open_depot }
 import ./forecast
 import ./log
 import ./main { play }
 import ./pieces { date }
+import ./shelf { stock }
 import ./workers
 import ./counter
 import ./records
@@ -26,6 +27,30 @@ test "a piece comes free at the store's midnight" with scenarios, test_tabs {
     move_clock(1h)
     sam.issue(ann, :shirts, "M")
     expect ann.record().pieces[3].drawn_on == date("2028-03-01")
+  })
+}
+
+test "an exchange form that's left open past the store's midnight is refused"
+    with scenarios, test_tabs {
+  play(() => {
+    Depot { sue, sam, ann, .. } = open_depot()
+    sue.client().send(Server.time_zone.change("America/Los_Angeles"))
+    stock(sam.client(), :boots, "9", 4)
+    go_to("2027-03-10")
+    sam.issue(ann, :boots, "9")
+    go_to("2028-03-09")
+    move_clock(22h + 30m)  // It's now 23:30 on March 9 at the store, and March 10 in UTC.
+
+    tab = sam.client().open_tab("/counter/{ann.id}")
+    tab.click("Exchange the pair of boots from Mar 10, 2027")
+    tab.click("Record exchange")
+    tab.click("Exchange the pair of boots from Mar 10, 2027")
+    move_clock(40m)
+    wait(5s)
+    expect tab.is_visible("Past their anniversary (1)")
+    tab.click("Record exchange")
+    expect tab.is_visible("That piece came free on March 10, 2028, so replacing it needs an issue.")
+    expect ann.record().pieces[0].exchanges == 1
   })
 }
 

@@ -10,20 +10,23 @@ import ../../src/shelf { Stock }
 import ./form_parts { Field, FormButtons, TitledDialog }
 import ./issue_dialog { SizeChoice }
 
-pub view ExchangeButton(piece: ShownPiece, stock: List<Stock>) {
-  live decision = calls.deciding_on(piece)
-  var is_open = false
-
-  <button aria-label="Exchange {described(piece)}" on.click={@is_open = true}>
+pub view ExchangeButton(piece: ShownPiece, on.open) {
+  <button aria-label="Exchange {described(piece)}" on.click={on.open()}>
     <Icon name={icons.repeat}/>"Exchange"
   </button>
-  if @is_open {
-    <TitledDialog title="Exchange a damaged {piece.garment.one}" on.close={@is_open = false}>
+}
+
+// Draw this even while it's closed, so that it notices another's exchange from before it opens.
+pub view ExchangeDialog(piece: ShownPiece, stock: List<Stock>, is_open: Bool, on.close) {
+  live decision = calls.deciding_on(piece)
+
+  if is_open {
+    <TitledDialog title="Exchange a damaged {piece.garment.one}" on.close={on.close()}>
       <form
         on.submit={
           await Server.counter.exchange(@decision.seen, form)
-          @is_open = false
           toasts.show("The exchange is recorded.", kind: :success)
+          await on.close()
         }
       >
         <p>
@@ -33,7 +36,7 @@ pub view ExchangeButton(piece: ShownPiece, stock: List<Stock>) {
         </p>
         <SizeChoice stock={stock} garment={piece.garment} suggested={piece.size}/>
         <Field label="What's the damage? (optional)" name="note" autocomplete="off"/>
-        <FormButtons accept="Record exchange" on.cancel={@is_open = false}/>
+        <FormButtons accept="Record exchange" on.cancel={on.close()}/>
       </form>
     </TitledDialog>
   }

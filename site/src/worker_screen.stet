@@ -8,7 +8,7 @@ import ./issue_dialog { IssueDialog }
 import ./layout { Shell }
 import ./log_screen { History }
 import ./paper_dialog { PaperDialog }
-import ./piece_buttons { ExchangeButton, UndoButton }
+import ./piece_buttons { ExchangeButton, ExchangeDialog, UndoButton }
 import ./piece_list { PieceList }
 import ./standing_card { StandingCard }
 import ./terms_dialog { TermsDialog }
@@ -18,6 +18,7 @@ view WorkerScreen(id: Text) at "/counter/{id}" in Shell {
   live stock = await Server.shelf.list()
   live record = @worker.record
   var issuing: Garment? = none
+  var exchanged_place: Int? = none
   var is_copying = false
   var is_setting_terms = false
 
@@ -60,7 +61,7 @@ view WorkerScreen(id: Text) at "/counter/{id}" in Shell {
     view buttons(piece) {
       if @worker.may_undo.get(piece.place) == true { <UndoButton piece={piece}/> }
       if @worker.refusal is none and @record.today < piece.free_on {
-        <ExchangeButton piece={piece} stock={@stock}/>
+        <ExchangeButton piece={piece} on.open={@exchanged_place = piece.place}/>
       }
     }
   </PieceList>
@@ -68,6 +69,15 @@ view WorkerScreen(id: Text) at "/counter/{id}" in Shell {
 
   for standing in @record.standings if standing.garment == @issuing {
     <IssueDialog record={@record} standing={standing} stock={@stock} on.close={@issuing = none}/>
+  }
+  // At midnight a piece may move to the other list, which would close a dialog that was in its row.
+  for piece in @record.pieces if @worker.refusal is none {
+    <ExchangeDialog
+      piece={piece}
+      stock={@stock}
+      is_open={piece.place == @exchanged_place}
+      on.close={@exchanged_place = none}
+    />
   }
   if @is_copying {
     <PaperDialog record={@record} on.close={@is_copying = false}/>
