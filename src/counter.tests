@@ -62,7 +62,7 @@ test "nothing is issued to someone who has no job, or has left" with scenarios {
     (_, bo_id) = invited("Bo")
     expect sam.client().send(Server.counter.issue(bo_id, :shirts, "M", 1)) fails e
       and e.message == "Bo has no allowance for shirts."
-    sue.client().send(Server.people.set_disabled(ann.id, true))
+    _ = sue.client().send(Server.people.set_disabled(ann.id, true))
     expect sam.issue(ann, :shirts, "M") fails e and e.message.starts_with("Ann has left")
   })
 }
@@ -135,7 +135,7 @@ test "an exchange takes another storekeeper, stock, and a worker who hasn't left
     expect ann.client().send(exchanging) fails e and e.kind is :forbidden
     expect sue.client().send(exchanging) fails e
       and e.message == "The shelf has no boots in size 9."
-    sue.client().send(Server.people.set_disabled(sam.id, true))
+    _ = sue.client().send(Server.people.set_disabled(sam.id, true))
     expect sue.client().send(exchanging) fails e and e.message.starts_with("Sam has left")
   })
 }
@@ -233,7 +233,7 @@ test "a slip can still be undone once the worker has left" with scenarios {
     Depot { sue, sam, ann, .. } = open_depot()
     sam.issue(ann, :boots, "9")
     seen = ann.oldest_piece()
-    sue.client().send(Server.people.set_disabled(ann.id, true))
+    _ = sue.client().send(Server.people.set_disabled(ann.id, true))
     sam.client().send(Server.counter.undo(seen))
     expect stock_in(sam.client(), "9").on_shelf == 1
   })

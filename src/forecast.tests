@@ -25,7 +25,7 @@ test "next month's claims are set against the shelf, size by size" with scenario
     bo.client().send(Server.records.set_size(bo.id, :shirts, "L"))
     sam.issue(cy, :shirts, "M")
     sam.issue(di, :shirts, "M")
-    sue.client().send(Server.people.set_disabled(di.id, true))
+    _ = sue.client().send(Server.people.set_disabled(di.id, true))
     go_to("2028-03-15")
 
     tab = sue.client().open_tab("/next-month")

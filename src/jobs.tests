@@ -54,7 +54,7 @@ test "a job can be removed only when everyone who had it has left" with scenario
     Depot { sue, fitter_id, .. } = open_depot()
     office = sue.client()
     bo = hire("Bo", office.send(Server.jobs.add(Job { ..fitter, name: "Driver" })))
-    office.send(Server.people.set_disabled(bo.id, true))
+    _ = office.send(Server.people.set_disabled(bo.id, true))
 
     tab = office.open_tab("/allowances")
     tab.click("Remove Driver")

@@ -129,21 +129,49 @@ export mutation rename(_: Staff, edit db: State, id: Text, change: Edit<UserName
   name
 }
 
-export mutation set_role(staff: Staff, edit _db: State, edit tx: Tx, id: Text, role: Role) {
+// Returns the names of the invitees who lose their roles because of this.
+export mutation set_role(
+  staff: Staff,
+  edit db: State,
+  edit tx: Tx,
+  id: Text,
+  role: Role,
+) -> List<Text> {
+  removes_supervisor = role != :supervisor and is_accepted_supervisor(tx.members, id)
   members.set_role(edit tx, id, role.rank(), members.as_staff(staff), database)
+  if removes_supervisor { make_invitees_workers(staff, db, edit tx) } else { [] }
 }
 
-// For someone who has left. They're signed out and can't sign in, and their rows stay.
+// For someone who has left. They're signed out and can't sign in, and their rows stay. Returns the
+// names of the invitees who lose their roles because of this.
 export mutation set_disabled(
   staff: Staff,
-  edit _db: State,
+  edit db: State,
   edit tx: Tx,
   id: Text,
   is_disabled: Bool,
-) {
-  if is_disabled {
-    members.disable(edit tx, id, members.as_staff(staff), database)
-  } else {
+) -> List<Text> {
+  if not is_disabled {
     members.enable(edit tx, id, members.as_staff(staff), database)
+    return []
   }
+
+  removes_supervisor = is_accepted_supervisor(tx.members, id) and not has_left(tx.members, id)
+  members.disable(edit tx, id, members.as_staff(staff), database)
+  if removes_supervisor { make_invitees_workers(staff, db, edit tx) } else { [] }
+}
+
+fn is_accepted_supervisor(accounts: members.Members, id: Str) -> Bool {
+  accounts.get(id) is some(member) and roles.supervises(member.role) and not member.invited
+}
+
+// Any invitation might be to a removed supervisor's second address. That goes for an invitee who is
+// marked as left too, since they can be brought back.
+fn make_invitees_workers(staff: Staff, db: State, edit tx: Tx) -> List<Text> {
+  invitees = tx.members.list().items.filter(it => it.invited and roles.keeps_store(it.role))
+  for invitee in invitees {
+    members.set_role(edit tx, invitee.id, Role.worker.rank(), members.as_staff(staff), database)
+  }
+
+  invitees.map(it => account.name_of(db, it.id)).sorted_by(name => unicode.name_key(name))
 }

@@ -1,8 +1,9 @@
+import tasks
 import test_tabs { css }
 import server/scenarios { TestClient, anonymous, checkpoint }
 import ./account { mailed_code, signed_in }
 import ./counter
-import ./depot { Depot, open_depot, rows_of }
+import ./depot { Depot, hire, open_depot, rows_of }
 import ./main { play }
 import ./people
 import ./reset
@@ -53,8 +54,9 @@ test "a supervisor invites another, demotes them, and disables them" with scenar
 test "a storekeeper can't invite anyone, give a role or disable an account" with scenarios {
   play(() => {
     ((sam, sam_id), (_, bo_id)) = (invited("sam", :storekeeper), invited("bo"))
+    inviting = Server.people.invite("cy", "cy@example.com", :worker)
+    expect sam.send(inviting) fails e and e.kind is :forbidden
     for call in [
-      Server.people.invite("cy", "cy@example.com", :worker),
       Server.people.set_role(sam_id, :supervisor),
       Server.people.set_role(bo_id, :storekeeper),
       Server.people.set_disabled(bo_id, true),
@@ -67,7 +69,7 @@ test "a storekeeper can't invite anyone, give a role or disable an account" with
 test "a supervisor can disable another, even the first, but not themselves" with scenarios {
   play(() => {
     ((ann, ann_id), first) = (invited("ann", :supervisor), signed_in("admin"))
-    ann.send(Server.people.set_disabled(id_of(ann, "admin"), true))
+    _ = ann.send(Server.people.set_disabled(id_of(ann, "admin"), true))
     expect first.send(Server.people.list()) fails e and e.kind is :signed_out
     expect ann.send(Server.people.set_disabled(ann_id, true)) fails e and e.kind is :forbidden
   })
@@ -149,5 +151,146 @@ test "someone who is invited again gets a new link, and keeps their record" with
     anonymous().send(Server.reset.set_password(mailed_code("bo", since), "a-password"))
     record = signed_in("bo").send(Server.records.mine())
     expect record.name == "Bo" and record.standings[0].left == 1
+  })
+}
+
+// ## The invitations that are waiting when a supervisor is removed
+
+// Returns the code in their link.
+fn send_invitation(supervisor: TestClient, name: Str, role: Role, job_id: Text? = none) -> Text {
+  since = checkpoint()
+  supervisor.send(Server.people.invite(name, "{login_of(name)}@example.com", role, job_id))
+  mailed_code(name, since)
+}
+
+fn accept(name: Str, code: Str) -> TestClient {
+  anonymous().send(Server.reset.set_password(code, "a-password"))
+  signed_in(login_of(name))
+}
+
+test "a removed supervisor's link makes only a worker, and a role can be given back"
+    with scenarios, test_tabs {
+  clicks: List<Text> = each(["Mark as left", "They have left"], ["Make a storekeeper"])
+  play(() => {
+    Depot { sue, sam, fitter_id, .. } = open_depot()
+    (vic, office) = (hire("Vic", fitter_id, :supervisor), sue.client())
+    zed_code = send_invitation(vic.client(), "Zed", :supervisor)
+    kit_code = send_invitation(office, "Kit", :storekeeper, fitter_id)
+    sam.client().send(Server.counter.issue(id_of(office, "kit"), :shirts, "M", 1))
+
+    tab = office.open_tab("/people")
+    tab.click("Change Vic")
+    for label in clicks { tab.click(label) }
+    expect tab.screen().contains("Kit and Zed are now workers")
+
+    zed = accept("Zed", zed_code)
+    expect zed.send(Server.account.me()).role == :worker
+    expect zed.open_tab("/people").texts(css("h1")) == ["You don't have permission to do that."]
+
+    tab.click("Change Kit")
+    tab.click("Make a storekeeper")
+    kit = accept("Kit", kit_code)
+    expect kit.send(Server.account.me()).role == :storekeeper
+    worker = sam.client().send(Server.workers.one(id_of(office, "kit")))
+    expect worker.job == "Fitter" and worker.record.pieces.size == 1
+    expect sam.client().send(Server.account.me()).role == :storekeeper
+  })
+}
+
+test "removing a storekeeper, or a supervisor who never accepted, leaves the invitations"
+    with scenarios {
+  play(() => {
+    Depot { sue, sam, fitter_id, .. } = open_depot()
+    (vic, office) = (hire("Vic", fitter_id, :supervisor), sue.client())
+    _ = send_invitation(vic.client(), "Zed", :supervisor)
+    kit_code = send_invitation(office, "Kit", :storekeeper, fitter_id)
+    expect office.send(Server.people.set_disabled(sam.id, true)).is_empty()
+    expect office.send(Server.people.set_role(id_of(office, "zed"), :worker)).is_empty()
+    expect accept("Kit", kit_code).send(Server.account.me()).role == :storekeeper
+  })
+}
+
+test "a supervisor who tries to remove themselves changes no invitation" with scenarios {
+  play(() => {
+    (vic, vic_id) = invited("Vic", :supervisor)
+    _ = send_invitation(vic, "Zed", :supervisor)
+    before = vic.send(Server.people.list())
+    for call in [
+      Server.people.set_role(vic_id, :worker),
+      Server.people.set_disabled(vic_id, true),
+    ] {
+      expect vic.send(call) fails e and e.kind is :forbidden
+    }
+
+    expect vic.send(Server.people.list()) == before
+  })
+}
+
+fn add_person(office: TestClient, name: Str, role: Role, has_accepted: Bool, is_gone: Bool) {
+  code = send_invitation(office, name, role)
+  if has_accepted { _ = accept(name, code) }
+  if is_gone {
+    _ = office.send(Server.people.set_disabled(id_of(office, login_of(name)), true))
+  }
+}
+
+type Decision = make(Role) | mark_as_left | bring_back
+
+test "whatever is done to whom, just the waiting roles go, and only with a supervisor"
+    with scenarios {
+  set_time_limit(2m)
+  role = each(Role.worker, :storekeeper, :supervisor)
+  (has_accepted, is_gone) = (each(true, false), each(false, true))
+  (decision, removes) = each(
+    (Decision.make(:worker), true),
+    (Decision.make(:storekeeper), true),
+    (Decision.make(:supervisor), false),
+    (Decision.mark_as_left, not is_gone),
+    (Decision.bring_back, false),
+  )
+
+  play(() => {
+    office = signed_in("admin")
+    add_person(office, "Vic", role, has_accepted, is_gone)
+    _ = (invited("Sam", :storekeeper), invited("Una", :supervisor))
+    _ = send_invitation(office, "Zed", :supervisor)
+    _ = send_invitation(office, "Kit", :storekeeper)
+    _ = send_invitation(office, "Bo", :worker)
+    add_person(office, "Lee", :supervisor, has_accepted: false, is_gone: true)
+
+    (id, before) = (id_of(office, "vic"), office.send(Server.people.list()))
+    named = office.send(match decision {
+      :make(new_role) => Server.people.set_role(id, new_role)
+      :mark_as_left => Server.people.set_disabled(id, true)
+      :bring_back => Server.people.set_disabled(id, false)
+    })
+
+    is_removal = role == :supervisor and has_accepted and removes
+    expect named.join(" ") == if is_removal { "Kit Lee Zed" } else { "" }
+    after = office.send(Server.people.list())
+    for was in before.filter(it => it.id != id) {
+      expect after.has(Person { ..was, role: if named.has(was.name) { :worker } else { was.role } })
+    }
+  })
+}
+
+test "an invitation that races its supervisor's removal gives no role" with scenarios {
+  play(() => {
+    ((vic, vic_id), office) = (invited("Vic", :supervisor), signed_in("admin"))
+    removing =
+      each(Server.people.set_disabled(vic_id, true), Server.people.set_role(vic_id, :worker))
+    inviting = Server.people.invite("Zed", "zed@example.com", :supervisor)
+    inviter = each(0, 1)
+    replies = simulate(only: [], () => {
+      tasks.map_index(2, i => if i == inviter {
+        vic.post_call(inviting)
+      } else {
+        office.post_call(removing)
+      })
+    })
+
+    zed = office.send(Server.people.list()).first_where(it => it.name == "Zed")
+    expect replies[1 - inviter].status() == 200
+    expect zed?.role == if replies[inviter].status() == 200 { some(Role.worker) } else { none }
   })
 }

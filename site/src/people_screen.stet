@@ -1,9 +1,11 @@
 // The supervisor's list of accounts.
 import avatar { Avatar }
 import icons { Icon }
+import locale
 import extra/data_table
 import widgets/dialog
 import widgets/menus { MenuItem }
+import widgets/toasts
 import ../../src/jobs
 import ../../src/people { Person }
 import ../../src/roles { Role }
@@ -72,7 +74,7 @@ view PersonMenu(person: Person, on.rename) {
       accept: "They have left",
       is_destructive: true,
     ) {
-      await Server.people.set_disabled(person.id, true)
+      tell_of_new_workers(await Server.people.set_disabled(person.id, true))
     }
   }
 
@@ -81,7 +83,7 @@ view PersonMenu(person: Person, on.rename) {
     <MenuItem on.click={on.rename()}>"Rename"</MenuItem>
     if person.may_change {
       for role in Role.all if role != person.role {
-        <MenuItem on.click={await Server.people.set_role(person.id, role)}>
+        <MenuItem on.click={tell_of_new_workers(await Server.people.set_role(person.id, role))}>
           "Make a {role.name}"
         </MenuItem>
       }
@@ -91,7 +93,7 @@ view PersonMenu(person: Person, on.rename) {
         </MenuItem>
       }
       if person.status is :left {
-        <MenuItem on.click={await Server.people.set_disabled(person.id, false)}>
+        <MenuItem on.click={_ = await Server.people.set_disabled(person.id, false)}>
           "Bring back"
         </MenuItem>
       } else {
@@ -99,4 +101,15 @@ view PersonMenu(person: Person, on.rename) {
       }
     }
   </menus.Menu>
+}
+
+// This stays until it's dismissed, since nothing else says whose roles to give back.
+fn tell_of_new_workers(names: [Text]) {
+  if names.is_empty() { return }
+  outcome = if names.size == 1 { "is now a worker" } else { "are now workers" }
+  toasts.show(
+    "{locale.list(names)} {outcome}, since they had yet to accept. You can give a role back in People.",
+    kind: :warning,
+    duration: 0s,
+  )
 }

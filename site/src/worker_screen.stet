@@ -70,6 +70,7 @@ view WorkerScreen(id: Text) at "/counter/{id}" in Shell {
   for standing in @record.standings if standing.garment == @issuing {
     <IssueDialog record={@record} standing={standing} stock={@stock} on.close={@issuing = none}/>
   }
+
   // At midnight a piece may move to the other list, which would close a dialog that was in its row.
   for piece in @record.pieces if @worker.refusal is none {
     <ExchangeDialog
