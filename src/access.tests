@@ -12,7 +12,7 @@ import ./main { play }
 import ./people { invited }
 import ./pieces { date }
 import ./records
-import ./shelf { Stock, stock }
+import ./shelf { DeliveryLine, Stock, stock }
 import ./workers { Terms }
 
 // This fails if a worker can see or change what's another's, or use what's only for staff. It finds
@@ -35,9 +35,11 @@ test "a worker can't tell what another's email address is" with scenarios {
       () => admin.post_call(Server.people.invite("Ann", "amy@example.com", :worker)),
     )
 
-    // This store has no stock, from which `two_worlds` could make up a count.
+    // This store has no stock, from which `two_worlds` could make up a count or a delivery.
     seen = Seen.of(Stock { garment: :shirts, size: "M", on_shelf: 0 })
     expect bo.send(Server.shelf.count(seen, 1, "")) fails e and e.kind is :forbidden
+    delivering = Server.shelf.receive(:shirts, [DeliveryLine { size: "M", quantity: 1 }], "")
+    expect bo.send(delivering) fails e and e.kind is :forbidden
   })
 }
 

@@ -1,7 +1,7 @@
 // Scenes get their users from `joined`, `signed_in` and `join_by_form`, and from people.tests.
-import test_tabs { BrowserTab, open_tab }
+import test_tabs { BrowserTab, css, open_tab }
 import server/scenarios {
-  Checkpoint, Reply, TestClient, anonymous, as_user, becomes_true, checkpoint, last_as_reply,
+  Checkpoint, Reply, TestClient, anonymous, as_user, becomes_true, checkpoint, last_as_reply, wait,
 }
 import ./main { play }
 import ./people { invited }
@@ -70,13 +70,22 @@ test "signing in takes the right password, which its owner can change" with scen
   })
 }
 
-test "nobody joins without the code that was mailed to their address" with scenarios {
+test "nobody joins without an invitation" with scenarios, test_tabs {
   play(() => {
-    since = checkpoint()
-    _ = post_join("ann", none)
-    code = if anyone_may_join { mailed_code("ann", since) } else { "" }
-    refusal = if anyone_may_join { "That code is wrong" } else { "You need an invitation" }
-    expect post_join("bo", code).contains(refusal)
-    expect anonymous().send(Server.account.sign_in("bo@example.com", "a-password")) fails _
+    (tab, since) = (open_tab("/"), checkpoint())
+    expect tab.is_visible("No account? Ask a supervisor to invite you.")
+    expect tab.texts(css("button")) == ["Sign in"]
+
+    joining =
+      Server.account.join("ann", "ann@example.com", "a-password", each(none, some("123456")))
+    expect anonymous().send(joining) fails e and e.message == "You need an invitation to join."
+    wait(1m)
+    expect since.outgoing_calls("MAIL ann@example.com").is_empty()
+    expect signed_in("admin").send(Server.people.list()).map(it => it.name) == ["Supervisor"]
+    expect anonymous().send(Server.account.sign_in("ann@example.com", "a-password")) fails _
+
+    _ = invited("ann")
+    sign_in_by_form(tab, "ann", "a-password")
+    expect tab.is_visible("Sign out")
   })
 }
