@@ -69,7 +69,10 @@ pub fn next_free(pieces: [Piece], garment: Garment, limit: Limit, today: Date) -
 
   left_today = left(pieces, garment, limit, today)
   counting = pieces.filter(piece => piece.counts(garment, today))
-  anniversaries = counting.map(piece => anniversary(piece.drawn_on))
+
+  // Slips can add any number of pieces, so each day is tried only once.
+  anniversaries = Set.of(counting.map(piece => anniversary(piece.drawn_on))).into_list()
+  prove every day in anniversaries { today < day }
   next = anniversaries.filter(day => left(pieces, garment, limit, day) > left_today).min()
   prove every piece in counting {
     if left(pieces, garment, limit, anniversary(piece.drawn_on)) > left_today {

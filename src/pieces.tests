@@ -35,6 +35,12 @@ test "after a cut in the allowance, the next piece comes once the worker is unde
   expect next_free([], :shirts, 3, today) is none
 }
 
+test "the next free day is found on a card that has a year of the largest slips" {
+  slips = date("2026-03-02").through(date("2027-02-28"))
+  pieces = slips.flat_map(day => List.filled(99, drawn(:shirts, day)))
+  expect next_free(pieces, :shirts, 3, date("2027-03-01")) == date("2028-02-28")
+}
+
 type Age = Int where 0 <= it <= 500
 type SmallLimit = Int where 0 <= it <= 5
 
