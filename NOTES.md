@@ -1,7 +1,7 @@
 # Notes
 
 ## Open questions
-- **Should demoting a supervisor who has already left take the roles from waiting invitations again?** It does, since only a supervisor who never accepted is an exception. The alternative is to leave them alone, as that supervisor couldn't sign in.
+- **Should next month count an exchange request whose piece comes free before the month ends?** It does, as each adds one: the worker could take the exchange now and an issue later. If the stock only comes after the anniversary, that's one more than they can take.
 
 ## Rules that always hold
 Who may see and do what:
@@ -9,6 +9,8 @@ Who may see and do what:
 - A storekeeper sees every record, the shelf and the log. They record issues, exchanges, deliveries and stock counts.
 - Only a supervisor sets allowances, sees next month's claims, and manages people.
 - Nobody records an issue, an exchange or a correction for themselves, whatever their role. So another storekeeper or a supervisor serves the storekeeper.
+- Only a storekeeper or a supervisor makes or cancels a request on the waiting list, and never their own.
+- A worker sees their own requests and which are ready, but no place in the queue, no stock counts, and nobody else's requests.
 - People join only by invitation.
 - Once a supervisor who could sign in is demoted or has left, no invitation that was waiting gives more than a worker's access, unless a supervisor gives it a role afterwards.
 
@@ -24,6 +26,12 @@ The shelf:
 - Each issue, exchange and undo is in the log, under its worker, with the garment, size and quantity that their record has.
 - What's on the shelf is what the log adds up to. The log says who made each entry, and is never rewritten.
 
+The waiting list:
+- In each size, the shelf's pieces are held for the oldest requests, one each, and those are ready. No request is ready while an older one for that garment and size is waiting.
+- A piece that's held for a request is handed out for nothing else.
+- Nobody ever has more issue requests for a garment than they can draw that day.
+- A request that has ended never comes back.
+
 ## Other rules
 - A worker's allowance is their job's, unless they've been given their own. With neither, they can draw nothing.
 - A supervisor may set their own allowance, but someone else has to issue it.
@@ -31,7 +39,7 @@ The shelf:
 - Cutting an allowance takes nothing back. The worker draws again once they're under the new limit.
 - A worker's usual size is the last that they were given or chose. An earlier issue counts from the start of its day at the store.
 - A storekeeper can set anyone's usual size, and that isn't logged.
-- A worker can see which sizes the store carries, and whether their usual size is out of stock, but no counts.
+- A worker can see which sizes the store carries, and whether their usual size is out of stock, but no counts. Out of stock means that none is available, and none is held for them, whether for an issue or an exchange.
 - An exchange may be for another size of the same garment. The damaged piece doesn't go back on the shelf.
 - A piece that has come free has no Exchange button. An exchange that's sent anyway is told that the piece needs an issue. Its earlier exchanges can still be undone.
 - A piece's latest issue or exchange can be undone, which returns the garment to the shelf, even after a count. A storekeeper has 24 hours to do that, and a supervisor has no limit.
@@ -41,13 +49,26 @@ The shelf:
 - Only a supervisor can change a name.
 - Someone who has been invited can be served before they accept, and their invitation then can't be withdrawn.
 - Inviting an address again sends a new link, and sets the role, and any job, that the form gives. It's refused under another name.
-- When a supervisor is demoted or marked as left, every storekeeper and supervisor who has yet to accept becomes a worker, whoever invited them, and even if they've been marked as left. Their links, jobs and records stay, and whoever made the change is told their names. That doesn't happen if the supervisor never accepted, or is marked as left a second time.
+- When a supervisor is demoted or marked as left, every storekeeper and supervisor who has yet to accept becomes a worker, whoever invited them, and even if they've been marked as left. Their links, jobs and records stay, and whoever made the change is told their names. Demoting a supervisor who has already left takes those roles again. It doesn't happen if the supervisor never accepted, or is marked as left a second time.
 - Someone who has left can't sign in or be given anything. Their record is kept, and an entry on it can still be undone.
 - Days follow the store's time zone, which is UTC until a supervisor sets it. A change of time zone leaves each piece's date alone.
-- Sizes are saved in capitals, and each garment can have up to 500. One can be removed only while there are none of it on the shelf, and comes back if an undo returns one.
+- Sizes are saved in capitals, and each garment can have up to 500. One can be removed only while there are none of it on the shelf and it has no requests, and comes back if an undo returns one.
 - A delivery names each size only once.
 - Next month is the next calendar month. What could be claimed is all that workers could draw by its last day, including what's free already.
-- Next month's figures leave out exchanges and those who have left. What could be claimed in an unknown size is shown apart, and isn't in the order list.
+- Next month counts each issue request in the size asked for, and the rest of what that worker could claim in their usual size. Each exchange request adds one in its size. Both kinds count as free today.
+- Next month's figures leave out other exchanges, and those who have left. What could be claimed in an unknown size is shown apart, and isn't in the order list.
 - In the order list, a size such as 9.5 or 32R has an apostrophe before it, so that a spreadsheet doesn't turn any size into a date.
 - A job can be removed only when nobody who is still here has it.
 - A form in a dialog closes by Cancel or Escape, and not by a click beside it.
+
+Requests:
+- A request is for one piece in a size that the store carries, even one that's in stock, and for someone who is still here. It's for an issue, or for the exchange of a particular piece. Asking for two makes two requests, or neither.
+- A piece can have one exchange request, made before its anniversary. On that day it becomes an issue request, and keeps its place and the day that it was asked.
+- A request uses no allowance, moves no stock, isn't logged, and leaves the usual size alone. It keeps no note, so the damage is noted when the exchange is handed over.
+- The shelf's count includes what's held. If a count finds fewer, the newest requests wait again.
+- Handing over is an ordinary issue or exchange, on the day that it's collected. If too few can be taken, it's refused whole, and says so if pieces are being held.
+- An issue fills the worker's ready issue requests in that size, oldest first, even if Hand over was pressed on a later one. It takes the rest from what's available.
+- An exchange takes the piece that's held for it, if it's that size, or else an available one. It ends its request either way.
+- Hand over is refused if its request has ended or changed since it was shown.
+- A worker's requests end when they leave or their invitation is withdrawn. An exchange request ends when its piece's issue is undone.
+- If a worker has more issue requests for a garment than they can draw, the newest end until the rest fit. That goes for any reason, including an anniversary, a change of time zone, and a supervisor's cut in their own allowance.
