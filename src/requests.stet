@@ -1,0 +1,79 @@
+// A worker's requests on the waiting list, and which of them their allowance lets them keep.
+import time { Date }
+import ../share/garments { Allowance, Garment, SizeName }
+import ./pieces { Piece }
+
+// Nothing runs at midnight, so an exchange request is saved with what its anniversary will do to
+// it. `settled` works that out again whenever the worker's pieces or allowance change.
+pub data Exchange {
+  place: Int,  // of the damaged piece, on the worker's card
+  free_on: Date,
+  fits_as_issue: Bool = false,  // If it doesn't, the request ends on `free_on`.
+}
+
+// A request for one piece.
+pub data Request {
+  number: Int,  // An older request has a lower one, whoever it's for.
+  garment: Garment,
+  size: SizeName,
+  asked_on: Date,
+  exchange: Exchange? = none,  // It's none for an issue.
+}
+
+pub fn Request.is_exchange_on(self, day: Date) -> Bool {
+  @exchange is some(exchange) and day < exchange.free_on
+}
+
+pub fn Request.is_issue_on(self, day: Date) -> Bool {
+  @is_ever_issue() and not @is_exchange_on(day)
+}
+
+pub fn Request.is_open_on(self, day: Date) -> Bool { @is_exchange_on(day) or @is_issue_on(day) }
+
+fn Request.is_ever_issue(self) -> Bool { @exchange?.fits_as_issue != false }
+
+// The first day, from today on, on which it isn't for an exchange.
+fn Request.first_issue_day(self, today: Date) -> Date {
+  if @exchange is some(exchange) and today < exchange.free_on { exchange.free_on } else { today }
+}
+
+// The requests as they are on this day, once any anniversaries have had their effect.
+pub fn as_of(requests: [Request], day: Date) -> List<Request> {
+  requests
+    .filter(it => it.is_open_on(day))
+    .map(it => Request { ..it, exchange: if it.is_exchange_on(day) { it.exchange } else { none } })
+}
+
+pub fn issues_on(requests: [Request], garment: Garment, day: Date) -> Int {
+  requests.count(it => it.garment == garment and it.is_issue_on(day))
+}
+
+// The requests that a worker with these pieces and this allowance keeps, oldest first.
+pub fn settled(
+  requests: [Request],
+  drawn: [Piece],
+  allowance: Allowance,
+  today: Date,
+) -> List<Request> {
+  open = as_of(requests, today).filter(it => not it.is_for_undone(drawn))
+
+  // An anniversary frees a piece too, so it never ends a request that was already for an issue.
+  // That lets each request be judged once, on the day that it's first for an issue.
+  var kept = List<Request>()
+  for request in open.sorted_by(it => (it.first_issue_day(today), it.number)) {
+    (garment, day) = (request.garment, request.first_issue_day(today))
+    ahead = kept.count(it => it.garment == garment and it.is_ever_issue())
+    fits = ahead < pieces.left(drawn, garment, allowance.limit(garment), day)
+    if request.exchange is some(exchange) {
+      kept.push(Request { ..request, exchange: Exchange { ..exchange, fits_as_issue: fits } })
+    } else if fits {
+      kept.push(request)
+    }
+  }
+
+  kept.sorted_by(it => it.number)
+}
+
+fn Request.is_for_undone(self, drawn: [Piece]) -> Bool {
+  @exchange is some(exchange) and drawn[exchange.place].is_undone
+}
