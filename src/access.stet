@@ -1,10 +1,12 @@
 // Who may see and do what. Queries and mutations ask these functions, and don't test the caller
 // themselves.
 import calls
+import time { Date }
 import server/backend { Tx, User }
 import server/private_rows { Private }
 import ./cards { Card }
 import ./pieces { Piece }
+import ./requests { Request }
 import ./roles { Role }
 import ./state { State }
 
@@ -31,7 +33,8 @@ pub fn Caller.check_supervises(self) {
 
 // ## Private rows
 
-// This is the only way that an export can look inside a card or an entry of the log.
+// This is the only way that an export can look inside a card, an entry of the log or a worker's
+// requests.
 pub fn open<T>(caller: Caller, row: Private<T>) -> read T? {
   from row
 
@@ -54,6 +57,13 @@ pub fn card(db: State, caller: Caller, worker_id: Str) -> Card {
   if not caller.may_see(worker_id) or not db.names.has(worker_id) { fail no_such_record() }
   row = db.cards.get(worker_id) else return Card {}
   open(caller, row) else fail no_such_record()
+}
+
+// A worker's requests as they are today, oldest first.
+pub fn requests_of(db: State, caller: Caller, worker_id: Str, today: Date) -> List<Request> {
+  if not caller.may_see(worker_id) { fail no_such_record() }
+  row = db.waiting.get(worker_id) else return []
+  requests.as_of(open(caller, row) else fail no_such_record(), today)
 }
 
 fn no_such_record() -> calls.CallError {

@@ -13,6 +13,7 @@ import ./people { invited }
 import ./pieces { date }
 import ./records
 import ./shelf { DeliveryLine, Stock, stock }
+import ./waiting
 import ./workers { Terms }
 
 // This fails if a worker can see or change what's another's, or use what's only for staff. It finds
@@ -85,7 +86,9 @@ test "a worker can't tell that another's record has changed in any other way" wi
   })
 }
 
-const only_for_staff = "/_calls/shelf/* /_calls/counter/* /_calls/workers/* /_calls/log/month"
+const only_for_staff = """
+  /_calls/shelf/* /_calls/counter/* /_calls/waiting/* /_calls/workers/* /_calls/log/month
+  """
 
 const only_for_supervisors = """
   /_calls/people/* /_calls/jobs/* /_calls/forecast/* /_calls/time_zone/*
@@ -120,4 +123,5 @@ fn give_record(name: Str, worker: TestClient, admin: TestClient) {
   _ = admin.send(Server.log.month(date("2027-03-01").year_month()))
   seen = Seen.of(worker.send(Server.records.mine()).pieces[0])
   admin.send(Server.counter.exchange(seen, "M", "Torn by {name}"))
+  admin.send(Server.waiting.ask_for_issue(id, :shirts, "M", 1))
 }

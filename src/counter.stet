@@ -115,7 +115,7 @@ export mutation exchange(
   save(edit db, edit tx, worker_id, card, movement, proof_only(place))
 }
 
-fn check_before_anniversary(piece: Piece, today: Date) {
+pub fn check_before_anniversary(piece: Piece, today: Date) {
   // The rules would hold if every exchange were refused, so this says exactly when one is in time.
   claim succeeds == pieces.is_within_year(piece.drawn_on, today)
 
@@ -166,7 +166,7 @@ fn save(
 
 // Finds the piece that the storekeeper was looking at. If someone else has exchanged it since, this
 // fails, so that one damaged garment doesn't get two replacements.
-fn place_of(card: Card, seen: Seen<ShownPiece>) -> Int {
+pub fn place_of(card: Card, seen: Seen<ShownPiece>) -> Int {
   claim if succeeds {
     0 <= result < card.pieces.size and not card.pieces[result].is_undone
   }
@@ -191,13 +191,13 @@ fn movement_of(
   Movement { kind, garment, size: piece.latest().size, quantity, change, drawn_on, note }
 }
 
-fn check_still_here(db: State, tx: Tx, worker_id: Str) {
+pub fn check_still_here(db: State, tx: Tx, worker_id: Str) {
   if people.has_left(tx.members, worker_id) {
     fail calls.invalid("{account.name_of(db, worker_id)} has left, and can't be given anything.")
   }
 }
 
-fn check_allowance(
+pub fn check_allowance(
   db: State,
   worker_id: Str,
   card: Card,

@@ -13,6 +13,7 @@ import server/http
 import server/private_rows
 import server/saved_state
 import ./access
+import ./holds
 import ./people
 import ./privacy  // so that its claims are proved
 import ./routes
@@ -21,6 +22,7 @@ import ./state { database }
 // Only these can look inside a private row.
 claim never uses private_rows.read_as except [
   access.open,
+  holds.on_day,
   state.State.rules,
   state.State.invariants,
 ]

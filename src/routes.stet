@@ -13,6 +13,7 @@ import ./reset
 import ./shelf
 import ./state { database }
 import ./time_zone
+import ./waiting
 import ./workers
 
 pub fn config() -> http.Config {
@@ -33,6 +34,7 @@ pub fn add(edit router: backend.Router) {
   reset.add_routes(edit router)
   shelf.add_routes(edit router)
   time_zone.add_routes(edit router)
+  waiting.add_routes(edit router)
   workers.add_routes(edit router)
   backend.add_sign_out(edit router, database)
   router.background(() => account_mail.send_codes(database))

@@ -14,7 +14,7 @@ pub State is saved_state.Stored {
   // saved.
   fn rules(before: State, after: State, edit tx: saved_state.Tx) {
     // A new field won't compile until it's listed here, as a reminder to give it a rule.
-    State { names, log, jobs: _, cards: _, shelf: _, time_zone: _ } = after
+    State { names, log, jobs: _, cards: _, shelf: _, time_zone: _, waiting: _, requests_made: _ } = after
     (keeps_store, supervises) = (roles.keeps_store(tx.role), roles.supervises(tx.role))
     today = after.today(tx.now)
 

@@ -12,7 +12,9 @@ import server/saved_state
 import server/store
 import ../share/garments { Allowance, Garment, SizeName }
 import ./cards { Card, Terms }
+import ./holds { Holds }
 import ./pieces { Piece }
+import ./requests { Request }
 import ./roles
 import ./roles { Role }
 import ./steps { Event }
@@ -60,6 +62,9 @@ pub LogIndexes is store.Indexes<(Date, Text), Private<Entry>> {
   fn add_keys(edit self, _key: (Date, Text), row: Private<Entry>) { @owner.add(row.owner) }
 }
 
+// Each worker's requests, oldest first, by account id. Someone who has none has no row.
+pub type Waiting = store.Table<Text, Private<List<Request>>>
+
 pub type State {
   pub names: store.Table<Text, UserName> = store.Table(),  // by account id
   pub jobs: store.Table<Text, Job> = store.Table(),        // by id
@@ -74,6 +79,9 @@ pub type State {
   pub log: store.Table<(Date, Text), Private<Entry>, store.InMemory, LogIndexes> = store.Table(),
 
   pub time_zone: Text = "UTC",
+
+  pub waiting: Waiting = store.Table(),
+  pub requests_made: Int = 0,
 }
 
 pub State is store.Tables
@@ -85,6 +93,23 @@ pub fn State.save_card(edit self, worker_id: Str, take card: Card) {
 
   @cards.put(worker_id, Private(worker_id, card))
 }
+
+// Use `waiting.save`, which first ends the requests that don't fit.
+pub fn State.save_requests(edit self, worker_id: Str, take theirs: List<Request>) {
+  if theirs.is_empty() {
+    @waiting.remove(worker_id)
+  } else {
+    @waiting.put(worker_id, Private(worker_id, theirs))
+  }
+}
+
+// Requests are ordered by a count, and not by the clock, which may be set back.
+pub fn State.next_request_number(edit self) -> Int {
+  @requests_made += 1
+  @requests_made
+}
+
+pub fn State.holds(self, today: Date) -> Holds { holds.on_day(@waiting, @shelf, today) }
 
 // Someone who has neither a job nor an allowance of their own can draw nothing.
 pub fn State.allowance_on(self, terms: Terms) -> Allowance {

@@ -1,0 +1,57 @@
+// Which requests the shelf's pieces are held for. That's worked out, and never saved, so it's right
+// at every moment, however stock comes or goes.
+import time { Date }
+import server/private_rows
+import ../share/garments { Garment }
+import ./requests { Request }
+import ./shelf
+import ./state { Waiting }
+
+// What's held in one size. It says nothing of whose the requests are.
+pub type Hold {
+  pub readonly requests: Int = 0,
+  pub readonly held: Int = 0,
+  first_waiting: Int? = none,  // the number of the oldest request that isn't ready
+}
+
+// `numbers` are those of the size's requests, in any order.
+fn hold_for(numbers: [Int], on_shelf: Size) -> Hold {
+  Hold {
+    requests: numbers.size,
+    held: min(numbers.size, on_shelf),
+    first_waiting: numbers.sorted().get(on_shelf),
+  }
+}
+
+fn Hold.covers(self, number: Int) -> Bool {
+  if @first_waiting is some(first) { number < first } else { true }
+}
+
+pub type Holds { by_size: Map<(Garment, Text), Hold> }
+
+pub fn Holds.in_size(self, garment: Garment, size: Str) -> Hold {
+  @by_size.get((garment, size)) else Hold {}
+}
+
+pub fn Holds.is_ready(self, request: Request) -> Bool {
+  @in_size(request.garment, request.size).covers(request.number)
+}
+
+// This looks inside everyone's requests, whoever is asking, and keeps only their numbers.
+pub fn on_day(waiting: Waiting, counts: shelf.Counts, today: Date) -> Holds {
+  var lines = Map<(Garment, Text), List<Int>>()
+  for row in waiting.all().values() {
+    for request in row.read(private_rows.read_as(row.owner)) else never {
+      if request.is_open_on(today) {
+        lines.get_or_insert((request.garment, request.size), []).push(request.number)
+      }
+    }
+  }
+
+  var by_size = Map<(Garment, Text), Hold>()
+  for (garment, size), numbers in lines {
+    by_size[(garment, size)] = hold_for(numbers, counts.get((garment.name, size)) else 0)
+  }
+
+  Holds { by_size }
+}

@@ -1,0 +1,171 @@
+// The waiting list, on which the store keeps those whom it couldn't serve.
+import calls { Seen }
+import fields
+import time { Date }
+import server/backend { Now, Tx, User }
+import ../share/garments { Garment, SizeName }
+import ./access { Caller }
+import ./account
+import ./cards { Card }
+import ./counter { PieceCount }
+import ./holds { Holds }
+import ./pieces { Piece }
+import ./records { ShownPiece }
+import ./requests { Exchange, Request }
+import ./shelf
+import ./state { State }
+
+pub type RequestKind = issue | exchange
+pub type Readiness = ready | waiting
+
+pub data ListedRequest {
+  key number: Int,
+  worker_id: Text,
+  worker: Text,
+  garment: Garment,
+  size: SizeName,
+  kind: RequestKind,
+  asked_on: Date,
+  status: Readiness,
+  may_serve: Bool,  // whether the viewer may hand it over or cancel it
+}
+
+pub ListedRequest is fields.Fields
+
+// Gives the oldest first.
+export query list(user: User, db: State, now: Now) -> List<ListedRequest> {
+  (viewer, today) = (access.viewer(user), db.today(now))
+  viewer.check_keeps_store()
+  held = db.holds(today)
+  rows = db.waiting.all().keys().flat_map(id => {
+    access.requests_of(db, viewer, id, today).map(it => listed(db, viewer, id, it, held))
+  })
+
+  rows.sorted_by(it => it.number)
+}
+
+fn listed(
+  db: State,
+  viewer: Caller,
+  worker_id: Str,
+  request: Request,
+  held: Holds,
+) -> ListedRequest {
+  ListedRequest {
+    number: request.number,
+    worker_id,
+    worker: account.name_of(db, worker_id),
+    garment: request.garment,
+    size: request.size,
+    kind: if request.exchange is none { :issue } else { :exchange },
+    asked_on: request.asked_on,
+    status: if held.is_ready(request) { :ready } else { :waiting },
+    may_serve: viewer.refusal_to_serve(worker_id) is none,
+  }
+}
+
+export mutation ask_for_issue(
+  edit db: State,
+  edit tx: Tx,
+  worker_id: Text,
+  garment: Garment,
+  size: SizeName,
+  quantity: PieceCount,
+) {
+  (author, today) = (access.author(tx), db.today(tx.now))
+  card = access.card_to_serve(db, author, worker_id)
+  counter.check_still_here(db, tx, worker_id)
+  shelf.check_carried(db, garment, size)
+  var theirs = access.requests_of(db, author, worker_id, today)
+  check_room(
+    db,
+    worker_id,
+    card,
+    requests.issues_on(theirs, garment, today),
+    garment,
+    quantity,
+    today,
+  )
+
+  for _ in 0..quantity {
+    theirs.push(Request { number: db.next_request_number(), garment, size, asked_on: today })
+  }
+
+  save(edit db, worker_id, card, theirs, today)
+}
+
+// `asked` is how many issue requests they already have for the garment.
+fn check_room(
+  db: State,
+  worker_id: Str,
+  card: Card,
+  asked: Int,
+  garment: Garment,
+  quantity: PieceCount,
+  today: Date,
+) {
+  left = pieces.left(card.pieces, garment, db.allowance_on(card.terms).limit(garment), today)
+  if asked > 0 and asked + quantity > left {
+    name = account.name_of(db, worker_id)
+    fail calls.invalid(
+      "{name} can draw {garment.counted(left)} today, and is already waiting for {asked}."
+    )
+  }
+
+  counter.check_allowance(db, worker_id, card, garment, quantity, today)
+}
+
+export mutation ask_for_exchange(
+  edit db: State,
+  edit tx: Tx,
+  seen: Seen<ShownPiece>,
+  size: SizeName,
+) {
+  (author, worker_id, today) = (access.author(tx), seen.value.worker_id, db.today(tx.now))
+  card = access.card_to_serve(db, author, worker_id)
+  counter.check_still_here(db, tx, worker_id)
+  place = counter.place_of(card, seen)
+  Piece { garment, drawn_on, .. } = card.pieces[place]
+  counter.check_before_anniversary(card.pieces[place], today)
+  shelf.check_carried(db, garment, size)
+  var theirs = access.requests_of(db, author, worker_id, today)
+  if theirs.any(it => it.exchange?.place == place) {
+    fail calls.invalid("That piece is already waiting for an exchange.")
+  }
+
+  exchange = Exchange { place, free_on: pieces.anniversary(drawn_on) }
+  theirs.push(Request {
+    number: db.next_request_number(),
+    garment,
+    size,
+    asked_on: today,
+    exchange,
+  })
+
+  save(edit db, worker_id, card, theirs, today)
+}
+
+export mutation cancel(edit db: State, edit tx: Tx, seen: Seen<ListedRequest>) {
+  (author, worker_id, today) = (access.author(tx), seen.value.worker_id, db.today(tx.now))
+  card = access.card_to_serve(db, author, worker_id)
+  number = find(db, author, seen, today).number
+  others = access.requests_of(db, author, worker_id, today).filter(it => it.number != number)
+  save(edit db, worker_id, card, others, today)
+}
+
+// Finds the request that the storekeeper was looking at, and fails if it has changed since.
+fn find(db: State, author: Caller, seen: Seen<ListedRequest>, today: Date) -> Request {
+  ListedRequest { worker_id, number, .. } = seen.value
+  request = access.requests_of(db, author, worker_id, today).first_where(it => it.number == number)
+    else fail calls.not_found("That request is no longer on the waiting list.")
+  seen.check_unchanged(listed(db, author, worker_id, request, db.holds(today)))
+  request
+}
+
+// Saves those of a worker's requests that this card lets them keep.
+pub fn save(edit db: State, worker_id: Str, card: Card, theirs: [Request], today: Date) {
+  db.save_requests(
+    worker_id,
+    requests.settled(theirs, card.pieces, db.allowance_on(card.terms), today),
+  )
+}
