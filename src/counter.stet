@@ -12,6 +12,7 @@ import ./records { ShownPiece }
 import ./shelf
 import ./steps
 import ./state { Movement, MovementKind, Note, State }
+import ./waiting
 
 pub type PieceCount = Int where 1 <= it <= 99, "Enter a number from 1 to 99."
 
@@ -144,8 +145,8 @@ export mutation undo(edit db: State, edit tx: Tx, seen: Seen<ShownPiece>) {
   save(edit db, edit tx, worker_id, card, movement, proof_only(place))
 }
 
-// Changes the card, the shelf and the log together. `first` is the place of the first piece that
-// the movement is about.
+// Changes the card, the shelf and the log together, and ends the requests that no longer fit.
+// `first` is the place of the first piece that the movement is about.
 fn save(
   edit db: State,
   edit tx: Tx,
@@ -162,6 +163,7 @@ fn save(
   proof steps.counts_a_run(was, card.pieces, event, first, movement.quantity, card.pieces.size)
   db.save_card(worker_id, card)
   shelf.record(edit db, edit tx, worker_id, movement)
+  waiting.settle(edit db, access.author(tx), worker_id, db.today(tx.now))
 }
 
 // Finds the piece that the storekeeper was looking at. If someone else has exchanged it since, this

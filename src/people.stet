@@ -17,6 +17,7 @@ import ./jobs
 import ./roles
 import ./roles { Role }
 import ./state { database, State }
+import ./waiting
 
 // If the role went to whoever joined first, a stranger could take over a new server. If no
 // supervisor can sign in, a new ADMIN_EMAIL adds another, who can then disable the old ones.
@@ -100,6 +101,7 @@ Invitation is backend.Change {
     var card = access.card(db, access.author(tx), member.id)
     card.terms.job_id = job_id
     db.save_card(member.id, card)
+    waiting.settle(edit db, access.author(tx), member.id, db.today(tx.now))
   }
 }
 
@@ -121,6 +123,7 @@ export mutation withdraw(staff: Staff, edit db: State, edit tx: Tx, id: Text) {
   members.withdraw_invitation(edit tx, id, members.as_staff(staff), database)
   db.names.remove(id)
   db.cards.remove(id)
+  db.waiting.remove(id)
 }
 
 export mutation rename(_: Staff, edit db: State, id: Text, change: Edit<UserName>) -> UserName {
@@ -142,8 +145,8 @@ export mutation set_role(
   if removes_supervisor { make_invitees_workers(staff, db, edit tx) } else { [] }
 }
 
-// For someone who has left. They're signed out and can't sign in, and their rows stay. Returns the
-// names of the invitees who lose their roles because of this.
+// For someone who has left. They're signed out and can't sign in. Their record stays, and their
+// requests end. Returns the names of the invitees who lose their roles because of this.
 export mutation set_disabled(
   staff: Staff,
   edit db: State,
@@ -158,6 +161,7 @@ export mutation set_disabled(
 
   removes_supervisor = is_accepted_supervisor(tx.members, id) and not has_left(tx.members, id)
   members.disable(edit tx, id, members.as_staff(staff), database)
+  db.waiting.remove(id)
   if removes_supervisor { make_invitees_workers(staff, db, edit tx) } else { [] }
 }
 

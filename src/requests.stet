@@ -77,3 +77,14 @@ pub fn settled(
 fn Request.is_for_undone(self, drawn: [Piece]) -> Bool {
   @exchange is some(exchange) and drawn[exchange.place].is_undone
 }
+
+// ## What `State.rules` asks of a worker's requests
+
+// They fit today, and on each day that one of them becomes an issue request.
+pub fn all_fit(requests: [Request], drawn: [Piece], allowance: Allowance, today: Date) -> Bool {
+  requests.all(it => fit_on(requests, drawn, allowance, it.garment, it.first_issue_day(today)))
+}
+
+pub fn fit_on(requests: [Request], drawn: [Piece], allowance: Allowance, garment: Garment, day: Date) -> Bool {
+  issues_on(requests, garment, day) <= pieces.left(drawn, garment, allowance.limit(garment), day)
+}

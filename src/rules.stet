@@ -14,7 +14,8 @@ pub State is saved_state.Stored {
   // saved.
   fn rules(before: State, after: State, edit tx: saved_state.Tx) {
     // A new field won't compile until it's listed here, as a reminder to give it a rule.
-    State { names, log, jobs: _, cards: _, shelf: _, time_zone: _, waiting: _, requests_made: _ } = after
+    State { names, log, jobs: _, cards: _, shelf: _, time_zone: _, waiting: _, requests_made: _ } =
+      after
     (keeps_store, supervises) = (roles.keeps_store(tx.role), roles.supervises(tx.role))
     today = after.today(tx.now)
 
@@ -115,6 +116,21 @@ pub State is saved_state.Stored {
     kept_findable = tx.keeps_rule("nobody who has a card loses their name", is_findable)
     proved require kept_findable
 
+    is_drawable = keeps_requests_fitting(before, after, today)
+    kept_drawable = tx.keeps_rule("nobody waits for more than they can draw", is_drawable)
+    proved require kept_drawable
+
+    // A supervisor's own requests end when they cut their own allowance.
+    is_for_another = supervises or after.waiting.all_changes(before.waiting, (worker_id, _, _) => {
+      keeps_store and worker_id != tx.user_id
+    })
+
+    kept_for_another = tx.keeps_rule(
+      "only the store changes requests, and a storekeeper never their own",
+      is_for_another,
+    )
+    proved require kept_for_another
+
     new_rows = (log.size() - before.log.size()) + (after.shelf.size() - before.shelf.size())
     tx.guard_rule("no change floods the shelf or the log", new_rows <= max_new_rows)
   }
@@ -144,6 +160,7 @@ fn changes_only_card(before: State, after: State, worker_id: Str) -> Bool {
   after.cards.all_changes(before.cards, (id, _, _) => id == worker_id)
     and after.shelf.all_changes(before.shelf, (_, _, _) => false)
     and after.log.all_changes(before.log, (_, _, _) => false)
+    and after.requests_made == before.requests_made
 }
 
 // The time zone counts too, since it decides when a piece comes free.
@@ -153,6 +170,25 @@ fn has_same_allowances(before: State, after: State) -> Bool {
     and after.cards.all_changes(before.cards, (_, was, now) => {
       card_in(now).terms == card_in(was).terms
     })
+}
+
+// This looks at each worker whose requests have changed, or who may now be able to draw less.
+fn keeps_requests_fitting(before: State, after: State, today: Date) -> Bool {
+  if after.time_zone != before.time_zone or not after.jobs.all_old_rows(before.jobs, _ => false) {
+    return after.waiting.all().keys().all(id => after.has_fitting_requests(id, today))
+  }
+
+  after.waiting.all_changes(before.waiting, (id, _, _) => after.has_fitting_requests(id, today))
+    and after.cards.all_changes(before.cards, (id, was, now) => {
+      after.has_fitting_requests(id, today)
+        or (card_in(now).pieces == card_in(was).pieces and card_in(now).terms == card_in(was).terms)
+    })
+}
+
+pub fn State.has_fitting_requests(self, worker_id: Str, today: Date) -> Bool {
+  row = @waiting.get(worker_id) else return true
+  card = card_in(@cards.get(worker_id))
+  requests.all_fit(opened(row), card.pieces, @allowance_on(card.terms), today)
 }
 
 // This is for claims. Code gets a card from `access.card`.

@@ -62,6 +62,10 @@ export mutation remove_size(edit db: State, edit tx: Tx, garment: Garment, size:
     fail calls.invalid("Size {size} can't be removed while there are some on the shelf.")
   }
 
+  if db.holds(db.today(tx.now)).in_size(garment, size).requests > 0 {
+    fail calls.invalid("Size {size} can't be removed while someone is waiting for it.")
+  }
+
   db.shelf.remove((garment.name, size))
 }
 

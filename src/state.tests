@@ -2,6 +2,7 @@
 // would notice if a rule were weakened or removed. Each names its rule, since another rule might
 // refuse the same change.
 import ./pieces { Fitting, Piece, date, drawn, from_paper }
+import ./requests { Exchange, for_issue }
 
 const today = Date { year: 2027, month: 3, day: 1 }
 const fitter = Job { name: "Fitter", allowance: Allowance { shirts: 2, trousers: 3, boots: 0 } }
@@ -375,4 +376,60 @@ test "no change floods the shelf or the log" {
   expect rule == broken_by("sam", db => {
     for i in 0..rows { db.shelf.put(("boots", "{i}"), 0) }
   })
+}
+
+// ## The waiting list
+
+// Ann is waiting for the one shirt that she has left.
+fn broken_while_waiting(user_id: Str, make_edit: fn(edit State)) -> Text? {
+  var before = sample_state()
+  before.save_requests("ann", [for_issue(1)])
+  broken_from(before, tx_of(user_id), make_edit)
+}
+
+test "nobody waits for more than they can draw, however that would come about" {
+  rule = "nobody waits for more than they can draw"
+  cut = Allowance { ..fitter.allowance, shirts: 1 }
+  card = card_in(sample_state().cards.get("ann"))
+  expect broken_while_waiting("sue", db => db.jobs.put("fitter", Job { ..fitter, name: "Rigger" }))
+    is none
+  expect broken_while_waiting("sue", db => db.jobs.put("fitter", Job { ..fitter, allowance: cut }))
+    == rule
+  expect broken_while_waiting("sue", db => db.jobs.remove("fitter")) == rule
+  expect broken_while_waiting("sue", db => db.save_requests("ann", [for_issue(1), for_issue(2)]))
+    == rule
+  expect broken_while_waiting("sue", db => db.save_card("ann", Card { ..card, terms: Terms {} }))
+    == rule
+  expect rule == broken_while_waiting("sue", db => {
+    db.save_card("ann", Card { ..card, pieces: card.pieces + [drawn(:shirts, today)] })
+    enter(edit db, "ann", "sue", one_shirt(:issue, -1))
+  })
+}
+
+test "requests have to fit after an anniversary too, and when the date goes back" {
+  rule = "nobody waits for more than they can draw"
+  for fits_as_issue in [false, true] {
+    exchange = Exchange { place: 0, free_on: date("2027-06-01"), fits_as_issue }
+    boots = Request { ..for_issue(1, garment: :boots), exchange }
+    expect broken_by("sam", db => db.save_requests("ann", [boots]))
+      == if fits_as_issue { some(rule) } else { none }
+  }
+
+  var before = sample_state()
+  before.save_card("ann", Card {
+    terms: Terms { job_id: "fitter" },
+    pieces: [drawn(:shirts, date("2026-03-01"))],
+  })
+
+  before.save_requests("ann", [for_issue(1), for_issue(2)])
+  expect broken_from(before, tx_of("sue"), db => { db.time_zone = "Asia/Tokyo" }) is none
+  expect broken_from(before, tx_of("sue"), db => { db.time_zone = "America/Chicago" }) == rule
+}
+
+test "only the store changes requests, and a storekeeper never their own" {
+  rule = "only the store changes requests, and a storekeeper never their own"
+  expect broken_by("sam", db => db.save_requests("ann", [for_issue(1)])) is none
+  expect broken_by(each("ann", "sam"), db => db.save_requests("sam", [for_issue(1)])) == rule
+  expect broken_while_waiting("ann", db => db.save_requests("ann", [])) == rule
+  expect broken_by("ann", db => { db.requests_made = 9 }) == "a worker changes only their own card"
 }

@@ -5,6 +5,7 @@ import tzdata
 import server/backend { Tx, User }
 import ./access
 import ./state { State }
+import ./waiting
 
 export query current(user: User, db: State) -> Text {
   access.viewer(user).check_supervises()
@@ -24,5 +25,8 @@ export mutation change(edit db: State, edit tx: Tx, name: Text) {
     fail calls.invalid("There's no such time zone.", field: "name")
   }
 
+  // The date may go back, which mustn't revive a request that ended on today's anniversaries.
+  waiting.settle_everyone(edit db, access.author(tx), db.today(tx.now))
   db.time_zone = name
+  waiting.settle_everyone(edit db, access.author(tx), db.today(tx.now))
 }

@@ -163,9 +163,21 @@ fn find(db: State, author: Caller, seen: Seen<ListedRequest>, today: Date) -> Re
 }
 
 // Saves those of a worker's requests that this card lets them keep.
-pub fn save(edit db: State, worker_id: Str, card: Card, theirs: [Request], today: Date) {
+fn save(edit db: State, worker_id: Str, card: Card, theirs: [Request], today: Date) {
   db.save_requests(
     worker_id,
     requests.settled(theirs, card.pieces, db.allowance_on(card.terms), today),
   )
+}
+
+// Ends the requests that no longer fit. Call this after changing a worker's pieces or allowance.
+pub fn settle(edit db: State, author: Caller, worker_id: Str, today: Date) {
+  if not db.waiting.has(worker_id) { return }
+  (card, theirs) =
+    (access.card(db, author, worker_id), access.requests_of(db, author, worker_id, today))
+  save(edit db, worker_id, card, theirs, today)
+}
+
+pub fn settle_everyone(edit db: State, author: Caller, today: Date) {
+  for worker_id in db.waiting.all().keys() { settle(edit db, author, worker_id, today) }
 }

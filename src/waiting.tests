@@ -1,3 +1,4 @@
+import calls { Edit }
 import server/scenarios { kill, start }
 import ../share/garments { Allowance }
 import ./account { signed_in }
@@ -8,6 +9,8 @@ import ./main { play }
 import ./people
 import ./pieces { date }
 import ./shelf { stock, stock_in }
+import ./time_zone
+import ./workers { Terms }
 
 pub const packer = Job { name: "Packer", allowance: Allowance { shirts: 3, trousers: 0, boots: 1 } }
 
@@ -164,5 +167,141 @@ test "requests keep their order through a restart" with scenarios {
     start([])
     ask(sam, ann, :shirts, "L")
     expect queue() == ["Cy L issue waiting", "Bo L issue waiting", "Ann L issue waiting"]
+  })
+}
+
+test "a size that has requests can't be removed" with scenarios {
+  play(() => {
+    Crew { sam, bo, .. } = run_out()
+    ask(sam, bo, :shirts, "L")
+    removing = Server.shelf.remove_size(:shirts, "L")
+    expect sam.client().send(removing) fails e
+      and e.message == "Size L can't be removed while someone is waiting for it."
+    sam.client().send(Server.waiting.cancel(request_at(sam, 0)))
+    sam.client().send(removing)
+  })
+}
+
+// ## How requests end
+
+test "a cut and then a slip end the newest requests, which don't come back" with scenarios {
+  play(() => {
+    Crew { sue, sam, bo, cy, job_id, .. } = run_out()
+    ask(sam, bo, :shirts, "L", quantity: 2)
+    ask(sam, cy, :shirts, "L")
+    ask(sam, bo, :shirts, "L")
+    cut = Job { ..packer, allowance: Allowance { ..packer.allowance, shirts: 2 } }
+    _ = sue.client().send(Server.jobs.update(job_id, Edit.of(packer, cut)))
+    expect queue() == ["Bo L issue waiting", "Bo L issue waiting", "Cy L issue waiting"]
+    enter_slip(sue, bo, :shirts, "M", "2027-01-15")
+    expect queue() == ["Bo L issue waiting", "Cy L issue waiting"]
+
+    sue.client().send(Server.counter.undo(bo.oldest_piece()))
+    _ = sue.client().send(Server.jobs.update(job_id, Edit.of(cut, packer)))
+    expect queue() == ["Bo L issue waiting", "Cy L issue waiting"]
+  })
+}
+
+test "an issue in another size ends a request, and so does leaving" with scenarios {
+  play(() => {
+    Crew { sue, sam, ann, bo, cy, .. } = run_out()
+    for worker in [copy bo, copy cy, ann] { ask(sam, worker, :boots, "9") }
+    stock(sam.client(), :boots, "9", 2)
+    sam.client().send(Server.shelf.count(Seen.of(stock_in(sam.client(), "9")), 1, ""))
+    expect queue() == ["Bo 9 issue ready", "Cy 9 issue waiting", "Ann 9 issue waiting"]
+    sam.issue(bo, :boots, "10")
+    expect queue() == ["Cy 9 issue ready", "Ann 9 issue waiting"]
+    for has_left in [true, false] {
+      _ = sue.client().send(Server.people.set_disabled(cy.id, has_left))
+      expect queue() == ["Ann 9 issue ready"]
+    }
+
+    sam.client().send(Server.waiting.cancel(request_at(sam, 0)))
+    expect queue().is_empty()
+    sam.issue(cy, :boots, "9")
+  })
+}
+
+test "an invitee's requests end with a smaller job, or when they're withdrawn" with scenarios {
+  play(() => {
+    Crew { sue, sam, job_id, .. } = run_out()
+    office = sue.client()
+    office.send(Server.people.invite("Di", "di@example.com", :worker, job_id))
+    id = office.send(Server.people.list()).first_where(it => it.name == "Di")?.id else never
+    ask(sam, Employee { login: "di", id }, :shirts, "L", quantity: 3)
+    temp = Job { name: "Temp", allowance: Allowance { shirts: 1, trousers: 0, boots: 0 } }
+    office.send(
+      Server.people.invite("Di", "di@example.com", :worker, office.send(Server.jobs.add(temp)))
+    )
+    expect queue() == ["Di L issue waiting"]
+    office.send(Server.people.withdraw(id))
+    expect queue().is_empty()
+  })
+}
+
+test "a supervisor can't make or cancel their own request, but their own cut ends it"
+    with scenarios {
+  play(() => {
+    Crew { sue, sam, job_id, .. } = run_out()
+    (nothing, packing) = (Terms { job_id: none }, Terms { job_id })
+    _ = sue.client().send(Server.workers.set_terms(sue.id, Edit.of(nothing, packing)))
+    expect ask(sue, sue, :boots, "9") fails e and e.kind is :forbidden
+    ask(sam, sue, :boots, "9")
+    expect sue.client().send(Server.waiting.cancel(request_at(sue, 0))) fails e
+      and e.kind is :forbidden
+    _ = sue.client().send(Server.workers.set_terms(sue.id, Edit.of(packing, nothing)))
+    expect queue().is_empty()
+  })
+}
+
+test "an exchange request outlasts the undoing of an exchange, but not of the issue"
+    with scenarios {
+  play(() => {
+    Crew { sam, ann, .. } = run_out()
+    sam.issue(ann, :shirts, "M")
+    sam.client().send(Server.counter.exchange(ann.oldest_piece(), "M", ""))
+    ask_to_exchange(sam, ann, "L")
+    sam.client().send(Server.counter.undo(ann.oldest_piece()))
+    expect queue() == ["Ann L exchange waiting"]
+    sam.client().send(Server.counter.undo(ann.oldest_piece()))
+    expect queue().is_empty()
+  })
+}
+
+test "a request that doesn't fit on its anniversary ends for good" with scenarios {
+  is_slip_first = each(true, false)
+  play(() => {
+    Crew { sue, sam, ann, bo, .. } = run_out()
+    enter_slip(sue, ann, :boots, "9", "2026-03-10")
+    if is_slip_first { enter_slip(sue, ann, :boots, "9", "2026-12-10") }
+    ask_to_exchange(sam, ann, "9")
+    ask(sam, bo, :boots, "9")
+    if not is_slip_first { enter_slip(sue, ann, :boots, "9", "2026-12-10") }
+    go_to("2027-03-09")
+    expect queue() == ["Ann 9 exchange waiting", "Bo 9 issue waiting"]
+    go_to("2027-03-10")
+    stock(sam.client(), :boots, "9", 1)
+    expect queue() == ["Bo 9 issue ready"]
+    go_to("2027-12-10")
+    expect queue() == ["Bo 9 issue ready"]
+    sue.client().send(Server.counter.undo(Seen.of(ann.record().pieces[1])))
+    expect queue() == ["Bo 9 issue ready"]
+  })
+}
+
+test "a time zone that takes the date back ends what doesn't fit, and revives nothing"
+    with scenarios {
+  play(() => {
+    Crew { sue, sam, ann, bo, cy, .. } = run_out()
+    for worker in [copy ann, copy bo] { enter_slip(sue, worker, :boots, "9", "2026-03-10") }
+    enter_slip(sue, ann, :boots, "9", "2026-12-10")
+    ask_to_exchange(sam, ann, "9")
+    go_to("2027-03-10")
+    for worker in [bo, cy] { ask(sam, worker, :boots, "9") }
+    expect queue() == ["Bo 9 issue waiting", "Cy 9 issue waiting"]
+    for zone in ["Pacific/Pago_Pago", "UTC"] {  // It's still March 9 in Pago Pago.
+      sue.client().send(Server.time_zone.change(zone))
+      expect queue() == ["Cy 9 issue waiting"]
+    }
   })
 }

@@ -12,6 +12,7 @@ import ./people
 import ./pieces
 import ./records { Record }
 import ./state { database, State }
+import ./waiting
 
 pub data Terms { job_id: Text?, own_allowance: Allowance? = none }
 
@@ -135,5 +136,6 @@ export mutation set_terms(
   if terms.job_id is some(id) { _ = jobs.find(db, id) }
   card.terms = cards.Terms { job_id: terms.job_id, own_allowance: terms.own_allowance }
   db.save_card(worker_id, card)
+  waiting.settle(edit db, author, worker_id, db.today(tx.now))
   terms
 }
