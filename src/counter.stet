@@ -28,6 +28,7 @@ export mutation issue(
   check_still_here(db, tx, worker_id)
   today = db.today(tx.now)
   check_allowance(db, worker_id, card, garment, quantity, today)
+  waiting.fill_by_issue(edit db, access.author(tx), worker_id, garment, size, quantity, today)
 
   piece = Piece { garment, drawn_on: today, issued: Fitting { size, at: tx.now } }
   card.add(piece, quantity)
@@ -109,7 +110,9 @@ export mutation exchange(
   var card = access.card_to_serve(db, access.author(tx), worker_id)
   check_still_here(db, tx, worker_id)
   place = place_of(card, seen)
-  check_before_anniversary(card.pieces[place], db.today(tx.now))
+  (garment, today) = (card.pieces[place].garment, db.today(tx.now))
+  check_before_anniversary(card.pieces[place], today)
+  waiting.fill_by_exchange(edit db, access.author(tx), worker_id, place, garment, size, today)
 
   card.exchange(place, Fitting { size, at: tx.now })
   movement = movement_of(:exchange, card.pieces[place], change: -1, note: note)

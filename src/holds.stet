@@ -11,20 +11,17 @@ import ./state { Waiting }
 pub type Hold {
   pub readonly requests: Int = 0,
   pub readonly held: Int = 0,
-  first_waiting: Int? = none,  // the number of the oldest request that isn't ready
+  last_ready: Int? = none,  // the number of the newest request that's ready
 }
 
 // `numbers` are those of the size's requests, in any order.
 fn hold_for(numbers: [Int], on_shelf: Size) -> Hold {
-  Hold {
-    requests: numbers.size,
-    held: min(numbers.size, on_shelf),
-    first_waiting: numbers.sorted().get(on_shelf),
-  }
+  held = min(numbers.size, on_shelf)
+  Hold { requests: numbers.size, held, last_ready: numbers.sorted()[..held].last() }
 }
 
 fn Hold.covers(self, number: Int) -> Bool {
-  if @first_waiting is some(first) { number < first } else { true }
+  @last_ready is some(last) and number <= last
 }
 
 pub type Holds { by_size: Map<(Garment, Text), Hold> }
@@ -35,6 +32,11 @@ pub fn Holds.in_size(self, garment: Garment, size: Str) -> Hold {
 
 pub fn Holds.is_ready(self, request: Request) -> Bool {
   @in_size(request.garment, request.size).covers(request.number)
+}
+
+// Whether a piece in this size is held for the request.
+pub fn Holds.has_piece_for(self, request: Request, garment: Garment, size: Str) -> Bool {
+  request.garment == garment and request.size == size and @is_ready(request)
 }
 
 // This looks inside everyone's requests, whoever is asking, and keeps only their numbers.

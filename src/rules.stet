@@ -131,6 +131,9 @@ pub State is saved_state.Stored {
     )
     proved require kept_for_another
 
+    is_fair = keeps_held_pieces(before, after, today)
+    tx.guard_rule("a piece that's held is handed out for nothing else", is_fair)
+
     new_rows = (log.size() - before.log.size()) + (after.shelf.size() - before.shelf.size())
     tx.guard_rule("no change floods the shelf or the log", new_rows <= max_new_rows)
   }
@@ -189,6 +192,25 @@ pub fn State.has_fitting_requests(self, worker_id: Str, today: Date) -> Bool {
   row = @waiting.get(worker_id) else return true
   card = card_in(@cards.get(worker_id))
   requests.all_fit(opened(row), card.pieces, @allowance_on(card.terms), today)
+}
+
+// A handover may end the requests of the worker whom it serves. Any other that was ready still is.
+fn keeps_held_pieces(before: State, after: State, today: Date) -> Bool {
+  hands_out_nothing = after.log.all_new_values(
+    before.log,
+    row => opened(row).movement.kind,
+    kind => kind is not :issue | :exchange,
+  )
+
+  if hands_out_nothing { return true }
+  (was, now) = (before.holds(today), after.holds(today))
+  after.waiting.all_changes(
+    before.waiting,
+    (id, _, _) => after.pieces_of(id) != before.pieces_of(id),
+  )
+    and after.waiting.all().values().all(row => {
+      opened(row).all(it => not it.is_open_on(today) or now.is_ready(it) or not was.is_ready(it))
+    })
 }
 
 // This is for claims. Code gets a card from `access.card`.

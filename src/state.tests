@@ -433,3 +433,34 @@ test "only the store changes requests, and a storekeeper never their own" {
   expect broken_while_waiting("ann", db => db.save_requests("ann", [])) == rule
   expect broken_by("ann", db => { db.requests_made = 9 }) == "a worker changes only their own card"
 }
+
+test "a piece that's held is handed out for nothing else" {
+  rule = "a piece that's held is handed out for nothing else"
+  (worker_id, on_shelf, ends_request, is_fair) = each(
+    ("sam", 2, false, true),
+    ("sam", 1, false, false),
+    ("sam", 1, true, false),
+    ("ann", 1, true, true),
+  )
+
+  // Ann is waiting for a shirt, which is ready.
+  var before = sample_state()
+  before.save_requests("ann", [for_issue(1)])
+  enter(edit before, the_store, "sam", one_shirt(:count, on_shelf - 5))
+  var card = card_in(before.cards.get(worker_id))
+  is_exchange = each(false, true)
+  if is_exchange { card.exchange(0, fitted("M", 0s)) } else { card.add(drawn(:shirts, today), 1) }
+  movement = if is_exchange {
+    one_shirt(:exchange, -1, drawn_on: date("2026-03-02"))
+  } else {
+    one_shirt(:issue, -1)
+  }
+
+  broken = broken_from(before, tx_of("sue"), db => {
+    db.save_card(worker_id, card)
+    enter(edit db, worker_id, "sue", movement)
+    if ends_request { db.save_requests("ann", []) }
+  })
+
+  expect broken == if is_fair { none } else { some(rule) }
+}

@@ -13,7 +13,7 @@ import ./pieces { Piece }
 import ./records { ShownPiece }
 import ./requests { Exchange, Request }
 import ./shelf
-import ./state { State }
+import ./state { Note, State }
 
 pub type RequestKind = issue | exchange
 pub type Readiness = ready | waiting
@@ -153,6 +153,21 @@ export mutation cancel(edit db: State, edit tx: Tx, seen: Seen<ListedRequest>) {
   save(edit db, worker_id, card, others, today)
 }
 
+// This is an ordinary issue or exchange, but a screen that's out of date can't make it twice.
+export mutation hand_over(edit db: State, edit tx: Tx, seen: Seen<ListedRequest>, note: Note = "") {
+  (author, worker_id) = (access.author(tx), seen.value.worker_id)
+  card = access.card_to_serve(db, author, worker_id)
+  Request { garment, size, exchange, .. } = find(db, author, seen, db.today(tx.now))
+  if seen.value.status != :ready { fail calls.invalid("That request isn't ready yet.") }
+
+  if exchange?.place is some(place) {
+    damaged = Seen.of(records.shown(worker_id, place, card.pieces[place]))
+    counter.exchange(edit db, edit tx, damaged, size, note)
+  } else {
+    counter.issue(edit db, edit tx, worker_id, garment, size, 1)
+  }
+}
+
 // Finds the request that the storekeeper was looking at, and fails if it has changed since.
 fn find(db: State, author: Caller, seen: Seen<ListedRequest>, today: Date) -> Request {
   ListedRequest { worker_id, number, .. } = seen.value
@@ -161,6 +176,63 @@ fn find(db: State, author: Caller, seen: Seen<ListedRequest>, today: Date) -> Re
   seen.check_unchanged(listed(db, author, worker_id, request, db.holds(today)))
   request
 }
+
+// ## Taking pieces from the shelf
+
+// Ends the requests that an issue fills, or fails if it would take a piece that's held for another.
+pub fn fill_by_issue(
+  edit db: State,
+  author: Caller,
+  worker_id: Str,
+  garment: Garment,
+  size: Str,
+  quantity: PieceCount,
+  today: Date,
+) {
+  theirs = access.requests_of(db, author, worker_id, today)
+  held = db.holds(today)
+  var filled = theirs.filter(it => it.exchange is none and held.has_piece_for(it, garment, size))
+  filled.truncate(quantity)
+  check_not_held(db, held, garment, size, quantity, filled.size)
+  db.save_requests(worker_id, theirs.filter(it => not filled.has(it)))
+}
+
+// An exchange ends its piece's request, even if that was for another size.
+pub fn fill_by_exchange(
+  edit db: State,
+  author: Caller,
+  worker_id: Str,
+  place: Int,
+  garment: Garment,
+  size: Str,
+  today: Date,
+) {
+  theirs = access.requests_of(db, author, worker_id, today)
+  held = db.holds(today)
+  has_own = theirs.any(it => it.exchange?.place == place and held.has_piece_for(it, garment, size))
+  check_not_held(db, held, garment, size, 1, Int(has_own))
+  db.save_requests(worker_id, theirs.filter(it => it.exchange?.place != place))
+}
+
+// `own` of the pieces are held for the requests that they'll fill. If nothing else is held,
+// `shelf.record` says whether there are enough.
+fn check_not_held(db: State, held: Holds, garment: Garment, size: Str, quantity: Int, own: Int) {
+  there = db.shelf.get((garment.name, size)) else 0
+  for_others = held.in_size(garment, size).held - own
+  if for_others > 0 and quantity > there - for_others {
+    reason = if for_others == 1 {
+      "is being held for another request"
+    } else {
+      "are being held for other requests"
+    }
+
+    fail calls.invalid(
+      "The shelf has {garment.counted(there)} in size {size}, but {for_others} {reason}."
+    )
+  }
+}
+
+// ## Keeping requests within the allowance
 
 // Saves those of a worker's requests that this card lets them keep.
 fn save(edit db: State, worker_id: Str, card: Card, theirs: [Request], today: Date) {

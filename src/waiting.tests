@@ -1,4 +1,5 @@
 import calls { Edit }
+import tasks
 import server/scenarios { kill, start }
 import ../share/garments { Allowance }
 import ./account { signed_in }
@@ -63,6 +64,10 @@ pub fn enter_slip(sue: Employee, worker: Employee, garment: Garment, size: SizeN
 
 pub fn request_at(keeper: Employee, position: Int) -> Seen<ListedRequest> {
   Seen.of(keeper.client().send(Server.waiting.list())[position])
+}
+
+pub fn hand_over_at(keeper: Employee, position: Int) {
+  keeper.client().send(Server.waiting.hand_over(request_at(keeper, position)))
 }
 
 // Reads back the waiting list.
@@ -302,6 +307,159 @@ test "a time zone that takes the date back ends what doesn't fit, and revives no
     for zone in ["Pacific/Pago_Pago", "UTC"] {  // It's still March 9 in Pago Pago.
       sue.client().send(Server.time_zone.change(zone))
       expect queue() == ["Cy 9 issue waiting"]
+    }
+  })
+}
+
+// ## Handing over
+
+const pair_is_held =
+  "The shelf has 1 pair of boots in size 9, but 1 is being held for another request."
+
+test "a delivered pair goes to whoever asked first, and an undo passes it on" with scenarios {
+  play(() => {
+    Crew { sam, ann, bo, cy, .. } = run_out()
+    for worker in [copy bo, copy cy] { ask(sam, worker, :boots, "9") }
+    expect ask(sam, bo, :boots, "9") fails e and e.kind is :invalid
+    expect ask(sam, bo, :boots, "10") fails e and e.kind is :invalid
+    go_to("2027-03-08")
+    stock(sam.client(), :boots, "9", 1)
+    expect queue() == ["Bo 9 issue ready", "Cy 9 issue waiting"]
+    for worker in [cy, ann] {
+      expect sam.issue(worker, :boots, "9") fails e and e.message == pair_is_held
+    }
+
+    expect hand_over_at(sam, 1) fails e and e.message == "That request isn't ready yet."
+    go_to("2027-03-10")
+    hand_over_at(sam, 0)
+    expect bo.record().pieces.map(it => it.free_on) == [date("2028-03-10")]
+    expect queue() == ["Cy 9 issue waiting"]
+    sam.client().send(Server.counter.undo(bo.oldest_piece()))
+    expect queue() == ["Cy 9 issue ready"]
+  })
+}
+
+test "an issue fills the worker's ready requests, and is refused whole beyond them" with scenarios {
+  play(() => {
+    Crew { sam, bo, cy, .. } = run_out()
+    ask(sam, bo, :shirts, "L", quantity: 2)
+    ask(sam, cy, :shirts, "L")
+    expect ask(sam, bo, :shirts, "L", quantity: 2) fails e and e.kind is :invalid
+    ask(sam, bo, :shirts, "L")
+    stock(sam.client(), :shirts, "L", 3)
+    expect sam.issue(bo, :shirts, "L", 3) fails e
+      and e.message == "The shelf has 3 shirts in size L, but 1 is being held for another request."
+    expect queue()
+      == ["Bo L issue ready", "Bo L issue ready", "Cy L issue ready", "Bo L issue waiting"]
+    expect bo.record().pieces.is_empty() and stock_in(sam.client(), "L").on_shelf == 3
+
+    sam.issue(bo, :shirts, "L", 2)
+    expect queue() == ["Cy L issue ready", "Bo L issue waiting"]
+    expect stock_in(sam.client(), "L").on_shelf == 1
+  })
+}
+
+test "an issue fills the oldest request first, and takes the rest from what's available"
+    with scenarios {
+  play(() => {
+    Crew { sam, bo, cy, .. } = run_out()
+    for worker in [copy bo, cy, copy bo] { ask(sam, worker, :shirts, "L") }
+    stock(sam.client(), :shirts, "L", 4)
+    hand_over_at(sam, 2)
+    expect queue() == ["Cy L issue ready", "Bo L issue ready"]
+    sam.issue(bo, :shirts, "L", 2)
+    expect queue() == ["Cy L issue ready"] and stock_in(sam.client(), "L").on_shelf == 1
+  })
+}
+
+test "a pair that's held for an exchange goes to that exchange, which keeps its date"
+    with scenarios {
+  is_from_list = each(true, false)
+  play(() => {
+    Crew { sue, sam, ann, bo, .. } = run_out()
+    enter_slip(sue, ann, :boots, "9", "2026-12-10")
+    ask_to_exchange(sam, ann, "9")
+    stock(sam.client(), :boots, "9", 1)
+    expect sam.issue(bo, :boots, "9") fails e and e.message == pair_is_held
+    if is_from_list {
+      hand_over_at(sam, 0)
+    } else {
+      sam.client().send(Server.counter.exchange(ann.oldest_piece(), "9", ""))
+    }
+
+    expect queue().is_empty() and stock_in(sam.client(), "9").on_shelf == 0
+    expect ann.record().pieces.map(it => "{it.free_on} {it.exchanges}") == ["2027-12-10 1"]
+  })
+}
+
+test "what's held for one of a worker's requests doesn't go to another of their needs"
+    with scenarios {
+  play(() => {
+    Crew { sam, ann, .. } = run_out()
+    sam.issue(ann, :shirts, "M", 2)
+    ask_to_exchange(sam, ann, "L")
+    stock(sam.client(), :shirts, "L", 1)
+    expect sam.issue(ann, :shirts, "L") fails e and e.message.contains("being held")
+    ask(sam, ann, :shirts, "L")
+    stock(sam.client(), :shirts, "L", 1)
+    expect sam.client()
+        .send(Server.counter.exchange(Seen.of(ann.record().pieces[1]), "L", "")) fails e
+      and e.message == "The shelf has 2 shirts in size L, but 2 are being held for other requests."
+
+    // An exchange in another size ends its request all the same.
+    sam.client().send(Server.counter.exchange(ann.oldest_piece(), "M", ""))
+    expect queue() == ["Ann L issue ready"] and stock_in(sam.client(), "L").on_shelf == 2
+  })
+}
+
+test "on its anniversary, an exchange request keeps its place and is handed over as an issue"
+    with scenarios {
+  play(() => {
+    Crew { sue, sam, ann, bo, .. } = run_out()
+    enter_slip(sue, ann, :boots, "9", "2026-03-10")
+    ask_to_exchange(sam, ann, "9")
+    ask(sam, bo, :boots, "9")
+    as_exchange = Seen.of(ListedRequest { ..request_at(sam, 0).value, status: :ready })
+    go_to("2027-03-10")
+    stock(sam.client(), :boots, "9", 1)
+    expect queue() == ["Ann 9 issue ready", "Bo 9 issue waiting"]
+    expect sam.client().send(Server.counter.exchange(ann.oldest_piece(), "9", "")) fails e
+      and e.message.starts_with("That piece came free")
+    expect sam.client().send(Server.waiting.hand_over(as_exchange)) fails e
+      and e.code == "changed_elsewhere"
+
+    hand_over_at(sam, 0)
+    expect ann.record().pieces.map(it => "{it.free_on}") == ["2027-03-10", "2028-03-10"]
+    expect queue() == ["Bo 9 issue waiting"]
+  })
+}
+
+test "two counters hand over the same request, and only one shirt goes" with scenarios {
+  play(() => {
+    Crew { sue, sam, bo, .. } = run_out()
+    ask(sam, bo, :shirts, "M")
+    (keepers, handing) =
+      ([sue.client(), sam.client()], Server.waiting.hand_over(request_at(sam, 0)))
+    replies = simulate(only: [], () => tasks.map_index(2, i => keepers[i].post_call(handing)))
+    expect replies.count(reply => reply.status() == 200) == 1
+    expect bo.record().pieces.size == 1 and queue().is_empty()
+  })
+}
+
+test "requests and an issue race for one allowance and one pair, and neither is overdrawn"
+    with scenarios {
+  play(() => {
+    Crew { sam, ann, bo, .. } = run_out()
+    keeper = sam.client()
+    stock(keeper, :boots, "9", 1)
+    asking = Server.waiting.ask_for_issue(bo.id, :boots, "9", 1)
+    racing = [copy asking, asking, Server.counter.issue(ann.id, :boots, "9", 1)]
+    replies = simulate(only: [], () => tasks.map_index(3, i => keeper.post_call(racing[i])))
+    expect replies[..2].count(reply => reply.status() == 200) == 1
+    if replies[2].status() == 200 {
+      expect queue() == ["Bo 9 issue waiting"]
+    } else {
+      expect queue() == ["Bo 9 issue ready"] and replies[2].contains(pair_is_held)
     }
   })
 }
