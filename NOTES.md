@@ -69,6 +69,6 @@ Requests:
 - Handing over is an ordinary issue or exchange, on the day that it's collected. If too few can be taken, it's refused whole, and says so if pieces are being held.
 - An issue fills the worker's ready issue requests in that size, oldest first, even if Hand over was pressed on a later one. It takes the rest from what's available.
 - An exchange takes the piece that's held for it, if it's that size, or else an available one. It ends its request either way.
-- Hand over is refused if its request has ended or changed since it was shown.
+- Hand over is refused if its request isn't ready, or has ended or become an issue request since it was shown.
 - A worker's requests end when they leave or their invitation is withdrawn. An exchange request ends when its piece's issue is undone.
 - If a worker has more issue requests for a garment than they can draw, the newest end until the rest fit. That goes for any reason, including an anniversary, a change of time zone, and a supervisor's cut in their own allowance.

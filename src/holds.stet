@@ -20,9 +20,7 @@ fn hold_for(numbers: [Int], on_shelf: Size) -> Hold {
   Hold { requests: numbers.size, held, last_ready: numbers.sorted()[..held].last() }
 }
 
-fn Hold.covers(self, number: Int) -> Bool {
-  @last_ready is some(last) and number <= last
-}
+fn Hold.covers(self, number: Int) -> Bool { @last_ready is some(last) and number <= last }
 
 pub type Holds { by_size: Map<(Garment, Text), Hold> }
 

@@ -85,6 +85,12 @@ pub fn all_fit(requests: [Request], drawn: [Piece], allowance: Allowance, today:
   requests.all(it => fit_on(requests, drawn, allowance, it.garment, it.first_issue_day(today)))
 }
 
-pub fn fit_on(requests: [Request], drawn: [Piece], allowance: Allowance, garment: Garment, day: Date) -> Bool {
+pub fn fit_on(
+  requests: [Request],
+  drawn: [Piece],
+  allowance: Allowance,
+  garment: Garment,
+  day: Date,
+) -> Bool {
   issues_on(requests, garment, day) <= pieces.left(drawn, garment, allowance.limit(garment), day)
 }

@@ -32,6 +32,13 @@ pub data ListedRequest {
 
 pub ListedRequest is fields.Fields
 
+// What a decision about a request rests on. That it has become ready needn't stop anyone.
+pub data ChosenRequest { worker_id: Text, number: Int, kind: RequestKind }
+
+fn kind_of(request: Request) -> RequestKind {
+  if request.exchange is none { :issue } else { :exchange }
+}
+
 // Gives the oldest first.
 export query list(user: User, db: State, now: Now) -> List<ListedRequest> {
   (viewer, today) = (access.viewer(user), db.today(now))
@@ -57,7 +64,7 @@ fn listed(
     worker: account.name_of(db, worker_id),
     garment: request.garment,
     size: request.size,
-    kind: if request.exchange is none { :issue } else { :exchange },
+    kind: kind_of(request),
     asked_on: request.asked_on,
     status: if held.is_ready(request) { :ready } else { :waiting },
     may_serve: viewer.refusal_to_serve(worker_id) is none,
@@ -145,7 +152,7 @@ export mutation ask_for_exchange(
   save(edit db, worker_id, card, theirs, today)
 }
 
-export mutation cancel(edit db: State, edit tx: Tx, seen: Seen<ListedRequest>) {
+export mutation cancel(edit db: State, edit tx: Tx, seen: Seen<ChosenRequest>) {
   (author, worker_id, today) = (access.author(tx), seen.value.worker_id, db.today(tx.now))
   card = access.card_to_serve(db, author, worker_id)
   number = find(db, author, seen, today).number
@@ -154,12 +161,13 @@ export mutation cancel(edit db: State, edit tx: Tx, seen: Seen<ListedRequest>) {
 }
 
 // This is an ordinary issue or exchange, but a screen that's out of date can't make it twice.
-export mutation hand_over(edit db: State, edit tx: Tx, seen: Seen<ListedRequest>, note: Note = "") {
-  (author, worker_id) = (access.author(tx), seen.value.worker_id)
+export mutation hand_over(edit db: State, edit tx: Tx, seen: Seen<ChosenRequest>, note: Note = "") {
+  (author, worker_id, today) = (access.author(tx), seen.value.worker_id, db.today(tx.now))
   card = access.card_to_serve(db, author, worker_id)
-  Request { garment, size, exchange, .. } = find(db, author, seen, db.today(tx.now))
-  if seen.value.status != :ready { fail calls.invalid("That request isn't ready yet.") }
+  request = find(db, author, seen, today)
+  if not db.holds(today).is_ready(request) { fail calls.invalid("That request isn't ready yet.") }
 
+  Request { garment, size, exchange, .. } = request
   if exchange?.place is some(place) {
     damaged = Seen.of(records.shown(worker_id, place, card.pieces[place]))
     counter.exchange(edit db, edit tx, damaged, size, note)
@@ -169,11 +177,11 @@ export mutation hand_over(edit db: State, edit tx: Tx, seen: Seen<ListedRequest>
 }
 
 // Finds the request that the storekeeper was looking at, and fails if it has changed since.
-fn find(db: State, author: Caller, seen: Seen<ListedRequest>, today: Date) -> Request {
-  ListedRequest { worker_id, number, .. } = seen.value
+fn find(db: State, author: Caller, seen: Seen<ChosenRequest>, today: Date) -> Request {
+  ChosenRequest { worker_id, number, .. } = seen.value
   request = access.requests_of(db, author, worker_id, today).first_where(it => it.number == number)
     else fail calls.not_found("That request is no longer on the waiting list.")
-  seen.check_unchanged(listed(db, author, worker_id, request, db.holds(today)))
+  seen.check_unchanged(ChosenRequest { worker_id, number, kind: kind_of(request) })
   request
 }
 

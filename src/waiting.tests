@@ -1,9 +1,10 @@
 import calls { Edit }
 import tasks
-import server/scenarios { kill, start }
+import test_tabs { css }
+import server/scenarios { becomes_true, kill, start }
 import ../share/garments { Allowance }
 import ./account { signed_in }
-import ./depot { Employee, go_to, hire }
+import ./depot { Employee, go_to, hire, rows_of }
 import ./jobs { Job }
 import ./log
 import ./main { play }
@@ -62,8 +63,10 @@ pub fn enter_slip(sue: Employee, worker: Employee, garment: Garment, size: SizeN
   _ = sue.client().send(Server.counter.copy_from_paper(worker.id, garment, size, 1, date(day)))
 }
 
-pub fn request_at(keeper: Employee, position: Int) -> Seen<ListedRequest> {
-  Seen.of(keeper.client().send(Server.waiting.list())[position])
+pub fn request_at(keeper: Employee, position: Int) -> Seen<ChosenRequest> {
+  ListedRequest { worker_id, number, kind, .. } =
+    keeper.client().send(Server.waiting.list())[position]
+  Seen.of(ChosenRequest { worker_id, number, kind })
 }
 
 pub fn hand_over_at(keeper: Employee, position: Int) {
@@ -124,7 +127,7 @@ test "a piece has one exchange request, made before its anniversary" with scenar
     expect ask_to_exchange(sam, bo, "9") fails e
       and e.message == "That piece came free on March 2, 2027, so replacing it needs an issue."
     expect queue() == ["Ann 9 issue waiting"]
-      and request_at(sam, 0).value.asked_on == date("2027-03-01")
+      and sam.client().send(Server.waiting.list())[0].asked_on == date("2027-03-01")
   })
 }
 
@@ -419,7 +422,7 @@ test "on its anniversary, an exchange request keeps its place and is handed over
     enter_slip(sue, ann, :boots, "9", "2026-03-10")
     ask_to_exchange(sam, ann, "9")
     ask(sam, bo, :boots, "9")
-    as_exchange = Seen.of(ListedRequest { ..request_at(sam, 0).value, status: :ready })
+    as_exchange = request_at(sam, 0)
     go_to("2027-03-10")
     stock(sam.client(), :boots, "9", 1)
     expect queue() == ["Ann 9 issue ready", "Bo 9 issue waiting"]
@@ -461,5 +464,64 @@ test "requests and an issue race for one allowance and one pair, and neither is 
     } else {
       expect queue() == ["Bo 9 issue ready"] and replies[2].contains(pair_is_held)
     }
+  })
+}
+
+// ## The Waiting screen
+
+test "Waiting lists the oldest first, and each is handed over or cancelled there"
+    with scenarios, test_tabs {
+  play(() => {
+    Crew { sue, sam, ann, bo, cy, .. } = run_out()
+    enter_slip(sue, ann, :boots, "9", "2026-12-10")
+    ask(sam, cy, :shirts, "L")
+    ask_to_exchange(sam, ann, "9")
+    go_to("2027-03-08")
+    ask(sam, bo, :boots, "9")
+    tab = sam.client().open_tab("/counter")
+    tab.click("Waiting")
+    expect not tab.is_visible("Hand over")
+    stock(sam.client(), :boots, "9", 2)
+    expect becomes_true(5s, () => tab.is_visible("Hand over Bo's pair of boots in size 9"))
+    expect rows_of(tab, "Waiting") == [
+      "Cy | Shirts | L | Issue | Mar 1, 2027 | Waiting | Cancel",
+      "Ann | Boots | 9 | Exchange | Mar 1, 2027 | Ready | Hand over Cancel",
+      "Bo | Boots | 9 | Issue | Mar 8, 2027 | Ready | Hand over Cancel",
+    ]
+
+    tab.click("Hand over Bo's pair of boots in size 9")
+    tab.click("Record issue")
+    expect tab.is_visible("The issue is recorded.")
+    expect bo.record().pieces.map(it => it.free_on) == [date("2028-03-08")]
+    tab.click("Hand over Ann's pair of boots in size 9")
+    tab.type("What's the damage? (optional)", "Split sole")
+    tab.click("Record exchange")
+    expect ann.client().send(Server.log.history(ann.id))[0].note == "Split sole"
+    tab.click("Cancel Cy's shirt in size L")
+    tab.click("Cancel the request")
+    expect queue().is_empty() and tab.screen().contains("Nobody is waiting.")
+  })
+}
+
+test "a worker can't open Waiting, and a storekeeper can't serve their own request"
+    with scenarios, test_tabs {
+  play(() => {
+    Crew { sue, sam, bo, .. } = run_out()
+    expect ask(sam, sam, :boots, "9") fails e and e.message.starts_with("You can't serve yourself.")
+    for worker in [copy sam, copy bo] { ask(sue, worker, :boots, "9") }
+    stock(sam.client(), :boots, "9", 1)
+    expect bo.client().open_tab("/waiting").texts(css("h1"))
+      == ["That's only for a storekeeper or a supervisor."]
+    expect ask(bo, bo, :shirts, "L") fails e and e.kind is :forbidden
+    for (caller, position) in [(copy bo, 0), (copy bo, 1), (copy sam, 0)] {
+      seen = request_at(sam, position)
+      expect caller.client().send(Server.waiting.cancel(seen)) fails e and e.kind is :forbidden
+      expect caller.client().send(Server.waiting.hand_over(seen)) fails e and e.kind is :forbidden
+    }
+
+    expect rows_of(sam.client().open_tab("/waiting"), "Waiting")[0]
+      == "Sam | Boots | 9 | Issue | Mar 1, 2027 | Ready"
+    hand_over_at(sue, 0)
+    expect sam.record().pieces.size == 1 and queue() == ["Bo 9 issue waiting"]
   })
 }

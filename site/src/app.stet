@@ -14,6 +14,7 @@ import ./people_screen
 import ./reset_screens
 import ./shelf_screen
 import ./sign_in { SignInForm }
+import ./waiting_screen
 import ./worker_screen
 
 // The page's settings, which an ordinary app leaves as they are.

@@ -48,6 +48,7 @@ pub view Shell(children: view()) in Layout {
       <nav class.wide-only={not @me.keeps_store}>
         if @me.keeps_store {
           <NavLink section="counter"><Icon name={icons.store}/>"Counter"</NavLink>
+          <NavLink section="waiting"><Icon name={icons.hourglass}/>"Waiting"</NavLink>
           <NavLink section="shelf"><Icon name={icons.boxes}/>"Shelf"</NavLink>
           <NavLink section="log"><Icon name={icons.scroll_text}/>"Log"</NavLink>
         }
