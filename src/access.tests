@@ -6,14 +6,14 @@ import ./account { joined, signed_in }
 import ../share/garments { Allowance, Garment }
 import ./counter
 import ./depot { Depot, hire, open_depot }
-import ./jobs { Job, fitter }
+import ./jobs { Job }
 import ./log
 import ./main { play }
 import ./people { invited }
 import ./pieces { date }
 import ./records
 import ./shelf { DeliveryLine, Stock, stock }
-import ./waiting
+import ./waiting { Crew, ask, run_out }
 import ./workers { Terms }
 
 // This fails if a worker can see or change what's another's, or use what's only for staff. It finds
@@ -86,6 +86,22 @@ test "a worker can't tell that another's record has changed in any other way" wi
   })
 }
 
+test "a worker can't tell who else is waiting, or how many are ahead of them" with scenarios {
+  set_time_limit(5m)
+  two_worlds.run(play, worlds => {
+    Crew { sam, ann, bo, .. } = run_out()
+    (keeper, outsider) = (sam.client(), bo.client())
+    outsider.send(Server.records.set_size(bo.id, :shirts, "L"))
+    _ = worlds.secretly(owner: ann.client(), outsiders: [copy outsider], () => {
+      keeper.post_call(Server.waiting.ask_for_issue(ann.id, :shirts, "L", 2))
+    })
+
+    ask(sam, bo, :shirts, "L")
+    expect outsider.send(Server.records.mine()).requests.map(it => it.is_ready) == [false]
+    expect outsider.send(Server.log.month(none)) fails e and e.kind is :forbidden
+  })
+}
+
 const only_for_staff = """
   /_calls/shelf/* /_calls/counter/* /_calls/waiting/* /_calls/workers/* /_calls/log/month
   """
@@ -114,14 +130,18 @@ fn set_up_users(name: Str) -> Customer {
 // Takes a worker through each kind of entry, so that there's something of theirs to leak.
 fn give_record(name: Str, worker: TestClient, admin: TestClient) {
   id = worker.send(Server.account.me()).id
-  job_id = admin.send(Server.jobs.add(Job { ..fitter, name: "Job of {name}" }))
+  allowance = Allowance { shirts: 9, trousers: 9, boots: 9 }
+  job_id = admin.send(Server.jobs.add(Job { name: "Job of {name}", allowance }))
   _ = admin.send(Server.workers.set_terms(id, Edit.of(Terms { job_id: none }, Terms { job_id })))
   for garment in Garment.all { stock(admin, garment, "M", 20) }
   worker.send(Server.records.set_size(id, :shirts, "M"))
   _ = admin.send(Server.counter.copy_from_paper(id, :trousers, "M", 1, date("2027-01-05")))
-  admin.send(Server.counter.issue(id, :shirts, "M", 1))
+  for garment in Garment.all {
+    admin.send(Server.counter.issue(id, garment, "M", 1))
+    admin.send(Server.waiting.ask_for_issue(id, garment, "M", 2))
+  }
+
   _ = admin.send(Server.log.month(date("2027-03-01").year_month()))
   seen = Seen.of(worker.send(Server.records.mine()).pieces[0])
   admin.send(Server.counter.exchange(seen, "M", "Torn by {name}"))
-  admin.send(Server.waiting.ask_for_issue(id, :shirts, "M", 1))
 }

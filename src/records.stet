@@ -5,7 +5,9 @@ import ../share/garments { Allowance, Garment, SizeName }
 import ./access
 import ./account
 import ./cards { Card }
+import ./holds { Holds }
 import ./pieces { Fitting, Piece }
+import ./requests { Request }
 import ./shelf
 import ./state { State }
 
@@ -19,7 +21,7 @@ pub data Standing {
   freed_then: Int,
   size: SizeName?,
   sizes: List<SizeName>,  // those that the store carries
-  is_out_of_stock: Bool,  // in their size
+  is_out_of_stock: Bool,  // In their size, none is available and none is held for them.
 }
 
 pub data ShownPiece {
@@ -34,13 +36,23 @@ pub data ShownPiece {
   is_from_shelf: Bool,
 }
 
+// It has no number, since that would tell a worker how many others have asked.
+pub data ShownRequest {
+  garment: Garment,
+  size: SizeName,
+  asked_on: Date,
+  exchanged_place: Int?,  // It's none for an issue.
+  is_ready: Bool,
+}
+
 pub data Record {
   worker_id: Text,
   name: Text,
   today: Date,
   year_from_today: Date,
   standings: List<Standing>,
-  pieces: List<ShownPiece>,  // oldest first
+  pieces: List<ShownPiece>,      // oldest first
+  requests: List<ShownRequest>,  // oldest first
 }
 
 pub spec fn Record.is_true_of(self, db: State, worker_id: Str, now: Moment) -> Bool {
@@ -71,13 +83,15 @@ pub fn record_of(db: State, viewer: access.Caller, worker_id: Str, now: Moment) 
   claim if succeeds { result.is_true_of(db, worker_id, now) }
 
   (card, today) = (access.card(db, viewer, worker_id), db.today(now))
+  (theirs, held) = (access.requests_of(db, viewer, worker_id, today), db.holds(today))
   Record {
     worker_id,
     name: account.name_of(db, worker_id),
     today,
     year_from_today: pieces.anniversary(today),
-    standings: standings(card, db.allowance_on(card.terms), db.shelf, today),
+    standings: standings(card, db.allowance_on(card.terms), db.shelf, held, theirs, today),
     pieces: held_pieces(worker_id, card),
+    requests: shown_requests(theirs, held),
   }
 }
 
@@ -91,19 +105,33 @@ fn held_pieces(worker_id: Str, card: Card) -> List<ShownPiece> {
   held.sorted_by(piece => piece.drawn_on)
 }
 
+fn shown_requests(theirs: [Request], held: Holds) -> List<ShownRequest> {
+  theirs.map(it => ShownRequest {
+    garment: it.garment,
+    size: it.size,
+    asked_on: it.asked_on,
+    exchanged_place: it.exchange?.place,
+    is_ready: held.is_ready(it),
+  })
+}
+
 fn standings(
   card: Card,
   allowance: Allowance,
   counts: shelf.Counts,
+  held: Holds,
+  theirs: [Request],
   today: Date,
 ) -> List<Standing> {
-  Garment.all.map(garment => standing(card, allowance, counts, garment, today))
+  Garment.all.map(garment => standing(card, allowance, counts, held, theirs, garment, today))
 }
 
 fn standing(
   card: Card,
   allowance: Allowance,
   counts: shelf.Counts,
+  held: Holds,
+  theirs: [Request],
   garment: Garment,
   today: Date,
 ) -> Standing {
@@ -122,8 +150,20 @@ fn standing(
     freed_then: pieces.left(card.pieces, garment, limit, next_free else today) - left,
     size,
     sizes: stock.map(it => it.size),
-    is_out_of_stock: size is not none and not stock.any(it => it.size == size and it.on_shelf > 0),
+    is_out_of_stock: size is some(usual) and not has_one_for(theirs, counts, held, garment, usual),
   }
+}
+
+// Whether a piece is available, or is held for one of these requests.
+fn has_one_for(
+  theirs: [Request],
+  counts: shelf.Counts,
+  held: Holds,
+  garment: Garment,
+  size: Str,
+) -> Bool {
+  (counts.get((garment.name, size)) else 0) > held.in_size(garment, size).held
+    or theirs.any(it => held.has_piece_for(it, garment, size))
 }
 
 pub fn shown(worker_id: Str, place: Int, piece: Piece) -> ShownPiece {

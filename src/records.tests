@@ -9,6 +9,7 @@ import ./jobs { Job, fitter }
 import ./main { play }
 import ./pieces { date }
 import ./shelf { stock }
+import ./waiting { Crew, ask, ask_to_exchange, enter_slip, run_out }
 
 test "a worker sees what they can draw today, and when more comes free" with scenarios, test_tabs {
   play(() => {
@@ -100,5 +101,56 @@ test "a size that the store doesn't carry can't get on a record" with scenarios 
     expect office.send(choosing) fails e and e.message == refusal
     backdating = Server.counter.copy_from_paper(ann.id, :shirts, "9", 1, date("2026-06-01"))
     expect office.send(backdating) fails e and e.message == refusal
+  })
+}
+
+// ## The waiting list
+
+test "a record shows that worker's requests, and which are ready" with scenarios, test_tabs {
+  play(() => {
+    Crew { sue, sam, ann, bo, .. } = run_out()
+    enter_slip(sue, ann, :boots, "9", "2026-03-10")
+    ask_to_exchange(sam, ann, "9")
+    ask(sam, bo, :shirts, "L")
+    go_to("2027-03-08")
+    ask(sam, ann, :shirts, "L", quantity: 2)
+    stock(sam.client(), :shirts, "L", 2)
+    for tab in [ann.client().open_tab("/"), sam.client().open_tab("/counter/{ann.id}")] {
+      expect tab.texts(css(".requests li")) == [
+        "pair of boots, size 9 To exchange the one from Mar 10, 2026, asked Mar 1, 2027 Waiting",
+        "shirt, size L To be issued, asked Mar 8, 2027 Ready",
+        "shirt, size L To be issued, asked Mar 8, 2027 Waiting",
+      ]
+    }
+
+    go_to("2027-03-10")
+    expect ann.client().open_tab("/").texts(css(".requests li"))[0]
+      == "pair of boots, size 9 To be issued, asked Mar 1, 2027 Waiting"
+  })
+}
+
+test "a size is out of stock for everyone but the worker whom it's held for"
+    with scenarios, test_tabs {
+  play(() => {
+    Crew { sue, sam, ann, bo, .. } = run_out()
+    for worker in [copy sam, copy bo] { ask(sue, worker, :boots, "9") }
+    stock(sam.client(), :boots, "9", 1)
+    for worker in [copy sam, copy bo, copy ann] {
+      worker.client().send(Server.records.set_size(worker.id, :boots, "9"))
+    }
+
+    tab = bo.client().open_tab("/")
+    expect tab.texts(css(".requests li"))
+      == ["pair of boots, size 9 To be issued, asked Mar 1, 2027 Waiting"]
+    expect tab.is_visible("Size 9 is out of stock") and not tab.screen().contains("Sam")
+    anns = ann.client().open_tab("/")
+    expect anns.is_visible("Size 9 is out of stock") and not anns.is_visible("On the waiting list")
+    expect not sam.record().standings[2].is_out_of_stock
+
+    stock(sam.client(), :boots, "9", 1)
+    expect ann.record().standings[2].is_out_of_stock
+      and not bo.record().standings[2].is_out_of_stock
+    stock(sam.client(), :boots, "9", 1)
+    expect not ann.record().standings[2].is_out_of_stock
   })
 }

@@ -18,57 +18,46 @@ import ./state { Note, State }
 pub type RequestKind = issue | exchange
 pub type Readiness = ready | waiting
 
-pub data ListedRequest {
-  key number: Int,
+// What a decision about a request rests on. That it has become ready needn't stop anyone.
+pub data Asked {
+  number: Int,
   worker_id: Text,
-  worker: Text,
   garment: Garment,
   size: SizeName,
   kind: RequestKind,
-  asked_on: Date,
+  day: Date,
+}
+
+pub data ListedRequest {
+  asked: Asked,
+  worker: Text,
   status: Readiness,
   may_serve: Bool,  // whether the viewer may hand it over or cancel it
 }
 
 pub ListedRequest is fields.Fields
 
-// What a decision about a request rests on. That it has become ready needn't stop anyone.
-pub data ChosenRequest { worker_id: Text, number: Int, kind: RequestKind }
-
-fn kind_of(request: Request) -> RequestKind {
-  if request.exchange is none { :issue } else { :exchange }
-}
-
 // Gives the oldest first.
 export query list(user: User, db: State, now: Now) -> List<ListedRequest> {
   (viewer, today) = (access.viewer(user), db.today(now))
   viewer.check_keeps_store()
   held = db.holds(today)
-  rows = db.waiting.all().keys().flat_map(id => {
-    access.requests_of(db, viewer, id, today).map(it => listed(db, viewer, id, it, held))
+  rows = db.waiting.all().keys().flat_map(worker_id => {
+    access.requests_of(db, viewer, worker_id, today).map(request => ListedRequest {
+      asked: shown(worker_id, request),
+      worker: account.name_of(db, worker_id),
+      status: if held.is_ready(request) { :ready } else { :waiting },
+      may_serve: viewer.refusal_to_serve(worker_id) is none,
+    })
   })
 
-  rows.sorted_by(it => it.number)
+  rows.sorted_by(it => it.asked.number)
 }
 
-fn listed(
-  db: State,
-  viewer: Caller,
-  worker_id: Str,
-  request: Request,
-  held: Holds,
-) -> ListedRequest {
-  ListedRequest {
-    number: request.number,
-    worker_id,
-    worker: account.name_of(db, worker_id),
-    garment: request.garment,
-    size: request.size,
-    kind: kind_of(request),
-    asked_on: request.asked_on,
-    status: if held.is_ready(request) { :ready } else { :waiting },
-    may_serve: viewer.refusal_to_serve(worker_id) is none,
-  }
+fn shown(worker_id: Str, request: Request) -> Asked {
+  Request { number, garment, size, asked_on, exchange } = request
+  kind: RequestKind = if exchange is none { :issue } else { :exchange }
+  Asked { number, worker_id, garment, size, kind, day: asked_on }
 }
 
 export mutation ask_for_issue(
@@ -152,7 +141,7 @@ export mutation ask_for_exchange(
   save(edit db, worker_id, card, theirs, today)
 }
 
-export mutation cancel(edit db: State, edit tx: Tx, seen: Seen<ChosenRequest>) {
+export mutation cancel(edit db: State, edit tx: Tx, seen: Seen<Asked>) {
   (author, worker_id, today) = (access.author(tx), seen.value.worker_id, db.today(tx.now))
   card = access.card_to_serve(db, author, worker_id)
   number = find(db, author, seen, today).number
@@ -161,7 +150,7 @@ export mutation cancel(edit db: State, edit tx: Tx, seen: Seen<ChosenRequest>) {
 }
 
 // This is an ordinary issue or exchange, but a screen that's out of date can't make it twice.
-export mutation hand_over(edit db: State, edit tx: Tx, seen: Seen<ChosenRequest>, note: Note = "") {
+export mutation hand_over(edit db: State, edit tx: Tx, seen: Seen<Asked>, note: Note = "") {
   (author, worker_id, today) = (access.author(tx), seen.value.worker_id, db.today(tx.now))
   card = access.card_to_serve(db, author, worker_id)
   request = find(db, author, seen, today)
@@ -177,11 +166,11 @@ export mutation hand_over(edit db: State, edit tx: Tx, seen: Seen<ChosenRequest>
 }
 
 // Finds the request that the storekeeper was looking at, and fails if it has changed since.
-fn find(db: State, author: Caller, seen: Seen<ChosenRequest>, today: Date) -> Request {
-  ChosenRequest { worker_id, number, .. } = seen.value
+fn find(db: State, author: Caller, seen: Seen<Asked>, today: Date) -> Request {
+  Asked { worker_id, number, .. } = seen.value
   request = access.requests_of(db, author, worker_id, today).first_where(it => it.number == number)
     else fail calls.not_found("That request is no longer on the waiting list.")
-  seen.check_unchanged(ChosenRequest { worker_id, number, kind: kind_of(request) })
+  seen.check_unchanged(shown(worker_id, request))
   request
 }
 

@@ -63,10 +63,8 @@ pub fn enter_slip(sue: Employee, worker: Employee, garment: Garment, size: SizeN
   _ = sue.client().send(Server.counter.copy_from_paper(worker.id, garment, size, 1, date(day)))
 }
 
-pub fn request_at(keeper: Employee, position: Int) -> Seen<ChosenRequest> {
-  ListedRequest { worker_id, number, kind, .. } =
-    keeper.client().send(Server.waiting.list())[position]
-  Seen.of(ChosenRequest { worker_id, number, kind })
+pub fn request_at(keeper: Employee, position: Int) -> Seen<Asked> {
+  Seen.of(keeper.client().send(Server.waiting.list())[position].asked)
 }
 
 pub fn hand_over_at(keeper: Employee, position: Int) {
@@ -76,7 +74,7 @@ pub fn hand_over_at(keeper: Employee, position: Int) {
 // Reads back the waiting list.
 pub fn queue() -> List<Text> {
   rows = signed_in("admin").send(Server.waiting.list())
-  rows.map(it => "{it.worker} {it.size} {it.kind.name} {it.status.name}")
+  rows.map(it => "{it.worker} {it.asked.size} {it.asked.kind.name} {it.status.name}")
 }
 
 // ## Making and cancelling requests
@@ -126,8 +124,7 @@ test "a piece has one exchange request, made before its anniversary" with scenar
     go_to("2027-03-02")
     expect ask_to_exchange(sam, bo, "9") fails e
       and e.message == "That piece came free on March 2, 2027, so replacing it needs an issue."
-    expect queue() == ["Ann 9 issue waiting"]
-      and sam.client().send(Server.waiting.list())[0].asked_on == date("2027-03-01")
+    expect queue() == ["Ann 9 issue waiting"] and request_at(sam, 0).value.day == date("2027-03-01")
   })
 }
 

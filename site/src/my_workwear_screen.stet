@@ -4,6 +4,7 @@ import ../../src/records { Standing }
 import ./layout { Shell }
 import ./log_screen { History }
 import ./piece_list { PieceList }
+import ./request_list { RequestList }
 import ./standing_card { StandingCard }
 
 view MyWorkwearScreen() at "/my-workwear" in Shell {
@@ -19,6 +20,7 @@ view MyWorkwearScreen() at "/my-workwear" in Shell {
   <div class="standings">
     for standing in @record.standings { <StandingCard record={@record} standing={standing}/> }
   </div>
+  <RequestList record={@record}/>
   <PieceList record={@record}/>
   <History worker_id={@record.worker_id}/>
 }

@@ -4,23 +4,24 @@ import locale
 import extra/data_table
 import widgets/dialog
 import widgets/toasts
-import ../../src/waiting { ChosenRequest, ListedRequest }
+import ../../src/waiting { ListedRequest }
 import ./form_parts { Field, FormButtons, TitledDialog }
 import ./garment_icon { GarmentIcon }
 import ./layout { Shell }
+import ./request_list { ReadyStatus }
 
 view WaitingScreen() at "/waiting" in Shell {
   live requests = await Server.waiting.list()
   live columns = [
     data_table.column("worker", "Worker"),
-    data_table.column("garment", "Garment", filter: true),
-    data_table.column("size", "Size", sortable: false),
-    data_table.column("kind", "For"),
-    data_table.column("asked_on", "Asked"),
+    data_table.column("asked.garment", "Garment", filter: true),
+    data_table.column("asked.size", "Size", sortable: false),
+    data_table.column("asked.kind", "For"),
+    data_table.column("asked.day", "Asked"),
     data_table.column("status", "Status", filter: true),
     data_table.actions_column("Actions"),
   ]
-  live table = data_table.table(@requests, request => "{request.number}", @columns)
+  live table = data_table.table(@requests, request => "{request.asked.number}", @columns)
 
   <title>"Waiting"</title>
   <header>
@@ -36,11 +37,11 @@ view WaitingScreen() at "/waiting" in Shell {
   >
     view cell(request, field) {
       match field {
-        "worker" => <a href="/counter/{request.worker_id}">{request.worker}</a>
-        "garment" => <span class="with-icon">
-          <GarmentIcon garment={request.garment}/>{request.garment.title}
+        "worker" => <a href="/counter/{request.asked.worker_id}">{request.worker}</a>
+        "asked.garment" => <span class="with-icon">
+          <GarmentIcon garment={request.asked.garment}/>{request.asked.garment.title}
         </span>
-        "asked_on" => "{locale.date(request.asked_on)}"
+        "asked.day" => "{locale.date(request.asked.day)}"
         "status" => <ReadyStatus is_ready={request.status is :ready}/>
         "actions" => if request.may_serve { <RequestButtons request={request}/> }
         else => "{@table.cell_text(request, field)}"
@@ -49,20 +50,10 @@ view WaitingScreen() at "/waiting" in Shell {
   </data_table.DataTable>
 }
 
-pub view ReadyStatus(is_ready: Bool) {
-  <span class="status" class.success={is_ready}>
-    if is_ready { "Ready" } else { "Waiting" }
-  </span>
-}
-
 view RequestButtons(request: ListedRequest) {
-  live decision = calls.deciding_on(ChosenRequest {
-    worker_id: request.worker_id,
-    number: request.number,
-    kind: request.kind,
-  })
+  live decision = calls.deciding_on(request.asked)
 
-  live piece = "{request.garment.one} in size {request.size}"
+  live piece = "{request.asked.garment.one} in size {request.asked.size}"
   var is_handing_over = false
 
   <div class="row buttons">
@@ -94,11 +85,11 @@ view RequestButtons(request: ListedRequest) {
       <form
         on.submit={
           await Server.waiting.hand_over(@decision.seen, form)
-          toasts.show("The {request.kind.name} is recorded.", kind: :success)
+          toasts.show("The {request.asked.kind.name} is recorded.", kind: :success)
           @is_handing_over = false
         }
       >
-        if request.kind is :exchange {
+        if request.asked.kind is :exchange {
           <p>
             "Take the damaged piece in. Its replacement keeps its date, and uses none of the allowance."
           </p>
@@ -106,7 +97,10 @@ view RequestButtons(request: ListedRequest) {
         } else {
           <p>"This is an issue, which counts against the allowance from today."</p>
         }
-        <FormButtons accept="Record {request.kind.name}" on.cancel={@is_handing_over = false}/>
+        <FormButtons
+          accept="Record {request.asked.kind.name}"
+          on.cancel={@is_handing_over = false}
+        />
       </form>
     </TitledDialog>
   }

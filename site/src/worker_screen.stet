@@ -10,6 +10,7 @@ import ./log_screen { History }
 import ./paper_dialog { PaperDialog }
 import ./piece_buttons { ExchangeButton, ExchangeDialog, UndoButton }
 import ./piece_list { PieceList }
+import ./request_list { RequestList }
 import ./standing_card { StandingCard }
 import ./terms_dialog { TermsDialog }
 
@@ -57,6 +58,7 @@ view WorkerScreen(id: Text) at "/counter/{id}" in Shell {
       </StandingCard>
     }
   </div>
+  <RequestList record={@record}/>
   <PieceList record={@record}>
     view buttons(piece) {
       if @worker.may_undo.get(piece.place) == true { <UndoButton piece={piece}/> }
