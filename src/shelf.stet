@@ -1,6 +1,6 @@
 // What's on the shelf, size by size, and the deliveries and counts that change it.
 import calls { Seen }
-import server/backend { Tx, User }
+import server/backend { Now, Tx, User }
 import server/private_rows { Private }
 import server/store
 import ../share/garments { Garment, SizeName }
@@ -17,12 +17,19 @@ pub type Counts = store.Table<(Text, Text), Size>  // as in `State.shelf`
 
 pub data Stock { garment: Garment, size: SizeName, on_shelf: Int }
 
+// A count is checked against `stock` alone, since a request changes nothing on the shelf.
+pub data ListedStock { stock: Stock, held: Int, requests: Int }
+
 // A size that didn't come is left blank.
 pub data DeliveryLine { size: SizeName, quantity: Quantity? }
 
-export query list(user: User, db: State) -> List<Stock> {
+export query list(user: User, db: State, now: Now) -> List<ListedStock> {
   access.viewer(user).check_keeps_store()
-  Garment.all.flat_map(garment => stock_of(db.shelf, garment))
+  holds = db.holds(db.today(now))
+  Garment.all.flat_map(garment => stock_of(db.shelf, garment)).map(stock => {
+    hold = holds.in_size(stock.garment, stock.size)
+    ListedStock { stock, held: hold.held, requests: hold.requests }
+  })
 }
 
 // The sizes that the store carries, from small to large.

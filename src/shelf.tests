@@ -3,6 +3,7 @@ import server/scenarios
 import server/scenarios { TestClient }
 import ./account { signed_in }
 import ./main { play }
+import ./waiting { Crew, ask, run_out }
 
 // Adds a size, with this many on the shelf.
 pub fn stock(keeper: TestClient, garment: Garment, size: SizeName, quantity: Quantity) {
@@ -12,8 +13,12 @@ pub fn stock(keeper: TestClient, garment: Garment, size: SizeName, quantity: Qua
   }
 }
 
+fn all_stock(keeper: TestClient) -> List<Stock> {
+  keeper.send(Server.shelf.list()).map(it => it.stock)
+}
+
 pub fn stock_in(keeper: TestClient, size: Str) -> Stock {
-  keeper.send(Server.shelf.list()).first_where(it => it.size == size) else panic("not carried")
+  all_stock(keeper).first_where(it => it.size == size) else panic("not carried")
 }
 
 test "adding a size again, however it's spelled, keeps what's on the shelf" with scenarios {
@@ -21,7 +26,7 @@ test "adding a size again, however it's spelled, keeps what's on the shelf" with
     sue = signed_in("admin")
     stock(sue, :shirts, "XL", 4)
     sue.send(Server.shelf.add_sizes(:shirts, [" xl", "s"]))
-    expect sue.send(Server.shelf.list()).map(it => "{it.size}: {it.on_shelf}") == ["S: 0", "XL: 4"]
+    expect all_stock(sue).map(it => "{it.size}: {it.on_shelf}") == ["S: 0", "XL: 4"]
   })
 }
 
@@ -31,7 +36,7 @@ test "a size with accents, or in another alphabet, is one size too" with scenari
     sue = signed_in("admin")
     stock(sue, :shirts, saved, 4)
     sue.send(Server.shelf.add_sizes(:shirts, [typed]))
-    expect sue.send(Server.shelf.list()).map(it => it.size) == [saved]
+    expect all_stock(sue).map(it => it.size) == [saved]
   })
 }
 
@@ -40,7 +45,7 @@ test "a size that's too long in capitals is refused, and not just left out" with
     sue = signed_in("admin")
     expect sue.send(Server.shelf.add_sizes(:shirts, ["M", "Übergröße 60"])) fails e
       and e.message == "Size Übergröße 60 is too long in capitals."
-    expect sue.send(Server.shelf.list()).is_empty()
+    expect all_stock(sue).is_empty()
   })
 }
 
@@ -75,7 +80,7 @@ test "a size can only be removed once there are none of it" with scenarios {
     expect sue.send(Server.shelf.remove_size(:shirts, "M")) fails e and e.kind is :invalid
     sue.send(Server.shelf.count(Seen.of(stock_in(sue, "M")), 0, ""))
     sue.send(Server.shelf.remove_size(:shirts, "M"))
-    expect sue.send(Server.shelf.list()).is_empty()
+    expect all_stock(sue).is_empty()
   })
 }
 
@@ -113,7 +118,7 @@ test "each garment can have 500 sizes and no more, and all can come at once" wit
 
     lines = numbered(500).map(size => DeliveryLine { size, quantity: 2 })
     sue.send(Server.shelf.receive(:trousers, lines, ""))
-    expect sue.send(Server.shelf.list()).sum(it => it.on_shelf) == 1000
+    expect all_stock(sue).sum(it => it.on_shelf) == 1000
   })
 }
 
@@ -159,5 +164,30 @@ test "a click beside a delivery's form doesn't lose what's typed" with scenarios
 
     tab.press("escape")
     expect not tab.is_visible("Add to the shelf")
+  })
+}
+
+test "the shelf shows how many of each size are held" with scenarios, test_tabs {
+  play(() => {
+    Crew { sam, ann, bo, cy, .. } = run_out()
+    for worker in [copy bo, cy] { ask(sam, worker, :boots, "9") }
+    stock(sam.client(), :boots, "9", 1)
+    ask(sam, ann, :boots, "10")
+    ask(sam, bo, :shirts, "L")
+    tab = sam.client().open_tab("/shelf")
+    expect tab.texts(css(".bin"))
+      == ["Size M 10", "Size L 0", "Size 9 1 1 held", "Size 10 2 1 held"]
+    tab.click(css(".bin", text: "Size L 0"))
+    expect not tab.is_visible("Stop carrying this size")
+    expect tab.is_visible("This size can't be removed while it has 1 request.")
+  })
+}
+
+test "a request that's made during a count doesn't stop it" with scenarios {
+  play(() => {
+    Crew { sam, ann, .. } = run_out()
+    seen = Seen.of(stock_in(sam.client(), "10"))
+    ask(sam, ann, :boots, "10")
+    sam.client().send(Server.shelf.count(seen, 1, ""))
   })
 }

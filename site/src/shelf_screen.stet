@@ -3,14 +3,14 @@ import calls
 import icons { Icon }
 import widgets/toasts
 import ../../share/garments { Garment }
-import ../../src/shelf { Stock }
+import ../../src/shelf { ListedStock, Stock }
 import ./form_parts { Field, FormButtons, TitledDialog }
 import ./garment_icon { GarmentHeading }
 import ./layout { Shell }
 import ./shelf_dialogs { DeliveryDialog, SizesDialog }
 
 view ShelfScreen() at "/shelf" in Shell {
-  live stock = await Server.shelf.list()
+  live bins = await Server.shelf.list()
 
   <title>"Shelf"</title>
   <header>
@@ -20,18 +20,18 @@ view ShelfScreen() at "/shelf" in Shell {
     </hgroup>
   </header>
   for garment in Garment.all {
-    <Rack garment={garment} stock={@stock.filter(it => it.garment == garment)}/>
+    <Rack garment={garment} bins={@bins.filter(it => it.stock.garment == garment)}/>
   }
 }
 
-view Rack(garment: Garment, stock: List<Stock>) {
+view Rack(garment: Garment, bins: List<ListedStock>) {
   var is_receiving = false
   var is_adding_sizes = false
 
   <article class="card stack garment-{garment.name}">
     <div class="row">
       <GarmentHeading garment={garment}/>
-      <span class="muted total">"{stock.sum(it => it.on_shelf).with_commas()} in all"</span>
+      <span class="muted total">"{bins.sum(it => it.stock.on_shelf).with_commas()} in all"</span>
       <div class="row end">
         <button
           class="ghost"
@@ -40,30 +40,36 @@ view Rack(garment: Garment, stock: List<Stock>) {
         >
           <Icon name={icons.plus}/>"Add sizes"
         </button>
-        if not stock.is_empty() {
+        if not bins.is_empty() {
           <button aria-label="Delivery of {garment.name}" on.click={@is_receiving = true}>
             <Icon name={icons.truck}/>"Delivery"
           </button>
         }
       </div>
     </div>
-    if stock.is_empty() {
+    if bins.is_empty() {
       <p class="empty">"Add the sizes that the store carries, and then record a delivery."</p>
     } else {
       <div class="bins">
-        for bin in stock key bin.size { <Bin stock={bin}/> }
+        for bin in bins key bin.stock.size {
+          <Bin stock={bin.stock} held={bin.held} requests={bin.requests}/>
+        }
       </div>
     }
   </article>
   if @is_receiving {
-    <DeliveryDialog garment={garment} stock={stock} on.close={@is_receiving = false}/>
+    <DeliveryDialog
+      garment={garment}
+      stock={bins.map(it => it.stock)}
+      on.close={@is_receiving = false}
+    />
   }
   if @is_adding_sizes {
-    <SizesDialog garment={garment} is_first={stock.is_empty()} on.close={@is_adding_sizes = false}/>
+    <SizesDialog garment={garment} is_first={bins.is_empty()} on.close={@is_adding_sizes = false}/>
   }
 }
 
-view Bin(stock: Stock) {
+view Bin(stock: Stock, held: Int, requests: Int) {
   live decision = calls.deciding_on(stock)
   live title = "Count {stock.garment.name} in size {stock.size}"
   var is_counting = false
@@ -75,6 +81,7 @@ view Bin(stock: Stock) {
     on.click={@is_counting = true}
   >
     <span>"Size {stock.size}"</span> " " <strong>{stock.on_shelf.with_commas()}</strong>
+    if held > 0 { <small>" {held.with_commas()} held"</small> }
   </button>
   if @is_counting {
     <TitledDialog title={@title} on.close={@is_counting = false}>
@@ -86,9 +93,14 @@ view Bin(stock: Stock) {
         }
       >
         <p>"The log adds up to {stock.on_shelf}."</p>
+        if held > 0 { <p>"Include the {held} held for the waiting list."</p> }
         <Field label="How many are there?" name="counted" inputmode="numeric" required/>
         <Field label="Note (optional)" name="note" autocomplete="off"/>
-        if stock.on_shelf == 0 {
+        if stock.on_shelf == 0 and requests > 0 {
+          <p class="muted">
+            "This size can't be removed while it has {requests.with_noun("request", "requests")}."
+          </p>
+        } else if stock.on_shelf == 0 {
           <button
             type="button"
             class="link"

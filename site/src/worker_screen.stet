@@ -16,7 +16,8 @@ import ./terms_dialog { TermsDialog }
 
 view WorkerScreen(id: Text) at "/counter/{id}" in Shell {
   live worker = await Server.workers.one(id)
-  live stock = await Server.shelf.list()
+  live bins = await Server.shelf.list()
+  live stock = @bins.map(it => it.stock)
   live record = @worker.record
   var issuing: Garment? = none
   var exchanged_place: Int? = none
