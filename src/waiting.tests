@@ -522,3 +522,64 @@ test "a worker can't open Waiting, and a storekeeper can't serve their own reque
     expect sam.record().pieces.size == 1 and queue() == ["Bo 9 issue waiting"]
   })
 }
+
+// ## The counter's forms
+
+test "the issue form adds requests, and shows each worker what they can take"
+    with scenarios, test_tabs {
+  play(() => {
+    Crew { sam, ann, bo, cy, .. } = run_out()
+    tab = sam.client().open_tab("/counter/{bo.id}")
+    tab.click("Issue shirts")
+    tab.click("L 0 in stock")
+    tab.type("How many", "2")
+    tab.click("Record issue")
+    expect tab.is_visible("The shelf has no shirts in size L.")
+    tab.click("Add to waiting list")
+    expect tab.is_visible("Bo is on the waiting list for 2 shirts in size L.")
+    expect queue() == ["Bo L issue waiting", "Bo L issue waiting"]
+
+    ask(sam, cy, :shirts, "L")
+    ask(sam, bo, :shirts, "L")
+    stock(sam.client(), :shirts, "L", 3)
+    tab.visit("/counter/{ann.id}")
+    tab.click("Issue shirts")
+    expect tab.texts(css(".choices label")) == ["M 10 in stock", "L 0 to take 3 held"]
+
+    // What's held for him is already chosen, and Enter records an issue.
+    tab.visit("/counter/{bo.id}")
+    tab.click("Issue shirts")
+    expect tab.texts(css(".choices label")) == ["M 10 in stock", "L 2 to take 2 held for this"]
+    expect tab.is_disabled("Add to waiting list")
+    tab.press_in("How many", "enter")
+    expect tab.is_visible("Issued 1 shirt in size L.")
+    expect queue() == ["Bo L issue ready", "Cy L issue ready", "Bo L issue waiting"]
+  })
+}
+
+test "the exchange form adds a request, and offers the piece that's held for it"
+    with scenarios, test_tabs {
+  play(() => {
+    Crew { sue, sam, ann, .. } = run_out()
+    for day in ["2026-12-10", "2027-01-15"] { enter_slip(sue, ann, :shirts, "M", day) }
+    tab = sam.client().open_tab("/counter/{ann.id}")
+    tab.click("Exchange the shirt from Dec 10, 2026")
+    tab.click("L 0 in stock")
+    tab.click("Add to waiting list")
+    expect queue() == ["Ann L exchange waiting"]
+
+    stock(sam.client(), :shirts, "L", 1)
+    tab.reload()
+    for button in ["Issue shirts", "Exchange the shirt from Jan 15, 2027"] {
+      tab.click(button)
+      expect tab.texts(css(".choices label"))[1] == "L 0 to take 1 held"
+      tab.click("Cancel")
+    }
+
+    tab.click("Exchange the shirt from Dec 10, 2026")
+    expect tab.texts(css(".choices label"))[1] == "L 1 to take 1 held for this"
+    expect tab.is_disabled("Add to waiting list")
+    tab.click("Record exchange")
+    expect queue().is_empty() and ann.record().pieces.map(it => it.size) == ["L", "M"]
+  })
+}

@@ -4,11 +4,14 @@ import icons { Icon }
 import locale
 import widgets/dialog
 import widgets/toasts
+import ../../share/garments { SizeName }
 import ../../src/counter
-import ../../src/records { ShownPiece }
-import ../../src/shelf { Stock }
-import ./form_parts { Field, FormButtons, TitledDialog }
-import ./issue_dialog { SizeChoice }
+import ../../src/records { ShownPiece, ShownRequest }
+import ../../src/shelf { ListedStock }
+import ../../src/state { Note }
+import ../../src/waiting
+import ./form_parts { Field, TitledDialog }
+import ./issue_dialog { CounterButtons, SizeChoice }
 
 pub view ExchangeButton(piece: ShownPiece, on.open) {
   <button aria-label="Exchange {described(piece)}" on.click={on.open()}>
@@ -17,26 +20,51 @@ pub view ExchangeButton(piece: ShownPiece, on.open) {
 }
 
 // Draw this even while it's closed, so that it notices another's exchange from before it opens.
-pub view ExchangeDialog(piece: ShownPiece, stock: List<Stock>, is_open: Bool, on.close) {
+pub view ExchangeDialog(
+  piece: ShownPiece,
+  request: ShownRequest?,
+  bins: List<ListedStock>,
+  is_open: Bool,
+  on.close,
+) {
   live decision = calls.deciding_on(piece)
+
+  fn send(size: SizeName, note: Note, is_request: Bool = false) {
+    if is_request {
+      await Server.waiting.ask_for_exchange(@decision.seen, size)
+      toasts.show("The exchange is on the waiting list.", kind: :success)
+    } else {
+      await Server.counter.exchange(@decision.seen, size, note)
+      toasts.show("The exchange is recorded.", kind: :success)
+    }
+
+    await on.close()
+  }
 
   if is_open {
     <TitledDialog title="Exchange a damaged {piece.garment.one}" on.close={on.close()}>
-      <form
-        on.submit={
-          await Server.counter.exchange(@decision.seen, form)
-          toasts.show("The exchange is recorded.", kind: :success)
-          await on.close()
-        }
-      >
+      // allow(unchecked-edit): The size is only a suggestion, and the piece is sent as it was seen.
+      <form on.submit={await send(form)}>
         <p>
           "Take the damaged piece in. Its replacement keeps the date "
           <strong>{locale.date(piece.drawn_on)}</strong>
           ", and uses none of the allowance."
         </p>
-        <SizeChoice stock={stock} garment={piece.garment} suggested={piece.size}/>
+        <SizeChoice
+          bins={bins}
+          garment={piece.garment}
+          suggested={request?.size else piece.size}
+          own={if request is some(asked) and asked.is_ready { [asked.size] } else { [] }}
+        />
         <Field label="What's the damage? (optional)" name="note" autocomplete="off"/>
-        <FormButtons accept="Record exchange" on.cancel={on.close()}/>
+        if request is some(asked) {
+          <p class="muted">
+            "It's on the waiting list in size {asked.size}. An exchange in any size ends that request."
+          </p>
+        } else {
+          <p class="muted">"If it has to wait, note the damage when it's handed over."</p>
+        }
+        <CounterButtons accept="Record exchange" may_wait={request is none} on.cancel={on.close()}/>
       </form>
     </TitledDialog>
   }

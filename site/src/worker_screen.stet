@@ -17,7 +17,6 @@ import ./terms_dialog { TermsDialog }
 view WorkerScreen(id: Text) at "/counter/{id}" in Shell {
   live worker = await Server.workers.one(id)
   live bins = await Server.shelf.list()
-  live stock = @bins.map(it => it.stock)
   live record = @worker.record
   var issuing: Garment? = none
   var exchanged_place: Int? = none
@@ -71,14 +70,15 @@ view WorkerScreen(id: Text) at "/counter/{id}" in Shell {
   <History worker_id={id}/>
 
   for standing in @record.standings if standing.garment == @issuing {
-    <IssueDialog record={@record} standing={standing} stock={@stock} on.close={@issuing = none}/>
+    <IssueDialog record={@record} standing={standing} bins={@bins} on.close={@issuing = none}/>
   }
 
   // At midnight a piece may move to the other list, which would close a dialog that was in its row.
   for piece in @record.pieces if @worker.refusal is none {
     <ExchangeDialog
       piece={piece}
-      stock={@stock}
+      request={@record.requests.first_where(it => it.exchanged_place == piece.place)}
+      bins={@bins}
       is_open={piece.place == @exchanged_place}
       on.close={@exchanged_place = none}
     />
