@@ -10,11 +10,12 @@ import ./account
 import ./cards { Card }
 import ./people
 import ./pieces { Piece }
+import ./requests { Request }
 import ./shelf
 import ./sizes
 import ./state { database, State }
 
-// What one worker could claim of one garment, which includes what's free today.
+// What one worker could claim in one size, which includes what's free today.
 pub data Claimant { key id: Text, name: Text, size: SizeName?, free_today: Int, claimable: Int }
 
 pub data SizeOutlook {
@@ -34,15 +35,23 @@ pub data Outlook { key garment: Garment, sizes: List<SizeOutlook>, unsized: List
 
 pub data Forecast { last_day: Date, outlooks: List<Outlook> }
 
+// `asked` has their requests as they are today.
+data Worker { id: Text, card: Card, asked: List<Request> }
+
 export query next_month(user: User, now: Now) -> Forecast {
   (viewer, db) = (access.viewer(user), database.state())
   viewer.check_supervises()
-  everyone = people.still_here(db, database.members()).map(id => (id, access.card(db, viewer, id)))
+  today = db.today(now)
+  everyone = people.still_here(db, database.members()).map(id => Worker {
+    id,
+    card: access.card(db, viewer, id),
+    asked: access.requests_of(db, viewer, id, today),
+  })
+
   forecast_for(db, everyone, now)
 }
 
-// `everyone` has each worker's id and card.
-fn forecast_for(db: State, everyone: [(Text, Card)], now: Moment) -> Forecast {
+fn forecast_for(db: State, everyone: [Worker], now: Moment) -> Forecast {
   claim result.last_day == end_of_next_month(db.today(now))
   claim result.outlooks.size == Garment.all.size and every i, it in result.outlooks {
     it.garment == Garment.all[i] and it.is_true_of(db, everyone, db.today(now), result.last_day)
@@ -56,7 +65,7 @@ fn forecast_for(db: State, everyone: [(Text, Card)], now: Moment) -> Forecast {
 
 fn outlook_for(
   db: State,
-  everyone: [(Text, Card)],
+  everyone: [Worker],
   garment: Garment,
   today: Date,
   last_day: Date,
@@ -69,7 +78,7 @@ fn outlook_for(
 
 fn claimants_of(
   db: State,
-  everyone: [(Text, Card)],
+  everyone: [Worker],
   garment: Garment,
   today: Date,
   last_day: Date,
@@ -83,7 +92,7 @@ fn claimants_of(
     free_in(result, size) == demand(db, everyone, garment, size, today)
   }
 
-  all = everyone.map(((id, card)) => claimant(db, id, card, garment, today, last_day))
+  all = everyone.flat_map(worker => claims_of(db, worker, garment, today, last_day))
   prove every size: Text? {
     claimable_in(all, size) == demand(db, everyone, garment, size, last_day)
   }
@@ -107,27 +116,43 @@ fn end_of_next_month(today: Date) -> Date {
   next.last_day()
 }
 
-fn claimant(
+// Each request is for one piece in its own size, and the rest of the allowance is in their usual
+// one.
+fn claims_of(
   db: State,
-  id: Str,
-  card: Card,
+  worker: Worker,
   garment: Garment,
   today: Date,
   last_day: Date,
-) -> Claimant {
-  claim result.size == card.size_of(garment)
-  claim result.free_today == db.left_on(card, garment, today)
-  claim result.claimable == db.left_on(card, garment, last_day)
-  claim if today <= last_day { 0 <= result.free_today <= result.claimable }
-
-  limit = db.allowance_on(card.terms).limit(garment)
-  Claimant {
-    id,
-    name: account.name_of(db, id),
-    size: card.size_of(garment),
-    free_today: pieces.left(card.pieces, garment, limit, today),
-    claimable: pieces.left(card.pieces, garment, limit, last_day),
+) -> List<Claimant> {
+  proved require today <= last_day
+  claim every size: Text? {
+    claimable_in(result, size) == worker.demand(db, garment, size, last_day)
   }
+
+  claim every size: Text? {
+    free_in(result, size) == worker.demand(db, garment, size, today)
+  }
+
+  claim every it in result { 0 <= it.free_today <= it.claimable }
+
+  Worker { id, card, asked } = worker
+  (name, limit) = (account.name_of(db, id), db.allowance_on(card.terms).limit(garment))
+  requested = asked
+    .filter(it => it.garment == garment)
+    .map(it => Claimant { id, name, size: it.size, free_today: 1, claimable: 1 })
+
+  // They can only be waiting for more than is left if the server's clock has been set back.
+  issues = asked.count(it => it.garment == garment and it.exchange is none)
+  rest = Claimant {
+    id,
+    name,
+    size: card.size_of(garment),
+    free_today: max(0, pieces.left(card.pieces, garment, limit, today) - issues),
+    claimable: max(0, pieces.left(card.pieces, garment, limit, last_day) - issues),
+  }
+
+  requested + [rest]
 }
 
 fn outlook(db: State, garment: Garment, claimants: [Claimant]) -> Outlook {
@@ -197,6 +222,17 @@ fn size_outlook(size: Text, on_shelf: Int, all: [Claimant]) -> SizeOutlook {
     claimable,
     on_shelf,
     short: max(0, claimable - on_shelf),
-    claimants,
+    claimants: one_for_each_worker(claimants),
   }
+}
+
+fn one_for_each_worker(claimants: [Claimant]) -> List<Claimant> {
+  var by_id = Map<Text, Claimant>()
+  for it in claimants {
+    edit total = by_id.get_or_insert(it.id, Claimant { ..it, free_today: 0, claimable: 0 })
+    total.free_today += it.free_today
+    total.claimable += it.claimable
+  }
+
+  by_id.values()
 }

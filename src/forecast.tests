@@ -6,6 +6,7 @@ import ./main { play }
 import ./pieces { date }
 import ./records
 import ./shelf { stock }
+import ./waiting { Crew, ask, ask_to_exchange, enter_slip, run_out }
 
 expect end_of_next_month(date("2027-12-01")) == date("2028-01-31")
 expect end_of_next_month(date("2028-01-31")) == date("2028-02-29")
@@ -63,5 +64,38 @@ test "a new store has nothing to order" with scenarios, test_tabs {
     tab = signed_in("admin").open_tab("/next-month")
     expect tab.texts(css(".stats dd"))[..2] == ["0", "Every size is covered"]
     expect not tab.is_visible("Download order list")
+  })
+}
+
+test "requests count in the size asked for, and an exchange adds one" with scenarios, test_tabs {
+  play(() => {
+    Crew { sue, sam, ann, bo, .. } = run_out()
+    enter_slip(sue, ann, :boots, "9", "2026-12-10")
+    ask_to_exchange(sam, ann, "9")
+    bo.client().send(Server.records.set_size(bo.id, :shirts, "M"))
+    ask(sam, bo, :shirts, "L", quantity: 2)
+
+    tab = sue.client().open_tab("/next-month")
+    expect rows_of(tab, "Shirts") == ["M | 1 | 0 | 1 | 10 | 9 spare", "L | 2 | 0 | 2 | 0 | 2 short"]
+    expect rows_of(tab, "Boots") == ["9 | 1 | 0 | 1 | 0 | 1 short", "10 | 0 | 0 | 0 | 2 | 2 spare"]
+    tab.click("Download order list")
+    expect tab.downloads()[0].body.utf8()
+      == "\u{feff}Garment,Size,Quantity\r\nShirts,L,2\r\nBoots,9,1\r\n"
+  })
+}
+
+test "a worker is listed once in each size, whether or not their usual one is known"
+    with scenarios {
+  play(() => {
+    Crew { sue, sam, ann, bo, .. } = run_out()
+    enter_slip(sue, ann, :shirts, "L", "2026-04-30")
+    ask_to_exchange(sam, ann, "L")
+    for worker in [ann, bo] { ask(sam, worker, :shirts, "L") }
+
+    // Ann could exchange her shirt now, and draw all three on the day that it comes free.
+    shirts = sue.client().send(Server.forecast.next_month()).outlooks[0]
+    expect shirts.sizes[1].claimants.map(it => "{it.name} {it.free_today} {it.claimable}")
+      == ["Ann 3 4", "Bo 1 1"]
+    expect shirts.unsized.map(it => "{it.name} {it.claimable}") == ["Bo 2", "Cy 3", "Sam 3"]
   })
 }

@@ -4,7 +4,7 @@ part of forecast
 spec fn Outlook.is_true_of(
   self,
   db: State,
-  everyone: [(Text, Card)],
+  everyone: [Worker],
   today: Date,
   last_day: Date,
 ) -> Bool {
@@ -20,19 +20,18 @@ spec fn Outlook.is_true_of(
     }
 }
 
-// All that the counter would issue on that day to those who take this size.
-spec fn demand(
-  db: State,
-  everyone: [(Text, Card)],
-  garment: Garment,
-  size: Text?,
-  day: Date,
-) -> Int {
-  everyone.sum(((_, card)) => if card.size_of(garment) == size {
-    db.left_on(card, garment, day)
-  } else {
-    0
-  })
+// All that could be claimed in this size on that day.
+spec fn demand(db: State, everyone: [Worker], garment: Garment, size: Text?, day: Date) -> Int {
+  everyone.sum(worker => worker.demand(db, garment, size, day))
+}
+
+// Every request counts in the size that it's for. Those for an issue are part of what the counter
+// would issue on that day, and the rest of that is in the usual size.
+spec fn Worker.demand(self, db: State, garment: Garment, size: Text?, day: Date) -> Int {
+  issues = @asked.count(it => it.garment == garment and it.exchange is none)
+  rest = max(0, db.left_on(@card, garment, day) - issues)
+  @asked.count(it => it.garment == garment and size == it.size)
+    + if @card.size_of(garment) == size { rest } else { 0 }
 }
 
 spec fn Outlook.has_each_size_once(self) -> Bool {
