@@ -1,0 +1,302 @@
+// Runs generated days on the server and on a plain model of the waiting list, which shares none of
+// its code. The model visits every midnight, where the server works out anniversaries in advance.
+import calls { Edit, Seen }
+import random
+import time { Date }
+import server/scenarios { move_clock }
+import ../share/garments { Allowance }
+import ./counter
+import ./depot { Employee }
+import ./forecast
+import ./jobs { Job }
+import ./main { play }
+import ./people
+import ./pieces { date }
+import ./shelf { stock, stock_in }
+import ./waiting { Crew, ask, hand_over_at, packer, request_at, run_out }
+import ./workers
+import ./records
+
+type Who = ann | bo
+type Few = Int where 1 <= it <= 2
+type Small = Int where 0 <= it <= 4
+
+table Shirt | size: Str {
+  medium    | "M"
+  large     | "L"
+}
+
+// A `Small` picks a piece or a request, going round if there are fewer.
+type Action =
+  | ask(Who, Shirt, Few)
+  | ask_to_exchange(Who, Small, Shirt)
+  | cancel(Small)
+  | hand_over(Small)
+  | issue(Who, Shirt, Few)
+  | exchange(Who, Small, Shirt)
+  | undo(Who, Small)
+  | slip(Who, Small)  // It comes free in about that many times ten days.
+  | deliver(Shirt)
+  | count(Shirt, Small)
+  | allow(Small)
+  | leave_and_return(Who)
+  | wait(Few)  // in tens of days
+
+type Actions = List<Action> where it.size <= 12
+
+// ## The model, which has only Ann's and Bo's shirts
+
+data Drawn { free_on: Date, handouts: List<Shirt?>, is_undone: Bool = false }  // A slip is none.
+data Ticket { who: Who, shirt: Shirt, piece: Int? }
+
+data Model {
+  today: Date = date("2027-03-01"),
+  limit: Int = 3,
+  stock: [Int; 2] = [2, 0],
+  cards: [List<Drawn>; 2] = [[], []],
+  line: List<Ticket> = [],  // oldest first
+}
+
+fn below(end: Size) -> List<Int> { List.filled_by(end, i => i) }
+
+fn after(day: Date, days: Int) -> Date { day.plus_days(days) else never }
+
+fn a_year_after(day: Date) -> Date {
+  Date.of(day.year + 1, day.month, day.day) else date("{day.year + 1}-03-01")
+}
+
+fn Model.slip_day(self, tens: Int) -> Date { after(@today, 10 * tens - 360) }
+
+fn Model.left(self, who: Who, day: Date) -> Int {
+  max(0, @limit - @cards[Int(who)].count(it => not it.is_undone and day < it.free_on))
+}
+
+fn Model.issues(self, who: Who) -> Int { @line.count(it => it.who == who and it.piece is none) }
+
+fn Model.is_ready(self, at: Int) -> Bool {
+  @line[..at].count(it => it.shirt == @line[at].shirt) < @stock[Int(@line[at].shirt)]
+}
+
+fn Model.available(self, shirt: Shirt) -> Int {
+  max(0, @stock[Int(shirt)] - @line.count(it => it.shirt == shirt))
+}
+
+fn Model.place(self, who: Who, pick: Int) -> Int? {
+  places = below(@cards[Int(who)].size).filter(place => not @cards[Int(who)][place].is_undone)
+  if places.is_empty() { none } else { places[pick % places.size] }
+}
+
+fn Model.has_target(self, action: Action) -> Bool {
+  match action {
+    :ask_to_exchange(who, _, _) | :exchange(who, _, _) | :undo(who, _) => @place(who, 0) is not none
+    :cancel(_) | :hand_over(_) => not @line.is_empty()
+    else => true
+  }
+}
+
+// Returns whether the action is allowed.
+fn Model.apply(edit self, action: Action) -> Bool {
+  match action {
+    :ask(who, shirt, quantity) => {
+      if @issues(who) + quantity > @left(who, @today) { return false }
+      for _ in 0..quantity { @line.push(Ticket { who, shirt, piece: none }) }
+    }
+    :ask_to_exchange(who, pick, shirt) => {
+      place = @place(who, pick) else never
+      if @cards[Int(who)][place].free_on <= @today { return false }
+      if @line.any(it => it.who == who and it.piece == place) { return false }
+      @line.push(Ticket { who, shirt, piece: place })
+    }
+    :cancel(pick) => _ = @line.remove(pick % @line.size)
+    :hand_over(pick) => {
+      if not @is_ready(pick % @line.size) { return false }
+      Ticket { who, shirt, piece } = copy @line[pick % @line.size]
+      return if piece is some(place) { @exchange(who, place, shirt) } else { @issue(who, shirt, 1) }
+    }
+    :issue(who, shirt, quantity) => return @issue(who, shirt, quantity)
+    :exchange(who, pick, shirt) => return @exchange(who, @place(who, pick) else never, shirt)
+    :undo(who, pick) => @undo(who, @place(who, pick) else never)
+    :slip(who, tens) => {
+      slip = Drawn { free_on: a_year_after(@slip_day(tens)), handouts: [none] }
+      @cards[Int(who)].push(slip)
+    }
+    :deliver(shirt) => @stock[Int(shirt)] += 1
+    :count(shirt, counted) => @stock[Int(shirt)] = counted
+    :allow(limit) => @limit = limit
+    :leave_and_return(who) => @line.retain(it => it.who != who)
+    :wait(tens) => for _ in 0..10 * tens { @pass_midnight() }
+  }
+
+  @end_newest()
+  true
+}
+
+fn Model.issue(edit self, who: Who, shirt: Shirt, quantity: Int) -> Bool {
+  own = below(@line.size)
+    .filter(at => @line[at] == Ticket { who, shirt, piece: none } and @is_ready(at))
+  if quantity > min(@left(who, @today), own.size + @available(shirt)) { return false }
+  for at in own[..min(quantity, own.size)].reversed() { _ = @line.remove(at) }
+  @stock[Int(shirt)] -= quantity
+  for _ in 0..quantity {
+    @cards[Int(who)].push(Drawn { free_on: a_year_after(@today), handouts: [shirt] })
+  }
+
+  @end_newest()
+  true
+}
+
+fn Model.exchange(edit self, who: Who, place: Int, shirt: Shirt) -> Bool {
+  is_held = @line.find(Ticket { who, shirt, piece: place }) is some(at) and @is_ready(at)
+  if @cards[Int(who)][place].free_on <= @today { return false }
+  if not is_held and @available(shirt) == 0 { return false }
+  @line.retain(it => it.who != who or it.piece != place)
+  @stock[Int(shirt)] -= 1
+  @cards[Int(who)][place].handouts.push(shirt)
+  true
+}
+
+fn Model.undo(edit self, who: Who, place: Int) {
+  if (@cards[Int(who)][place].handouts.pop() else never) is some(shirt) { @stock[Int(shirt)] += 1 }
+  if not @cards[Int(who)][place].handouts.is_empty() { return }
+  @cards[Int(who)][place].is_undone = true
+  @line.retain(it => it.who != who or it.piece != place)
+}
+
+fn Model.pass_midnight(edit self) {
+  @today = after(@today, 1)
+  for edit it in @line {
+    if it.piece is some(place) and @cards[Int(it.who)][place].free_on == @today { it.piece = none }
+  }
+
+  @end_newest()
+}
+
+fn Model.end_newest(edit self) {
+  for who in Who.all {
+    while @issues(who) > @left(who, @today) {
+      _ = @line.remove(@line.find_last_where(it => it.who == who and it.piece is none) else never)
+    }
+  }
+}
+
+// ## The server
+
+fn worker(crew: Crew, who: Who) -> Employee {
+  if who == :ann { crew.ann } else { crew.bo }
+}
+
+fn seen_piece(crew: Crew, model: Model, who: Who, pick: Int) -> Seen<records.ShownPiece> {
+  shown = worker(crew, who).record().pieces
+  Seen.of(shown.first_where(it => it.place == model.place(who, pick)) else never)
+}
+
+fn perform(crew: Crew, model: Model, action: Action) {
+  office = crew.sue.client()
+  match action {
+    :ask(who, shirt, quantity) =>
+      ask(crew.sam, worker(crew, who), :shirts, shirt.size, quantity: quantity)
+    :ask_to_exchange(who, pick, shirt) =>
+      office.send(Server.waiting.ask_for_exchange(seen_piece(crew, model, who, pick), shirt.size))
+    :cancel(pick) =>
+      office.send(Server.waiting.cancel(request_at(crew.sue, pick % model.line.size)))
+    :hand_over(pick) => hand_over_at(crew.sam, pick % model.line.size)
+    :issue(who, shirt, quantity) => crew.sam.issue(worker(crew, who), :shirts, shirt.size, quantity)
+    :exchange(who, pick, shirt) =>
+      office.send(Server.counter.exchange(seen_piece(crew, model, who, pick), shirt.size, ""))
+    :undo(who, pick) => office.send(Server.counter.undo(seen_piece(crew, model, who, pick)))
+    :slip(who, tens) => {
+      id = worker(crew, who).id
+      _ = office.send(Server.counter.copy_from_paper(id, :shirts, "M", 1, model.slip_day(tens)))
+    }
+    :deliver(shirt) => stock(office, :shirts, shirt.size, 1)
+    :count(shirt, counted) =>
+      office.send(Server.shelf.count(Seen.of(stock_in(office, shirt.size)), counted, ""))
+    :allow(limit) => {
+      was = office.send(Server.jobs.list())[0].job
+      now = Job { ..packer, allowance: Allowance { ..packer.allowance, shirts: limit } }
+      _ = office.send(Server.jobs.update(crew.job_id, Edit.of(was, now)))
+    }
+    :leave_and_return(who) => for has_left in [true, false] {
+      _ = office.send(Server.people.set_disabled(worker(crew, who).id, has_left))
+    }
+    :wait(tens) => move_clock(240h * tens)
+  }
+}
+
+fn compare(crew: Crew, model: Model) {
+  (office, positions) = (crew.sue.client(), below(model.line.size))
+  expect office.send(Server.waiting.list()).map(
+    it => (it.asked.worker_id, Text(it.asked.size), it.asked.kind == :issue, it.status == :ready)
+  )
+    == positions.map(at => {
+      Ticket { who, shirt, piece } = model.line[at]
+      (worker(crew, who).id, Text(shirt.size), piece is none, model.is_ready(at))
+    })
+
+  next_month = office.send(Server.forecast.next_month())
+  var claimable = Shirt.all.map(shirt => model.line.count(it => it.shirt == shirt))
+  for who in Who.all {
+    record = office.send(Server.workers.one(worker(crew, who).id)).record
+    theirs = positions.filter(at => model.line[at].who == who)
+    expect record.requests.map(it => (it.exchanged_place, it.is_ready))
+      == theirs.map(at => (model.line[at].piece, model.is_ready(at)))
+    expect record.standings[0].left == model.left(who, model.today)
+
+    // model.tests checks the usual size.
+    usual = Shirt.all.first_where(it => record.standings[0].size == it.size) else continue
+    claimable[Int(usual)] += model.left(who, next_month.last_day) - model.issues(who)
+    has_one = theirs.any(at => model.line[at].shirt == usual and model.is_ready(at))
+    expect record.standings[0].is_out_of_stock == (model.available(usual) == 0 and not has_one)
+  }
+
+  expect next_month.outlooks[0].sizes.map(it => it.claimable) == claimable
+  bins = office.send(Server.shelf.list())
+  for shirt in Shirt.all {
+    expect bins[Int(shirt)].stock.on_shelf == model.stock[Int(shirt)]
+    expect bins[Int(shirt)].held == model.stock[Int(shirt)] - model.available(shirt)
+  }
+}
+
+fn agrees_on(actions: [Action]) {
+  play(() => {
+    crew = run_out()
+    var model = Model {}
+    perform(crew, model, :count(:medium, 2))
+    for action in actions {
+      if not model.has_target(action) { continue }
+      is_accepted = perform(crew, model, action) succeeds
+      expect is_accepted == model.apply(action)
+      compare(crew, model)
+    }
+  })
+}
+
+test "the waiting list agrees with a plain model" (actions: Actions) with scenarios {
+  set_time_limit(5m)
+  agrees_on(actions)
+}
+
+// A short run seldom gets a request as far as its anniversary.
+test "they agree through a long and busy year" with scenarios {
+  set_time_limit(5m)
+  var dice = random.new(each(0..8))
+  agrees_on(List.filled_by(200, _ => {
+    (who, shirt) = (Who.all[dice.below(2)], Shirt.all[dice.below(2)])
+    (few, small) = (Few.of(1 + dice.below(2)) else never, Small.of(dice.below(5)) else never)
+    match dice.below(24) {
+      0..=3 => Action.ask(who, shirt, few)
+      4..=8 => :ask_to_exchange(who, small, shirt)
+      9 => :cancel(small)
+      10 => :hand_over(small)
+      11 => :issue(who, shirt, few)
+      12 => :exchange(who, small, shirt)
+      13..=15 => :undo(who, small)
+      16..=17 => :slip(who, small)
+      18 => :deliver(shirt)
+      19 => :count(shirt, small)
+      20 => :allow(small)
+      21 if small == 0 => :leave_and_return(who)
+      else => :wait(few)
+    }
+  }))
+}
