@@ -39,6 +39,7 @@
 fieldset[name=code] { display: contents }
 
 /* Forms */
+td dialog { text-align: start }
 .small-form { max-width: 26rem }
 .small-form input { width: 100% }
 .field-row { display: grid; grid-template-columns: repeat(auto-fit, minmax(6.5rem, 1fr)); gap: .75rem }

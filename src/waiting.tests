@@ -486,6 +486,8 @@ test "Waiting lists the oldest first, and each is handed over or cancelled there
       "Bo | Boots | 9 | Issue | Mar 8, 2027 | Ready | Hand over Cancel",
     ]
 
+    // This takes a real browser, where a button that's cut off is missed.
+    tab.screenshot("waiting")
     tab.click("Hand over Bo's pair of boots in size 9")
     tab.click("Record issue")
     expect tab.is_visible("The issue is recorded.")
@@ -549,7 +551,7 @@ test "the issue form adds requests, and shows each worker what they can take"
     // What's held for him is already chosen, and Enter records an issue.
     tab.visit("/counter/{bo.id}")
     tab.click("Issue shirts")
-    expect tab.texts(css(".choices label")) == ["M 10 in stock", "L 2 to take 2 held for this"]
+    expect tab.texts(css(".choices label")) == ["M 10 in stock", "L 2 to take 2 ready"]
     expect tab.is_disabled("Add to waiting list")
     tab.press_in("How many", "enter")
     expect tab.is_visible("Issued 1 shirt in size L.")
@@ -577,7 +579,7 @@ test "the exchange form adds a request, and offers the piece that's held for it"
     }
 
     tab.click("Exchange the shirt from Dec 10, 2026")
-    expect tab.texts(css(".choices label"))[1] == "L 1 to take 1 held for this"
+    expect tab.texts(css(".choices label"))[1] == "L 1 to take 1 ready"
     expect tab.is_disabled("Add to waiting list")
     tab.click("Record exchange")
     expect queue().is_empty() and ann.record().pieces.map(it => it.size) == ["L", "M"]

@@ -93,7 +93,7 @@ pub view SizeChoice(
           } else {
             <small>" {can_take} to take"</small>
             if held_for_this > 0 {
-              <small>" {held_for_this} held for this"</small>
+              <small>" {held_for_this} ready"</small>
             } else {
               <small>" {bin.held} held"</small>
             }

@@ -19,7 +19,7 @@ view WaitingScreen() at "/waiting" in Shell {
     data_table.column("asked.kind", "For"),
     data_table.column("asked.day", "Asked"),
     data_table.column("status", "Status", filter: true),
-    data_table.actions_column("Actions"),
+    data_table.actions_column("Actions", width: 200),
   ]
   live table = data_table.table(@requests, request => "{request.asked.number}", @columns)
 
