@@ -24,6 +24,8 @@ export mutation issue(
   size: SizeName,
   quantity: PieceCount,
 ) {
+  claim if succeeds { state.logs_truly(old db, db) }
+
   var card = access.card_to_serve(db, access.author(tx), worker_id)
   check_still_here(db, tx, worker_id)
   today = db.today(tx.now)
@@ -106,6 +108,8 @@ export mutation exchange(
   size: SizeName,
   note: Note,
 ) {
+  claim if succeeds { state.logs_truly(old db, db) }
+
   worker_id = seen.value.worker_id
   var card = access.card_to_serve(db, access.author(tx), worker_id)
   check_still_here(db, tx, worker_id)

@@ -16,6 +16,11 @@ pub type Hold {
 
 // `numbers` are those of the size's requests, in any order.
 fn hold_for(numbers: [Int], on_shelf: Size) -> Hold {
+  claim result.requests == numbers.size and result.held == min(numbers.size, on_shelf)
+  claim every number in numbers {
+    result.covers(number) == (numbers.count(other => other < number) < on_shelf)
+  }
+
   held = min(numbers.size, on_shelf)
   Hold { requests: numbers.size, held, last_ready: numbers.sorted()[..held].last() }
 }
@@ -54,4 +59,9 @@ pub fn on_day(waiting: Waiting, counts: shelf.Counts, today: Date) -> Holds {
   }
 
   Holds { by_size }
+}
+
+pub proof fn nobody_is_passed_over(holds: Holds, older: Request, newer: Request) {
+  require older.garment == newer.garment, older.size == newer.size, older.number < newer.number
+  claim if holds.is_ready(newer) { holds.is_ready(older) }
 }

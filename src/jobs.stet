@@ -29,14 +29,14 @@ export query list(user: User) -> List<ListedJob> {
 export mutation add(edit db: State, edit tx: Tx, job: Job) -> Text {
   access.author(tx).check_supervises()
   id = tx.new_id()
-  save(edit db, id, job)
+  db.jobs.insert(id, checked(db, id, job))
   id
 }
 
 export mutation update(edit db: State, edit tx: Tx, id: Text, change: Edit<Job>) -> Job {
   access.author(tx).check_supervises()
   job = change.over(shown(find(db, id)))
-  save(edit db, id, job)
+  db.jobs.put(id, checked(db, id, job))
   waiting.settle_everyone(edit db, access.author(tx), db.today(tx.now))
   job
 }
@@ -61,12 +61,12 @@ pub fn find(db: State, id: Str) -> state.Job {
   db.jobs.get(id) else fail calls.not_found("That job has been removed.")
 }
 
-fn save(edit db: State, id: Str, job: Job) {
+fn checked(db: State, id: Str, job: Job) -> state.Job {
   for row in db.jobs.all() {
     if row.key() != id and unicode.name_key(row.value().name) == unicode.name_key(job.name) {
       fail calls.invalid("There's already a job with that name.", field: "name")
     }
   }
 
-  db.jobs.put(id, state.Job { name: job.name, allowance: job.allowance })
+  state.Job { name: job.name, allowance: job.allowance }
 }

@@ -88,6 +88,10 @@ pub spec fn logs_only(before: State, after: State, is_expected: fn(Str, Entry) -
   }
 }
 
+pub spec fn logs_truly(before: State, after: State) -> Bool {
+  logs_only(before, after, (owner, entry) => is_true_entry(before, after, owner, entry.movement))
+}
+
 // The movement says all that happened to the pieces, and no more.
 pub spec fn Movement.tells(self, was: [Piece], now: [Piece], first: Int) -> Bool {
   @kind != :count

@@ -1,9 +1,11 @@
 // Proves that a worker learns nothing of another's card from their own record, or by asking for a
-// card. Nothing calls this code. access.tests tries all the other routes.
+// card, and how little they learn of another's requests. Nothing calls this code. access.tests
+// tries all the other routes.
 import server/backend { Now, User }
 import ./access
 import ./cards { Card }
-import ./records
+import ./records { Record, ShownRequest, Standing }
+import ./requests { Request }
 import ./state { State }
 
 type Outcome<T, E> = replied(T) | refused(E)
@@ -48,4 +50,37 @@ pub fn asking_for_a_card_hides_others(
   replace_card(edit db, other_id, other)
   after = outcome(() => access.card(db, access.viewer(user), asked_id))
   proof_only(identical(before, after))
+}
+
+// Another's requests can change only what's ready and what's out of stock.
+pub fn own_record_hides_the_queue(
+  edit db: State,
+  user: User,
+  now: Now,
+  other_id: Str,
+  others: List<Request>,
+) -> ProofOnly<Bool> fails nothing {
+  claim result
+
+  if user.id == other_id { return proof_only(true) }
+  before = outcome(() => records.mine(user, db, now))
+  db.save_requests(other_id, others)
+  after = outcome(() => records.mine(user, db, now))
+  proof_only(
+    match (before, after) {
+      (:replied(a), :replied(b)) => differ_only_in_holds(a, b)
+      else => identical(before, after)
+    }
+  )
+}
+
+spec fn differ_only_in_holds(a: Record, b: Record) -> Bool {
+  identical(a, Record { ..b, standings: a.standings, requests: a.requests })
+    and (a.standings.size, a.requests.size) == (b.standings.size, b.requests.size)
+    and every i, it in a.standings {
+      it == Standing { ..b.standings[i], is_out_of_stock: it.is_out_of_stock }
+    }
+    and every i, it in a.requests {
+      it == ShownRequest { ..b.requests[i], is_ready: it.is_ready }
+    }
 }

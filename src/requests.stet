@@ -55,23 +55,68 @@ pub fn settled(
   allowance: Allowance,
   today: Date,
 ) -> List<Request> {
+  claim all_fit(result, drawn, allowance, today)
+  claim every it in result { it.is_one_of(requests, today) }
+
   open = as_of(requests, today).filter(it => not it.is_for_undone(drawn))
+  prove every it in open { it.is_one_of(requests, today) }
 
   // An anniversary frees a piece too, so it never ends a request that was already for an issue.
   // That lets each request be judged once, on the day that it's first for an issue.
+  in_turn = open.sorted_by(it => (it.first_issue_day(today), it.number))
   var kept = List<Request>()
-  for request in open.sorted_by(it => (it.first_issue_day(today), it.number)) {
-    (garment, day) = (request.garment, request.first_issue_day(today))
-    ahead = kept.count(it => it.garment == garment and it.is_ever_issue())
-    fits = ahead < pieces.left(drawn, garment, allowance.limit(garment), day)
-    if request.exchange is some(exchange) {
-      kept.push(Request { ..request, exchange: Exchange { ..exchange, fits_as_issue: fits } })
-    } else if fits {
-      kept.push(request)
-    }
+  for request in in_turn {
+    invariant fit_from(kept, drawn, allowance, today)
+    invariant every it in kept { it.is_one_of(requests, today) }
+
+    keep_if_able(edit kept, request, drawn, allowance, today)
   }
 
   kept.sorted_by(it => it.number)
+}
+
+fn keep_if_able(
+  edit kept: List<Request>,
+  request: Request,
+  drawn: [Piece],
+  allowance: Allowance,
+  today: Date,
+) {
+  proved require fit_from(kept, drawn, allowance, today)
+  claim fit_from(kept, drawn, allowance, today)
+  claim every it in kept {
+    (old kept).has(it) or identical(it, Request { ..request, exchange: it.exchange })
+  }
+
+  (garment, first_day) = (request.garment, request.first_issue_day(today))
+  ahead = kept.count(it => it.garment == garment and it.is_ever_issue())
+  fits = ahead < pieces.left(drawn, garment, allowance.limit(garment), first_day)
+  prove every day: Date {
+    if fits and first_day <= day {
+      issues_on(kept, garment, day) < pieces.left(drawn, garment, allowance.limit(garment), day)
+    }
+  }
+
+  if request.exchange is some(exchange) {
+    kept.push(Request { ..request, exchange: Exchange { ..exchange, fits_as_issue: fits } })
+  } else if fits {
+    kept.push(request)
+  }
+}
+
+spec fn fit_from(requests: [Request], drawn: [Piece], allowance: Allowance, today: Date) -> Bool {
+  every garment: Garment {
+    every day: Date {
+      if today <= day { fit_on(requests, drawn, allowance, garment, day) }
+    }
+  }
+}
+
+// It hasn't come back from having ended, and it has kept its size and its place.
+spec fn Request.is_one_of(self, requests: [Request], today: Date) -> Bool {
+  any was in requests {
+    was.is_open_on(today) and identical(self, Request { ..was, exchange: @exchange })
+  }
 }
 
 fn Request.is_for_undone(self, drawn: [Piece]) -> Bool {
@@ -93,4 +138,32 @@ pub fn fit_on(
   day: Date,
 ) -> Bool {
   issues_on(requests, garment, day) <= pieces.left(drawn, garment, allowance.limit(garment), day)
+}
+
+// Nothing checks the requests as days pass, so what `State.rules` asks has to be enough for them
+// all.
+pub proof fn fit_on_every_later_day(
+  requests: [Request],
+  drawn: [Piece],
+  allowance: Allowance,
+  today: Date,
+  garment: Garment,
+  day: Date,
+) {
+  require all_fit(requests, drawn, allowance, today), today <= day
+  claim as_of(requests, day).count(it => it.garment == garment and it.exchange is none)
+    <= pieces.left(drawn, garment, allowance.limit(garment), day)
+
+  prove as_of(requests, day).count(it => it.garment == garment and it.exchange is none)
+    == issues_on(requests, garment, day)
+
+  issues = requests.filter(it => it.garment == garment and it.is_issue_on(day))
+  if issues.max_by(it => it.first_issue_day(today)) is some(last) {
+    prove requests.has(last) and last.garment == garment and last.first_issue_day(today) <= day
+    prove pieces.used(drawn, garment, day)
+      <= pieces.used(drawn, garment, last.first_issue_day(today))
+    prove fit_on(requests, drawn, allowance, garment, last.first_issue_day(today))
+    prove issues_on(requests, garment, day)
+      <= issues_on(requests, garment, last.first_issue_day(today))
+  }
 }

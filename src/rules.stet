@@ -189,6 +189,10 @@ fn keeps_requests_fitting(before: State, after: State, today: Date) -> Bool {
 }
 
 pub fn State.has_fitting_requests(self, worker_id: Str, today: Date) -> Bool {
+  spec saved = @card_of(worker_id)
+  claim result
+    == requests.all_fit(@requests_of(worker_id), saved.pieces, @allowance_on(saved.terms), today)
+
   row = @waiting.get(worker_id) else return true
   card = card_in(@cards.get(worker_id))
   requests.all_fit(opened(row), card.pieces, @allowance_on(card.terms), today)
@@ -215,6 +219,10 @@ fn keeps_held_pieces(before: State, after: State, today: Date) -> Bool {
 
 // This is for claims. Code gets a card from `access.card`.
 pub spec fn State.card_of(self, worker_id: Str) -> Card { card_in(@cards.row(worker_id)) }
+
+pub spec fn State.requests_of(self, worker_id: Str) -> List<Request> {
+  if @waiting.row(worker_id) is some(row) { opened(row) } else { [] }
+}
 
 fn card_in(row: Private<Card>?) -> Card {
   stored = row else return Card {}

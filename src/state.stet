@@ -96,11 +96,19 @@ pub fn State.save_card(edit self, worker_id: Str, take card: Card) {
 
 // Use `waiting.save`, which first ends the requests that don't fit.
 pub fn State.save_requests(edit self, worker_id: Str, take theirs: List<Request>) {
+  claim @changes_only_requests_of(old self, worker_id)
+  claim identical(@requests_of(worker_id), theirs)
+
   if theirs.is_empty() {
     @waiting.remove(worker_id)
   } else {
     @waiting.put(worker_id, Private(worker_id, theirs))
   }
+}
+
+pub spec fn State.changes_only_requests_of(self, before: State, worker_id: Str) -> Bool {
+  identical(self, State { ..before, waiting: @waiting })
+    and @waiting.differs_only_at(before.waiting, worker_id)
 }
 
 // Requests are ordered by a count, and not by the clock, which may be set back.

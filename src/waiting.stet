@@ -12,6 +12,7 @@ import ./holds { Holds }
 import ./pieces { Piece }
 import ./records { ShownPiece }
 import ./requests { Exchange, Request }
+import ./roles
 import ./shelf
 import ./state { Note, State }
 
@@ -68,6 +69,9 @@ export mutation ask_for_issue(
   size: SizeName,
   quantity: PieceCount,
 ) {
+  claim if succeeds { roles.keeps_store(tx.role) and worker_id != tx.user_id }
+  claim identical(db, State { ..old db, waiting: db.waiting, requests_made: db.requests_made })
+
   (author, today) = (access.author(tx), db.today(tx.now))
   card = access.card_to_serve(db, author, worker_id)
   counter.check_still_here(db, tx, worker_id)
@@ -100,6 +104,9 @@ fn check_room(
   quantity: PieceCount,
   today: Date,
 ) {
+  require asked >= 0
+  claim succeeds == (asked + quantity <= db.left_on(card, garment, today))
+
   left = pieces.left(card.pieces, garment, db.allowance_on(card.terms).limit(garment), today)
   if asked > 0 and asked + quantity > left {
     name = account.name_of(db, worker_id)
@@ -117,6 +124,12 @@ export mutation ask_for_exchange(
   seen: Seen<ShownPiece>,
   size: SizeName,
 ) {
+  claim if succeeds {
+    roles.keeps_store(tx.role) and seen.value.worker_id != tx.user_id
+  }
+
+  claim identical(db, State { ..old db, waiting: db.waiting, requests_made: db.requests_made })
+
   (author, worker_id, today) = (access.author(tx), seen.value.worker_id, db.today(tx.now))
   card = access.card_to_serve(db, author, worker_id)
   counter.check_still_here(db, tx, worker_id)
@@ -142,6 +155,10 @@ export mutation ask_for_exchange(
 }
 
 export mutation cancel(edit db: State, edit tx: Tx, seen: Seen<Asked>) {
+  claim if succeeds {
+    roles.keeps_store(tx.role) and seen.value.worker_id != tx.user_id
+  }
+
   (author, worker_id, today) = (access.author(tx), seen.value.worker_id, db.today(tx.now))
   card = access.card_to_serve(db, author, worker_id)
   number = find(db, author, seen, today).number
@@ -151,6 +168,8 @@ export mutation cancel(edit db: State, edit tx: Tx, seen: Seen<Asked>) {
 
 // This is an ordinary issue or exchange, but a screen that's out of date can't make it twice.
 export mutation hand_over(edit db: State, edit tx: Tx, seen: Seen<Asked>, note: Note = "") {
+  claim if succeeds { state.logs_truly(old db, db) }
+
   (author, worker_id, today) = (access.author(tx), seen.value.worker_id, db.today(tx.now))
   card = access.card_to_serve(db, author, worker_id)
   request = find(db, author, seen, today)
@@ -186,6 +205,8 @@ pub fn fill_by_issue(
   quantity: PieceCount,
   today: Date,
 ) {
+  claim db.changes_only_requests_of(old db, worker_id)
+
   theirs = access.requests_of(db, author, worker_id, today)
   held = db.holds(today)
   var filled = theirs.filter(it => it.exchange is none and held.has_piece_for(it, garment, size))
@@ -204,6 +225,8 @@ pub fn fill_by_exchange(
   size: Str,
   today: Date,
 ) {
+  claim db.changes_only_requests_of(old db, worker_id)
+
   theirs = access.requests_of(db, author, worker_id, today)
   held = db.holds(today)
   has_own = theirs.any(it => it.exchange?.place == place and held.has_piece_for(it, garment, size))
@@ -214,6 +237,10 @@ pub fn fill_by_exchange(
 // `own` of the pieces are held for the requests that they'll fill. If nothing else is held,
 // `shelf.record` says whether there are enough.
 fn check_not_held(db: State, held: Holds, garment: Garment, size: Str, quantity: Int, own: Int) {
+  spec hold = held.in_size(garment, size)
+  spec available = (db.shelf.row((garment.name, size)) else 0) - hold.held
+  claim succeeds == (hold.held <= own or quantity <= own + available)
+
   there = db.shelf.get((garment.name, size)) else 0
   for_others = held.in_size(garment, size).held - own
   if for_others > 0 and quantity > there - for_others {
@@ -233,6 +260,9 @@ fn check_not_held(db: State, held: Holds, garment: Garment, size: Str, quantity:
 
 // Saves those of a worker's requests that this card lets them keep.
 fn save(edit db: State, worker_id: Str, card: Card, theirs: [Request], today: Date) {
+  proved require identical(card, db.card_of(worker_id))
+  claim db.changes_only_requests_of(old db, worker_id) and db.has_fitting_requests(worker_id, today)
+
   db.save_requests(
     worker_id,
     requests.settled(theirs, card.pieces, db.allowance_on(card.terms), today),
@@ -241,6 +271,9 @@ fn save(edit db: State, worker_id: Str, card: Card, theirs: [Request], today: Da
 
 // Ends the requests that no longer fit. Call this after changing a worker's pieces or allowance.
 pub fn settle(edit db: State, author: Caller, worker_id: Str, today: Date) {
+  claim db.changes_only_requests_of(old db, worker_id)
+  claim if succeeds { db.has_fitting_requests(worker_id, today) }
+
   if not db.waiting.has(worker_id) { return }
   (card, theirs) =
     (access.card(db, author, worker_id), access.requests_of(db, author, worker_id, today))
@@ -248,5 +281,16 @@ pub fn settle(edit db: State, author: Caller, worker_id: Str, today: Date) {
 }
 
 pub fn settle_everyone(edit db: State, author: Caller, today: Date) {
-  for worker_id in db.waiting.all().keys() { settle(edit db, author, worker_id, today) }
+  claim identical(db, State { ..old db, waiting: db.waiting })
+  claim if succeeds {
+    every id: Text { db.has_fitting_requests(id, today) }
+  }
+
+  ids = db.waiting.all().keys()
+  for done, worker_id in ids {
+    invariant identical(db, State { ..old db, waiting: db.waiting })
+    invariant every id: Text { ids[done..].has(id) or db.has_fitting_requests(id, today) }
+
+    settle(edit db, author, worker_id, today)
+  }
 }
