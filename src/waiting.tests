@@ -163,15 +163,18 @@ test "a request uses no allowance or stock, isn't logged, and leaves the usual s
   })
 }
 
-test "requests keep their order through a restart" with scenarios {
+test "requests keep their order through a restart, and one for what's in stock is ready at once"
+    with scenarios {
   play(() => {
     Crew { sam, ann, bo, cy, .. } = run_out()
     expect queue().is_empty()
-    for worker in [cy, bo] { ask(sam, worker, :shirts, "L") }
+    for worker in [copy bo, copy cy] { ask(sam, worker, :shirts, "L") }
     kill()
     start([])
-    ask(sam, ann, :shirts, "L")
-    expect queue() == ["Cy L issue waiting", "Bo L issue waiting", "Ann L issue waiting"]
+    ask(sam, ann, :boots, "10")
+    expect queue() == ["Bo L issue waiting", "Cy L issue waiting", "Ann 10 issue ready"]
+    sam.issue(bo, :boots, "10")
+    expect sam.issue(cy, :boots, "10") fails e and e.message.contains("being held")
   })
 }
 
