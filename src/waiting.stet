@@ -166,7 +166,8 @@ export mutation cancel(edit db: State, edit tx: Tx, seen: Seen<Asked>) {
   save(edit db, worker_id, card, others, today)
 }
 
-// This is an ordinary issue or exchange, but a screen that's out of date can't make it twice.
+// This is an ordinary issue or exchange, which is refused unless the request is still there and
+// ready. As with any issue, it's the worker's oldest ready request in that size that's filled.
 export mutation hand_over(edit db: State, edit tx: Tx, seen: Seen<Asked>, note: Note = "") {
   claim if succeeds { state.logs_truly(old db, db) }
 

@@ -52,7 +52,6 @@ view WaitingScreen() at "/waiting" in Shell {
 
 view RequestButtons(request: ListedRequest) {
   live decision = calls.deciding_on(request.asked)
-
   live piece = "{request.asked.garment.one} in size {request.asked.size}"
   var is_handing_over = false
 
