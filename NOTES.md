@@ -1,28 +1,30 @@
 # Notes
 
 ## Open questions
-- **Should next month count an exchange request whose piece comes free before the month ends?** It does, as each adds one: the worker could take the exchange now and an issue later. If the stock only comes after the anniversary, that's one more than they can take.
+- **Should a move be allowed to take the second worker over their allowance?** It's refused, since it's an issue and SPEC.md lets none do that. So if they're already wearing the piece, it stays on the wrong record until a supervisor raises their allowance that day.
 
 ## Rules that always hold
 Who may see and do what:
 - A worker sees only their own record, and can change nothing but their own sizes.
 - A storekeeper sees every record, the shelf and the log. They record issues, exchanges, deliveries and stock counts.
 - Only a supervisor sets allowances, sees next month's claims, and manages people.
-- Nobody records an issue, an exchange or a correction for themselves, whatever their role. So another storekeeper or a supervisor serves the storekeeper.
+- Nobody records an issue, an exchange or a correction for themselves, whatever their role. So another storekeeper or a supervisor serves the storekeeper. Nor does anyone move a piece to or from their own record.
 - Only a storekeeper or a supervisor makes or cancels a request on the waiting list, and never their own.
 - A worker sees their own requests and which are ready, but no place in the queue, no stock counts, and nobody else's requests.
 - People join only by invitation.
 - Once a supervisor who could sign in is demoted or has left, no invitation that was waiting gives more than a worker's access, unless a supervisor gives it a role afterwards.
 
 The allowance:
-- No issue at the counter, and no earlier issue dated the day that it's entered, takes a worker over their allowance for the preceding twelve months, counting every slip on their record.
+- No issue at the counter, and no earlier issue dated the day that it's entered, takes a worker over their allowance for the preceding twelve months, counting every slip on their record. A move counts as an issue at the counter.
 - Each piece comes free on its own anniversary.
 - An exchanged garment keeps the date of the one it replaces, so an exchange uses none of the allowance.
 - No piece is exchanged on or after its anniversary, by the store's days.
 - An issue is dated the day that it's recorded. Only a supervisor can enter an earlier one.
 
 The shelf:
-- Nothing is handed out that isn't on the shelf.
+- Nothing is handed out that isn't on the shelf. A move hands out nothing, since the garment has already gone.
+- A move leaves the piece on exactly one record, and every count on the shelf as it was.
+- A move that's refused changes nothing.
 - Each issue, exchange and undo is in the log, under its worker, with the garment, size and quantity that their record has.
 - What's on the shelf is what the log adds up to. The log says who made each entry, and is never rewritten.
 
@@ -56,10 +58,20 @@ The waiting list:
 - A delivery names each size only once.
 - Next month is the next calendar month. What could be claimed is all that workers could draw by its last day, including what's free already.
 - Next month counts each issue request in the size asked for, and the rest of what that worker could claim in their usual size. Each exchange request adds one in its size. Both kinds count as free today.
+- Next month counts an exchange request even if its piece comes free before the month ends, since the worker could take both.
 - Next month's figures leave out other exchanges, and those who have left. What could be claimed in an unknown size is shown apart, and isn't in the order list.
 - In the order list, a size such as 9.5 or 32R has an apostrophe before it, so that a spreadsheet doesn't turn any size into a date.
 - A job can be removed only when nobody who is still here has it.
 - A form in a dialog closes by Cancel or Escape, and not by a click beside it.
+
+Moves:
+- Whoever may undo an issue can move its piece to another worker who is still here, even from the record of someone who has left. The choice shows names and email addresses, and leaves out whoever is choosing.
+- Only a piece that was issued at the counter today, and has no exchange, can be moved or has a Move button. That goes by the piece's date, even if the time zone has changed since.
+- A move is refused if the piece has changed since it was shown. Its form stays open to say so.
+- The piece leaves the first record as if its issue had been undone. It's on the second as an issue made now, in the same size, and can be exchanged, undone or moved again.
+- A move works even if none of that size is available, or the size has been removed, which it doesn't bring back.
+- The second worker's oldest issue request for that garment and size ends, whether or not it's ready. Only then do any others end that no longer fit.
+- The log shows an undo (+1) under the first worker and an issue (−1) under the second, both made by whoever moved it.
 
 Requests:
 - A request is for one piece in a size that the store carries, even one that's in stock, and for someone who is still here. It's for an issue, or for the exchange of a particular piece. Asking for two makes two requests, or neither.
