@@ -99,3 +99,15 @@ test "a worker is listed once in each size, whether or not their usual one is kn
     expect shirts.unsized.map(it => "{it.name} {it.claimable}") == ["Bo 2", "Cy 3", "Sam 3"]
   })
 }
+
+test "an exchange request counts even if its piece comes free before the month ends"
+    with scenarios, test_tabs {
+  play(() => {
+    Crew { sue, sam, ann, .. } = run_out()
+    stock(sam.client(), :boots, "9", 1)
+    enter_slip(sue, ann, :boots, "9", "2026-03-10")
+    ask_to_exchange(sam, ann, "9")
+    expect rows_of(sue.client().open_tab("/next-month"), "Boots")[0]
+      == "9 | 1 | 1 | 2 | 1 | 1 short"
+  })
+}
