@@ -152,6 +152,34 @@ export mutation undo(edit db: State, edit tx: Tx, seen: Seen<ShownPiece>) {
   save(edit db, edit tx, worker_id, card, movement, proof_only(place))
 }
 
+// Puts an issue on the record of the worker who really has the garment. It's an undo and an issue
+// in one change, so the piece is never on the shelf to be held for someone else.
+export mutation move(edit db: State, edit tx: Tx, seen: Seen<ShownPiece>, to_id: Text) {
+  (author, from_id, today) = (access.author(tx), seen.value.worker_id, db.today(tx.now))
+  mistaken = access.card_to_serve(db, author, from_id)
+  piece = mistaken.pieces[place_of(mistaken, seen)]
+  if not piece.is_movable_on(today) {
+    fail calls.invalid("Only a piece that was issued here today, with no exchange, can be moved.")
+  }
+
+  if to_id == from_id { fail calls.invalid("That piece is already on their record.") }
+  var card = access.card_to_serve(db, author, to_id)
+  check_still_here(db, tx, to_id)
+  (garment, size) = (piece.garment, piece.issued.size)
+  check_allowance(db, to_id, card, garment, 1, today)
+
+  is_carried = db.shelf.has((garment.name, size))
+  undo(edit db, edit tx, seen)  // This refuses anyone who may not undo it.
+  waiting.fill_by_move(edit db, author, to_id, garment, size, today)
+  moved = Piece { garment, drawn_on: today, issued: Fitting { size, at: tx.now } }
+  card.add(moved, 1)
+  movement = movement_of(:issue, moved, change: -1)
+  save(edit db, edit tx, to_id, card, movement, proof_only(card.pieces.size - 1))
+
+  // An undo brings back a size that has been removed, but here there's nothing to put in it.
+  if not is_carried { db.shelf.remove((garment.name, size)) }
+}
+
 // Changes the card, the shelf and the log together, and ends the requests that no longer fit.
 // `first` is the place of the first piece that the movement is about.
 fn save(

@@ -25,6 +25,11 @@ pub fn Piece.latest(self) -> Fitting {
 
 pub fn Piece.is_from_shelf(self) -> Bool { not @is_from_paper or not @exchanges.is_empty() }
 
+// A move dates the piece afresh, so it's only for one whose date that wouldn't change.
+pub fn Piece.is_movable_on(self, today: Date) -> Bool {
+  @drawn_on == today and not @is_from_paper and @exchanges.is_empty()
+}
+
 // Whether twelve months have yet to pass. That's also so if `drawn_on` is later than `day`, so
 // setting the clock back frees nothing.
 pub fn is_within_year(drawn_on: Date, day: Date) -> Bool {

@@ -235,6 +235,22 @@ pub fn fill_by_exchange(
   db.save_requests(worker_id, theirs.filter(it => it.exchange?.place != place))
 }
 
+// A move takes nothing from the shelf, so the request that it ends needn't be ready.
+pub fn fill_by_move(
+  edit db: State,
+  author: Caller,
+  worker_id: Str,
+  garment: Garment,
+  size: Str,
+  today: Date,
+) {
+  claim db.changes_only_requests_of(old db, worker_id)
+
+  theirs = access.requests_of(db, author, worker_id, today)
+  oldest = theirs.first_where(it => it.exchange is none and it.garment == garment and it.size == size)
+  db.save_requests(worker_id, theirs.filter(it => it.number != oldest?.number))
+}
+
 // `own` of the pieces are held for the requests that they'll fill. If nothing else is held,
 // `shelf.record` says whether there are enough.
 fn check_not_held(db: State, held: Holds, garment: Garment, size: Str, quantity: Int, own: Int) {

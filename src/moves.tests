@@ -1,0 +1,295 @@
+// Moving an issue from one worker's record to another's.
+import calls { Seen }
+import tasks
+import server/scenarios { kill, move_clock, start }
+import ./account { signed_in }
+import ./counter
+import ./depot { Employee, go_to }
+import ./log { Line }
+import ./main { play }
+import ./people
+import ./pieces { date }
+import ./records { Record }
+import ./shelf { ListedStock, stock, stock_in }
+import ./time_zone
+import ./waiting { Crew, ask, ask_to_exchange, enter_slip, queue, run_out }
+import ./workers
+
+// The shelf has 10 shirts in M, none in L, and 1 pair of boots in 9.
+fn one_pair_left() -> Crew {
+  crew = run_out()
+  stock(crew.sue.client(), :boots, "9", 1)
+  crew
+}
+
+// This moves the first worker's oldest piece.
+fn move_piece(keeper: Employee, first: Employee, second: Employee) {
+  keeper.client().send(Server.counter.move(first.oldest_piece(), second.id))
+}
+
+fn shirts_left(worker: Employee) -> Int { worker.record().standings[0].left }
+
+fn bins() -> List<ListedStock> { signed_in("admin").send(Server.shelf.list()) }
+
+// Gives the oldest line first.
+fn history(worker: Employee) -> List<Text> {
+  lines = worker.client().send(Server.log.history(worker.id)).reversed()
+  lines.map(it => "{it.what} | {it.pieces} | {it.author} | {it.change}")
+}
+
+// All that a move could change.
+fn everything(crew: Crew) -> (List<Record>, List<ListedStock>, List<Line>) {
+  (office, ids) = (crew.sue.client(), [crew.sam.id, crew.ann.id, crew.bo.id, crew.cy.id])
+  cards = ids.map(id => office.send(Server.workers.one(id)).record)
+  (cards, bins(), office.send(Server.log.month(none)).lines)
+}
+
+const not_movable = "Only a piece that was issued here today, with no exchange, can be moved."
+const gone = "That piece is no longer on their record."
+
+test "the last boots move to the worker who has them, and aren't held for one who's waiting"
+    with scenarios {
+  play(() => {
+    Crew { sam, ann, bo, cy, .. } = one_pair_left()
+    sam.issue(ann, :boots, "9")
+    ask(sam, cy, :boots, "9")
+    move_piece(sam, ann, bo)
+
+    (hers, his) = (ann.record().standings[2], bo.record().standings[2])
+    expect hers.left == 1 and hers.size is none
+    expect his.left == 0 and his.size == "9" and his.next_free == date("2028-03-01")
+    expect stock_in(sam.client(), "9").on_shelf == 0 and queue() == ["Cy 9 issue waiting"]
+    expect history(ann) == [
+      "Issue | 1 pair of boots, size 9 | Sam | -1",
+      "Issue undone | 1 pair of boots, size 9 | Sam | 1",
+    ]
+    expect history(bo) == ["Issue | 1 pair of boots, size 9 | Sam | -1"]
+  })
+}
+
+test "one of two shirts moves twice, and is then undone" with scenarios {
+  play(() => {
+    Crew { sam, ann, bo, cy, .. } = one_pair_left()
+    sam.issue(ann, :shirts, "M", 2)
+    move_piece(sam, ann, bo)
+    move_piece(sam, bo, cy)
+    expect (shirts_left(ann), shirts_left(bo), shirts_left(cy)) == (2, 3, 2)
+    expect stock_in(sam.client(), "M").on_shelf == 8
+    sam.client().send(Server.counter.undo(cy.oldest_piece()))
+    expect stock_in(sam.client(), "M").on_shelf == 9
+  })
+}
+
+test "a moved piece is issued at the time of the move, by whoever moved it" with scenarios {
+  play(() => {
+    Crew { sue, sam, ann, bo, .. } = one_pair_left()
+    sam.issue(ann, :shirts, "M")
+    move_clock(10h)
+    move_piece(sue, ann, bo)
+    expect history(ann)[1] == "Issue undone | 1 shirt, size M | Supervisor | 1"
+    expect history(bo) == ["Issue | 1 shirt, size M | Supervisor | -1"]
+
+    move_clock(23h)
+    sam.client().send(Server.counter.exchange(bo.oldest_piece(), "M", ""))
+    for _ in 0..2 { sam.client().send(Server.counter.undo(bo.oldest_piece())) }
+    expect bo.record().pieces.is_empty() and stock_in(sam.client(), "M").on_shelf == 10
+  })
+}
+
+test "a move doesn't bring back a size that has been removed" with scenarios {
+  play(() => {
+    Crew { sam, ann, bo, .. } = one_pair_left()
+    sam.issue(ann, :boots, "9")
+    sam.client().send(Server.shelf.remove_size(:boots, "9"))
+    before = bins()
+    move_piece(sam, ann, bo)
+    expect bins() == before and bo.record().pieces.map(it => it.size) == ["9"]
+  })
+}
+
+// ## Requests
+
+test "a move ends the piece's exchange request, and one of the second worker's" with scenarios {
+  play(() => {
+    Crew { sam, ann, bo, .. } = one_pair_left()
+    sam.issue(ann, :shirts, "M")
+    ask_to_exchange(sam, ann, "L")
+    ask(sam, bo, :shirts, "M", quantity: 2)
+    expect queue() == ["Ann L exchange waiting", "Bo M issue ready", "Bo M issue ready"]
+    move_piece(sam, ann, bo)
+    expect queue() == ["Bo M issue ready"] and shirts_left(bo) == 2
+    expect bins()[0].stock.on_shelf == 9 and bins()[0].held == 1
+  })
+}
+
+test "it's the oldest request in that size that ends, even if it isn't ready" with scenarios {
+  play(() => {
+    Crew { sam, ann, bo, cy, .. } = one_pair_left()
+    stock(sam.client(), :shirts, "L", 1)
+    sam.issue(ann, :shirts, "L")
+    ask(sam, bo, :shirts, "M")
+    for worker in [copy bo, cy, copy bo] { ask(sam, worker, :shirts, "L") }
+    move_piece(sam, ann, bo)
+    expect queue() == ["Bo M issue ready", "Cy L issue waiting", "Bo L issue waiting"]
+  })
+}
+
+test "the second worker keeps their exchange request, and loses what no longer fits"
+    with scenarios {
+  play(() => {
+    Crew { sam, ann, bo, .. } = one_pair_left()
+    stock(sam.client(), :boots, "M", 0)
+    for worker in [copy ann, copy bo] { sam.issue(worker, :shirts, "M") }
+    ask(sam, bo, :boots, "M")
+    ask_to_exchange(sam, bo, "M")
+    ask(sam, bo, :shirts, "L", quantity: 2)
+    move_piece(sam, ann, bo)
+    expect queue() == ["Bo M issue waiting", "Bo M exchange ready", "Bo L issue waiting"]
+  })
+}
+
+// ## What's refused
+
+test "only today's issue at the counter moves, and not while it has an exchange" with scenarios {
+  play(() => {
+    Crew { sue, sam, ann, bo, .. } = one_pair_left()
+    move_clock(14h)
+    sam.issue(ann, :shirts, "M")
+    move_clock(9h)
+    for keeper in [copy sam, copy sue] {
+      expect move_piece(keeper, ann, bo) fails e and e.message == not_movable
+    }
+
+    sam.client().send(Server.counter.undo(ann.oldest_piece()))
+    enter_slip(sue, ann, :shirts, "M", "2027-03-02")
+    expect move_piece(sue, ann, bo) fails e and e.message == not_movable
+    sue.client().send(Server.counter.undo(ann.oldest_piece()))
+
+    sam.issue(ann, :shirts, "M")
+    as_issued = Server.counter.move(ann.oldest_piece(), bo.id)
+    sam.client().send(Server.counter.exchange(ann.oldest_piece(), "M", ""))
+    expect sam.client().send(as_issued) fails e and e.code == "changed_elsewhere"
+    expect move_piece(sam, ann, bo) fails e and e.message == not_movable
+    sam.client().send(Server.counter.undo(ann.oldest_piece()))
+    move_piece(sam, ann, bo)
+    expect (shirts_left(ann), shirts_left(bo)) == (3, 2)
+  })
+}
+
+test "a piece can be moved until the store's midnight, and not UTC's" with scenarios {
+  play(() => {
+    Crew { sue, sam, ann, bo, cy, .. } = one_pair_left()
+    sue.client().send(Server.time_zone.change("America/Chicago"))
+    sam.issue(ann, :shirts, "M")
+    move_clock(20h)  // It's 23:00 in Chicago.
+    move_piece(sam, ann, bo)
+    expect bo.record().pieces.map(it => it.drawn_on) == [date("2027-03-01")]
+    move_clock(1h)
+    expect move_piece(sam, bo, cy) fails e and e.message == not_movable
+  })
+}
+
+test "a storekeeper can't move what they can't undo, even on a day of over 24 hours"
+    with scenarios {
+  play(() => {
+    Crew { sue, sam, ann, bo, .. } = one_pair_left()
+    sam.issue(ann, :shirts, "M")
+    go_to("2027-03-02")
+    sue.client().send(Server.time_zone.change("Pacific/Pago_Pago"))  // It's still March 1 there.
+    expect move_piece(sam, ann, bo) fails e and e.message.starts_with("Only a supervisor")
+    move_piece(sue, ann, bo)
+  })
+}
+
+test "only the store moves a piece, and only to another worker who's still here" with scenarios {
+  play(() => {
+    crew = one_pair_left()
+    Crew { sue, sam, ann, bo, cy, .. } = crew
+    sam.issue(ann, :shirts, "M")
+    _ = sue.client().send(Server.people.set_disabled(cy.id, true))
+    before = everything(crew)
+    expect move_piece(sam, ann, cy) fails e and e.message.starts_with("Cy has left")
+    expect move_piece(sam, ann, ann) fails e
+      and e.message == "That piece is already on their record."
+    expect move_piece(sam, ann, Employee { login: "", id: "store" }) fails e
+      and e.kind is :not_found
+    for worker in [copy ann, copy bo] {
+      expect move_piece(worker, ann, bo) fails e and e.kind is :forbidden
+    }
+
+    expect everything(crew) == before and shirts_left(ann) == 2
+  })
+}
+
+test "a move takes nobody over their allowance, and nobody serves themselves by one"
+    with scenarios {
+  play(() => {
+    crew = one_pair_left()
+    Crew { sue, sam, ann, bo, .. } = crew
+    sam.issue(ann, :boots, "9")
+    ask_to_exchange(sam, ann, "9")
+    enter_slip(sue, bo, :boots, "9", "2026-12-10")
+    sue.issue(sam, :shirts, "M")
+    before = everything(crew)
+    expect move_piece(sam, ann, bo) fails e
+      and e.message == "Bo can't draw more boots until December 10, 2027."
+    for (first, second) in [(copy ann, copy sam), (copy sam, copy ann)] {
+      expect move_piece(sam, first, second) fails e
+        and e.message.starts_with("You can't serve yourself.")
+    }
+
+    expect everything(crew) == before
+    move_piece(sue, ann, sam)
+  })
+}
+
+// ## Races and crashes
+
+test "a piece that has been moved can't be moved from there again, and a restart keeps it"
+    with scenarios {
+  play(() => {
+    Crew { sue, sam, ann, bo, cy, .. } = one_pair_left()
+    sam.issue(ann, :shirts, "M")
+    seen = ann.oldest_piece()
+    sam.client().send(Server.counter.move(seen, bo.id))
+    expect sue.client().send(Server.counter.move(seen, cy.id)) fails e and e.message == gone
+    kill()
+    start([])
+    expect (shirts_left(ann), shirts_left(bo), shirts_left(cy)) == (3, 2, 3)
+    expect stock_in(sam.client(), "M").on_shelf == 9
+  })
+}
+
+test "two moves and an undo race for one piece, and only one is made" with scenarios {
+  play(() => {
+    Crew { sue, sam, ann, bo, cy, .. } = one_pair_left()
+    sam.issue(ann, :shirts, "M")
+    (keepers, seen) = ([sue.client(), sam.client()], ann.oldest_piece())
+    racing = [
+      Server.counter.move(seen, bo.id),
+      Server.counter.move(seen, cy.id),
+      Server.counter.undo(seen),
+    ]
+    replies = simulate(only: [], () => tasks.map_index(3, i => keepers[i % 2].post_call(racing[i])))
+    made = replies.map(reply => Int(reply.status() == 200))
+    expect made.sum() == 1 and ann.record().pieces.is_empty()
+    expect (bo.record().pieces.size, cy.record().pieces.size) == (made[0], made[1])
+    expect stock_in(sam.client(), "M").on_shelf == 9 + made[2]
+  })
+}
+
+test "a piece is on one record, even if the server crashes or its disk fails as it's moved"
+    with scenarios {
+  set_time_limit(2m)
+  play(() => {
+    Crew { sam, ann, bo, .. } = one_pair_left()
+    sam.issue(ann, :shirts, "M")
+    same_call = sam.client().with_header("idempotency-key", "one-move")
+    moving = Server.counter.move(ann.oldest_piece(), bo.id)
+    _ = simulate(() => same_call.post_call(moving))
+    expect ann.record().pieces.size + bo.record().pieces.size == 1
+    same_call.send(moving)
+    expect (shirts_left(ann), shirts_left(bo)) == (3, 2)
+    expect stock_in(sam.client(), "M").on_shelf == 9
+  })
+}
