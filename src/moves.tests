@@ -1,10 +1,11 @@
 // Moving an issue from one worker's record to another's.
 import calls { Seen }
 import tasks
-import server/scenarios { kill, move_clock, start }
+import test_tabs { BrowserTab, css }
+import server/scenarios { becomes_true, kill, move_clock, start }
 import ./account { signed_in }
 import ./counter
-import ./depot { Employee, go_to }
+import ./depot { Employee, go_to, rows_of }
 import ./log { Line }
 import ./main { play }
 import ./people
@@ -291,5 +292,103 @@ test "a piece is on one record, even if the server crashes or its disk fails as 
     same_call.send(moving)
     expect (shirts_left(ann), shirts_left(bo)) == (3, 2)
     expect stock_in(sam.client(), "M").on_shelf == 9
+  })
+}
+
+// ## The Move button
+
+const move_shirt = "Move the shirt from Mar 1, 2027"
+
+fn choose(tab: BrowserTab, typed: Str, option: Str) {
+  tab.type("Who has it?", typed)
+  tab.click(css("[role=option]", text: option))
+  tab.click("Move it")
+}
+
+test "Move offers the others who are still here, and tells namesakes apart by their addresses"
+    with scenarios, test_tabs {
+  play(() => {
+    Crew { sue, sam, ann, bo, cy, job_id } = one_pair_left()
+    sue.client().send(Server.people.invite("Bo", "bo.lee@example.com", :worker, job_id))
+    _ = sue.client().send(Server.people.set_disabled(cy.id, true))
+    sam.issue(ann, :shirts, "M", 2)
+    tab = sam.client().open_tab("/counter/{ann.id}")
+    tab.click(css(".piece:first-child [aria-label^=Move]"))
+    tab.press_in("Who has it?", "down")
+    expect tab.texts(css("[role=option]"))
+      == ["Bo (bo.lee@example.com)", "Bo (bo@example.com)", "Supervisor (admin@example.com)"]
+
+    tab.type("Who has it?", "bo@")
+    expect tab.texts(css("[role=option]")) == ["Bo (bo@example.com)"]
+    choose(tab, "bo", "Bo (bo@example.com)")
+    expect tab.is_visible("The shirt is moved.") and not tab.is_visible("Move it")
+    expect tab.is_visible("2 of 3 to draw today") and tab.count(css(".what")) == 1
+    expect shirts_left(bo) == 2
+    tab.click("Log")
+    expect rows_of(tab, "Log")[..2] == [
+      "Mar 1, 2027 | Issue | 1 shirt, size M | Bo | Sam | −1",
+      "Mar 1, 2027 | Issue undone | 1 shirt, size M | Ann | Sam | +1",
+    ]
+  })
+}
+
+test "only a piece that can be moved has a Move button" with scenarios, test_tabs {
+  play(() => {
+    Crew { sue, sam, ann, .. } = one_pair_left()
+    move_clock(14h)
+    sam.issue(ann, :shirts, "M")
+    move_clock(9h)
+    enter_slip(sue, ann, :shirts, "M", "2027-03-02")
+    sam.issue(ann, :boots, "9")
+    sam.client().send(Server.counter.exchange(Seen.of(ann.record().pieces[2]), "10", ""))
+    for keeper in [copy sam, copy sue] {
+      tab = keeper.client().open_tab("/counter/{ann.id}")
+      expect tab.is_visible("Undo the issue of the shirt from Mar 1, 2027")
+      expect tab.count(css("[aria-label^=Move]")) == 0
+    }
+
+    tab = sam.client().open_tab("/counter/{ann.id}")
+    tab.click("Undo the exchange of the pair of boots from Mar 2, 2027")
+    tab.click("Undo it")
+    expect tab.is_visible("Move the pair of boots from Mar 2, 2027")
+    expect tab.count(css("[aria-label^=Move]")) == 1
+
+    sue.issue(sam, :shirts, "M")
+    for (viewer, path) in [(ann, "/my-workwear"), (copy sam, "/counter/{sam.id}")] {
+      own = viewer.client().open_tab(path)
+      expect own.count(css(".piece")) > 0 and own.count(css("[aria-label^=Move]")) == 0
+    }
+  })
+}
+
+test "a piece moves off the record of someone who has left, and a refusal keeps the form open"
+    with scenarios, test_tabs {
+  play(() => {
+    Crew { sue, sam, ann, bo, .. } = one_pair_left()
+    sam.issue(ann, :shirts, "M")
+    _ = sue.client().send(Server.people.set_disabled(ann.id, true))
+    tab = sam.client().open_tab("/counter/{ann.id}")
+    tab.click(move_shirt)
+    choose(tab, "super", "Supervisor (admin@example.com)")
+    expect tab.is_visible("Supervisor has no allowance for shirts.")
+    choose(tab, "bo", "Bo (bo@example.com)")
+    expect tab.count(css(".what")) == 0 and shirts_left(bo) == 2
+  })
+}
+
+test "two people open Move on one shirt, and the second is told that it has gone"
+    with scenarios, test_tabs {
+  play(() => {
+    Crew { sue, sam, ann, bo, cy, .. } = one_pair_left()
+    sam.issue(ann, :shirts, "M")
+    his = sam.client().open_tab("/counter/{ann.id}")
+    hers = sue.client().open_tab("/counter/{ann.id}")
+    his.click(move_shirt)
+    hers.click(move_shirt)
+    choose(his, "bo", "Bo (bo@example.com)")
+    expect becomes_true(5s, () => hers.count(css(".what")) == 0)
+    choose(hers, "cy", "Cy (cy@example.com)")
+    expect hers.is_visible(gone)
+    expect (shirts_left(ann), shirts_left(bo), shirts_left(cy)) == (3, 2, 3)
   })
 }

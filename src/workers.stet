@@ -2,6 +2,7 @@
 import calls { Edit }
 import fields
 import time { Date }
+import unicode
 import server/backend { Now, Tx, User }
 import ../share/garments { Allowance, Garment }
 import ./access
@@ -36,7 +37,10 @@ pub data Worker {
   may_backdate: Bool,
   may_set_terms: Bool,
   may_undo: List<Bool>,  // by each piece's place
+  may_move: List<Bool>,  // likewise
 }
+
+pub data Recipient { id: Text, name: Text, email: Text }
 
 // A query that takes `db` can't read the accounts, which say who has left.
 export query list(user: User, now: Now) -> List<WorkerRow> {
@@ -98,17 +102,35 @@ export query one(user: User, now: Now, worker_id: Text) -> Worker {
     viewer.refusal_to_serve(worker_id)
   }
 
+  may_undo = card.pieces.map(piece => viewer.refusal_to_undo(worker_id, piece, now) is none)
+  today = db.today(now)
   Worker {
     record: records.record_of(db, viewer, worker_id, now),
-    email: database.members().get(worker_id)?.name else "",
+    email: email_of(worker_id),
     job: described(db, card.terms),
     terms: shown(db, card.terms),
     may_backdate: viewer.supervises() and refusal is none,
     refusal,
     may_set_terms: viewer.supervises(),
-    may_undo: card.pieces.map(piece => viewer.refusal_to_undo(worker_id, piece, now) is none),
+    may_move: List.filled_by(
+      may_undo.size,
+      i => may_undo[i] and card.pieces[i].is_movable_on(today),
+    ),
+    may_undo,
   }
 }
+
+// Those to whom the viewer could move this worker's piece, by name.
+export query recipients(user: User, worker_id: Text) -> List<Recipient> {
+  (viewer, db) = (access.viewer(user), database.state())
+  viewer.check_keeps_store()
+  people.still_here(db, database.members())
+    .filter(id => id != worker_id and viewer.refusal_to_serve(id) is none)
+    .map(id => Recipient { id, name: account.name_of(db, id), email: email_of(id) })
+    .sorted_by(it => (unicode.name_key(it.name), it.email))
+}
+
+fn email_of(id: Str) -> Text { database.members().get(id)?.name else "" }
 
 // It's none for someone who hasn't been given an allowance.
 fn described(db: State, terms: cards.Terms) -> Text? {

@@ -2,6 +2,8 @@
 import calls
 import icons { Icon }
 import locale
+import text_search
+import widgets/combobox
 import widgets/dialog
 import widgets/toasts
 import ../../share/garments { SizeName }
@@ -10,7 +12,8 @@ import ../../src/records { ShownPiece, ShownRequest }
 import ../../src/shelf { ListedStock }
 import ../../src/state { Note }
 import ../../src/waiting
-import ./form_parts { Field, TitledDialog }
+import ../../src/workers { Recipient }
+import ./form_parts { Field, FormButtons, TitledDialog }
 import ./issue_dialog { CounterButtons, SizeChoice }
 
 pub view ExchangeButton(piece: ShownPiece, on.open) {
@@ -101,6 +104,50 @@ fn effect_of_undoing(piece: ShownPiece) -> Text {
   }
 
   "This is for an entry that was made by mistake. {effect}"
+}
+
+pub view MoveButton(piece: ShownPiece, on.open) {
+  <button class="ghost" aria-label="Move {described(piece)}" on.click={on.open()}>
+    <Icon name={icons.user_round_pen}/><span class="wide-only">"Move"</span>
+  </button>
+}
+
+pub view MoveDialog(piece: ShownPiece, worker_name: Str, on.close) {
+  live decision = calls.deciding_on(piece)
+  live recipients = Server.workers.recipients(piece.worker_id)
+  live options = @recipients.map(everyone => everyone.map(as_option))
+  var typed = ""
+
+  <TitledDialog title="Move a {piece.garment.one} to another worker" on.close={on.close()}>
+    <form
+      on.submit={
+        await Server.counter.move(@decision.seen, form)
+        toasts.show("The {piece.garment.one} is moved.", kind: :success)
+        await on.close()
+      }
+    >
+      <p>
+        "This is for an issue that was entered for the wrong worker. One {piece.garment.one} in size {piece.size} leaves {worker_name}'s record, and the shelf doesn't change."
+      </p>
+      <div>
+        <label>
+          "Who has it?"
+          <combobox.SearchableSelect
+            name="to_id"
+            options={@options.map(all => all.filter(it => text_search.contains(it.label, @typed)))}
+            no_options="There's nobody by that name or address."
+            on.search={@typed = value}
+            required
+          />
+        </label>
+      </div>
+      <FormButtons accept="Move it" on.cancel={on.close()}/>
+    </form>
+  </TitledDialog>
+}
+
+fn as_option(worker: Recipient) -> combobox.Option {
+  combobox.Option { value: worker.id, label: "{worker.name} ({worker.email})" }
 }
 
 fn described(piece: ShownPiece) -> Text {

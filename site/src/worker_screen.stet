@@ -2,13 +2,14 @@
 import avatar { Avatar }
 import icons { Icon }
 import ../../share/garments { Garment }
+import ../../src/records { ShownPiece }
 import ../../src/shelf
 import ../../src/workers
 import ./issue_dialog { IssueDialog }
 import ./layout { Shell }
 import ./log_screen { History }
 import ./paper_dialog { PaperDialog }
-import ./piece_buttons { ExchangeButton, ExchangeDialog, UndoButton }
+import ./piece_buttons { ExchangeButton, ExchangeDialog, MoveButton, MoveDialog, UndoButton }
 import ./piece_list { PieceList }
 import ./request_list { RequestList }
 import ./standing_card { StandingCard }
@@ -20,6 +21,7 @@ view WorkerScreen(id: Text) at "/counter/{id}" in Shell {
   live record = @worker.record
   var issuing: Garment? = none
   var exchanged_place: Int? = none
+  var moving: ShownPiece? = none
   var is_copying = false
   var is_setting_terms = false
 
@@ -61,6 +63,9 @@ view WorkerScreen(id: Text) at "/counter/{id}" in Shell {
   <RequestList record={@record}/>
   <PieceList record={@record}>
     view buttons(piece) {
+      if @worker.may_move.get(piece.place) == true {
+        <MoveButton piece={piece} on.open={@moving = piece}/>
+      }
       if @worker.may_undo.get(piece.place) == true { <UndoButton piece={piece}/> }
       if @worker.refusal is none and @record.today < piece.free_on {
         <ExchangeButton piece={piece} on.open={@exchanged_place = piece.place}/>
@@ -82,6 +87,11 @@ view WorkerScreen(id: Text) at "/counter/{id}" in Shell {
       is_open={piece.place == @exchanged_place}
       on.close={@exchanged_place = none}
     />
+  }
+
+  // This keeps the piece as it was shown, so someone whom another has beaten to it is told so.
+  if @moving is some(piece) {
+    <MoveDialog piece={piece} worker_name={@record.name} on.close={@moving = none}/>
   }
   if @is_copying {
     <PaperDialog record={@record} on.close={@is_copying = false}/>
