@@ -35,6 +35,7 @@ type Action =
   | issue(Who, Shirt, Few)
   | exchange(Who, Small, Shirt)
   | undo(Who, Small)
+  | move(Who, Small)  // to the other worker
   | slip(Who, Small)  // It comes free in about that many times ten days.
   | deliver(Shirt)
   | count(Shirt, Small)
@@ -46,7 +47,13 @@ type Actions = List<Action> where it.size <= 12
 
 // ## The model, which has only Ann's and Bo's shirts
 
-data Drawn { free_on: Date, handouts: List<Shirt?>, is_undone: Bool = false }  // A slip is none.
+data Drawn {
+  free_on: Date,
+  handouts: List<Shirt?>,   // A slip is none.
+  issued_on: Date? = none,  // at the counter
+  is_undone: Bool = false,
+}
+
 data Ticket { who: Who, shirt: Shirt, piece: Int? }
 
 data Model {
@@ -58,6 +65,10 @@ data Model {
 }
 
 fn below(end: Size) -> List<Int> { List.filled_by(end, i => i) }
+
+fn other(who: Who) -> Who {
+  if who == :ann { :bo } else { :ann }
+}
 
 fn after(day: Date, days: Int) -> Date { day.plus_days(days) else never }
 
@@ -88,7 +99,8 @@ fn Model.place(self, who: Who, pick: Int) -> Int? {
 
 fn Model.has_target(self, action: Action) -> Bool {
   match action {
-    :ask_to_exchange(who, _, _) | :exchange(who, _, _) | :undo(who, _) => @place(who, 0) is not none
+    :ask_to_exchange(who, _, _) | :exchange(who, _, _) | :undo(who, _) | :move(who, _) =>
+      @place(who, 0) is not none
     :cancel(_) | :hand_over(_) => not @line.is_empty()
     else => true
   }
@@ -116,6 +128,7 @@ fn Model.apply(edit self, action: Action) -> Bool {
     :issue(who, shirt, quantity) => return @issue(who, shirt, quantity)
     :exchange(who, pick, shirt) => return @exchange(who, @place(who, pick) else never, shirt)
     :undo(who, pick) => @undo(who, @place(who, pick) else never)
+    :move(who, pick) => if not @move(who, @place(who, pick) else never) { return false }
     :slip(who, tens) => {
       slip = Drawn { free_on: a_year_after(@slip_day(tens)), handouts: [none] }
       @cards[Int(who)].push(slip)
@@ -137,12 +150,14 @@ fn Model.issue(edit self, who: Who, shirt: Shirt, quantity: Int) -> Bool {
   if quantity > min(@left(who, @today), own.size + @available(shirt)) { return false }
   for at in own[..min(quantity, own.size)].reversed() { _ = @line.remove(at) }
   @stock[Int(shirt)] -= quantity
-  for _ in 0..quantity {
-    @cards[Int(who)].push(Drawn { free_on: a_year_after(@today), handouts: [shirt] })
-  }
-
+  for _ in 0..quantity { @draw(who, shirt) }
   @end_newest()
   true
+}
+
+fn Model.draw(edit self, who: Who, shirt: Shirt) {
+  drawn = Drawn { free_on: a_year_after(@today), handouts: [shirt], issued_on: @today }
+  @cards[Int(who)].push(drawn)
 }
 
 fn Model.exchange(edit self, who: Who, place: Int, shirt: Shirt) -> Bool {
@@ -160,6 +175,17 @@ fn Model.undo(edit self, who: Who, place: Int) {
   if not @cards[Int(who)][place].handouts.is_empty() { return }
   @cards[Int(who)][place].is_undone = true
   @line.retain(it => it.who != who or it.piece != place)
+}
+
+fn Model.move(edit self, who: Who, place: Int) -> Bool {
+  Drawn { handouts, issued_on, .. } = copy @cards[Int(who)][place]
+  [some(shirt)] = handouts else return false
+  if issued_on != @today or @left(other(who), @today) == 0 { return false }
+  @cards[Int(who)][place].is_undone = true
+  @line.retain(it => it.who != who or it.piece != place)
+  @draw(other(who), shirt)
+  if @line.find(Ticket { who: other(who), shirt, piece: none }) is some(at) { _ = @line.remove(at) }
+  true
 }
 
 fn Model.pass_midnight(edit self) {
@@ -204,6 +230,10 @@ fn perform(crew: Crew, model: Model, action: Action) {
     :exchange(who, pick, shirt) =>
       office.send(Server.counter.exchange(seen_piece(crew, model, who, pick), shirt.size, ""))
     :undo(who, pick) => office.send(Server.counter.undo(seen_piece(crew, model, who, pick)))
+    :move(who, pick) => {
+      to_id = worker(crew, other(who)).id
+      office.send(Server.counter.move(seen_piece(crew, model, who, pick), to_id))
+    }
     :slip(who, tens) => {
       id = worker(crew, who).id
       _ = office.send(Server.counter.copy_from_paper(id, :shirts, "M", 1, model.slip_day(tens)))
@@ -297,6 +327,28 @@ test "they agree through a long and busy year" with scenarios {
       20 => :allow(small)
       21 if small == 0 => :leave_and_return(who)
       else => :wait(few)
+    }
+  }))
+}
+
+// A piece can only be moved on the day that it's issued, so few days pass here.
+test "they agree through busy days on which many pieces are moved" with scenarios {
+  set_time_limit(5m)
+  var dice = random.new(each(0..6))
+  agrees_on(List.filled_by(150, _ => {
+    (who, shirt) = (Who.all[dice.below(2)], Shirt.all[dice.below(2)])
+    small = Small.of(dice.below(5)) else never
+    match dice.below(32) {
+      0..=7 => Action.move(who, small)
+      8..=14 => :ask(who, shirt, 1)
+      15..=17 => :ask_to_exchange(who, small, shirt)
+      18..=22 => :issue(who, shirt, 1)
+      23 => :exchange(who, small, shirt)
+      24..=27 => :undo(who, small)
+      28 => :deliver(shirt)
+      29 => :count(shirt, small)
+      30 => :slip(who, small)
+      else => :wait(1)
     }
   }))
 }
