@@ -153,31 +153,60 @@ export mutation undo(edit db: State, edit tx: Tx, seen: Seen<ShownPiece>) {
 }
 
 // Puts an issue on the record of the worker who really has the garment. It's an undo and an issue
-// in one change, so the piece is never on the shelf to be held for someone else.
+// in one change, which leaves the shelf alone, so the piece is never there to be held for another.
 export mutation move(edit db: State, edit tx: Tx, seen: Seen<ShownPiece>, to_id: Text) {
+  claim if succeeds {
+    is_move(old db, db, seen.value.worker_id, seen.value.place, to_id, tx.now)
+  }
+
+  claim identical(db.shelf, (old db).shelf)
+
   (author, from_id, today) = (access.author(tx), seen.value.worker_id, db.today(tx.now))
-  mistaken = access.card_to_serve(db, author, from_id)
-  piece = mistaken.pieces[place_of(mistaken, seen)]
+  var first = access.card_to_serve(db, author, from_id)
+  place = place_of(first, seen)
+  piece = copy first.pieces[place]
+  if author.refusal_to_undo(from_id, piece, tx.now) is some(reason) { fail calls.forbidden(reason) }
   if not piece.is_movable_on(today) {
     fail calls.invalid("Only a piece that was issued here today, with no exchange, can be moved.")
   }
 
   if to_id == from_id { fail calls.invalid("That piece is already on their record.") }
-  var card = access.card_to_serve(db, author, to_id)
+  var second = access.card_to_serve(db, author, to_id)
   check_still_here(db, tx, to_id)
   (garment, size) = (piece.garment, piece.issued.size)
-  check_allowance(db, to_id, card, garment, 1, today)
-
-  is_carried = db.shelf.has((garment.name, size))
-  undo(edit db, edit tx, seen)  // This refuses anyone who may not undo it.
+  check_allowance(db, to_id, second, garment, 1, today)
   waiting.fill_by_move(edit db, author, to_id, garment, size, today)
-  moved = Piece { garment, drawn_on: today, issued: Fitting { size, at: tx.now } }
-  card.add(moved, 1)
-  movement = movement_of(:issue, moved, change: -1)
-  save(edit db, edit tx, to_id, card, movement, proof_only(card.pieces.size - 1))
 
-  // An undo brings back a size that has been removed, but here there's nothing to put in it.
-  if not is_carried { db.shelf.remove((garment.name, size)) }
+  first.undo(place)
+  second.add(Piece { garment, drawn_on: today, issued: Fitting { size, at: tx.now } }, 1)
+  undone = movement_of(:undone_issue, piece, change: 1)
+  issued = movement_of(:issue, piece, change: -1)
+  save_move(edit db, edit tx, from_id, first, undone, to_id, second, issued, proof_only(place))
+}
+
+// One of today's issues has left the first card and is on the second, and no other piece has
+// changed.
+spec fn is_move(
+  before: State,
+  after: State,
+  from_id: Str,
+  place: Int,
+  to_id: Str,
+  now: Moment,
+) -> Bool {
+  (first, second) = (before.card_of(from_id).pieces, before.card_of(to_id).pieces)
+  piece = first.get(place) else return false
+  issued = Fitting { size: piece.issued.size, at: now }
+  theirs = after.card_of(to_id).pieces
+  piece.drawn_on == before.today(now)
+    and not piece.is_from_paper
+    and cards.is_only_step(first, after.card_of(from_id).pieces, place, :issue_undone)
+    and theirs.size == second.size + 1
+    and theirs[second.size] == Piece { garment: piece.garment, drawn_on: piece.drawn_on, issued }
+    and every i in 0..second.size { theirs[i] == second[i] }
+    and every id: Text {
+      id == from_id or id == to_id or identical(after.card_of(id), before.card_of(id))
+    }
 }
 
 // Changes the card, the shelf and the log together, and ends the requests that no longer fit.
@@ -199,6 +228,45 @@ fn save(
   db.save_card(worker_id, card)
   shelf.record(edit db, edit tx, worker_id, movement)
   waiting.settle(edit db, access.author(tx), worker_id, db.today(tx.now))
+}
+
+// This is `save` for a piece that has left `place` on the first card for the end of the second.
+fn save_move(
+  edit db: State,
+  edit tx: Tx,
+  from_id: Str,
+  take first: Card,
+  undone: Movement,
+  to_id: Str,
+  take second: Card,
+  issued: Movement,
+  place: ProofOnly<Int>,
+) {
+  proved require from_id != to_id
+  proved require undone.shelf_key() == issued.shelf_key(), undone.change + issued.change == 0
+  proved require undone.tells(db.card_of(from_id).pieces, first.pieces, place)
+  proved require issued.tells(db.card_of(to_id).pieces, second.pieces, second.pieces.size - 1)
+  claim if succeeds { state.logs_each_event(old db, db, from_id) }
+  claim if succeeds { state.logs_each_event(old db, db, to_id) }
+  claim if succeeds { state.is_true_entry(old db, db, from_id, undone) }
+  claim if succeeds { state.is_true_entry(old db, db, to_id, issued) }
+
+  spec (was, end) = (db.card_of(from_id).pieces, first.pieces.size)
+  proof steps.counts_a_run(was, first.pieces, state.event_in(undone), place, undone.quantity, end)
+  spec (had, size) = (db.card_of(to_id).pieces, second.pieces.size)
+  proof steps.counts_a_run(
+    had,
+    second.pieces,
+    state.event_in(issued),
+    size - 1,
+    issued.quantity,
+    size,
+  )
+  db.save_card(from_id, first)
+  db.save_card(to_id, second)
+  shelf.record_move(edit db, edit tx, from_id, undone, to_id, issued)
+  waiting.settle(edit db, access.author(tx), from_id, db.today(tx.now))
+  waiting.settle(edit db, access.author(tx), to_id, db.today(tx.now))
 }
 
 // Finds the piece that the storekeeper was looking at. If someone else has exchanged it since, this

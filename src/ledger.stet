@@ -77,6 +77,17 @@ pub spec fn shelf_follows_log(before: State, after: State) -> Bool {
     }
 }
 
+// The new entries add up to this one movement, in every size.
+pub spec fn log_adds(before: State, after: State, movement: Movement) -> Bool {
+  after.log.has_same_origin(before.log) and every key: (Text, Text) {
+    after.log.sum_change(before.log, row => if shelf_key_in(row) == key {
+      change_in(row)
+    } else {
+      0
+    }) == if movement.shelf_key() == key { movement.change } else { 0 }
+  }
+}
+
 // The log keeps its entries, and each new one passes `is_expected`, which is also given its owner.
 pub spec fn logs_only(before: State, after: State, is_expected: fn(Str, Entry) -> Bool) -> Bool {
   every key: (Date, Text) {

@@ -160,6 +160,38 @@ pub fn record(edit db: State, edit tx: Tx, owner: Str, movement: Movement) {
   }
 
   if change != 0 { db.shelf.put(movement.shelf_key(), there + change) }
+  add_to_log(edit db, edit tx, owner, movement)
+}
+
+// The two entries cancel out, so the shelf is left alone, even if their size has been removed.
+pub fn record_move(
+  edit db: State,
+  edit tx: Tx,
+  from_id: Str,
+  undone: Movement,
+  to_id: Str,
+  issued: Movement,
+) {
+  proved require from_id != to_id
+  proved require undone.shelf_key() == issued.shelf_key(), undone.change + issued.change == 0
+  claim identical(db, State { ..old db, log: db.log })
+  claim state.shelf_follows_log(old db, db)
+  claim state.pieces_logged(old db, db, from_id, state.event_in(undone)) == undone.quantity
+  claim state.pieces_logged(old db, db, to_id, state.event_in(issued)) == issued.quantity
+  claim state.logs_only(old db, db, (id, entry) => {
+    (id == from_id and identical(entry, Entry { movement: undone, author_id: tx.user_id }))
+      or (id == to_id and identical(entry, Entry { movement: issued, author_id: tx.user_id }))
+  })
+
+  spec before = db
+  add_to_log(edit db, edit tx, from_id, undone)
+  prove state.log_adds(before, db, undone)
+  spec between = db
+  add_to_log(edit db, edit tx, to_id, issued)
+  prove state.log_adds(between, db, issued)
+}
+
+fn add_to_log(edit db: State, edit tx: Tx, owner: Str, movement: Movement) {
   entry = Entry { movement, author_id: tx.user_id }
   db.log.insert((db.today(tx.now), tx.new_id()), Private(owner, entry))
 }

@@ -247,7 +247,8 @@ pub fn fill_by_move(
   claim db.changes_only_requests_of(old db, worker_id)
 
   theirs = access.requests_of(db, author, worker_id, today)
-  oldest = theirs.first_where(it => it.exchange is none and it.garment == garment and it.size == size)
+  oldest =
+    theirs.first_where(it => it.exchange is none and it.garment == garment and it.size == size)
   db.save_requests(worker_id, theirs.filter(it => it.number != oldest?.number))
 }
 
