@@ -5,7 +5,7 @@ import server/two_worlds
 import ./account { joined, signed_in }
 import ../share/garments { Allowance, Garment }
 import ./counter
-import ./depot { Depot, hire, open_depot }
+import ./depot { Depot, give_job, hire, open_depot }
 import ./jobs { Job }
 import ./log
 import ./main { play }
@@ -115,9 +115,9 @@ const only_for_supervisors = """
 fn set_up_users(name: Str) -> Customer {
   (user, signed_out, admin) = (joined(name), joined("old-{name}"), signed_in("admin"))
   expect signed_out.post("/_calls/sign_out", "").status() == 204
-  (keeper, _) = invited("keeper-{name}", :storekeeper)
+  (keeper, keeper_id) = invited("keeper-{name}", :storekeeper)
   (leaver, leaver_id) = invited("left-{name}", :storekeeper)
-  give_record(name, user, admin)
+  give_record(name, user, admin, keeper_id)
   Customer {
     people: [user],
     staff: [copy admin, copy keeper],  // They may see every worker's data.
@@ -128,7 +128,7 @@ fn set_up_users(name: Str) -> Customer {
 }
 
 // Takes a worker through each kind of entry, so that there's something of theirs to leak.
-fn give_record(name: Str, worker: TestClient, admin: TestClient) {
+fn give_record(name: Str, worker: TestClient, admin: TestClient, other_id: Str) {
   id = worker.send(Server.account.me()).id
   allowance = Allowance { shirts: 9, trousers: 9, boots: 9 }
   job_id = admin.send(Server.jobs.add(Job { name: "Job of {name}", allowance }))
@@ -141,7 +141,10 @@ fn give_record(name: Str, worker: TestClient, admin: TestClient) {
     admin.send(Server.waiting.ask_for_issue(id, garment, "M", 2))
   }
 
+  give_job(other_id, job_id)
+  admin.send(Server.counter.issue(id, :shirts, "M", 2))
   _ = admin.send(Server.log.month(date("2027-03-01").year_month()))
-  seen = Seen.of(worker.send(Server.records.mine()).pieces[0])
-  admin.send(Server.counter.exchange(seen, "M", "Torn by {name}"))
+  pieces = worker.send(Server.records.mine()).pieces
+  admin.send(Server.counter.exchange(Seen.of(pieces[0]), "M", "Torn by {name}"))
+  admin.send(Server.counter.move(Seen.of(pieces.last() else never), other_id))
 }
