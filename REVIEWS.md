@@ -1,5 +1,39 @@
 # Reviews
 
+## January 8, 2027, a second review, at 0cd6776
+
+**Three bugs found.** None loses data or breaks a rule of the store.
+
+### Bugs
+1. **The app can't be released as README.md says.**
+   - Input: on a clean checkout, the first step of "Putting it online", `stet release --verify --target x86_64-linux-gnu`.
+   - Right answer: a release in out/, since README.md tells the owner to ship that.
+   - What it did: it exited with 1 and built nothing, saying `FAILED at src/access.tests:21: a release needs each route tested, or listed as :untested`. It names `time_zone/change` and `waiting/ask_for_exchange`. It did so both times, and so did a plain `stet release`. The gate doesn't catch this, since `stet test --thorough` passes that test with a note. Tried by hand, both routes refuse a worker.
+2. **An invitation's printed link opens a blank page, when the app is started as README.md says.**
+   - Input: start it with `stet run --watch`, as in "Starting it". Sign in on port 8081, invite Ann, and open the link that's printed.
+   - Right answer: the "Choose a password" form, since README.md gives those links as the way that everyone else joins.
+   - What it did: the link names port 8080, where Chromium's page was still empty after 15 seconds, with no message. It works if 8080 is changed to 8081 by hand. The links from a plain `stet run` work too.
+3. **In a narrow window, pressing a job's Edit icon can press Remove.**
+   - Input: open Allowances in a window 700 or 390 pixels wide, and click the middle of a job's pencil with a mouse.
+   - Right answer: "Edit this job", as in a wide window.
+   - What it did: it asked "Remove the job Aaa?", or did nothing if someone has that job. The right half of the pencil presses Remove. On a touch screen 360 to 768 pixels wide, about a fifth of it does, and a tap in the middle works.
+
+### What was tried
+The first review covered the counter, races and size, so this one looked elsewhere.
+- **README.md's own steps** for starting and releasing it. `stet deploy docker` and the release's verification aren't installed on this machine, so those and out/backup weren't tried.
+- **Mail, through a local relay:** 300 invitations while it was down, which all arrived once afterwards, and an address that it refuses. Links that were used, replaced or withdrawn, or whose invitee had left, were all refused.
+- **Accounts:** two supervisors demoting each other at once, 200 times, which always left one. Also another's call replayed, a call from another site, staff screens fetched by a worker, a session that ends under an open form, and Back and Forward on a shared computer.
+- **Saved data:** a folder reached through a link worked. One that was cut short, damaged, missing its journal or in use by another server was refused, with the reason.
+- **In Chromium:** the staff's screens at five widths from 320 to 1,024 pixels, other languages and time zones, numbers such as `1.000`, searches with accents, a reload in mid-form, a job or size removed under an open form, and a choice that's typed but not picked.
+
+### For the owner to decide
+Each of these was seen, and NOTES.md allows it or leaves it open. The likeliest to hurt come first.
+
+1. **Should a cut in an allowance warn that it ends requests?** Sue saves a job with 0 boots by mistake, and puts it back to 1 at once. All three boot requests of that job's workers are gone for good, though they were ready. The form says only that nobody has to give anything back, and nothing says who was waiting. An earlier issue that uses up the allowance ends a request silently too.
+2. **Should a storekeeper be able to cancel the requests ahead of their own?** Sam is third in line for one pair of boots. He cancels the other two requests, and the pair is held for him. The log has nothing, so whoever hands it over can't tell.
+3. **Should a mistyped address be correctable?** The relay refuses an invitation, but People still says Invited, and only the server's output shows the failure. Once that worker has been served, the invitation can't be withdrawn, even after an undo, and no screen changes an address. So they can never see that record.
+4. **Should Next month ask for a size that the store has dropped?** Ben's usual size is XS, which is then removed. Next month shows 5 short in XS, with no sign that it's no longer carried.
+
 ## January 8, 2027, at 8776a58
 
 **No bug found.**
