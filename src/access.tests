@@ -13,6 +13,7 @@ import ./people { invited }
 import ./pieces { date }
 import ./records
 import ./shelf { DeliveryLine, Stock, stock }
+import ./time_zone
 import ./waiting { Crew, ask, run_out }
 import ./workers { Terms }
 
@@ -117,6 +118,7 @@ fn set_up_users(name: Str) -> Customer {
   expect signed_out.post("/_calls/sign_out", "").status() == 204
   (keeper, keeper_id) = invited("keeper-{name}", :storekeeper)
   (leaver, leaver_id) = invited("left-{name}", :storekeeper)
+  admin.send(Server.time_zone.change("Europe/London"))
   give_record(name, user, admin, keeper_id)
   Customer {
     people: [user],
@@ -132,9 +134,11 @@ fn give_record(name: Str, worker: TestClient, admin: TestClient, other_id: Str) 
   id = worker.send(Server.account.me()).id
   allowance = Allowance { shirts: 9, trousers: 9, boots: 9 }
   job_id = admin.send(Server.jobs.add(Job { name: "Job of {name}", allowance }))
-  _ = admin.send(Server.workers.set_terms(id, Edit.of(Terms { job_id: none }, Terms { job_id })))
   for garment in Garment.all { stock(admin, garment, "M", 20) }
   worker.send(Server.records.set_size(id, :shirts, "M"))
+
+  // This works only once, so the test needs it to come after the worker's own last call.
+  _ = admin.send(Server.workers.set_terms(id, Edit.of(Terms { job_id: none }, Terms { job_id })))
   _ = admin.send(Server.counter.copy_from_paper(id, :trousers, "M", 1, date("2027-01-05")))
   for garment in Garment.all {
     admin.send(Server.counter.issue(id, garment, "M", 1))
@@ -144,7 +148,8 @@ fn give_record(name: Str, worker: TestClient, admin: TestClient, other_id: Str) 
   give_job(other_id, job_id)
   admin.send(Server.counter.issue(id, :shirts, "M", 2))
   _ = admin.send(Server.log.month(date("2027-03-01").year_month()))
-  pieces = worker.send(Server.records.mine()).pieces
+  pieces = admin.send(Server.workers.one(id)).record.pieces
   admin.send(Server.counter.exchange(Seen.of(pieces[0]), "M", "Torn by {name}"))
+  admin.send(Server.waiting.ask_for_exchange(Seen.of(pieces[1]), "M"))
   admin.send(Server.counter.move(Seen.of(pieces.last() else never), other_id))
 }
