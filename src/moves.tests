@@ -13,7 +13,7 @@ import ./pieces { date }
 import ./records { Record }
 import ./shelf { ListedStock, stock, stock_in }
 import ./time_zone
-import ./waiting { Crew, ask, ask_to_exchange, enter_slip, queue, run_out }
+import ./waiting { Crew, ask, ask_to_exchange, enter_slip, hand_over_at, queue, run_out }
 import ./workers
 
 // The shelf has 10 shirts in M, none in L, and 1 pair of boots in 9.
@@ -46,6 +46,7 @@ fn everything(crew: Crew) -> (List<Record>, List<ListedStock>, List<Line>) {
 }
 
 const not_movable = "Only a piece that was issued here today, with no exchange, can be moved."
+const was_held = "That piece was held for a request, so it can't be moved. Its issue can be undone."
 const gone = "That piece is no longer on their record."
 
 test "the last boots move to the worker who has them, and aren't held for one who's waiting"
@@ -146,6 +147,91 @@ test "the second worker keeps their exchange request, and loses what no longer f
     ask(sam, bo, :shirts, "L", quantity: 2)
     move_piece(sam, ann, bo)
     expect queue() == ["Bo M issue waiting", "Bo M exchange ready", "Bo L issue waiting"]
+  })
+}
+
+// ## Pieces that were held
+
+const move_buttons = "[aria-label^=Move]"
+
+test "a pair that was held for a request can't be moved, and an undo passes it to the next in line"
+    with scenarios, test_tabs {
+  is_from_list = each(true, false)
+  play(() => {
+    crew = run_out()
+    Crew { sue, sam, ann, bo, cy, .. } = crew
+    for worker in [copy ann, copy bo, copy cy] { ask(sam, worker, :boots, "9") }
+    stock(sam.client(), :boots, "9", 1)
+    if is_from_list { hand_over_at(sam, 0) } else { sam.issue(ann, :boots, "9") }
+
+    before = everything(crew)
+    for is_restarted in [false, true] {
+      if is_restarted {
+        kill()
+        start([])
+      }
+
+      for keeper in [copy sam, copy sue] {
+        for second in [copy cy, copy bo, copy ann, copy keeper] {
+          expect move_piece(keeper, ann, second) fails e and e.message == was_held
+        }
+
+        tab = keeper.client().open_tab("/counter/{ann.id}")
+        expect tab.is_visible("Undo the issue of the pair of boots from Mar 1, 2027")
+        expect tab.count(css(move_buttons)) == 0
+        tab.close()
+      }
+    }
+
+    expect everything(crew) == before and ann.record().pieces.size == 1
+    sam.client().send(Server.counter.undo(ann.oldest_piece()))
+    expect queue() == ["Bo 9 issue ready", "Cy 9 issue waiting"]
+  })
+}
+
+test "of an issue that took a held shirt and an available one, just one can be moved"
+    with scenarios, test_tabs {
+  play(() => {
+    Crew { sam, ann, bo, .. } = run_out()
+    ask(sam, ann, :shirts, "M")
+    sam.issue(ann, :shirts, "M", 2)
+    tab = sam.client().open_tab("/counter/{ann.id}")
+    expect tab.count(css(".piece")) == 2 and tab.count(css(move_buttons)) == 1
+    tab.click(move_shirt)
+    choose(tab, "bo", "Bo (bo@example.com)")
+    expect tab.count(css(".piece")) == 1 and tab.count(css(move_buttons)) == 0
+    expect move_piece(sam, ann, bo) fails e and e.message == was_held
+    expect (shirts_left(ann), shirts_left(bo)) == (2, 2)
+    expect stock_in(sam.client(), "M").on_shelf == 8
+  })
+}
+
+test "a pair from available stock stays movable after a move of it ends a request" with scenarios {
+  play(() => {
+    Crew { sam, ann, bo, cy, .. } = one_pair_left()
+    sam.issue(ann, :boots, "9")
+    ask(sam, bo, :boots, "9")
+    move_piece(sam, ann, bo)
+    expect queue().is_empty()
+    move_piece(sam, bo, cy)
+    expect [ann, bo, cy].map(it => it.record().pieces.size) == [0, 0, 1]
+  })
+}
+
+test "an exchange that's undone leaves a piece as movable as its issue was" with scenarios {
+  is_issue_held = each(true, false)
+  play(() => {
+    Crew { sam, ann, bo, .. } = run_out()
+    if is_issue_held { ask(sam, ann, :shirts, "M") }
+    sam.issue(ann, :shirts, "M")
+    ask_to_exchange(sam, ann, "M")
+    hand_over_at(sam, 0)
+    sam.client().send(Server.counter.undo(ann.oldest_piece()))
+    if is_issue_held {
+      expect move_piece(sam, ann, bo) fails e and e.message == was_held
+    } else {
+      move_piece(sam, ann, bo)
+    }
   })
 }
 
@@ -344,19 +430,19 @@ test "only a piece that can be moved has a Move button" with scenarios, test_tab
     for keeper in [copy sam, copy sue] {
       tab = keeper.client().open_tab("/counter/{ann.id}")
       expect tab.is_visible("Undo the issue of the shirt from Mar 1, 2027")
-      expect tab.count(css("[aria-label^=Move]")) == 0
+      expect tab.count(css(move_buttons)) == 0
     }
 
     tab = sam.client().open_tab("/counter/{ann.id}")
     tab.click("Undo the exchange of the pair of boots from Mar 2, 2027")
     tab.click("Undo it")
     expect tab.is_visible("Move the pair of boots from Mar 2, 2027")
-    expect tab.count(css("[aria-label^=Move]")) == 1
+    expect tab.count(css(move_buttons)) == 1
 
     sue.issue(sam, :shirts, "M")
     for (viewer, path) in [(ann, "/my-workwear"), (copy sam, "/counter/{sam.id}")] {
       own = viewer.client().open_tab(path)
-      expect own.count(css(".piece")) > 0 and own.count(css("[aria-label^=Move]")) == 0
+      expect own.count(css(".piece")) > 0 and own.count(css(move_buttons)) == 0
     }
   })
 }
