@@ -14,6 +14,7 @@ pub data Piece {
   exchanges: List<Fitting> = [],
   is_from_paper: Bool = false,  // It was copied from older records, and didn't come off the shelf.
   is_undone: Bool = false,      // It was recorded by mistake.
+  was_held: Bool = false,       // Its issue took it from what was held for a request.
 }
 
 // The garment that the worker has now.

@@ -134,6 +134,10 @@ pub State is saved_state.Stored {
     is_fair = keeps_held_pieces(before, after, today)
     tx.guard_rule("a piece that's held is handed out for nothing else", is_fair)
 
+    is_returned = returns_held_pieces(before, after)
+    kept_returned = tx.keeps_rule("a piece that was held leaves only for the shelf", is_returned)
+    proved require kept_returned
+
     new_rows = (log.size() - before.log.size()) + (after.shelf.size() - before.shelf.size())
     tx.guard_rule("no change floods the shelf or the log", new_rows <= max_new_rows)
   }
@@ -214,6 +218,17 @@ fn keeps_held_pieces(before: State, after: State, today: Date) -> Bool {
   )
     and after.waiting.all().values().all(row => {
       opened(row).all(it => not it.is_open_on(today) or now.is_ready(it) or not was.is_ready(it))
+    })
+}
+
+// A change that takes such a piece off a record hands out nothing, so the piece is back on the
+// shelf, for whoever is next in line, before anyone else can be given it.
+fn returns_held_pieces(before: State, after: State) -> Bool {
+  after.cards.all_changes(before.cards, (_, was, now) => {
+    steps.undo_nothing_held(card_in(was).pieces, card_in(now).pieces)
+  })
+    or after.cards.all_changes(before.cards, (_, was, now) => {
+      steps.hand_out_nothing(card_in(was).pieces, card_in(now).pieces)
     })
 }
 

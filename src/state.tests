@@ -164,6 +164,7 @@ test "a piece's history is never rewritten" {
     Piece { ..was, issued: second },
     Piece { ..was, issued: second, exchanges: [first, second] },
     Piece { ..was, is_from_paper: true, exchanges: [] },
+    Piece { ..was, was_held: true, exchanges: [] },
     Piece { ..was, exchanges: [fitted("L", 48h)] },
     Piece { ..was, exchanges: [second, second] },
     Piece { ..was, exchanges: [first, fitted("M", -1h)] },
@@ -463,4 +464,24 @@ test "a piece that's held is handed out for nothing else" {
   })
 
   expect broken == if is_fair { none } else { some(rule) }
+}
+
+test "a piece that was held leaves only for the shelf" {
+  rule = "a piece that was held leaves only for the shelf"
+  (was_held, is_given_on) = (each(true, false), each(true, false))
+  var before = sample_state()
+  var first = Card { pieces: [Piece { ..drawn(:shirts, today), was_held }] }
+  before.save_card("ann", first)
+  var second = card_in(before.cards.get("sam"))
+  first.undo(0)
+  second.add(drawn(:shirts, today), 1)
+  broken = broken_from(before, tx_of("sue"), db => {
+    db.save_card("ann", first)
+    enter(edit db, "ann", "sue", one_shirt(:undone_issue, 1))
+    if not is_given_on { return }
+    db.save_card("sam", second)
+    enter(edit db, "sam", "sue", one_shirt(:issue, -1))
+  })
+
+  expect broken == if was_held and is_given_on { some(rule) } else { none }
 }

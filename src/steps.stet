@@ -24,6 +24,7 @@ fn is_same_issue(a: Piece, b: Piece) -> Bool {
     and a.drawn_on == b.drawn_on
     and a.issued == b.issued
     and a.is_from_paper == b.is_from_paper
+    and a.was_held == b.was_held
 }
 
 fn has_one_more_exchange(longer: Piece, shorter: Piece) -> Bool {
@@ -65,6 +66,10 @@ pub fn exchange_only_in_year(was: [Piece], now: [Piece], today: Date) -> Bool {
 
 pub fn hand_out_nothing(was: [Piece], now: [Piece]) -> Bool {
   every place in 0..now.size { step_at(was, now, place) is not :added | :exchanged }
+}
+
+pub fn undo_nothing_held(was: [Piece], now: [Piece]) -> Bool {
+  every place in 0..was.size { step_at(was, now, place) != :issue_undone or not was[place].was_held }
 }
 
 // ## What the log should say of the steps

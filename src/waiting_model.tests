@@ -14,7 +14,7 @@ import ./people
 import ./pieces { date }
 import ./shelf { stock, stock_in }
 import ./waiting { Crew, ask, hand_over_at, packer, request_at, run_out }
-import ./workers
+import ./workers { Worker }
 import ./records
 
 type Who = ann | bo
@@ -51,6 +51,7 @@ data Drawn {
   free_on: Date,
   handouts: List<Shirt?>,   // A slip is none.
   issued_on: Date? = none,  // at the counter
+  was_held: Bool = false,
   is_undone: Bool = false,
 }
 
@@ -150,13 +151,13 @@ fn Model.issue(edit self, who: Who, shirt: Shirt, quantity: Int) -> Bool {
   if quantity > min(@left(who, @today), own.size + @available(shirt)) { return false }
   for at in own[..min(quantity, own.size)].reversed() { _ = @line.remove(at) }
   @stock[Int(shirt)] -= quantity
-  for _ in 0..quantity { @draw(who, shirt) }
+  for taken in 0..quantity { @draw(who, shirt, was_held: taken < own.size) }
   @end_newest()
   true
 }
 
-fn Model.draw(edit self, who: Who, shirt: Shirt) {
-  drawn = Drawn { free_on: a_year_after(@today), handouts: [shirt], issued_on: @today }
+fn Model.draw(edit self, who: Who, shirt: Shirt, was_held: Bool = false) {
+  drawn = Drawn { free_on: a_year_after(@today), handouts: [shirt], issued_on: @today, was_held }
   @cards[Int(who)].push(drawn)
 }
 
@@ -177,10 +178,13 @@ fn Model.undo(edit self, who: Who, place: Int) {
   @line.retain(it => it.who != who or it.piece != place)
 }
 
+fn Model.can_move(self, drawn: Drawn) -> Bool {
+  drawn.issued_on == @today and drawn.handouts.size == 1 and not drawn.was_held
+}
+
 fn Model.move(edit self, who: Who, place: Int) -> Bool {
-  Drawn { handouts, issued_on, .. } = copy @cards[Int(who)][place]
-  [some(shirt)] = handouts else return false
-  if issued_on != @today or @left(other(who), @today) == 0 { return false }
+  if not @can_move(@cards[Int(who)][place]) or @left(other(who), @today) == 0 { return false }
+  shirt = @cards[Int(who)][place].handouts[0] else never
   @cards[Int(who)][place].is_undone = true
   @line.retain(it => it.who != who or it.piece != place)
   @draw(other(who), shirt)
@@ -266,7 +270,11 @@ fn compare(crew: Crew, model: Model) {
   next_month = office.send(Server.forecast.next_month())
   var claimable = Shirt.all.map(shirt => model.line.count(it => it.shirt == shirt))
   for who in Who.all {
-    record = office.send(Server.workers.one(worker(crew, who).id)).record
+    Worker { record, may_move, .. } = office.send(Server.workers.one(worker(crew, who).id))
+    expect record.pieces.all(it => {
+      may_move[it.place] == model.can_move(model.cards[Int(who)][it.place])
+    })
+
     theirs = positions.filter(at => model.line[at].who == who)
     expect record.requests.map(it => (it.exchanged_place, it.is_ready))
       == theirs.map(at => (model.line[at].piece, model.is_ready(at)))
