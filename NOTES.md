@@ -30,7 +30,7 @@ The shelf:
 
 The waiting list:
 - In each size, the shelf's pieces are held for the oldest requests, one each, and those are ready. No request is ready while an older one for that garment and size is waiting.
-- A piece that's held for a request is handed out for nothing else.
+- A piece that's held for a request is handed out for nothing else. It goes on nobody else's record, unless its issue is undone first.
 - Nobody ever has more issue requests for a garment than they can draw that day.
 - A request that has ended never comes back.
 
@@ -67,6 +67,8 @@ The waiting list:
 Moves:
 - Whoever may undo an issue can move its piece to another worker who is still here, even from the record of someone who has left. The choice shows names and email addresses, and leaves out whoever is choosing.
 - Only a piece that was issued at the counter today, and has no exchange, can be moved or has a Move button. That goes by the piece's date, even if the time zone has changed since.
+- A piece that was held for a request when it was issued has no Move button. A move of it is refused, whoever it's to, and says why. Its issue can still be undone.
+- If an issue took both held and available pieces, as many as were available can be moved. One from available stock stays movable, even after a move of it has ended a request. A piece that was issued before the store recorded which were held counts as available.
 - A move is refused if the piece has changed since it was shown. Its form stays open to say so.
 - The piece leaves the first record as if its issue had been undone. It's on the second as an issue made now, in the same size, and can be exchanged, undone or moved again.
 - A move works even if none of that size is available, or the size has been removed, which it doesn't bring back.

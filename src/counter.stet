@@ -30,10 +30,12 @@ export mutation issue(
   check_still_here(db, tx, worker_id)
   today = db.today(tx.now)
   check_allowance(db, worker_id, card, garment, quantity, today)
-  waiting.fill_by_issue(edit db, access.author(tx), worker_id, garment, size, quantity, today)
+  held =
+    waiting.fill_by_issue(edit db, access.author(tx), worker_id, garment, size, quantity, today)
 
   piece = Piece { garment, drawn_on: today, issued: Fitting { size, at: tx.now } }
-  card.add(piece, quantity)
+  card.add(Piece { ..piece, was_held: true }, held)
+  card.add(piece, quantity - held)
   movement = movement_of(:issue, piece, change: -quantity, quantity: quantity)
   save(edit db, edit tx, worker_id, card, movement, proof_only(card.pieces.size - quantity))
 }
@@ -166,6 +168,12 @@ export mutation move(edit db: State, edit tx: Tx, seen: Seen<ShownPiece>, to_id:
   place = place_of(first, seen)
   piece = copy first.pieces[place]
   if author.refusal_to_undo(from_id, piece, tx.now) is some(reason) { fail calls.forbidden(reason) }
+  if piece.was_held {
+    fail calls.invalid(
+      "That piece was held for a request, so it can't be moved. Its issue can be undone."
+    )
+  }
+
   if not piece.is_movable_on(today) {
     fail calls.invalid("Only a piece that was issued here today, with no exchange, can be moved.")
   }
@@ -200,6 +208,7 @@ spec fn is_move(
   theirs = after.card_of(to_id).pieces
   piece.drawn_on == before.today(now)
     and not piece.is_from_paper
+    and not piece.was_held
     and cards.is_only_step(first, after.card_of(from_id).pieces, place, :issue_undone)
     and theirs.size == second.size + 1
     and theirs[second.size] == Piece { garment: piece.garment, drawn_on: piece.drawn_on, issued }
@@ -222,6 +231,7 @@ fn save(
   proved require movement.tells(db.card_of(worker_id).pieces, card.pieces, first)
   claim if succeeds { state.logs_each_event(old db, db, worker_id) }
   claim if succeeds { state.is_true_entry(old db, db, worker_id, movement) }
+  claim if succeeds { db.has_fitting_requests(worker_id, db.today(tx.now)) }
 
   spec (was, event) = (db.card_of(worker_id).pieces, state.event_in(movement))
   proof steps.counts_a_run(was, card.pieces, event, first, movement.quantity, card.pieces.size)

@@ -26,9 +26,10 @@ pub fn Piece.latest(self) -> Fitting {
 
 pub fn Piece.is_from_shelf(self) -> Bool { not @is_from_paper or not @exchanges.is_empty() }
 
-// A move dates the piece afresh, so it's only for one whose date that wouldn't change.
+// A move dates the piece afresh, so it's only for one whose date that wouldn't change. One that was
+// held has to go back to the shelf, or it would pass over whoever is next in line.
 pub fn Piece.is_movable_on(self, today: Date) -> Bool {
-  @drawn_on == today and not @is_from_paper and @exchanges.is_empty()
+  @drawn_on == today and not @is_from_paper and @exchanges.is_empty() and not @was_held
 }
 
 // Whether twelve months have yet to pass. That's also so if `drawn_on` is later than `day`, so

@@ -197,6 +197,7 @@ fn find(db: State, author: Caller, seen: Seen<Asked>, today: Date) -> Request {
 // ## Taking pieces from the shelf
 
 // Ends the requests that an issue fills, or fails if it would take a piece that's held for another.
+// Returns how many it ends, each of which had a piece held for it.
 pub fn fill_by_issue(
   edit db: State,
   author: Caller,
@@ -205,8 +206,9 @@ pub fn fill_by_issue(
   size: Str,
   quantity: PieceCount,
   today: Date,
-) {
+) -> Size {
   claim db.changes_only_requests_of(old db, worker_id)
+  claim if succeeds { result <= quantity }
 
   theirs = access.requests_of(db, author, worker_id, today)
   held = db.holds(today)
@@ -214,6 +216,7 @@ pub fn fill_by_issue(
   filled.truncate(quantity)
   check_not_held(db, held, garment, size, quantity, filled.size)
   db.save_requests(worker_id, theirs.filter(it => not filled.has(it)))
+  filled.size
 }
 
 // An exchange ends its piece's request, even if that was for another size.
