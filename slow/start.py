@@ -1,0 +1,86 @@
+#!/usr/bin/env python3
+"""Follows README.md's "Starting it" on a clean checkout of the last commit, and has someone join by
+the link that's printed. It uses the ports that README.md does, so stop the app first."""
+import contextlib
+import json
+import os
+import re
+import signal
+import subprocess
+import tempfile
+import time
+import urllib.request
+from pathlib import Path
+
+PASSWORD = "a-long-password"
+
+
+def wait_for(what, find, seconds):
+    deadline = time.monotonic() + seconds
+    while not (found := find()):
+        assert time.monotonic() < deadline, f"gave up waiting for {what}"
+        time.sleep(0.5)
+    return found
+
+
+@contextlib.contextmanager
+def running(command, folder, log):
+    with log.open("w") as output:
+        app = subprocess.Popen(
+            command, shell=True, cwd=folder, stdout=output, stderr=output, start_new_session=True
+        )
+    try:
+        yield
+    except Exception:
+        print(log.read_text())
+        raise
+    finally:
+        os.killpg(app.pid, signal.SIGTERM)
+        app.wait()
+
+
+def signed_in(site, email):
+    """Returns a function that calls an export as this person."""
+    opener = urllib.request.build_opener(urllib.request.HTTPCookieProcessor())
+
+    def call(export, **arguments):
+        return post(site, export, arguments, opener)
+
+    call("account/sign_in", email=email, password=PASSWORD)
+    return call
+
+
+def post(site, export, arguments, opener=urllib.request.build_opener()):
+    headers = {"Content-Type": "application/json", "Origin": site}
+    request = urllib.request.Request(f"{site}/_calls/{export}", json.dumps(arguments).encode(), headers)
+    return json.load(opener.open(request, timeout=30))
+
+
+def heading_at(address, profile):
+    browser = [os.environ.get("CHROME_PATH", "chromium"), "--headless", f"--user-data-dir={profile}"]
+    if os.environ.get("STET_NO_BROWSER_SANDBOX"):
+        browser.append("--no-sandbox")
+    browser += ["--virtual-time-budget=10000", "--dump-dom", address]
+    page = subprocess.run(browser, capture_output=True, text=True, timeout=60, check=True).stdout
+    return re.findall(r"<h1[^>]*>(.*?)</h1>", page)
+
+
+with tempfile.TemporaryDirectory() as scratch:
+    checkout, log = Path(scratch, "checkout"), Path(scratch, "log")
+    subprocess.run(["git", "clone", "--quiet", Path(__file__).parent.parent, checkout], check=True)
+    steps = (checkout / "README.md").read_text().split("## Starting it")[1].split("\n## ")[0]
+    command = re.search(r"^    (.+)$", steps, re.MULTILINE)[1].replace("…", PASSWORD)
+    site = re.search(r"Open (http://\S+)", steps)[1]
+
+    with running(command, checkout, log):
+        wait_for("the server", lambda: re.search(r"^ready \d+", log.read_text(), re.MULTILINE), 600)
+        supervisor = signed_in(site, re.search(r"ADMIN_EMAIL=(\S+)", command)[1])
+        supervisor("people/invite", name="Di", email="di@example.com", role="worker")
+        link = wait_for("a link", lambda: re.search(r"(http://\S+)/reset#(\w+)", log.read_text()), 30)
+
+        shown = heading_at(link[0], Path(scratch, "profile"))
+        assert shown == ["Choose a password"], f"{link[1]}/reset shows {shown}"
+        post(link[1], "reset/set_password", {"code": link[2], "password": PASSWORD})
+        assert signed_in(link[1], "di@example.com")("account/me")["name"] == "Di"
+
+print("An invitation's link works.")
