@@ -1,6 +1,6 @@
 #!/usr/bin/env python3
-"""Follows README.md's "Starting it" on a clean checkout of the last commit, and has someone join by
-the link that's printed. It uses the ports that README.md does, so stop the app first."""
+"""Follows README.md's "Starting it" on a clean checkout of the last commit, and opens each kind
+of link that's printed. It uses the ports that README.md does, so stop the app first."""
 import contextlib
 import json
 import os
@@ -13,6 +13,7 @@ import urllib.request
 from pathlib import Path
 
 PASSWORD = "a-long-password"
+CHOSEN = "a-chosen-password"
 
 
 def wait_for(what, find, seconds):
@@ -39,14 +40,14 @@ def running(command, folder, log):
         app.wait()
 
 
-def signed_in(site, email):
+def signed_in(site, email, password):
     """Returns a function that calls an export as this person."""
     opener = urllib.request.build_opener(urllib.request.HTTPCookieProcessor())
 
     def call(export, **arguments):
         return post(site, export, arguments, opener)
 
-    call("account/sign_in", email=email, password=PASSWORD)
+    call("account/sign_in", email=email, password=password)
     return call
 
 
@@ -74,13 +75,18 @@ with tempfile.TemporaryDirectory() as scratch:
 
     with running(command, checkout, log):
         wait_for("the server", lambda: re.search(r"^ready \d+", log.read_text(), re.MULTILINE), 600)
-        supervisor = signed_in(site, re.search(r"ADMIN_EMAIL=(\S+)", command)[1])
+        admin_email = re.search(r"ADMIN_EMAIL=(\S+)", command)[1]
+        supervisor = signed_in(site, admin_email, PASSWORD)
         supervisor("people/invite", name="Di", email="di@example.com", role="worker")
-        link = wait_for("a link", lambda: re.search(r"(http://\S+)/reset#(\w+)", log.read_text()), 30)
+        post(site, "reset/send_link", {"email": admin_email})
 
-        shown = heading_at(link[0], Path(scratch, "profile"))
-        assert shown == ["Choose a password"], f"{link[1]}/reset shows {shown}"
-        post(link[1], "reset/set_password", {"code": link[2], "password": PASSWORD})
-        assert signed_in(link[1], "di@example.com")("account/me")["name"] == "Di"
+        for email, name in [("di@example.com", "Di"), (admin_email, "Supervisor")]:
+            mail = rf'to "{re.escape(email)}".*?(http://[^"\s]+)'
+            link = wait_for("a link", lambda: re.search(mail, log.read_text(), re.DOTALL), 30)[1]
+            assert link.startswith(f"{site}/"), f"{name}'s link doesn't lead to {site}"
+            shown = heading_at(link, Path(scratch, "profile"))
+            assert shown == ["Choose a password"], f"{name}'s link shows {shown}"
+            post(site, "reset/set_password", {"code": link.split("#")[1], "password": CHOSEN})
+            assert signed_in(site, email, CHOSEN)("account/me")["name"] == name
 
-print("An invitation's link works.")
+print("The printed links work.")
