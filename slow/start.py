@@ -11,6 +11,7 @@ import tempfile
 import time
 import urllib.request
 from pathlib import Path
+from subprocess import PIPE
 
 PASSWORD = "a-long-password"
 CHOSEN = "a-chosen-password"
@@ -58,12 +59,27 @@ def post(site, export, arguments, opener=urllib.request.build_opener()):
 
 
 def heading_at(address, profile):
-    browser = [os.environ.get("CHROME_PATH", "chromium"), "--headless", f"--user-data-dir={profile}"]
+    """Asks by the DevTools protocol, since a watched page never goes idle, as --dump-dom needs."""
+    flags = ["--headless", "--remote-debugging-pipe", f"--user-data-dir={profile}"]
     if os.environ.get("STET_NO_BROWSER_SANDBOX"):
-        browser.append("--no-sandbox")
-    browser += ["--virtual-time-budget=10000", "--dump-dom", address]
-    page = subprocess.run(browser, capture_output=True, text=True, timeout=60, check=True).stdout
-    return re.findall(r"<h1[^>]*>(.*?)</h1>", page)
+        flags.append("--no-sandbox")
+    launch = ["sh", "-c", 'exec timeout 60 "${CHROME_PATH:-chromium}" "$@" 3<&0 4>&1 >/dev/null 2>&1']
+    with subprocess.Popen([*launch, "sh", *flags], stdin=PIPE, stdout=PIPE) as browser:
+
+        def ask(method, session={}, **params):
+            message = {"id": 1, "method": method, "params": params, **session}
+            browser.stdin.write(json.dumps(message).encode() + b"\0")
+            browser.stdin.flush()
+            while True:
+                reply = json.loads(b"".join(iter(lambda: browser.stdout.read(1) or b"\0", b"\0")))
+                if "id" in reply:
+                    return reply["result"]
+
+        tab = ask("Target.createTarget", url=address)
+        session = ask("Target.attachToTarget", flatten=True, **tab)
+        heading = "document.querySelector('h1')?.textContent"
+        read = lambda: ask("Runtime.evaluate", session, expression=heading)["result"].get("value")
+        return wait_for("the page to show a heading", read, 20)
 
 
 with tempfile.TemporaryDirectory() as scratch:
@@ -85,7 +101,7 @@ with tempfile.TemporaryDirectory() as scratch:
             link = wait_for("a link", lambda: re.search(mail, log.read_text(), re.DOTALL), 30)[1]
             assert link.startswith(f"{site}/"), f"{name}'s link doesn't lead to {site}"
             shown = heading_at(link, Path(scratch, "profile"))
-            assert shown == ["Choose a password"], f"{name}'s link shows {shown}"
+            assert shown == "Choose a password", f"{name}'s link shows {shown}"
             post(site, "reset/set_password", {"code": link.split("#")[1], "password": CHOSEN})
             assert signed_in(site, email, CHOSEN)("account/me")["name"] == name
 
