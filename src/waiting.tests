@@ -449,6 +449,59 @@ test "two counters hand over the same request, and only one shirt goes" with sce
   })
 }
 
+// Bo, Cy and then Bo again are waiting for a shirt in M, and all three are ready.
+fn bo_waits_twice() -> Crew {
+  crew = run_out()
+  for worker in [crew.bo, crew.cy, crew.bo] { ask(crew.sam, worker, :shirts, "M") }
+  crew
+}
+
+test "two people open Hand over on Bo's later row, and the second is told that it has gone"
+    with scenarios, test_tabs {
+  play(() => {
+    Crew { sue, sam, bo, .. } = bo_waits_twice()
+    (his, hers) = (sam.client().open_tab("/waiting"), sue.client().open_tab("/waiting"))
+    later_row = css("tbody tr:last-child [aria-label^=Hand]")
+    his.click(later_row)
+    hers.click(later_row)
+    his.click("Record issue")
+    expect his.is_visible("The issue is recorded.") and not his.is_visible("Record issue")
+    expect becomes_true(5s, () => rows_of(hers, "Waiting").size == 2)
+    expect rows_of(hers, "Waiting") == [
+      "Bo | Shirts | M | Issue | Mar 1, 2027 | Ready | Hand over Cancel",
+      "Cy | Shirts | M | Issue | Mar 1, 2027 | Ready | Hand over Cancel",
+    ]
+
+    hers.click("Record issue")
+    expect hers.is_visible("That request is no longer on the waiting list.")
+    expect bo.record().standings[0].left == 2
+    bin = sam.client().send(Server.shelf.list())[0]
+    expect (bin.stock.on_shelf, bin.held) == (9, 2)
+  })
+}
+
+test "an issue from Bo's record fills the older of his requests" with scenarios {
+  play(() => {
+    Crew { sam, bo, .. } = bo_waits_twice()
+    sam.issue(bo, :shirts, "M")
+    expect queue() == ["Cy M issue ready", "Bo M issue ready"]
+  })
+}
+
+test "four presses race on any one row, and only its shirt goes" with scenarios {
+  row = each(0..3)
+  play(() => {
+    Crew { sue, sam, .. } = bo_waits_twice()
+    (keepers, pressed) = ([sue.client(), sam.client()], request_at(sam, row))
+    others = keepers[0].send(Server.waiting.list()).filter(it => it.asked != pressed.value)
+    handing = Server.waiting.hand_over(pressed)
+    replies = simulate(only: [], () => tasks.map_index(4, i => keepers[i % 2].post_call(handing)))
+    expect replies.count(reply => reply.status() == 200) == 1
+    expect keepers[0].send(Server.waiting.list()) == others
+    expect stock_in(keepers[0], "M").on_shelf == 9
+  })
+}
+
 test "requests and an issue race for one allowance and one pair, and neither is overdrawn"
     with scenarios {
   play(() => {
