@@ -171,6 +171,14 @@ export mutation cancel(edit db: State, edit tx: Tx, seen: Seen<Asked>) {
 export mutation hand_over(edit db: State, edit tx: Tx, seen: Seen<Asked>, note: Note = "") {
   claim if succeeds { state.logs_truly(old db, db) }
 
+  // A press needs its request, and leaves none for another. No two requests get the same number.
+  spec pressed = seen.value
+  spec matching = (old db).requests_of(pressed.worker_id).count(it => it.number == pressed.number)
+  claim if succeeds { matching > 0 }
+  claim if succeeds and matching == 1 {
+    every it in db.requests_of(pressed.worker_id) { it.number != pressed.number }
+  }
+
   (author, worker_id, today) = (access.author(tx), seen.value.worker_id, db.today(tx.now))
   card = access.card_to_serve(db, author, worker_id)
   request = find(db, author, seen, today)

@@ -124,7 +124,10 @@ fn Model.apply(edit self, action: Action) -> Bool {
     :hand_over(pick) => {
       if not @is_ready(pick % @line.size) { return false }
       Ticket { who, shirt, piece } = copy @line[pick % @line.size]
-      return if piece is some(place) { @exchange(who, place, shirt) } else { @issue(who, shirt, 1) }
+      if piece is some(place) { return @exchange(who, place, shirt) }
+      _ = @line.remove(pick % @line.size)
+      @stock[Int(shirt)] -= 1
+      @draw(who, shirt, was_held: true)
     }
     :issue(who, shirt, quantity) => return @issue(who, shirt, quantity)
     :exchange(who, pick, shirt) => return @exchange(who, @place(who, pick) else never, shirt)
@@ -357,6 +360,25 @@ test "they agree through busy days on which many pieces are moved" with scenario
       29 => :count(shirt, small)
       30 => :slip(who, small)
       else => :wait(1)
+    }
+  }))
+}
+
+// The shelf is kept full, so that a worker often has several ready requests in one size.
+test "they agree through a day on which many requests are handed over" with scenarios {
+  set_time_limit(5m)
+  var dice = random.new(each(0..4))
+  agrees_on(List.filled_by(100, _ => {
+    (who, shirt) = (Who.all[dice.below(2)], Shirt.all[dice.below(2)])
+    small = Small.of(dice.below(5)) else never
+    match dice.below(20) {
+      0..=5 => Action.ask(who, shirt, 1)
+      6 => :ask_to_exchange(who, small, shirt)
+      7..=10 => :hand_over(small)
+      11 => :issue(who, shirt, 2)
+      12..=13 => :move(who, small)
+      14..=17 => :undo(who, small)
+      else => :count(shirt, 4)
     }
   }))
 }
