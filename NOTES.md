@@ -32,6 +32,7 @@ The waiting list:
 - In each size, the shelf's pieces are held for the oldest requests, one each, and those are ready. No request is ready while an older one for that garment and size is waiting.
 - A piece that's held for a request is handed out for nothing else. It goes on nobody else's record, unless its issue is undone first.
 - Nobody ever has more issue requests for a garment than they can draw that day.
+- Each request is handed over once at most, however many people press its button.
 - A request that has ended never comes back.
 
 ## Other rules
@@ -81,8 +82,8 @@ Requests:
 - A request uses no allowance, moves no stock, isn't logged, and leaves the usual size alone. It keeps no note, so the damage is noted when the exchange is handed over.
 - The shelf's count includes what's held. If a count finds fewer, the newest requests wait again.
 - Handing over is an ordinary issue or exchange, on the day that it's collected. If too few can be taken, it's refused whole, and says so if pieces are being held.
-- An issue fills the worker's ready issue requests in that size, oldest first, even if Hand over was pressed on a later one. It takes the rest from what's available.
+- Hand over ends the very request that was pressed. An issue from the worker's record fills their ready issue requests in that size, oldest first, and takes the rest from what's available.
 - An exchange takes the piece that's held for it, if it's that size, or else an available one. It ends its request either way.
-- Hand over is refused if its request isn't ready, or has ended or become an issue request since it was shown.
+- Hand over is refused if its request isn't ready, or has ended or become an issue request since it was shown. Its form stays open to say so.
 - A worker's requests end when they leave or their invitation is withdrawn. An exchange request ends when its piece's issue is undone.
 - If a worker has more issue requests for a garment than they can draw, the newest end until the rest fit. That goes for any reason, including an anniversary, a change of time zone, and a supervisor's cut in their own allowance.

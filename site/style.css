@@ -39,7 +39,6 @@
 fieldset[name=code] { display: contents }
 
 /* Forms */
-td dialog { text-align: start }
 .small-form { max-width: 26rem }
 .small-form input, dialog [role=combobox] { width: 100% }
 .field-row { display: grid; grid-template-columns: repeat(auto-fit, minmax(6.5rem, 1fr)); gap: .75rem }

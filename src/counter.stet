@@ -24,18 +24,33 @@ export mutation issue(
   size: SizeName,
   quantity: PieceCount,
 ) {
-  claim if succeeds { state.logs_truly(old db, db) }
+  issue_for(edit db, edit tx, worker_id, garment, size, quantity, none)
+}
 
-  var card = access.card_to_serve(db, access.author(tx), worker_id)
+// Given the number of a ready request in that size, this fills it, and not the worker's oldest.
+pub fn issue_for(
+  edit db: State,
+  edit tx: Tx,
+  worker_id: Str,
+  garment: Garment,
+  size: SizeName,
+  quantity: PieceCount,
+  number: Int?,
+) {
+  claim if succeeds { state.logs_truly(old db, db) }
+  claim if succeeds { state.hands_out(old db, db, tx, worker_id) }
+  claim if succeeds and number is some(pressed) { not db.has_request(worker_id, pressed) }
+
+  (author, today) = (access.author(tx), db.today(tx.now))
+  var card = access.card_to_serve(db, author, worker_id)
   check_still_here(db, tx, worker_id)
-  today = db.today(tx.now)
   check_allowance(db, worker_id, card, garment, quantity, today)
-  held =
-    waiting.fill_by_issue(edit db, access.author(tx), worker_id, garment, size, quantity, today)
+  held = waiting.fill_by_issue(edit db, author, worker_id, garment, size, quantity, number, today)
 
   piece = Piece { garment, drawn_on: today, issued: Fitting { size, at: tx.now } }
-  card.add(Piece { ..piece, was_held: true }, held)
-  card.add(piece, quantity - held)
+  spec was = card.pieces
+  card.add(piece, quantity, held: held)
+  prove cards.stays_within(was, card.pieces, db.allowance_on(card.terms), today)
   movement = movement_of(:issue, piece, change: -quantity, quantity: quantity)
   save(edit db, edit tx, worker_id, card, movement, proof_only(card.pieces.size - quantity))
 }
@@ -111,6 +126,7 @@ export mutation exchange(
   note: Note,
 ) {
   claim if succeeds { state.logs_truly(old db, db) }
+  claim if succeeds { state.hands_out(old db, db, tx, seen.value.worker_id) }
 
   worker_id = seen.value.worker_id
   var card = access.card_to_serve(db, access.author(tx), worker_id)
@@ -232,6 +248,7 @@ fn save(
   claim if succeeds { state.logs_each_event(old db, db, worker_id) }
   claim if succeeds { state.is_true_entry(old db, db, worker_id, movement) }
   claim if succeeds { db.has_fitting_requests(worker_id, db.today(tx.now)) }
+  claim db.adds_no_request(old db, worker_id)
 
   spec (was, event) = (db.card_of(worker_id).pieces, state.event_in(movement))
   proof steps.counts_a_run(was, card.pieces, event, first, movement.quantity, card.pieces.size)

@@ -232,11 +232,54 @@ fn returns_held_pieces(before: State, after: State) -> Bool {
     })
 }
 
+// What the rules' proofs need to know of an issue or an exchange at the counter. Hand over may
+// be either, which is too much for them to work out from the code.
+pub spec fn hands_out(before: State, after: State, tx: saved_state.Tx, worker_id: Str) -> Bool {
+  (was, card, today) = (before.card_of(worker_id), after.card_of(worker_id), after.today(tx.now))
+  roles.keeps_store(tx.role)
+    and worker_id != tx.user_id
+    and tx.members.get(worker_id)?.disabled != true
+    and identical(after, State {
+      ..before,
+      cards: after.cards,
+      shelf: after.shelf,
+      log: after.log,
+      waiting: after.waiting,
+    })
+    and after.cards.differs_only_at(before.cards, worker_id)
+    and after.waiting.differs_only_at(before.waiting, worker_id)
+    and after.has_fitting_requests(worker_id, today)
+    and after.cards.row(worker_id)?.owner == worker_id
+    and card.terms == was.terms
+    and cards.stays_within(was.pieces, card.pieces, after.allowance_on(card.terms), today)
+    and cards.keeps_dates(was.pieces, card.pieces)
+    and cards.is_dated_truly(was.pieces, card.pieces, today, false)
+    and steps.keep_history(was.pieces, card.pieces, tx.now)
+    and steps.undo_only_slips(was.pieces, card.pieces, tx.now)
+    and steps.undo_nothing_held(was.pieces, card.pieces)
+    and steps.exchange_only_in_year(was.pieces, card.pieces, today)
+    and logs_only(before, after, (_, entry) => entry.author_id == tx.user_id)
+    and logs_each_event(before, after, worker_id)
+    and shelf_follows_log(before, after)
+}
+
 // This is for claims. Code gets a card from `access.card`.
 pub spec fn State.card_of(self, worker_id: Str) -> Card { card_in(@cards.row(worker_id)) }
 
 pub spec fn State.requests_of(self, worker_id: Str) -> List<Request> {
   if @waiting.row(worker_id) is some(row) { opened(row) } else { [] }
+}
+
+pub spec fn State.has_request(self, worker_id: Str, number: Int) -> Bool {
+  opaque
+
+  any it in @requests_of(worker_id) { it.number == number }
+}
+
+pub spec fn State.adds_no_request(self, before: State, worker_id: Str) -> Bool {
+  every number: Int {
+    if @has_request(worker_id, number) { before.has_request(worker_id, number) }
+  }
 }
 
 fn card_in(row: Private<Card>?) -> Card {

@@ -69,7 +69,9 @@ pub fn hand_out_nothing(was: [Piece], now: [Piece]) -> Bool {
 }
 
 pub fn undo_nothing_held(was: [Piece], now: [Piece]) -> Bool {
-  every place in 0..was.size { step_at(was, now, place) != :issue_undone or not was[place].was_held }
+  every place in 0..was.size {
+    step_at(was, now, place) != :issue_undone or not was[place].was_held
+  }
 }
 
 // ## What the log should say of the steps

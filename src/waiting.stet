@@ -167,16 +167,16 @@ export mutation cancel(edit db: State, edit tx: Tx, seen: Seen<Asked>) {
 }
 
 // This is an ordinary issue or exchange, which is refused unless the request is still there and
-// ready. As with any issue, it's the worker's oldest ready request in that size that's filled.
+// ready. It ends that very request, even if the worker has an older one in the same size.
 export mutation hand_over(edit db: State, edit tx: Tx, seen: Seen<Asked>, note: Note = "") {
   claim if succeeds { state.logs_truly(old db, db) }
+  claim if succeeds { state.hands_out(old db, db, tx, seen.value.worker_id) }
 
   // A press needs its request, and leaves none for another. No two requests get the same number.
   spec pressed = seen.value
-  spec matching = (old db).requests_of(pressed.worker_id).count(it => it.number == pressed.number)
-  claim if succeeds { matching > 0 }
-  claim if succeeds and matching == 1 {
-    every it in db.requests_of(pressed.worker_id) { it.number != pressed.number }
+  claim if succeeds { (old db).has_request(pressed.worker_id, pressed.number) }
+  claim if succeeds and are_numbered_apart((old db).requests_of(pressed.worker_id)) {
+    not db.has_request(pressed.worker_id, pressed.number)
   }
 
   (author, worker_id, today) = (access.author(tx), seen.value.worker_id, db.today(tx.now))
@@ -184,17 +184,27 @@ export mutation hand_over(edit db: State, edit tx: Tx, seen: Seen<Asked>, note: 
   request = find(db, author, seen, today)
   if not db.holds(today).is_ready(request) { fail calls.invalid("That request isn't ready yet.") }
 
-  Request { garment, size, exchange, .. } = request
+  Request { number, garment, size, exchange, .. } = request
   if exchange?.place is some(place) {
     damaged = Seen.of(records.shown(worker_id, place, card.pieces[place]))
     counter.exchange(edit db, edit tx, damaged, size, note)
   } else {
-    counter.issue(edit db, edit tx, worker_id, garment, size, 1)
+    counter.issue_for(edit db, edit tx, worker_id, garment, size, 1, number)
+  }
+}
+
+spec fn are_numbered_apart(theirs: [Request]) -> Bool {
+  opaque
+
+  every a in theirs {
+    every b in theirs { a.number != b.number or identical(a, b) }
   }
 }
 
 // Finds the request that the storekeeper was looking at, and fails if it has changed since.
 fn find(db: State, author: Caller, seen: Seen<Asked>, today: Date) -> Request {
+  claim if succeeds { is_found_in(result, db, seen.value, today) }
+
   Asked { worker_id, number, .. } = seen.value
   request = access.requests_of(db, author, worker_id, today).first_where(it => it.number == number)
     else fail calls.not_found("That request is no longer on the waiting list.")
@@ -202,10 +212,19 @@ fn find(db: State, author: Caller, seen: Seen<Asked>, today: Date) -> Request {
   request
 }
 
+spec fn is_found_in(found: Request, db: State, asked: Asked, today: Date) -> Bool {
+  opaque
+
+  found.number == asked.number and any it in db.requests_of(asked.worker_id) {
+    it.number == found.number
+      and (found.exchange is none or (it.is_exchange_on(today) and it.exchange == found.exchange))
+  }
+}
+
 // ## Taking pieces from the shelf
 
 // Ends the requests that an issue fills, or fails if it would take a piece that's held for another.
-// Returns how many it ends, each of which had a piece held for it.
+// `number` is as for `counter.issue_for`. Returns how many of the pieces were held for them.
 pub fn fill_by_issue(
   edit db: State,
   author: Caller,
@@ -213,17 +232,19 @@ pub fn fill_by_issue(
   garment: Garment,
   size: Str,
   quantity: PieceCount,
+  number: Int?,
   today: Date,
 ) -> Size {
   claim db.changes_only_requests_of(old db, worker_id)
-  claim if succeeds { result <= quantity }
+  claim if succeeds and number is some(pressed) { not db.has_request(worker_id, pressed) }
 
   theirs = access.requests_of(db, author, worker_id, today)
   held = db.holds(today)
   var filled = theirs.filter(it => it.exchange is none and held.has_piece_for(it, garment, size))
+  if number is some(pressed) { filled.retain(it => it.number == pressed) }
   filled.truncate(quantity)
   check_not_held(db, held, garment, size, quantity, filled.size)
-  db.save_requests(worker_id, theirs.filter(it => not filled.has(it)))
+  db.save_requests(worker_id, theirs.filter(it => it.number != number and not filled.has(it)))
   filled.size
 }
 
@@ -238,6 +259,14 @@ pub fn fill_by_exchange(
   today: Date,
 ) {
   claim db.changes_only_requests_of(old db, worker_id)
+  spec had = (old db).requests_of(worker_id)
+  claim if succeeds and are_numbered_apart(had) {
+    every it in had {
+      if it.is_exchange_on(today) and it.exchange?.place == place {
+        not db.has_request(worker_id, it.number)
+      }
+    }
+  }
 
   theirs = access.requests_of(db, author, worker_id, today)
   held = db.holds(today)
@@ -302,6 +331,7 @@ fn save(edit db: State, worker_id: Str, card: Card, theirs: [Request], today: Da
 pub fn settle(edit db: State, author: Caller, worker_id: Str, today: Date) {
   claim db.changes_only_requests_of(old db, worker_id)
   claim if succeeds { db.has_fitting_requests(worker_id, today) }
+  claim db.adds_no_request(old db, worker_id)
 
   if not db.waiting.has(worker_id) { return }
   (card, theirs) =

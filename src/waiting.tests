@@ -368,7 +368,7 @@ test "an issue fills the oldest request first, and takes the rest from what's av
     Crew { sam, bo, cy, .. } = run_out()
     for worker in [copy bo, cy, copy bo] { ask(sam, worker, :shirts, "L") }
     stock(sam.client(), :shirts, "L", 4)
-    hand_over_at(sam, 2)
+    sam.issue(bo, :shirts, "L")
     expect queue() == ["Cy L issue ready", "Bo L issue ready"]
     sam.issue(bo, :shirts, "L", 2)
     expect queue() == ["Cy L issue ready"] and stock_in(sam.client(), "L").on_shelf == 1
@@ -555,6 +555,24 @@ test "Waiting lists the oldest first, and each is handed over or cancelled there
     tab.click("Cancel Cy's shirt in size L")
     tab.click("Cancel the request")
     expect queue().is_empty() and tab.screen().contains("Nobody is waiting.")
+  })
+}
+
+test "a Hand over form that's open past the anniversary doesn't record an issue unawares"
+    with scenarios, test_tabs {
+  play(() => {
+    Crew { sue, sam, ann, .. } = run_out()
+    enter_slip(sue, ann, :boots, "10", "2026-03-02")
+    ask_to_exchange(sam, ann, "10")
+    tab = sam.client().open_tab("/waiting")
+    tab.click("Hand over Ann's pair of boots in size 10")
+    go_to("2027-03-02")
+    stock(sam.client(), :boots, "10", 1)
+    expect becomes_true(5s, () => tab.is_visible("Record issue"))
+    tab.click("Record issue")
+    expect queue() == ["Ann 10 issue ready"]
+    tab.click("Record issue")
+    expect queue().is_empty() and ann.record().pieces.size == 2
   })
 }
 

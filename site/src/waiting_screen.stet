@@ -22,6 +22,7 @@ view WaitingScreen() at "/waiting" in Shell {
     data_table.actions_column("Actions", width: 200),
   ]
   live table = data_table.table(@requests, request => "{request.asked.number}", @columns)
+  var handing_over: ListedRequest? = none
 
   <title>"Waiting"</title>
   <header>
@@ -43,21 +44,31 @@ view WaitingScreen() at "/waiting" in Shell {
         </span>
         "asked.day" => "{locale.date(request.asked.day)}"
         "status" => <ReadyStatus is_ready={request.status is :ready}/>
-        "actions" => if request.may_serve { <RequestButtons request={request}/> }
+        "actions" => if request.may_serve {
+          <RequestButtons request={request} on.hand_over={@handing_over = request}/>
+        }
         else => "{@table.cell_text(request, field)}"
       }
     }
   </data_table.DataTable>
+
+  // This outlasts its row, so someone whom another has beaten to it is told so, and doesn't turn to
+  // the worker's next row.
+  if @handing_over is some(pressed) {
+    <HandOverDialog
+      request={@requests.first_where(it => it.asked.number == pressed.asked.number) else pressed}
+      on.close={@handing_over = none}
+    />
+  }
 }
 
-view RequestButtons(request: ListedRequest) {
+view RequestButtons(request: ListedRequest, on.hand_over) {
   live decision = calls.deciding_on(request.asked)
-  live piece = "{request.asked.garment.one} in size {request.asked.size}"
-  var is_handing_over = false
+  live piece = described(request)
 
   <div class="row buttons">
     if request.status is :ready {
-      <button aria-label="Hand over {request.worker}'s {@piece}" on.click={@is_handing_over = true}>
+      <button aria-label="Hand over {request.worker}'s {@piece}" on.click={on.hand_over()}>
         "Hand over"
       </button>
     }
@@ -79,28 +90,32 @@ view RequestButtons(request: ListedRequest) {
       "Cancel"
     </button>
   </div>
-  if @is_handing_over {
-    <TitledDialog title="A {@piece} for {request.worker}" on.close={@is_handing_over = false}>
-      <form
-        on.submit={
-          await Server.waiting.hand_over(@decision.seen, form)
-          toasts.show("The {request.asked.kind.name} is recorded.", kind: :success)
-          @is_handing_over = false
-        }
-      >
-        if request.asked.kind is :exchange {
-          <p>
-            "Take the damaged piece in. Its replacement keeps its date, and uses none of the allowance."
-          </p>
-          <Field label="What's the damage? (optional)" name="note" autocomplete="off"/>
-        } else {
-          <p>"This is an issue, which counts against the allowance from today."</p>
-        }
-        <FormButtons
-          accept="Record {request.asked.kind.name}"
-          on.cancel={@is_handing_over = false}
-        />
-      </form>
-    </TitledDialog>
-  }
+}
+
+view HandOverDialog(request: ListedRequest, on.close) {
+  live decision = calls.deciding_on(request.asked)
+
+  <TitledDialog title="A {described(request)} for {request.worker}" on.close={on.close()}>
+    <form
+      on.submit={
+        await Server.waiting.hand_over(@decision.seen, form)
+        toasts.show("The {request.asked.kind.name} is recorded.", kind: :success)
+        await on.close()
+      }
+    >
+      if request.asked.kind is :exchange {
+        <p>
+          "Take the damaged piece in. Its replacement keeps its date, and uses none of the allowance."
+        </p>
+        <Field label="What's the damage? (optional)" name="note" autocomplete="off"/>
+      } else {
+        <p>"This is an issue, which counts against the allowance from today."</p>
+      }
+      <FormButtons accept="Record {request.asked.kind.name}" on.cancel={on.close()}/>
+    </form>
+  </TitledDialog>
+}
+
+fn described(request: ListedRequest) -> Text {
+  "{request.asked.garment.one} in size {request.asked.size}"
 }
