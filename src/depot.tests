@@ -1,10 +1,10 @@
 // The people and the stock that most scenes start with. A scene begins on March 1, 2027.
 import calls { Edit, Seen }
-import test_tabs { BrowserTab, css }
+import test_tabs { BrowserTab, css, open_blank_tab }
 import time
 import server/scenarios { TestClient, checkpoint, move_clock }
 import ../share/garments { Garment, SizeName }
-import ./account { signed_in }
+import ./account { sign_in_by_form, signed_in }
 import ./counter { PieceCount }
 import ./jobs { fitter }
 import ./people { invited, login_of }
@@ -57,6 +57,15 @@ pub fn Employee.issue(
   quantity: PieceCount = 1,
 ) {
   @client().send(Server.counter.issue(worker.id, garment, size, quantity))
+}
+
+// A touch screen has to be added before the first page, so this signs in by the form.
+pub fn Employee.open_on_device(self, path: Str, is_touch: Bool) -> BrowserTab {
+  tab = open_blank_tab(browser: @login)
+  if is_touch { tab.add_touch_screen() }
+  tab.visit(path)
+  sign_in_by_form(tab, @login, "a-password")
+  tab
 }
 
 pub fn Employee.record(self) -> Record { @client().send(Server.records.mine()) }

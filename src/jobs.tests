@@ -86,3 +86,34 @@ test "nobody can be given a job that has just been removed" with scenarios {
       and e.message == "That job has been removed."
   })
 }
+
+test "all of a job's pencil edits it, in any window, by mouse or by touch"
+    with scenarios, test_tabs {
+  set_time_limit(2m)
+  is_touch = each(false, true)
+  play(() => {
+    sue = open_depot().sue
+    _ = sue.client().send(Server.jobs.add(Job { ..fitter, name: "Driver" }))
+    tab = sue.open_on_device("/allowances", is_touch)
+    for width in [390, 700, 1280] {
+      tab.resize(width, 900)
+      for job in ["Driver", "Fitter"] {
+        pencil = tab.bounding_box("Edit {job}")
+        expect not pencil.overlaps(tab.bounding_box("Remove {job}"))
+        for x in [2.0, pencil.width / 2.0, pencil.width - 2.0] {
+          if is_touch {
+            tab.finger_down("Edit {job}", x, pencil.height / 2.0)
+            tab.finger_up()
+          } else {
+            tab.point_at("Edit {job}", x, pencil.height / 2.0)
+            tab.pointer_down()
+            tab.pointer_up()
+          }
+
+          expect tab.is_visible("Edit this job") and tab.value("Name of the job") == job
+          tab.click("Cancel")
+        }
+      }
+    }
+  })
+}
