@@ -43,6 +43,9 @@ fieldset[name=code] { display: contents }
 .small-form input, dialog [role=combobox] { width: 100% }
 .field-row { display: grid; grid-template-columns: repeat(auto-fit, minmax(6.5rem, 1fr)); gap: .75rem }
 
+/* A table row's buttons go in this. Directly in a cell, they overlap when the rows become cards. */
+.row-buttons { flex-wrap: nowrap; justify-content: end; --gap: .25rem }
+
 /* Each garment has a color, wherever it's shown. */
 .garment-shirts { --garment: light-dark(#2563c4, #7fb0ff) }
 .garment-trousers { --garment: light-dark(#1f7a63, #5ccfae) }

@@ -60,31 +60,33 @@ view AllowancesScreen() at "/allowances" in Shell {
 }
 
 view JobButtons(listed: ListedJob, on.open) {
-  <button
-    class="ghost icon"
-    aria-label="Edit {listed.job.name}"
-    data-tip="Edit"
-    on.click={on.open()}
-  >
-    <Icon name={icons.pencil}/>
-  </button>
-  <button
-    class="ghost icon"
-    aria-label="Remove {listed.job.name}"
-    data-tip="Remove"
-    disabled={listed.people > 0}
-    on.click={
-      if await dialog.confirm(
-        "Remove the job {listed.job.name}?",
-        accept: "Remove it",
-        is_destructive: true,
-      ) {
-        await Server.jobs.remove(listed.id)
+  <div class="row row-buttons">
+    <button
+      class="ghost icon"
+      aria-label="Edit {listed.job.name}"
+      data-tip="Edit"
+      on.click={on.open()}
+    >
+      <Icon name={icons.pencil}/>
+    </button>
+    <button
+      class="ghost icon"
+      aria-label="Remove {listed.job.name}"
+      data-tip="Remove"
+      disabled={listed.people > 0}
+      on.click={
+        if await dialog.confirm(
+          "Remove the job {listed.job.name}?",
+          accept: "Remove it",
+          is_destructive: true,
+        ) {
+          await Server.jobs.remove(listed.id)
+        }
       }
-    }
-  >
-    <Icon name={icons.trash_2}/>
-  </button>
+    >
+      <Icon name={icons.trash_2}/>
+    </button>
+  </div>
 }
 
 view NewJobDialog(on.close) {

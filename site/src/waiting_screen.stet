@@ -66,7 +66,7 @@ view RequestButtons(request: ListedRequest, on.hand_over) {
   live decision = calls.deciding_on(request.asked)
   live piece = described(request)
 
-  <div class="row buttons">
+  <div class="row row-buttons">
     if request.status is :ready {
       <button aria-label="Hand over {request.worker}'s {@piece}" on.click={on.hand_over()}>
         "Hand over"

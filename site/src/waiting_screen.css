@@ -1,1 +1,0 @@
-.buttons { flex-wrap: nowrap; justify-content: end; --gap: .25rem }
