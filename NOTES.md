@@ -1,7 +1,7 @@
 # Notes
 
 ## Open questions
-- **Should a move be allowed to take the second worker over their allowance?** It's refused, since it's an issue and SPEC.md lets none do that. So if they're already wearing the piece, it stays on the wrong record until a supervisor raises their allowance that day.
+None.
 
 ## Rules that always hold
 Who may see and do what:
@@ -15,7 +15,8 @@ Who may see and do what:
 - Once a supervisor who could sign in is demoted or has left, no invitation that was waiting gives more than a worker's access, unless a supervisor gives it a role afterwards.
 
 The allowance:
-- No issue at the counter, and no earlier issue dated the day that it's entered, takes a worker over their allowance for the preceding twelve months, counting every slip on their record. A move counts as an issue at the counter.
+- No issue at the counter, and no earlier issue dated the day that it's entered, takes a worker over their allowance for the preceding twelve months, counting every slip on their record.
+- No move takes a worker over their allowance, even if they're already wearing the piece.
 - Each piece comes free on its own anniversary.
 - An exchanged garment keeps the date of the one it replaces, so an exchange uses none of the allowance.
 - No piece is exchanged on or after its anniversary, by the store's days.
@@ -34,6 +35,9 @@ The waiting list:
 - Nobody ever has more issue requests for a garment than they can draw that day.
 - Each request is handed over once at most, however many people press its button.
 - A request that has ended never comes back.
+
+Running it:
+- README.md's steps work as they're written.
 
 ## Other rules
 - A worker's allowance is their job's, unless they've been given their own. With neither, they can draw nothing.
@@ -67,7 +71,7 @@ The waiting list:
 
 Moves:
 - Whoever may undo an issue can move its piece to another worker who is still here, even from the record of someone who has left. The choice shows names and email addresses, and leaves out whoever is choosing.
-- Only a piece that was issued at the counter today, and has no exchange, can be moved or has a Move button. That goes by the piece's date, even if the time zone has changed since.
+- Only a piece that was issued at the counter today from available stock, and has no exchange, can be moved or has a Move button. That goes by the piece's date, even if the time zone has changed since.
 - A piece that was held for a request when it was issued has no Move button. A move of it is refused, whoever it's to, and says why. Its issue can still be undone.
 - If an issue took both held and available pieces, as many as were available can be moved. One from available stock stays movable, even after a move of it has ended a request. A piece that was issued before the store recorded which were held counts as available.
 - A move is refused if the piece has changed since it was shown. Its form stays open to say so.
