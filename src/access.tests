@@ -146,7 +146,7 @@ fn give_record(name: Str, worker: TestClient, admin: TestClient, other_id: Str) 
   }
 
   give_job(other_id, job_id)
-  admin.send(Server.counter.issue(id, :shirts, "M", 2))
+  admin.send(Server.counter.issue(id, :shirts, "M", 3))  // Only the last is free to move.
   _ = admin.send(Server.log.month(date("2027-03-01").year_month()))
   pieces = admin.send(Server.workers.one(id)).record.pieces
   admin.send(Server.counter.exchange(Seen.of(pieces[0]), "M", "Torn by {name}"))
