@@ -24,6 +24,8 @@ export mutation issue(
   size: SizeName,
   quantity: PieceCount,
 ) {
+  claim if succeeds { state.logs_truly(old db, db) }
+
   issue_for(edit db, edit tx, worker_id, garment, size, quantity, none)
 }
 
