@@ -5,7 +5,7 @@ import server/two_worlds
 import ./account { joined, signed_in }
 import ../share/garments { Allowance, Garment }
 import ./counter
-import ./depot { Depot, give_job, hire, open_depot }
+import ./depot { Depot, ask, give_job, open_depot, run_out }
 import ./jobs { Job }
 import ./log
 import ./main { play }
@@ -14,7 +14,7 @@ import ./pieces { date }
 import ./records
 import ./shelf { DeliveryLine, Stock, stock }
 import ./time_zone
-import ./waiting { Crew, ask, run_out }
+import ./waiting
 import ./workers { Terms }
 
 // This fails if a worker can see or change what's another's, or use what's only for staff. It finds
@@ -48,16 +48,18 @@ test "a worker can't tell what another's email address is" with scenarios {
 test "a worker can't tell that another has drawn something" with scenarios {
   set_time_limit(5m)
   two_worlds.run(play, worlds => {
-    Depot { sam, ann, fitter_id, .. } = open_depot()
-    (keeper, bo) = (sam.client(), hire("Bo", fitter_id).client())
-    _ = worlds.secretly(owner: ann.client(), outsiders: [copy bo, anonymous()], () => {
+    Depot { sam, ann, bo, .. } = open_depot()
+    (keeper, outsider) = (sam.client(), bo.client())
+    _ = worlds.secretly(owner: ann.client(), outsiders: [copy outsider, anonymous()], () => {
       keeper.post_call(Server.counter.issue(ann.id, :shirts, "M", 2))
     })
 
-    expect bo.send(Server.log.month(none)) fails e and e.kind is :forbidden
-    expect bo.send(Server.log.history(ann.id)) fails e and e.kind is :not_found
-    expect bo.send(Server.records.set_size(ann.id, :shirts, "L")) fails e and e.kind is :not_found
-    expect bo.send(Server.counter.issue(ann.id, :shirts, "M", 2)) fails e and e.kind is :forbidden
+    expect outsider.send(Server.log.month(none)) fails e and e.kind is :forbidden
+    expect outsider.send(Server.log.history(ann.id)) fails e and e.kind is :not_found
+    expect outsider.send(Server.records.set_size(ann.id, :shirts, "L")) fails e
+      and e.kind is :not_found
+    expect outsider.send(Server.counter.issue(ann.id, :shirts, "M", 2)) fails e
+      and e.kind is :forbidden
   })
 }
 
@@ -67,8 +69,7 @@ test "a worker can't tell that another's record has changed in any other way" wi
   set_time_limit(5m)
   secret = each(Secret.exchange, :undoing, :earlier_issue, :size, :allowance)
   two_worlds.run(play, worlds => {
-    Depot { sue, ann, fitter_id, .. } = open_depot()
-    bo = hire("Bo", fitter_id)
+    Depot { sue, ann, bo, fitter_id, .. } = open_depot()
     sue.issue(ann, :shirts, "M")
     sue.issue(bo, :shirts, "M")
     (office, outsider, piece) = (sue.client(), bo.client(), ann.oldest_piece())
@@ -90,7 +91,7 @@ test "a worker can't tell that another's record has changed in any other way" wi
 test "a worker can't tell who else is waiting, or how many are ahead of them" with scenarios {
   set_time_limit(5m)
   two_worlds.run(play, worlds => {
-    Crew { sam, ann, bo, .. } = run_out()
+    Depot { sam, ann, bo, .. } = open_depot(run_out)
     (keeper, outsider) = (sam.client(), bo.client())
     outsider.send(Server.records.set_size(bo.id, :shirts, "L"))
     _ = worlds.secretly(owner: ann.client(), outsiders: [copy outsider], () => {

@@ -1,6 +1,6 @@
 import test_tabs { css }
 import server/scenarios { move_clock }
-import ./depot { Depot, give_job, go_to, hire, open_depot }
+import ./depot { Depot, give_job, go_to, open_depot }
 import ./log
 import ./main { play }
 import ./people { invited }
@@ -43,8 +43,7 @@ test "nobody issues to themselves, but a supervisor can serve the storekeeper" w
 
 test "what isn't on the shelf isn't issued, and uses no allowance" with scenarios {
   play(() => {
-    Depot { sam, ann, fitter_id, .. } = open_depot()
-    bo = hire("Bo", fitter_id)
+    Depot { sam, ann, bo, .. } = open_depot()
     sam.issue(bo, :shirts, "L", 3)
     sam.issue(bo, :boots, "9")
     expect sam.issue(ann, :shirts, "L", 2) fails e
@@ -59,9 +58,9 @@ test "what isn't on the shelf isn't issued, and uses no allowance" with scenario
 test "nothing is issued to someone who has no job, or has left" with scenarios {
   play(() => {
     Depot { sue, sam, ann, .. } = open_depot()
-    (_, bo_id) = invited("Bo")
-    expect sam.client().send(Server.counter.issue(bo_id, :shirts, "M", 1)) fails e
-      and e.message == "Bo has no allowance for shirts."
+    (_, di_id) = invited("Di")
+    expect sam.client().send(Server.counter.issue(di_id, :shirts, "M", 1)) fails e
+      and e.message == "Di has no allowance for shirts."
     _ = sue.client().send(Server.people.set_disabled(ann.id, true))
     expect sam.issue(ann, :shirts, "M") fails e and e.message.starts_with("Ann has left")
   })
@@ -317,10 +316,10 @@ test "a slip that's dated today has to fit the allowance, and yesterday's doesn'
 test "a slip is recorded for someone who has no job, and counts once they have one" with scenarios {
   play(() => {
     Depot { sue, fitter_id, .. } = open_depot()
-    ((bo, bo_id), office) = (invited("Bo"), sue.client())
-    _ = office.send(Server.counter.copy_from_paper(bo_id, :shirts, "M", 2, date("2027-01-15")))
-    give_job(bo_id, fitter_id)
-    shirts = bo.send(Server.records.mine()).standings[0]
+    ((di, di_id), office) = (invited("Di"), sue.client())
+    _ = office.send(Server.counter.copy_from_paper(di_id, :shirts, "M", 2, date("2027-01-15")))
+    give_job(di_id, fitter_id)
+    shirts = di.send(Server.records.mine()).standings[0]
     expect shirts.left == 1 and shirts.freed_then == 2 and shirts.next_free == date("2028-01-15")
   })
 }

@@ -1,46 +1,66 @@
-// The people and the stock that most scenes start with. A scene begins on March 1, 2027.
+// The store that most scenes start with, and what its people do. A scene begins on March 1, 2027.
 import calls { Edit, Seen }
 import test_tabs { BrowserTab, css, open_blank_tab }
 import time
 import server/scenarios { TestClient, checkpoint, move_clock }
-import ../share/garments { Garment, SizeName }
+import ../share/garments { Allowance, Garment, SizeName }
 import ./account { sign_in_by_form, signed_in }
 import ./counter { PieceCount }
-import ./jobs { fitter }
+import ./jobs { Job }
 import ./people { invited, login_of }
 import ./pieces { date }
 import ./records { Record, ShownPiece }
 import ./roles { Role }
-import ./shelf { stock }
+import ./shelf { Quantity, stock }
+import ./waiting { Asked }
 import ./workers { Terms }
+
+pub const fitter = Job { name: "Fitter", allowance: Allowance { shirts: 3, trousers: 2, boots: 1 } }
+
+// Sue is the supervisor, Sam is the storekeeper, and the rest are workers. All but Sue are fitters.
+pub data Depot {
+  sue: Employee,
+  sam: Employee,
+  ann: Employee,
+  bo: Employee,
+  cy: Employee,
+  fitter_id: Text,
+}
+
+pub type Bins = List<(Garment, SizeName, Quantity)>
+
+const stocked: Bins = [
+  (:shirts, "M", 10), (:shirts, "L", 4), (:trousers, "32", 6), (:boots, "9", 1),
+]
+
+// The store has run out of shirts in L and boots in 9.
+pub const run_out: Bins = [
+  (:shirts, "M", 10), (:shirts, "L", 0), (:boots, "9", 0), (:boots, "10", 2),
+]
+
+pub fn open_depot(bins: Bins = stocked) -> Depot {
+  sue = signed_in("admin")
+  for (garment, size, quantity) in bins { stock(sue, garment, size, quantity) }
+  fitter_id = sue.send(Server.jobs.add(fitter))
+  Depot {
+    sue: Employee { login: "admin", id: sue.send(Server.account.me()).id },
+    sam: hire("Sam", fitter_id, :storekeeper),
+    ann: hire("Ann", fitter_id),
+    bo: hire("Bo", fitter_id),
+    cy: hire("Cy", fitter_id),
+    fitter_id,
+  }
+}
+
+// ## People
 
 pub data Employee { login: Text, id: Text }
 
 // This signs in afresh, since a session doesn't last through the months that a scene may skip.
 pub fn Employee.client(self) -> TestClient { signed_in(@login) }
 
-// Sue is the supervisor, Sam is the storekeeper and Ann is a worker. Sam and Ann are fitters, who
-// may draw 3 shirts, 2 pairs of trousers and 1 pair of boots.
-pub data Depot { sue: Employee, sam: Employee, ann: Employee, fitter_id: Text }
-
-pub fn open_depot() -> Depot {
-  sue = signed_in("admin")
-  stock(sue, :shirts, "M", 10)
-  stock(sue, :shirts, "L", 4)
-  stock(sue, :trousers, "32", 6)
-  stock(sue, :boots, "9", 1)
-  fitter_id = sue.send(Server.jobs.add(fitter))
-  Depot {
-    sue: Employee { login: "admin", id: sue.send(Server.account.me()).id },
-    sam: hire("Sam", fitter_id, :storekeeper),
-    ann: hire("Ann", fitter_id),
-    fitter_id,
-  }
-}
-
 pub fn hire(name: Str, job_id: Str, role: Role = :worker) -> Employee {
-  (_, id) = invited(name, role)
-  give_job(id, job_id)
+  (_, id) = invited(name, role, job_id: Text(job_id))
   Employee { login: login_of(name), id }
 }
 
@@ -48,6 +68,12 @@ pub fn give_job(worker_id: Str, job_id: Str) {
   change = Edit.of(Terms { job_id: none }, Terms { job_id: Text(job_id) })
   _ = signed_in("admin").send(Server.workers.set_terms(worker_id, change))
 }
+
+// ## At the counter
+
+pub fn Employee.record(self) -> Record { @client().send(Server.records.mine()) }
+
+pub fn Employee.oldest_piece(self) -> Seen<ShownPiece> { Seen.of(@record().pieces[0]) }
 
 pub fn Employee.issue(
   self,
@@ -59,6 +85,49 @@ pub fn Employee.issue(
   @client().send(Server.counter.issue(worker.id, garment, size, quantity))
 }
 
+pub fn enter_slip(sue: Employee, worker: Employee, garment: Garment, size: SizeName, day: Str) {
+  _ = sue.client().send(Server.counter.copy_from_paper(worker.id, garment, size, 1, date(day)))
+}
+
+// ## The waiting list
+
+pub fn ask(
+  keeper: Employee,
+  worker: Employee,
+  garment: Garment,
+  size: SizeName,
+  quantity: PieceCount = 1,
+) {
+  keeper.client().send(Server.waiting.ask_for_issue(worker.id, garment, size, quantity))
+}
+
+// This is for the worker's oldest piece.
+pub fn ask_to_exchange(keeper: Employee, worker: Employee, size: SizeName) {
+  keeper.client().send(Server.waiting.ask_for_exchange(worker.oldest_piece(), size))
+}
+
+pub fn request_at(keeper: Employee, position: Int) -> Seen<Asked> {
+  Seen.of(keeper.client().send(Server.waiting.list())[position].asked)
+}
+
+pub fn hand_over_at(keeper: Employee, position: Int) {
+  keeper.client().send(Server.waiting.hand_over(request_at(keeper, position)))
+}
+
+// Reads back the waiting list.
+pub fn queue() -> List<Text> {
+  rows = signed_in("admin").send(Server.waiting.list())
+  rows.map(it => "{it.worker} {it.asked.size} {it.asked.kind.name} {it.status.name}")
+}
+
+// ## The clock and the page
+
+// Sets the server's date, and keeps its time of day.
+pub fn go_to(day: Str) {
+  today = time.date(Moment.from_ms(checkpoint().at))
+  move_clock(24h * time.days_between(today, date(day)))
+}
+
 // A touch screen has to be added before the first page, so this signs in by the form.
 pub fn Employee.open_on_device(self, path: Str, is_touch: Bool) -> BrowserTab {
   tab = open_blank_tab(browser: @login)
@@ -66,16 +135,6 @@ pub fn Employee.open_on_device(self, path: Str, is_touch: Bool) -> BrowserTab {
   tab.visit(path)
   sign_in_by_form(tab, @login, "a-password")
   tab
-}
-
-pub fn Employee.record(self) -> Record { @client().send(Server.records.mine()) }
-
-pub fn Employee.oldest_piece(self) -> Seen<ShownPiece> { Seen.of(@record().pieces[0]) }
-
-// Sets the server's date, and keeps its time of day.
-pub fn go_to(day: Str) {
-  today = time.date(Moment.from_ms(checkpoint().at))
-  move_clock(24h * time.days_between(today, date(day)))
 }
 
 // Reads back the table with this label, as a line for each row.

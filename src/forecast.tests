@@ -1,20 +1,21 @@
 import test_tabs { css }
 import server/scenarios
 import ./account { signed_in }
-import ./depot { Depot, go_to, hire, open_depot, rows_of }
+import ./depot {
+  Depot, ask, ask_to_exchange, enter_slip, go_to, hire, open_depot, rows_of, run_out,
+}
 import ./main { play }
 import ./pieces { date }
 import ./records
 import ./shelf { stock }
-import ./waiting { Crew, ask, ask_to_exchange, enter_slip, run_out }
 
 expect end_of_next_month(date("2027-12-01")) == date("2028-01-31")
 expect end_of_next_month(date("2028-01-31")) == date("2028-02-29")
 
 test "next month's claims are set against the shelf, size by size" with scenarios, test_tabs {
   play(() => {
-    Depot { sue, sam, ann, fitter_id } = open_depot()
-    (bo, cy, di) = (hire("Bo", fitter_id), hire("Cy", fitter_id), hire("Di", fitter_id))
+    Depot { sue, sam, ann, bo, cy, fitter_id } = open_depot()
+    di = hire("Di", fitter_id)
 
     // Ann's shirts come free before today, on next month's last day, and a day too late.
     for day in ["2027-03-01", "2027-04-30", "2027-05-01"] {
@@ -69,7 +70,7 @@ test "a new store has nothing to order" with scenarios, test_tabs {
 
 test "requests count in the size asked for, and an exchange adds one" with scenarios, test_tabs {
   play(() => {
-    Crew { sue, sam, ann, bo, .. } = run_out()
+    Depot { sue, sam, ann, bo, .. } = open_depot(run_out)
     enter_slip(sue, ann, :boots, "9", "2026-12-10")
     ask_to_exchange(sam, ann, "9")
     bo.client().send(Server.records.set_size(bo.id, :shirts, "M"))
@@ -87,7 +88,7 @@ test "requests count in the size asked for, and an exchange adds one" with scena
 test "a worker is listed once in each size, whether or not their usual one is known"
     with scenarios {
   play(() => {
-    Crew { sue, sam, ann, bo, .. } = run_out()
+    Depot { sue, sam, ann, bo, .. } = open_depot(run_out)
     enter_slip(sue, ann, :shirts, "L", "2026-04-30")
     ask_to_exchange(sam, ann, "L")
     for worker in [ann, bo] { ask(sam, worker, :shirts, "L") }
@@ -103,7 +104,7 @@ test "a worker is listed once in each size, whether or not their usual one is kn
 test "an exchange request counts even if its piece comes free before the month ends"
     with scenarios, test_tabs {
   play(() => {
-    Crew { sue, sam, ann, .. } = run_out()
+    Depot { sue, sam, ann, .. } = open_depot(run_out)
     stock(sam.client(), :boots, "9", 1)
     enter_slip(sue, ann, :boots, "9", "2026-03-10")
     ask_to_exchange(sam, ann, "9")

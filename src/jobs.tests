@@ -1,13 +1,10 @@
 import test_tabs { css }
 import server/scenarios
-import ../share/garments { Allowance }
 import ./account { signed_in }
-import ./depot { Depot, hire, open_depot, rows_of }
+import ./depot { Depot, fitter, hire, open_depot, rows_of }
 import ./main { play }
 import ./people
 import ./workers { Terms }
-
-pub const fitter = Job { name: "Fitter", allowance: Allowance { shirts: 3, trousers: 2, boots: 1 } }
 
 test "a supervisor adds a job, and changes its allowance" with scenarios, test_tabs {
   play(() => {
@@ -53,15 +50,15 @@ test "a job can be removed only when everyone who had it has left" with scenario
   play(() => {
     Depot { sue, fitter_id, .. } = open_depot()
     office = sue.client()
-    bo = hire("Bo", office.send(Server.jobs.add(Job { ..fitter, name: "Driver" })))
-    _ = office.send(Server.people.set_disabled(bo.id, true))
+    di = hire("Di", office.send(Server.jobs.add(Job { ..fitter, name: "Driver" })))
+    _ = office.send(Server.people.set_disabled(di.id, true))
 
     tab = office.open_tab("/allowances")
     tab.click("Remove Driver")
     tab.click("Remove it")
-    expect rows_of(tab, "Jobs") == ["Fitter | 3 | 2 | 1 | 2"] and tab.is_disabled("Remove Fitter")
+    expect rows_of(tab, "Jobs") == ["Fitter | 3 | 2 | 1 | 4"] and tab.is_disabled("Remove Fitter")
     expect office.send(Server.jobs.remove(fitter_id)) fails e and e.kind is :invalid
-    expect office.send(Server.workers.one(bo.id)).terms.job_id is none
+    expect office.send(Server.workers.one(di.id)).terms.job_id is none
   })
 }
 
@@ -82,7 +79,7 @@ test "nobody can be given a job that has just been removed" with scenarios {
     change = Edit.of(Terms { job_id: fitter_id }, Terms { job_id })
     expect office.send(Server.workers.set_terms(ann.id, change)) fails e
       and e.message == "That job has been removed."
-    expect office.send(Server.people.invite("Bo", "bo@example.com", :worker, job_id)) fails e
+    expect office.send(Server.people.invite("Di", "di@example.com", :worker, job_id)) fails e
       and e.message == "That job has been removed."
   })
 }

@@ -5,7 +5,10 @@ import test_tabs { BrowserTab, css }
 import server/scenarios { becomes_true, kill, move_clock, start }
 import ./account { signed_in }
 import ./counter
-import ./depot { Employee, go_to, rows_of }
+import ./depot {
+  Depot, Employee, ask, ask_to_exchange, enter_slip, go_to, hand_over_at, open_depot, queue,
+  rows_of, run_out,
+}
 import ./log { Line }
 import ./main { play }
 import ./people
@@ -13,14 +16,13 @@ import ./pieces { date }
 import ./records { Record }
 import ./shelf { ListedStock, stock, stock_in }
 import ./time_zone
-import ./waiting { Crew, ask, ask_to_exchange, enter_slip, hand_over_at, queue, run_out }
 import ./workers
 
 // The shelf has 10 shirts in M, none in L, and 1 pair of boots in 9.
-fn one_pair_left() -> Crew {
-  crew = run_out()
-  stock(crew.sue.client(), :boots, "9", 1)
-  crew
+fn one_pair_left() -> Depot {
+  depot = open_depot(run_out)
+  stock(depot.sue.client(), :boots, "9", 1)
+  depot
 }
 
 // This moves the first worker's oldest piece.
@@ -39,8 +41,8 @@ fn history(worker: Employee) -> List<Text> {
 }
 
 // All that a move could change.
-fn everything(crew: Crew) -> (List<Record>, List<ListedStock>, List<Line>) {
-  (office, ids) = (crew.sue.client(), [crew.sam.id, crew.ann.id, crew.bo.id, crew.cy.id])
+fn everything(depot: Depot) -> (List<Record>, List<ListedStock>, List<Line>) {
+  (office, ids) = (depot.sue.client(), [depot.sam.id, depot.ann.id, depot.bo.id, depot.cy.id])
   cards = ids.map(id => office.send(Server.workers.one(id)).record)
   (cards, bins(), office.send(Server.log.month(none)).lines)
 }
@@ -52,7 +54,7 @@ const gone = "That piece is no longer on their record."
 test "the last boots move to the worker who has them, and aren't held for one who's waiting"
     with scenarios {
   play(() => {
-    Crew { sam, ann, bo, cy, .. } = one_pair_left()
+    Depot { sam, ann, bo, cy, .. } = one_pair_left()
     sam.issue(ann, :boots, "9")
     ask(sam, cy, :boots, "9")
     move_piece(sam, ann, bo)
@@ -71,7 +73,7 @@ test "the last boots move to the worker who has them, and aren't held for one wh
 
 test "one of two shirts moves twice, and is then undone" with scenarios {
   play(() => {
-    Crew { sam, ann, bo, cy, .. } = one_pair_left()
+    Depot { sam, ann, bo, cy, .. } = one_pair_left()
     sam.issue(ann, :shirts, "M", 2)
     move_piece(sam, ann, bo)
     move_piece(sam, bo, cy)
@@ -84,7 +86,7 @@ test "one of two shirts moves twice, and is then undone" with scenarios {
 
 test "a moved piece is issued at the time of the move, by whoever moved it" with scenarios {
   play(() => {
-    Crew { sue, sam, ann, bo, .. } = one_pair_left()
+    Depot { sue, sam, ann, bo, .. } = one_pair_left()
     sam.issue(ann, :shirts, "M")
     move_clock(10h)
     move_piece(sue, ann, bo)
@@ -100,7 +102,7 @@ test "a moved piece is issued at the time of the move, by whoever moved it" with
 
 test "a move doesn't bring back a size that has been removed" with scenarios {
   play(() => {
-    Crew { sam, ann, bo, .. } = one_pair_left()
+    Depot { sam, ann, bo, .. } = one_pair_left()
     sam.issue(ann, :boots, "9")
     sam.client().send(Server.shelf.remove_size(:boots, "9"))
     before = bins()
@@ -113,7 +115,7 @@ test "a move doesn't bring back a size that has been removed" with scenarios {
 
 test "a move ends the piece's exchange request, and one of the second worker's" with scenarios {
   play(() => {
-    Crew { sam, ann, bo, .. } = one_pair_left()
+    Depot { sam, ann, bo, .. } = one_pair_left()
     sam.issue(ann, :shirts, "M")
     ask_to_exchange(sam, ann, "L")
     ask(sam, bo, :shirts, "M", quantity: 2)
@@ -126,7 +128,7 @@ test "a move ends the piece's exchange request, and one of the second worker's" 
 
 test "it's the oldest request in that size that ends, even if it isn't ready" with scenarios {
   play(() => {
-    Crew { sam, ann, bo, cy, .. } = one_pair_left()
+    Depot { sam, ann, bo, cy, .. } = one_pair_left()
     stock(sam.client(), :shirts, "L", 1)
     sam.issue(ann, :shirts, "L")
     ask(sam, bo, :shirts, "M")
@@ -139,7 +141,7 @@ test "it's the oldest request in that size that ends, even if it isn't ready" wi
 test "the second worker keeps their exchange request, and loses what no longer fits"
     with scenarios {
   play(() => {
-    Crew { sam, ann, bo, .. } = one_pair_left()
+    Depot { sam, ann, bo, .. } = one_pair_left()
     stock(sam.client(), :boots, "M", 0)
     for worker in [copy ann, copy bo] { sam.issue(worker, :shirts, "M") }
     ask(sam, bo, :boots, "M")
@@ -158,13 +160,13 @@ test "a pair that was held for a request can't be moved, and an undo passes it t
     with scenarios, test_tabs {
   is_from_list = each(true, false)
   play(() => {
-    crew = run_out()
-    Crew { sue, sam, ann, bo, cy, .. } = crew
+    depot = open_depot(run_out)
+    Depot { sue, sam, ann, bo, cy, .. } = depot
     for worker in [copy ann, copy bo, copy cy] { ask(sam, worker, :boots, "9") }
     stock(sam.client(), :boots, "9", 1)
     if is_from_list { hand_over_at(sam, 0) } else { sam.issue(ann, :boots, "9") }
 
-    before = everything(crew)
+    before = everything(depot)
     for is_restarted in [false, true] {
       if is_restarted {
         kill()
@@ -183,7 +185,7 @@ test "a pair that was held for a request can't be moved, and an undo passes it t
       }
     }
 
-    expect everything(crew) == before and ann.record().pieces.size == 1
+    expect everything(depot) == before and ann.record().pieces.size == 1
     sam.client().send(Server.counter.undo(ann.oldest_piece()))
     expect queue() == ["Bo 9 issue ready", "Cy 9 issue waiting"]
   })
@@ -192,7 +194,7 @@ test "a pair that was held for a request can't be moved, and an undo passes it t
 test "of an issue that took a held shirt and an available one, just one can be moved"
     with scenarios, test_tabs {
   play(() => {
-    Crew { sam, ann, bo, .. } = run_out()
+    Depot { sam, ann, bo, .. } = open_depot(run_out)
     ask(sam, ann, :shirts, "M")
     sam.issue(ann, :shirts, "M", 2)
     tab = sam.client().open_tab("/counter/{ann.id}")
@@ -208,7 +210,7 @@ test "of an issue that took a held shirt and an available one, just one can be m
 
 test "a pair from available stock stays movable after a move of it ends a request" with scenarios {
   play(() => {
-    Crew { sam, ann, bo, cy, .. } = one_pair_left()
+    Depot { sam, ann, bo, cy, .. } = one_pair_left()
     sam.issue(ann, :boots, "9")
     ask(sam, bo, :boots, "9")
     move_piece(sam, ann, bo)
@@ -221,7 +223,7 @@ test "a pair from available stock stays movable after a move of it ends a reques
 test "an exchange that's undone leaves a piece as movable as its issue was" with scenarios {
   is_issue_held = each(true, false)
   play(() => {
-    Crew { sam, ann, bo, .. } = run_out()
+    Depot { sam, ann, bo, .. } = open_depot(run_out)
     if is_issue_held { ask(sam, ann, :shirts, "M") }
     sam.issue(ann, :shirts, "M")
     ask_to_exchange(sam, ann, "M")
@@ -239,7 +241,7 @@ test "an exchange that's undone leaves a piece as movable as its issue was" with
 
 test "only today's issue at the counter moves, and not while it has an exchange" with scenarios {
   play(() => {
-    Crew { sue, sam, ann, bo, .. } = one_pair_left()
+    Depot { sue, sam, ann, bo, .. } = one_pair_left()
     move_clock(14h)
     sam.issue(ann, :shirts, "M")
     move_clock(9h)
@@ -265,7 +267,7 @@ test "only today's issue at the counter moves, and not while it has an exchange"
 
 test "a piece can be moved until the store's midnight, and not UTC's" with scenarios {
   play(() => {
-    Crew { sue, sam, ann, bo, cy, .. } = one_pair_left()
+    Depot { sue, sam, ann, bo, cy, .. } = one_pair_left()
     sue.client().send(Server.time_zone.change("America/Chicago"))
     sam.issue(ann, :shirts, "M")
     move_clock(20h)  // It's 23:00 in Chicago.
@@ -279,7 +281,7 @@ test "a piece can be moved until the store's midnight, and not UTC's" with scena
 test "a storekeeper can't move what they can't undo, even on a day of over 24 hours"
     with scenarios {
   play(() => {
-    Crew { sue, sam, ann, bo, .. } = one_pair_left()
+    Depot { sue, sam, ann, bo, .. } = one_pair_left()
     sam.issue(ann, :shirts, "M")
     go_to("2027-03-02")
     sue.client().send(Server.time_zone.change("Pacific/Pago_Pago"))  // It's still March 1 there.
@@ -290,11 +292,11 @@ test "a storekeeper can't move what they can't undo, even on a day of over 24 ho
 
 test "only the store moves a piece, and only to another worker who's still here" with scenarios {
   play(() => {
-    crew = one_pair_left()
-    Crew { sue, sam, ann, bo, cy, .. } = crew
+    depot = one_pair_left()
+    Depot { sue, sam, ann, bo, cy, .. } = depot
     sam.issue(ann, :shirts, "M")
     _ = sue.client().send(Server.people.set_disabled(cy.id, true))
-    before = everything(crew)
+    before = everything(depot)
     expect move_piece(sam, ann, cy) fails e and e.message.starts_with("Cy has left")
     expect move_piece(sam, ann, ann) fails e
       and e.message == "That piece is already on their record."
@@ -304,20 +306,20 @@ test "only the store moves a piece, and only to another worker who's still here"
       expect move_piece(worker, ann, bo) fails e and e.kind is :forbidden
     }
 
-    expect everything(crew) == before and shirts_left(ann) == 2
+    expect everything(depot) == before and shirts_left(ann) == 2
   })
 }
 
 test "a move takes nobody over their allowance, and nobody serves themselves by one"
     with scenarios {
   play(() => {
-    crew = one_pair_left()
-    Crew { sue, sam, ann, bo, .. } = crew
+    depot = one_pair_left()
+    Depot { sue, sam, ann, bo, .. } = depot
     sam.issue(ann, :boots, "9")
     ask_to_exchange(sam, ann, "9")
     enter_slip(sue, bo, :boots, "9", "2026-12-10")
     sue.issue(sam, :shirts, "M")
-    before = everything(crew)
+    before = everything(depot)
     expect move_piece(sam, ann, bo) fails e
       and e.message == "Bo can't draw more boots until December 10, 2027."
     for (first, second) in [(copy ann, copy sam), (copy sam, copy ann)] {
@@ -325,7 +327,7 @@ test "a move takes nobody over their allowance, and nobody serves themselves by 
         and e.message.starts_with("You can't serve yourself.")
     }
 
-    expect everything(crew) == before
+    expect everything(depot) == before
     move_piece(sue, ann, sam)
   })
 }
@@ -335,7 +337,7 @@ test "a move takes nobody over their allowance, and nobody serves themselves by 
 test "a piece that has been moved can't be moved from there again, and a restart keeps it"
     with scenarios {
   play(() => {
-    Crew { sue, sam, ann, bo, cy, .. } = one_pair_left()
+    Depot { sue, sam, ann, bo, cy, .. } = one_pair_left()
     sam.issue(ann, :shirts, "M")
     seen = ann.oldest_piece()
     sam.client().send(Server.counter.move(seen, bo.id))
@@ -349,7 +351,7 @@ test "a piece that has been moved can't be moved from there again, and a restart
 
 test "two moves and an undo race for one piece, and only one is made" with scenarios {
   play(() => {
-    Crew { sue, sam, ann, bo, cy, .. } = one_pair_left()
+    Depot { sue, sam, ann, bo, cy, .. } = one_pair_left()
     sam.issue(ann, :shirts, "M")
     (keepers, seen) = ([sue.client(), sam.client()], ann.oldest_piece())
     racing = [
@@ -369,7 +371,7 @@ test "a piece is on one record, even if the server crashes or its disk fails as 
     with scenarios {
   set_time_limit(2m)
   play(() => {
-    Crew { sam, ann, bo, .. } = one_pair_left()
+    Depot { sam, ann, bo, .. } = one_pair_left()
     sam.issue(ann, :shirts, "M")
     same_call = sam.client().with_header("idempotency-key", "one-move")
     moving = Server.counter.move(ann.oldest_piece(), bo.id)
@@ -394,8 +396,8 @@ fn choose(tab: BrowserTab, typed: Str, option: Str) {
 test "Move offers the others who are still here, and tells namesakes apart by their addresses"
     with scenarios, test_tabs {
   play(() => {
-    Crew { sue, sam, ann, bo, cy, job_id } = one_pair_left()
-    sue.client().send(Server.people.invite("Bo", "bo.lee@example.com", :worker, job_id))
+    Depot { sue, sam, ann, bo, cy, fitter_id } = one_pair_left()
+    sue.client().send(Server.people.invite("Bo", "bo.lee@example.com", :worker, fitter_id))
     _ = sue.client().send(Server.people.set_disabled(cy.id, true))
     sam.issue(ann, :shirts, "M", 2)
     tab = sam.client().open_tab("/counter/{ann.id}")
@@ -420,7 +422,7 @@ test "Move offers the others who are still here, and tells namesakes apart by th
 
 test "only a piece that can be moved has a Move button" with scenarios, test_tabs {
   play(() => {
-    Crew { sue, sam, ann, .. } = one_pair_left()
+    Depot { sue, sam, ann, .. } = one_pair_left()
     move_clock(14h)
     sam.issue(ann, :shirts, "M")
     move_clock(9h)
@@ -450,7 +452,7 @@ test "only a piece that can be moved has a Move button" with scenarios, test_tab
 test "a piece moves off the record of someone who has left, and a refusal keeps the form open"
     with scenarios, test_tabs {
   play(() => {
-    Crew { sue, sam, ann, bo, .. } = one_pair_left()
+    Depot { sue, sam, ann, bo, .. } = one_pair_left()
     sam.issue(ann, :shirts, "M")
     _ = sue.client().send(Server.people.set_disabled(ann.id, true))
     tab = sam.client().open_tab("/counter/{ann.id}")
@@ -465,7 +467,7 @@ test "a piece moves off the record of someone who has left, and a refusal keeps 
 test "two people open Move on one shirt, and the second is told that it has gone"
     with scenarios, test_tabs {
   play(() => {
-    Crew { sue, sam, ann, bo, cy, .. } = one_pair_left()
+    Depot { sue, sam, ann, bo, cy, .. } = one_pair_left()
     sam.issue(ann, :shirts, "M")
     his = sam.client().open_tab("/counter/{ann.id}")
     hers = sue.client().open_tab("/counter/{ann.id}")

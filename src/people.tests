@@ -12,12 +12,21 @@ import ./workers
 import ./records
 
 // Returns someone whom the supervisor has invited, and their account's id.
-pub fn invited(name: Str, role: Role = :worker) -> (TestClient, Text) {
-  (admin, since) = (signed_in("admin"), checkpoint())
-  login = login_of(name)
-  admin.send(Server.people.invite(name, "{login}@example.com", role))
-  anonymous().send(Server.reset.set_password(mailed_code(login, since), "a-password"))
-  (signed_in(login), id_of(admin, login))
+pub fn invited(name: Str, role: Role = :worker, job_id: Text? = none) -> (TestClient, Text) {
+  admin = signed_in("admin")
+  (accept(name, send_invitation(admin, name, role, job_id: job_id)), id_of(admin, login_of(name)))
+}
+
+// Returns the code in their link.
+fn send_invitation(supervisor: TestClient, name: Str, role: Role, job_id: Text? = none) -> Text {
+  since = checkpoint()
+  supervisor.send(Server.people.invite(name, "{login_of(name)}@example.com", role, job_id))
+  mailed_code(login_of(name), since)
+}
+
+fn accept(name: Str, code: Str) -> TestClient {
+  anonymous().send(Server.reset.set_password(code, "a-password"))
+  signed_in(login_of(name))
 }
 
 // Ann Lee's address begins with ann.lee.
@@ -37,9 +46,8 @@ test "a supervisor invites another, demotes them, and disables them" with scenar
     office.type("Their email", "ann@example.com")
     office.type("Their role", "supervisor")
     office.click("Invite")
-    anonymous().send(Server.reset.set_password(mailed_code("ann", since), "a-password"))
 
-    ann = signed_in("ann")
+    ann = accept("ann", mailed_code("ann", since))
     expect ann.send(Server.people.list()).size == 2
     office.click("Change ann")
     office.click("Make a worker")
@@ -80,7 +88,7 @@ test "someone who is invited to a job can be served at once, and then can't be d
   play(() => {
     Depot { sue, sam, fitter_id, .. } = open_depot()
     office = sue.client().open_tab("/people")
-    for name in ["Bo", "Cy"] {
+    for name in ["Di", "Ed"] {
       office.click("Invite someone")
       office.type("Their name", name)
       office.type("Their email", "{login_of(name)}@example.com")
@@ -88,8 +96,8 @@ test "someone who is invited to a job can be served at once, and then can't be d
       office.click("Invite")
     }
 
-    sam.client().send(Server.counter.issue(id_of(sue.client(), "bo"), :boots, "9", 1))
-    for name in ["Cy", "Bo"] {
+    sam.client().send(Server.counter.issue(id_of(sue.client(), "di"), :boots, "9", 1))
+    for name in ["Ed", "Di"] {
       office.click("Change {name}")
       office.click("Withdraw the invitation")
     }
@@ -101,7 +109,9 @@ test "someone who is invited to a job can be served at once, and then can't be d
     office.click("Save")
     expect rows_of(office, "People") == [
       "A Ann | ann@example.com | Worker | Active",
-      "B Bo | bo@example.com | Worker | Invited",
+      "B Bo | bo@example.com | Worker | Active",
+      "C Cy | cy@example.com | Worker | Active",
+      "D Di | di@example.com | Worker | Invited",
       "S Sam | sam@example.com | Storekeeper | Active",
       "S Sue | admin@example.com | Supervisor | Active",
     ]
@@ -122,51 +132,37 @@ test "inviting another person at an invitee's address doesn't hand them that rec
   play(() => {
     Depot { sue, fitter_id, .. } = open_depot()
     office = sue.client()
-    office.send(Server.people.invite("Bo", "bo@example.com", :worker, fitter_id))
-    bo_id = id_of(office, "bo")
-    office.send(Server.counter.issue(bo_id, :shirts, "M", 3))
+    office.send(Server.people.invite("Di", "di@example.com", :worker, fitter_id))
+    di_id = id_of(office, "di")
+    office.send(Server.counter.issue(di_id, :shirts, "M", 3))
 
     tab = office.open_tab("/people")
     tab.click("Invite someone")
-    tab.type("Their name", "Cy")
-    tab.type("Their email", "BO@example.com")
+    tab.type("Their name", "Ed")
+    tab.type("Their email", "DI@example.com")
     tab.type("Their role", "storekeeper")
     tab.click("Invite")
-    expect office.send(Server.workers.one(bo_id)).record.name == "Bo"
-    expect office.send(Server.people.list()).first_where(it => it.id == bo_id)?.role == :worker
-    expect tab.is_visible("Bo has already been invited at that address.")
+    expect office.send(Server.workers.one(di_id)).record.name == "Di"
+    expect office.send(Server.people.list()).first_where(it => it.id == di_id)?.role == :worker
+    expect tab.is_visible("Di has already been invited at that address.")
   })
 }
 
 test "someone who is invited again gets a new link, and keeps their record" with scenarios {
   play(() => {
     Depot { sue, fitter_id, .. } = open_depot()
-    (office, at_first) = (sue.client(), checkpoint())
-    office.send(Server.people.invite("Bo", "bo@example.com", :worker, fitter_id))
-    _ = mailed_code("bo", at_first)
-    office.send(Server.counter.issue(id_of(office, "bo"), :shirts, "M", 2))
+    office = sue.client()
+    _ = send_invitation(office, "Di", :worker, fitter_id)
+    office.send(Server.counter.issue(id_of(office, "di"), :shirts, "M", 2))
 
     since = checkpoint()
-    office.send(Server.people.invite("BO ", "bo@example.com", :worker))
-    anonymous().send(Server.reset.set_password(mailed_code("bo", since), "a-password"))
-    record = signed_in("bo").send(Server.records.mine())
-    expect record.name == "Bo" and record.standings[0].left == 1
+    office.send(Server.people.invite("DI ", "di@example.com", :worker))
+    record = accept("Di", mailed_code("di", since)).send(Server.records.mine())
+    expect record.name == "Di" and record.standings[0].left == 1
   })
 }
 
 // ## The invitations that are waiting when a supervisor is removed
-
-// Returns the code in their link.
-fn send_invitation(supervisor: TestClient, name: Str, role: Role, job_id: Text? = none) -> Text {
-  since = checkpoint()
-  supervisor.send(Server.people.invite(name, "{login_of(name)}@example.com", role, job_id))
-  mailed_code(name, since)
-}
-
-fn accept(name: Str, code: Str) -> TestClient {
-  anonymous().send(Server.reset.set_password(code, "a-password"))
-  signed_in(login_of(name))
-}
 
 test "a removed supervisor's link makes only a worker, and a role can be given back"
     with scenarios, test_tabs {

@@ -4,12 +4,11 @@ import server/scenarios { becomes_true }
 import ../share/garments { Allowance }
 import ./account { join_by_form }
 import ./counter
-import ./depot { Depot, go_to, open_depot }
-import ./jobs { Job, fitter }
+import ./depot { Depot, ask, ask_to_exchange, enter_slip, fitter, go_to, open_depot, run_out }
+import ./jobs { Job }
 import ./main { play }
 import ./pieces { date }
 import ./shelf { stock }
-import ./waiting { Crew, ask, ask_to_exchange, enter_slip, run_out }
 
 test "a worker sees what they can draw today, and when more comes free" with scenarios, test_tabs {
   play(() => {
@@ -47,7 +46,7 @@ test "a worker sees what they can draw today, and when more comes free" with sce
 
 test "an open screen follows an issue, and a cut in the allowance" with scenarios, test_tabs {
   play(() => {
-    Depot { sue, sam, ann, fitter_id } = open_depot()
+    Depot { sue, sam, ann, fitter_id, .. } = open_depot()
     tab = ann.client().open_tab("/")
     sam.issue(ann, :shirts, "M", 2)
     expect becomes_true(5s, () => tab.is_visible("1 of 3 to draw today"))
@@ -64,7 +63,7 @@ test "an open screen follows an issue, and a cut in the allowance" with scenario
 test "a newcomer has no allowance, but can say what size they take" with scenarios, test_tabs {
   play(() => {
     (_, tab) = (open_depot(), open_tab("/"))
-    join_by_form(tab, "bo")
+    join_by_form(tab, "di")
     expect tab.is_visible("You have no allowance yet. Ask your supervisor to set one.")
     expect tab.texts(css("nav a")) == ["My workwear"]
     tab.type("Usual size of shirts", "L")
@@ -108,7 +107,7 @@ test "a size that the store doesn't carry can't get on a record" with scenarios 
 
 test "a record shows that worker's requests, and which are ready" with scenarios, test_tabs {
   play(() => {
-    Crew { sue, sam, ann, bo, .. } = run_out()
+    Depot { sue, sam, ann, bo, .. } = open_depot(run_out)
     enter_slip(sue, ann, :boots, "9", "2026-03-10")
     ask_to_exchange(sam, ann, "9")
     ask(sam, bo, :shirts, "L")
@@ -132,7 +131,7 @@ test "a record shows that worker's requests, and which are ready" with scenarios
 test "a size is out of stock for everyone but the worker whom it's held for"
     with scenarios, test_tabs {
   play(() => {
-    Crew { sue, sam, ann, bo, .. } = run_out()
+    Depot { sue, sam, ann, bo, .. } = open_depot(run_out)
     for worker in [copy sam, copy bo] { ask(sue, worker, :boots, "9") }
     stock(sam.client(), :boots, "9", 1)
     for worker in [copy sam, copy bo, copy ann] {

@@ -2,7 +2,7 @@
 import tasks
 import test_tabs { css }
 import server/scenarios { becomes_true, kill, start, wait }
-import ./depot { Depot, hire, open_depot }
+import ./depot { Depot, open_depot }
 import ./main { play }
 import ./shelf { stock_in }
 
@@ -19,8 +19,8 @@ test "six issues race for an allowance of three, and exactly three are made" wit
 
 test "two counters race for the last pair of boots, and one gets it" with scenarios {
   play(() => {
-    Depot { sue, sam, ann, fitter_id } = open_depot()
-    (keepers, ids) = ([sue.client(), sam.client()], [ann.id, hire("Bo", fitter_id).id])
+    Depot { sue, sam, ann, bo, .. } = open_depot()
+    (keepers, ids) = ([sue.client(), sam.client()], [ann.id, bo.id])
     replies = simulate(only: [], () => {
       tasks.map_index(2, i => keepers[i].post_call(Server.counter.issue(ids[i], :boots, "9", 1)))
     })

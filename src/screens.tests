@@ -1,9 +1,8 @@
 // What has to hold on every screen. This takes a real browser, which lays the page out.
 import test_tabs { BrowserTab, css }
 import server/scenarios
-import ./depot { Depot, open_depot }
+import ./depot { Depot, ask, open_depot }
 import ./main { play }
-import ./waiting { ask }
 
 // These are either side of the widths at which the tables and the frame change.
 const widths: [Int] = [320, 390, 700, 800, 1280]

@@ -2,8 +2,8 @@ import test_tabs { css }
 import server/scenarios
 import server/scenarios { TestClient }
 import ./account { signed_in }
+import ./depot { Depot, ask, open_depot, run_out }
 import ./main { play }
-import ./waiting { Crew, ask, run_out }
 
 // Adds a size, with this many on the shelf.
 pub fn stock(keeper: TestClient, garment: Garment, size: SizeName, quantity: Quantity) {
@@ -169,7 +169,7 @@ test "a click beside a delivery's form doesn't lose what's typed" with scenarios
 
 test "the shelf shows how many of each size are held" with scenarios, test_tabs {
   play(() => {
-    Crew { sam, ann, bo, cy, .. } = run_out()
+    Depot { sam, ann, bo, cy, .. } = open_depot(run_out)
     for worker in [copy bo, cy] { ask(sam, worker, :boots, "9") }
     stock(sam.client(), :boots, "9", 1)
     ask(sam, ann, :boots, "10")
@@ -185,7 +185,7 @@ test "the shelf shows how many of each size are held" with scenarios, test_tabs 
 
 test "a request that's made during a count doesn't stop it" with scenarios {
   play(() => {
-    Crew { sam, ann, .. } = run_out()
+    Depot { sam, ann, .. } = open_depot(run_out)
     seen = Seen.of(stock_in(sam.client(), "10"))
     ask(sam, ann, :boots, "10")
     sam.client().send(Server.shelf.count(seen, 1, ""))

@@ -3,8 +3,10 @@ import tasks
 import test_tabs { css }
 import server/scenarios { becomes_true, kill, start }
 import ../share/garments { Allowance }
-import ./account { signed_in }
-import ./depot { Employee, go_to, hire, rows_of }
+import ./depot {
+  Depot, Employee, ask, ask_to_exchange, enter_slip, fitter, go_to, hand_over_at, open_depot, queue,
+  request_at, rows_of, run_out,
+}
 import ./jobs { Job }
 import ./log
 import ./main { play }
@@ -14,75 +16,12 @@ import ./shelf { stock, stock_in }
 import ./time_zone
 import ./workers { Terms }
 
-pub const packer = Job { name: "Packer", allowance: Allowance { shirts: 3, trousers: 0, boots: 1 } }
-
-// Sue is the supervisor and Sam is the storekeeper. All but Sue are packers. The store has run out
-// of shirts in L and boots in 9.
-pub data Crew {
-  sue: Employee,
-  sam: Employee,
-  ann: Employee,
-  bo: Employee,
-  cy: Employee,
-  job_id: Text,
-}
-
-pub fn run_out() -> Crew {
-  sue = signed_in("admin")
-  stock(sue, :shirts, "M", 10)
-  stock(sue, :shirts, "L", 0)
-  stock(sue, :boots, "9", 0)
-  stock(sue, :boots, "10", 2)
-  job_id = sue.send(Server.jobs.add(packer))
-  Crew {
-    sue: Employee { login: "admin", id: sue.send(Server.account.me()).id },
-    sam: hire("Sam", job_id, :storekeeper),
-    ann: hire("Ann", job_id),
-    bo: hire("Bo", job_id),
-    cy: hire("Cy", job_id),
-    job_id,
-  }
-}
-
-pub fn ask(
-  keeper: Employee,
-  worker: Employee,
-  garment: Garment,
-  size: SizeName,
-  quantity: PieceCount = 1,
-) {
-  keeper.client().send(Server.waiting.ask_for_issue(worker.id, garment, size, quantity))
-}
-
-// This is for the worker's oldest piece.
-pub fn ask_to_exchange(keeper: Employee, worker: Employee, size: SizeName) {
-  keeper.client().send(Server.waiting.ask_for_exchange(worker.oldest_piece(), size))
-}
-
-pub fn enter_slip(sue: Employee, worker: Employee, garment: Garment, size: SizeName, day: Str) {
-  _ = sue.client().send(Server.counter.copy_from_paper(worker.id, garment, size, 1, date(day)))
-}
-
-pub fn request_at(keeper: Employee, position: Int) -> Seen<Asked> {
-  Seen.of(keeper.client().send(Server.waiting.list())[position].asked)
-}
-
-pub fn hand_over_at(keeper: Employee, position: Int) {
-  keeper.client().send(Server.waiting.hand_over(request_at(keeper, position)))
-}
-
-// Reads back the waiting list.
-pub fn queue() -> List<Text> {
-  rows = signed_in("admin").send(Server.waiting.list())
-  rows.map(it => "{it.worker} {it.asked.size} {it.asked.kind.name} {it.status.name}")
-}
-
 // ## Making and cancelling requests
 
 test "a delivery is held for the oldest requests, and a short count makes the newest wait again"
     with scenarios {
   play(() => {
-    Crew { sam, ann, bo, cy, .. } = run_out()
+    Depot { sam, ann, bo, cy, .. } = open_depot(run_out)
     for worker in [bo, cy, ann] { ask(sam, worker, :boots, "9") }
     expect queue() == ["Bo 9 issue waiting", "Cy 9 issue waiting", "Ann 9 issue waiting"]
     stock(sam.client(), :boots, "9", 2)
@@ -100,7 +39,7 @@ test "a delivery is held for the oldest requests, and a short count makes the ne
 
 test "issue requests have to fit together, whatever their sizes" with scenarios {
   play(() => {
-    Crew { sam, bo, .. } = run_out()
+    Depot { sam, bo, .. } = open_depot(run_out)
     expect ask(sam, bo, :shirts, "L", quantity: 4) fails e
       and e.message == "Bo can draw only 3 shirts today."
     ask(sam, bo, :shirts, "L", quantity: 2)
@@ -115,7 +54,7 @@ test "issue requests have to fit together, whatever their sizes" with scenarios 
 
 test "a piece has one exchange request, made before its anniversary" with scenarios {
   play(() => {
-    Crew { sue, sam, ann, bo, .. } = run_out()
+    Depot { sue, sam, ann, bo, .. } = open_depot(run_out)
     for worker in [copy ann, copy bo] { enter_slip(sue, worker, :boots, "9", "2026-03-02") }
     ask_to_exchange(sam, ann, "9")
     expect ask_to_exchange(sam, ann, "10") fails e
@@ -131,7 +70,7 @@ test "a piece has one exchange request, made before its anniversary" with scenar
 test "a request is for a size that's carried, and for someone else who's still here"
     with scenarios {
   play(() => {
-    Crew { sue, sam, ann, .. } = run_out()
+    Depot { sue, sam, ann, .. } = open_depot(run_out)
     sue.issue(sam, :shirts, "M")
     uncarried = "The store doesn't carry shirts in size 9."
     expect ask(sue, sam, :shirts, "9") fails e and e.message == uncarried
@@ -152,7 +91,7 @@ test "a request is for a size that's carried, and for someone else who's still h
 test "a request uses no allowance or stock, isn't logged, and leaves the usual size"
     with scenarios {
   play(() => {
-    Crew { sam, ann, .. } = run_out()
+    Depot { sam, ann, .. } = open_depot(run_out)
     sam.issue(ann, :shirts, "M")
     (standings, logged) = (ann.record().standings, sam.client().send(Server.log.month(none)))
     ask(sam, ann, :shirts, "L", quantity: 2)
@@ -166,7 +105,7 @@ test "a request uses no allowance or stock, isn't logged, and leaves the usual s
 test "requests keep their order through a restart, and one for what's in stock is ready at once"
     with scenarios {
   play(() => {
-    Crew { sam, ann, bo, cy, .. } = run_out()
+    Depot { sam, ann, bo, cy, .. } = open_depot(run_out)
     expect queue().is_empty()
     for worker in [copy bo, copy cy] { ask(sam, worker, :shirts, "L") }
     kill()
@@ -180,7 +119,7 @@ test "requests keep their order through a restart, and one for what's in stock i
 
 test "a size that has requests can't be removed" with scenarios {
   play(() => {
-    Crew { sam, bo, .. } = run_out()
+    Depot { sam, bo, .. } = open_depot(run_out)
     ask(sam, bo, :shirts, "L")
     removing = Server.shelf.remove_size(:shirts, "L")
     expect sam.client().send(removing) fails e
@@ -194,25 +133,25 @@ test "a size that has requests can't be removed" with scenarios {
 
 test "a cut and then a slip end the newest requests, which don't come back" with scenarios {
   play(() => {
-    Crew { sue, sam, bo, cy, job_id, .. } = run_out()
+    Depot { sue, sam, bo, cy, fitter_id, .. } = open_depot(run_out)
     ask(sam, bo, :shirts, "L", quantity: 2)
     ask(sam, cy, :shirts, "L")
     ask(sam, bo, :shirts, "L")
-    cut = Job { ..packer, allowance: Allowance { ..packer.allowance, shirts: 2 } }
-    _ = sue.client().send(Server.jobs.update(job_id, Edit.of(packer, cut)))
+    cut = Job { ..fitter, allowance: Allowance { ..fitter.allowance, shirts: 2 } }
+    _ = sue.client().send(Server.jobs.update(fitter_id, Edit.of(fitter, cut)))
     expect queue() == ["Bo L issue waiting", "Bo L issue waiting", "Cy L issue waiting"]
     enter_slip(sue, bo, :shirts, "M", "2027-01-15")
     expect queue() == ["Bo L issue waiting", "Cy L issue waiting"]
 
     sue.client().send(Server.counter.undo(bo.oldest_piece()))
-    _ = sue.client().send(Server.jobs.update(job_id, Edit.of(cut, packer)))
+    _ = sue.client().send(Server.jobs.update(fitter_id, Edit.of(cut, fitter)))
     expect queue() == ["Bo L issue waiting", "Cy L issue waiting"]
   })
 }
 
 test "an issue in another size ends a request, and so does leaving" with scenarios {
   play(() => {
-    Crew { sue, sam, ann, bo, cy, .. } = run_out()
+    Depot { sue, sam, ann, bo, cy, .. } = open_depot(run_out)
     for worker in [copy bo, copy cy, ann] { ask(sam, worker, :boots, "9") }
     stock(sam.client(), :boots, "9", 2)
     sam.client().send(Server.shelf.count(Seen.of(stock_in(sam.client(), "9")), 1, ""))
@@ -232,9 +171,9 @@ test "an issue in another size ends a request, and so does leaving" with scenari
 
 test "an invitee's requests end with a smaller job, or when they're withdrawn" with scenarios {
   play(() => {
-    Crew { sue, sam, job_id, .. } = run_out()
+    Depot { sue, sam, fitter_id, .. } = open_depot(run_out)
     office = sue.client()
-    office.send(Server.people.invite("Di", "di@example.com", :worker, job_id))
+    office.send(Server.people.invite("Di", "di@example.com", :worker, fitter_id))
     id = office.send(Server.people.list()).first_where(it => it.name == "Di")?.id else never
     ask(sam, Employee { login: "di", id }, :shirts, "L", quantity: 3)
     temp = Job { name: "Temp", allowance: Allowance { shirts: 1, trousers: 0, boots: 0 } }
@@ -250,14 +189,14 @@ test "an invitee's requests end with a smaller job, or when they're withdrawn" w
 test "a supervisor can't make or cancel their own request, but their own cut ends it"
     with scenarios {
   play(() => {
-    Crew { sue, sam, job_id, .. } = run_out()
-    (nothing, packing) = (Terms { job_id: none }, Terms { job_id })
-    _ = sue.client().send(Server.workers.set_terms(sue.id, Edit.of(nothing, packing)))
+    Depot { sue, sam, fitter_id, .. } = open_depot(run_out)
+    (nothing, as_fitter) = (Terms { job_id: none }, Terms { job_id: fitter_id })
+    _ = sue.client().send(Server.workers.set_terms(sue.id, Edit.of(nothing, as_fitter)))
     expect ask(sue, sue, :boots, "9") fails e and e.kind is :forbidden
     ask(sam, sue, :boots, "9")
     expect sue.client().send(Server.waiting.cancel(request_at(sue, 0))) fails e
       and e.kind is :forbidden
-    _ = sue.client().send(Server.workers.set_terms(sue.id, Edit.of(packing, nothing)))
+    _ = sue.client().send(Server.workers.set_terms(sue.id, Edit.of(as_fitter, nothing)))
     expect queue().is_empty()
   })
 }
@@ -265,7 +204,7 @@ test "a supervisor can't make or cancel their own request, but their own cut end
 test "an exchange request outlasts the undoing of an exchange, but not of the issue"
     with scenarios {
   play(() => {
-    Crew { sam, ann, .. } = run_out()
+    Depot { sam, ann, .. } = open_depot(run_out)
     sam.issue(ann, :shirts, "M")
     sam.client().send(Server.counter.exchange(ann.oldest_piece(), "M", ""))
     ask_to_exchange(sam, ann, "L")
@@ -279,7 +218,7 @@ test "an exchange request outlasts the undoing of an exchange, but not of the is
 test "a request that doesn't fit on its anniversary ends for good" with scenarios {
   is_slip_first = each(true, false)
   play(() => {
-    Crew { sue, sam, ann, bo, .. } = run_out()
+    Depot { sue, sam, ann, bo, .. } = open_depot(run_out)
     enter_slip(sue, ann, :boots, "9", "2026-03-10")
     if is_slip_first { enter_slip(sue, ann, :boots, "9", "2026-12-10") }
     ask_to_exchange(sam, ann, "9")
@@ -300,7 +239,7 @@ test "a request that doesn't fit on its anniversary ends for good" with scenario
 test "a time zone that takes the date back ends what doesn't fit, and revives nothing"
     with scenarios {
   play(() => {
-    Crew { sue, sam, ann, bo, cy, .. } = run_out()
+    Depot { sue, sam, ann, bo, cy, .. } = open_depot(run_out)
     for worker in [copy ann, copy bo] { enter_slip(sue, worker, :boots, "9", "2026-03-10") }
     enter_slip(sue, ann, :boots, "9", "2026-12-10")
     ask_to_exchange(sam, ann, "9")
@@ -321,7 +260,7 @@ const pair_is_held =
 
 test "a delivered pair goes to whoever asked first, and an undo passes it on" with scenarios {
   play(() => {
-    Crew { sam, ann, bo, cy, .. } = run_out()
+    Depot { sam, ann, bo, cy, .. } = open_depot(run_out)
     for worker in [copy bo, copy cy] { ask(sam, worker, :boots, "9") }
     expect ask(sam, bo, :boots, "9") fails e and e.kind is :invalid
     expect ask(sam, bo, :boots, "10") fails e and e.kind is :invalid
@@ -344,7 +283,7 @@ test "a delivered pair goes to whoever asked first, and an undo passes it on" wi
 
 test "an issue fills the worker's ready requests, and is refused whole beyond them" with scenarios {
   play(() => {
-    Crew { sam, bo, cy, .. } = run_out()
+    Depot { sam, bo, cy, .. } = open_depot(run_out)
     ask(sam, bo, :shirts, "L", quantity: 2)
     ask(sam, cy, :shirts, "L")
     expect ask(sam, bo, :shirts, "L", quantity: 2) fails e and e.kind is :invalid
@@ -365,7 +304,7 @@ test "an issue fills the worker's ready requests, and is refused whole beyond th
 test "an issue fills the oldest request first, and takes the rest from what's available"
     with scenarios {
   play(() => {
-    Crew { sam, bo, cy, .. } = run_out()
+    Depot { sam, bo, cy, .. } = open_depot(run_out)
     for worker in [copy bo, cy, copy bo] { ask(sam, worker, :shirts, "L") }
     stock(sam.client(), :shirts, "L", 4)
     sam.issue(bo, :shirts, "L")
@@ -379,7 +318,7 @@ test "a pair that's held for an exchange goes to that exchange, which keeps its 
     with scenarios {
   is_from_list = each(true, false)
   play(() => {
-    Crew { sue, sam, ann, bo, .. } = run_out()
+    Depot { sue, sam, ann, bo, .. } = open_depot(run_out)
     enter_slip(sue, ann, :boots, "9", "2026-12-10")
     ask_to_exchange(sam, ann, "9")
     stock(sam.client(), :boots, "9", 1)
@@ -398,7 +337,7 @@ test "a pair that's held for an exchange goes to that exchange, which keeps its 
 test "what's held for one of a worker's requests doesn't go to another of their needs"
     with scenarios {
   play(() => {
-    Crew { sam, ann, .. } = run_out()
+    Depot { sam, ann, .. } = open_depot(run_out)
     sam.issue(ann, :shirts, "M", 2)
     ask_to_exchange(sam, ann, "L")
     stock(sam.client(), :shirts, "L", 1)
@@ -418,7 +357,7 @@ test "what's held for one of a worker's requests doesn't go to another of their 
 test "on its anniversary, an exchange request keeps its place and is handed over as an issue"
     with scenarios {
   play(() => {
-    Crew { sue, sam, ann, bo, .. } = run_out()
+    Depot { sue, sam, ann, bo, .. } = open_depot(run_out)
     enter_slip(sue, ann, :boots, "9", "2026-03-10")
     ask_to_exchange(sam, ann, "9")
     ask(sam, bo, :boots, "9")
@@ -439,7 +378,7 @@ test "on its anniversary, an exchange request keeps its place and is handed over
 
 test "two counters hand over the same request, and only one shirt goes" with scenarios {
   play(() => {
-    Crew { sue, sam, bo, .. } = run_out()
+    Depot { sue, sam, bo, .. } = open_depot(run_out)
     ask(sam, bo, :shirts, "M")
     (keepers, handing) =
       ([sue.client(), sam.client()], Server.waiting.hand_over(request_at(sam, 0)))
@@ -450,16 +389,16 @@ test "two counters hand over the same request, and only one shirt goes" with sce
 }
 
 // Bo, Cy and then Bo again are waiting for a shirt in M, and all three are ready.
-fn bo_waits_twice() -> Crew {
-  crew = run_out()
-  for worker in [crew.bo, crew.cy, crew.bo] { ask(crew.sam, worker, :shirts, "M") }
-  crew
+fn bo_waits_twice() -> Depot {
+  depot = open_depot(run_out)
+  for worker in [depot.bo, depot.cy, depot.bo] { ask(depot.sam, worker, :shirts, "M") }
+  depot
 }
 
 test "two people open Hand over on Bo's later row, and the second is told that it has gone"
     with scenarios, test_tabs {
   play(() => {
-    Crew { sue, sam, bo, .. } = bo_waits_twice()
+    Depot { sue, sam, bo, .. } = bo_waits_twice()
     (his, hers) = (sam.client().open_tab("/waiting"), sue.client().open_tab("/waiting"))
     later_row = css("tbody tr:last-child [aria-label^=Hand]")
     his.click(later_row)
@@ -482,7 +421,7 @@ test "two people open Hand over on Bo's later row, and the second is told that i
 
 test "an issue from Bo's record fills the older of his requests" with scenarios {
   play(() => {
-    Crew { sam, bo, .. } = bo_waits_twice()
+    Depot { sam, bo, .. } = bo_waits_twice()
     sam.issue(bo, :shirts, "M")
     expect queue() == ["Cy M issue ready", "Bo M issue ready"]
   })
@@ -491,7 +430,7 @@ test "an issue from Bo's record fills the older of his requests" with scenarios 
 test "four presses race on any one row, and only its shirt goes" with scenarios {
   row = each(0..3)
   play(() => {
-    Crew { sue, sam, .. } = bo_waits_twice()
+    Depot { sue, sam, .. } = bo_waits_twice()
     (keepers, pressed) = ([sue.client(), sam.client()], request_at(sam, row))
     others = keepers[0].send(Server.waiting.list()).filter(it => it.asked != pressed.value)
     handing = Server.waiting.hand_over(pressed)
@@ -505,7 +444,7 @@ test "four presses race on any one row, and only its shirt goes" with scenarios 
 test "requests and an issue race for one allowance and one pair, and neither is overdrawn"
     with scenarios {
   play(() => {
-    Crew { sam, ann, bo, .. } = run_out()
+    Depot { sam, ann, bo, .. } = open_depot(run_out)
     keeper = sam.client()
     stock(keeper, :boots, "9", 1)
     asking = Server.waiting.ask_for_issue(bo.id, :boots, "9", 1)
@@ -525,7 +464,7 @@ test "requests and an issue race for one allowance and one pair, and neither is 
 test "Waiting lists the oldest first, and each is handed over or cancelled there"
     with scenarios, test_tabs {
   play(() => {
-    Crew { sue, sam, ann, bo, cy, .. } = run_out()
+    Depot { sue, sam, ann, bo, cy, .. } = open_depot(run_out)
     enter_slip(sue, ann, :boots, "9", "2026-12-10")
     ask(sam, cy, :shirts, "L")
     ask_to_exchange(sam, ann, "9")
@@ -561,7 +500,7 @@ test "Waiting lists the oldest first, and each is handed over or cancelled there
 test "a Hand over form that's open past the anniversary doesn't record an issue unawares"
     with scenarios, test_tabs {
   play(() => {
-    Crew { sue, sam, ann, .. } = run_out()
+    Depot { sue, sam, ann, .. } = open_depot(run_out)
     enter_slip(sue, ann, :boots, "10", "2026-03-02")
     ask_to_exchange(sam, ann, "10")
     tab = sam.client().open_tab("/waiting")
@@ -579,7 +518,7 @@ test "a Hand over form that's open past the anniversary doesn't record an issue 
 test "a worker can't open Waiting, and a storekeeper can't serve their own request"
     with scenarios, test_tabs {
   play(() => {
-    Crew { sue, sam, bo, .. } = run_out()
+    Depot { sue, sam, bo, .. } = open_depot(run_out)
     expect ask(sam, sam, :boots, "9") fails e and e.message.starts_with("You can't serve yourself.")
     for worker in [copy sam, copy bo] { ask(sue, worker, :boots, "9") }
     stock(sam.client(), :boots, "9", 1)
@@ -604,7 +543,7 @@ test "a worker can't open Waiting, and a storekeeper can't serve their own reque
 test "the issue form adds requests, and shows each worker what they can take"
     with scenarios, test_tabs {
   play(() => {
-    Crew { sam, ann, bo, cy, .. } = run_out()
+    Depot { sam, ann, bo, cy, .. } = open_depot(run_out)
     tab = sam.client().open_tab("/counter/{bo.id}")
     tab.click("Issue shirts")
     tab.click("L 0 in stock")
@@ -636,7 +575,7 @@ test "the issue form adds requests, and shows each worker what they can take"
 test "the exchange form adds a request, and offers the piece that's held for it"
     with scenarios, test_tabs {
   play(() => {
-    Crew { sue, sam, ann, .. } = run_out()
+    Depot { sue, sam, ann, .. } = open_depot(run_out)
     for day in ["2026-12-10", "2027-01-15"] { enter_slip(sue, ann, :shirts, "M", day) }
     tab = sam.client().open_tab("/counter/{ann.id}")
     tab.click("Exchange the shirt from Dec 10, 2026")

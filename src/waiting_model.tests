@@ -6,14 +6,16 @@ import time { Date }
 import server/scenarios { move_clock }
 import ../share/garments { Allowance }
 import ./counter
-import ./depot { Employee }
+import ./depot {
+  Depot, Employee, ask, ask_to_exchange, fitter, hand_over_at, open_depot, request_at, run_out,
+}
 import ./forecast
 import ./jobs { Job }
 import ./main { play }
 import ./people
 import ./pieces { date }
 import ./shelf { stock, stock_in }
-import ./waiting { Crew, ask, hand_over_at, packer, request_at, run_out }
+import ./waiting
 import ./workers { Worker }
 import ./records
 
@@ -214,35 +216,36 @@ fn Model.end_newest(edit self) {
 
 // ## The server
 
-fn worker(crew: Crew, who: Who) -> Employee {
-  if who == :ann { crew.ann } else { crew.bo }
+fn worker(depot: Depot, who: Who) -> Employee {
+  if who == :ann { depot.ann } else { depot.bo }
 }
 
-fn seen_piece(crew: Crew, model: Model, who: Who, pick: Int) -> Seen<records.ShownPiece> {
-  shown = worker(crew, who).record().pieces
+fn seen_piece(depot: Depot, model: Model, who: Who, pick: Int) -> Seen<records.ShownPiece> {
+  shown = worker(depot, who).record().pieces
   Seen.of(shown.first_where(it => it.place == model.place(who, pick)) else never)
 }
 
-fn perform(crew: Crew, model: Model, action: Action) {
-  office = crew.sue.client()
+fn perform(depot: Depot, model: Model, action: Action) {
+  office = depot.sue.client()
   match action {
     :ask(who, shirt, quantity) =>
-      ask(crew.sam, worker(crew, who), :shirts, shirt.size, quantity: quantity)
+      ask(depot.sam, worker(depot, who), :shirts, shirt.size, quantity: quantity)
     :ask_to_exchange(who, pick, shirt) =>
-      office.send(Server.waiting.ask_for_exchange(seen_piece(crew, model, who, pick), shirt.size))
+      office.send(Server.waiting.ask_for_exchange(seen_piece(depot, model, who, pick), shirt.size))
     :cancel(pick) =>
-      office.send(Server.waiting.cancel(request_at(crew.sue, pick % model.line.size)))
-    :hand_over(pick) => hand_over_at(crew.sam, pick % model.line.size)
-    :issue(who, shirt, quantity) => crew.sam.issue(worker(crew, who), :shirts, shirt.size, quantity)
+      office.send(Server.waiting.cancel(request_at(depot.sue, pick % model.line.size)))
+    :hand_over(pick) => hand_over_at(depot.sam, pick % model.line.size)
+    :issue(who, shirt, quantity) =>
+      depot.sam.issue(worker(depot, who), :shirts, shirt.size, quantity)
     :exchange(who, pick, shirt) =>
-      office.send(Server.counter.exchange(seen_piece(crew, model, who, pick), shirt.size, ""))
-    :undo(who, pick) => office.send(Server.counter.undo(seen_piece(crew, model, who, pick)))
+      office.send(Server.counter.exchange(seen_piece(depot, model, who, pick), shirt.size, ""))
+    :undo(who, pick) => office.send(Server.counter.undo(seen_piece(depot, model, who, pick)))
     :move(who, pick) => {
-      to_id = worker(crew, other(who)).id
-      office.send(Server.counter.move(seen_piece(crew, model, who, pick), to_id))
+      to_id = worker(depot, other(who)).id
+      office.send(Server.counter.move(seen_piece(depot, model, who, pick), to_id))
     }
     :slip(who, tens) => {
-      id = worker(crew, who).id
+      id = worker(depot, who).id
       _ = office.send(Server.counter.copy_from_paper(id, :shirts, "M", 1, model.slip_day(tens)))
     }
     :deliver(shirt) => stock(office, :shirts, shirt.size, 1)
@@ -250,30 +253,30 @@ fn perform(crew: Crew, model: Model, action: Action) {
       office.send(Server.shelf.count(Seen.of(stock_in(office, shirt.size)), counted, ""))
     :allow(limit) => {
       was = office.send(Server.jobs.list())[0].job
-      now = Job { ..packer, allowance: Allowance { ..packer.allowance, shirts: limit } }
-      _ = office.send(Server.jobs.update(crew.job_id, Edit.of(was, now)))
+      now = Job { ..fitter, allowance: Allowance { ..fitter.allowance, shirts: limit } }
+      _ = office.send(Server.jobs.update(depot.fitter_id, Edit.of(was, now)))
     }
     :leave_and_return(who) => for has_left in [true, false] {
-      _ = office.send(Server.people.set_disabled(worker(crew, who).id, has_left))
+      _ = office.send(Server.people.set_disabled(worker(depot, who).id, has_left))
     }
     :wait(tens) => move_clock(240h * tens)
   }
 }
 
-fn compare(crew: Crew, model: Model) {
-  (office, positions) = (crew.sue.client(), below(model.line.size))
+fn compare(depot: Depot, model: Model) {
+  (office, positions) = (depot.sue.client(), below(model.line.size))
   expect office.send(Server.waiting.list()).map(
     it => (it.asked.worker_id, Text(it.asked.size), it.asked.kind == :issue, it.status == :ready)
   )
     == positions.map(at => {
       Ticket { who, shirt, piece } = model.line[at]
-      (worker(crew, who).id, Text(shirt.size), piece is none, model.is_ready(at))
+      (worker(depot, who).id, Text(shirt.size), piece is none, model.is_ready(at))
     })
 
   next_month = office.send(Server.forecast.next_month())
   var claimable = Shirt.all.map(shirt => model.line.count(it => it.shirt == shirt))
   for who in Who.all {
-    Worker { record, may_move, .. } = office.send(Server.workers.one(worker(crew, who).id))
+    Worker { record, may_move, .. } = office.send(Server.workers.one(worker(depot, who).id))
     expect record.pieces.all(it => {
       may_move[it.place] == model.can_move(model.cards[Int(who)][it.place])
     })
@@ -300,14 +303,14 @@ fn compare(crew: Crew, model: Model) {
 
 fn agrees_on(actions: [Action]) {
   play(() => {
-    crew = run_out()
+    depot = open_depot(run_out)
     var model = Model {}
-    perform(crew, model, :count(:medium, 2))
+    perform(depot, model, :count(:medium, 2))
     for action in actions {
       if not model.has_target(action) { continue }
-      is_accepted = perform(crew, model, action) succeeds
+      is_accepted = perform(depot, model, action) succeeds
       expect is_accepted == model.apply(action)
-      compare(crew, model)
+      compare(depot, model)
     }
   })
 }

@@ -1,8 +1,8 @@
 import test_tabs { css }
 import server/scenarios { becomes_true }
 import ./account { signed_in }
-import ./depot { Depot, go_to, hire, open_depot, rows_of }
-import ./jobs { fitter }
+import ./depot { Depot, fitter, go_to, hire, open_depot, rows_of }
+import ./jobs
 import ./main { play }
 import ./people { invited }
 import ./shelf { stock, stock_in }
@@ -10,13 +10,14 @@ import ./shelf { stock, stock_in }
 test "the counter lists what each worker can draw, and leaves out those who have left"
     with scenarios, test_tabs {
   play(() => {
-    Depot { sue, sam, ann, fitter_id } = open_depot()
-    _ = sue.client().send(Server.people.set_disabled(hire("Bo", fitter_id).id, true))
+    Depot { sue, sam, ann, bo, .. } = open_depot()
+    _ = sue.client().send(Server.people.set_disabled(bo.id, true))
     sam.issue(ann, :boots, "9")
     go_to("2027-05-04")
     sam.issue(ann, :shirts, "M", 2)
     expect rows_of(sam.client().open_tab("/"), "Workers") == [
       "A Ann | Fitter | 1 of 3 | 2 of 2 | 0 of 1 | Mar 1, 2028",
+      "C Cy | Fitter | 3 of 3 | 2 of 2 | 1 of 1 | –",
       "S Sam | Fitter | 3 of 3 | 2 of 2 | 1 of 1 | –",
       "S Supervisor | No allowance yet | 0 of 0 | 0 of 0 | 0 of 0 | –",
     ]
@@ -60,7 +61,7 @@ test "a storekeeper's own record says why it has no buttons" with scenarios, tes
 test "a supervisor gives a worker a job, and then their own allowance" with scenarios, test_tabs {
   play(() => {
     Depot { sue, fitter_id, .. } = open_depot()
-    tab = sue.client().open_tab("/counter/{invited("Bo").1}")
+    tab = sue.client().open_tab("/counter/{invited("Di").1}")
     tab.click("Set allowance")
     tab.type("Job", fitter_id)
     tab.click("Save")
