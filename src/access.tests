@@ -5,7 +5,7 @@ import server/two_worlds
 import ./account { joined, signed_in }
 import ../share/garments { Allowance, Garment }
 import ./counter
-import ./depot { Depot, ask, give_job, open_depot, run_out }
+import ./depot { Depot, give_job, open_depot, run_out }
 import ./jobs { Job }
 import ./log
 import ./main { play }
@@ -98,7 +98,7 @@ test "a worker can't tell who else is waiting, or how many are ahead of them" wi
       keeper.post_call(Server.waiting.ask_for_issue(ann.id, :shirts, "L", 2))
     })
 
-    ask(sam, bo, :shirts, "L")
+    sam.ask_for_issue(bo, :shirts, "L")
     expect outsider.send(Server.records.mine()).requests.map(it => it.is_ready) == [false]
     expect outsider.send(Server.log.month(none)) fails e and e.kind is :forbidden
   })

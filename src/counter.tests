@@ -1,6 +1,6 @@
 import test_tabs { css }
 import server/scenarios { move_clock }
-import ./depot { Depot, give_job, go_to, open_depot }
+import ./depot { Depot, Employee, give_job, go_to, open_depot }
 import ./log
 import ./main { play }
 import ./people { invited }
@@ -61,7 +61,7 @@ test "nothing is issued to someone who has no job, or has left" with scenarios {
     (_, di_id) = invited("Di")
     expect sam.client().send(Server.counter.issue(di_id, :shirts, "M", 1)) fails e
       and e.message == "Di has no allowance for shirts."
-    _ = sue.client().send(Server.people.set_disabled(ann.id, true))
+    sue.mark_as_left(ann)
     expect sam.issue(ann, :shirts, "M") fails e and e.message.starts_with("Ann has left")
   })
 }
@@ -98,7 +98,7 @@ test "from its anniversary, a piece needs an issue and can't be exchanged"
     stock(sam.client(), :boots, "9", 4)  // That makes five.
     sam.issue(ann, :boots, "9")
     go_to("2028-02-29")
-    sam.client().send(Server.counter.exchange(ann.oldest_piece(), "9", ""))
+    sam.exchange(ann.oldest_piece(), "9")
     expect stock_in(sam.client(), "9").on_shelf == 3
 
     go_to("2028-03-01")
@@ -106,19 +106,19 @@ test "from its anniversary, a piece needs an issue and can't be exchanged"
     tab.click("Past their anniversary (1)")
     expect tab.is_visible("Came free Mar 1, 2028")
     expect not tab.is_visible("Exchange the pair of boots from Mar 1, 2027")
-    exchanging = Server.counter.exchange(ann.oldest_piece(), "9", "")
+    seen = ann.oldest_piece()
     refusal = "That piece came free on March 1, 2028, so replacing it needs an issue."
-    expect sam.client().send(exchanging) fails e and e.message == refusal
+    expect sam.exchange(seen, "9") fails e and e.message == refusal
     expect ann.record() == before and stock_in(sam.client(), "9").on_shelf == 3
 
     sam.issue(ann, :boots, "9")
-    expect sue.client().send(exchanging) fails e and e.message == refusal
+    expect sue.exchange(seen, "9") fails e and e.message == refusal
     expect stock_in(sam.client(), "9").on_shelf == 2
     tab.reload()
     tab.click("Exchange the pair of boots from Mar 1, 2028")
     tab.click("Record exchange")
     expect stock_in(sam.client(), "9").on_shelf == 1
-    sue.client().send(Server.counter.undo(ann.oldest_piece()))
+    sue.undo(ann.oldest_piece())
     expect stock_in(sam.client(), "9").on_shelf == 2
     expect ann.record().pieces.map(piece => piece.exchanges) == [0, 1]
   })
@@ -128,14 +128,12 @@ test "an exchange takes another storekeeper, stock, and a worker who hasn't left
   play(() => {
     Depot { sue, sam, ann, .. } = open_depot()
     sue.issue(sam, :boots, "9")
-    exchanging = Server.counter.exchange(sam.oldest_piece(), "9", "")
-    expect sam.client().send(exchanging) fails e
-      and e.message.starts_with("You can't serve yourself.")
-    expect ann.client().send(exchanging) fails e and e.kind is :forbidden
-    expect sue.client().send(exchanging) fails e
-      and e.message == "The shelf has no boots in size 9."
-    _ = sue.client().send(Server.people.set_disabled(sam.id, true))
-    expect sue.client().send(exchanging) fails e and e.message.starts_with("Sam has left")
+    seen = sam.oldest_piece()
+    expect sam.exchange(seen, "9") fails e and e.message.starts_with("You can't serve yourself.")
+    expect ann.exchange(seen, "9") fails e and e.kind is :forbidden
+    expect sue.exchange(seen, "9") fails e and e.message == "The shelf has no boots in size 9."
+    sue.mark_as_left(sam)
+    expect sue.exchange(seen, "9") fails e and e.message.starts_with("Sam has left")
   })
 }
 
@@ -143,9 +141,9 @@ test "two people can't both record the same exchange" with scenarios {
   play(() => {
     Depot { sue, sam, ann, .. } = open_depot()
     sam.issue(ann, :shirts, "M")
-    exchanging = Server.counter.exchange(ann.oldest_piece(), "M", "")
-    sam.client().send(exchanging)
-    expect sue.client().send(exchanging) fails e and e.code == "changed_elsewhere"
+    seen = ann.oldest_piece()
+    sam.exchange(seen, "M")
+    expect sue.exchange(seen, "M") fails e and e.code == "changed_elsewhere"
     expect stock_in(sam.client(), "M").on_shelf == 8
   })
 }
@@ -157,7 +155,7 @@ test "an exchange and then an issue are undone, which puts everything back"
   play(() => {
     Depot { sam, ann, .. } = open_depot()
     sam.issue(ann, :shirts, "M")
-    sam.client().send(Server.counter.exchange(ann.oldest_piece(), "L", ""))
+    sam.exchange(ann.oldest_piece(), "L")
 
     tab = sam.client().open_tab("/counter/{ann.id}")
     tab.click("Undo the exchange of the shirt from Mar 1, 2027")
@@ -179,9 +177,8 @@ test "an issue is undone only once, and after a day only by a supervisor"
     seen = ann.oldest_piece()
     go_to("2027-03-02")
     expect not sam.client().open_tab("/counter/{ann.id}").is_visible("Undo")
-    expect sam.client().send(Server.counter.undo(seen)) fails e
-      and e.message.starts_with("Only a supervisor")
-    sue.client().send(Server.counter.undo(seen))
+    expect sam.undo(seen) fails e and e.message.starts_with("Only a supervisor")
+    sue.undo(seen)
     for call in [Server.counter.undo(seen), Server.counter.exchange(seen, "M", "")] {
       expect sue.client().send(call) fails e
         and e.message == "That piece is no longer on their record."
@@ -194,9 +191,9 @@ test "a storekeeper has a full 24 hours to undo an issue" with scenarios {
     Depot { sam, ann, .. } = open_depot()
     sam.issue(ann, :shirts, "M", 2)
     move_clock(24h - 1m)
-    sam.client().send(Server.counter.undo(ann.oldest_piece()))
+    sam.undo(ann.oldest_piece())
     move_clock(1m)
-    expect sam.client().send(Server.counter.undo(ann.oldest_piece())) fails e
+    expect sam.undo(ann.oldest_piece()) fails e
       and e.message == "Only a supervisor can undo an entry that's over a day old."
     expect ann.record().pieces.size == 1
   })
@@ -207,10 +204,10 @@ test "an exchange has its own 24 hours, and doesn't reopen the issue's" with sce
     Depot { sam, ann, .. } = open_depot()
     sam.issue(ann, :shirts, "M")
     go_to("2027-06-01")
-    sam.client().send(Server.counter.exchange(ann.oldest_piece(), "L", ""))
+    sam.exchange(ann.oldest_piece(), "L")
     move_clock(24h - 1m)
-    sam.client().send(Server.counter.undo(ann.oldest_piece()))
-    expect sam.client().send(Server.counter.undo(ann.oldest_piece())) fails e
+    sam.undo(ann.oldest_piece())
+    expect sam.undo(ann.oldest_piece()) fails e
       and e.message == "Only a supervisor can undo an entry that's over a day old."
     expect ann.record().pieces.map(piece => piece.size) == ["M"]
   })
@@ -221,8 +218,7 @@ test "nobody can undo their own issue to get the allowance back" with scenarios 
     Depot { sue, sam, ann, .. } = open_depot()
     for worker in [sam, ann] {
       sue.issue(worker, :shirts, "M")
-      expect worker.client().send(Server.counter.undo(worker.oldest_piece())) fails e
-        and e.kind is :forbidden
+      expect worker.undo(worker.oldest_piece()) fails e and e.kind is :forbidden
     }
   })
 }
@@ -232,8 +228,8 @@ test "a slip can still be undone once the worker has left" with scenarios {
     Depot { sue, sam, ann, .. } = open_depot()
     sam.issue(ann, :boots, "9")
     seen = ann.oldest_piece()
-    _ = sue.client().send(Server.people.set_disabled(ann.id, true))
-    sam.client().send(Server.counter.undo(seen))
+    sue.mark_as_left(ann)
+    sam.undo(seen)
     expect stock_in(sam.client(), "9").on_shelf == 1
   })
 }
@@ -260,8 +256,7 @@ test "an earlier issue counts from its own date, and never touches the shelf"
       and tab.is_visible("1 more on Mar 2, 2027, tomorrow")
     expect stock_in(sam.client(), "32").on_shelf == 6
 
-    undoing = Server.counter.undo(ann.oldest_piece())
-    expect sam.client().send(undoing) fails e
+    expect sam.undo(ann.oldest_piece()) fails e
       and e.message == "Only a supervisor can undo an earlier issue."
     tab.click("Undo the issue of the pair of trousers from Mar 2, 2026")
     expect tab.has_text(css("dialog"), "the shelf doesn't change")
@@ -274,14 +269,13 @@ test "an earlier issue counts from its own date, and never touches the shelf"
 test "a storekeeper can undo the exchange of an earlier issue, but not that issue" with scenarios {
   play(() => {
     Depot { sue, sam, ann, .. } = open_depot()
-    _ = sue.client()
-      .send(Server.counter.copy_from_paper(ann.id, :shirts, "M", 1, date("2027-03-01")))
-    sam.client().send(Server.counter.exchange(ann.oldest_piece(), "L", ""))
+    sue.enter_earlier_issue(ann, :shirts, "M", "2027-03-01")
+    sam.exchange(ann.oldest_piece(), "L")
     expect ann.record().pieces[0].is_from_shelf and stock_in(sam.client(), "L").on_shelf == 3
 
-    sam.client().send(Server.counter.undo(ann.oldest_piece()))
+    sam.undo(ann.oldest_piece())
     expect not ann.record().pieces[0].is_from_shelf and stock_in(sam.client(), "L").on_shelf == 4
-    expect sam.client().send(Server.counter.undo(ann.oldest_piece())) fails e
+    expect sam.undo(ann.oldest_piece()) fails e
       and e.message == "Only a supervisor can undo an earlier issue."
   })
 }
@@ -289,8 +283,7 @@ test "a storekeeper can undo the exchange of an earlier issue, but not that issu
 test "a storekeeper can't backdate" with scenarios {
   play(() => {
     Depot { sam, ann, .. } = open_depot()
-    backdating = Server.counter.copy_from_paper(ann.id, :boots, "9", 1, date("2026-06-01"))
-    expect sam.client().send(backdating) fails e and e.kind is :forbidden
+    expect sam.enter_earlier_issue(ann, :boots, "9", "2026-06-01") fails e and e.kind is :forbidden
   })
 }
 
@@ -302,12 +295,10 @@ test "a slip that's dated today has to fit the allowance, and yesterday's doesn'
       ("2027-03-01", "That would take them over their allowance of 1 pair of boots."),
       ("2026-03-01", "Twelve months have passed, so it no longer counts."),
     ] {
-      backdating = Server.counter.copy_from_paper(ann.id, :boots, "9", 1, date(day))
-      expect sue.client().send(backdating) fails e and e.message == refusal
+      expect sue.enter_earlier_issue(ann, :boots, "9", day) fails e and e.message == refusal
     }
 
-    _ = sue.client()
-      .send(Server.counter.copy_from_paper(ann.id, :boots, "9", 1, date("2027-02-28")))
+    sue.enter_earlier_issue(ann, :boots, "9", "2027-02-28")
     boots = ann.record().standings[2]
     expect boots.used == 2 and boots.next_free == date("2028-03-01")
   })
@@ -316,10 +307,10 @@ test "a slip that's dated today has to fit the allowance, and yesterday's doesn'
 test "a slip is recorded for someone who has no job, and counts once they have one" with scenarios {
   play(() => {
     Depot { sue, fitter_id, .. } = open_depot()
-    ((di, di_id), office) = (invited("Di"), sue.client())
-    _ = office.send(Server.counter.copy_from_paper(di_id, :shirts, "M", 2, date("2027-01-15")))
-    give_job(di_id, fitter_id)
-    shirts = di.send(Server.records.mine()).standings[0]
+    di = Employee { login: "di", id: invited("Di").1 }
+    sue.enter_earlier_issue(di, :shirts, "M", "2027-01-15", quantity: 2)
+    give_job(di.id, fitter_id)
+    shirts = di.record().standings[0]
     expect shirts.left == 1 and shirts.freed_then == 2 and shirts.next_free == date("2028-01-15")
   })
 }
@@ -328,8 +319,7 @@ test "a slip that doesn't fit the allowance still makes the worker wait" with sc
   play(() => {
     Depot { sue, sam, ann, .. } = open_depot()
     for day in ["2026-04-10", "2026-06-10", "2026-12-10"] {
-      _ = sue.client()
-        .post_call(Server.counter.copy_from_paper(ann.id, :trousers, "32", 1, date(day)))
+      sue.enter_earlier_issue(ann, :trousers, "32", day)
     }
 
     for day in ["2027-04-10", "2027-06-09"] {

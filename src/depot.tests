@@ -12,6 +12,7 @@ import ./pieces { date }
 import ./records { Record, ShownPiece }
 import ./roles { Role }
 import ./shelf { Quantity, stock }
+import ./state { Note }
 import ./waiting { Asked }
 import ./workers { Terms }
 
@@ -69,11 +70,20 @@ pub fn give_job(worker_id: Str, job_id: Str) {
   _ = signed_in("admin").send(Server.workers.set_terms(worker_id, change))
 }
 
+pub fn Employee.mark_as_left(self, worker: Employee) {
+  _ = @client().send(Server.people.set_disabled(worker.id, true))
+}
+
 // ## At the counter
 
 pub fn Employee.record(self) -> Record { @client().send(Server.records.mine()) }
 
-pub fn Employee.oldest_piece(self) -> Seen<ShownPiece> { Seen.of(@record().pieces[0]) }
+// The oldest piece is at 0.
+pub fn Employee.piece_at(self, position: Int) -> Seen<ShownPiece> {
+  Seen.of(@record().pieces[position])
+}
+
+pub fn Employee.oldest_piece(self) -> Seen<ShownPiece> { @piece_at(0) }
 
 pub fn Employee.issue(
   self,
@@ -85,33 +95,50 @@ pub fn Employee.issue(
   @client().send(Server.counter.issue(worker.id, garment, size, quantity))
 }
 
-pub fn enter_slip(sue: Employee, worker: Employee, garment: Garment, size: SizeName, day: Str) {
-  _ = sue.client().send(Server.counter.copy_from_paper(worker.id, garment, size, 1, date(day)))
+pub fn Employee.enter_earlier_issue(
+  self,
+  worker: Employee,
+  garment: Garment,
+  size: SizeName,
+  day: Str,
+  quantity: PieceCount = 1,
+) {
+  _ = @client().send(Server.counter.copy_from_paper(worker.id, garment, size, quantity, date(day)))
+}
+
+pub fn Employee.exchange(self, piece: Seen<ShownPiece>, size: SizeName, note: Note = "") {
+  @client().send(Server.counter.exchange(piece, size, note))
+}
+
+pub fn Employee.undo(self, piece: Seen<ShownPiece>) { @client().send(Server.counter.undo(piece)) }
+
+pub fn Employee.move(self, piece: Seen<ShownPiece>, to: Employee) {
+  @client().send(Server.counter.move(piece, to.id))
 }
 
 // ## The waiting list
 
-pub fn ask(
-  keeper: Employee,
+pub fn Employee.ask_for_issue(
+  self,
   worker: Employee,
   garment: Garment,
   size: SizeName,
   quantity: PieceCount = 1,
 ) {
-  keeper.client().send(Server.waiting.ask_for_issue(worker.id, garment, size, quantity))
+  @client().send(Server.waiting.ask_for_issue(worker.id, garment, size, quantity))
 }
 
-// This is for the worker's oldest piece.
-pub fn ask_to_exchange(keeper: Employee, worker: Employee, size: SizeName) {
-  keeper.client().send(Server.waiting.ask_for_exchange(worker.oldest_piece(), size))
+pub fn Employee.ask_for_exchange(self, piece: Seen<ShownPiece>, size: SizeName) {
+  @client().send(Server.waiting.ask_for_exchange(piece, size))
 }
 
-pub fn request_at(keeper: Employee, position: Int) -> Seen<Asked> {
-  Seen.of(keeper.client().send(Server.waiting.list())[position].asked)
+// The first row of the list is at 0.
+pub fn Employee.request_at(self, position: Int) -> Seen<Asked> {
+  Seen.of(@client().send(Server.waiting.list())[position].asked)
 }
 
-pub fn hand_over_at(keeper: Employee, position: Int) {
-  keeper.client().send(Server.waiting.hand_over(request_at(keeper, position)))
+pub fn Employee.hand_over_at(self, position: Int) {
+  @client().send(Server.waiting.hand_over(@request_at(position)))
 }
 
 // Reads back the waiting list.

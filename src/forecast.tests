@@ -1,9 +1,7 @@
 import test_tabs { css }
 import server/scenarios
 import ./account { signed_in }
-import ./depot {
-  Depot, ask, ask_to_exchange, enter_slip, go_to, hire, open_depot, rows_of, run_out,
-}
+import ./depot { Depot, go_to, hire, open_depot, rows_of, run_out }
 import ./main { play }
 import ./pieces { date }
 import ./records
@@ -27,7 +25,7 @@ test "next month's claims are set against the shelf, size by size" with scenario
     bo.client().send(Server.records.set_size(bo.id, :shirts, "L"))
     sam.issue(cy, :shirts, "M")
     sam.issue(di, :shirts, "M")
-    _ = sue.client().send(Server.people.set_disabled(di.id, true))
+    sue.mark_as_left(di)
     go_to("2028-03-15")
 
     tab = sue.client().open_tab("/next-month")
@@ -71,10 +69,10 @@ test "a new store has nothing to order" with scenarios, test_tabs {
 test "requests count in the size asked for, and an exchange adds one" with scenarios, test_tabs {
   play(() => {
     Depot { sue, sam, ann, bo, .. } = open_depot(run_out)
-    enter_slip(sue, ann, :boots, "9", "2026-12-10")
-    ask_to_exchange(sam, ann, "9")
+    sue.enter_earlier_issue(ann, :boots, "9", "2026-12-10")
+    sam.ask_for_exchange(ann.oldest_piece(), "9")
     bo.client().send(Server.records.set_size(bo.id, :shirts, "M"))
-    ask(sam, bo, :shirts, "L", quantity: 2)
+    sam.ask_for_issue(bo, :shirts, "L", quantity: 2)
 
     tab = sue.client().open_tab("/next-month")
     expect rows_of(tab, "Shirts") == ["M | 1 | 0 | 1 | 10 | 9 spare", "L | 2 | 0 | 2 | 0 | 2 short"]
@@ -89,9 +87,9 @@ test "a worker is listed once in each size, whether or not their usual one is kn
     with scenarios {
   play(() => {
     Depot { sue, sam, ann, bo, .. } = open_depot(run_out)
-    enter_slip(sue, ann, :shirts, "L", "2026-04-30")
-    ask_to_exchange(sam, ann, "L")
-    for worker in [ann, bo] { ask(sam, worker, :shirts, "L") }
+    sue.enter_earlier_issue(ann, :shirts, "L", "2026-04-30")
+    sam.ask_for_exchange(ann.oldest_piece(), "L")
+    for worker in [ann, bo] { sam.ask_for_issue(worker, :shirts, "L") }
 
     // Ann could exchange her shirt now, and draw all three on the day that it comes free.
     shirts = sue.client().send(Server.forecast.next_month()).outlooks[0]
@@ -106,8 +104,8 @@ test "an exchange request counts even if its piece comes free before the month e
   play(() => {
     Depot { sue, sam, ann, .. } = open_depot(run_out)
     stock(sam.client(), :boots, "9", 1)
-    enter_slip(sue, ann, :boots, "9", "2026-03-10")
-    ask_to_exchange(sam, ann, "9")
+    sue.enter_earlier_issue(ann, :boots, "9", "2026-03-10")
+    sam.ask_for_exchange(ann.oldest_piece(), "9")
     expect rows_of(sue.client().open_tab("/next-month"), "Boots")[0]
       == "9 | 1 | 1 | 2 | 1 | 1 short"
   })

@@ -51,7 +51,7 @@ test "a job can be removed only when everyone who had it has left" with scenario
     Depot { sue, fitter_id, .. } = open_depot()
     office = sue.client()
     di = hire("Di", office.send(Server.jobs.add(Job { ..fitter, name: "Driver" })))
-    _ = office.send(Server.people.set_disabled(di.id, true))
+    sue.mark_as_left(di)
 
     tab = office.open_tab("/allowances")
     tab.click("Remove Driver")

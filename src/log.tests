@@ -1,7 +1,6 @@
 import calls { Seen }
 import test_tabs
 import server/scenarios
-import ./counter
 import ./depot { Depot, go_to, open_depot, rows_of }
 import ./main { play }
 import ./pieces { date }
@@ -15,8 +14,8 @@ test "the log has each month's entries, and a worker's history has only their ow
     sam.issue(ann, :shirts, "M", 2)
     sue.issue(sam, :boots, "9")
     go_to("2027-04-30")
-    sam.client().send(Server.counter.exchange(ann.oldest_piece(), "L", "Torn cuff"))
-    sam.client().send(Server.counter.undo(ann.oldest_piece()))
+    sam.exchange(ann.oldest_piece(), "L", note: "Torn cuff")
+    sam.undo(ann.oldest_piece())
     go_to("2027-05-01")
     stock(sam.client(), :boots, "9", 5)
     sam.client().send(Server.shelf.count(Seen.of(stock_in(sam.client(), "M")), 5, "Damp"))
@@ -43,13 +42,12 @@ test "the log has each month's entries, and a worker's history has only their ow
 test "the log says which kind of entry was undone, and what went back on the shelf" with scenarios {
   play(() => {
     Depot { sue, ann, .. } = open_depot()
-    office = sue.client()
     sue.issue(ann, :shirts, "M")
-    office.send(Server.counter.exchange(ann.oldest_piece(), "L", ""))
-    office.send(Server.counter.undo(ann.oldest_piece()))
-    office.send(Server.counter.undo(ann.oldest_piece()))
-    _ = office.send(Server.counter.copy_from_paper(ann.id, :shirts, "L", 2, date("2026-06-01")))
-    office.send(Server.counter.undo(ann.oldest_piece()))
+    sue.exchange(ann.oldest_piece(), "L")
+    sue.undo(ann.oldest_piece())
+    sue.undo(ann.oldest_piece())
+    sue.enter_earlier_issue(ann, :shirts, "L", "2026-06-01", quantity: 2)
+    sue.undo(ann.oldest_piece())
 
     lines = ann.client().send(Server.log.history(ann.id)).reversed()
     expect lines.map(line => "{line.what} | {line.pieces} | {line.change}") == [

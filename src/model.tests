@@ -146,12 +146,9 @@ fn perform(depot: Depot, model: Model, action: Action) {
       excess = employee(depot, clerk).client().send(call)
       expect excess == max(0, model.used(model.today()) + quantity - model.limit)
     }
-    :exchange(clerk, which, shirt) => {
-      call = Server.counter.exchange(Seen.of(pieces[model.place(which)]), shirt.size, "")
-      employee(depot, clerk).client().send(call)
-    }
-    :undo(clerk, which) =>
-      employee(depot, clerk).client().send(Server.counter.undo(Seen.of(pieces[model.place(which)])))
+    :exchange(clerk, which, shirt) =>
+      employee(depot, clerk).exchange(Seen.of(pieces[model.place(which)]), shirt.size)
+    :undo(clerk, which) => employee(depot, clerk).undo(Seen.of(pieces[model.place(which)]))
     :allow(limit) => {
       was = depot.sue.client().send(Server.workers.one(id)).terms
       now = Terms { ..was, own_allowance: Allowance { shirts: limit, trousers: 0, boots: 0 } }

@@ -5,10 +5,7 @@ import test_tabs { BrowserTab, css }
 import server/scenarios { becomes_true, kill, move_clock, start }
 import ./account { signed_in }
 import ./counter
-import ./depot {
-  Depot, Employee, ask, ask_to_exchange, enter_slip, go_to, hand_over_at, open_depot, queue,
-  rows_of, run_out,
-}
+import ./depot { Depot, Employee, go_to, open_depot, queue, rows_of, run_out }
 import ./log { Line }
 import ./main { play }
 import ./people
@@ -23,11 +20,6 @@ fn one_pair_left() -> Depot {
   depot = open_depot(run_out)
   stock(depot.sue.client(), :boots, "9", 1)
   depot
-}
-
-// This moves the first worker's oldest piece.
-fn move_piece(keeper: Employee, first: Employee, second: Employee) {
-  keeper.client().send(Server.counter.move(first.oldest_piece(), second.id))
 }
 
 fn shirts_left(worker: Employee) -> Int { worker.record().standings[0].left }
@@ -56,8 +48,8 @@ test "the last boots move to the worker who has them, and aren't held for one wh
   play(() => {
     Depot { sam, ann, bo, cy, .. } = one_pair_left()
     sam.issue(ann, :boots, "9")
-    ask(sam, cy, :boots, "9")
-    move_piece(sam, ann, bo)
+    sam.ask_for_issue(cy, :boots, "9")
+    sam.move(ann.oldest_piece(), bo)
 
     (hers, his) = (ann.record().standings[2], bo.record().standings[2])
     expect hers.left == 1 and hers.size is none
@@ -75,11 +67,11 @@ test "one of two shirts moves twice, and is then undone" with scenarios {
   play(() => {
     Depot { sam, ann, bo, cy, .. } = one_pair_left()
     sam.issue(ann, :shirts, "M", 2)
-    move_piece(sam, ann, bo)
-    move_piece(sam, bo, cy)
+    sam.move(ann.oldest_piece(), bo)
+    sam.move(bo.oldest_piece(), cy)
     expect (shirts_left(ann), shirts_left(bo), shirts_left(cy)) == (2, 3, 2)
     expect stock_in(sam.client(), "M").on_shelf == 8
-    sam.client().send(Server.counter.undo(cy.oldest_piece()))
+    sam.undo(cy.oldest_piece())
     expect stock_in(sam.client(), "M").on_shelf == 9
   })
 }
@@ -89,13 +81,13 @@ test "a moved piece is issued at the time of the move, by whoever moved it" with
     Depot { sue, sam, ann, bo, .. } = one_pair_left()
     sam.issue(ann, :shirts, "M")
     move_clock(10h)
-    move_piece(sue, ann, bo)
+    sue.move(ann.oldest_piece(), bo)
     expect history(ann)[1] == "Issue undone | 1 shirt, size M | Supervisor | 1"
     expect history(bo) == ["Issue | 1 shirt, size M | Supervisor | -1"]
 
     move_clock(23h)
-    sam.client().send(Server.counter.exchange(bo.oldest_piece(), "M", ""))
-    for _ in 0..2 { sam.client().send(Server.counter.undo(bo.oldest_piece())) }
+    sam.exchange(bo.oldest_piece(), "M")
+    for _ in 0..2 { sam.undo(bo.oldest_piece()) }
     expect bo.record().pieces.is_empty() and stock_in(sam.client(), "M").on_shelf == 10
   })
 }
@@ -106,7 +98,7 @@ test "a move doesn't bring back a size that has been removed" with scenarios {
     sam.issue(ann, :boots, "9")
     sam.client().send(Server.shelf.remove_size(:boots, "9"))
     before = bins()
-    move_piece(sam, ann, bo)
+    sam.move(ann.oldest_piece(), bo)
     expect bins() == before and bo.record().pieces.map(it => it.size) == ["9"]
   })
 }
@@ -117,10 +109,10 @@ test "a move ends the piece's exchange request, and one of the second worker's" 
   play(() => {
     Depot { sam, ann, bo, .. } = one_pair_left()
     sam.issue(ann, :shirts, "M")
-    ask_to_exchange(sam, ann, "L")
-    ask(sam, bo, :shirts, "M", quantity: 2)
+    sam.ask_for_exchange(ann.oldest_piece(), "L")
+    sam.ask_for_issue(bo, :shirts, "M", quantity: 2)
     expect queue() == ["Ann L exchange waiting", "Bo M issue ready", "Bo M issue ready"]
-    move_piece(sam, ann, bo)
+    sam.move(ann.oldest_piece(), bo)
     expect queue() == ["Bo M issue ready"] and shirts_left(bo) == 2
     expect bins()[0].stock.on_shelf == 9 and bins()[0].held == 1
   })
@@ -131,9 +123,9 @@ test "it's the oldest request in that size that ends, even if it isn't ready" wi
     Depot { sam, ann, bo, cy, .. } = one_pair_left()
     stock(sam.client(), :shirts, "L", 1)
     sam.issue(ann, :shirts, "L")
-    ask(sam, bo, :shirts, "M")
-    for worker in [copy bo, cy, copy bo] { ask(sam, worker, :shirts, "L") }
-    move_piece(sam, ann, bo)
+    sam.ask_for_issue(bo, :shirts, "M")
+    for worker in [copy bo, cy, copy bo] { sam.ask_for_issue(worker, :shirts, "L") }
+    sam.move(ann.oldest_piece(), bo)
     expect queue() == ["Bo M issue ready", "Cy L issue waiting", "Bo L issue waiting"]
   })
 }
@@ -144,10 +136,10 @@ test "the second worker keeps their exchange request, and loses what no longer f
     Depot { sam, ann, bo, .. } = one_pair_left()
     stock(sam.client(), :boots, "M", 0)
     for worker in [copy ann, copy bo] { sam.issue(worker, :shirts, "M") }
-    ask(sam, bo, :boots, "M")
-    ask_to_exchange(sam, bo, "M")
-    ask(sam, bo, :shirts, "L", quantity: 2)
-    move_piece(sam, ann, bo)
+    sam.ask_for_issue(bo, :boots, "M")
+    sam.ask_for_exchange(bo.oldest_piece(), "M")
+    sam.ask_for_issue(bo, :shirts, "L", quantity: 2)
+    sam.move(ann.oldest_piece(), bo)
     expect queue() == ["Bo M issue waiting", "Bo M exchange ready", "Bo L issue waiting"]
   })
 }
@@ -162,9 +154,9 @@ test "a pair that was held for a request can't be moved, and an undo passes it t
   play(() => {
     depot = open_depot(run_out)
     Depot { sue, sam, ann, bo, cy, .. } = depot
-    for worker in [copy ann, copy bo, copy cy] { ask(sam, worker, :boots, "9") }
+    for worker in [copy ann, copy bo, copy cy] { sam.ask_for_issue(worker, :boots, "9") }
     stock(sam.client(), :boots, "9", 1)
-    if is_from_list { hand_over_at(sam, 0) } else { sam.issue(ann, :boots, "9") }
+    if is_from_list { sam.hand_over_at(0) } else { sam.issue(ann, :boots, "9") }
 
     before = everything(depot)
     for is_restarted in [false, true] {
@@ -175,7 +167,7 @@ test "a pair that was held for a request can't be moved, and an undo passes it t
 
       for keeper in [copy sam, copy sue] {
         for second in [copy cy, copy bo, copy ann, copy keeper] {
-          expect move_piece(keeper, ann, second) fails e and e.message == was_held
+          expect keeper.move(ann.oldest_piece(), second) fails e and e.message == was_held
         }
 
         tab = keeper.client().open_tab("/counter/{ann.id}")
@@ -186,7 +178,7 @@ test "a pair that was held for a request can't be moved, and an undo passes it t
     }
 
     expect everything(depot) == before and ann.record().pieces.size == 1
-    sam.client().send(Server.counter.undo(ann.oldest_piece()))
+    sam.undo(ann.oldest_piece())
     expect queue() == ["Bo 9 issue ready", "Cy 9 issue waiting"]
   })
 }
@@ -195,14 +187,14 @@ test "of an issue that took a held shirt and an available one, just one can be m
     with scenarios, test_tabs {
   play(() => {
     Depot { sam, ann, bo, .. } = open_depot(run_out)
-    ask(sam, ann, :shirts, "M")
+    sam.ask_for_issue(ann, :shirts, "M")
     sam.issue(ann, :shirts, "M", 2)
     tab = sam.client().open_tab("/counter/{ann.id}")
     expect tab.count(css(".piece")) == 2 and tab.count(css(move_buttons)) == 1
     tab.click(move_shirt)
     choose(tab, "bo", "Bo (bo@example.com)")
     expect tab.count(css(".piece")) == 1 and tab.count(css(move_buttons)) == 0
-    expect move_piece(sam, ann, bo) fails e and e.message == was_held
+    expect sam.move(ann.oldest_piece(), bo) fails e and e.message == was_held
     expect (shirts_left(ann), shirts_left(bo)) == (2, 2)
     expect stock_in(sam.client(), "M").on_shelf == 8
   })
@@ -212,10 +204,10 @@ test "a pair from available stock stays movable after a move of it ends a reques
   play(() => {
     Depot { sam, ann, bo, cy, .. } = one_pair_left()
     sam.issue(ann, :boots, "9")
-    ask(sam, bo, :boots, "9")
-    move_piece(sam, ann, bo)
+    sam.ask_for_issue(bo, :boots, "9")
+    sam.move(ann.oldest_piece(), bo)
     expect queue().is_empty()
-    move_piece(sam, bo, cy)
+    sam.move(bo.oldest_piece(), cy)
     expect [ann, bo, cy].map(it => it.record().pieces.size) == [0, 0, 1]
   })
 }
@@ -224,15 +216,15 @@ test "an exchange that's undone leaves a piece as movable as its issue was" with
   is_issue_held = each(true, false)
   play(() => {
     Depot { sam, ann, bo, .. } = open_depot(run_out)
-    if is_issue_held { ask(sam, ann, :shirts, "M") }
+    if is_issue_held { sam.ask_for_issue(ann, :shirts, "M") }
     sam.issue(ann, :shirts, "M")
-    ask_to_exchange(sam, ann, "M")
-    hand_over_at(sam, 0)
-    sam.client().send(Server.counter.undo(ann.oldest_piece()))
+    sam.ask_for_exchange(ann.oldest_piece(), "M")
+    sam.hand_over_at(0)
+    sam.undo(ann.oldest_piece())
     if is_issue_held {
-      expect move_piece(sam, ann, bo) fails e and e.message == was_held
+      expect sam.move(ann.oldest_piece(), bo) fails e and e.message == was_held
     } else {
-      move_piece(sam, ann, bo)
+      sam.move(ann.oldest_piece(), bo)
     }
   })
 }
@@ -246,21 +238,21 @@ test "only today's issue at the counter moves, and not while it has an exchange"
     sam.issue(ann, :shirts, "M")
     move_clock(9h)
     for keeper in [copy sam, copy sue] {
-      expect move_piece(keeper, ann, bo) fails e and e.message == not_movable
+      expect keeper.move(ann.oldest_piece(), bo) fails e and e.message == not_movable
     }
 
-    sam.client().send(Server.counter.undo(ann.oldest_piece()))
-    enter_slip(sue, ann, :shirts, "M", "2027-03-02")
-    expect move_piece(sue, ann, bo) fails e and e.message == not_movable
-    sue.client().send(Server.counter.undo(ann.oldest_piece()))
+    sam.undo(ann.oldest_piece())
+    sue.enter_earlier_issue(ann, :shirts, "M", "2027-03-02")
+    expect sue.move(ann.oldest_piece(), bo) fails e and e.message == not_movable
+    sue.undo(ann.oldest_piece())
 
     sam.issue(ann, :shirts, "M")
-    as_issued = Server.counter.move(ann.oldest_piece(), bo.id)
-    sam.client().send(Server.counter.exchange(ann.oldest_piece(), "M", ""))
-    expect sam.client().send(as_issued) fails e and e.code == "changed_elsewhere"
-    expect move_piece(sam, ann, bo) fails e and e.message == not_movable
-    sam.client().send(Server.counter.undo(ann.oldest_piece()))
-    move_piece(sam, ann, bo)
+    as_issued = ann.oldest_piece()
+    sam.exchange(ann.oldest_piece(), "M")
+    expect sam.move(as_issued, bo) fails e and e.code == "changed_elsewhere"
+    expect sam.move(ann.oldest_piece(), bo) fails e and e.message == not_movable
+    sam.undo(ann.oldest_piece())
+    sam.move(ann.oldest_piece(), bo)
     expect (shirts_left(ann), shirts_left(bo)) == (3, 2)
   })
 }
@@ -271,10 +263,10 @@ test "a piece can be moved until the store's midnight, and not UTC's" with scena
     sue.client().send(Server.time_zone.change("America/Chicago"))
     sam.issue(ann, :shirts, "M")
     move_clock(20h)  // It's 23:00 in Chicago.
-    move_piece(sam, ann, bo)
+    sam.move(ann.oldest_piece(), bo)
     expect bo.record().pieces.map(it => it.drawn_on) == [date("2027-03-01")]
     move_clock(1h)
-    expect move_piece(sam, bo, cy) fails e and e.message == not_movable
+    expect sam.move(bo.oldest_piece(), cy) fails e and e.message == not_movable
   })
 }
 
@@ -285,8 +277,8 @@ test "a storekeeper can't move what they can't undo, even on a day of over 24 ho
     sam.issue(ann, :shirts, "M")
     go_to("2027-03-02")
     sue.client().send(Server.time_zone.change("Pacific/Pago_Pago"))  // It's still March 1 there.
-    expect move_piece(sam, ann, bo) fails e and e.message.starts_with("Only a supervisor")
-    move_piece(sue, ann, bo)
+    expect sam.move(ann.oldest_piece(), bo) fails e and e.message.starts_with("Only a supervisor")
+    sue.move(ann.oldest_piece(), bo)
   })
 }
 
@@ -295,15 +287,15 @@ test "only the store moves a piece, and only to another worker who's still here"
     depot = one_pair_left()
     Depot { sue, sam, ann, bo, cy, .. } = depot
     sam.issue(ann, :shirts, "M")
-    _ = sue.client().send(Server.people.set_disabled(cy.id, true))
+    sue.mark_as_left(cy)
     before = everything(depot)
-    expect move_piece(sam, ann, cy) fails e and e.message.starts_with("Cy has left")
-    expect move_piece(sam, ann, ann) fails e
+    expect sam.move(ann.oldest_piece(), cy) fails e and e.message.starts_with("Cy has left")
+    expect sam.move(ann.oldest_piece(), ann) fails e
       and e.message == "That piece is already on their record."
-    expect move_piece(sam, ann, Employee { login: "", id: "store" }) fails e
+    expect sam.move(ann.oldest_piece(), Employee { login: "", id: "store" }) fails e
       and e.kind is :not_found
     for worker in [copy ann, copy bo] {
-      expect move_piece(worker, ann, bo) fails e and e.kind is :forbidden
+      expect worker.move(ann.oldest_piece(), bo) fails e and e.kind is :forbidden
     }
 
     expect everything(depot) == before and shirts_left(ann) == 2
@@ -316,19 +308,19 @@ test "a move takes nobody over their allowance, and nobody serves themselves by 
     depot = one_pair_left()
     Depot { sue, sam, ann, bo, .. } = depot
     sam.issue(ann, :boots, "9")
-    ask_to_exchange(sam, ann, "9")
-    enter_slip(sue, bo, :boots, "9", "2026-12-10")
+    sam.ask_for_exchange(ann.oldest_piece(), "9")
+    sue.enter_earlier_issue(bo, :boots, "9", "2026-12-10")
     sue.issue(sam, :shirts, "M")
     before = everything(depot)
-    expect move_piece(sam, ann, bo) fails e
+    expect sam.move(ann.oldest_piece(), bo) fails e
       and e.message == "Bo can't draw more boots until December 10, 2027."
     for (first, second) in [(copy ann, copy sam), (copy sam, copy ann)] {
-      expect move_piece(sam, first, second) fails e
+      expect sam.move(first.oldest_piece(), second) fails e
         and e.message.starts_with("You can't serve yourself.")
     }
 
     expect everything(depot) == before
-    move_piece(sue, ann, sam)
+    sue.move(ann.oldest_piece(), sam)
   })
 }
 
@@ -340,8 +332,8 @@ test "a piece that has been moved can't be moved from there again, and a restart
     Depot { sue, sam, ann, bo, cy, .. } = one_pair_left()
     sam.issue(ann, :shirts, "M")
     seen = ann.oldest_piece()
-    sam.client().send(Server.counter.move(seen, bo.id))
-    expect sue.client().send(Server.counter.move(seen, cy.id)) fails e and e.message == gone
+    sam.move(seen, bo)
+    expect sue.move(seen, cy) fails e and e.message == gone
     kill()
     start([])
     expect (shirts_left(ann), shirts_left(bo), shirts_left(cy)) == (3, 2, 3)
@@ -398,7 +390,7 @@ test "Move offers the others who are still here, and tells namesakes apart by th
   play(() => {
     Depot { sue, sam, ann, bo, cy, fitter_id } = one_pair_left()
     sue.client().send(Server.people.invite("Bo", "bo.lee@example.com", :worker, fitter_id))
-    _ = sue.client().send(Server.people.set_disabled(cy.id, true))
+    sue.mark_as_left(cy)
     sam.issue(ann, :shirts, "M", 2)
     tab = sam.client().open_tab("/counter/{ann.id}")
     tab.click(css(".piece:first-child [aria-label^=Move]"))
@@ -426,9 +418,9 @@ test "only a piece that can be moved has a Move button" with scenarios, test_tab
     move_clock(14h)
     sam.issue(ann, :shirts, "M")
     move_clock(9h)
-    enter_slip(sue, ann, :shirts, "M", "2027-03-02")
+    sue.enter_earlier_issue(ann, :shirts, "M", "2027-03-02")
     sam.issue(ann, :boots, "9")
-    sam.client().send(Server.counter.exchange(Seen.of(ann.record().pieces[2]), "10", ""))
+    sam.exchange(ann.piece_at(2), "10")
     for keeper in [copy sam, copy sue] {
       tab = keeper.client().open_tab("/counter/{ann.id}")
       expect tab.is_visible("Undo the issue of the shirt from Mar 1, 2027")
@@ -454,7 +446,7 @@ test "a piece moves off the record of someone who has left, and a refusal keeps 
   play(() => {
     Depot { sue, sam, ann, bo, .. } = one_pair_left()
     sam.issue(ann, :shirts, "M")
-    _ = sue.client().send(Server.people.set_disabled(ann.id, true))
+    sue.mark_as_left(ann)
     tab = sam.client().open_tab("/counter/{ann.id}")
     tab.click(move_shirt)
     choose(tab, "super", "Supervisor (admin@example.com)")

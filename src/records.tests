@@ -3,11 +3,9 @@ import test_tabs { css, open_tab }
 import server/scenarios { becomes_true }
 import ../share/garments { Allowance }
 import ./account { join_by_form }
-import ./counter
-import ./depot { Depot, ask, ask_to_exchange, enter_slip, fitter, go_to, open_depot, run_out }
+import ./depot { Depot, fitter, go_to, open_depot, run_out }
 import ./jobs { Job }
 import ./main { play }
-import ./pieces { date }
 import ./shelf { stock }
 
 test "a worker sees what they can draw today, and when more comes free" with scenarios, test_tabs {
@@ -85,8 +83,7 @@ test "pieces are listed by their dates, whatever order they were entered in" wit
   play(() => {
     Depot { sue, ann, .. } = open_depot()
     sue.issue(ann, :shirts, "M")
-    _ = sue.client()
-      .send(Server.counter.copy_from_paper(ann.id, :shirts, "L", 1, date("2026-06-01")))
+    sue.enter_earlier_issue(ann, :shirts, "L", "2026-06-01")
     expect ann.record().pieces.map(piece => "{piece.drawn_on}") == ["2026-06-01", "2027-03-01"]
     expect ann.record().pieces.map(piece => "{piece.free_on}") == ["2027-06-01", "2028-03-01"]
   })
@@ -95,11 +92,10 @@ test "pieces are listed by their dates, whatever order they were entered in" wit
 test "a size that the store doesn't carry can't get on a record" with scenarios {
   play(() => {
     Depot { sue, ann, .. } = open_depot()
-    (office, refusal) = (sue.client(), "The store doesn't carry shirts in size 9.")
+    refusal = "The store doesn't carry shirts in size 9."
     choosing = Server.records.set_size(ann.id, :shirts, "9")
-    expect office.send(choosing) fails e and e.message == refusal
-    backdating = Server.counter.copy_from_paper(ann.id, :shirts, "9", 1, date("2026-06-01"))
-    expect office.send(backdating) fails e and e.message == refusal
+    expect sue.client().send(choosing) fails e and e.message == refusal
+    expect sue.enter_earlier_issue(ann, :shirts, "9", "2026-06-01") fails e and e.message == refusal
   })
 }
 
@@ -108,11 +104,11 @@ test "a size that the store doesn't carry can't get on a record" with scenarios 
 test "a record shows that worker's requests, and which are ready" with scenarios, test_tabs {
   play(() => {
     Depot { sue, sam, ann, bo, .. } = open_depot(run_out)
-    enter_slip(sue, ann, :boots, "9", "2026-03-10")
-    ask_to_exchange(sam, ann, "9")
-    ask(sam, bo, :shirts, "L")
+    sue.enter_earlier_issue(ann, :boots, "9", "2026-03-10")
+    sam.ask_for_exchange(ann.oldest_piece(), "9")
+    sam.ask_for_issue(bo, :shirts, "L")
     go_to("2027-03-08")
-    ask(sam, ann, :shirts, "L", quantity: 2)
+    sam.ask_for_issue(ann, :shirts, "L", quantity: 2)
     stock(sam.client(), :shirts, "L", 2)
     for tab in [ann.client().open_tab("/"), sam.client().open_tab("/counter/{ann.id}")] {
       expect tab.texts(css(".requests li")) == [
@@ -132,7 +128,7 @@ test "a size is out of stock for everyone but the worker whom it's held for"
     with scenarios, test_tabs {
   play(() => {
     Depot { sue, sam, ann, bo, .. } = open_depot(run_out)
-    for worker in [copy sam, copy bo] { ask(sue, worker, :boots, "9") }
+    for worker in [copy sam, copy bo] { sue.ask_for_issue(worker, :boots, "9") }
     stock(sam.client(), :boots, "9", 1)
     for worker in [copy sam, copy bo, copy ann] {
       worker.client().send(Server.records.set_size(worker.id, :boots, "9"))

@@ -92,7 +92,7 @@ test "a storekeeper is stopped once if another has just exchanged the same piece
     sam.issue(ann, :shirts, "M")
     tab = sam.client().open_tab("/counter/{ann.id}")
     if is_open_first { tab.click("Exchange the shirt from Mar 1, 2027") }
-    sue.client().send(Server.counter.exchange(ann.oldest_piece(), "M", ""))
+    sue.exchange(ann.oldest_piece(), "M")
     wait(5s)
     if not is_open_first { tab.click("Exchange the shirt from Mar 1, 2027") }
     for exchanges in [1, 2] {

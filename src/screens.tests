@@ -1,7 +1,7 @@
 // What has to hold on every screen. This takes a real browser, which lays the page out.
 import test_tabs { BrowserTab, css }
 import server/scenarios
-import ./depot { Depot, ask, open_depot }
+import ./depot { Depot, open_depot }
 import ./main { play }
 
 // These are either side of the widths at which the tables and the frame change.
@@ -22,7 +22,7 @@ test "no control covers another, on any screen or device" with scenarios, test_t
   play(() => {
     Depot { sue, sam, ann, .. } = open_depot()
     sam.issue(ann, :shirts, "M")
-    ask(sam, ann, :shirts, "L")
+    sam.ask_for_issue(ann, :shirts, "L")
     tab = sue.open_on_device("/counter/{ann.id}", is_touch)
     expect crowded_widths(tab) == []
     for screen in tab.texts(css("header nav a")) {

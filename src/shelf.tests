@@ -2,7 +2,7 @@ import test_tabs { css }
 import server/scenarios
 import server/scenarios { TestClient }
 import ./account { signed_in }
-import ./depot { Depot, ask, open_depot, run_out }
+import ./depot { Depot, open_depot, run_out }
 import ./main { play }
 
 // Adds a size, with this many on the shelf.
@@ -170,10 +170,10 @@ test "a click beside a delivery's form doesn't lose what's typed" with scenarios
 test "the shelf shows how many of each size are held" with scenarios, test_tabs {
   play(() => {
     Depot { sam, ann, bo, cy, .. } = open_depot(run_out)
-    for worker in [copy bo, cy] { ask(sam, worker, :boots, "9") }
+    for worker in [copy bo, cy] { sam.ask_for_issue(worker, :boots, "9") }
     stock(sam.client(), :boots, "9", 1)
-    ask(sam, ann, :boots, "10")
-    ask(sam, bo, :shirts, "L")
+    sam.ask_for_issue(ann, :boots, "10")
+    sam.ask_for_issue(bo, :shirts, "L")
     tab = sam.client().open_tab("/shelf")
     expect tab.texts(css(".bin"))
       == ["Size M 10", "Size L 0", "Size 9 1 1 held", "Size 10 2 1 held"]
@@ -187,7 +187,7 @@ test "a request that's made during a count doesn't stop it" with scenarios {
   play(() => {
     Depot { sam, ann, .. } = open_depot(run_out)
     seen = Seen.of(stock_in(sam.client(), "10"))
-    ask(sam, ann, :boots, "10")
+    sam.ask_for_issue(ann, :boots, "10")
     sam.client().send(Server.shelf.count(seen, 1, ""))
   })
 }

@@ -7,7 +7,6 @@ import ./main { play }
 import ./pieces { date }
 import ./shelf { stock }
 import ./workers
-import ./counter
 import ./records
 
 test "a piece comes free at the store's midnight" with scenarios, test_tabs {
@@ -79,9 +78,9 @@ test "every figure takes today's date from the store's time zone" with scenarios
     expect office.send(Server.workers.one(ann.id)).record == ann.record()
     expect ann.record().today == date(today) and ann.record().standings[0].left == free
 
-    _ = office.send(Server.counter.copy_from_paper(ann.id, :boots, "9", 1, date(today)))
+    sue.enter_earlier_issue(ann, :boots, "9", today)
     tomorrow = date(today).plus_days(1) else never
-    expect office.send(Server.counter.copy_from_paper(ann.id, :trousers, "32", 1, tomorrow)) fails e
+    expect sue.enter_earlier_issue(ann, :trousers, "32", "{tomorrow}") fails e
       and e.message == "That day hasn't come yet."
     expect office.send(Server.log.month(none)).lines.map(line => line.day) == [date(today)]
   })
@@ -93,8 +92,7 @@ test "a size that's chosen after an earlier issue holds, even before that day be
     Depot { sue, ann, .. } = open_depot()
     sue.client().send(Server.time_zone.change("Asia/Tokyo"))
     move_clock(14h)  // It's now 08:00 on March 2 in Tokyo.
-    _ = sue.client()
-      .send(Server.counter.copy_from_paper(ann.id, :shirts, "M", 1, date("2027-03-02")))
+    sue.enter_earlier_issue(ann, :shirts, "M", "2027-03-02")
     ann.client().send(Server.records.set_size(ann.id, :shirts, "L"))
     expect ann.record().standings[0].size == "L"
   })
@@ -107,8 +105,7 @@ test "an earlier issue's size replaces one from the afternoon before" with scena
     move_clock(15h + 30m)  // It's now 16:30 on March 1 at the store, and March 2 in UTC.
     sam.issue(ann, :shirts, "M")
     move_clock(72h)
-    _ = sue.client()
-      .send(Server.counter.copy_from_paper(ann.id, :shirts, "L", 1, date("2027-03-02")))
+    sue.enter_earlier_issue(ann, :shirts, "L", "2027-03-02")
     expect ann.record().standings[0].size == "L"
   })
 }
@@ -125,19 +122,18 @@ test "the usual size is the one from the later day at the store" with scenarios 
 
   play(() => {
     Depot { sue, ann, .. } = open_depot()
-    office = sue.client()
-    office.send(Server.time_zone.change(zone))
+    sue.client().send(Server.time_zone.change(zone))
     sue.issue(ann, :shirts, "L")
     move_clock(72h - 9h - ahead + time_of_day)  // A scene starts at 09:00 in UTC.
-    office.send(match sizing {
-      :issue => Server.counter.issue(ann.id, :shirts, "M", 1)
-      :exchange => Server.counter.exchange(ann.oldest_piece(), "M", "")
-      :choice => Server.records.set_size(ann.id, :shirts, "M")
-    })
+    match sizing {
+      :issue => sue.issue(ann, :shirts, "M")
+      :exchange => sue.exchange(ann.oldest_piece(), "M")
+      :choice => sue.client().send(Server.records.set_size(ann.id, :shirts, "M"))
+    }
 
     drawn_on = ann.record().today.plus_days(days_later) else never
     move_clock(72h)
-    _ = office.send(Server.counter.copy_from_paper(ann.id, :shirts, "L", 1, drawn_on))
+    sue.enter_earlier_issue(ann, :shirts, "L", "{drawn_on}")
     expect ann.record().standings[0].size == if days_later > 0 { "L" } else { "M" }
   })
 }

@@ -3,10 +3,7 @@ import tasks
 import test_tabs { css }
 import server/scenarios { becomes_true, kill, start }
 import ../share/garments { Allowance }
-import ./depot {
-  Depot, Employee, ask, ask_to_exchange, enter_slip, fitter, go_to, hand_over_at, open_depot, queue,
-  request_at, rows_of, run_out,
-}
+import ./depot { Depot, Employee, fitter, go_to, open_depot, queue, rows_of, run_out }
 import ./jobs { Job }
 import ./log
 import ./main { play }
@@ -22,14 +19,14 @@ test "a delivery is held for the oldest requests, and a short count makes the ne
     with scenarios {
   play(() => {
     Depot { sam, ann, bo, cy, .. } = open_depot(run_out)
-    for worker in [bo, cy, ann] { ask(sam, worker, :boots, "9") }
+    for worker in [bo, cy, ann] { sam.ask_for_issue(worker, :boots, "9") }
     expect queue() == ["Bo 9 issue waiting", "Cy 9 issue waiting", "Ann 9 issue waiting"]
     stock(sam.client(), :boots, "9", 2)
     expect queue() == ["Bo 9 issue ready", "Cy 9 issue ready", "Ann 9 issue waiting"]
     sam.client().send(Server.shelf.count(Seen.of(stock_in(sam.client(), "9")), 1, ""))
     expect queue() == ["Bo 9 issue ready", "Cy 9 issue waiting", "Ann 9 issue waiting"]
 
-    cancelling = Server.waiting.cancel(request_at(sam, 0))
+    cancelling = Server.waiting.cancel(sam.request_at(0))
     sam.client().send(cancelling)
     expect queue() == ["Cy 9 issue ready", "Ann 9 issue waiting"]
     expect sam.client().send(cancelling) fails e
@@ -40,13 +37,13 @@ test "a delivery is held for the oldest requests, and a short count makes the ne
 test "issue requests have to fit together, whatever their sizes" with scenarios {
   play(() => {
     Depot { sam, bo, .. } = open_depot(run_out)
-    expect ask(sam, bo, :shirts, "L", quantity: 4) fails e
+    expect sam.ask_for_issue(bo, :shirts, "L", quantity: 4) fails e
       and e.message == "Bo can draw only 3 shirts today."
-    ask(sam, bo, :shirts, "L", quantity: 2)
-    expect ask(sam, bo, :shirts, "M", quantity: 2) fails e
+    sam.ask_for_issue(bo, :shirts, "L", quantity: 2)
+    expect sam.ask_for_issue(bo, :shirts, "M", quantity: 2) fails e
       and e.message == "Bo can draw 3 shirts today, and is already waiting for 2."
-    ask(sam, bo, :boots, "9")
-    ask(sam, bo, :shirts, "M")
+    sam.ask_for_issue(bo, :boots, "9")
+    sam.ask_for_issue(bo, :shirts, "M")
     expect queue()
       == ["Bo L issue waiting", "Bo L issue waiting", "Bo 9 issue waiting", "Bo M issue ready"]
   })
@@ -55,15 +52,15 @@ test "issue requests have to fit together, whatever their sizes" with scenarios 
 test "a piece has one exchange request, made before its anniversary" with scenarios {
   play(() => {
     Depot { sue, sam, ann, bo, .. } = open_depot(run_out)
-    for worker in [copy ann, copy bo] { enter_slip(sue, worker, :boots, "9", "2026-03-02") }
-    ask_to_exchange(sam, ann, "9")
-    expect ask_to_exchange(sam, ann, "10") fails e
+    for worker in [copy ann, copy bo] { sue.enter_earlier_issue(worker, :boots, "9", "2026-03-02") }
+    sam.ask_for_exchange(ann.oldest_piece(), "9")
+    expect sam.ask_for_exchange(ann.oldest_piece(), "10") fails e
       and e.message == "That piece is already waiting for an exchange."
     expect queue() == ["Ann 9 exchange waiting"]
     go_to("2027-03-02")
-    expect ask_to_exchange(sam, bo, "9") fails e
+    expect sam.ask_for_exchange(bo.oldest_piece(), "9") fails e
       and e.message == "That piece came free on March 2, 2027, so replacing it needs an issue."
-    expect queue() == ["Ann 9 issue waiting"] and request_at(sam, 0).value.day == date("2027-03-01")
+    expect queue() == ["Ann 9 issue waiting"] and sam.request_at(0).value.day == date("2027-03-01")
   })
 }
 
@@ -73,17 +70,17 @@ test "a request is for a size that's carried, and for someone else who's still h
     Depot { sue, sam, ann, .. } = open_depot(run_out)
     sue.issue(sam, :shirts, "M")
     uncarried = "The store doesn't carry shirts in size 9."
-    expect ask(sue, sam, :shirts, "9") fails e and e.message == uncarried
-    expect ask_to_exchange(sue, sam, "9") fails e and e.message == uncarried
+    expect sue.ask_for_issue(sam, :shirts, "9") fails e and e.message == uncarried
+    expect sue.ask_for_exchange(sam.oldest_piece(), "9") fails e and e.message == uncarried
     for keeper in [copy sam, ann] {
-      expect ask(keeper, sam, :shirts, "L") fails e and e.kind is :forbidden
-      expect ask_to_exchange(keeper, sam, "L") fails e and e.kind is :forbidden
+      expect keeper.ask_for_issue(sam, :shirts, "L") fails e and e.kind is :forbidden
+      expect keeper.ask_for_exchange(sam.oldest_piece(), "L") fails e and e.kind is :forbidden
     }
 
-    exchanging = Server.waiting.ask_for_exchange(sam.oldest_piece(), "L")
-    _ = sue.client().send(Server.people.set_disabled(sam.id, true))
-    expect ask(sue, sam, :shirts, "L") fails e and e.message.starts_with("Sam has left")
-    expect sue.client().send(exchanging) fails e and e.message.starts_with("Sam has left")
+    shirt = sam.oldest_piece()
+    sue.mark_as_left(sam)
+    expect sue.ask_for_issue(sam, :shirts, "L") fails e and e.message.starts_with("Sam has left")
+    expect sue.ask_for_exchange(shirt, "L") fails e and e.message.starts_with("Sam has left")
     expect queue().is_empty()
   })
 }
@@ -94,9 +91,9 @@ test "a request uses no allowance or stock, isn't logged, and leaves the usual s
     Depot { sam, ann, .. } = open_depot(run_out)
     sam.issue(ann, :shirts, "M")
     (standings, logged) = (ann.record().standings, sam.client().send(Server.log.month(none)))
-    ask(sam, ann, :shirts, "L", quantity: 2)
-    ask_to_exchange(sam, ann, "L")
-    ask(sam, ann, :boots, "10")
+    sam.ask_for_issue(ann, :shirts, "L", quantity: 2)
+    sam.ask_for_exchange(ann.oldest_piece(), "L")
+    sam.ask_for_issue(ann, :boots, "10")
     expect ann.record().standings == standings and stock_in(sam.client(), "10").on_shelf == 2
     expect sam.client().send(Server.log.month(none)) == logged
   })
@@ -107,10 +104,10 @@ test "requests keep their order through a restart, and one for what's in stock i
   play(() => {
     Depot { sam, ann, bo, cy, .. } = open_depot(run_out)
     expect queue().is_empty()
-    for worker in [copy bo, copy cy] { ask(sam, worker, :shirts, "L") }
+    for worker in [copy bo, copy cy] { sam.ask_for_issue(worker, :shirts, "L") }
     kill()
     start([])
-    ask(sam, ann, :boots, "10")
+    sam.ask_for_issue(ann, :boots, "10")
     expect queue() == ["Bo L issue waiting", "Cy L issue waiting", "Ann 10 issue ready"]
     sam.issue(bo, :boots, "10")
     expect sam.issue(cy, :boots, "10") fails e and e.message.contains("being held")
@@ -120,11 +117,11 @@ test "requests keep their order through a restart, and one for what's in stock i
 test "a size that has requests can't be removed" with scenarios {
   play(() => {
     Depot { sam, bo, .. } = open_depot(run_out)
-    ask(sam, bo, :shirts, "L")
+    sam.ask_for_issue(bo, :shirts, "L")
     removing = Server.shelf.remove_size(:shirts, "L")
     expect sam.client().send(removing) fails e
       and e.message == "Size L can't be removed while someone is waiting for it."
-    sam.client().send(Server.waiting.cancel(request_at(sam, 0)))
+    sam.client().send(Server.waiting.cancel(sam.request_at(0)))
     sam.client().send(removing)
   })
 }
@@ -134,16 +131,16 @@ test "a size that has requests can't be removed" with scenarios {
 test "a cut and then a slip end the newest requests, which don't come back" with scenarios {
   play(() => {
     Depot { sue, sam, bo, cy, fitter_id, .. } = open_depot(run_out)
-    ask(sam, bo, :shirts, "L", quantity: 2)
-    ask(sam, cy, :shirts, "L")
-    ask(sam, bo, :shirts, "L")
+    sam.ask_for_issue(bo, :shirts, "L", quantity: 2)
+    sam.ask_for_issue(cy, :shirts, "L")
+    sam.ask_for_issue(bo, :shirts, "L")
     cut = Job { ..fitter, allowance: Allowance { ..fitter.allowance, shirts: 2 } }
     _ = sue.client().send(Server.jobs.update(fitter_id, Edit.of(fitter, cut)))
     expect queue() == ["Bo L issue waiting", "Bo L issue waiting", "Cy L issue waiting"]
-    enter_slip(sue, bo, :shirts, "M", "2027-01-15")
+    sue.enter_earlier_issue(bo, :shirts, "M", "2027-01-15")
     expect queue() == ["Bo L issue waiting", "Cy L issue waiting"]
 
-    sue.client().send(Server.counter.undo(bo.oldest_piece()))
+    sue.undo(bo.oldest_piece())
     _ = sue.client().send(Server.jobs.update(fitter_id, Edit.of(cut, fitter)))
     expect queue() == ["Bo L issue waiting", "Cy L issue waiting"]
   })
@@ -152,7 +149,7 @@ test "a cut and then a slip end the newest requests, which don't come back" with
 test "an issue in another size ends a request, and so does leaving" with scenarios {
   play(() => {
     Depot { sue, sam, ann, bo, cy, .. } = open_depot(run_out)
-    for worker in [copy bo, copy cy, ann] { ask(sam, worker, :boots, "9") }
+    for worker in [copy bo, copy cy, ann] { sam.ask_for_issue(worker, :boots, "9") }
     stock(sam.client(), :boots, "9", 2)
     sam.client().send(Server.shelf.count(Seen.of(stock_in(sam.client(), "9")), 1, ""))
     expect queue() == ["Bo 9 issue ready", "Cy 9 issue waiting", "Ann 9 issue waiting"]
@@ -163,7 +160,7 @@ test "an issue in another size ends a request, and so does leaving" with scenari
       expect queue() == ["Ann 9 issue ready"]
     }
 
-    sam.client().send(Server.waiting.cancel(request_at(sam, 0)))
+    sam.client().send(Server.waiting.cancel(sam.request_at(0)))
     expect queue().is_empty()
     sam.issue(cy, :boots, "9")
   })
@@ -175,7 +172,7 @@ test "an invitee's requests end with a smaller job, or when they're withdrawn" w
     office = sue.client()
     office.send(Server.people.invite("Di", "di@example.com", :worker, fitter_id))
     id = office.send(Server.people.list()).first_where(it => it.name == "Di")?.id else never
-    ask(sam, Employee { login: "di", id }, :shirts, "L", quantity: 3)
+    sam.ask_for_issue(Employee { login: "di", id }, :shirts, "L", quantity: 3)
     temp = Job { name: "Temp", allowance: Allowance { shirts: 1, trousers: 0, boots: 0 } }
     office.send(
       Server.people.invite("Di", "di@example.com", :worker, office.send(Server.jobs.add(temp)))
@@ -192,9 +189,9 @@ test "a supervisor can't make or cancel their own request, but their own cut end
     Depot { sue, sam, fitter_id, .. } = open_depot(run_out)
     (nothing, as_fitter) = (Terms { job_id: none }, Terms { job_id: fitter_id })
     _ = sue.client().send(Server.workers.set_terms(sue.id, Edit.of(nothing, as_fitter)))
-    expect ask(sue, sue, :boots, "9") fails e and e.kind is :forbidden
-    ask(sam, sue, :boots, "9")
-    expect sue.client().send(Server.waiting.cancel(request_at(sue, 0))) fails e
+    expect sue.ask_for_issue(sue, :boots, "9") fails e and e.kind is :forbidden
+    sam.ask_for_issue(sue, :boots, "9")
+    expect sue.client().send(Server.waiting.cancel(sue.request_at(0))) fails e
       and e.kind is :forbidden
     _ = sue.client().send(Server.workers.set_terms(sue.id, Edit.of(as_fitter, nothing)))
     expect queue().is_empty()
@@ -206,11 +203,11 @@ test "an exchange request outlasts the undoing of an exchange, but not of the is
   play(() => {
     Depot { sam, ann, .. } = open_depot(run_out)
     sam.issue(ann, :shirts, "M")
-    sam.client().send(Server.counter.exchange(ann.oldest_piece(), "M", ""))
-    ask_to_exchange(sam, ann, "L")
-    sam.client().send(Server.counter.undo(ann.oldest_piece()))
+    sam.exchange(ann.oldest_piece(), "M")
+    sam.ask_for_exchange(ann.oldest_piece(), "L")
+    sam.undo(ann.oldest_piece())
     expect queue() == ["Ann L exchange waiting"]
-    sam.client().send(Server.counter.undo(ann.oldest_piece()))
+    sam.undo(ann.oldest_piece())
     expect queue().is_empty()
   })
 }
@@ -219,11 +216,11 @@ test "a request that doesn't fit on its anniversary ends for good" with scenario
   is_slip_first = each(true, false)
   play(() => {
     Depot { sue, sam, ann, bo, .. } = open_depot(run_out)
-    enter_slip(sue, ann, :boots, "9", "2026-03-10")
-    if is_slip_first { enter_slip(sue, ann, :boots, "9", "2026-12-10") }
-    ask_to_exchange(sam, ann, "9")
-    ask(sam, bo, :boots, "9")
-    if not is_slip_first { enter_slip(sue, ann, :boots, "9", "2026-12-10") }
+    sue.enter_earlier_issue(ann, :boots, "9", "2026-03-10")
+    if is_slip_first { sue.enter_earlier_issue(ann, :boots, "9", "2026-12-10") }
+    sam.ask_for_exchange(ann.oldest_piece(), "9")
+    sam.ask_for_issue(bo, :boots, "9")
+    if not is_slip_first { sue.enter_earlier_issue(ann, :boots, "9", "2026-12-10") }
     go_to("2027-03-09")
     expect queue() == ["Ann 9 exchange waiting", "Bo 9 issue waiting"]
     go_to("2027-03-10")
@@ -231,7 +228,7 @@ test "a request that doesn't fit on its anniversary ends for good" with scenario
     expect queue() == ["Bo 9 issue ready"]
     go_to("2027-12-10")
     expect queue() == ["Bo 9 issue ready"]
-    sue.client().send(Server.counter.undo(Seen.of(ann.record().pieces[1])))
+    sue.undo(ann.piece_at(1))
     expect queue() == ["Bo 9 issue ready"]
   })
 }
@@ -240,11 +237,11 @@ test "a time zone that takes the date back ends what doesn't fit, and revives no
     with scenarios {
   play(() => {
     Depot { sue, sam, ann, bo, cy, .. } = open_depot(run_out)
-    for worker in [copy ann, copy bo] { enter_slip(sue, worker, :boots, "9", "2026-03-10") }
-    enter_slip(sue, ann, :boots, "9", "2026-12-10")
-    ask_to_exchange(sam, ann, "9")
+    for worker in [copy ann, copy bo] { sue.enter_earlier_issue(worker, :boots, "9", "2026-03-10") }
+    sue.enter_earlier_issue(ann, :boots, "9", "2026-12-10")
+    sam.ask_for_exchange(ann.oldest_piece(), "9")
     go_to("2027-03-10")
-    for worker in [bo, cy] { ask(sam, worker, :boots, "9") }
+    for worker in [bo, cy] { sam.ask_for_issue(worker, :boots, "9") }
     expect queue() == ["Bo 9 issue waiting", "Cy 9 issue waiting"]
     for zone in ["Pacific/Pago_Pago", "UTC"] {  // It's still March 9 in Pago Pago.
       sue.client().send(Server.time_zone.change(zone))
@@ -261,9 +258,9 @@ const pair_is_held =
 test "a delivered pair goes to whoever asked first, and an undo passes it on" with scenarios {
   play(() => {
     Depot { sam, ann, bo, cy, .. } = open_depot(run_out)
-    for worker in [copy bo, copy cy] { ask(sam, worker, :boots, "9") }
-    expect ask(sam, bo, :boots, "9") fails e and e.kind is :invalid
-    expect ask(sam, bo, :boots, "10") fails e and e.kind is :invalid
+    for worker in [copy bo, copy cy] { sam.ask_for_issue(worker, :boots, "9") }
+    expect sam.ask_for_issue(bo, :boots, "9") fails e and e.kind is :invalid
+    expect sam.ask_for_issue(bo, :boots, "10") fails e and e.kind is :invalid
     go_to("2027-03-08")
     stock(sam.client(), :boots, "9", 1)
     expect queue() == ["Bo 9 issue ready", "Cy 9 issue waiting"]
@@ -271,12 +268,12 @@ test "a delivered pair goes to whoever asked first, and an undo passes it on" wi
       expect sam.issue(worker, :boots, "9") fails e and e.message == pair_is_held
     }
 
-    expect hand_over_at(sam, 1) fails e and e.message == "That request isn't ready yet."
+    expect sam.hand_over_at(1) fails e and e.message == "That request isn't ready yet."
     go_to("2027-03-10")
-    hand_over_at(sam, 0)
+    sam.hand_over_at(0)
     expect bo.record().pieces.map(it => it.free_on) == [date("2028-03-10")]
     expect queue() == ["Cy 9 issue waiting"]
-    sam.client().send(Server.counter.undo(bo.oldest_piece()))
+    sam.undo(bo.oldest_piece())
     expect queue() == ["Cy 9 issue ready"]
   })
 }
@@ -284,10 +281,10 @@ test "a delivered pair goes to whoever asked first, and an undo passes it on" wi
 test "an issue fills the worker's ready requests, and is refused whole beyond them" with scenarios {
   play(() => {
     Depot { sam, bo, cy, .. } = open_depot(run_out)
-    ask(sam, bo, :shirts, "L", quantity: 2)
-    ask(sam, cy, :shirts, "L")
-    expect ask(sam, bo, :shirts, "L", quantity: 2) fails e and e.kind is :invalid
-    ask(sam, bo, :shirts, "L")
+    sam.ask_for_issue(bo, :shirts, "L", quantity: 2)
+    sam.ask_for_issue(cy, :shirts, "L")
+    expect sam.ask_for_issue(bo, :shirts, "L", quantity: 2) fails e and e.kind is :invalid
+    sam.ask_for_issue(bo, :shirts, "L")
     stock(sam.client(), :shirts, "L", 3)
     expect sam.issue(bo, :shirts, "L", 3) fails e
       and e.message == "The shelf has 3 shirts in size L, but 1 is being held for another request."
@@ -305,7 +302,7 @@ test "an issue fills the oldest request first, and takes the rest from what's av
     with scenarios {
   play(() => {
     Depot { sam, bo, cy, .. } = open_depot(run_out)
-    for worker in [copy bo, cy, copy bo] { ask(sam, worker, :shirts, "L") }
+    for worker in [copy bo, cy, copy bo] { sam.ask_for_issue(worker, :shirts, "L") }
     stock(sam.client(), :shirts, "L", 4)
     sam.issue(bo, :shirts, "L")
     expect queue() == ["Cy L issue ready", "Bo L issue ready"]
@@ -319,15 +316,11 @@ test "a pair that's held for an exchange goes to that exchange, which keeps its 
   is_from_list = each(true, false)
   play(() => {
     Depot { sue, sam, ann, bo, .. } = open_depot(run_out)
-    enter_slip(sue, ann, :boots, "9", "2026-12-10")
-    ask_to_exchange(sam, ann, "9")
+    sue.enter_earlier_issue(ann, :boots, "9", "2026-12-10")
+    sam.ask_for_exchange(ann.oldest_piece(), "9")
     stock(sam.client(), :boots, "9", 1)
     expect sam.issue(bo, :boots, "9") fails e and e.message == pair_is_held
-    if is_from_list {
-      hand_over_at(sam, 0)
-    } else {
-      sam.client().send(Server.counter.exchange(ann.oldest_piece(), "9", ""))
-    }
+    if is_from_list { sam.hand_over_at(0) } else { sam.exchange(ann.oldest_piece(), "9") }
 
     expect queue().is_empty() and stock_in(sam.client(), "9").on_shelf == 0
     expect ann.record().pieces.map(it => "{it.free_on} {it.exchanges}") == ["2027-12-10 1"]
@@ -339,17 +332,16 @@ test "what's held for one of a worker's requests doesn't go to another of their 
   play(() => {
     Depot { sam, ann, .. } = open_depot(run_out)
     sam.issue(ann, :shirts, "M", 2)
-    ask_to_exchange(sam, ann, "L")
+    sam.ask_for_exchange(ann.oldest_piece(), "L")
     stock(sam.client(), :shirts, "L", 1)
     expect sam.issue(ann, :shirts, "L") fails e and e.message.contains("being held")
-    ask(sam, ann, :shirts, "L")
+    sam.ask_for_issue(ann, :shirts, "L")
     stock(sam.client(), :shirts, "L", 1)
-    expect sam.client()
-        .send(Server.counter.exchange(Seen.of(ann.record().pieces[1]), "L", "")) fails e
+    expect sam.exchange(ann.piece_at(1), "L") fails e
       and e.message == "The shelf has 2 shirts in size L, but 2 are being held for other requests."
 
     // An exchange in another size ends its request all the same.
-    sam.client().send(Server.counter.exchange(ann.oldest_piece(), "M", ""))
+    sam.exchange(ann.oldest_piece(), "M")
     expect queue() == ["Ann L issue ready"] and stock_in(sam.client(), "L").on_shelf == 2
   })
 }
@@ -358,19 +350,19 @@ test "on its anniversary, an exchange request keeps its place and is handed over
     with scenarios {
   play(() => {
     Depot { sue, sam, ann, bo, .. } = open_depot(run_out)
-    enter_slip(sue, ann, :boots, "9", "2026-03-10")
-    ask_to_exchange(sam, ann, "9")
-    ask(sam, bo, :boots, "9")
-    as_exchange = request_at(sam, 0)
+    sue.enter_earlier_issue(ann, :boots, "9", "2026-03-10")
+    sam.ask_for_exchange(ann.oldest_piece(), "9")
+    sam.ask_for_issue(bo, :boots, "9")
+    as_exchange = sam.request_at(0)
     go_to("2027-03-10")
     stock(sam.client(), :boots, "9", 1)
     expect queue() == ["Ann 9 issue ready", "Bo 9 issue waiting"]
-    expect sam.client().send(Server.counter.exchange(ann.oldest_piece(), "9", "")) fails e
+    expect sam.exchange(ann.oldest_piece(), "9") fails e
       and e.message.starts_with("That piece came free")
     expect sam.client().send(Server.waiting.hand_over(as_exchange)) fails e
       and e.code == "changed_elsewhere"
 
-    hand_over_at(sam, 0)
+    sam.hand_over_at(0)
     expect ann.record().pieces.map(it => "{it.free_on}") == ["2027-03-10", "2028-03-10"]
     expect queue() == ["Bo 9 issue waiting"]
   })
@@ -379,9 +371,8 @@ test "on its anniversary, an exchange request keeps its place and is handed over
 test "two counters hand over the same request, and only one shirt goes" with scenarios {
   play(() => {
     Depot { sue, sam, bo, .. } = open_depot(run_out)
-    ask(sam, bo, :shirts, "M")
-    (keepers, handing) =
-      ([sue.client(), sam.client()], Server.waiting.hand_over(request_at(sam, 0)))
+    sam.ask_for_issue(bo, :shirts, "M")
+    (keepers, handing) = ([sue.client(), sam.client()], Server.waiting.hand_over(sam.request_at(0)))
     replies = simulate(only: [], () => tasks.map_index(2, i => keepers[i].post_call(handing)))
     expect replies.count(reply => reply.status() == 200) == 1
     expect bo.record().pieces.size == 1 and queue().is_empty()
@@ -391,7 +382,7 @@ test "two counters hand over the same request, and only one shirt goes" with sce
 // Bo, Cy and then Bo again are waiting for a shirt in M, and all three are ready.
 fn bo_waits_twice() -> Depot {
   depot = open_depot(run_out)
-  for worker in [depot.bo, depot.cy, depot.bo] { ask(depot.sam, worker, :shirts, "M") }
+  for worker in [depot.bo, depot.cy, depot.bo] { depot.sam.ask_for_issue(worker, :shirts, "M") }
   depot
 }
 
@@ -431,7 +422,7 @@ test "four presses race on any one row, and only its shirt goes" with scenarios 
   row = each(0..3)
   play(() => {
     Depot { sue, sam, .. } = bo_waits_twice()
-    (keepers, pressed) = ([sue.client(), sam.client()], request_at(sam, row))
+    (keepers, pressed) = ([sue.client(), sam.client()], sam.request_at(row))
     others = keepers[0].send(Server.waiting.list()).filter(it => it.asked != pressed.value)
     handing = Server.waiting.hand_over(pressed)
     replies = simulate(only: [], () => tasks.map_index(4, i => keepers[i % 2].post_call(handing)))
@@ -465,11 +456,11 @@ test "Waiting lists the oldest first, and each is handed over or cancelled there
     with scenarios, test_tabs {
   play(() => {
     Depot { sue, sam, ann, bo, cy, .. } = open_depot(run_out)
-    enter_slip(sue, ann, :boots, "9", "2026-12-10")
-    ask(sam, cy, :shirts, "L")
-    ask_to_exchange(sam, ann, "9")
+    sue.enter_earlier_issue(ann, :boots, "9", "2026-12-10")
+    sam.ask_for_issue(cy, :shirts, "L")
+    sam.ask_for_exchange(ann.oldest_piece(), "9")
     go_to("2027-03-08")
-    ask(sam, bo, :boots, "9")
+    sam.ask_for_issue(bo, :boots, "9")
     tab = sam.client().open_tab("/counter")
     tab.click("Waiting")
     expect not tab.is_visible("Hand over")
@@ -501,8 +492,8 @@ test "a Hand over form that's open past the anniversary doesn't record an issue 
     with scenarios, test_tabs {
   play(() => {
     Depot { sue, sam, ann, .. } = open_depot(run_out)
-    enter_slip(sue, ann, :boots, "10", "2026-03-02")
-    ask_to_exchange(sam, ann, "10")
+    sue.enter_earlier_issue(ann, :boots, "10", "2026-03-02")
+    sam.ask_for_exchange(ann.oldest_piece(), "10")
     tab = sam.client().open_tab("/waiting")
     tab.click("Hand over Ann's pair of boots in size 10")
     go_to("2027-03-02")
@@ -519,21 +510,22 @@ test "a worker can't open Waiting, and a storekeeper can't serve their own reque
     with scenarios, test_tabs {
   play(() => {
     Depot { sue, sam, bo, .. } = open_depot(run_out)
-    expect ask(sam, sam, :boots, "9") fails e and e.message.starts_with("You can't serve yourself.")
-    for worker in [copy sam, copy bo] { ask(sue, worker, :boots, "9") }
+    expect sam.ask_for_issue(sam, :boots, "9") fails e
+      and e.message.starts_with("You can't serve yourself.")
+    for worker in [copy sam, copy bo] { sue.ask_for_issue(worker, :boots, "9") }
     stock(sam.client(), :boots, "9", 1)
     expect bo.client().open_tab("/waiting").texts(css("h1"))
       == ["That's only for a storekeeper or a supervisor."]
-    expect ask(bo, bo, :shirts, "L") fails e and e.kind is :forbidden
+    expect bo.ask_for_issue(bo, :shirts, "L") fails e and e.kind is :forbidden
     for (caller, position) in [(copy bo, 0), (copy bo, 1), (copy sam, 0)] {
-      seen = request_at(sam, position)
+      seen = sam.request_at(position)
       expect caller.client().send(Server.waiting.cancel(seen)) fails e and e.kind is :forbidden
       expect caller.client().send(Server.waiting.hand_over(seen)) fails e and e.kind is :forbidden
     }
 
     expect rows_of(sam.client().open_tab("/waiting"), "Waiting")[0]
       == "Sam | Boots | 9 | Issue | Mar 1, 2027 | Ready"
-    hand_over_at(sue, 0)
+    sue.hand_over_at(0)
     expect sam.record().pieces.size == 1 and queue() == ["Bo 9 issue waiting"]
   })
 }
@@ -554,8 +546,8 @@ test "the issue form adds requests, and shows each worker what they can take"
     expect tab.is_visible("Bo is on the waiting list for 2 shirts in size L.")
     expect queue() == ["Bo L issue waiting", "Bo L issue waiting"]
 
-    ask(sam, cy, :shirts, "L")
-    ask(sam, bo, :shirts, "L")
+    sam.ask_for_issue(cy, :shirts, "L")
+    sam.ask_for_issue(bo, :shirts, "L")
     stock(sam.client(), :shirts, "L", 3)
     tab.visit("/counter/{ann.id}")
     tab.click("Issue shirts")
@@ -576,7 +568,7 @@ test "the exchange form adds a request, and offers the piece that's held for it"
     with scenarios, test_tabs {
   play(() => {
     Depot { sue, sam, ann, .. } = open_depot(run_out)
-    for day in ["2026-12-10", "2027-01-15"] { enter_slip(sue, ann, :shirts, "M", day) }
+    for day in ["2026-12-10", "2027-01-15"] { sue.enter_earlier_issue(ann, :shirts, "M", day) }
     tab = sam.client().open_tab("/counter/{ann.id}")
     tab.click("Exchange the shirt from Dec 10, 2026")
     tab.click("L 0 in stock")

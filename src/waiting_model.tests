@@ -5,10 +5,7 @@ import random
 import time { Date }
 import server/scenarios { move_clock }
 import ../share/garments { Allowance }
-import ./counter
-import ./depot {
-  Depot, Employee, ask, ask_to_exchange, fitter, hand_over_at, open_depot, request_at, run_out,
-}
+import ./depot { Depot, Employee, fitter, open_depot, run_out }
 import ./forecast
 import ./jobs { Job }
 import ./main { play }
@@ -226,28 +223,20 @@ fn seen_piece(depot: Depot, model: Model, who: Who, pick: Int) -> Seen<records.S
 }
 
 fn perform(depot: Depot, model: Model, action: Action) {
-  office = depot.sue.client()
+  (sue, sam, office) = (depot.sue, depot.sam, depot.sue.client())
   match action {
     :ask(who, shirt, quantity) =>
-      ask(depot.sam, worker(depot, who), :shirts, shirt.size, quantity: quantity)
+      sam.ask_for_issue(worker(depot, who), :shirts, shirt.size, quantity: quantity)
     :ask_to_exchange(who, pick, shirt) =>
-      office.send(Server.waiting.ask_for_exchange(seen_piece(depot, model, who, pick), shirt.size))
-    :cancel(pick) =>
-      office.send(Server.waiting.cancel(request_at(depot.sue, pick % model.line.size)))
-    :hand_over(pick) => hand_over_at(depot.sam, pick % model.line.size)
-    :issue(who, shirt, quantity) =>
-      depot.sam.issue(worker(depot, who), :shirts, shirt.size, quantity)
-    :exchange(who, pick, shirt) =>
-      office.send(Server.counter.exchange(seen_piece(depot, model, who, pick), shirt.size, ""))
-    :undo(who, pick) => office.send(Server.counter.undo(seen_piece(depot, model, who, pick)))
-    :move(who, pick) => {
-      to_id = worker(depot, other(who)).id
-      office.send(Server.counter.move(seen_piece(depot, model, who, pick), to_id))
-    }
-    :slip(who, tens) => {
-      id = worker(depot, who).id
-      _ = office.send(Server.counter.copy_from_paper(id, :shirts, "M", 1, model.slip_day(tens)))
-    }
+      sue.ask_for_exchange(seen_piece(depot, model, who, pick), shirt.size)
+    :cancel(pick) => office.send(Server.waiting.cancel(sue.request_at(pick % model.line.size)))
+    :hand_over(pick) => sam.hand_over_at(pick % model.line.size)
+    :issue(who, shirt, quantity) => sam.issue(worker(depot, who), :shirts, shirt.size, quantity)
+    :exchange(who, pick, shirt) => sue.exchange(seen_piece(depot, model, who, pick), shirt.size)
+    :undo(who, pick) => sue.undo(seen_piece(depot, model, who, pick))
+    :move(who, pick) => sue.move(seen_piece(depot, model, who, pick), worker(depot, other(who)))
+    :slip(who, tens) =>
+      sue.enter_earlier_issue(worker(depot, who), :shirts, "M", "{model.slip_day(tens)}")
     :deliver(shirt) => stock(office, :shirts, shirt.size, 1)
     :count(shirt, counted) =>
       office.send(Server.shelf.count(Seen.of(stock_in(office, shirt.size)), counted, ""))

@@ -11,7 +11,7 @@ test "the counter lists what each worker can draw, and leaves out those who have
     with scenarios, test_tabs {
   play(() => {
     Depot { sue, sam, ann, bo, .. } = open_depot()
-    _ = sue.client().send(Server.people.set_disabled(bo.id, true))
+    sue.mark_as_left(bo)
     sam.issue(ann, :boots, "9")
     go_to("2027-05-04")
     sam.issue(ann, :shirts, "M", 2)
@@ -97,7 +97,7 @@ test "a record offers an earlier issue only to a supervisor, and nothing once it
     Depot { sue, sam, ann, .. } = open_depot()
     (office, opening) = (sue.client(), Server.workers.one(ann.id))
     expect office.send(opening).may_backdate and not sam.client().send(opening).may_backdate
-    _ = office.send(Server.people.set_disabled(ann.id, true))
+    sue.mark_as_left(ann)
     expect office.send(opening).refusal == "They have left, and can't be given anything."
     expect not office.send(opening).may_backdate
   })
