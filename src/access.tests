@@ -1,4 +1,5 @@
 import calls { Edit, Seen }
+import test_tabs { css }
 import server/access_test { Customer }
 import server/scenarios { TestClient, anonymous }
 import server/two_worlds
@@ -101,6 +102,16 @@ test "a worker can't tell who else is waiting, or how many are ahead of them" wi
     sam.ask_for_issue(bo, :shirts, "L")
     expect outsider.send(Server.records.mine()).requests.map(it => it.is_ready) == [false]
     expect outsider.send(Server.log.month(none)) fails e and e.kind is :forbidden
+  })
+}
+
+test "a worker who types another's address is shown nothing of it" with scenarios, test_tabs {
+  play(() => {
+    Depot { sam, ann, .. } = open_depot()
+    tab = ann.client().open_tab("/counter/{sam.id}")
+    expect tab.texts(css("h1")) == ["That's only for a storekeeper or a supervisor."]
+    tab.visit("/people")
+    expect tab.texts(css("h1")) == ["You don't have permission to do that."]
   })
 }
 

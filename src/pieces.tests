@@ -6,7 +6,7 @@ pub fn drawn(garment: Garment, drawn_on: Date, size: SizeName = "M") -> Piece {
 
 pub fn from_paper(piece: Piece) -> Piece { Piece { ..piece, is_from_paper: true } }
 
-fn shirts(days: [Str]) -> List<Piece> { days.map(day => drawn(:shirts, date(day))) }
+pub fn shirts(days: [Str]) -> List<Piece> { days.map(day => drawn(:shirts, date(day))) }
 
 test "each piece comes free on its own anniversary" {
   pieces = shirts(["2026-09-20", "2026-03-05"])

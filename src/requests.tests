@@ -1,4 +1,4 @@
-import ./pieces { anniversary, date, drawn }
+import ./pieces { anniversary, date, shirts }
 
 const march_first = Date { year: 2027, month: 3, day: 1 }
 
@@ -10,8 +10,6 @@ pub fn for_exchange(number: Int, held: [Piece], place: Int) -> Request {
   exchange = Exchange { place, free_on: anniversary(held[place].drawn_on) }
   Request { ..for_issue(number, garment: held[place].garment), exchange }
 }
-
-fn shirts(days: [Str]) -> List<Piece> { days.map(day => drawn(:shirts, date(day))) }
 
 // Settles the requests on March 1, and reads them on `day`.
 fn kept(requests: [Request], held: [Piece], limit: garments.Limit, day: Str) -> List<Text> {

@@ -309,68 +309,70 @@ test "the waiting list agrees with a plain model" (actions: Actions) with scenar
   agrees_on(actions)
 }
 
+// The side that a die fell on, which chooses an action, and the details to fill that in with.
+type Throw = (Int, Who, Shirt, Few, Small)
+
+// Each `Few` is no more than `most`.
+fn throw_dice(seed: Int, count: Size, sides: Int, most: Few = 1) -> List<Throw> {
+  var dice = random.new(seed)
+  List.filled_by(count, _ => {
+    (who, shirt) = (Who.all[dice.below(2)], Shirt.all[dice.below(2)])
+    few = Few.of(if most == 1 { 1 } else { 1 + dice.below(most) }) else never
+    small = Small.of(dice.below(5)) else never
+    (dice.below(sides), who, shirt, few, small)
+  })
+}
+
 // A short run seldom gets a request as far as its anniversary.
 test "they agree through a long and busy year" with scenarios {
   set_time_limit(5m)
-  var dice = random.new(each(0..8))
-  agrees_on(List.filled_by(200, _ => {
-    (who, shirt) = (Who.all[dice.below(2)], Shirt.all[dice.below(2)])
-    (few, small) = (Few.of(1 + dice.below(2)) else never, Small.of(dice.below(5)) else never)
-    match dice.below(24) {
-      0..=3 => Action.ask(who, shirt, few)
-      4..=8 => :ask_to_exchange(who, small, shirt)
-      9 => :cancel(small)
-      10 => :hand_over(small)
-      11 => :issue(who, shirt, few)
-      12 => :exchange(who, small, shirt)
-      13..=15 => :undo(who, small)
-      16..=17 => :slip(who, small)
-      18 => :deliver(shirt)
-      19 => :count(shirt, small)
-      20 => :allow(small)
-      21 if small == 0 => :leave_and_return(who)
-      else => :wait(few)
-    }
+  throws = throw_dice(seed: each(0..8), count: 200, sides: 24, most: 2)
+  agrees_on(throws.map(((side, who, shirt, few, small)) => match side {
+    0..=3 => Action.ask(who, shirt, few)
+    4..=8 => :ask_to_exchange(who, small, shirt)
+    9 => :cancel(small)
+    10 => :hand_over(small)
+    11 => :issue(who, shirt, few)
+    12 => :exchange(who, small, shirt)
+    13..=15 => :undo(who, small)
+    16..=17 => :slip(who, small)
+    18 => :deliver(shirt)
+    19 => :count(shirt, small)
+    20 => :allow(small)
+    21 if small == 0 => :leave_and_return(who)
+    else => :wait(few)
   }))
 }
 
 // A piece can only be moved on the day that it's issued, so few days pass here.
 test "they agree through busy days on which many pieces are moved" with scenarios {
   set_time_limit(5m)
-  var dice = random.new(each(0..6))
-  agrees_on(List.filled_by(150, _ => {
-    (who, shirt) = (Who.all[dice.below(2)], Shirt.all[dice.below(2)])
-    small = Small.of(dice.below(5)) else never
-    match dice.below(32) {
-      0..=7 => Action.move(who, small)
-      8..=14 => :ask(who, shirt, 1)
-      15..=17 => :ask_to_exchange(who, small, shirt)
-      18..=22 => :issue(who, shirt, 1)
-      23 => :exchange(who, small, shirt)
-      24..=27 => :undo(who, small)
-      28 => :deliver(shirt)
-      29 => :count(shirt, small)
-      30 => :slip(who, small)
-      else => :wait(1)
-    }
+  throws = throw_dice(seed: each(0..6), count: 150, sides: 32)
+  agrees_on(throws.map(((side, who, shirt, _, small)) => match side {
+    0..=7 => Action.move(who, small)
+    8..=14 => :ask(who, shirt, 1)
+    15..=17 => :ask_to_exchange(who, small, shirt)
+    18..=22 => :issue(who, shirt, 1)
+    23 => :exchange(who, small, shirt)
+    24..=27 => :undo(who, small)
+    28 => :deliver(shirt)
+    29 => :count(shirt, small)
+    30 => :slip(who, small)
+    else => :wait(1)
   }))
 }
 
 // The shelf is kept full, so that a worker often has several ready requests in one size.
 test "they agree through a day on which many requests are handed over" with scenarios {
   set_time_limit(5m)
-  var dice = random.new(each(0..4))
-  agrees_on(List.filled_by(100, _ => {
-    (who, shirt) = (Who.all[dice.below(2)], Shirt.all[dice.below(2)])
-    small = Small.of(dice.below(5)) else never
-    match dice.below(20) {
-      0..=5 => Action.ask(who, shirt, 1)
-      6 => :ask_to_exchange(who, small, shirt)
-      7..=10 => :hand_over(small)
-      11 => :issue(who, shirt, 2)
-      12..=13 => :move(who, small)
-      14..=17 => :undo(who, small)
-      else => :count(shirt, 4)
-    }
+  throws = throw_dice(seed: each(0..4), count: 100, sides: 20)
+  agrees_on(throws.map(((side, who, shirt, _, small)) => match side {
+    0..=5 => Action.ask(who, shirt, 1)
+    6 => :ask_to_exchange(who, small, shirt)
+    7..=10 => :hand_over(small)
+    11 => :issue(who, shirt, 2)
+    12..=13 => :move(who, small)
+    14..=17 => :undo(who, small)
+    else => :count(shirt, 4)
   }))
 }

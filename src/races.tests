@@ -1,9 +1,11 @@
-// What happens between people, and when the network or the machine fails.
+// Races between people, and what happens when the network or the machine fails.
 import tasks
 import test_tabs { css }
 import server/scenarios { becomes_true, kill, start, wait }
+import ./counter
 import ./depot { Depot, open_depot }
 import ./main { play }
+import ./records
 import ./shelf { stock_in }
 
 test "six issues race for an allowance of three, and exactly three are made" with scenarios {
@@ -113,15 +115,5 @@ test "an open form keeps its size if the worker changes theirs meanwhile"
     wait(5s)
     tab.click("Record issue")
     expect ann.record().pieces[0].size == "M"
-  })
-}
-
-test "a worker who types another's address is shown nothing of it" with scenarios, test_tabs {
-  play(() => {
-    Depot { sam, ann, .. } = open_depot()
-    tab = ann.client().open_tab("/counter/{sam.id}")
-    expect tab.texts(css("h1")) == ["That's only for a storekeeper or a supervisor."]
-    tab.visit("/people")
-    expect tab.texts(css("h1")) == ["You don't have permission to do that."]
   })
 }
