@@ -3,6 +3,7 @@ import test_tabs { BrowserTab, css, open_tab }
 import server/scenarios {
   Checkpoint, Reply, TestClient, anonymous, as_user, becomes_true, checkpoint, last_as_reply, wait,
 }
+import ./depot { Depot, open_depot }
 import ./main { play }
 import ./people { invited }
 
@@ -87,5 +88,27 @@ test "nobody joins without an invitation" with scenarios, test_tabs {
     _ = invited("ann")
     sign_in_by_form(tab, "ann", "a-password")
     expect tab.is_visible("Sign out")
+  })
+}
+
+test "a session that ends hides the screen, and signing in again keeps what was typed"
+    with scenarios, test_tabs {
+  play(() => {
+    Depot { sue, sam, ann, .. } = open_depot()
+    tab = sam.client().open_tab("/counter/{ann.id}")
+    tab.click("Issue shirts")
+    tab.click("M 10 in stock")
+    tab.type("How many", "2")
+    for has_left in [true, false] {
+      _ = sue.client().send(Server.people.set_disabled(sam.id, has_left))
+    }
+
+    expect becomes_true(1m, () => tab.is_visible("Your session has ended."))
+    expect tab.is_visible("No account? Ask a supervisor to invite you.")
+    expect not tab.screen().contains("Ann")
+    sign_in_by_form(tab, "sam", "a-password")
+    expect tab.is_checked("M 10 in stock") and tab.value("How many") == "2"
+    tab.click("Record issue")
+    expect ann.record().pieces.map(it => it.size) == ["M", "M"]
   })
 }

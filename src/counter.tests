@@ -1,6 +1,6 @@
 import test_tabs { css }
 import server/scenarios { move_clock }
-import ./depot { Depot, Employee, give_job, go_to, open_depot }
+import ./depot { Depot, Employee, give_job, go_to, open_depot, run_out }
 import ./log
 import ./main { play }
 import ./people { invited }
@@ -231,6 +231,17 @@ test "a slip can still be undone once the worker has left" with scenarios {
     sue.mark_as_left(ann)
     sam.undo(seen)
     expect stock_in(sam.client(), "9").on_shelf == 1
+  })
+}
+
+test "an undo brings back a size that has been removed" with scenarios {
+  play(() => {
+    Depot { sam, ann, bo, cy, .. } = open_depot(run_out)
+    for worker in [copy ann, bo] { sam.issue(worker, :boots, "10") }
+    sam.client().send(Server.shelf.remove_size(:boots, "10"))
+    sam.undo(ann.oldest_piece())
+    expect stock_in(sam.client(), "10").on_shelf == 1
+    sam.issue(cy, :boots, "10")
   })
 }
 

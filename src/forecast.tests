@@ -83,6 +83,23 @@ test "requests count in the size asked for, and an exchange adds one" with scena
   })
 }
 
+test "the order list keeps a spreadsheet from turning a size into a date"
+    with scenarios, test_tabs {
+  play(() => {
+    Depot { sue, sam, ann, bo, cy, .. } = open_depot(run_out)
+    stock(sam.client(), :shirts, "16R", 0)
+    stock(sam.client(), :boots, "9.5", 0)
+    sam.ask_for_issue(ann, :boots, "9.5")
+    sam.ask_for_issue(bo, :shirts, "16R", quantity: 2)
+    sam.ask_for_issue(cy, :boots, "9")
+
+    tab = sue.client().open_tab("/next-month")
+    tab.click("Download order list")
+    expect tab.downloads()[0].body.utf8_lossy().lines()[1..]
+      == [`"Shirts","'16R","2"`, "Boots,9,1", `"Boots","'9.5","1"`]
+  })
+}
+
 test "a worker is listed once in each size, whether or not their usual one is known"
     with scenarios {
   play(() => {

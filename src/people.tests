@@ -3,7 +3,7 @@ import test_tabs { css }
 import server/scenarios { TestClient, anonymous, checkpoint }
 import ./account { mailed_code, signed_in }
 import ./counter
-import ./depot { Depot, hire, open_depot, rows_of }
+import ./depot { Depot, hire, open_depot, rows_of, run_out }
 import ./main { play }
 import ./people
 import ./reset
@@ -159,6 +159,25 @@ test "someone who is invited again gets a new link, and keeps their record" with
     office.send(Server.people.invite("DI ", "di@example.com", :worker))
     record = accept("Di", mailed_code("di", since)).send(Server.records.mine())
     expect record.name == "Di" and record.standings[0].left == 1
+  })
+}
+
+test "someone who is brought back has their pieces, but not their requests"
+    with scenarios, test_tabs {
+  play(() => {
+    Depot { sue, sam, ann, .. } = open_depot(run_out)
+    sam.issue(ann, :shirts, "M", 2)
+    sam.ask_for_issue(ann, :boots, "9")
+    office = sue.client().open_tab("/people")
+    for label in ["Change Ann", "Mark as left", "They have left", "Change Ann", "Bring back"] {
+      office.click(label)
+    }
+
+    expect rows_of(office, "People")[0] == "A Ann | ann@example.com | Worker | Active"
+    own = ann.client().open_tab("/")
+    expect own.texts(css(".left"))[0] == "1 of 3 to draw today"
+    expect own.texts(css(".next"))[0] == "2 more on Mar 1, 2028, in 1 year"
+    expect ann.record().requests.is_empty()
   })
 }
 

@@ -1,10 +1,11 @@
 import calls { Edit }
 import test_tabs { css, open_tab }
-import server/scenarios { becomes_true }
+import server/scenarios { becomes_true, wait }
 import ../share/garments { Allowance }
 import ./account { join_by_form }
-import ./depot { Depot, fitter, go_to, open_depot, run_out }
+import ./depot { Depot, fitter, go_to, open_depot, rows_of, run_out }
 import ./jobs { Job }
+import ./log
 import ./main { play }
 import ./shelf { stock }
 
@@ -76,6 +77,23 @@ test "a worker is warned when their own size has run out, though others haven't"
     stock(sam.client(), :shirts, "XS", 0)
     ann.client().send(Server.records.set_size(ann.id, :shirts, "XS"))
     expect ann.record().standings.map(it => it.is_out_of_stock) == [true, false, false]
+  })
+}
+
+test "a storekeeper sets a usual size, which changes the figures but no piece, and isn't logged"
+    with scenarios, test_tabs {
+  play(() => {
+    Depot { sue, sam, ann, .. } = open_depot(run_out)
+    sam.issue(ann, :shirts, "M")
+    logged = sam.client().send(Server.log.month(none))
+    wait(1m)
+    sam.client().open_tab("/counter/{ann.id}").type("Usual size of shirts", "L")
+
+    expect sam.client().send(Server.log.month(none)) == logged
+    expect ann.record().pieces.map(it => it.size) == ["M"]
+    expect ann.client().open_tab("/").is_visible("Size L is out of stock")
+    expect rows_of(sue.client().open_tab("/next-month"), "Shirts")
+      == ["M | 0 | 0 | 0 | 9 | 9 spare", "L | 2 | 0 | 2 | 0 | 2 short"]
   })
 }
 

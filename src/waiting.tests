@@ -488,6 +488,33 @@ test "Waiting lists the oldest first, and each is handed over or cancelled there
   })
 }
 
+test "Hand over fills just its own row, whether that's an issue or an exchange"
+    with scenarios, test_tabs {
+  play(() => {
+    Depot { sam, ann, bo, .. } = open_depot(run_out)
+    sam.issue(ann, :shirts, "M")
+    sam.ask_for_exchange(ann.oldest_piece(), "L")
+    for worker in [bo, copy ann] { sam.ask_for_issue(worker, :shirts, "L") }
+    stock(sam.client(), :shirts, "L", 3)
+    go_to("2027-03-08")
+    tab = sam.client().open_tab("/waiting")
+    tab.click(css("tbody tr:last-child [aria-label^=Hand]"))
+    tab.click("Record issue")
+    expect rows_of(tab, "Waiting") == [
+      "Ann | Shirts | L | Exchange | Mar 1, 2027 | Ready | Hand over Cancel",
+      "Bo | Shirts | L | Issue | Mar 1, 2027 | Ready | Hand over Cancel",
+    ]
+
+    tab.click("Hand over Ann's shirt in size L")
+    tab.click("Record exchange")
+    expect ann.record().pieces.map(it => "{it.size} {it.free_on}")
+      == ["L 2028-03-01", "L 2028-03-08"]
+    expect stock_in(sam.client(), "L").on_shelf == 1 and queue() == ["Bo L issue ready"]
+    tab.visit("/counter/{ann.id}")
+    expect tab.count(css(".piece")) == 2 and tab.count(css("[aria-label^=Move]")) == 0
+  })
+}
+
 test "a Hand over form that's open past the anniversary doesn't record an issue unawares"
     with scenarios, test_tabs {
   play(() => {
