@@ -3,7 +3,7 @@ import test_tabs { css }
 import server/access_test { Customer }
 import server/scenarios { TestClient, anonymous }
 import server/two_worlds
-import ./account { joined, signed_in }
+import ./account { signed_in }
 import ../share/garments { Allowance, Garment }
 import ./counter
 import ./depot { Depot, give_job, open_depot, run_out }
@@ -126,7 +126,7 @@ const only_for_supervisors = """
 
 // This is called for each of two workers, on one server.
 fn set_up_users(name: Str) -> Customer {
-  (user, signed_out, admin) = (joined(name), joined("old-{name}"), signed_in("admin"))
+  (user, signed_out, admin) = (invited(name).0, invited("old-{name}").0, signed_in("admin"))
   expect signed_out.post("/_calls/sign_out", "").status() == 204
   (keeper, keeper_id) = invited("keeper-{name}", :storekeeper)
   (leaver, leaver_id) = invited("left-{name}", :storekeeper)

@@ -2,11 +2,12 @@ import calls { Edit }
 import test_tabs { css, open_tab }
 import server/scenarios { becomes_true, wait }
 import ../share/garments { Allowance }
-import ./account { join_by_form }
+import ./account { sign_in_by_form }
 import ./depot { Depot, fitter, go_to, open_depot, rows_of, run_out }
 import ./jobs { Job }
 import ./log
 import ./main { play }
+import ./people { invited }
 import ./shelf { stock }
 
 test "a worker sees what they can draw today, and when more comes free" with scenarios, test_tabs {
@@ -61,8 +62,9 @@ test "an open screen follows an issue, and a cut in the allowance" with scenario
 
 test "a newcomer has no allowance, but can say what size they take" with scenarios, test_tabs {
   play(() => {
-    (_, tab) = (open_depot(), open_tab("/"))
-    join_by_form(tab, "di")
+    _ = (open_depot(), invited("di"))
+    tab = open_tab("/")
+    sign_in_by_form(tab, "di", "a-password")
     expect tab.is_visible("You have no allowance yet. Ask your supervisor to set one.")
     expect tab.texts(css("nav a")) == ["My workwear"]
     tab.type("Usual size of shirts", "L")

@@ -104,8 +104,10 @@ pub State is saved_state.Stored {
     kept_true_log = tx.keeps_rule("the log has only what happened", is_true_log)
     proved require kept_true_log
 
-    is_joining = names.all_changes(before.names, (id, was, _) => id == tx.user_id and was is none)
-    kept_names = tx.keeps_rule("only a supervisor changes a name", supervises or is_joining)
+    // `add_first_supervisor` names a new account as that account, whose role the prover can't see.
+    is_own_first_name =
+      names.all_changes(before.names, (id, was, _) => id == tx.user_id and was is none)
+    kept_names = tx.keeps_rule("only a supervisor changes a name", supervises or is_own_first_name)
     proved require kept_names
 
     // `access.card` finds a record only by way of its worker's name.
