@@ -89,16 +89,16 @@ pub fn card_to_serve(db: State, caller: Caller, worker_id: Str) -> Card {
   card(db, caller, worker_id)
 }
 
-// Undoing an issue gives the allowance back, so a storekeeper can only do that to a fresh slip.
+// Undoing an issue gives the allowance back, so a storekeeper can only undo a recent entry.
 pub fn Caller.refusal_to_undo(self, worker_id: Str, piece: Piece, now: Moment) -> Str? {
   // The rules would hold if every undo were refused, so this says exactly when one is allowed.
-  spec is_slip = if piece.exchanges.last() is some(exchange) {
+  spec is_recent = if piece.exchanges.last() is some(exchange) {
     now - exchange.at < 24h
   } else {
     now - piece.issued.at < 24h and not piece.is_from_paper
   }
 
-  claim (result is none) == (worker_id != @id and (@supervises() or (@keeps_store() and is_slip)))
+  claim (result is none) == (worker_id != @id and (@supervises() or (@keeps_store() and is_recent)))
 
   if @refusal_to_serve(worker_id) is some(reason) { return reason }
   if @supervises() { return none }

@@ -28,16 +28,16 @@ pub fn Card.size_of(self, garment: Garment) -> SizeName? {
       }
   }
 
-  held = @pieces.filter(piece => piece.garment == garment and not piece.is_undone)
-  var fittings = held.map(piece => piece.latest())
+  drawn = @pieces.filter(piece => piece.garment == garment and not piece.is_undone)
+  var fittings = drawn.map(piece => piece.latest())
   if @stated_sizes.get(garment) is some(fitting) { fittings.push(fitting) }
   fittings.sort_by(fitting => fitting.at)
   prove every it in fittings {
-    stated == it or any piece in held { piece.latest() == it }
+    stated == it or any piece in drawn { piece.latest() == it }
   }
 
   prove if fittings.last() is some(last) {
-    every piece in held { piece.latest().at <= last.at }
+    every piece in drawn { piece.latest().at <= last.at }
   }
 
   fittings.last()?.size
@@ -118,7 +118,7 @@ pub fn keeps_dates(was: [Piece], now: [Piece]) -> Bool {
   }
 }
 
-// A slip from before today says what has already happened, so it needn't fit. It still counts.
+// An earlier issue from before today has already happened, so it needn't fit. It still counts.
 pub fn stays_within(was: [Piece], now: [Piece], allowance: Allowance, today: Date) -> Bool {
   every i in was.size..now.size {
     (now[i].is_from_paper and now[i].drawn_on < today)
@@ -126,11 +126,11 @@ pub fn stays_within(was: [Piece], now: [Piece], allowance: Allowance, today: Dat
   }
 }
 
-// An earlier issue takes nothing off the shelf, so it needs `may_backdate` even if it's from today.
-pub fn is_dated_truly(was: [Piece], now: [Piece], today: Date, may_backdate: Bool) -> Bool {
+// An earlier issue takes nothing off the shelf, so it needs a supervisor even if it's from today.
+pub fn is_dated_truly(was: [Piece], now: [Piece], today: Date, by_supervisor: Bool) -> Bool {
   every i in was.size..now.size {
     if now[i].is_from_paper {
-      may_backdate and now[i].drawn_on <= today
+      by_supervisor and now[i].drawn_on <= today
     } else {
       now[i].drawn_on == today
     }

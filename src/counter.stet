@@ -57,8 +57,9 @@ pub fn issue_for(
   save(edit db, edit tx, worker_id, card, movement, proof_only(card.pieces.size - quantity))
 }
 
-// Enters pieces that were drawn before the store used this app. Without it, everyone would start
-// with their whole allowance. Returns how many over today's allowance that leaves the worker.
+// Enters an earlier issue, which was drawn before the store used this app. Without it, everyone
+// would start with their whole allowance. Returns how many over today's allowance that leaves the
+// worker. The route keeps the old word "paper".
 export mutation copy_from_paper(
   edit db: State,
   edit tx: Tx,

@@ -223,7 +223,7 @@ test "nobody can undo their own issue to get the allowance back" with scenarios 
   })
 }
 
-test "a slip can still be undone once the worker has left" with scenarios {
+test "an issue can still be undone once the worker has left" with scenarios {
   play(() => {
     Depot { sue, sam, ann, .. } = open_depot()
     sam.issue(ann, :boots, "9")
@@ -291,14 +291,15 @@ test "a storekeeper can undo the exchange of an earlier issue, but not that issu
   })
 }
 
-test "a storekeeper can't backdate" with scenarios {
+test "a storekeeper can't enter an earlier issue" with scenarios {
   play(() => {
     Depot { sam, ann, .. } = open_depot()
     expect sam.enter_earlier_issue(ann, :boots, "9", "2026-06-01") fails e and e.kind is :forbidden
   })
 }
 
-test "a slip that's dated today has to fit the allowance, and yesterday's doesn't" with scenarios {
+test "an earlier issue that's dated today has to fit the allowance, and yesterday's doesn't"
+    with scenarios {
   play(() => {
     Depot { sue, sam, ann, .. } = open_depot()
     sam.issue(ann, :boots, "9")
@@ -315,7 +316,8 @@ test "a slip that's dated today has to fit the allowance, and yesterday's doesn'
   })
 }
 
-test "a slip is recorded for someone who has no job, and counts once they have one" with scenarios {
+test "an earlier issue is recorded for someone who has no job, and counts once they have one"
+    with scenarios {
   play(() => {
     Depot { sue, fitter_id, .. } = open_depot()
     di = Employee { login: "di", id: invited("Di").1 }
@@ -326,7 +328,7 @@ test "a slip is recorded for someone who has no job, and counts once they have o
   })
 }
 
-test "a slip that doesn't fit the allowance still makes the worker wait" with scenarios {
+test "an earlier issue that doesn't fit the allowance still makes the worker wait" with scenarios {
   play(() => {
     Depot { sue, sam, ann, .. } = open_depot()
     for day in ["2026-04-10", "2026-06-10", "2026-12-10"] {
@@ -346,7 +348,7 @@ test "a slip that doesn't fit the allowance still makes the worker wait" with sc
   })
 }
 
-test "slips are recorded in any order, and the supervisor is told of the one that goes over"
+test "earlier issues are recorded in any order, and the supervisor is told of the one that goes over"
     with scenarios, test_tabs {
   var days = ["2026-04-10", "2026-06-10", "2026-12-10"]
   days.swap(0, each(0..3))

@@ -19,10 +19,10 @@ fn shown(job: state.Job) -> Job { Job { name: job.name, allowance: job.allowance
 export query list(user: User) -> List<ListedJob> {
   (viewer, db) = (access.viewer(user), database.state())
   viewer.check_supervises()
-  held = job_ids_of(db, viewer, people.still_here(db, database.members()))
+  job_ids = job_ids_of(db, viewer, people.still_here(db, database.members()))
   listed = db.jobs.all()
     .to_list()
-    .map(((id, job)) => ListedJob { id, job: shown(job), people: held.count(it => it == id) })
+    .map(((id, job)) => ListedJob { id, job: shown(job), people: job_ids.count(it => it == id) })
   listed.sorted_by(it => unicode.name_key(it.job.name))
 }
 

@@ -41,7 +41,7 @@ table Wait     | hours: Int {
 
 type Action =
   | issue(Clerk, Shirt, Few)
-  | copy_from_paper(Clerk, Shirt, Few, Age)
+  | earlier_issue(Clerk, Shirt, Few, Age)
   | exchange(Clerk, Which, Shirt)
   | undo(Clerk, Which)
   | allow(SmallLimit)
@@ -52,13 +52,13 @@ type Actions = List<Action> where it.size <= 12
 // ## The model, which has only Ann's shirts
 
 data Handout { shirt: Shirt, second: Int }
-data Held { drawn_on: Date, is_from_paper: Bool, handouts: List<Handout> }
+data Drawn { drawn_on: Date, is_earlier_issue: Bool, handouts: List<Handout> }
 
 data Model {
   second: Int = 9 * 3600,  // since March 1, 2027 began in UTC
   limit: Int = 3,
   stock: [Int; 2] = [10, 4],
-  held: List<Held> = [],  // oldest first
+  drawn: List<Drawn> = [],  // oldest first
 }
 
 fn after(day: Date, days: Int) -> Date { day.plus_days(days) else never }
@@ -73,11 +73,11 @@ fn free_on(drawn_on: Date) -> Date {
   Date.of(drawn_on.year + 1, drawn_on.month, drawn_on.day) else date("{drawn_on.year + 1}-03-01")
 }
 
-fn Model.used(self, day: Date) -> Int { @held.count(it => day < free_on(it.drawn_on)) }
+fn Model.used(self, day: Date) -> Int { @drawn.count(it => day < free_on(it.drawn_on)) }
 fn Model.left(self, day: Date) -> Int { max(0, @limit - @used(day)) }
 
 fn Model.place(self, which: Which) -> Int {
-  if which == :oldest { 0 } else { @held.size - 1 }
+  if which == :oldest { 0 } else { @drawn.size - 1 }
 }
 
 // Returns whether the action is allowed.
@@ -88,7 +88,7 @@ fn Model.apply(edit self, action: Action) -> Bool {
       @stock[Int(shirt)] -= quantity
       @add(quantity, @today(), false, Handout { shirt, second: @second })
     }
-    :copy_from_paper(clerk, shirt, quantity, age) => {
+    :earlier_issue(clerk, shirt, quantity, age) => {
       day = after(@today(), -age.days)
       if clerk == :sam or free_on(day) <= @today() { return false }
       if age == :today and quantity > @left(day) { return false }
@@ -96,10 +96,10 @@ fn Model.apply(edit self, action: Action) -> Bool {
       @add(quantity, day, true, Handout { shirt, second })
     }
     :exchange(_, which, shirt) => {
-      if free_on(@held[@place(which)].drawn_on) <= @today() { return false }
+      if free_on(@drawn[@place(which)].drawn_on) <= @today() { return false }
       if @stock[Int(shirt)] == 0 { return false }
       @stock[Int(shirt)] -= 1
-      @held[@place(which)].handouts.push(Handout { shirt, second: @second })
+      @drawn[@place(which)].handouts.push(Handout { shirt, second: @second })
     }
     :undo(clerk, which) => return @undo(clerk, @place(which))
     :allow(limit) => @limit = limit
@@ -109,25 +109,25 @@ fn Model.apply(edit self, action: Action) -> Bool {
   true
 }
 
-fn Model.add(edit self, quantity: Int, drawn_on: Date, is_from_paper: Bool, first: Handout) {
+fn Model.add(edit self, quantity: Int, drawn_on: Date, is_earlier_issue: Bool, first: Handout) {
   for _ in 0..quantity {
-    @held.push(Held { drawn_on, is_from_paper, handouts: [first] })
+    @drawn.push(Drawn { drawn_on, is_earlier_issue, handouts: [first] })
   }
 
-  @held.sort_by(it => it.drawn_on)
+  @drawn.sort_by(it => it.drawn_on)
 }
 
 fn Model.undo(edit self, clerk: Clerk, place: Int) -> Bool {
-  last = @held[place].latest()
-  is_from_paper = @held[place].is_from_paper and @held[place].handouts.size == 1
-  if clerk == :sam and (is_from_paper or @second - last.second >= 86_400) { return false }
-  if not is_from_paper { @stock[Int(last.shirt)] += 1 }
-  _ = @held[place].handouts.pop()
-  @held.retain(it => not it.handouts.is_empty())
+  last = @drawn[place].latest()
+  is_earlier_issue = @drawn[place].is_earlier_issue and @drawn[place].handouts.size == 1
+  if clerk == :sam and (is_earlier_issue or @second - last.second >= 86_400) { return false }
+  if not is_earlier_issue { @stock[Int(last.shirt)] += 1 }
+  _ = @drawn[place].handouts.pop()
+  @drawn.retain(it => not it.handouts.is_empty())
   true
 }
 
-fn Held.latest(self) -> Handout { @handouts[@handouts.size - 1] }
+fn Drawn.latest(self) -> Handout { @handouts[@handouts.size - 1] }
 
 // ## The server
 
@@ -140,7 +140,7 @@ fn perform(depot: Depot, model: Model, action: Action) {
   match action {
     :issue(clerk, shirt, quantity) =>
       employee(depot, clerk).issue(depot.ann, :shirts, shirt.size, quantity)
-    :copy_from_paper(clerk, shirt, quantity, age) => {
+    :earlier_issue(clerk, shirt, quantity, age) => {
       day = after(model.today(), -age.days)
       call = Server.counter.copy_from_paper(id, :shirts, shirt.size, quantity, day)
       excess = employee(depot, clerk).client().send(call)
@@ -161,7 +161,7 @@ fn perform(depot: Depot, model: Model, action: Action) {
 fn compare(depot: Depot, model: Model) {
   (record, office, today) = (depot.ann.record(), depot.sue.client(), model.today())
   expect record.pieces.map(it => "{it.drawn_on} {it.size} {it.exchanges + 1}")
-    == model.held.map(it => "{it.drawn_on} {it.latest().shirt.size} {it.handouts.size}")
+    == model.drawn.map(it => "{it.drawn_on} {it.latest().shirt.size} {it.handouts.size}")
   expect Shirt.all.all(shirt => stock_in(office, shirt.size).on_shelf == model.stock[Int(shirt)])
 
   days = today.through(after(today, 366))
@@ -171,7 +171,7 @@ fn compare(depot: Depot, model: Model) {
 
   last_day =
     days.last_where(day => day.month == today.month % 12 + 1 and day < after(today, 70)) else never
-  usual = model.held.map(it => it.latest()).sorted_by(it => it.second).last()?.shirt
+  usual = model.drawn.map(it => it.latest()).sorted_by(it => it.second).last()?.shirt
   rows = office.send(Server.forecast.next_month()).outlooks[0].sizes
   for shirt in Shirt.all {
     claimable = if usual == shirt { model.left(last_day) } else { 0 }
@@ -186,7 +186,7 @@ fn agrees_on(actions: [Action]) {
     depot.sue.client().send(Server.time_zone.change("Asia/Tokyo"))
     var model = Model {}
     for action in actions {
-      if model.held.is_empty() and action is :exchange(_, _, _) | :undo(_, _) { continue }
+      if model.drawn.is_empty() and action is :exchange(_, _, _) | :undo(_, _) { continue }
       move_clock(1s)
       model.second += 1
       is_accepted = perform(depot, model, action) succeeds
@@ -206,7 +206,7 @@ test "they agree through a leap day, an empty shelf and a cut in the allowance" 
     :wait(:a_year),
     :allow(5),
     :issue(:sam, :large, 3),
-    :copy_from_paper(:sue, :medium, 2, :a_year),
+    :earlier_issue(:sue, :medium, 2, :a_year),
     :exchange(:sam, :oldest, :large),
     :exchange(:sam, :newest, :large),
     :allow(1),
@@ -218,12 +218,12 @@ test "they agree through a leap day, an empty shelf and a cut in the allowance" 
   ])
 }
 
-test "they agree on slips of every age, whatever is left of the allowance" with scenarios {
+test "they agree on earlier issues of every age, whatever is left of the allowance" with scenarios {
   set_time_limit(2m)
   agrees_on([
     :issue(:sam, :large, 1),
     :allow(each(0, 2, 3)),
-    :copy_from_paper(:sue, :medium, 2, each(:today, :yesterday, :nearly_a_year, :a_year)),
+    :earlier_issue(:sue, :medium, 2, each(:today, :yesterday, :nearly_a_year, :a_year)),
     :allow(3),
     :issue(:sam, :medium, 1),
   ])

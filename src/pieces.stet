@@ -12,9 +12,13 @@ pub data Piece {
   drawn_on: Date,
   issued: Fitting,
   exchanges: List<Fitting> = [],
-  is_from_paper: Bool = false,  // It was copied from older records, and didn't come off the shelf.
-  is_undone: Bool = false,      // It was recorded by mistake.
-  was_held: Bool = false,       // Its issue took it from what was held for a request.
+
+  // It's an earlier issue: one that a supervisor copied in from old records, and that didn't come
+  // off the shelf. The saved data keeps the old word "paper".
+  is_from_paper: Bool = false,
+
+  is_undone: Bool = false,  // It was recorded by mistake.
+  was_held: Bool = false,   // Its issue took it from what was held for a request.
 }
 
 // The garment that the worker has now.
@@ -55,7 +59,7 @@ pub fn Piece.counts(self, garment: Garment, day: Date) -> Bool {
 
 // How much of the allowance for a garment is in use on this day.
 pub fn used(pieces: [Piece], garment: Garment, day: Date) -> Int {
-  claim result == pieces.count(piece => is_held_against(day, garment, piece))
+  claim result == pieces.count(piece => counts_against(day, garment, piece))
 
   pieces.count(piece => piece.counts(garment, day))
 }
@@ -77,7 +81,7 @@ pub fn next_free(pieces: [Piece], garment: Garment, limit: Limit, today: Date) -
   left_today = left(pieces, garment, limit, today)
   counting = pieces.filter(piece => piece.counts(garment, today))
 
-  // Slips can add any number of pieces, so each day is tried only once.
+  // Earlier issues can add any number of pieces, so each day is tried only once.
   anniversaries = Set.of(counting.map(piece => anniversary(piece.drawn_on))).into_list()
   prove every day in anniversaries { today < day }
   next = anniversaries.filter(day => left(pieces, garment, limit, day) > left_today).min()
@@ -141,7 +145,7 @@ spec fn as_number(day: Date) -> Int { day.year * 10_000 + day.month * 100 + day.
 
 const one_year = 10_000
 
-spec fn is_held_against(day: Date, garment: Garment, piece: Piece) -> Bool {
+spec fn counts_against(day: Date, garment: Garment, piece: Piece) -> Bool {
   piece.garment == garment
     and not piece.is_undone
     and as_number(piece.drawn_on) > as_number(day) - one_year
@@ -153,9 +157,9 @@ spec fn is_drawn_in_year_from(start: Date, garment: Garment, piece: Piece) -> Bo
     and as_number(start) <= as_number(piece.drawn_on) < as_number(start) + one_year
 }
 
-// Unless it's a slip from before today, `State.rules` lets a piece be added only if the allowance
-// that's used on its date, counting that piece, is within the limit. Then no twelve months that it
-// falls in have more than the limit on the record so far, whichever day they start on.
+// Unless it's an earlier issue from before today, `State.rules` lets a piece be added only if the
+// allowance that's used on its date, counting that piece, is within the limit. Then no twelve
+// months that it falls in have more than the limit on the record so far, whenever they start.
 pub proof fn no_twelve_months_go_over(pieces: [Piece], added: Piece, limit: Limit, start: Date) {
   require used(pieces, added.garment, added.drawn_on) <= limit
   require is_drawn_in_year_from(start, added.garment, added)

@@ -4,7 +4,7 @@ pub fn drawn(garment: Garment, drawn_on: Date, size: SizeName = "M") -> Piece {
   Piece { garment, drawn_on, issued: Fitting { size, at: drawn_on.start_of_day() } }
 }
 
-pub fn from_paper(piece: Piece) -> Piece { Piece { ..piece, is_from_paper: true } }
+pub fn earlier_issue(piece: Piece) -> Piece { Piece { ..piece, is_from_paper: true } }
 
 pub fn shirts(days: [Str]) -> List<Piece> { days.map(day => drawn(:shirts, date(day))) }
 
@@ -35,9 +35,9 @@ test "after a cut in the allowance, the next piece comes once the worker is unde
   expect next_free([], :shirts, 3, today) is none
 }
 
-test "the next free day is found on a card that has a year of the largest slips" {
-  slips = date("2026-03-02").through(date("2027-02-28"))
-  pieces = slips.flat_map(day => List.filled(99, drawn(:shirts, day)))
+test "the next free day is found on a card that has a year of the largest earlier issues" {
+  days = date("2026-03-02").through(date("2027-02-28"))
+  pieces = days.flat_map(day => List.filled(99, drawn(:shirts, day)))
   expect next_free(pieces, :shirts, 3, date("2027-03-01")) == date("2028-02-28")
 }
 

@@ -83,35 +83,35 @@ pub fn record_of(db: State, viewer: access.Caller, worker_id: Str, now: Moment) 
   claim if succeeds { result.is_true_of(db, worker_id, now) }
 
   (card, today) = (access.card(db, viewer, worker_id), db.today(now))
-  (theirs, held) = (access.requests_of(db, viewer, worker_id, today), db.holds(today))
+  (theirs, holds) = (access.requests_of(db, viewer, worker_id, today), db.holds(today))
   Record {
     worker_id,
     name: account.name_of(db, worker_id),
     today,
     year_from_today: pieces.anniversary(today),
-    standings: standings(card, db.allowance_on(card.terms), db.shelf, held, theirs, today),
-    pieces: held_pieces(worker_id, card),
-    requests: shown_requests(theirs, held),
+    standings: standings(card, db.allowance_on(card.terms), db.shelf, holds, theirs, today),
+    pieces: shown_pieces(worker_id, card),
+    requests: shown_requests(theirs, holds),
   }
 }
 
 // These aren't given the State, which is how privacy.stet knows that they read no other card.
-fn held_pieces(worker_id: Str, card: Card) -> List<ShownPiece> {
-  var held = List<ShownPiece>()
+fn shown_pieces(worker_id: Str, card: Card) -> List<ShownPiece> {
+  var drawn = List<ShownPiece>()
   for place, piece in card.pieces {
-    if not piece.is_undone { held.push(shown(worker_id, place, piece)) }
+    if not piece.is_undone { drawn.push(shown(worker_id, place, piece)) }
   }
 
-  held.sorted_by(piece => piece.drawn_on)
+  drawn.sorted_by(piece => piece.drawn_on)
 }
 
-fn shown_requests(theirs: [Request], held: Holds) -> List<ShownRequest> {
+fn shown_requests(theirs: [Request], holds: Holds) -> List<ShownRequest> {
   theirs.map(it => ShownRequest {
     garment: it.garment,
     size: it.size,
     asked_on: it.asked_on,
     exchanged_place: it.exchange?.place,
-    is_ready: held.is_ready(it),
+    is_ready: holds.is_ready(it),
   })
 }
 
@@ -119,18 +119,18 @@ fn standings(
   card: Card,
   allowance: Allowance,
   counts: shelf.Counts,
-  held: Holds,
+  holds: Holds,
   theirs: [Request],
   today: Date,
 ) -> List<Standing> {
-  Garment.all.map(garment => standing(card, allowance, counts, held, theirs, garment, today))
+  Garment.all.map(garment => standing(card, allowance, counts, holds, theirs, garment, today))
 }
 
 fn standing(
   card: Card,
   allowance: Allowance,
   counts: shelf.Counts,
-  held: Holds,
+  holds: Holds,
   theirs: [Request],
   garment: Garment,
   today: Date,
@@ -150,7 +150,7 @@ fn standing(
     freed_then: pieces.left(card.pieces, garment, limit, next_free else today) - left,
     size,
     sizes: stock.map(it => it.size),
-    is_out_of_stock: size is some(usual) and not has_one_for(theirs, counts, held, garment, usual),
+    is_out_of_stock: size is some(usual) and not has_one_for(theirs, counts, holds, garment, usual),
   }
 }
 
@@ -158,12 +158,12 @@ fn standing(
 fn has_one_for(
   theirs: [Request],
   counts: shelf.Counts,
-  held: Holds,
+  holds: Holds,
   garment: Garment,
   size: Str,
 ) -> Bool {
-  (counts.get((garment.name, size)) else 0) > held.in_size(garment, size).held
-    or theirs.any(it => held.has_piece_for(it, garment, size))
+  (counts.get((garment.name, size)) else 0) > holds.in_size(garment, size).held
+    or theirs.any(it => holds.has_piece_for(it, garment, size))
 }
 
 pub fn shown(worker_id: Str, place: Int, piece: Piece) -> ShownPiece {

@@ -56,7 +56,7 @@ pub State is saved_state.Stored {
     proved require kept_history
 
     is_in_time = supervises or after.cards.all_changes(before.cards, (_, was, now) => {
-      steps.undo_only_slips(card_in(was).pieces, card_in(now).pieces, tx.now)
+      steps.undo_only_recent(card_in(was).pieces, card_in(now).pieces, tx.now)
     })
 
     kept_in_time = tx.keeps_rule("only a supervisor undoes an old or earlier entry", is_in_time)
@@ -257,7 +257,7 @@ pub spec fn hands_out(before: State, after: State, tx: saved_state.Tx, worker_id
     and cards.keeps_dates(was.pieces, card.pieces)
     and cards.is_dated_truly(was.pieces, card.pieces, today, false)
     and steps.keep_history(was.pieces, card.pieces, tx.now)
-    and steps.undo_only_slips(was.pieces, card.pieces, tx.now)
+    and steps.undo_only_recent(was.pieces, card.pieces, tx.now)
     and steps.undo_nothing_held(was.pieces, card.pieces)
     and steps.exchange_only_in_year(was.pieces, card.pieces, today)
     and logs_only(before, after, (_, entry) => entry.author_id == tx.user_id)

@@ -1,4 +1,4 @@
-// What the server saves. Rows are held in memory, and each change is synced to the disk before the
+// What the server saves. Rows are kept in memory, and each change is synced to the disk before the
 // reply is sent. rules.stet has the rules that every change has to follow.
 part ledger
 part rules

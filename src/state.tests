@@ -1,7 +1,7 @@
 // These tests break each rule in `State.rules` on purpose. The mutations never do, so nothing else
 // would notice if a rule were weakened or removed. Each names its rule, since another rule might
 // refuse the same change.
-import ./pieces { Fitting, Piece, date, drawn, from_paper }
+import ./pieces { Fitting, Piece, date, drawn, earlier_issue }
 import ./requests { Exchange, for_issue }
 
 const today = Date { year: 2027, month: 3, day: 1 }
@@ -101,18 +101,18 @@ test "no issue takes a worker over their allowance" {
   expect broken_on_card("sue", "ann", card => card.pieces.push(drawn(:boots, today))) == rule
 }
 
-test "only a slip from before today may go over the allowance, and it then counts" {
+test "only an earlier issue from before today may go over the allowance, and it then counts" {
   (rule, yesterday) = ("no issue takes a worker over their allowance", date("2027-02-28"))
   boots = drawn(:boots, yesterday)
-  expect broken_on_card("sue", "ann", card => card.pieces.push(from_paper(boots)), logged: [
+  expect broken_on_card("sue", "ann", card => card.pieces.push(earlier_issue(boots)), logged: [
     Movement { ..one_shirt(:earlier_issue, 0, drawn_on: yesterday), garment: :boots },
   ]) is none
-  for piece in [boots, from_paper(drawn(:boots, today))] {
+  for piece in [boots, earlier_issue(drawn(:boots, today))] {
     expect broken_on_card("sue", "ann", card => card.pieces.push(piece)) == rule
   }
 
-  slip_and_issue = [from_paper(drawn(:shirts, yesterday)), drawn(:shirts, today)]
-  expect broken_on_card("sue", "ann", card => card.pieces.extend(slip_and_issue)) == rule
+  both = [earlier_issue(drawn(:shirts, yesterday)), drawn(:shirts, today)]
+  expect broken_on_card("sue", "ann", card => card.pieces.extend(both)) == rule
 }
 
 test "a piece keeps its date, even through an exchange" {
@@ -130,14 +130,14 @@ test "a piece keeps its date, even through an exchange" {
 test "an issue is dated today, or earlier by a supervisor" {
   rule = "an issue is dated today, or earlier by a supervisor"
   (earlier, later) = (drawn(:shirts, date("2027-02-28")), drawn(:shirts, date("2027-03-02")))
-  expect broken_on_card("sue", "ann", card => card.pieces.push(from_paper(earlier)), logged: [
+  expect broken_on_card("sue", "ann", card => card.pieces.push(earlier_issue(earlier)), logged: [
     one_shirt(:earlier_issue, 0, drawn_on: earlier.drawn_on),
   ]) is none
-  for piece in [copy earlier, from_paper(earlier), from_paper(drawn(:shirts, today))] {
+  for piece in [copy earlier, earlier_issue(earlier), earlier_issue(drawn(:shirts, today))] {
     expect broken_on_card("sam", "ann", card => card.pieces.push(piece)) == rule
   }
 
-  for piece in [copy earlier, copy later, from_paper(later)] {
+  for piece in [copy earlier, copy later, earlier_issue(later)] {
     expect broken_on_card("sue", "ann", card => card.pieces.push(piece)) == rule
   }
 }
@@ -189,11 +189,11 @@ test "a storekeeper undoes only what came off the shelf in the last 24 hours" {
   rule = "only a supervisor undoes an old or earlier entry"
   (fresh, stale) = (fitted("M", 24h - 1ms), fitted("M", 24h))
   shirt = drawn(:shirts, date("2027-02-28"))
-  for (was, is_slip) in [
+  for (was, is_recent) in [
     (Piece { ..shirt, issued: fresh }, true),
     (Piece { ..shirt, issued: stale }, false),
-    (Piece { ..from_paper(shirt), issued: fresh }, false),
-    (Piece { ..from_paper(shirt), exchanges: [stale, fresh] }, true),
+    (Piece { ..earlier_issue(shirt), issued: fresh }, false),
+    (Piece { ..earlier_issue(shirt), exchanges: [stale, fresh] }, true),
     (Piece { ..shirt, exchanges: [stale] }, false),
   ] {
     var card = Card { pieces: [was] }
@@ -202,7 +202,7 @@ test "a storekeeper undoes only what came off the shelf in the last 24 hours" {
     logged = [one_shirt(kind, if was.is_from_shelf() { 1 } else { 0 }, drawn_on: was.drawn_on)]
     expect broken_on_piece("sue", was, card.pieces[0], logged: logged) is none
     expect broken_on_piece("sam", was, card.pieces[0], logged: logged)
-      == if is_slip { none } else { some(rule) }
+      == if is_recent { none } else { some(rule) }
   }
 }
 
@@ -302,7 +302,7 @@ test "nothing is handed out, exchanged or undone without an entry in the log" {
   (rule, shirt) = ("whatever happens to a piece is logged", drawn(:shirts, today))
   exchanged = Piece { ..shirt, exchanges: [shirt.issued] }
   expect broken_on_card("sue", "ann", card => card.pieces.push(shirt)) == rule
-  expect broken_on_card("sue", "ann", card => card.pieces.push(from_paper(shirt))) == rule
+  expect broken_on_card("sue", "ann", card => card.pieces.push(earlier_issue(shirt))) == rule
   expect broken_on_piece("sue", shirt, exchanged) == rule
   expect broken_on_piece("sue", exchanged, shirt) == rule
   expect broken_on_piece("sue", shirt, Piece { ..shirt, is_undone: true }) == rule

@@ -48,7 +48,7 @@ pub fn keep_history(was: [Piece], now: [Piece], at: Moment) -> Bool {
   }
 }
 
-pub fn undo_only_slips(was: [Piece], now: [Piece], at: Moment) -> Bool {
+pub fn undo_only_recent(was: [Piece], now: [Piece], at: Moment) -> Bool {
   every place in 0..was.size {
     match step_at(was, now, place) {
       :issue_undone => at - was[place].issued.at < 24h and not was[place].is_from_paper

@@ -42,12 +42,12 @@ pub ListedRequest is fields.Fields
 export query list(user: User, db: State, now: Now) -> List<ListedRequest> {
   (viewer, today) = (access.viewer(user), db.today(now))
   viewer.check_keeps_store()
-  held = db.holds(today)
+  holds = db.holds(today)
   rows = db.waiting.all().keys().flat_map(worker_id => {
     access.requests_of(db, viewer, worker_id, today).map(request => ListedRequest {
       asked: shown(worker_id, request),
       worker: account.name_of(db, worker_id),
-      status: if held.is_ready(request) { :ready } else { :waiting },
+      status: if holds.is_ready(request) { :ready } else { :waiting },
       may_serve: viewer.refusal_to_serve(worker_id) is none,
     })
   })
@@ -239,11 +239,11 @@ pub fn fill_by_issue(
   claim if succeeds and number is some(pressed) { not db.has_request(worker_id, pressed) }
 
   theirs = access.requests_of(db, author, worker_id, today)
-  held = db.holds(today)
-  var filled = theirs.filter(it => it.exchange is none and held.has_piece_for(it, garment, size))
+  holds = db.holds(today)
+  var filled = theirs.filter(it => it.exchange is none and holds.has_piece_for(it, garment, size))
   if number is some(pressed) { filled.retain(it => it.number == pressed) }
   filled.truncate(quantity)
-  check_not_held(db, held, garment, size, quantity, filled.size)
+  check_not_held(db, holds, garment, size, quantity, filled.size)
   db.save_requests(worker_id, theirs.filter(it => it.number != number and not filled.has(it)))
   filled.size
 }
@@ -269,9 +269,9 @@ pub fn fill_by_exchange(
   }
 
   theirs = access.requests_of(db, author, worker_id, today)
-  held = db.holds(today)
-  has_own = theirs.any(it => it.exchange?.place == place and held.has_piece_for(it, garment, size))
-  check_not_held(db, held, garment, size, 1, Int(has_own))
+  holds = db.holds(today)
+  has_own = theirs.any(it => it.exchange?.place == place and holds.has_piece_for(it, garment, size))
+  check_not_held(db, holds, garment, size, 1, Int(has_own))
   db.save_requests(worker_id, theirs.filter(it => it.exchange?.place != place))
 }
 
@@ -294,13 +294,13 @@ pub fn fill_by_move(
 
 // `own` of the pieces are held for the requests that they'll fill. If nothing else is held,
 // `shelf.record` says whether there are enough.
-fn check_not_held(db: State, held: Holds, garment: Garment, size: Str, quantity: Int, own: Int) {
-  spec hold = held.in_size(garment, size)
+fn check_not_held(db: State, holds: Holds, garment: Garment, size: Str, quantity: Int, own: Int) {
+  spec hold = holds.in_size(garment, size)
   spec available = (db.shelf.row((garment.name, size)) else 0) - hold.held
   claim succeeds == (hold.held <= own or quantity <= own + available)
 
   there = db.shelf.get((garment.name, size)) else 0
-  for_others = held.in_size(garment, size).held - own
+  for_others = holds.in_size(garment, size).held - own
   if for_others > 0 and quantity > there - for_others {
     reason = if for_others == 1 {
       "is being held for another request"

@@ -128,7 +128,8 @@ test "a size that has requests can't be removed" with scenarios {
 
 // ## How requests end
 
-test "a cut and then a slip end the newest requests, which don't come back" with scenarios {
+test "a cut and then an earlier issue end the newest requests, which don't come back"
+    with scenarios {
   play(() => {
     Depot { sue, sam, bo, cy, fitter_id, .. } = open_depot(run_out)
     sam.ask_for_issue(bo, :shirts, "L", quantity: 2)
@@ -213,14 +214,14 @@ test "an exchange request outlasts the undoing of an exchange, but not of the is
 }
 
 test "a request that doesn't fit on its anniversary ends for good" with scenarios {
-  is_slip_first = each(true, false)
+  is_over_already = each(true, false)
   play(() => {
     Depot { sue, sam, ann, bo, .. } = open_depot(run_out)
     sue.enter_earlier_issue(ann, :boots, "9", "2026-03-10")
-    if is_slip_first { sue.enter_earlier_issue(ann, :boots, "9", "2026-12-10") }
+    if is_over_already { sue.enter_earlier_issue(ann, :boots, "9", "2026-12-10") }
     sam.ask_for_exchange(ann.oldest_piece(), "9")
     sam.ask_for_issue(bo, :boots, "9")
-    if not is_slip_first { sue.enter_earlier_issue(ann, :boots, "9", "2026-12-10") }
+    if not is_over_already { sue.enter_earlier_issue(ann, :boots, "9", "2026-12-10") }
     go_to("2027-03-09")
     expect queue() == ["Ann 9 exchange waiting", "Bo 9 issue waiting"]
     go_to("2027-03-10")

@@ -34,8 +34,8 @@ type Action =
   | issue(Who, Shirt, Few)
   | exchange(Who, Small, Shirt)
   | undo(Who, Small)
-  | move(Who, Small)  // to the other worker
-  | slip(Who, Small)  // It comes free in about that many times ten days.
+  | move(Who, Small)           // to the other worker
+  | earlier_issue(Who, Small)  // It comes free in about that many times ten days.
   | deliver(Shirt)
   | count(Shirt, Small)
   | allow(Small)
@@ -48,7 +48,7 @@ type Actions = List<Action> where it.size <= 12
 
 data Drawn {
   free_on: Date,
-  handouts: List<Shirt?>,   // A slip is none.
+  handouts: List<Shirt?>,   // An earlier issue is none.
   issued_on: Date? = none,  // at the counter
   was_held: Bool = false,
   is_undone: Bool = false,
@@ -76,7 +76,7 @@ fn a_year_after(day: Date) -> Date {
   Date.of(day.year + 1, day.month, day.day) else date("{day.year + 1}-03-01")
 }
 
-fn Model.slip_day(self, tens: Int) -> Date { after(@today, 10 * tens - 360) }
+fn Model.earlier_day(self, tens: Int) -> Date { after(@today, 10 * tens - 360) }
 
 fn Model.left(self, who: Who, day: Date) -> Int {
   max(0, @limit - @cards[Int(who)].count(it => not it.is_undone and day < it.free_on))
@@ -132,9 +132,9 @@ fn Model.apply(edit self, action: Action) -> Bool {
     :exchange(who, pick, shirt) => return @exchange(who, @place(who, pick) else never, shirt)
     :undo(who, pick) => @undo(who, @place(who, pick) else never)
     :move(who, pick) => if not @move(who, @place(who, pick) else never) { return false }
-    :slip(who, tens) => {
-      slip = Drawn { free_on: a_year_after(@slip_day(tens)), handouts: [none] }
-      @cards[Int(who)].push(slip)
+    :earlier_issue(who, tens) => {
+      drawn = Drawn { free_on: a_year_after(@earlier_day(tens)), handouts: [none] }
+      @cards[Int(who)].push(drawn)
     }
     :deliver(shirt) => @stock[Int(shirt)] += 1
     :count(shirt, counted) => @stock[Int(shirt)] = counted
@@ -235,8 +235,8 @@ fn perform(depot: Depot, model: Model, action: Action) {
     :exchange(who, pick, shirt) => sue.exchange(seen_piece(depot, model, who, pick), shirt.size)
     :undo(who, pick) => sue.undo(seen_piece(depot, model, who, pick))
     :move(who, pick) => sue.move(seen_piece(depot, model, who, pick), worker(depot, other(who)))
-    :slip(who, tens) =>
-      sue.enter_earlier_issue(worker(depot, who), :shirts, "M", "{model.slip_day(tens)}")
+    :earlier_issue(who, tens) =>
+      sue.enter_earlier_issue(worker(depot, who), :shirts, "M", "{model.earlier_day(tens)}")
     :deliver(shirt) => stock(office, :shirts, shirt.size, 1)
     :count(shirt, counted) =>
       office.send(Server.shelf.count(Seen.of(stock_in(office, shirt.size)), counted, ""))
@@ -335,7 +335,7 @@ test "they agree through a long and busy year" with scenarios {
     11 => :issue(who, shirt, few)
     12 => :exchange(who, small, shirt)
     13..=15 => :undo(who, small)
-    16..=17 => :slip(who, small)
+    16..=17 => :earlier_issue(who, small)
     18 => :deliver(shirt)
     19 => :count(shirt, small)
     20 => :allow(small)
@@ -357,7 +357,7 @@ test "they agree through busy days on which many pieces are moved" with scenario
     24..=27 => :undo(who, small)
     28 => :deliver(shirt)
     29 => :count(shirt, small)
-    30 => :slip(who, small)
+    30 => :earlier_issue(who, small)
     else => :wait(1)
   }))
 }

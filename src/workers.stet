@@ -33,8 +33,8 @@ pub data Worker {
   email: Text,  // which tells apart two people who have the same name
   job: Text?,
   terms: Terms,
-  refusal: Text?,  // why the viewer can't hand them anything
-  may_backdate: Bool,
+  refusal: Text?,      // why the viewer can't hand them anything
+  may_backdate: Bool,  // The route keeps this old word for adding an earlier issue.
   may_set_terms: Bool,
   may_undo: List<Bool>,  // by each piece's place
   may_move: List<Bool>,  // likewise

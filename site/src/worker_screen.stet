@@ -5,10 +5,10 @@ import ../../share/garments { Garment }
 import ../../src/records { ShownPiece }
 import ../../src/shelf
 import ../../src/workers
+import ./earlier_issue_dialog { EarlierIssueDialog }
 import ./issue_dialog { IssueDialog }
 import ./layout { Shell }
 import ./log_screen { History }
-import ./paper_dialog { PaperDialog }
 import ./piece_buttons { ExchangeButton, ExchangeDialog, MoveButton, MoveDialog, UndoButton }
 import ./piece_list { PieceList }
 import ./request_list { RequestList }
@@ -22,7 +22,7 @@ view WorkerScreen(id: Text) at "/counter/{id}" in Shell {
   var issuing: Garment? = none
   var exchanged_place: Int? = none
   var moving: ShownPiece? = none
-  var is_copying = false
+  var is_adding_earlier_issue = false
   var is_setting_terms = false
 
   <title>{@record.name}</title>
@@ -33,7 +33,7 @@ view WorkerScreen(id: Text) at "/counter/{id}" in Shell {
       <p><span>{@worker.job else "No allowance yet"}</span> " · " <span>{@worker.email}</span></p>
     </hgroup>
     if @worker.may_backdate {
-      <button class="ghost" on.click={@is_copying = true}>
+      <button class="ghost" on.click={@is_adding_earlier_issue = true}>
         <Icon name={icons.calendar_plus}/>"Add an earlier issue"
       </button>
     }
@@ -93,8 +93,8 @@ view WorkerScreen(id: Text) at "/counter/{id}" in Shell {
   if @moving is some(piece) {
     <MoveDialog piece={piece} worker_name={@record.name} on.close={@moving = none}/>
   }
-  if @is_copying {
-    <PaperDialog record={@record} on.close={@is_copying = false}/>
+  if @is_adding_earlier_issue {
+    <EarlierIssueDialog record={@record} on.close={@is_adding_earlier_issue = false}/>
   }
   if @is_setting_terms {
     <TermsDialog worker={@worker} on.close={@is_setting_terms = false}/>

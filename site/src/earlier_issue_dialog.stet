@@ -5,7 +5,7 @@ import ../../src/counter
 import ../../src/records { Record }
 import ./form_parts { Field, FormButtons, TitledDialog }
 
-pub view PaperDialog(record: Record, on.close) {
+pub view EarlierIssueDialog(record: Record, on.close) {
   var garment = Garment.shirts
   live sizes = record.standings.filter(it => it.garment == @garment).flat_map(it => it.sizes)
 
