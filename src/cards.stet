@@ -49,16 +49,12 @@ spec fn Card.has_none_after(self, garment: Garment, at: Moment) -> Bool {
   }
 }
 
-// The first `held` of them had been held for requests.
-pub fn Card.add(edit self, piece: Piece, quantity: Size, held: Size = 0) {
+pub fn Card.add(edit self, piece: Piece, quantity: Size) {
   require not piece.is_undone and piece.exchanges.is_empty()
   spec was = old @pieces
   claim keeps_dates(was, @pieces) and @terms == old @terms
   claim @pieces.size == was.size + quantity
-  claim every i in was.size..@pieces.size {
-    identical(@pieces[i], Piece { ..piece, was_held: i < was.size + held })
-  }
-
+  claim every i in was.size..@pieces.size { identical(@pieces[i], piece) }
   claim every i in 0..@pieces.size {
     step_at(was, @pieces, i) == if i < was.size { Step.unchanged } else { :added }
   }
@@ -66,7 +62,7 @@ pub fn Card.add(edit self, piece: Piece, quantity: Size, held: Size = 0) {
   claim used(@pieces, piece.garment, piece.drawn_on)
     == used(was, piece.garment, piece.drawn_on) + quantity
 
-  @pieces.extend(List.filled_by(quantity, i => Piece { ..piece, was_held: i < held }))
+  @pieces.extend(List.filled(quantity, piece))
 }
 
 pub fn Card.exchange(edit self, place: Int, replacement: Fitting) {

@@ -47,11 +47,12 @@ pub fn issue_for(
   var card = access.card_to_serve(db, author, worker_id)
   check_still_here(db, tx, worker_id)
   check_allowance(db, worker_id, card, garment, quantity, today)
-  held = waiting.fill_by_issue(edit db, author, worker_id, garment, size, quantity, number, today)
+  held_count = waiting.fill_by_issue(edit db, author, worker_id, garment, size, quantity, number, today)
 
   piece = Piece { garment, drawn_on: today, issued: Fitting { size, at: tx.now } }
   spec was = card.pieces
-  card.add(piece, quantity, held: held)
+  card.add(Piece { ..piece, was_held: true }, held_count)
+  card.add(piece, quantity - held_count)
   prove cards.stays_within(was, card.pieces, db.allowance_on(card.terms), today)
   movement = movement_of(:issue, piece, change: -quantity, quantity: quantity)
   save(edit db, edit tx, worker_id, card, movement, proof_only(card.pieces.size - quantity))
@@ -187,16 +188,7 @@ export mutation move(edit db: State, edit tx: Tx, seen: Seen<ShownPiece>, to_id:
   place = place_of(first, seen)
   piece = copy first.pieces[place]
   if author.refusal_to_undo(from_id, piece, tx.now) is some(reason) { fail calls.forbidden(reason) }
-  if piece.was_held {
-    fail calls.invalid(
-      "That piece was held for a request, so it can't be moved. Its issue can be undone."
-    )
-  }
-
-  if not piece.is_movable_on(today) {
-    fail calls.invalid("Only a piece that was issued here today, with no exchange, can be moved.")
-  }
-
+  if piece.refusal_to_move(today) is some(reason) { fail calls.invalid(reason) }
   if to_id == from_id { fail calls.invalid("That piece is already on their record.") }
   var second = access.card_to_serve(db, author, to_id)
   check_still_here(db, tx, to_id)

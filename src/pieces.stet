@@ -30,10 +30,16 @@ pub fn Piece.latest(self) -> Fitting {
 
 pub fn Piece.is_from_shelf(self) -> Bool { not @is_from_paper or not @exchanges.is_empty() }
 
-// A move dates the piece afresh, so it's only for one whose date that wouldn't change. One that was
-// held has to go back to the shelf, or it would pass over whoever is next in line.
-pub fn Piece.is_movable_on(self, today: Date) -> Bool {
-  @drawn_on == today and not @is_from_paper and @exchanges.is_empty() and not @was_held
+// Says why the piece can't be moved to another worker today, or gives none if it can.
+pub fn Piece.refusal_to_move(self, today: Date) -> Str? {
+  // It has to go back to the shelf, or it would pass over whoever is next in line.
+  if @was_held {
+    return "That piece was held for a request, so it can't be moved. Its issue can be undone."
+  }
+
+  // A move dates the piece afresh, so it's only for one whose date that wouldn't change.
+  if @drawn_on == today and not @is_from_paper and @exchanges.is_empty() { return none }
+  "Only a piece that was issued here today, with no exchange, can be moved."
 }
 
 // Whether twelve months have yet to pass. That's also so if `drawn_on` is later than `day`, so

@@ -114,7 +114,7 @@ export query one(user: User, now: Now, worker_id: Text) -> Worker {
     may_set_terms: viewer.supervises(),
     may_move: List.filled_by(
       may_undo.size,
-      i => may_undo[i] and card.pieces[i].is_movable_on(today),
+      i => may_undo[i] and card.pieces[i].refusal_to_move(today) is none,
     ),
     may_undo,
   }
