@@ -9,6 +9,7 @@ import ./cards { Card }
 import ./people
 import ./pieces { Fitting, Piece }
 import ./records { ShownPiece }
+import ./settling
 import ./shelf
 import ./steps
 import ./state { Movement, MovementKind, Note, State }
@@ -249,7 +250,7 @@ fn save(
   proof steps.counts_a_run(was, card.pieces, event, first, movement.quantity, card.pieces.size)
   db.save_card(worker_id, card)
   shelf.record(edit db, edit tx, worker_id, movement)
-  waiting.settle(edit db, access.author(tx), worker_id, db.today(tx.now))
+  settling.settle(edit db, access.author(tx), worker_id, db.today(tx.now))
 }
 
 // This is `save` for a piece that has left `place` on the first card for the end of the second.
@@ -287,8 +288,8 @@ fn save_move(
   db.save_card(from_id, first)
   db.save_card(to_id, second)
   shelf.record_move(edit db, edit tx, from_id, undone, to_id, issued)
-  waiting.settle(edit db, access.author(tx), from_id, db.today(tx.now))
-  waiting.settle(edit db, access.author(tx), to_id, db.today(tx.now))
+  settling.settle(edit db, access.author(tx), from_id, db.today(tx.now))
+  settling.settle(edit db, access.author(tx), to_id, db.today(tx.now))
 }
 
 // Finds the piece that the storekeeper was looking at. If someone else has exchanged it since, this

@@ -6,8 +6,8 @@ import server/backend { Tx, User }
 import ../share/garments { Allowance }
 import ./access { Caller }
 import ./people
+import ./settling
 import ./state { database, JobName, State }
-import ./waiting
 
 pub data Job { name: JobName, allowance: Allowance }
 pub data ListedJob { key id: Text, job: Job, people: Int }
@@ -37,7 +37,7 @@ export mutation update(edit db: State, edit tx: Tx, id: Text, change: Edit<Job>)
   access.author(tx).check_supervises()
   job = change.over(shown(find(db, id)))
   db.jobs.put(id, checked(db, id, job))
-  waiting.settle_everyone(edit db, access.author(tx), db.today(tx.now))
+  settling.settle_everyone(edit db, access.author(tx), db.today(tx.now))
   job
 }
 
@@ -50,7 +50,7 @@ export mutation remove(edit db: State, edit tx: Tx, id: Text) {
   }
 
   db.jobs.remove(id)
-  waiting.settle_everyone(edit db, author, db.today(tx.now))
+  settling.settle_everyone(edit db, author, db.today(tx.now))
 }
 
 fn job_ids_of(db: State, caller: Caller, worker_ids: [Text]) -> List<Text> {

@@ -16,8 +16,8 @@ import ./account_mail
 import ./jobs
 import ./roles
 import ./roles { Role }
+import ./settling
 import ./state { database, State }
-import ./waiting
 
 // If the role went to whoever joined first, a stranger could take over a new server. If no
 // supervisor can sign in, a new ADMIN_EMAIL adds another, who can then disable the old ones.
@@ -101,7 +101,7 @@ Invitation is backend.Change {
     var card = access.card(db, access.author(tx), member.id)
     card.terms.job_id = job_id
     db.save_card(member.id, card)
-    waiting.settle(edit db, access.author(tx), member.id, db.today(tx.now))
+    settling.settle(edit db, access.author(tx), member.id, db.today(tx.now))
   }
 }
 

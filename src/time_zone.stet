@@ -4,8 +4,8 @@ import text_search
 import tzdata
 import server/backend { Tx, User }
 import ./access
+import ./settling
 import ./state { State }
-import ./waiting
 
 export query current(user: User, db: State) -> Text {
   access.viewer(user).check_supervises()
@@ -26,7 +26,7 @@ export mutation change(edit db: State, edit tx: Tx, name: Text) {
   }
 
   // The date may go back, which mustn't revive a request that ended on today's anniversaries.
-  waiting.settle_everyone(edit db, access.author(tx), db.today(tx.now))
+  settling.settle_everyone(edit db, access.author(tx), db.today(tx.now))
   db.time_zone = name
-  waiting.settle_everyone(edit db, access.author(tx), db.today(tx.now))
+  settling.settle_everyone(edit db, access.author(tx), db.today(tx.now))
 }

@@ -13,6 +13,7 @@ import ./pieces { Piece }
 import ./records { ShownPiece }
 import ./requests { Exchange, Request }
 import ./roles
+import ./settling
 import ./shelf
 import ./state { Note, State }
 
@@ -91,7 +92,7 @@ export mutation ask_for_issue(
     theirs.push(Request { number: db.next_request_number(), garment, size, asked_on: today })
   }
 
-  save(edit db, worker_id, card, theirs, today)
+  settling.save(edit db, worker_id, card, theirs, today)
 }
 
 // `asked` is how many issue requests they already have for the garment.
@@ -151,7 +152,7 @@ export mutation ask_for_exchange(
     exchange,
   })
 
-  save(edit db, worker_id, card, theirs, today)
+  settling.save(edit db, worker_id, card, theirs, today)
 }
 
 export mutation cancel(edit db: State, edit tx: Tx, seen: Seen<Asked>) {
@@ -163,7 +164,7 @@ export mutation cancel(edit db: State, edit tx: Tx, seen: Seen<Asked>) {
   card = access.card_to_serve(db, author, worker_id)
   number = find(db, author, seen, today).number
   others = access.requests_of(db, author, worker_id, today).filter(it => it.number != number)
-  save(edit db, worker_id, card, others, today)
+  settling.save(edit db, worker_id, card, others, today)
 }
 
 // This is an ordinary issue or exchange, which is refused unless the request is still there and
@@ -311,45 +312,5 @@ fn check_not_held(db: State, holds: Holds, garment: Garment, size: Str, quantity
     fail calls.invalid(
       "The shelf has {garment.counted(there)} in size {size}, but {for_others} {reason}."
     )
-  }
-}
-
-// ## Keeping requests within the allowance
-
-// Saves those of a worker's requests that this card lets them keep.
-fn save(edit db: State, worker_id: Str, card: Card, theirs: [Request], today: Date) {
-  proved require identical(card, db.card_of(worker_id))
-  claim db.changes_only_requests_of(old db, worker_id) and db.has_fitting_requests(worker_id, today)
-
-  db.save_requests(
-    worker_id,
-    requests.settled(theirs, card.pieces, db.allowance_on(card.terms), today),
-  )
-}
-
-// Ends the requests that no longer fit. Call this after changing a worker's pieces or allowance.
-pub fn settle(edit db: State, author: Caller, worker_id: Str, today: Date) {
-  claim db.changes_only_requests_of(old db, worker_id)
-  claim if succeeds { db.has_fitting_requests(worker_id, today) }
-  claim db.adds_no_request(old db, worker_id)
-
-  if not db.waiting.has(worker_id) { return }
-  (card, theirs) =
-    (access.card(db, author, worker_id), access.requests_of(db, author, worker_id, today))
-  save(edit db, worker_id, card, theirs, today)
-}
-
-pub fn settle_everyone(edit db: State, author: Caller, today: Date) {
-  claim identical(db, State { ..old db, waiting: db.waiting })
-  claim if succeeds {
-    every id: Text { db.has_fitting_requests(id, today) }
-  }
-
-  ids = db.waiting.all().keys()
-  for done, worker_id in ids {
-    invariant identical(db, State { ..old db, waiting: db.waiting })
-    invariant every id: Text { ids[done..].has(id) or db.has_fitting_requests(id, today) }
-
-    settle(edit db, author, worker_id, today)
   }
 }

@@ -12,8 +12,8 @@ import ./jobs
 import ./people
 import ./pieces
 import ./records { Record }
+import ./settling
 import ./state { database, State }
-import ./waiting
 
 pub data Terms { job_id: Text?, own_allowance: Allowance? = none }
 
@@ -158,6 +158,6 @@ export mutation set_terms(
   if terms.job_id is some(id) { _ = jobs.find(db, id) }
   card.terms = cards.Terms { job_id: terms.job_id, own_allowance: terms.own_allowance }
   db.save_card(worker_id, card)
-  waiting.settle(edit db, author, worker_id, db.today(tx.now))
+  settling.settle(edit db, author, worker_id, db.today(tx.now))
   terms
 }
