@@ -15,6 +15,9 @@ limits src/main.stet
   nobody may use time.date
   nobody may use time.Date.start_of_day
 
+  // Other code saves requests with `settling.save`. privacy.stet is only a proof.
+  only src/settling, src/privacy may use src/state.State.save_requests
+
   // With this, a mutation could change another's role or account without a supervisor.
   nobody may use members.allowed_by_app
 

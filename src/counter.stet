@@ -4,16 +4,16 @@ import time { Date }
 import server/backend { Tx }
 import ../share/garments { Garment, Limit, SizeName }
 import ./access
-import ./account
 import ./cards { Card }
+import ./filling
 import ./people
 import ./pieces { Fitting, Piece }
 import ./records { ShownPiece }
 import ./settling
 import ./shelf
-import ./steps
 import ./state { Movement, MovementKind, Note, State }
-import ./waiting
+import ./steps
+import ./visits { Visit }
 
 pub type PieceCount = Int where 1 <= it <= 99, "Enter a number from 1 to 99."
 
@@ -27,36 +27,38 @@ export mutation issue(
 ) {
   claim if succeeds { state.logs_truly(old db, db) }
 
-  issue_for(edit db, edit tx, worker_id, garment, size, quantity, none)
+  var visit = visits.begin(db, tx, worker_id)
+  visit.check_still_here(db, tx)
+  visit.check_allowance(db, garment, quantity)
+  held_count = filling.by_issue(edit visit, db, garment, size, quantity)
+  give_issue(edit db, edit tx, visit, garment, size, quantity, held_count)
 }
 
-// Given the number of a ready request in that size, this fills it, and not the worker's oldest.
-pub fn issue_for(
+// Saves an issue that has passed its checks. `held_count` of its pieces were held for requests,
+// which the caller has taken off the visit.
+pub fn give_issue(
   edit db: State,
   edit tx: Tx,
-  worker_id: Str,
+  take visit: Visit,
   garment: Garment,
   size: SizeName,
   quantity: PieceCount,
-  number: Int?,
+  held_count: Size,
 ) {
+  require held_count <= quantity
+  proved require visit.is_begun(db, tx), not people.has_left(tx.members, visit.worker_id)
+  proved require quantity <= db.left_on(visit.card, garment, visit.today)
   claim if succeeds { state.logs_truly(old db, db) }
-  claim if succeeds { state.hands_out(old db, db, tx, worker_id) }
-  claim if succeeds and number is some(pressed) { not db.has_request(worker_id, pressed) }
+  claim if succeeds { state.hands_out(old db, db, tx, (old visit).worker_id) }
+  claim if succeeds { (old visit).has_each_saved_request(db) }
 
-  (author, today) = (access.author(tx), db.today(tx.now))
-  var card = access.card_to_serve(db, author, worker_id)
-  check_still_here(db, tx, worker_id)
-  check_allowance(db, worker_id, card, garment, quantity, today)
-  held_count = waiting.fill_by_issue(edit db, author, worker_id, garment, size, quantity, number, today)
-
-  piece = Piece { garment, drawn_on: today, issued: Fitting { size, at: tx.now } }
-  spec was = card.pieces
-  card.add(Piece { ..piece, was_held: true }, held_count)
-  card.add(piece, quantity - held_count)
-  prove cards.stays_within(was, card.pieces, db.allowance_on(card.terms), today)
+  piece = Piece { garment, drawn_on: visit.today, issued: Fitting { size, at: tx.now } }
+  spec was = visit.card.pieces
+  visit.card.add(Piece { ..piece, was_held: true }, held_count)
+  visit.card.add(piece, quantity - held_count)
+  prove cards.stays_within(was, visit.card.pieces, db.allowance_on(visit.card.terms), visit.today)
   movement = movement_of(:issue, piece, change: -quantity, quantity: quantity)
-  save(edit db, edit tx, worker_id, card, movement, proof_only(card.pieces.size - quantity))
+  save(edit db, edit tx, visit, movement, proof_only(was.size))
 }
 
 // Enters an earlier issue, which was drawn before the store used this app. Without it, everyone
@@ -77,20 +79,20 @@ export mutation copy_from_paper(
     result == max(0, pieces.used(saved.pieces, garment, db.today(tx.now)) - allowed)
   }
 
-  author = access.author(tx)
-  author.check_supervises()
-  var card = access.card_to_serve(db, author, worker_id)
-  check_still_here(db, tx, worker_id)
-  (today, limit) = (db.today(tx.now), db.allowance_on(card.terms).limit(garment))
-  check_earlier_issue(card, garment, limit, quantity, drawn_on, today)
+  access.author(tx).check_supervises()
+  var visit = visits.begin(db, tx, worker_id)
+  visit.check_still_here(db, tx)
+  (today, limit) = (visit.today, db.allowance_on(visit.card.terms).limit(garment))
+  check_earlier_issue(visit.card, garment, limit, quantity, drawn_on, today)
   shelf.check_carried(db, garment, size)
 
   issued = Fitting { size, at: db.start_of(drawn_on) }
   piece = Piece { garment, drawn_on, issued, is_from_paper: true }
-  card.add(piece, quantity)
-  excess = max(0, pieces.used(card.pieces, garment, today) - limit)
+  spec was = visit.card.pieces
+  visit.card.add(piece, quantity)
+  excess = max(0, pieces.used(visit.card.pieces, garment, today) - limit)
   movement = movement_of(:earlier_issue, piece, change: 0, quantity: quantity)
-  save(edit db, edit tx, worker_id, card, movement, proof_only(card.pieces.size - quantity))
+  save(edit db, edit tx, visit, movement, proof_only(was.size))
   excess
 }
 
@@ -122,7 +124,6 @@ fn check_earlier_issue(
   }
 }
 
-// The damaged piece is thrown away, so nothing goes back on the shelf.
 export mutation exchange(
   edit db: State,
   edit tx: Tx,
@@ -133,46 +134,60 @@ export mutation exchange(
   claim if succeeds { state.logs_truly(old db, db) }
   claim if succeeds { state.hands_out(old db, db, tx, seen.value.worker_id) }
 
-  worker_id = seen.value.worker_id
-  var card = access.card_to_serve(db, access.author(tx), worker_id)
-  check_still_here(db, tx, worker_id)
-  place = place_of(card, seen)
-  (garment, today) = (card.pieces[place].garment, db.today(tx.now))
-  check_before_anniversary(card.pieces[place], today)
-  waiting.fill_by_exchange(edit db, access.author(tx), worker_id, place, garment, size, today)
-
-  card.exchange(place, Fitting { size, at: tx.now })
-  movement = movement_of(:exchange, card.pieces[place], change: -1, note: note)
-  save(edit db, edit tx, worker_id, card, movement, proof_only(place))
+  var visit = visits.begin(db, tx, seen.value.worker_id)
+  visit.check_still_here(db, tx)
+  place = visit.place_of(seen)
+  visit.check_before_anniversary(place)
+  filling.by_exchange(edit visit, db, place, size)
+  give_exchange(edit db, edit tx, visit, place, size, note)
 }
 
-pub fn check_before_anniversary(piece: Piece, today: Date) {
-  // The rules would hold if every exchange were refused, so this says exactly when one is in time.
-  claim succeeds == pieces.is_within_year(piece.drawn_on, today)
+// Saves an exchange that has passed its checks, and whose request, if any, the caller has taken off
+// the visit. The damaged piece is thrown away, so nothing goes back on the shelf.
+pub fn give_exchange(
+  edit db: State,
+  edit tx: Tx,
+  take visit: Visit,
+  place: Int,
+  size: SizeName,
+  note: Note,
+) {
+  require 0 <= place < visit.card.pieces.size
+  proved require visit.is_begun(db, tx), not people.has_left(tx.members, visit.worker_id)
+  proved require pieces.is_within_year(visit.card.pieces[place].drawn_on, visit.today)
+  claim if succeeds { state.logs_truly(old db, db) }
+  claim if succeeds { state.hands_out(old db, db, tx, (old visit).worker_id) }
+  claim if succeeds { (old visit).has_each_saved_request(db) }
 
-  free_on = pieces.anniversary(piece.drawn_on)
-  if today < free_on { return }
-  fail calls.invalid("That piece came free on {in_words(free_on)}, so replacing it needs an issue.")
+  spec was = visit.card.pieces
+  visit.card.exchange(place, Fitting { size, at: tx.now })
+  prove steps.keep_history(was, visit.card.pieces, tx.now)
+  prove steps.exchange_only_in_year(was, visit.card.pieces, visit.today)
+  movement = movement_of(:exchange, visit.card.pieces[place], change: -1, note: note)
+  save(edit db, edit tx, visit, movement, proof_only(place))
 }
 
 // Takes back a piece's latest exchange, or else its issue, and returns the garment to the shelf.
 export mutation undo(edit db: State, edit tx: Tx, seen: Seen<ShownPiece>) {
-  (author, worker_id) = (access.author(tx), seen.value.worker_id)
-  var card = access.card_to_serve(db, author, worker_id)
-  place = place_of(card, seen)
-  piece = copy card.pieces[place]
-  if author.refusal_to_undo(worker_id, piece, tx.now) is some(reason) {
-    fail calls.forbidden(reason)
-  }
-
+  var visit = visits.begin(db, tx, seen.value.worker_id)
+  place = place_to_undo(visit, tx, seen)
+  piece = copy visit.card.pieces[place]
   movement = if piece.exchanges.is_empty() {
     movement_of(:undone_issue, piece, change: if piece.is_from_paper { 0 } else { 1 })
   } else {
     movement_of(:undone_exchange, piece, change: 1)
   }
 
-  card.undo(place)
-  save(edit db, edit tx, worker_id, card, movement, proof_only(place))
+  visit.card.undo(place)
+  save(edit db, edit tx, visit, movement, proof_only(place))
+}
+
+// Finds the piece, and fails unless the caller may undo its latest entry.
+fn place_to_undo(visit: Visit, tx: Tx, seen: Seen<ShownPiece>) -> Int {
+  place = visit.place_of(seen)
+  refusal = access.author(tx).refusal_to_undo(visit.worker_id, visit.card.pieces[place], tx.now)
+  if refusal is some(reason) { fail calls.forbidden(reason) }
+  place
 }
 
 // Puts an issue on the record of the worker who really has the garment. It's an undo and an issue
@@ -183,25 +198,30 @@ export mutation move(edit db: State, edit tx: Tx, seen: Seen<ShownPiece>, to_id:
   }
 
   claim identical(db.shelf, (old db).shelf)
+  claim if succeeds { state.logs_truly(old db, db) }
+  claim if succeeds { state.logs_each_event(old db, db, seen.value.worker_id) }
+  claim if succeeds { state.logs_each_event(old db, db, to_id) }
 
-  (author, from_id, today) = (access.author(tx), seen.value.worker_id, db.today(tx.now))
-  var first = access.card_to_serve(db, author, from_id)
-  place = place_of(first, seen)
-  piece = copy first.pieces[place]
-  if author.refusal_to_undo(from_id, piece, tx.now) is some(reason) { fail calls.forbidden(reason) }
-  if piece.refusal_to_move(today) is some(reason) { fail calls.invalid(reason) }
-  if to_id == from_id { fail calls.invalid("That piece is already on their record.") }
-  var second = access.card_to_serve(db, author, to_id)
-  check_still_here(db, tx, to_id)
+  var from = visits.begin(db, tx, seen.value.worker_id)
+  place = place_to_undo(from, tx, seen)
+  piece = copy from.card.pieces[place]
+  if piece.refusal_to_move(from.today) is some(reason) { fail calls.invalid(reason) }
+  if to_id == from.worker_id { fail calls.invalid("That piece is already on their record.") }
+
+  var to = visits.begin(db, tx, to_id)
+  to.check_still_here(db, tx)
   (garment, size) = (piece.garment, piece.issued.size)
-  check_allowance(db, to_id, second, garment, 1, today)
-  waiting.fill_by_move(edit db, author, to_id, garment, size, today)
+  to.check_allowance(db, garment, 1)
+  filling.by_move(edit to, garment, size)
 
-  first.undo(place)
-  second.add(Piece { garment, drawn_on: today, issued: Fitting { size, at: tx.now } }, 1)
+  spec had = to.card.pieces
+  from.card.undo(place)
+  to.card.add(Piece { garment, drawn_on: to.today, issued: Fitting { size, at: tx.now } }, 1)
   undone = movement_of(:undone_issue, piece, change: 1)
   issued = movement_of(:issue, piece, change: -1)
-  save_move(edit db, edit tx, from_id, first, undone, to_id, second, issued, proof_only(place))
+  shelf.record_move(edit db, edit tx, from.worker_id, undone, to_id, issued)
+  save_visit(edit db, from, proof_only(undone), proof_only(place))
+  save_visit(edit db, to, proof_only(issued), proof_only(had.size))
 }
 
 // One of today's issues has left the first card and is on the second, and no other piece has
@@ -230,82 +250,45 @@ spec fn is_move(
     }
 }
 
-// Changes the card, the shelf and the log together, and ends the requests that no longer fit.
-// `first` is the place of the first piece that the movement is about.
+// Changes the shelf, the log, the card and the requests together. `first_place` is that of the
+// first piece that the movement is about.
 fn save(
   edit db: State,
   edit tx: Tx,
-  worker_id: Str,
-  take card: Card,
+  take visit: Visit,
   movement: Movement,
-  first: ProofOnly<Int>,
+  first_place: ProofOnly<Int>,
 ) {
-  proved require movement.tells(db.card_of(worker_id).pieces, card.pieces, first)
+  proved require movement.tells(db.card_of(visit.worker_id).pieces, visit.card.pieces, first_place)
+  proved require visit.has_no_new_request(db)
+  spec worker_id = (old visit).worker_id
   claim if succeeds { state.logs_each_event(old db, db, worker_id) }
   claim if succeeds { state.is_true_entry(old db, db, worker_id, movement) }
-  claim if succeeds { db.has_fitting_requests(worker_id, db.today(tx.now)) }
+  claim if succeeds { db.has_fitting_requests(worker_id, (old visit).today) }
+  claim if succeeds { (old visit).has_each_saved_request(db) }
   claim db.adds_no_request(old db, worker_id)
 
-  spec (was, event) = (db.card_of(worker_id).pieces, state.event_in(movement))
-  proof steps.counts_a_run(was, card.pieces, event, first, movement.quantity, card.pieces.size)
-  db.save_card(worker_id, card)
-  shelf.record(edit db, edit tx, worker_id, movement)
-  settling.settle(edit db, access.author(tx), worker_id, db.today(tx.now))
+  shelf.record(edit db, edit tx, visit.worker_id, movement)
+  save_visit(edit db, visit, proof_only(movement), first_place)
 }
 
-// This is `save` for a piece that has left `place` on the first card for the end of the second.
-fn save_move(
+// Saves the card, and the requests that still fit it. The caller logs `movement`, and the claim
+// here is how the proofs know that it has the right number of pieces.
+fn save_visit(
   edit db: State,
-  edit tx: Tx,
-  from_id: Str,
-  take first: Card,
-  undone: Movement,
-  to_id: Str,
-  take second: Card,
-  issued: Movement,
-  place: ProofOnly<Int>,
+  take visit: Visit,
+  movement: ProofOnly<Movement>,
+  first_place: ProofOnly<Int>,
 ) {
-  proved require from_id != to_id
-  proved require undone.shelf_key() == issued.shelf_key(), undone.change + issued.change == 0
-  proved require undone.tells(db.card_of(from_id).pieces, first.pieces, place)
-  proved require issued.tells(db.card_of(to_id).pieces, second.pieces, second.pieces.size - 1)
-  claim if succeeds { state.logs_each_event(old db, db, from_id) }
-  claim if succeeds { state.logs_each_event(old db, db, to_id) }
-  claim if succeeds { state.is_true_entry(old db, db, from_id, undone) }
-  claim if succeeds { state.is_true_entry(old db, db, to_id, issued) }
+  proved require movement.tells(db.card_of(visit.worker_id).pieces, visit.card.pieces, first_place)
+  spec was = (old db).card_of((old visit).worker_id).pieces
+  spec now = (old visit).card.pieces
+  spec event = state.event_in(movement)
+  claim steps.pieces_with(was, now, event) == movement.quantity
 
-  spec (was, end) = (db.card_of(from_id).pieces, first.pieces.size)
-  proof steps.counts_a_run(was, first.pieces, state.event_in(undone), place, undone.quantity, end)
-  spec (had, size) = (db.card_of(to_id).pieces, second.pieces.size)
-  proof steps.counts_a_run(
-    had,
-    second.pieces,
-    state.event_in(issued),
-    size - 1,
-    issued.quantity,
-    size,
-  )
-  db.save_card(from_id, first)
-  db.save_card(to_id, second)
-  shelf.record_move(edit db, edit tx, from_id, undone, to_id, issued)
-  settling.settle(edit db, access.author(tx), from_id, db.today(tx.now))
-  settling.settle(edit db, access.author(tx), to_id, db.today(tx.now))
-}
-
-// Finds the piece that the storekeeper was looking at. If someone else has exchanged it since, this
-// fails, so that one damaged garment doesn't get two replacements.
-pub fn place_of(card: Card, seen: Seen<ShownPiece>) -> Int {
-  claim if succeeds {
-    0 <= result < card.pieces.size and not card.pieces[result].is_undone
-  }
-
-  ShownPiece { worker_id, place, .. } = seen.value
-  if card.pieces.get(place) is some(piece) and not piece.is_undone {
-    seen.check_unchanged(records.shown(worker_id, place, piece))
-    return place
-  }
-
-  fail calls.not_found("That piece is no longer on their record.")
+  proof steps.counts_a_run(was, now, event, first_place, movement.quantity, now.size)
+  settling.save(edit db, visit)
+  db.save_card(visit.worker_id, take visit.card)
 }
 
 fn movement_of(
@@ -318,38 +301,3 @@ fn movement_of(
   Piece { garment, drawn_on, .. } = piece
   Movement { kind, garment, size: piece.latest().size, quantity, change, drawn_on, note }
 }
-
-pub fn check_still_here(db: State, tx: Tx, worker_id: Str) {
-  if people.has_left(tx.members, worker_id) {
-    fail calls.invalid("{account.name_of(db, worker_id)} has left, and can't be given anything.")
-  }
-}
-
-pub fn check_allowance(
-  db: State,
-  worker_id: Str,
-  card: Card,
-  garment: Garment,
-  quantity: PieceCount,
-  today: Date,
-) {
-  // The rules would all hold if every issue were refused, so this says exactly when one fits.
-  claim succeeds
-    == (pieces.used(card.pieces, garment, today) + quantity
-      <= db.allowance_on(card.terms).limit(garment))
-
-  limit = db.allowance_on(card.terms).limit(garment)
-  left = pieces.left(card.pieces, garment, limit, today)
-  if quantity <= left { return }
-
-  name = account.name_of(db, worker_id)
-  if left > 0 {
-    fail calls.invalid("{name} can draw only {garment.counted(left)} today.")
-  }
-
-  day = pieces.next_free(card.pieces, garment, limit, today)
-    else fail calls.invalid("{name} has no allowance for {garment.name}.")
-  fail calls.invalid("{name} can't draw more {garment.name} until {in_words(day)}.")
-}
-
-fn in_words(day: Date) -> Text { "{time.month_names[day.month - 1]} {day.day}, {day.year}" }

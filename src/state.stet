@@ -94,7 +94,7 @@ pub fn State.save_card(edit self, worker_id: Str, take card: Card) {
   @cards.put(worker_id, Private(worker_id, card))
 }
 
-// Use `settling.save`, which first ends the requests that don't fit.
+// Use `settling.save`, which first ends the requests that don't fit. package.stet enforces that.
 pub fn State.save_requests(edit self, worker_id: Str, take theirs: List<Request>) {
   claim @changes_only_requests_of(old self, worker_id)
   claim identical(@requests_of(worker_id), theirs)

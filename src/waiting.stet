@@ -4,11 +4,9 @@ import fields
 import time { Date }
 import server/backend { Now, Tx, User }
 import ../share/garments { Garment, SizeName }
-import ./access { Caller }
+import ./access
 import ./account
-import ./cards { Card }
 import ./counter { PieceCount }
-import ./holds { Holds }
 import ./pieces { Piece }
 import ./records { ShownPiece }
 import ./requests { Exchange, Request }
@@ -16,6 +14,7 @@ import ./roles
 import ./settling
 import ./shelf
 import ./state { Note, State }
+import ./visits { Visit }
 
 pub type RequestKind = issue | exchange
 pub type Readiness = ready | waiting
@@ -73,41 +72,26 @@ export mutation ask_for_issue(
   claim if succeeds { roles.keeps_store(tx.role) and worker_id != tx.user_id }
   claim identical(db, State { ..old db, waiting: db.waiting, requests_made: db.requests_made })
 
-  (author, today) = (access.author(tx), db.today(tx.now))
-  card = access.card_to_serve(db, author, worker_id)
-  counter.check_still_here(db, tx, worker_id)
+  var visit = visits.begin(db, tx, worker_id)
+  visit.check_still_here(db, tx)
   shelf.check_carried(db, garment, size)
-  var theirs = access.requests_of(db, author, worker_id, today)
-  check_room(
-    db,
-    worker_id,
-    card,
-    requests.issues_on(theirs, garment, today),
-    garment,
-    quantity,
-    today,
-  )
+  check_room(db, visit, garment, quantity)
 
   for _ in 0..quantity {
-    theirs.push(Request { number: db.next_request_number(), garment, size, asked_on: today })
+    number = db.next_request_number()
+    visit.requests.push(Request { number, garment, size, asked_on: visit.today })
   }
 
-  settling.save(edit db, worker_id, card, theirs, today)
+  settling.save(edit db, visit)
 }
 
-// `asked` is how many issue requests they already have for the garment.
-fn check_room(
-  db: State,
-  worker_id: Str,
-  card: Card,
-  asked: Int,
-  garment: Garment,
-  quantity: PieceCount,
-  today: Date,
-) {
-  require asked >= 0
-  claim succeeds == (asked + quantity <= db.left_on(card, garment, today))
+fn check_room(db: State, visit: Visit, garment: Garment, quantity: PieceCount) {
+  claim succeeds
+    == (requests.issues_on(visit.requests, garment, visit.today) + quantity
+      <= db.left_on(visit.card, garment, visit.today))
 
+  Visit { worker_id, card, today, .. } = visit
+  asked = requests.issues_on(visit.requests, garment, today)
   left = pieces.left(card.pieces, garment, db.allowance_on(card.terms).limit(garment), today)
   if asked > 0 and asked + quantity > left {
     name = account.name_of(db, worker_id)
@@ -116,7 +100,7 @@ fn check_room(
     )
   }
 
-  counter.check_allowance(db, worker_id, card, garment, quantity, today)
+  visit.check_allowance(db, garment, quantity)
 }
 
 export mutation ask_for_exchange(
@@ -131,28 +115,20 @@ export mutation ask_for_exchange(
 
   claim identical(db, State { ..old db, waiting: db.waiting, requests_made: db.requests_made })
 
-  (author, worker_id, today) = (access.author(tx), seen.value.worker_id, db.today(tx.now))
-  card = access.card_to_serve(db, author, worker_id)
-  counter.check_still_here(db, tx, worker_id)
-  place = counter.place_of(card, seen)
-  Piece { garment, drawn_on, .. } = card.pieces[place]
-  counter.check_before_anniversary(card.pieces[place], today)
+  var visit = visits.begin(db, tx, seen.value.worker_id)
+  visit.check_still_here(db, tx)
+  place = visit.place_of(seen)
+  Piece { garment, drawn_on, .. } = visit.card.pieces[place]
+  visit.check_before_anniversary(place)
   shelf.check_carried(db, garment, size)
-  var theirs = access.requests_of(db, author, worker_id, today)
-  if theirs.any(it => it.exchange?.place == place) {
+  if visit.requests.any(it => it.exchange?.place == place) {
     fail calls.invalid("That piece is already waiting for an exchange.")
   }
 
   exchange = Exchange { place, free_on: pieces.anniversary(drawn_on) }
-  theirs.push(Request {
-    number: db.next_request_number(),
-    garment,
-    size,
-    asked_on: today,
-    exchange,
-  })
-
-  settling.save(edit db, worker_id, card, theirs, today)
+  number = db.next_request_number()
+  visit.requests.push(Request { number, garment, size, asked_on: visit.today, exchange })
+  settling.save(edit db, visit)
 }
 
 export mutation cancel(edit db: State, edit tx: Tx, seen: Seen<Asked>) {
@@ -160,157 +136,51 @@ export mutation cancel(edit db: State, edit tx: Tx, seen: Seen<Asked>) {
     roles.keeps_store(tx.role) and seen.value.worker_id != tx.user_id
   }
 
-  (author, worker_id, today) = (access.author(tx), seen.value.worker_id, db.today(tx.now))
-  card = access.card_to_serve(db, author, worker_id)
-  number = find(db, author, seen, today).number
-  others = access.requests_of(db, author, worker_id, today).filter(it => it.number != number)
-  settling.save(edit db, worker_id, card, others, today)
+  var visit = visits.begin(db, tx, seen.value.worker_id)
+  _ = take_off(edit visit, seen)
+  settling.save(edit db, visit)
 }
 
-// This is an ordinary issue or exchange, which is refused unless the request is still there and
-// ready. It ends that very request, even if the worker has an older one in the same size.
+// Gives the worker the piece that's held for a request, as an ordinary issue or exchange. It ends
+// that very request, even if they have an older one in the same size.
 export mutation hand_over(edit db: State, edit tx: Tx, seen: Seen<Asked>, note: Note = "") {
   claim if succeeds { state.logs_truly(old db, db) }
   claim if succeeds { state.hands_out(old db, db, tx, seen.value.worker_id) }
 
-  // A press needs its request, and leaves none for another. No two requests get the same number.
+  // A press needs its request, and leaves none for another.
   spec pressed = seen.value
   claim if succeeds { (old db).has_request(pressed.worker_id, pressed.number) }
-  claim if succeeds and are_numbered_apart((old db).requests_of(pressed.worker_id)) {
-    not db.has_request(pressed.worker_id, pressed.number)
+  claim if succeeds { not db.has_request(pressed.worker_id, pressed.number) }
+
+  var visit = visits.begin(db, tx, seen.value.worker_id)
+  request = take_off(edit visit, seen)
+  if not db.holds(visit.today).is_ready(request) {
+    fail calls.invalid("That request isn't ready yet.")
   }
 
-  (author, worker_id, today) = (access.author(tx), seen.value.worker_id, db.today(tx.now))
-  card = access.card_to_serve(db, author, worker_id)
-  request = find(db, author, seen, today)
-  if not db.holds(today).is_ready(request) { fail calls.invalid("That request isn't ready yet.") }
-
-  Request { number, garment, size, exchange, .. } = request
+  visit.check_still_here(db, tx)
+  Request { garment, size, exchange, .. } = request
   if exchange?.place is some(place) {
-    damaged = Seen.of(records.shown(worker_id, place, card.pieces[place]))
-    counter.exchange(edit db, edit tx, damaged, size, note)
+    visit.check_before_anniversary(place)
+    counter.give_exchange(edit db, edit tx, visit, place, size, note)
   } else {
-    counter.issue_for(edit db, edit tx, worker_id, garment, size, 1, number)
+    visit.check_allowance(db, garment, 1)
+    counter.give_issue(edit db, edit tx, visit, garment, size, quantity: 1, held_count: 1)
   }
 }
 
-spec fn are_numbered_apart(theirs: [Request]) -> Bool {
-  opaque
-
-  every a in theirs {
-    every b in theirs { a.number != b.number or identical(a, b) }
+// Takes the request that the storekeeper was looking at off the visit. This fails if it has changed
+// since.
+fn take_off(edit visit: Visit, seen: Seen<Asked>) -> Request {
+  claim visit.only_lacks_requests_of(old visit)
+  claim if succeeds {
+    (old visit).has_request(seen.value.number) and not visit.has_request(seen.value.number)
   }
-}
-
-// Finds the request that the storekeeper was looking at, and fails if it has changed since.
-fn find(db: State, author: Caller, seen: Seen<Asked>, today: Date) -> Request {
-  claim if succeeds { is_found_in(result, db, seen.value, today) }
 
   Asked { worker_id, number, .. } = seen.value
-  request = access.requests_of(db, author, worker_id, today).first_where(it => it.number == number)
+  request = copy visit.requests.first_where(it => it.number == number)
     else fail calls.not_found("That request is no longer on the waiting list.")
   seen.check_unchanged(shown(worker_id, request))
+  visit.requests.retain(it => it.number != number)
   request
-}
-
-spec fn is_found_in(found: Request, db: State, asked: Asked, today: Date) -> Bool {
-  opaque
-
-  found.number == asked.number and any it in db.requests_of(asked.worker_id) {
-    it.number == found.number
-      and (found.exchange is none or (it.is_exchange_on(today) and it.exchange == found.exchange))
-  }
-}
-
-// ## Taking pieces from the shelf
-
-// Ends the requests that an issue fills, or fails if it would take a piece that's held for another.
-// `number` is as for `counter.issue_for`. Returns how many of the pieces were held for them.
-pub fn fill_by_issue(
-  edit db: State,
-  author: Caller,
-  worker_id: Str,
-  garment: Garment,
-  size: Str,
-  quantity: PieceCount,
-  number: Int?,
-  today: Date,
-) -> Size {
-  claim db.changes_only_requests_of(old db, worker_id)
-  claim if succeeds and number is some(pressed) { not db.has_request(worker_id, pressed) }
-
-  theirs = access.requests_of(db, author, worker_id, today)
-  holds = db.holds(today)
-  var filled = theirs.filter(it => it.exchange is none and holds.has_piece_for(it, garment, size))
-  if number is some(pressed) { filled.retain(it => it.number == pressed) }
-  filled.truncate(quantity)
-  check_not_held(db, holds, garment, size, quantity, filled.size)
-  db.save_requests(worker_id, theirs.filter(it => it.number != number and not filled.has(it)))
-  filled.size
-}
-
-// An exchange ends its piece's request, even if that was for another size.
-pub fn fill_by_exchange(
-  edit db: State,
-  author: Caller,
-  worker_id: Str,
-  place: Int,
-  garment: Garment,
-  size: Str,
-  today: Date,
-) {
-  claim db.changes_only_requests_of(old db, worker_id)
-  spec had = (old db).requests_of(worker_id)
-  claim if succeeds and are_numbered_apart(had) {
-    every it in had {
-      if it.is_exchange_on(today) and it.exchange?.place == place {
-        not db.has_request(worker_id, it.number)
-      }
-    }
-  }
-
-  theirs = access.requests_of(db, author, worker_id, today)
-  holds = db.holds(today)
-  has_own = theirs.any(it => it.exchange?.place == place and holds.has_piece_for(it, garment, size))
-  check_not_held(db, holds, garment, size, 1, Int(has_own))
-  db.save_requests(worker_id, theirs.filter(it => it.exchange?.place != place))
-}
-
-// A move takes nothing from the shelf, so the request that it ends needn't be ready.
-pub fn fill_by_move(
-  edit db: State,
-  author: Caller,
-  worker_id: Str,
-  garment: Garment,
-  size: Str,
-  today: Date,
-) {
-  claim db.changes_only_requests_of(old db, worker_id)
-
-  theirs = access.requests_of(db, author, worker_id, today)
-  oldest =
-    theirs.first_where(it => it.exchange is none and it.garment == garment and it.size == size)
-  db.save_requests(worker_id, theirs.filter(it => it.number != oldest?.number))
-}
-
-// `own` of the pieces are held for the requests that they'll fill. If nothing else is held,
-// `shelf.record` says whether there are enough.
-fn check_not_held(db: State, holds: Holds, garment: Garment, size: Str, quantity: Int, own: Int) {
-  spec hold = holds.in_size(garment, size)
-  spec available = (db.shelf.row((garment.name, size)) else 0) - hold.held
-  claim succeeds == (hold.held <= own or quantity <= own + available)
-
-  there = db.shelf.get((garment.name, size)) else 0
-  for_others = holds.in_size(garment, size).held - own
-  if for_others > 0 and quantity > there - for_others {
-    reason = if for_others == 1 {
-      "is being held for another request"
-    } else {
-      "are being held for other requests"
-    }
-
-    fail calls.invalid(
-      "The shelf has {garment.counted(there)} in size {size}, but {for_others} {reason}."
-    )
-  }
 }
