@@ -28,12 +28,6 @@ pub fn is_true_entry(before: State, after: State, owner: Str, movement: Movement
     and pieces_logged(before, after, owner, event) == steps.pieces_with(was, now, event)
 }
 
-fn State.pieces_of(self, worker_id: Str) -> List<Piece> {
-  claim identical(result, @card_of(worker_id).pieces)
-
-  card_in(@cards.get(worker_id)).pieces
-}
-
 // How many of a worker's pieces the new entries say that this happened to.
 pub fn pieces_logged(before: State, after: State, worker_id: Str, event: Event) -> i128 {
   reader = private_rows.read_as(worker_id)

@@ -1,6 +1,7 @@
 // What the server saves. Rows are kept in memory, and each change is synced to the disk before the
 // reply is sent. rules.stet has the rules that every change has to follow.
 part ledger
+part rows
 part rules
 
 import time { Date }
