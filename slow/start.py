@@ -1,6 +1,7 @@
 #!/usr/bin/env python3
-"""Follows README.md's "Starting it" on a clean checkout of the last commit, and opens each kind
-of link that's printed. It uses the ports that README.md does, so stop the app first."""
+"""Follows README.md's "Starting it" and its example on a clean checkout of the last commit, and
+opens each kind of link that's printed. It makes the calls that the example's buttons do, which
+src/readme.tests presses. It uses the ports that README.md does, so stop the app first."""
 import contextlib
 import json
 import os
@@ -13,7 +14,6 @@ import urllib.request
 from pathlib import Path
 from subprocess import PIPE
 
-PASSWORD = "a-long-password"
 CHOSEN = "a-chosen-password"
 
 
@@ -42,14 +42,15 @@ def running(command, folder, log):
 
 
 def signed_in(site, email, password):
-    """Returns a function that calls an export as this person."""
-    opener = urllib.request.build_opener(urllib.request.HTTPCookieProcessor())
+    """Returns a function that calls an export as this person, and their cookies."""
+    cookies = urllib.request.HTTPCookieProcessor()
+    opener = urllib.request.build_opener(cookies)
 
     def call(export, **arguments):
         return post(site, export, arguments, opener)
 
     call("account/sign_in", email=email, password=password)
-    return call
+    return call, cookies.cookiejar
 
 
 def post(site, export, arguments, opener=urllib.request.build_opener()):
@@ -58,7 +59,7 @@ def post(site, export, arguments, opener=urllib.request.build_opener()):
     return json.load(opener.open(request, timeout=30))
 
 
-def heading_at(address, profile):
+def text_at(address, selector, profile, cookies=()):
     """Asks by the DevTools protocol, since a watched page never goes idle, as --dump-dom needs."""
     flags = ["--headless", "--remote-debugging-pipe", f"--user-data-dir={profile}"]
     if os.environ.get("STET_NO_BROWSER_SANDBOX"):
@@ -75,34 +76,52 @@ def heading_at(address, profile):
                 if "id" in reply:
                     return reply["result"]
 
+        for cookie in cookies:
+            ask("Storage.setCookies", cookies=[{"name": cookie.name, "value": cookie.value, "url": address}])
         tab = ask("Target.createTarget", url=address)
         session = ask("Target.attachToTarget", flatten=True, **tab)
-        heading = "document.querySelector('h1')?.textContent"
-        read = lambda: ask("Runtime.evaluate", session, expression=heading)["result"].get("value")
-        return wait_for("the page to show a heading", read, 20)
+        text = f"document.querySelector('{selector}')?.textContent"
+        read = lambda: ask("Runtime.evaluate", session, expression=text)["result"].get("value")
+        return wait_for(f"the page to show {selector}", read, 20)
+
+
+def issue_two_shirts_to_ann(supervisor):
+    allowance = {"shirts": 3, "trousers": 2, "boots": 1}
+    job_id = supervisor("jobs/add", job={"name": "Fitter", "allowance": allowance})
+    supervisor("shelf/add_sizes", garment="shirts", added=["S", "M", "L", "XL", "XXL"])
+    supervisor("shelf/receive", garment="shirts", lines=[{"size": "M", "quantity": 10}], note="")
+    supervisor("people/invite", name="Ann", email="ann@example.com", role="worker", job_id=job_id)
+    ann_id = next(row["id"] for row in supervisor("workers/list") if row["name"] == "Ann")
+    supervisor("counter/issue", worker_id=ann_id, garment="shirts", size="M", quantity=2)
 
 
 with tempfile.TemporaryDirectory() as scratch:
     checkout, log = Path(scratch, "checkout"), Path(scratch, "log")
     subprocess.run(["git", "clone", "--quiet", Path(__file__).parent.parent, checkout], check=True)
-    steps = (checkout / "README.md").read_text().split("## Starting it")[1].split("\n## ")[0]
-    command = re.search(r"^    (.+)$", steps, re.MULTILINE)[1].replace("…", PASSWORD)
-    site = re.search(r"Open (http://\S+)", steps)[1]
+    steps = (checkout / "README.md").read_text().split("## Starting it")[1].split("## Limits")[0]
+    command = re.search(r"^    (.+)$", steps, re.MULTILINE)[1]
+    first_step = r"Open (http://\S+) and sign in as (\S+), with the password (\S+)\."
+    site, admin_email, password = re.search(first_step, steps).groups()
+    promised = re.search(r"^> (.+)$", steps, re.MULTILINE)[1]
 
     with running(command, checkout, log):
         wait_for("the server", lambda: re.search(r"^ready \d+", log.read_text(), re.MULTILINE), 600)
-        admin_email = re.search(r"ADMIN_EMAIL=(\S+)", command)[1]
-        supervisor = signed_in(site, admin_email, PASSWORD)
-        supervisor("people/invite", name="Di", email="di@example.com", role="worker")
+        supervisor, _ = signed_in(site, admin_email, password)
+        issue_two_shirts_to_ann(supervisor)
         post(site, "reset/send_link", {"email": admin_email})
 
-        for email, name in [("di@example.com", "Di"), (admin_email, "Supervisor")]:
+        for email, name in [("ann@example.com", "Ann"), (admin_email, "Supervisor")]:
             mail = rf'to "{re.escape(email)}".*?(http://[^"\s]+)'
             link = wait_for("a link", lambda: re.search(mail, log.read_text(), re.DOTALL), 30)[1]
             assert link.startswith(f"{site}/"), f"{name}'s link doesn't lead to {site}"
-            shown = heading_at(link, Path(scratch, "profile"))
+            shown = text_at(link, "h1", Path(scratch, "profile"))
             assert shown == "Choose a password", f"{name}'s link shows {shown}"
             post(site, "reset/set_password", {"code": link.split("#")[1], "password": CHOSEN})
-            assert signed_in(site, email, CHOSEN)("account/me")["name"] == name
+            person, _ = signed_in(site, email, CHOSEN)
+            assert person("account/me")["name"] == name
 
-print("The printed links work.")
+        _, cookies = signed_in(site, "ann@example.com", CHOSEN)
+        shown = text_at(site, "hgroup p", Path(scratch, "ann"), cookies)
+        assert shown == promised, f"Ann's screen says {shown}"
+
+print("The example and the printed links work.")
